@@ -1,0 +1,65 @@
+# Notes
+
+## Open questions
+The brief is silent on these. Each says what the app does today.
+
+1. **What does it take to pass?** More yes votes than no votes. A tie fails, and there's no quorum
+   or closing date, so the measurer can close a ballot on one vote.
+2. **Are votes secret?** No. Members see how each other voted, as in a show of hands. Whether boats
+   were exempted would often give their owners' votes away in any case.
+3. **Does an exemption outlive its limit?** It carries over to a looser limit. A tighter limit asks
+   the question again: the boat counts as newly excluded, and her owner as affected.
+4. **What if another ballot passes while one is open?** The measurements stay frozen, but "newly
+   excluded" is judged by the limits in force when the ballot closes. So the list of boats on an
+   open ballot can change, and members can change their votes.
+5. **Can a boat be edited just before a ballot opens?** Yes, since the freeze starts at the opening.
+   The ballot shows the day on which each excluded boat's figures were entered.
+
+## Rules that always hold
+
+### Who may see and do what
+- A visitor, or someone who has joined and is waiting to be let in, sees nothing of the club and
+  changes nothing in it.
+- A member sees every boat, ballot and vote. They register their own boats, propose limits and vote.
+- A secretary is a member who also lets people in, invites them and disables their accounts.
+- A measurer is a secretary who also closes ballots, corrects or removes any boat, and gives roles.
+- Only secretaries and measurers see other people's email addresses.
+
+### Boats
+- Nobody registers a boat in someone else's name, and a boat never changes hands.
+- Only a boat's owner or a measurer can change or remove her.
+- A boat may race if she meets each limit in force, or has an exemption from it that covers her.
+
+### Ballots
+- A ballot opens with every boat's measurements as they are at that moment. Neither they nor the
+  proposal ever change afterward.
+- Each member has one vote, however many boats they own. Nobody votes for someone else.
+- Nobody casts or changes a vote once the ballot has ended.
+- Only a measurer closes a ballot. A ballot that has ended is never changed, reopened or removed.
+- The result is what the votes say, and limits and exemptions change only when a ballot passes.
+
+### Exemptions
+- A boat is newly excluded if, at her frozen measurements, she may race without the proposed limit
+  and couldn't with it.
+- A passed limit exempts the newly excluded boats unless more than half of their owners voted yes.
+  Each owner counts once. Exactly half isn't enough, and an owner who abstains or doesn't vote
+  hasn't voted yes.
+- Nobody gains an exemption by adding or editing a boat. An exemption covers the figure that was
+  frozen and anything nearer the limit, and nothing further out.
+- A looser limit never puts a boat out.
+
+## Other rules that a user would notice
+- Length is in whole millimeters, weight in grams and sail area in square centimeters, from 1 to
+  99,999.
+- A limit is a maximum or a minimum for one measurement. A boat that's exactly on it meets it.
+- A passed limit replaces the one of the same kind. A limit can be loosened, but not repealed.
+- Only one ballot on each measurement is open at a time.
+- A proposal is refused if it's the limit already in force, or would put a minimum above a maximum.
+- A member votes yes or no, or abstains, and can change that until the ballot ends. A member who was
+  let in after it opened can vote too, and a vote still counts if its voter leaves.
+- The proposer can withdraw a ballot until someone else has voted on it. It stays in the history.
+- A boat that's removed during a ballot stays on it, and her owner still counts. Her exemptions end
+  with her: registering her again doesn't bring them back.
+- A boat that's remeasured beyond her exemption can't race, until she's back within it.
+- If the boats or the votes change under a proposer or a measurer, their press is refused once, so
+  that they see what they're deciding.
