@@ -1,0 +1,49 @@
+// The dialog in which a member registers a boat.
+import editing { Draft }
+import widgets/dialog
+import widgets/toasts
+import ../../share/measurements { Measure }
+import ../../src/boats { Details }
+import ./layout { Field }
+
+pub view RegisterBoat(on.close) {
+  var draft = Draft<Details>.blank()
+
+  <dialog.Dialog aria-label="Register a boat" on.close={on.close()}>
+    <form
+      edits={edit @draft}
+      key={1}
+      on.submit={
+        _ = await Server.boats.register(form)
+        form.reset()
+        toasts.show("Your boat is on the register.", kind: :success)
+        on.close()
+      }
+    >
+      <h2>"Register a boat"</h2>
+      <BoatFields boat={edit @draft}/>
+      <footer>
+        <button type="button" on.click={on.close()}>"Cancel"</button>
+        <button class="primary">"Register"</button>
+      </footer>
+    </form>
+  </dialog.Dialog>
+}
+
+view BoatFields(edit boat: Draft<Details>) {
+  <div class="boat-names">
+    <Field label="Boat's name" value={edit @boat.name} required autofocus autocomplete="off"/>
+    <Field label="Sail number" value={edit @boat.sail_number} placeholder="Optional"/>
+  </div>
+  <div class="boat-figures">
+    <AmountField measure={:length} value={edit @boat.measurements.length}/>
+    <AmountField measure={:weight} value={edit @boat.measurements.weight}/>
+    <AmountField measure={:sail_area} value={edit @boat.measurements.sail_area}/>
+  </div>
+}
+
+view AmountField(measure: Measure, ...input) {
+  <div>
+    <label>"{measure.title} ({measure.unit})" <input inputmode="numeric" required .../></label>
+  </div>
+}

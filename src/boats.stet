@@ -1,0 +1,48 @@
+// The club's register of boats.
+import server/backend { Tx, User }
+import ../share/measurements { Measurements }
+import ./access
+import ./account
+import ./state { Boat, State }
+
+pub type BoatName = state.BoatName
+pub type SailNumber = state.SailNumber
+
+// What an owner types about their boat.
+pub data Details { name: BoatName, sail_number: SailNumber, measurements: Measurements }
+
+pub data ListedBoat { key id: Text, details: Details, owner: Text, is_mine: Bool }
+
+fn details_of(boat: Boat) -> Details {
+  Details { name: boat.name, sail_number: boat.sail_number, measurements: boat.measurements }
+}
+
+// Describes these boats as `user` sees them, in the order that they were registered.
+pub fn listed(db: State, user: User, boats: Map<Text, Boat>) -> List<ListedBoat> {
+  boats.map((id, boat) => ListedBoat {
+    id,
+    details: details_of(boat),
+    owner: account.name_of(db, boat.owner_id),
+    is_mine: boat.owner_id == user.id,
+  })
+}
+
+export query fleet(user: User, db: State) -> List<ListedBoat> {
+  listed(db, user, access.fleet(db, user))
+}
+
+// Returns the new boat's id.
+export mutation register(edit db: State, edit tx: Tx, details: Details) -> Text {
+  Details { name, sail_number, measurements } = details
+  id = tx.new_id()
+  db.boats.insert(id, Boat {
+    owner_id: tx.user_id,
+    name,
+    sail_number,
+    measurements,
+    measured_at: tx.now,
+    measured_by_id: tx.user_id,
+  })
+
+  id
+}

@@ -1,0 +1,44 @@
+import test_tabs { css, open_tab }
+import server/scenarios { TestClient, anonymous, kill, start }
+import ./account { join_by_form, joined }
+import ./main { play }
+
+pub fn details(name: Str, length: Int, weight: Int = 4_000, sail_area: Int = 6_000) -> Details {
+  Details { name, sail_number: "", measurements: Measurements { length, weight, sail_area } }
+}
+
+test "a boat is registered once, even if that's sent again after a restart" with scenarios {
+  play(() => {
+    ann = joined("ann")
+    same_call = ann.with_header("idempotency-key", "k1")
+    id = same_call.send(Server.boats.register(details("Osprey", 1_000)))
+    kill()
+    start([])
+    expect same_call.send(Server.boats.register(details("Osprey", 1_000))) == id
+    expect ann.send(Server.boats.fleet()).size == 1
+    expect anonymous().send(Server.boats.fleet()) fails e and e.kind is :signed_out
+  })
+}
+
+test "a member registers a boat, and a figure that's no good is explained"
+    with scenarios, test_tabs {
+  play(() => {
+    _ = joined("bo").send(Server.boats.register(details("Tern", 650, 1_200, 2_226)))
+    tab = open_tab("/")
+    join_by_form(tab, "ann")
+    tab.click("Register a boat")
+    tab.type("Boat's name", "Osprey")
+    tab.type("Length (mm)", "0")
+    tab.type("Weight (g)", "4100")
+    tab.type("Sail area (cm²)", "5900")
+    tab.click("Register")
+    expect tab.is_visible("Enter a whole number from 1 to 99,999.")
+
+    tab.type("Length (mm)", "1000")
+    tab.click("Register")
+    expect tab.texts(css("tbody td")) == [
+      "Osprey", "ann", "1,000 mm", "4,100 g", "5,900 cm²",
+      "Tern", "bo", "650 mm", "1,200 g", "2,226 cm²",
+    ]
+  })
+}
