@@ -15,3 +15,7 @@ fieldset[name=code] { display: contents }
 .sail-number { margin-inline-start: .5em; color: var(--muted-foreground); font-size: .85em; font-weight: 400 }
 .boat-names { display: grid; grid-template-columns: 2fr 1fr; gap: .75rem }
 .boat-figures { display: grid; grid-template-columns: repeat(3, 1fr); gap: .75rem }
+.account { align-items: start }
+.refusal { justify-items: center; align-items: center; margin-top: 12vh; padding: 2rem; text-align: center }
+.refusal > svg { width: 2.5rem; height: 2.5rem; color: var(--primary-text) }
+.refusal h1 { font-size: 1.35rem }

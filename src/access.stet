@@ -1,8 +1,29 @@
-// Who may do what. Queries and mutations get their rows from these functions, and don't test the
-// user themselves.
+// Who may see and do what. Queries and mutations get their rows from these functions, and don't
+// test the user themselves.
 
-import server/backend { User }
+import calls
+import server/backend { Tx, User }
+import ./roles { Role }
 import ./state { Boat, State }
 
+// Someone who has been let in. Only this module can make one, so whatever takes a Member is closed
+// to strangers.
+pub check Member { pub readonly id: Text, rank: Int }
+
+pub fn member(user: User) -> Member { admitted(user.id, user.role) }
+
+// A mutation asks its transaction who is acting, since that's whom `State.rules` judges.
+pub fn acting_member(tx: Tx) -> Member { admitted(tx.user_id, tx.role) }
+
+fn admitted(id: Str, rank: Int) -> Member {
+  if rank < Role.member.rank {
+    fail calls.forbidden("You've joined. Now the secretary or the measurer has to let you in.")
+  }
+
+  Member { id, rank }
+}
+
+// ## Boats
+
 // Every boat, by id.
-pub fn fleet(db: State, _user: User) -> Map<Text, Boat> { db.boats.all().to_map() }
+pub fn fleet(db: State, _member: Member) -> Map<Text, Boat> { db.boats.all().to_map() }

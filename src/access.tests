@@ -3,53 +3,58 @@ import server/scenarios { anonymous }
 import server/two_worlds
 import ./account { joined, signed_in }
 import ./main { play }
-import ./people { invited }
+import ./people { invited, new_member }
 
-// This fails if a user can see or change what's another's, or use what's only for staff. It finds
-// each export by itself, so only what the whole club shares is listed here.
-test "each route keeps users apart" with scenarios {
+// The club's members share all of its data, so this tests the roles: it tries each export,
+// including any that's added later, as everyone who should be refused it.
+test "each route refuses those who may not use it" with scenarios {
   set_time_limit(5m)
-  access_test.run(play, set_up_users, [
-    :shared("/_calls/account/join"),
-    :shared("/_calls/reset/*"),
-    :shared("/_calls/boats/fleet"),
-  ])
+  access_test.run(play, set_up_users, [:shared("/*")])
 }
 
-// The test above lets a `:shared` route send anything. This one plays a scene twice, changing only
-// a secret, and fails if any route then sends an outsider something different. Copy it for each
-// thing that your app hides, such as a private title or a bid.
+// This plays a scene twice, changing only a secret, and fails if any route then sends an outsider
+// something different.
 test "only staff can tell what a member's email address is" with scenarios {
   set_time_limit(5m)
   two_worlds.run(play, worlds => {
-    (admin, (bo, _)) = (signed_in("admin"), invited("bo"))
+    (measurer, (bo, _)) = (signed_in("measurer"), invited("bo"))
     _ = worlds.secretly_either(
-      owner: admin,
+      owner: measurer,
       outsiders: [bo, anonymous()],
-      () => admin.post_call(Server.people.invite("Ann", "ann@example.com", :member)),
-      () => admin.post_call(Server.people.invite("Ann", "amy@example.com", :member)),
+      () => measurer.post_call(Server.people.invite("Ann", "ann@example.com", :member)),
+      () => measurer.post_call(Server.people.invite("Ann", "amy@example.com", :member)),
     )
   })
 }
 
-// List what a lower role may use after `except`, so that a route that's added later is refused too.
-const only_for_admins = """
+// Each of these lists what a role may use after `except`, so that a later route is refused too.
+const not_for_secretaries = """
   /_calls/people/* except /_calls/people/list /_calls/people/invite /_calls/people/withdraw
-  /_calls/people/set_disabled
+  /_calls/people/set_disabled /_calls/people/let_in
+  """
+
+const not_for_strangers = """
+  /_calls/* except /_calls/account/* /_calls/reset/* /_calls/session /_calls/sign_out
   """
 
 // This is called for each of two users, on one server. If the test can't make an export work, it
-// prints a line to add here, and a release waits for that.
+// prints a line to add here.
 fn set_up_users(name: Str) -> Customer {
-  (user, signed_out, admin) = (joined(name), joined("old-{name}"), signed_in("admin"))
+  (user, measurer) = (new_member(name), signed_in("measurer"))
+  (stranger, signed_out) = (joined("new-{name}"), joined("old-{name}"))
   expect signed_out.post("/_calls/sign_out", "").status() == 204
-  ((clerk, _), (leaver, leaver_id)) =
-    (invited("clerk-{name}", :staff), invited("left-{name}", :staff))
+  (secretary, _) = invited("clerk-{name}", :secretary)
+  (leaver, leaver_id) = invited("left-{name}", :secretary)
+  measurer.send(Server.people.set_disabled(leaver_id, true))
   Customer {
     people: [user],
-    staff: [copy admin, copy clerk],  // They may see every user's data.
+    staff: [measurer, copy secretary],
     staff_only: ["/_calls/people/*"],
-    refused: [(signed_out, "/_calls/account/my_name"), (clerk, only_for_admins)],
-    leavers: [(leaver, admin.new_call(Server.people.set_disabled(leaver_id, true)))],
+    refused: [
+      (signed_out, "/_calls/account/me"),
+      (stranger, not_for_strangers),
+      (leaver, not_for_strangers),
+      (secretary, not_for_secretaries),
+    ],
   }
 }

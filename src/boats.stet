@@ -1,7 +1,7 @@
 // The club's register of boats.
 import server/backend { Tx, User }
 import ../share/measurements { Measurements }
-import ./access
+import ./access { Member }
 import ./account
 import ./state { Boat, State }
 
@@ -17,31 +17,33 @@ fn details_of(boat: Boat) -> Details {
   Details { name: boat.name, sail_number: boat.sail_number, measurements: boat.measurements }
 }
 
-// Describes these boats as `user` sees them, in the order that they were registered.
-pub fn listed(db: State, user: User, boats: Map<Text, Boat>) -> List<ListedBoat> {
+// Describes these boats as `member` sees them, in the order that they were registered.
+pub fn listed(db: State, member: Member, boats: Map<Text, Boat>) -> List<ListedBoat> {
   boats.map((id, boat) => ListedBoat {
     id,
     details: details_of(boat),
     owner: account.name_of(db, boat.owner_id),
-    is_mine: boat.owner_id == user.id,
+    is_mine: boat.owner_id == member.id,
   })
 }
 
 export query fleet(user: User, db: State) -> List<ListedBoat> {
-  listed(db, user, access.fleet(db, user))
+  member = access.member(user)
+  listed(db, member, access.fleet(db, member))
 }
 
 // Returns the new boat's id.
 export mutation register(edit db: State, edit tx: Tx, details: Details) -> Text {
+  member = access.acting_member(tx)
   Details { name, sail_number, measurements } = details
   id = tx.new_id()
   db.boats.insert(id, Boat {
-    owner_id: tx.user_id,
+    owner_id: member.id,
     name,
     sail_number,
     measurements,
     measured_at: tx.now,
-    measured_by_id: tx.user_id,
+    measured_by_id: member.id,
   })
 
   id

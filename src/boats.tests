@@ -1,7 +1,7 @@
-import test_tabs { css, open_tab }
+import test_tabs { css }
 import server/scenarios { TestClient, anonymous, kill, start }
-import ./account { join_by_form, joined }
 import ./main { play }
+import ./people { new_member }
 
 pub fn details(name: Str, length: Int, weight: Int = 4_000, sail_area: Int = 6_000) -> Details {
   Details { name, sail_number: "", measurements: Measurements { length, weight, sail_area } }
@@ -9,7 +9,7 @@ pub fn details(name: Str, length: Int, weight: Int = 4_000, sail_area: Int = 6_0
 
 test "a boat is registered once, even if that's sent again after a restart" with scenarios {
   play(() => {
-    ann = joined("ann")
+    ann = new_member("ann")
     same_call = ann.with_header("idempotency-key", "k1")
     id = same_call.send(Server.boats.register(details("Osprey", 1_000)))
     kill()
@@ -23,9 +23,8 @@ test "a boat is registered once, even if that's sent again after a restart" with
 test "a member registers a boat, and a figure that's no good is explained"
     with scenarios, test_tabs {
   play(() => {
-    _ = joined("bo").send(Server.boats.register(details("Tern", 650, 1_200, 2_226)))
-    tab = open_tab("/")
-    join_by_form(tab, "ann")
+    _ = new_member("bo").send(Server.boats.register(details("Tern", 650, 1_200, 2_226)))
+    tab = new_member("ann").open_tab("/")
     tab.click("Register a boat")
     tab.type("Boat's name", "Osprey")
     tab.type("Length (mm)", "0")

@@ -39,19 +39,18 @@ pub const store_options: saved_state.Options = saved_state.Options {
   members: members.Options {
     token_transport: :cookie,
     names: :confirmed_emails,
-    // So that an admin who leaves can be removed by another. Any admin can then demote or disable
-    // the rest, so say that in your README.
-    top_role: Role.admin.rank(),
+    // So that a measurer who leaves can be removed by another.
+    top_role: Role.measurer.rank,
   },
 }
 
 pub State is saved_state.Stored {
   keeps_members = true
   keeps_jobs = true
-  staff_role = Role.staff.rank()  // The lowest rank for an export that takes `Staff`.
+  staff_role = Role.secretary.rank  // The lowest rank for an export that takes `Staff`.
 
   // This runs after every change, whichever mutation, job or sign-up made it. If a rule is broken,
-  // nothing is saved. To add a rule, copy one of these, and test it in state.tests.
+  // nothing is saved. state.tests breaks each of them on purpose.
   fn rules(before: State, after: State, edit tx: saved_state.Tx) {
     // A new table won't compile until it's listed here. Give it a rule, or write `name: _`.
     State { names, boats } = after
@@ -59,8 +58,13 @@ pub State is saved_state.Stored {
     only_own_name = names.all_changes(before.names, (member_id, _, _) => member_id == tx.user_id)
     tx.guard_rule(
       "only staff can set someone else's name",
-      only_own_name or tx.role >= Role.staff.rank(),
+      only_own_name or tx.role >= Role.secretary.rank,
     )
+
+    is_member = tx.role >= Role.member.rank
+    boats_by_members = boats.all_changes(before.boats, (_, _, _) => is_member)
+    kept_boats_by_members = tx.keeps_rule("only a member changes the fleet", boats_by_members)
+    proved require kept_boats_by_members
 
     keeps_owner = boats.all_changes(before.boats, (_, old_boat, new_boat) => {
       boat = new_boat else return true

@@ -1,6 +1,7 @@
 // What the screens share.
 import avatar { Avatar }
 import icons { Icon }
+import router
 import widgets/toasts
 import ../../src/account
 import ./sign_in { SignInAgain }
@@ -23,7 +24,7 @@ pub view Porch(children: view()) in Layout { <main class="flow narrow">children(
 
 // Goes around the screens that need an account.
 pub view Shell(children: view()) in Layout {
-  live name = await Server.account.my_name()
+  live me = await Server.account.me()
 
   // Shows what the rest of the club does meanwhile.
   task live { await Server.follow_changes() }
@@ -31,16 +32,33 @@ pub view Shell(children: view()) in Layout {
   <div class="shell">
     <header>
       <a class="brand" href="/"><Icon name={icons.sailboat}/>"Whose Boat Would Be Out"</a>
+      <nav>
+        if @me.role is not :waiting {
+          <NavLink href="/" sections={[""]} icon={icons.sailboat}>"Fleet"</NavLink>
+        }
+        if @me.is_staff {
+          <NavLink href="/people" sections={["people"]} icon={icons.users}>"People"</NavLink>
+        }
+      </nav>
       <div class="row end">
         <a class="me" href="/account" aria-label="Your account">
-          <Avatar name={@name}/>
-          <span class="wide-only">{@name}</span>
+          <Avatar name={@me.name}/>
+          <span class="wide-only">{@me.name}</span>
         </a>
         <button class="ghost small" on.click={Server.sign_out("/")}>"Sign out"</button>
       </div>
     </header>
     <main class="flow">children()</main>
   </div>
+}
+
+// `sections` are the first segments of the addresses at which this link is the current one.
+view NavLink(href: Href, sections: List<Text>, icon: icons.Drawing, children: view()) {
+  live is_current = sections.has(router.segments().first() else "")
+
+  <a href={href} aria-current={if @is_current { "page" }}>
+    <Icon name={icon}/>children()
+  </a>
 }
 
 // An input and its label. If what's typed is refused, Stet puts the reason after the label, inside
