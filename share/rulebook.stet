@@ -1,0 +1,88 @@
+// The limits that are in force and the exemptions from them, which together say who may race. The
+// page shares this code with the server, so a preview can't disagree with a result.
+import ./limits { Limit }
+import ./measurements { Amount, Measurements }
+
+// `figure` is the boat's measurement as the ballot froze it.
+pub data Exemption { figure: Amount, ballot: Int }
+
+// A limit, the ballot that passed it, and its exemptions by boat id.
+pub data Rule { limit: Limit, ballot: Int, exemptions: Map<Text, Exemption> }
+
+// How a boat stands with one limit. `outgrown` is for one that has been remeasured beyond her
+// exemption.
+pub type Verdict = meets | exempt(Exemption) | outgrown(Exemption) | breaks
+
+pub fn Verdict.lets_race(self) -> Bool { self is :meets | :exempt(_) }
+
+fn judge(limit: Limit, exemption: Exemption?, boat: Measurements) -> Verdict {
+  figure = boat.get(limit.measure)
+  if limit.admits(figure) { return :meets }
+  held = exemption else return :breaks
+  if limit.excess(figure) <= limit.excess(held.figure) { :exempt(held) } else { :outgrown(held) }
+}
+
+pub fn Rule.verdict(self, boat_id: Str, boat: Measurements) -> Verdict {
+  // No edit takes a boat further outside a limit than her exemption's figure and leaves her racing.
+  claim result.lets_race()
+    == (@limit.admits(boat.get(@limit.measure))
+      or (@exemptions.get(boat_id) is some(held)
+        and Limit { ..@limit, amount: held.figure }.admits(boat.get(@limit.measure))))
+
+  judge(@limit, @exemptions.get(boat_id), boat)
+}
+
+// It has one rule of each kind at most, in the order that they were passed.
+pub data Rulebook { rules: List<Rule> = [] }
+
+pub fn Rulebook.may_race(self, boat_id: Str, boat: Measurements) -> Bool {
+  @rules.all(rule => rule.verdict(boat_id, boat).lets_race())
+}
+
+// The rule that `limit` would take the place of.
+pub fn Rulebook.replaced_by(self, limit: Limit) -> Rule? {
+  @rules.first_where(rule => rule.limit.is_same_kind(limit))
+}
+
+// The rule that `limit` would become if it exempted nobody new. Exemptions carry over to a looser
+// limit, and end at a tighter one.
+pub fn Rulebook.rule_for(self, limit: Limit, ballot: Int = 0) -> Rule {
+  var rule = Rule { limit, ballot, exemptions: Map() }
+  if @replaced_by(limit) is some(earlier) and limit.loosens(earlier.limit) {
+    rule.exemptions = earlier.exemptions
+  }
+
+  rule
+}
+
+// The rulebook once `rule` has taken the place of the one of its kind.
+pub fn Rulebook.amended(self, rule: Rule) -> Rulebook {
+  var rules = @rules.filter(other => not other.limit.is_same_kind(rule.limit))
+  rules.push(rule)
+  Rulebook { rules }
+}
+
+// Whether a boat may race now, and couldn't under `limit` without a new exemption.
+pub fn Rulebook.newly_excludes(self, limit: Limit, boat_id: Str, boat: Measurements) -> Bool {
+  claim result
+    == (@may_race(boat_id, boat) and not @amended(@rule_for(limit)).may_race(boat_id, boat))
+
+  // A looser limit never puts a boat out.
+  claim if @replaced_by(limit) is some(earlier) and limit.loosens(earlier.limit) { not result }
+
+  @may_race(boat_id, boat) and not @rule_for(limit).verdict(boat_id, boat).lets_race()
+}
+
+// What a proposed limit would do to a boat, before any new exemptions.
+pub type Effect = newly_excluded | let_back_in | still_exempt | still_races | already_out
+
+pub fn Rulebook.effect(self, limit: Limit, boat_id: Str, boat: Measurements) -> Effect {
+  claim (result is :newly_excluded) == @newly_excludes(limit, boat_id, boat)
+
+  if @newly_excludes(limit, boat_id, boat) { return :newly_excluded }
+  if @may_race(boat_id, boat) {
+    return if limit.admits(boat.get(limit.measure)) { :still_races } else { :still_exempt }
+  }
+
+  if @amended(@rule_for(limit)).may_race(boat_id, boat) { :let_back_in } else { :already_out }
+}
