@@ -1,7 +1,7 @@
 // These tests break each rule in `State.rules` on purpose. The mutations never do, so nothing else
 // would notice if a rule were weakened or removed.
 
-fn boat_of(owner_id: Str, length: Int = 1_000) -> Boat {
+pub fn boat_of(owner_id: Str, length: Int = 1_000) -> Boat {
   Boat {
     owner_id,
     name: "Osprey",

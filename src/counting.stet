@@ -1,0 +1,115 @@
+// Counts a ballot, and works out what it does to the rulebook. `fleet` is always the one that the
+// ballot froze, by boat id, and `votes` is by voter id.
+import ../share/count { Choice, Count }
+import ../share/limits { Limit }
+import ../share/rulebook { Exemption, Rule, Rulebook }
+import ./state { Boat }
+
+pub type Fleet = Map<Text, Boat>
+pub type Votes = Map<Text, Choice>
+
+pub fn newly_excluded(book: Rulebook, limit: Limit, fleet: Fleet) -> Fleet {
+  claim every id: Text {
+    result.get(id)
+      == if fleet.get(id) is some(boat) and book.newly_excludes(limit, id, boat.measurements) {
+        some(boat)
+      } else {
+        none
+      }
+  }
+
+  fleet.filter((id, boat) => book.newly_excludes(limit, id, boat.measurements))
+}
+
+// The owners of the newly excluded boats. It's a set, so owning three of them counts for no more
+// than owning one.
+fn affected_owners(book: Rulebook, limit: Limit, fleet: Fleet) -> Set<Text> {
+  claim every owner_id: Text {
+    result.has(owner_id) == any id, boat in fleet {
+      boat.owner_id == owner_id and book.newly_excludes(limit, id, boat.measurements)
+    }
+  }
+
+  var owners = Set<Text>()
+  for _, boat in newly_excluded(book, limit, fleet) { owners.add(boat.owner_id) }
+  owners
+}
+
+pub fn count(book: Rulebook, limit: Limit, fleet: Fleet, votes: Votes) -> Count {
+  claim result.yes == votes.values().count(choice => choice == :yes)
+  claim result.no == votes.values().count(choice => choice == :no)
+
+  spec affected = affected_owners(book, limit, fleet)
+  claim result.owners == affected.size
+  claim result.owners_for == votes.count((id, choice) => affected.has(id) and choice == :yes)
+
+  owners = affected_owners(book, limit, fleet)
+  Count {
+    yes: votes.count((_, choice) => choice is :yes),
+    no: votes.count((_, choice) => choice is :no),
+    abstentions: votes.count((_, choice) => choice is :abstain),
+    boats: newly_excluded(book, limit, fleet).size,
+    owners: owners.size,
+    owners_for: votes.count((voter_id, choice) => choice is :yes and owners.has(voter_id)),
+  }
+}
+
+// Returns the rulebook as ballot `number` leaves it.
+pub fn enact(book: Rulebook, number: Int, limit: Limit, fleet: Fleet, totals: Count) -> Rulebook {
+  spec passes = totals.yes > totals.no
+  spec most_agree = 2 * totals.owners_for > totals.owners
+
+  claim if passes {
+    any rule in result.rules { rule.limit == limit }
+  } else {
+    result == book
+  }
+
+  // This is the brief's rule.
+  claim every id, boat in fleet {
+    if passes and book.newly_excludes(limit, id, boat.measurements) {
+      result.may_race(id, boat.measurements) == not most_agree
+    }
+  }
+
+  // No boat that could race is put out, unless most of the affected owners agreed.
+  claim every id, boat in fleet {
+    if book.may_race(id, boat.measurements) { most_agree or result.may_race(id, boat.measurements) }
+  }
+
+  // A new exemption only goes to a boat that was racing at her frozen figures, and is for those.
+  claim every rule in result.rules {
+    every id, exemption in rule.exemptions {
+      (any earlier in book.rules {
+        earlier.limit.is_same_kind(rule.limit) and earlier.exemptions.get(id) == exemption
+      })
+        or (fleet.get(id) is some(boat)
+          and book.may_race(id, boat.measurements)
+          and exemption.figure == boat.measurements.get(rule.limit.measure))
+    }
+  }
+
+  if not totals.passes() { return book }
+  rule = book.rule_for(limit, ballot: number)
+  if not totals.exempts() { return book.amended(rule) }
+  book.amended(with_exemptions(rule, newly_excluded(book, limit, fleet)))
+}
+
+fn with_exemptions(rule: Rule, boats: Fleet) -> Rule {
+  claim result.limit == rule.limit and result.ballot == rule.ballot
+  claim every id: Text {
+    if boats.get(id) is some(boat) {
+      result.exemptions.get(id) == exemption_for(rule, boat)
+    } else {
+      result.exemptions.get(id) == rule.exemptions.get(id)
+    }
+  }
+
+  var exemptions = copy rule.exemptions
+  for id, boat in boats { exemptions[id] = exemption_for(rule, boat) }
+  Rule { ..rule, exemptions }
+}
+
+fn exemption_for(rule: Rule, boat: Boat) -> Exemption {
+  Exemption { figure: boat.measurements.get(rule.limit.measure), ballot: rule.ballot }
+}
