@@ -44,6 +44,13 @@ pub fn Rulebook.replaced_by(self, limit: Limit) -> Rule? {
   @rules.first_where(rule => rule.limit.is_same_kind(limit))
 }
 
+// Says why `limit` can't be put to a ballot, or returns none if it can.
+pub fn Rulebook.objection_to(self, limit: Limit) -> Text? {
+  if @rules.any(rule => rule.limit == limit) { return "That limit is already in force." }
+  opposite = (try @rules.first_where(rule => limit.contradicts(rule.limit))).limit
+  "No boat could meet both that and the {opposite.kind_text()} of {opposite.amount_text()}."
+}
+
 // The rule that `limit` would become if it exempted nobody new. Exemptions carry over to a looser
 // limit, and end at a tighter one.
 pub fn Rulebook.rule_for(self, limit: Limit, ballot: Int = 0) -> Rule {

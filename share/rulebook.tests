@@ -1,4 +1,4 @@
-import ./limits { max_length, min_weight }
+import ./limits { max_length, min_length, min_weight }
 
 fn hull(length: Amount, weight: Amount = 4_000) -> Measurements {
   Measurements { length, weight, sail_area: 6_000 }
@@ -54,4 +54,11 @@ test "a looser limit keeps its exemptions, and may let boats back in" {
 test "a limit replaces only the one of its kind" {
   amended = sample().amended(sample().rule_for(max_length(980), ballot: 3))
   expect amended.rules.map(rule => rule.limit) == [min_weight(4_000), max_length(980)]
+}
+
+test "a limit can't be proposed if it's in force, or no boat could meet it" {
+  expect sample().objection_to(max_length(1_000)) == "That limit is already in force."
+  expect sample().objection_to(min_length(1_001))
+    == "No boat could meet both that and the maximum length of 1,000 mm."
+  expect sample().objection_to(each(min_length(1_000), max_length(999))) is none
 }

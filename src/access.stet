@@ -3,8 +3,9 @@
 
 import calls
 import server/backend { Tx, User }
+import ../share/rulebook { Rulebook }
 import ./roles { Role }
-import ./state { Boat, State }
+import ./state { Ballot, Boat, State }
 
 // Someone who has been let in. Only this module can make one, so whatever takes a Member is closed
 // to strangers.
@@ -26,4 +27,15 @@ fn admitted(id: Str, rank: Int) -> Member {
 // ## Boats
 
 // Every boat, by id.
-pub fn fleet(db: State, _member: Member) -> Map<Text, Boat> { db.boats.all().to_map() }
+pub fn fleet(db: State, _member: Member) -> Map<Text, Boat> { db.fleet() }
+
+// ## Limits and ballots
+
+pub fn rulebook(db: State, _member: Member) -> Rulebook { db.rulebook }
+
+// Every ballot, by number.
+pub fn ballots(db: State, _member: Member) -> Map<Int, Ballot> { db.ballots.all().to_map() }
+
+pub fn open_ballots(db: State, member: Member) -> Map<Int, Ballot> {
+  ballots(db, member).filter((_, ballot) => ballot.status is :open)
+}

@@ -7,6 +7,11 @@ pub fn details(name: Str, length: Int, weight: Int = 4_000, sail_area: Int = 6_0
   Details { name, sail_number: "", measurements: Measurements { length, weight, sail_area } }
 }
 
+// Returns the boat's id.
+pub fn add_boat(owner: TestClient, name: Str, length: Int, weight: Int = 4_000) -> Text {
+  owner.send(Server.boats.register(details(name, length, weight)))
+}
+
 test "a boat is registered once, even if that's sent again after a restart" with scenarios {
   play(() => {
     ann = new_member("ann")

@@ -3,8 +3,11 @@
 import server/members
 import server/saved_state
 import server/store
+import ../share/limits { Limit }
 import ../share/measurements { Measurements }
+import ../share/rulebook { Rulebook }
 import ./roles { Role }
+import ./rules
 
 // A form shows the message that follows each `where`.
 pub type UserName = Text
@@ -24,11 +27,31 @@ pub data Boat {
   measured_by_id: Text,
 }
 
+pub type Reason = Text where it.char_count() <= 1_000, "Keep the reason to 1,000 characters."
+
+// All that's fixed when a ballot opens. `fleet` is a copy of every boat, by id.
+pub data Proposal {
+  proposer_id: Text,
+  limit: Limit,
+  reason: Reason,
+  opened_at: Moment,
+  fleet: Map<Text, Boat>,
+}
+
+pub type Status = open | withdrawn
+
+pub data Ballot { proposal: Proposal, status: Status }
+
 pub type State {
   // By user id. Show these to others, and not email addresses.
   pub names: store.Table<Text, UserName> = store.Table(),
-  pub boats: store.Table<Text, Boat> = store.Table(),  // by id
+  pub boats: store.Table<Text, Boat> = store.Table(),     // by id
+  pub ballots: store.Table<Int, Ballot> = store.Table(),  // by number, from 1
+  pub rulebook: Rulebook = Rulebook {},
 }
+
+// Every boat as she is now, by id.
+pub fn State.fleet(self) -> Map<Text, Boat> { @boats.all().to_map() }
 
 pub State is store.Tables
 
@@ -49,29 +72,29 @@ pub State is saved_state.Stored {
   keeps_jobs = true
   staff_role = Role.secretary.rank  // The lowest rank for an export that takes `Staff`.
 
-  // This runs after every change, whichever mutation, job or sign-up made it. If a rule is broken,
-  // nothing is saved. state.tests breaks each of them on purpose.
+  // This runs after every change, and saves nothing if a rule is broken. Each `proved require` also
+  // has the prover show that no mutation breaks its rule, including any that's added later.
   fn rules(before: State, after: State, edit tx: saved_state.Tx) {
-    // A new table won't compile until it's listed here. Give it a rule, or write `name: _`.
-    State { names, boats } = after
+    // A new table won't compile until it's listed here, as a reminder to give it a rule.
+    State { names: _, boats: _, ballots: _, rulebook: _ } = after
 
-    only_own_name = names.all_changes(before.names, (member_id, _, _) => member_id == tx.user_id)
-    tx.guard_rule(
-      "only staff can set someone else's name",
-      only_own_name or tx.role >= Role.secretary.rank,
-    )
+    own_names = rules.names_are_their_own(before, after, tx)
+    tx.guard_rule("only staff can set someone else's name", own_names)
 
-    is_member = tx.role >= Role.member.rank
-    boats_by_members = boats.all_changes(before.boats, (_, _, _) => is_member)
-    kept_boats_by_members = tx.keeps_rule("only a member changes the fleet", boats_by_members)
-    proved require kept_boats_by_members
+    by_members = rules.only_members_act(before, after, tx)
+    kept_by_members = tx.keeps_rule("only a member changes anything in the club", by_members)
+    proved require kept_by_members
 
-    keeps_owner = boats.all_changes(before.boats, (_, old_boat, new_boat) => {
-      boat = new_boat else return true
-      boat.owner_id == (old_boat?.owner_id else tx.user_id)
-    })
-
-    kept_owners = tx.keeps_rule("a boat belongs for good to whoever registered her", keeps_owner)
+    owners = rules.boats_keep_their_owners(before, after, tx)
+    kept_owners = tx.keeps_rule("a boat belongs for good to whoever registered her", owners)
     proved require kept_owners
+
+    opening = rules.ballots_open_on_the_real_fleet(before, after, tx)
+    kept_opening = tx.keeps_rule("a ballot opens on the fleet as it is", opening)
+    proved require kept_opening
+
+    frozen = rules.proposals_are_frozen(before, after)
+    kept_frozen = tx.keeps_rule("a ballot's limit and measurements never change", frozen)
+    proved require kept_frozen
   }
 }

@@ -1,0 +1,41 @@
+// Proposing a limit, which opens a ballot on it.
+import calls { Seen }
+import server/backend { Tx }
+import ../share/limits { Limit }
+import ../share/measurements { Measure }
+import ./access { Member }
+import ./counting
+import ./state { Ballot, Proposal, State }
+
+pub type Reason = state.Reason
+
+// A limit, and the ids of the boats that its proposer was shown it would newly exclude.
+pub data Preview { limit: Limit, excluded_ids: Set<Text> }
+
+// Returns the ballot's number.
+export mutation propose(edit db: State, edit tx: Tx, seen: Seen<Preview>, reason: Reason) -> Int {
+  member = access.acting_member(tx)
+  (limit, fleet, book) = (seen.value.limit, access.fleet(db, member), access.rulebook(db, member))
+  if book.objection_to(limit) is some(objection) { fail calls.invalid(objection) }
+  check_no_rival(db, member, limit.measure)
+
+  excluded_ids = Set.of(counting.newly_excluded(book, limit, fleet).keys())
+  seen.check_unchanged(
+    Preview { limit, excluded_ids },
+    message: "The boats that would be out have just changed. Check the list, and try again.",
+  )
+
+  number = db.ballots.size() + 1
+  proposal = Proposal { proposer_id: member.id, limit, reason, opened_at: tx.now, fleet }
+  db.ballots.insert(number, Ballot { proposal, status: :open })
+  number
+}
+
+// Two ballots on one measurement could overturn or contradict each other.
+fn check_no_rival(db: State, member: Member, measure: Measure) {
+  for number, ballot in access.open_ballots(db, member) {
+    if ballot.proposal.limit.measure == measure {
+      fail calls.invalid("Ballot {number} on {measure.noun} is open, and has to end first.")
+    }
+  }
+}

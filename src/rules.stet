@@ -1,0 +1,44 @@
+// The tests behind `State.rules`. Each looks at the State before and after one change, and says
+// whether that change kept one rule. state.tests breaks each of them on purpose.
+import server/backend { Tx }
+import ./roles { Role }
+import ./state { State }
+
+// ## People and boats
+
+pub fn names_are_their_own(before: State, after: State, tx: Tx) -> Bool {
+  tx.role >= Role.secretary.rank
+    or after.names.all_changes(before.names, (id, _, _) => id == tx.user_id)
+}
+
+pub fn only_members_act(before: State, after: State, tx: Tx) -> Bool {
+  tx.role >= Role.member.rank
+    or (after.boats.all_changes(before.boats, (_, _, _) => false)
+      and after.ballots.all_changes(before.ballots, (_, _, _) => false))
+}
+
+pub fn boats_keep_their_owners(before: State, after: State, tx: Tx) -> Bool {
+  after.boats.all_changes(before.boats, (_, old_boat, new_boat) => {
+    boat = new_boat else return true
+    boat.owner_id == (old_boat?.owner_id else tx.user_id)
+  })
+}
+
+// ## Ballots
+
+pub fn ballots_open_on_the_real_fleet(before: State, after: State, tx: Tx) -> Bool {
+  after.ballots.all_changes(before.ballots, (_, old_ballot, new_ballot) => {
+    if old_ballot is not none { return true }
+    ballot = new_ballot else return true
+    ballot.status is :open
+      and ballot.proposal.proposer_id == tx.user_id
+      and ballot.proposal.fleet == before.fleet()
+  })
+}
+
+pub fn proposals_are_frozen(before: State, after: State) -> Bool {
+  after.ballots.all_changes(before.ballots, (_, old_ballot, new_ballot) => {
+    earlier = old_ballot else return true
+    new_ballot?.proposal == earlier.proposal
+  })
+}
