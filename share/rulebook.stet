@@ -1,5 +1,6 @@
 // The limits that are in force and the exemptions from them, which together say who may race. The
 // page shares this code with the server, so a preview can't disagree with a result.
+import json { Json }
 import ./limits { Limit }
 import ./measurements { Amount, Measurements }
 
@@ -34,6 +35,9 @@ pub fn Rule.verdict(self, boat_id: Str, boat: Measurements) -> Verdict {
 
 // It has one rule of each kind at most, in the order that they were passed.
 pub data Rulebook { rules: List<Rule> = [] }
+
+// All of it is meant for every member, so it is sent as it is saved.
+pub Rulebook is Json
 
 pub fn Rulebook.may_race(self, boat_id: Str, boat: Measurements) -> Bool {
   @rules.all(rule => rule.verdict(boat_id, boat).lets_race())

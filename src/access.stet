@@ -3,6 +3,7 @@
 
 import calls
 import server/backend { Tx, User }
+import ../share/count { Choice }
 import ../share/rulebook { Rulebook }
 import ./roles { Role }
 import ./state { Ballot, Boat, State }
@@ -17,6 +18,8 @@ pub fn member(user: User) -> Member { admitted(user.id, user.role) }
 pub fn acting_member(tx: Tx) -> Member { admitted(tx.user_id, tx.role) }
 
 fn admitted(id: Str, rank: Int) -> Member {
+  claim succeeds == (rank >= Role.member.rank)
+
   if rank < Role.member.rank {
     fail calls.forbidden("You've joined. Now the secretary or the measurer has to let you in.")
   }
@@ -39,3 +42,16 @@ pub fn ballots(db: State, _member: Member) -> Map<Int, Ballot> { db.ballots.all(
 pub fn open_ballots(db: State, member: Member) -> Map<Int, Ballot> {
   ballots(db, member).filter((_, ballot) => ballot.status is :open)
 }
+
+pub fn ballot(db: State, _member: Member, number: Int) -> Ballot {
+  db.ballots.get(number) else fail calls.not_found("There's no such ballot.")
+}
+
+pub fn open_ballot(db: State, member: Member, number: Int) -> Ballot {
+  found = ballot(db, member, number)
+  if found.status is not :open { fail calls.invalid("This ballot has already ended.") }
+  found
+}
+
+// Members vote openly, so each of them may read every vote.
+pub fn votes(db: State, _member: Member, number: Int) -> Map<Text, Choice> { db.votes_on(number) }

@@ -1,9 +1,13 @@
 import server/access_test { Customer }
 import server/scenarios { anonymous }
 import server/two_worlds
+import ../share/limits { max_length }
 import ./account { joined, signed_in }
+import ./boats { add_boat }
 import ./main { play }
 import ./people { invited, new_member }
+import ./proposing { proposal }
+import ./voting
 
 // The club's members share all of its data, so this tests the roles: it tries each export,
 // including any that's added later, as everyone who should be refused it.
@@ -24,6 +28,20 @@ test "only staff can tell what a member's email address is" with scenarios {
       () => measurer.post_call(Server.people.invite("Ann", "ann@example.com", :member)),
       () => measurer.post_call(Server.people.invite("Ann", "amy@example.com", :member)),
     )
+    _ = bo.send(proposal(max_length(1_000)))
+  })
+}
+
+test "a stranger can't tell anything about the boats, the ballots or the votes" with scenarios {
+  set_time_limit(5m)
+  two_worlds.run(play, worlds => {
+    (ann, stranger) = (new_member("ann"), joined("mal"))
+    _ = worlds.secretly(owner: ann, outsiders: [stranger, anonymous()], () => {
+      number = ann.send(proposal(max_length(1_000), [add_boat(ann, "Osprey", 1_050)]))
+      ann.post_call(Server.voting.vote(number, :yes))
+    })
+
+    expect stranger.send(proposal(max_length(900))) fails e and e.kind is :forbidden
   })
 }
 

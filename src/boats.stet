@@ -11,7 +11,15 @@ pub type SailNumber = state.SailNumber
 // What an owner types about their boat.
 pub data Details { name: BoatName, sail_number: SailNumber, measurements: Measurements }
 
-pub data ListedBoat { key id: Text, details: Details, owner: Text, is_mine: Bool }
+pub data ListedBoat {
+  key id: Text,
+  details: Details,
+  owner_id: Text,
+  owner: Text,
+  is_mine: Bool,
+  measured_at: Moment,
+  measured_by: Text,
+}
 
 fn details_of(boat: Boat) -> Details {
   Details { name: boat.name, sail_number: boat.sail_number, measurements: boat.measurements }
@@ -22,8 +30,11 @@ pub fn listed(db: State, member: Member, boats: Map<Text, Boat>) -> List<ListedB
   boats.map((id, boat) => ListedBoat {
     id,
     details: details_of(boat),
+    owner_id: boat.owner_id,
     owner: account.name_of(db, boat.owner_id),
     is_mine: boat.owner_id == member.id,
+    measured_at: boat.measured_at,
+    measured_by: account.name_of(db, boat.measured_by_id),
   })
 }
 

@@ -14,7 +14,8 @@ pub fn names_are_their_own(before: State, after: State, tx: Tx) -> Bool {
 pub fn only_members_act(before: State, after: State, tx: Tx) -> Bool {
   tx.role >= Role.member.rank
     or (after.boats.all_changes(before.boats, (_, _, _) => false)
-      and after.ballots.all_changes(before.ballots, (_, _, _) => false))
+      and after.ballots.all_changes(before.ballots, (_, _, _) => false)
+      and after.votes.all_changes(before.votes, (_, _, _) => false))
 }
 
 pub fn boats_keep_their_owners(before: State, after: State, tx: Tx) -> Bool {
@@ -40,5 +41,20 @@ pub fn proposals_are_frozen(before: State, after: State) -> Bool {
   after.ballots.all_changes(before.ballots, (_, old_ballot, new_ballot) => {
     earlier = old_ballot else return true
     new_ballot?.proposal == earlier.proposal
+  })
+}
+
+// ## Votes
+
+// A vote's key has its voter's id, so there's no room for a second.
+pub fn votes_are_their_own(before: State, after: State, tx: Tx) -> Bool {
+  after.votes.all_changes(before.votes, (key, _, vote) => {
+    key.1 == tx.user_id and vote?.owner == tx.user_id
+  })
+}
+
+pub fn votes_come_in_time(before: State, after: State) -> Bool {
+  after.votes.all_changes(before.votes, (key, _, _) => {
+    after.ballots.get(key.0) is some(ballot) and ballot.status is :open
   })
 }

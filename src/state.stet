@@ -1,8 +1,10 @@
 // What the server saves, and the rules that it follows. Rows are held in memory, and each change is
 // synced to a log on disk before the reply is sent.
 import server/members
+import server/private_rows { Private }
 import server/saved_state
 import server/store
+import ../share/count { Choice }
 import ../share/limits { Limit }
 import ../share/measurements { Measurements }
 import ../share/rulebook { Rulebook }
@@ -47,11 +49,25 @@ pub type State {
   pub names: store.Table<Text, UserName> = store.Table(),
   pub boats: store.Table<Text, Boat> = store.Table(),     // by id
   pub ballots: store.Table<Int, Ballot> = store.Table(),  // by number, from 1
+
+  // By ballot number and voter id. These would hurt most to leak outside the club.
+  pub votes: store.Table<(Int, Text), Private<Choice>> = store.Table(),
   pub rulebook: Rulebook = Rulebook {},
 }
 
 // Every boat as she is now, by id.
 pub fn State.fleet(self) -> Map<Text, Boat> { @boats.all().to_map() }
+
+// One ballot's votes, by voter id. A claim in main.stet limits who may call this.
+pub fn State.votes_on(self, number: Int) -> Map<Text, Choice> {
+  var votes = Map<Text, Choice>()
+  for row in @votes.all().under(number) {
+    vote = row.value()
+    votes[vote.owner] = vote.read(private_rows.read_as(vote.owner)) else never
+  }
+
+  votes
+}
 
 pub State is store.Tables
 
@@ -76,7 +92,7 @@ pub State is saved_state.Stored {
   // has the prover show that no mutation breaks its rule, including any that's added later.
   fn rules(before: State, after: State, edit tx: saved_state.Tx) {
     // A new table won't compile until it's listed here, as a reminder to give it a rule.
-    State { names: _, boats: _, ballots: _, rulebook: _ } = after
+    State { names: _, boats: _, ballots: _, votes: _, rulebook: _ } = after
 
     own_names = rules.names_are_their_own(before, after, tx)
     tx.guard_rule("only staff can set someone else's name", own_names)
@@ -96,5 +112,13 @@ pub State is saved_state.Stored {
     frozen = rules.proposals_are_frozen(before, after)
     kept_frozen = tx.keeps_rule("a ballot's limit and measurements never change", frozen)
     proved require kept_frozen
+
+    own_votes = rules.votes_are_their_own(before, after, tx)
+    kept_own_votes = tx.keeps_rule("each member casts one vote, and only their own", own_votes)
+    proved require kept_own_votes
+
+    in_time = rules.votes_come_in_time(before, after)
+    kept_in_time = tx.keeps_rule("votes only change while their ballot is open", in_time)
+    proved require kept_in_time
   }
 }

@@ -21,11 +21,13 @@ fn ballot_on(fleet: Map<Text, Boat>, proposer_id: Str = "bo") -> Ballot {
   Ballot { proposal, status: :open }
 }
 
-// Ann has one boat, which open ballot 1 would exclude.
+// Ann has one boat, which open ballot 1 would exclude. Bo has voted for it. Ballot 3 has ended.
 fn sample_club() -> State {
   var club = State {}
   club.boats.insert("osprey", boat_of("ann"))
   club.ballots.insert(1, ballot_on(club.fleet()))
+  club.ballots.insert(3, Ballot { ..ballot_on(club.fleet()), status: :withdrawn })
+  cast(edit club, 1, "bo")
   club
 }
 
@@ -36,6 +38,10 @@ fn is_allowed(user_id: Str, role: Role = :member, make_edit: fn(edit State)) -> 
   make_edit(edit after)
   saved_state.run_rules(before, after, edit tx)
   tx.broken_rule is none
+}
+
+fn cast(edit club: State, number: Int, voter_id: Str, choice: Choice = :yes) {
+  club.votes.put((number, voter_id), Private(voter_id, choice))
 }
 
 fn edit_ballot(edit club: State, make_edit: fn(edit Ballot)) {
@@ -57,6 +63,7 @@ test "a boat belongs for good to whoever registered her" {
 test "only a member changes anything in the club" {
   expect not is_allowed("bo", :waiting, club => club.boats.put("tern", boat_of("bo")))
   expect not is_allowed("ann", :waiting, club => club.boats.remove("osprey"))
+  expect not is_allowed("ann", :waiting, club => cast(edit club, 1, "ann"))
   expect not is_allowed("bo", :waiting, club => club.ballots.put(2, ballot_on(club.fleet())))
 }
 
@@ -80,4 +87,17 @@ test "a ballot's limit and measurements never change" {
       ballot.proposal.fleet[each("osprey", "tern")] = boat_of("ann", 1_200)
     })
   })
+}
+
+test "each member casts one vote, and only their own" {
+  expect is_allowed("ann", club => cast(edit club, 1, "ann"))
+  expect is_allowed("bo", club => cast(edit club, 1, "bo", :no))
+  expect not is_allowed("bo", :measurer, club => cast(edit club, 1, "ann"))
+  expect not is_allowed("ann", :measurer, club => club.votes.remove((1, "bo")))
+  expect not is_allowed("bo", club => club.votes.put((1, "bo again"), Private("bo", Choice.yes)))
+  expect not is_allowed("bo", club => club.votes.put((1, "bo"), Private("ann", Choice.yes)))
+}
+
+test "votes only change while their ballot is open" {
+  expect not is_allowed("ann", club => cast(edit club, each(2, 3), "ann"))
 }

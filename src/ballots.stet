@@ -1,0 +1,57 @@
+// What members see of a ballot.
+import server/backend { User }
+import ../share/count { Choice, Count }
+import ../share/limits { Limit }
+import ../share/rulebook { Rulebook }
+import ./access { Member }
+import ./account
+import ./boats { ListedBoat }
+import ./counting
+import ./state { Ballot, State }
+
+pub type Stage = open | withdrawn
+
+// `rulebook` is the one that the proposal is compared with, and `fleet` is the frozen one.
+pub data ShownBallot {
+  key number: Int,
+  limit: Limit,
+  reason: Text,
+  proposer: Text,
+  opened_at: Moment,
+  stage: Stage,
+  rulebook: Rulebook,
+  fleet: List<ListedBoat>,
+  count: Count,
+  my_vote: Choice?,
+}
+
+pub data Vote { key voter_id: Text, voter: Text, choice: Choice }
+
+pub data BallotPage { ballot: ShownBallot, votes: List<Vote> }
+
+export query page(user: User, db: State, number: Int) -> BallotPage {
+  member = access.member(user)
+  BallotPage {
+    ballot: shown(db, member, number, access.ballot(db, member, number)),
+    votes: access.votes(db, member, number).map((voter_id, choice) => {
+      Vote { voter_id, voter: account.name_of(db, voter_id), choice }
+    }),
+  }
+}
+
+fn shown(db: State, member: Member, number: Int, ballot: Ballot) -> ShownBallot {
+  (proposal, votes) = (ballot.proposal, access.votes(db, member, number))
+  rulebook = access.rulebook(db, member)
+  ShownBallot {
+    number,
+    limit: proposal.limit,
+    reason: proposal.reason,
+    proposer: account.name_of(db, proposal.proposer_id),
+    opened_at: proposal.opened_at,
+    stage: if ballot.status is :open { :open } else { :withdrawn },
+    rulebook,
+    fleet: boats.listed(db, member, proposal.fleet),
+    count: counting.count(rulebook, proposal.limit, proposal.fleet, votes),
+    my_vote: votes.get(member.id),
+  }
+}

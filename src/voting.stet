@@ -1,0 +1,28 @@
+// Voting on a ballot.
+import server/backend { Tx, User }
+import server/private_rows { Private }
+import ../share/count { Choice }
+import ./access
+import ./account
+import ./roles { Role }
+import ./state { database, State }
+
+pub data Voter { key id: Text, name: Text }
+
+// Everyone who could vote today, so that a ballot can show who has yet to.
+export query electorate(user: User) -> List<Voter> {
+  _ = access.member(user)
+  database.members()
+    .list().items
+    .filter(
+      person => person.role >= Role.member.rank and not person.disabled and not person.invited
+    )
+    .map(person => Voter { id: person.id, name: account.name_of(database.state(), person.id) })
+}
+
+// A later vote takes the place of the member's earlier one.
+export mutation vote(edit db: State, edit tx: Tx, number: Int, choice: Choice) {
+  member = access.acting_member(tx)
+  _ = access.open_ballot(db, member, number)
+  db.votes.put((number, member.id), Private(member.id, choice))
+}
