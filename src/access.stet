@@ -47,10 +47,28 @@ pub fn ballot(db: State, _member: Member, number: Int) -> Ballot {
   db.ballots.get(number) else fail calls.not_found("There's no such ballot.")
 }
 
-pub fn open_ballot(db: State, member: Member, number: Int) -> Ballot {
+pub type BallotAction = vote | close | withdraw
+
+// Says why `member` may not do `action`, or returns none if they may. The page is sent the same
+// answers, so it only offers what the server would allow.
+pub fn ballot_refusal(db: State, member: Member, number: Int, action: BallotAction) -> Str? {
   found = ballot(db, member, number)
-  if found.status is not :open { fail calls.invalid("This ballot has already ended.") }
-  found
+  if found.status is not :open { return "This ballot has already ended." }
+  match action {
+    :close if member.rank < Role.measurer.rank => "Only the measurer can close a ballot."
+    :withdraw if found.proposal.proposer_id != member.id =>
+      "Only its proposer can withdraw a ballot."
+    :withdraw if db.others_have_voted(number, member.id) => {
+      "Someone else has voted, so this ballot can no longer be withdrawn."
+    }
+    else => none
+  }
+}
+
+// Returns the ballot if `member` may do `action` to it.
+pub fn ballot_for(db: State, member: Member, number: Int, action: BallotAction) -> Ballot {
+  if ballot_refusal(db, member, number, action) is some(reason) { fail calls.forbidden(reason) }
+  ballot(db, member, number)
 }
 
 // Members vote openly, so each of them may read every vote.

@@ -1,6 +1,7 @@
 // The club's register of boats.
 import server/backend { Tx, User }
 import ../share/measurements { Measurements }
+import ../share/rulebook { Rulebook }
 import ./access { Member }
 import ./account
 import ./state { Boat, State }
@@ -38,9 +39,15 @@ pub fn listed(db: State, member: Member, boats: Map<Text, Boat>) -> List<ListedB
   })
 }
 
-export query fleet(user: User, db: State) -> List<ListedBoat> {
+// The boats come with the rulebook, so that the page never judges them by an older one.
+pub data Register { boats: List<ListedBoat>, rulebook: Rulebook }
+
+export query fleet(user: User, db: State) -> Register {
   member = access.member(user)
-  listed(db, member, access.fleet(db, member))
+  Register {
+    boats: listed(db, member, access.fleet(db, member)),
+    rulebook: access.rulebook(db, member),
+  }
 }
 
 // Returns the new boat's id.

@@ -20,7 +20,7 @@ test "a boat is registered once, even if that's sent again after a restart" with
     kill()
     start([])
     expect same_call.send(Server.boats.register(details("Osprey", 1_000))) == id
-    expect ann.send(Server.boats.fleet()).size == 1
+    expect ann.send(Server.boats.fleet()).boats.size == 1
     expect anonymous().send(Server.boats.fleet()) fails e and e.kind is :signed_out
   })
 }

@@ -21,6 +21,10 @@ pub fn newly_excluded(book: Rulebook, limit: Limit, fleet: Fleet) -> Fleet {
   fleet.filter((id, boat) => book.newly_excludes(limit, id, boat.measurements))
 }
 
+pub fn excluded_ids(book: Rulebook, limit: Limit, fleet: Fleet) -> Set<Text> {
+  Set.of(newly_excluded(book, limit, fleet).keys())
+}
+
 // The owners of the newly excluded boats. It's a set, so owning three of them counts for no more
 // than owning one.
 fn affected_owners(book: Rulebook, limit: Limit, fleet: Fleet) -> Set<Text> {

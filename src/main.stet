@@ -17,8 +17,8 @@ import ./people
 import ./routes
 import ./state { database }
 
-// The only way to read a vote is `access.votes`, which takes someone who has been let in.
-claim never uses private_rows.read_as except [access.votes]
+// Apart from the rules, only `access.votes` reads a vote, and it takes someone who has been let in.
+claim never uses private_rows.read_as except [access.votes, state.State.rules]
 
 fn main() {
   system.private_file_modes()  // so that this machine's other users can't read what it saves

@@ -19,9 +19,8 @@ export mutation propose(edit db: State, edit tx: Tx, seen: Seen<Preview>, reason
   if book.objection_to(limit) is some(objection) { fail calls.invalid(objection) }
   check_no_rival(db, member, limit.measure)
 
-  excluded_ids = Set.of(counting.newly_excluded(book, limit, fleet).keys())
   seen.check_unchanged(
-    Preview { limit, excluded_ids },
+    Preview { limit, excluded_ids: counting.excluded_ids(book, limit, fleet) },
     message: "The boats that would be out have just changed. Check the list, and try again.",
   )
 

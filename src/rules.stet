@@ -1,6 +1,7 @@
 // The tests behind `State.rules`. Each looks at the State before and after one change, and says
 // whether that change kept one rule. state.tests breaks each of them on purpose.
 import server/backend { Tx }
+import ./counting
 import ./roles { Role }
 import ./state { State }
 
@@ -42,6 +43,44 @@ pub fn proposals_are_frozen(before: State, after: State) -> Bool {
     earlier = old_ballot else return true
     new_ballot?.proposal == earlier.proposal
   })
+}
+
+pub fn ballots_end_once_by_the_right_person(before: State, after: State, tx: Tx) -> Bool {
+  after.ballots.all_changes(before.ballots, (number, old_ballot, new_ballot) => {
+    earlier = old_ballot else return true
+    if earlier.status is not :open { return false }
+    match new_ballot?.status {
+      some(:closed(closing)) => tx.role >= Role.measurer.rank and closing.measurer_id == tx.user_id
+      some(:withdrawn) => {
+        earlier.proposal.proposer_id == tx.user_id
+          and not before.others_have_voted(number, tx.user_id)
+      }
+      some(:open) | none => true
+    }
+  })
+}
+
+// ## Results
+
+pub fn results_follow_the_votes(before: State, after: State) -> Bool {
+  after.ballots.all_changes(before.ballots, (number, _, new_ballot) => {
+    ballot = new_ballot else return true
+    :closed(closing) = ballot.status else return true
+    (limit, fleet) = (ballot.proposal.limit, ballot.proposal.fleet)
+    count = counting.count(before.rulebook, limit, fleet, before.votes_on(number))
+    closing.count == count
+      and closing.rulebook == before.rulebook
+      and after.rulebook == counting.enact(before.rulebook, number, limit, fleet, count)
+  })
+}
+
+// If a ballot does close, the rule above says exactly what the rulebook becomes.
+pub fn rulebook_changes_by_ballot(before: State, after: State) -> Bool {
+  none_closed = after.ballots.all_changes(before.ballots, (_, _, ballot) => {
+    ballot?.status is not some(:closed(_))
+  })
+
+  not none_closed or after.rulebook == before.rulebook
 }
 
 // ## Votes

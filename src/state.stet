@@ -4,7 +4,7 @@ import server/members
 import server/private_rows { Private }
 import server/saved_state
 import server/store
-import ../share/count { Choice }
+import ../share/count { Choice, Count }
 import ../share/limits { Limit }
 import ../share/measurements { Measurements }
 import ../share/rulebook { Rulebook }
@@ -40,7 +40,10 @@ pub data Proposal {
   fleet: Map<Text, Boat>,
 }
 
-pub type Status = open | withdrawn
+// `rulebook` is the one that the ballot was counted against, before its own limit went in.
+pub data Closing { at: Moment, measurer_id: Text, rulebook: Rulebook, count: Count }
+
+pub type Status = open | withdrawn | closed(Closing)
 
 pub data Ballot { proposal: Proposal, status: Status }
 
@@ -67,6 +70,11 @@ pub fn State.votes_on(self, number: Int) -> Map<Text, Choice> {
   }
 
   votes
+}
+
+pub fn State.others_have_voted(self, number: Int, member_id: Str) -> Bool {
+  own_votes = if @votes.has((number, member_id)) { 1 } else { 0 }
+  @votes.count_under(number) > own_votes
 }
 
 pub State is store.Tables
@@ -120,5 +128,17 @@ pub State is saved_state.Stored {
     in_time = rules.votes_come_in_time(before, after)
     kept_in_time = tx.keeps_rule("votes only change while their ballot is open", in_time)
     proved require kept_in_time
+
+    ending = rules.ballots_end_once_by_the_right_person(before, after, tx)
+    kept_ending = tx.keeps_rule("a ballot ends once, and only a measurer closes one", ending)
+    proved require kept_ending
+
+    results = rules.results_follow_the_votes(before, after)
+    kept_results = tx.keeps_rule("a ballot's result is what its votes say", results)
+    proved require kept_results
+
+    by_ballot = rules.rulebook_changes_by_ballot(before, after)
+    kept_by_ballot = tx.keeps_rule("limits and exemptions only change by a ballot", by_ballot)
+    proved require kept_by_ballot
   }
 }

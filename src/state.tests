@@ -2,6 +2,7 @@
 // would notice if a rule were weakened or removed.
 
 import ../share/limits { max_length }
+import ../share/rulebook { Exemption, Rule }
 
 pub fn boat_of(owner_id: Str, length: Int = 1_000) -> Boat {
   Boat {
@@ -31,9 +32,13 @@ fn sample_club() -> State {
   club
 }
 
-// Returns whether the rules let `user_id` make this edit to the sample club.
-fn is_allowed(user_id: Str, role: Role = :member, make_edit: fn(edit State)) -> Bool {
-  before = sample_club()
+// Returns whether the rules let `user_id` make this edit.
+fn is_allowed(
+  user_id: Str,
+  role: Role = :member,
+  before: State = sample_club(),
+  make_edit: fn(edit State),
+) -> Bool {
   var after = copy before, tx = saved_state.fake_tx(user_id, Moment.epoch(), role.rank)
   make_edit(edit after)
   saved_state.run_rules(before, after, edit tx)
@@ -100,4 +105,59 @@ test "each member casts one vote, and only their own" {
 
 test "votes only change while their ballot is open" {
   expect not is_allowed("ann", club => cast(edit club, each(2, 3), "ann"))
+}
+
+// Closes ballot 1 as it should be. It passes by Bo's vote, so Ann's boat is exempt.
+fn close_first(edit club: State, measurer_id: Str) {
+  count = Count { yes: 1, no: 0, abstentions: 0, boats: 1, owners: 1, owners_for: 0 }
+  closing = Closing { at: Moment.epoch(), measurer_id, rulebook: Rulebook {}, count }
+  edit_ballot(edit club, ballot => { ballot.status = :closed(closing) })
+  club.rulebook = exempting_osprey(1_000)
+}
+
+fn exempting_osprey(figure: Int) -> Rulebook {
+  exemptions = Map.of_pairs([(Text("osprey"), Exemption { figure, ballot: 1 })])
+  Rulebook { rules: [Rule { limit: max_length(990), ballot: 1, exemptions }] }
+}
+
+fn withdraw_first(edit club: State) {
+  edit_ballot(edit club, ballot => { ballot.status = :withdrawn })
+}
+
+test "a ballot ends once, and only a measurer closes one" {
+  expect is_allowed("cy", :measurer, club => close_first(edit club, "cy"))
+  expect not is_allowed(
+    "cy",
+    each(Role.member, Role.secretary),
+    club => close_first(edit club, "cy"),
+  )
+  expect not is_allowed("cy", :measurer, club => close_first(edit club, "di"))
+  expect not is_allowed("bo", :measurer, club => club.ballots.put(3, ballot_on(club.fleet())))
+}
+
+test "only its proposer withdraws a ballot, and only until someone else has voted" {
+  expect is_allowed("bo", withdraw_first)
+  expect not is_allowed("cy", :measurer, withdraw_first)
+
+  var contested = sample_club()
+  cast(edit contested, 1, "ann", :no)
+  expect not is_allowed("bo", before: contested, withdraw_first)
+}
+
+test "a ballot's result is what its votes say" {
+  expect not is_allowed("cy", :measurer, club => {
+    close_first(edit club, "cy")
+    club.rulebook = each(Rulebook {}, exempting_osprey(1_200))
+  })
+
+  var tied = sample_club()
+  cast(edit tied, 1, "ann", :no)
+  expect not is_allowed("cy", :measurer, before: tied, club => {
+    close_first(edit club, "cy")
+    club.rulebook = each(Rulebook {}, exempting_osprey(1_000))
+  })
+}
+
+test "limits and exemptions only change by a ballot" {
+  expect not is_allowed("cy", :measurer, club => { club.rulebook = exempting_osprey(1_000) })
 }

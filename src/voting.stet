@@ -23,6 +23,6 @@ export query electorate(user: User) -> List<Voter> {
 // A later vote takes the place of the member's earlier one.
 export mutation vote(edit db: State, edit tx: Tx, number: Int, choice: Choice) {
   member = access.acting_member(tx)
-  _ = access.open_ballot(db, member, number)
+  _ = access.ballot_for(db, member, number, :vote)
   db.votes.put((number, member.id), Private(member.id, choice))
 }

@@ -38,13 +38,13 @@ view FleetScreen() at "/" in Shell {
 
   <title>"The fleet"</title>
   <header>
-    <hgroup><h1>"The fleet"</h1><p>{@fleet.size.with_noun("boat", "boats")}</p></hgroup>
+    <hgroup><h1>"The fleet"</h1><p>{@fleet.boats.size.with_noun("boat", "boats")}</p></hgroup>
     <button class="primary" on.click={@is_registering = true}>
       <Icon name={icons.plus}/>
       "Register a boat"
     </button>
   </header>
-  <FleetTable rows={@fleet.map(boat => row_for(boat))}/>
+  <FleetTable rows={@fleet.boats.map(boat => row_for(boat))}/>
   if @is_registering { <RegisterBoat on.close={@is_registering = false}/> }
 }
 

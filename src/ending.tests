@@ -1,0 +1,98 @@
+import calls { ExportCall }
+import server/scenarios { TestClient }
+import ../share/limits { max_length }
+import ./account { signed_in }
+import ./boats { add_boat }
+import ./main { play }
+import ./people { invited, new_member }
+import ./proposing { proposal }
+import ./ballots
+import ./voting
+
+// The call from a page that shows ballot `number` as `viewer` would see it now.
+pub fn closing(viewer: TestClient, number: Int) -> ExportCall<()> {
+  ballot = viewer.send(Server.ballots.page(number)).ballot
+  excluded = ballot.fleet.filter(boat => {
+    ballot.rulebook.newly_excludes(ballot.limit, boat.id, boat.details.measurements)
+  })
+
+  excluded_ids = Set.of(excluded.map(boat => boat.id))
+  Server.ending.close(Seen.of(Tally { number, count: ballot.count, excluded_ids }))
+}
+
+pub fn close_ballot(number: Int) {
+  measurer = signed_in("measurer")
+  measurer.send(closing(measurer, number))
+}
+
+// The names of the boats that may race today.
+pub fn racing(member: TestClient) -> List<Text> {
+  register = member.send(Server.boats.fleet())
+  register.boats
+    .filter(boat => register.rulebook.may_race(boat.id, boat.details.measurements))
+    .map(boat => Text(boat.details.name))
+}
+
+test "only the measurer closes a ballot, and nothing changes it afterward" with scenarios {
+  play(() => {
+    (ann, (secretary, _)) = (new_member("ann"), invited("bo", :secretary))
+    _ = ann.send(proposal(max_length(1_000)))
+    for member in [copy ann, copy secretary] {
+      expect not member.send(Server.ballots.page(1)).may_close
+      expect member.send(closing(member, 1)) fails e
+        and e.message == "Only the measurer can close a ballot."
+    }
+
+    close_ballot(1)
+    ended = "This ballot has already ended."
+    expect ann.send(Server.voting.vote(1, :yes)) fails e and e.message == ended
+    expect ann.send(Server.ending.withdraw(1)) fails e and e.message == ended
+    expect close_ballot(1) fails e and e.message == ended
+  })
+}
+
+test "a ballot isn't closed on a count that the measurer hasn't seen" with scenarios {
+  play(() => {
+    (ann, measurer) = (new_member("ann"), signed_in("measurer"))
+    _ = ann.send(proposal(max_length(1_000)))
+    out_of_date = closing(measurer, 1)
+    ann.send(Server.voting.vote(1, :yes))
+    expect measurer.send(out_of_date) fails e and e.message.contains("The count has just changed")
+  })
+}
+
+test "a boat that's added while a ballot is open gets no exemption, and no say" with scenarios {
+  play(() => {
+    (ann, bo) = (new_member("ann"), new_member("bo"))
+    _ = bo.send(proposal(max_length(1_000), [add_boat(ann, "Osprey", 1_050)]))
+    _ = (add_boat(ann, "Late", 1_050), add_boat(bo, "Later", 1_010))
+    bo.send(Server.voting.vote(1, :yes))
+    close_ballot(1)
+    expect racing(ann) == ["Osprey"]
+    expect ann.send(Server.ballots.page(1)).ballot.count
+      == Count { yes: 1, no: 0, abstentions: 0, boats: 1, owners: 1, owners_for: 0 }
+    expect bo.send(proposal(max_length(1_000))) fails e
+      and e.message == "That limit is already in force."
+  })
+}
+
+test "its proposer can withdraw a ballot until someone else has voted" with scenarios {
+  play(() => {
+    (ann, bo) = (new_member("ann"), new_member("bo"))
+    _ = ann.send(proposal(max_length(100)))
+    ann.send(Server.voting.vote(1, :yes))
+    for other in [copy bo, signed_in("measurer")] {
+      expect not other.send(Server.ballots.page(1)).may_withdraw
+      expect other.send(Server.ending.withdraw(1)) fails e and e.kind is :forbidden
+    }
+
+    ann.send(Server.ending.withdraw(1))
+    expect ann.send(Server.boats.fleet()).rulebook.rules.is_empty()
+
+    expect ann.send(proposal(max_length(1_000))) == 2
+    bo.send(Server.voting.vote(2, :no))
+    expect not ann.send(Server.ballots.page(2)).may_withdraw
+    expect ann.send(Server.ending.withdraw(2)) fails e
+      and e.message.contains("Someone else has voted")
+  })
+}
