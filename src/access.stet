@@ -32,6 +32,23 @@ fn admitted(id: Str, rank: Int) -> Member {
 // Every boat, by id.
 pub fn fleet(db: State, _member: Member) -> Map<Text, Boat> { db.fleet() }
 
+pub fn boat(db: State, _member: Member, id: Str) -> Boat {
+  db.boats.get(id) else fail calls.not_found("That boat isn't on the register.")
+}
+
+pub fn may_change(member: Member, found: Boat) -> Bool {
+  found.owner_id == member.id or member.rank >= Role.measurer.rank
+}
+
+pub fn boat_to_change(db: State, member: Member, id: Str) -> Boat {
+  found = boat(db, member, id)
+  if not may_change(member, found) {
+    fail calls.forbidden("Only her owner or the measurer can change a boat.")
+  }
+
+  found
+}
+
 // ## Limits and ballots
 
 pub fn rulebook(db: State, _member: Member) -> Rulebook { db.rulebook }

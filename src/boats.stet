@@ -1,4 +1,5 @@
 // The club's register of boats.
+import calls { Edit, Seen }
 import server/backend { Tx, User }
 import ../share/measurements { Measurements }
 import ../share/rulebook { Rulebook }
@@ -26,9 +27,8 @@ fn details_of(boat: Boat) -> Details {
   Details { name: boat.name, sail_number: boat.sail_number, measurements: boat.measurements }
 }
 
-// Describes these boats as `member` sees them, in the order that they were registered.
-pub fn listed(db: State, member: Member, boats: Map<Text, Boat>) -> List<ListedBoat> {
-  boats.map((id, boat) => ListedBoat {
+fn describe(db: State, member: Member, id: Str, boat: Boat) -> ListedBoat {
+  ListedBoat {
     id,
     details: details_of(boat),
     owner_id: boat.owner_id,
@@ -36,7 +36,12 @@ pub fn listed(db: State, member: Member, boats: Map<Text, Boat>) -> List<ListedB
     is_mine: boat.owner_id == member.id,
     measured_at: boat.measured_at,
     measured_by: account.name_of(db, boat.measured_by_id),
-  })
+  }
+}
+
+// Describes these boats as `member` sees them, in the order that they were registered.
+pub fn listed(db: State, member: Member, boats: Map<Text, Boat>) -> List<ListedBoat> {
+  boats.map((id, boat) => describe(db, member, id, boat))
 }
 
 // The boats come with the rulebook, so that the page never judges them by an older one.
@@ -47,6 +52,18 @@ export query fleet(user: User, db: State) -> Register {
   Register {
     boats: listed(db, member, access.fleet(db, member)),
     rulebook: access.rulebook(db, member),
+  }
+}
+
+pub data BoatPage { boat: ListedBoat, rulebook: Rulebook, may_change: Bool }
+
+export query page(user: User, db: State, id: Text) -> BoatPage {
+  member = access.member(user)
+  boat = access.boat(db, member, id)
+  BoatPage {
+    boat: describe(db, member, id, boat),
+    rulebook: access.rulebook(db, member),
+    may_change: access.may_change(member, boat),
   }
 }
 
@@ -65,4 +82,23 @@ export mutation register(edit db: State, edit tx: Tx, details: Details) -> Text 
   })
 
   id
+}
+
+// An open ballot has its own copy of the boat, which this doesn't touch.
+export mutation update(edit db: State, edit tx: Tx, id: Text, change: Edit<Details>) -> Details {
+  member = access.acting_member(tx)
+  var boat = access.boat_to_change(db, member, id)
+  Details { name, sail_number, measurements } = change.over(details_of(boat))
+  if measurements != boat.measurements {
+    boat = Boat { ..boat, measurements, measured_at: tx.now, measured_by_id: member.id }
+  }
+
+  boat = Boat { ..boat, name, sail_number }
+  db.boats.put(id, boat)
+  details_of(boat)
+}
+
+export mutation remove(edit db: State, edit tx: Tx, id: Text, seen: Seen<Details>) {
+  seen.check_unchanged(details_of(access.boat_to_change(db, access.acting_member(tx), id)))
+  db.boats.remove(id)
 }

@@ -1,7 +1,8 @@
 import test_tabs { css }
 import server/scenarios { TestClient, anonymous, kill, start }
+import ./account { signed_in }
 import ./main { play }
-import ./people { new_member }
+import ./people { invited, new_member }
 
 pub fn details(name: Str, length: Int, weight: Int = 4_000, sail_area: Int = 6_000) -> Details {
   Details { name, sail_number: "", measurements: Measurements { length, weight, sail_area } }
@@ -10,6 +11,48 @@ pub fn details(name: Str, length: Int, weight: Int = 4_000, sail_area: Int = 6_0
 // Returns the boat's id.
 pub fn add_boat(owner: TestClient, name: Str, length: Int, weight: Int = 4_000) -> Text {
   owner.send(Server.boats.register(details(name, length, weight)))
+}
+
+pub fn set_length(member: TestClient, id: Str, length: Int) {
+  was = member.send(Server.boats.page(id)).boat.details
+  now = Details { ..was, measurements: Measurements { ..was.measurements, length } }
+  _ = member.send(Server.boats.update(id, Edit.of(was, now)))
+}
+
+pub fn remove_boat(member: TestClient, id: Str) {
+  member.send(Server.boats.remove(id, Seen.of(member.send(Server.boats.page(id)).boat.details)))
+}
+
+test "only her owner or the measurer corrects or removes a boat" with scenarios {
+  play(() => {
+    (ann, (secretary, _), measurer) =
+      (new_member("ann"), invited("bo", :secretary), signed_in("measurer"))
+    osprey = add_boat(ann, "Osprey", 1_000)
+    expect not secretary.send(Server.boats.page(osprey)).may_change
+    expect set_length(secretary, osprey, 2_000) fails e and e.kind is :forbidden
+    expect remove_boat(secretary, osprey) fails e and e.kind is :forbidden
+
+    set_length(measurer, osprey, 1_004)
+    set_length(ann, osprey, 1_004)  // Saving the same figures doesn't make them hers.
+    boat = ann.send(Server.boats.page(osprey)).boat
+    expect (boat.owner, boat.measured_by) == ("ann", "The measurer")
+    expect boat.details == details("Osprey", 1_004)
+
+    remove_boat(ann, osprey)
+    expect ann.send(Server.boats.page(osprey)) fails e and e.kind is :not_found
+  })
+}
+
+test "a screen that's out of date can't undo the measurer's correction" with scenarios {
+  play(() => {
+    ann = new_member("ann")
+    (osprey, was) = (add_boat(ann, "Osprey", 1_000), details("Osprey", 1_000))
+    set_length(signed_in("measurer"), osprey, 1_004)
+    expect ann.send(Server.boats.update(osprey, Edit.of(was, details("Osprey II", 1_000)))) fails e
+      and e.code == "changed_elsewhere"
+    expect ann.send(Server.boats.remove(osprey, Seen.of(was))) fails e
+      and e.code == "changed_elsewhere"
+  })
 }
 
 test "a boat is registered once, even if that's sent again after a restart" with scenarios {

@@ -1,8 +1,8 @@
 import calls { ExportCall }
 import server/scenarios { TestClient }
-import ../share/limits { max_length }
+import ../share/limits { max_length, min_weight }
 import ./account { signed_in }
-import ./boats { add_boat }
+import ./boats { add_boat, remove_boat, set_length }
 import ./main { play }
 import ./people { invited, new_member }
 import ./proposing { proposal }
@@ -73,6 +73,54 @@ test "a boat that's added while a ballot is open gets no exemption, and no say" 
       == Count { yes: 1, no: 0, abstentions: 0, boats: 1, owners: 1, owners_for: 0 }
     expect bo.send(proposal(max_length(1_000))) fails e
       and e.message == "That limit is already in force."
+  })
+}
+
+test "editing a boat neither wins an exemption nor stretches one" with scenarios {
+  play(() => {
+    (ann, bo) = (new_member("ann"), new_member("bo"))
+    (osprey, tern) = (add_boat(ann, "Osprey", 1_050), add_boat(ann, "Tern", 990))
+    _ = bo.send(proposal(max_length(1_000), [osprey]))
+    set_length(ann, osprey, 1_200)
+    set_length(ann, tern, 1_010)
+    bo.send(Server.voting.vote(1, :yes))
+    close_ballot(1)
+    expect racing(ann).is_empty()
+
+    set_length(ann, osprey, 1_050)
+    expect racing(ann) == ["Osprey"]
+    set_length(ann, osprey, 1_051)
+    expect racing(ann).is_empty()
+  })
+}
+
+test "removing a boat doesn't take her owner out of the count" with scenarios {
+  play(() => {
+    (ann, bo) = (new_member("ann"), new_member("bo"))
+    (osprey, tern) = (add_boat(ann, "Osprey", 1_050), add_boat(bo, "Tern", 1_010))
+    _ = bo.send(proposal(max_length(1_000), [osprey, tern]))
+    bo.send(Server.voting.vote(1, :yes))
+    remove_boat(ann, osprey)
+    close_ballot(1)
+    _ = add_boat(ann, "Osprey", 1_050)
+    expect racing(ann) == ["Tern"]
+  })
+}
+
+test "a boat that one ballot lets back in is protected on another that's still open"
+    with scenarios {
+  play(() => {
+    (ann, bo) = (new_member("ann"), new_member("bo"))
+    bo.send(Server.voting.vote(bo.send(proposal(max_length(1_000))), :yes))
+    close_ballot(1)
+    _ = add_boat(ann, "Osprey", 1_050, weight: 3_000)
+    for limit in [max_length(1_100), min_weight(4_000)] {
+      bo.send(Server.voting.vote(bo.send(proposal(limit)), :yes))
+    }
+
+    close_ballot(2)
+    close_ballot(3)
+    expect racing(ann) == ["Osprey"]
   })
 }
 

@@ -26,6 +26,11 @@ pub fn boats_keep_their_owners(before: State, after: State, tx: Tx) -> Bool {
   })
 }
 
+pub fn boats_change_by_owner_or_measurer(before: State, after: State, tx: Tx) -> Bool {
+  tx.role >= Role.measurer.rank
+    or after.boats.all_old_rows(before.boats, boat => boat.owner_id == tx.user_id)
+}
+
 // ## Ballots
 
 pub fn ballots_open_on_the_real_fleet(before: State, after: State, tx: Tx) -> Bool {

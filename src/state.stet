@@ -113,6 +113,10 @@ pub State is saved_state.Stored {
     kept_owners = tx.keeps_rule("a boat belongs for good to whoever registered her", owners)
     proved require kept_owners
 
+    edits = rules.boats_change_by_owner_or_measurer(before, after, tx)
+    kept_edits = tx.keeps_rule("only her owner or a measurer changes a boat", edits)
+    proved require kept_edits
+
     opening = rules.ballots_open_on_the_real_fleet(before, after, tx)
     kept_opening = tx.keeps_rule("a ballot opens on the fleet as it is", opening)
     proved require kept_opening

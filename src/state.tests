@@ -65,6 +65,13 @@ test "a boat belongs for good to whoever registered her" {
   expect not is_allowed(each("ann", "bo"), club => club.boats.put("osprey", boat_of("bo")))
 }
 
+test "only her owner or a measurer changes a boat" {
+  expect is_allowed("ann", club => club.boats.put("osprey", boat_of("ann", 900)))
+  expect is_allowed("cy", :measurer, club => club.boats.put("osprey", boat_of("ann", 900)))
+  expect not is_allowed("cy", :secretary, club => club.boats.put("osprey", boat_of("ann", 900)))
+  expect not is_allowed("cy", :secretary, club => club.boats.remove("osprey"))
+}
+
 test "only a member changes anything in the club" {
   expect not is_allowed("bo", :waiting, club => club.boats.put("tern", boat_of("bo")))
   expect not is_allowed("ann", :waiting, club => club.boats.remove("osprey"))
