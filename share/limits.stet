@@ -1,9 +1,9 @@
 // A limit on one measurement, such as a maximum length of 1,000 mm.
 import ./measurements { Amount, Measure }
 
-pub table Bound | title: Str | beyond: Str {
-  maximum       | "Maximum"  | "over"
-  minimum       | "Minimum"  | "under"
+pub table Bound | title: Str | beyond: Str | as_far_as: Str {
+  maximum       | "Maximum"  | "over"      | "up to"
+  minimum       | "Minimum"  | "under"     | "down to"
 }
 
 pub data Limit { measure: Measure, bound: Bound, amount: Amount }

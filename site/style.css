@@ -19,3 +19,6 @@ fieldset[name=code] { display: contents }
 .refusal { justify-items: center; align-items: center; margin-top: 12vh; padding: 2rem; text-align: center }
 .refusal > svg { width: 2.5rem; height: 2.5rem; color: var(--primary-text) }
 .refusal h1 { font-size: 1.35rem }
+.boat-name { font-weight: 600 }
+.why { display: grid; gap: .25rem }
+.reason a { white-space: nowrap }

@@ -9,7 +9,7 @@ import ./roles { Role }
 // Returns someone whom the measurer has invited, and their account's id.
 pub fn invited(name: Str, role: Role = :member) -> (TestClient, Text) {
   (measurer, since) = (signed_in("measurer"), checkpoint())
-  measurer.send(Server.people.invite(name, "{name}@example.com", role))
+  measurer.send(Server.people.invite(name, "{name.lower_ascii()}@example.com", role))
   anonymous().send(Server.reset.set_password(mailed_code(name, since), "a-password"))
   (signed_in(name), id_of(measurer, name))
 }
@@ -18,7 +18,8 @@ pub fn new_member(name: Str) -> TestClient { invited(name).0 }
 
 fn id_of(staff: TestClient, name: Str) -> Text {
   everyone = staff.send(Server.people.list())
-  copy (everyone.first_where(it => it.email == "{name}@example.com") else panic("not listed")).id
+  copy (everyone.first_where(it => it.email == "{name.lower_ascii()}@example.com")
+    else panic("not listed")).id
 }
 
 test "a measurer invites someone as secretary, demotes them, and disables them"

@@ -1,11 +1,13 @@
-// The fleet list.
+// The fleet list, which says why each boat may race or may not.
 import fields
 import icons { Icon }
-import extra/data_table { DataTable }
+import extra/data_table { DataTable, FilterOption }
 import ../../share/measurements { Measure }
+import ../../share/rulebook { Rulebook }
 import ../../src/boats { ListedBoat }
 import ./boat_forms { RegisterBoat }
 import ./layout { Shell }
+import ./standing { Reason, ReasonText, Standing, StandingBadge }
 
 data FleetRow {
   id: Text,
@@ -15,11 +17,13 @@ data FleetRow {
   length: Int,
   weight: Int,
   sail_area: Int,
+  standing: Standing,
+  reasons: List<Reason>,
 }
 
 FleetRow is fields.Fields
 
-fn row_for(boat: ListedBoat) -> FleetRow {
+fn row_for(book: Rulebook, boat: ListedBoat) -> FleetRow {
   figures = boat.details.measurements
   FleetRow {
     id: boat.id,
@@ -29,32 +33,46 @@ fn row_for(boat: ListedBoat) -> FleetRow {
     length: figures.length,
     weight: figures.weight,
     sail_area: figures.sail_area,
+    standing: standing.standing_of(book, boat.id, figures),
+    reasons: standing.deciding_reasons(book, boat.id, figures),
   }
 }
 
 view FleetScreen() at "/" in Shell {
   live fleet = await Server.boats.fleet()
+  live rows = @fleet.boats.map(boat => row_for(@fleet.rulebook, boat))
   var is_registering = false
 
   <title>"The fleet"</title>
   <header>
-    <hgroup><h1>"The fleet"</h1><p>{@fleet.boats.size.with_noun("boat", "boats")}</p></hgroup>
+    <hgroup><h1>"The fleet"</h1><p>{summary(@rows)}</p></hgroup>
     <button class="primary" on.click={@is_registering = true}>
       <Icon name={icons.plus}/>
       "Register a boat"
     </button>
   </header>
-  <FleetTable rows={@fleet.boats.map(boat => row_for(boat))}/>
+  <FleetTable rows={@rows} has_limits={not @fleet.rulebook.rules.is_empty()}/>
   if @is_registering { <RegisterBoat on.close={@is_registering = false}/> }
 }
 
-view FleetTable(rows: List<FleetRow>) {
+fn summary(rows: [FleetRow]) -> Text {
+  if rows.is_empty() { return "Every member's boats, and why each may race." }
+  racing = rows.count(row => row.standing is not :out)
+  exempt = rows.count(row => row.standing is :exempt)
+  by_exemption = if exempt > 0 { ", {exempt} of them by exemption" } else { "" }
+  "{racing} of {rows.size.with_noun("boat", "boats")} may race{by_exemption}."
+}
+
+view FleetTable(rows: List<FleetRow>, has_limits: Bool) {
+  live standings = Standing.all.map(it => FilterOption { value: it.name, label: it.title })
   live columns = [
     data_table.column("name", "Boat", also_shows: ["sail_number"]),
     data_table.column("owner", "Owner", filter: true),
     data_table.column("length", "Length"),
     data_table.column("weight", "Weight"),
     data_table.column("sail_area", "Sail area"),
+    data_table.column("standing", "Standing", options: @standings, cell_class: "card-top"),
+    data_table.column("why", "Why", cell_class: "wrap", has_data: false),
   ]
   live table = data_table.table(rows, row => row.id, @columns, default_sort: "name")
 
@@ -62,14 +80,27 @@ view FleetTable(rows: List<FleetRow>) {
     view cell(row, field) {
       match field {
         "name" => {
-          {row.name}
+          <a class="boat-name" href="/boats/{row.id}">{row.name}</a>
           <span class="sail-number">{row.sail_number}</span>
         }
         "length" => "{Measure.length.text(row.length)}"
         "weight" => "{Measure.weight.text(row.weight)}"
         "sail_area" => "{Measure.sail_area.text(row.sail_area)}"
+        "standing" => <StandingBadge standing={row.standing}/>
+        "why" => <Why reasons={row.reasons} has_limits={has_limits}/>
         else => "{@table.cell_text(row, field)}"
       }
     }
   </DataTable>
+}
+
+view Why(reasons: List<Reason>, has_limits: Bool) {
+  <div class="why">
+    for i, reason in reasons key i { <ReasonText reason={reason}/> }
+    if reasons.is_empty() {
+      <span class="muted">
+        if has_limits { "Meets every limit" } else { "No limits are in force" }
+      </span>
+    }
+  </div>
 }

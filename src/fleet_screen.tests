@@ -1,0 +1,46 @@
+import test_tabs { BrowserTab, css }
+import server/scenarios
+import ./boats { set_length }
+import ./main { play }
+import ./people { new_member }
+import ./sample_club { boat_id, sample_club }
+
+with scenarios, test_tabs
+
+fn column(tab: BrowserTab, number: Int) -> List<Text> {
+  tab.texts(css("tbody td:nth-child({number})"))
+}
+
+test "the fleet list says why each boat may race, or may not" {
+  play(() => {
+    tab = sample_club().bo.open_tab("/")
+    expect tab.is_visible("7 of 8 boats may race, 2 of them by exemption.")
+    expect tab.texts(css(".boat-name"))
+      == ["Curlew", "Heron", "Kittiwake", "Merlin", "Osprey", "Puffin", "Sandpiper", "Tern"]
+    expect column(tab, 2) == ["Cy", "Di", "Ann", "Di", "Ann", "Ann", "Bo", "Bo"]
+    expect column(tab, 6)[..5] == ["Out", "Exempt", "Qualifies", "Qualifies", "Exempt"]
+    expect column(tab, 7)[2] == "Meets every limit"
+    expect tab.texts(css(".reason")) == [
+      "90 mm over the maximum length of 1,200 mm (ballot 1)",
+      "700 cm² over the maximum sail area of 6,200 cm² (ballot 2)",
+      "Exempt from the maximum sail area of 6,200 cm², up to 7,000 cm² (ballot 2)",
+      "Exempt from the maximum sail area of 6,200 cm², up to 6,400 cm² (ballot 2)",
+    ]
+  })
+}
+
+test "an exempt boat that breaks another limit is out, and only that is given as the reason" {
+  play(() => {
+    club = sample_club()
+    set_length(club.di, boat_id(club.di, "Heron"), 1_201)
+    tab = club.bo.open_tab("/")
+    expect (column(tab, 6)[1], column(tab, 7)[1])
+      == ("Out", "1 mm over the maximum length of 1,200 mm (ballot 1)")
+  })
+}
+
+test "a new club's fleet list says that it's empty" {
+  play(() => {
+    expect new_member("ann").open_tab("/").is_visible("Nobody has registered a boat yet.")
+  })
+}

@@ -1,0 +1,69 @@
+// A club with some history, for the tests of the screens.
+import server/scenarios { TestClient }
+import ../share/count { Choice }
+import ../share/limits { Limit, max_length }
+import ../share/measurements { Measurements }
+import ./account { signed_in }
+import ./boats { Details }
+import ./ending { close_ballot }
+import ./people { new_member }
+import ./proposing { proposal }
+import ./voting
+
+pub data Club {
+  ann: TestClient,
+  bo: TestClient,
+  cy: TestClient,
+  di: TestClient,
+  measurer: TestClient,
+}
+
+// Ballot 1 set a maximum length of 1,200 mm, and Cy agreed to lose Curlew by it. Ballot 2 set a
+// maximum sail area of 6,200 cm² with only half of the owners for it, so Osprey and Heron are
+// exempt.
+pub fn sample_club() -> Club {
+  (ann, bo, cy, di) = (new_member("Ann"), new_member("Bo"), new_member("Cy"), new_member("Di"))
+  add(ann, "Osprey", "GBR 42", 1_050, 4_200, 6_400)
+  add(ann, "Kittiwake", "GBR 17", 1_020, 3_900, 6_000)
+  add(ann, "Puffin", "65", 650, 1_200, 2_226)
+  add(bo, "Tern", "GBR 08", 1_000, 4_000, 6_000)
+  add(bo, "Sandpiper", "", 950, 2_000, 3_736)
+  add(cy, "Curlew", "M 112", 1_290, 4_800, 6_900)
+  add(di, "Heron", "", 1_100, 5_200, 7_000)
+  add(di, "Merlin", "GBR 71", 998, 4_020, 5_950)
+
+  _ = open_ballot(bo, max_length(1_200), "Anything longer can't turn at the north mark.")
+  cast(1, :yes, [copy bo, copy cy])
+  close_ballot(1)
+
+  _ = open_ballot(bo, Limit { measure: :sail_area, bound: :maximum, amount: 6_200 })
+  cast(2, :yes, [copy ann, copy bo, copy cy])
+  cast(2, :no, [copy di])
+  close_ballot(2)
+
+  Club { ann, bo, cy, di, measurer: signed_in("measurer") }
+}
+
+fn add(owner: TestClient, name: Str, sail_number: Str, length: Int, weight: Int, sail_area: Int) {
+  measurements = Measurements { length, weight, sail_area }
+  _ = owner.send(Server.boats.register(Details { name, sail_number, measurements }))
+}
+
+// Proposes a limit as a page that's up to date would, and returns the ballot's number.
+pub fn open_ballot(member: TestClient, limit: Limit, reason: Str = "") -> Int {
+  register = member.send(Server.boats.fleet())
+  excluded = register.boats.filter(boat => {
+    register.rulebook.newly_excludes(limit, boat.id, boat.details.measurements)
+  })
+
+  member.send(proposal(limit, excluded.map(boat => boat.id), reason))
+}
+
+pub fn cast(number: Int, choice: Choice, voters: [TestClient]) {
+  for voter in voters { voter.send(Server.voting.vote(number, choice)) }
+}
+
+pub fn boat_id(member: TestClient, name: Str) -> Text {
+  boats = member.send(Server.boats.fleet()).boats
+  copy (boats.first_where(boat => boat.details.name == name) else panic("no such boat")).id
+}
