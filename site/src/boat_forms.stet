@@ -1,9 +1,9 @@
-// The dialog in which a member registers a boat.
+// The dialogs in which a member registers a boat, or edits one.
 import editing { Draft }
 import widgets/dialog
 import widgets/toasts
 import ../../share/measurements { Measure }
-import ../../src/boats { Details }
+import ../../src/boats { Details, ListedBoat }
 import ./layout { Field }
 
 pub view RegisterBoat(on.close) {
@@ -25,6 +25,31 @@ pub view RegisterBoat(on.close) {
       <footer>
         <button type="button" on.click={on.close()}>"Cancel"</button>
         <button class="primary">"Register"</button>
+      </footer>
+    </form>
+  </dialog.Dialog>
+}
+
+pub view EditBoat(boat: ListedBoat, on.close) {
+  var draft = Draft.of(boat.details)
+
+  <dialog.Dialog aria-label="Edit {boat.details.name}" on.close={on.close()}>
+    <form
+      edits={edit @draft}
+      key={boat.id}
+      on.submit={
+        await Server.boats.update(boat.id, form)
+        on.close()
+      }
+    >
+      <h2>"Edit {boat.details.name}"</h2>
+      <BoatFields boat={edit @draft}/>
+      <p class="muted">
+        "A ballot that's open keeps her old figures, and an exemption doesn't stretch to cover new ones."
+      </p>
+      <footer>
+        <button type="button" on.click={on.close()}>"Cancel"</button>
+        <button class="primary">"Save"</button>
       </footer>
     </form>
   </dialog.Dialog>

@@ -1,0 +1,87 @@
+// One boat, and how she stands with each limit.
+import calls
+import icons { Icon }
+import locale
+import router
+import widgets/dialog
+import widgets/toasts
+import ../../share/measurements { Measure }
+import ../../share/rulebook { Rule, Rulebook }
+import ../../src/boats { ListedBoat }
+import ./boat_forms { EditBoat }
+import ./layout { Shell }
+import ./standing { ReasonText, StandingBadge }
+
+view BoatScreen(id: Text) at "/boats/{id}" in Shell {
+  live page = await Server.boats.page(id)
+  live boat = @page.boat
+  live details = @boat.details
+
+  <title>{@details.name}</title>
+  <header>
+    <hgroup>
+      <h1>{@details.name}<span class="sail-number">{@details.sail_number}</span></h1>
+      <p>
+        "Owned by {@boat.owner}. Figures entered by {@boat.measured_by} on {locale.moment_date(@boat.measured_at)}."
+      </p>
+    </hgroup>
+    if @page.may_change { <BoatButtons boat={@boat} key={id}/> }
+  </header>
+  <dl class="stats">
+    for measure in Measure.all {
+      <div><dt>{measure.title}</dt><dd>{measure.text(@details.measurements.get(measure))}</dd></div>
+    }
+  </dl>
+  <Checks boat={@boat} book={@page.rulebook}/>
+}
+
+view BoatButtons(boat: ListedBoat) {
+  live decision = calls.deciding_on(boat.details)
+  var is_editing = false
+
+  fn remove() {
+    is_sure = await dialog.confirm(
+      "Remove {boat.details.name} from the register?",
+      detail: "Any exemptions end with her, and registering her again won't bring them back.",
+      accept: "Remove her",
+      is_destructive: true,
+    )
+
+    if not is_sure { return }
+    await Server.boats.remove(boat.id, @decision.seen)
+    toasts.show("{boat.details.name} has been removed.")
+    router.replace("/")
+  }
+
+  <div class="row">
+    <button on.click={@is_editing = true}><Icon name={icons.pencil}/>"Edit"</button>
+    <button class="ghost" on.click={await remove()}>"Remove"</button>
+  </div>
+  if @is_editing { <EditBoat boat={boat} on.close={@is_editing = false}/> }
+}
+
+view Checks(boat: ListedBoat, book: Rulebook) {
+  live result = standing.standing_of(book, boat.id, boat.details.measurements)
+
+  <section>
+    <header>
+      <h2>if @result is :out { "Why she can't race" } else { "Why she may race" }</h2>
+      <StandingBadge standing={@result}/>
+    </header>
+    if book.rules.is_empty() { <p class="empty">"No limits are in force, so every boat may race."</p> }
+    <ul class="list checks">
+      for rule in book.rules key rule.ballot { <Check boat={boat} rule={rule}/> }
+    </ul>
+  </section>
+}
+
+view Check(boat: ListedBoat, rule: Rule) {
+  <li>
+    match rule.verdict(boat.id, boat.details.measurements) {
+      :meets => <Icon name={icons.circle_check} class="success"/>
+      :exempt(_) => <Icon name={icons.shield_check} class="warning"/>
+      :breaks | :outgrown(_) => <Icon name={icons.circle_x} class="danger"/>
+    }
+    <div><ReasonText reason={standing.reason_for(rule, boat.id, boat.details.measurements)}/></div>
+  </li>
+}

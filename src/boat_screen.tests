@@ -1,0 +1,42 @@
+import test_tabs { css }
+import server/scenarios
+import ./main { play }
+import ./sample_club { boat_id, sample_club }
+
+with scenarios, test_tabs
+
+test "an owner sees how their boat stands, and that more sail would outgrow her exemption" {
+  play(() => {
+    tab = sample_club().ann.open_tab("/")
+    tab.click("Osprey")
+    expect tab.texts(css(".stats dd")) == ["1,050 mm", "4,200 g", "6,400 cm²"]
+    expect tab.is_visible("Why she may race")
+    expect tab.texts(css(".reason")) == [
+      "Meets the maximum length of 1,200 mm (ballot 1)",
+      "Exempt from the maximum sail area of 6,200 cm², up to 6,400 cm² (ballot 2)",
+    ]
+
+    tab.click("Edit")
+    tab.type("Sail area (cm²)", "6500")
+    tab.click("Save")
+    expect tab.is_visible("Why she can't race")
+    expect tab.texts(css(".reason"))[1]
+      == "300 cm² over the maximum sail area of 6,200 cm², and only exempt up to 6,400 cm² (ballot 2)"
+  })
+}
+
+test "an owner removes a boat once they've been warned, and others aren't offered that" {
+  play(() => {
+    club = sample_club()
+    address = "/boats/{boat_id(club.bo, "Puffin")}"
+    onlooker = club.bo.open_tab(address)
+    expect not onlooker.is_visible("Edit") and not onlooker.is_visible("Remove")
+
+    tab = club.ann.open_tab(address)
+    tab.click("Remove")
+    tab.click("Remove her")
+    expect tab.is_visible("6 of 7 boats may race, 2 of them by exemption.")
+    onlooker.reload()
+    expect onlooker.is_visible("That boat isn't on the register.")
+  })
+}
