@@ -15,10 +15,19 @@ fieldset[name=code] { display: contents }
 .sail-number { margin-inline-start: .5em; color: var(--muted-foreground); font-size: .85em; font-weight: 400 }
 .boat-names { display: grid; grid-template-columns: 2fr 1fr; gap: .75rem }
 .boat-figures { display: grid; grid-template-columns: repeat(3, 1fr); gap: .75rem }
-.account { align-items: start }
+.columns.top { align-items: start }
 .refusal { justify-items: center; align-items: center; margin-top: 12vh; padding: 2rem; text-align: center }
 .refusal > svg { width: 2.5rem; height: 2.5rem; color: var(--primary-text) }
 .refusal h1 { font-size: 1.35rem }
 .boat-name { font-weight: 600 }
-.why { display: grid; gap: .25rem }
+.why { display: grid; gap: .25rem; padding-block: .4rem }
 .reason a { white-space: nowrap }
+
+.proposal { max-width: none; gap: 1.75rem }
+.limit-picker .amount { width: 8.5rem; font-weight: 600 }
+/* A thumb's middle stops half its width from each end, so the slider overhangs the axis by that. */
+.limit-slider { width: calc(100% + 16px); max-width: none; margin-inline: -8px }
+.affected > li { align-items: start }
+.excluded-boat { display: flex; flex-wrap: wrap; gap: 0 .6rem; margin: .15rem 0 0 }
+.excluded-boat .muted { font-size: .85em; align-self: center }
+.tight { --gap: .5rem }

@@ -1,6 +1,6 @@
 // Proposing a limit, which opens a ballot on it.
 import calls { Seen }
-import server/backend { Tx }
+import server/backend { Tx, User }
 import ../share/limits { Limit }
 import ../share/measurements { Measure }
 import ./access { Member }
@@ -17,7 +17,11 @@ export mutation propose(edit db: State, edit tx: Tx, seen: Seen<Preview>, reason
   member = access.acting_member(tx)
   (limit, fleet, book) = (seen.value.limit, access.fleet(db, member), access.rulebook(db, member))
   if book.objection_to(limit) is some(objection) { fail calls.invalid(objection) }
-  check_no_rival(db, member, limit.measure)
+
+  // Two ballots on one measurement could overturn or contradict each other.
+  if open_by_measure(db, member).get(limit.measure) is some(rival) {
+    fail calls.invalid("Ballot {rival} on {limit.measure.noun} is open, and has to end first.")
+  }
 
   seen.check_unchanged(
     Preview { limit, excluded_ids: counting.excluded_ids(book, limit, fleet) },
@@ -30,11 +34,13 @@ export mutation propose(edit db: State, edit tx: Tx, seen: Seen<Preview>, reason
   number
 }
 
-// Two ballots on one measurement could overturn or contradict each other.
-fn check_no_rival(db: State, member: Member, measure: Measure) {
-  for number, ballot in access.open_ballots(db, member) {
-    if ballot.proposal.limit.measure == measure {
-      fail calls.invalid("Ballot {number} on {measure.noun} is open, and has to end first.")
-    }
-  }
+// The number of the ballot that's open on each measurement that has one.
+export query open_ballots(user: User, db: State) -> Map<Measure, Int> {
+  open_by_measure(db, access.member(user))
+}
+
+fn open_by_measure(db: State, member: Member) -> Map<Measure, Int> {
+  Map.of_pairs(
+    access.open_ballots(db, member).map((number, ballot) => (ballot.proposal.limit.measure, number))
+  )
 }

@@ -9,7 +9,7 @@ view AccountScreen() at "/account" in Shell {
 
   <title>"Your account"</title>
   <header><hgroup><h1>"Your account"</h1><p>{@me.role.title}</p></hgroup></header>
-  <div class="columns account">
+  <div class="columns top">
     <NameForm name={@me.name}/>
     <PasswordForm/>
   </div>

@@ -65,10 +65,14 @@ view Checks(boat: ListedBoat, book: Rulebook) {
 
   <section>
     <header>
-      <h2>if @result is :out { "Why she can't race" } else { "Why she may race" }</h2>
+      <h2>
+        if @result is :out { "Why she can't race" } else { "Why she may race" }
+      </h2>
       <StandingBadge standing={@result}/>
     </header>
-    if book.rules.is_empty() { <p class="empty">"No limits are in force, so every boat may race."</p> }
+    if book.rules.is_empty() {
+      <p class="empty">"No limits are in force, so every boat may race."</p>
+    }
     <ul class="list checks">
       for rule in book.rules key rule.ballot { <Check boat={boat} rule={rule}/> }
     </ul>

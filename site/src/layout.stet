@@ -4,6 +4,7 @@ import icons { Icon }
 import router
 import widgets/dialog
 import widgets/toasts
+import widgets/tooltips
 import ../../src/account
 import ./sign_in { SignInAgain }
 
@@ -16,6 +17,7 @@ pub view Layout(children: view()) {
   <div class.signed-out={Server.session_ended}>children()</div>
   <dialog.ConfirmDialog/>
   <toasts.ToastList/>
+  <tooltips.Tooltips delay={100ms}/>
 
   // The last title wins, and the screen's may be private.
   if Server.session_ended { <title>"Sign in again"</title> }
@@ -37,6 +39,7 @@ pub view Shell(children: view()) in Layout {
       <nav>
         if @me.role is not :waiting {
           <NavLink href="/" sections={[""]} icon={icons.sailboat}>"Fleet"</NavLink>
+          <NavLink href="/propose" sections={["propose"]} icon={icons.ruler}>"Propose"</NavLink>
         }
         if @me.is_staff {
           <NavLink href="/people" sections={["people"]} icon={icons.users}>"People"</NavLink>

@@ -22,7 +22,7 @@ view PeopleScreen() at "/people" in Shell {
       <p>"Anyone can create an account, but they see nothing until they're let in."</p>
     </hgroup>
   </header>
-  <div class="columns account">
+  <div class="columns top">
     <ul class="list wide">
       for person in @everyone.sorted_by(it => it.is_disabled or it.role is not :waiting) {
         <PersonRow person={person} gives_roles={@gives_roles}/>

@@ -1,0 +1,56 @@
+// The boats that a limit would newly exclude, under their owners' names.
+import avatar { Avatar }
+import locale
+import ../../share/limits { Limit }
+import ../../share/rulebook { Rulebook }
+import ../../src/boats { ListedBoat }
+
+pub fn newly_excluded(boats: [ListedBoat], book: Rulebook, limit: Limit) -> List<ListedBoat> {
+  boats.filter(boat => book.newly_excludes(limit, boat.id, boat.details.measurements))
+}
+
+pub data Owner { key id: Text, name: Text, is_me: Bool, boats: List<ListedBoat> }
+
+// Owners go by their ids, since two members may have the same name.
+pub fn owners_of(boats: [ListedBoat]) -> List<Owner> {
+  var by_id = Map<Text, Owner>()
+  for boat in boats {
+    blank = Owner { id: boat.owner_id, name: boat.owner, is_me: boat.is_mine, boats: [] }
+    by_id.get_or_insert(boat.owner_id, blank).boats.push(boat)
+  }
+
+  by_id.values().sorted_by(owner => owner.name.lower_ascii())
+}
+
+// As in "3 boats of 2 owners".
+pub fn boats_and_owners(boats: Int, owners: Int) -> Text {
+  "{boats.with_noun("boat", "boats")} of {owners.with_noun("owner", "owners")}"
+}
+
+// `aside` is drawn at the end of each owner's row, and is given their id.
+pub view AffectedOwners(boats: List<ListedBoat>, limit: Limit, aside: view(Text)) {
+  <ul class="list affected">
+    for owner in owners_of(boats) {
+      <li>
+        <Avatar name={owner.name}/>
+        <div>
+          <strong>
+            if owner.is_me { "{owner.name} (you)" } else { "{owner.name}" }
+          </strong>
+          for boat in owner.boats { <ExcludedBoat boat={boat} limit={limit}/> }
+        </div>
+        aside(owner.id)
+      </li>
+    }
+  </ul>
+}
+
+view ExcludedBoat(boat: ListedBoat, limit: Limit) {
+  live figure = boat.details.measurements.get(limit.measure)
+
+  <p class="excluded-boat">
+    <span>"{boat.details.name}, {limit.measure.text(@figure)} "</span>
+    <span class="danger">"{limit.excess_text(@figure)} "</span>
+    <span class="muted">"entered {locale.moment_date(boat.measured_at)}"</span>
+  </p>
+}

@@ -1,0 +1,173 @@
+// Where a member tries a limit against the fleet, and then opens a ballot on it.
+import calls { Seen }
+import router
+import ../../share/limits { Bound, Limit }
+import ../../share/measurements { Amount, Measure }
+import ../../src/boats { ListedBoat, Register }
+import ../../src/proposing { Preview }
+import ./affected { AffectedOwners }
+import ./chart { FleetChart }
+import ./layout { Shell }
+
+// Where to start: at the limit in force, or else at one that just admits every boat.
+fn starting_amount(fleet: Register, measure: Measure, bound: Bound) -> Amount {
+  in_force = fleet.rulebook.replaced_by(Limit { measure, bound, amount: 1 })
+  if in_force is some(rule) { return rule.limit.amount }
+  figures = fleet.boats.map(boat => boat.details.measurements.get(measure))
+  (if bound is :maximum { figures.max() } else { figures.min() }) else 1_000
+}
+
+view ProposeScreen(
+  edit measure: Measure = :length,
+  edit bound: Bound = :maximum,
+) at "/propose" in Shell {
+  live fleet = await Server.boats.fleet()
+  live open_ballots = await Server.proposing.open_ballots()
+  var amount: Amount? = starting_amount(@fleet, @measure, @bound)
+
+  // While the field is blank, the chart shows where it started.
+  live limit = Limit {
+    measure: @measure,
+    bound: @bound,
+    amount: @amount else starting_amount(@fleet, @measure, @bound),
+  }
+
+  live excluded = affected.newly_excluded(@fleet.boats, @fleet.rulebook, @limit)
+
+  fn choose(new_measure: Measure, new_bound: Bound) {
+    (@measure, @bound) = (new_measure, new_bound)
+    @amount = starting_amount(@fleet, new_measure, new_bound)
+  }
+
+  <title>"Propose a limit"</title>
+  <header>
+    <hgroup>
+      <h1>"Propose a limit"</h1>
+      <p>
+        "Try a figure, and see whose boat would be out. Nobody else sees it until you open a ballot."
+      </p>
+    </hgroup>
+  </header>
+  <form
+    class="proposal"
+    on.submit={
+      excluded_ids = Set.of(@excluded.map(boat => boat.id))
+      number =
+        await Server.proposing.propose(Seen.of(Preview { limit: @limit, excluded_ids }), form)
+      form.reset()
+      router.push("/ballots/{number}")
+    }
+  >
+    <div class="card stack">
+      <div class="row limit-picker">
+        <KindPicker limit={@limit} on.choose={choose(value.measure, value.bound)}/>
+        <label class="input amount">
+          // Someone who presses Enter here is trying a figure, and not asking for a ballot.
+          <input
+            aria-label="Limit"
+            inputmode="numeric"
+            value={edit @amount}
+            required
+            on.keydown.enter.prevent={}
+          />
+          <span>{@measure.unit}</span>
+        </label>
+      </div>
+      <FleetChart boats={@fleet.boats} book={@fleet.rulebook} limit={@limit}>
+        <LimitSlider fleet={@fleet} limit={@limit} on.slide={@amount = value}/>
+      </FleetChart>
+    </div>
+    <div class="columns top">
+      <Consequences excluded={@excluded} limit={@limit}/>
+      <OpenBallot
+        objection={@fleet.rulebook.objection_to(@limit)}
+        rival={@open_ballots.get(@measure)}
+        limit={@limit}
+      />
+    </div>
+  </form>
+}
+
+view KindPicker(limit: Limit, on.choose: Limit) {
+  <div class="segmented" role="group" aria-label="Kind of limit">
+    for bound in Bound.all {
+      <button
+        type="button"
+        aria-pressed={bound == limit.bound}
+        on.click={on.choose(Limit { ..limit, bound })}
+      >
+        {bound.title}
+      </button>
+    }
+  </div>
+  <div class="segmented" role="group" aria-label="Measurement">
+    for measure in Measure.all {
+      <button
+        type="button"
+        aria-pressed={measure == limit.measure}
+        on.click={on.choose(Limit { ..limit, measure })}
+      >
+        {measure.title}
+      </button>
+    }
+  </div>
+}
+
+// It runs along the chart's axis, so its thumb sits under the limit's line.
+view LimitSlider(fleet: Register, limit: Limit, on.slide: Amount) {
+  live axis = chart.axis_of(fleet.boats, fleet.rulebook, limit)
+
+  <input
+    class="limit-slider"
+    type="range"
+    aria-label="Slide the limit"
+    min={@axis.low}
+    max={@axis.high}
+    step={max(@axis.step / 20, 1)}
+    value={Int(limit.amount)}
+    on.input={if Amount.of(value) is some(amount) { on.slide(amount) }}
+  />
+}
+
+view Consequences(excluded: List<ListedBoat>, limit: Limit) {
+  live owners = affected.owners_of(excluded).size
+
+  <div class="stack wide tight">
+    if excluded.is_empty() {
+      <h2>"No boat would stop qualifying"</h2>
+      <p class="muted">"Every boat that may race today still could."</p>
+    } else {
+      <h2>"{affected.boats_and_owners(excluded.size, @owners)} would stop qualifying"</h2>
+      <p class="muted">
+        "If this passes, each of these boats is exempt unless more than half of the owners vote yes."
+      </p>
+      <AffectedOwners boats={excluded} limit={limit}/>
+    }
+  </div>
+}
+
+// `rival` is the ballot that's already open on this measurement.
+view OpenBallot(limit: Limit, objection: Text?, rival: Int?) {
+  <div class="card stack">
+    <h2>{limit.title()}</h2>
+    <label>
+      "Why do you propose it?"
+      <textarea name="reason" rows="3" placeholder="Optional"></textarea>
+    </label>
+    if rival is some(number) {
+      <p class="alert warning">
+        <span>
+          <a href="/ballots/{number}">"Ballot {number}"</a>
+          " on {limit.measure.noun} is open, and has to end first."
+        </span>
+      </p>
+    } else if objection is some(text) {
+      <p class="alert">{text}</p>
+    } else {
+      <p class="muted">"Opening the ballot freezes every boat's measurements for it."</p>
+    }
+    <button class="primary" disabled={rival is not none or objection is not none}>
+      "Open the ballot"
+    </button>
+  </div>
+}

@@ -1,0 +1,98 @@
+import test_tabs { BrowserTab, css }
+import server/scenarios
+import ../share/limits { Limit, max_length }
+import ./main { play }
+import ./people { new_member }
+import ./sample_club { open_ballot, sample_club }
+import ./proposing
+import ./ballots
+
+with scenarios, test_tabs
+
+// The names of the boats that the chart draws in this way, from left to right.
+pub fn charted(tab: BrowserTab, effect: Str) -> List<Text> { tab.texts(css(".marker.{effect}")) }
+
+fn style_of(tab: BrowserTab, target: Str) -> Text { tab.attribute(target, "style") else "" }
+
+test "trying a figure charts the fleet against it, and lists whose boats would be out" {
+  play(() => {
+    tab = sample_club().ann.open_tab("/propose")
+    tab.type("Limit", "1000")
+    expect charted(tab, "still_races") == ["Puffin", "Sandpiper", "Merlin", "Tern"]
+    expect charted(tab, "newly_excluded") == ["Kittiwake", "Osprey", "Heron"]
+    expect charted(tab, "already_out") == ["Curlew"]
+    expect charted(tab, "mine") == ["Puffin", "Kittiwake", "Osprey"]
+    expect tab.texts(css(".key"))
+      == ["Stops qualifying: 3", "Unaffected: 4", "Out already: 1", "Yours", "In place of 1,200 mm"]
+
+    // The axis runs from 400 to 1,400.
+    expect tab.texts(css(".axis span")) == ["400", "600", "800", "1,000", "1,200", "1,400"]
+    expect style_of(tab, css(".marker", text: "Osprey")).contains("left: 65%")
+    expect style_of(tab, css(".limit-line")).contains("left: 60%")
+    expect style_of(tab, css(".earlier-line")).contains("left: 80%")
+    expect style_of(tab, css(".beyond")).contains("left: 60%; width: 40%")
+
+    expect tab.is_visible("3 boats of 2 owners would stop qualifying")
+    expect tab.texts(css(".affected strong")) == ["Ann (you)", "Di"]
+    expect tab.texts(css(".excluded-boat")) == [
+      "Osprey, 1,050 mm 50 mm over entered Mar 1, 2027",
+      "Kittiwake, 1,020 mm 20 mm over entered Mar 1, 2027",
+      "Heron, 1,100 mm 100 mm over entered Mar 1, 2027",
+    ]
+  })
+}
+
+test "a minimum shades the other side, and the slider moves it" {
+  play(() => {
+    tab = sample_club().bo.open_tab("/propose")
+    tab.click("Weight")
+    tab.click("Minimum")
+    expect tab.value("Limit") == "1200" and tab.is_visible("No boat would stop qualifying")
+    tab.type("Slide the limit", "3000")
+    expect charted(tab, "newly_excluded") == ["Puffin", "Sandpiper"]
+    expect style_of(tab, css(".beyond")).contains("left: 0%; width: 50%")
+    expect tab.texts(css(".excluded-boat"))[1]
+      == "Sandpiper, 2,000 g 1,000 g under entered Mar 1, 2027"
+  })
+}
+
+test "a looser limit shows who keeps an exemption" {
+  play(() => {
+    tab = sample_club().bo.open_tab("/propose?measure=sail_area")
+    tab.type("Limit", "6500")
+    expect charted(tab, "still_exempt") == ["Heron"] and charted(tab, "newly_excluded").is_empty()
+  })
+}
+
+test "the screen says why a ballot can't be opened" {
+  play(() => {
+    club = sample_club()
+    _ = open_ballot(club.ann, Limit { measure: :weight, bound: :maximum, amount: 5_000 })
+    tab = club.bo.open_tab("/propose")
+    expect tab.is_visible("That limit is already in force.") and tab.is_disabled("Open the ballot")
+    tab.click("Weight")
+    expect tab.has_text(css(".alert"), "Ballot 3 on weight is open")
+    expect tab.is_disabled("Open the ballot")
+  })
+}
+
+test "a figure that's no good opens no ballot, and a lost reply opens only one" {
+  play(() => {
+    ann = new_member("ann")
+    tab = ann.open_tab("/propose")
+    tab.type("Limit", each("", "0", "1.5"))
+    tab.click("Open the ballot")
+    expect ann.send(Server.proposing.open_ballots()).is_empty()
+
+    tab.type("Limit", "900")
+    tab.press_in("Limit", "enter")
+    expect ann.send(Server.proposing.open_ballots()).is_empty()
+    tab.type("Why do you propose it?", "They fit in a car.")
+    tab.set_network(:lost_reply(1))
+    tab.click("Open the ballot")
+    test_tabs.wait(45s)
+    expect tab.address() == "/ballots/1"
+    ballot = ann.send(Server.ballots.page(1)).ballot
+    expect ballot.limit == max_length(900) and ballot.reason == "They fit in a car."
+  })
+}
