@@ -31,3 +31,12 @@ fieldset[name=code] { display: contents }
 .excluded-boat { display: flex; flex-wrap: wrap; gap: 0 .6rem; margin: .15rem 0 0 }
 .excluded-boat .muted { font-size: .85em; align-self: center }
 .tight { --gap: .5rem }
+.roomy { --gap: 1.5rem }
+
+.eyebrow { display: flex; align-items: center; gap: .6rem; font-weight: 600 }
+.motive { max-width: 46rem; white-space: pre-line; overflow-wrap: anywhere }
+.outcome, .forecast { font-weight: 500 }
+.badge.no-vote { background: none; box-shadow: inset 0 0 0 1px var(--border); color: var(--muted-foreground) }
+.roll { display: grid; grid-template-columns: auto 1fr; gap: .35rem 1rem; margin: 0; padding-top: 1rem; border-top: 1px solid var(--border) }
+.roll dt { color: var(--muted-foreground); font-weight: 400 }
+.roll dd { margin: 0 }

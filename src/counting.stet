@@ -99,7 +99,7 @@ pub fn enact(book: Rulebook, number: Int, limit: Limit, fleet: Fleet, totals: Co
   book.amended(with_exemptions(rule, newly_excluded(book, limit, fleet)))
 }
 
-fn with_exemptions(rule: Rule, boats: Fleet) -> Rule {
+pub fn with_exemptions(rule: Rule, boats: Fleet) -> Rule {
   claim result.limit == rule.limit and result.ballot == rule.ballot
   claim every id: Text {
     if boats.get(id) is some(boat) {

@@ -3,10 +3,15 @@ import avatar { Avatar }
 import locale
 import ../../share/limits { Limit }
 import ../../share/rulebook { Rulebook }
+import ../../src/ballots { ShownBallot }
 import ../../src/boats { ListedBoat }
 
 pub fn newly_excluded(boats: [ListedBoat], book: Rulebook, limit: Limit) -> List<ListedBoat> {
   boats.filter(boat => book.newly_excludes(limit, boat.id, boat.details.measurements))
+}
+
+pub fn on_ballot(ballot: ShownBallot) -> List<ListedBoat> {
+  newly_excluded(ballot.fleet, ballot.rulebook, ballot.limit)
 }
 
 pub data Owner { key id: Text, name: Text, is_me: Bool, boats: List<ListedBoat> }

@@ -5,6 +5,7 @@ import icons { Icon }
 import site
 import ./layout { Porch }
 import ./account_screen
+import ./ballot_screen
 import ./boat_screen
 import ./fleet_screen
 import ./people_screen

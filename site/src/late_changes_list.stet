@@ -1,0 +1,32 @@
+// The boats that have changed since a ballot opened.
+import ../../share/measurements { Measure }
+import ../../src/late_changes { LateChange }
+
+fn what_happened(change: LateChange, measure: Measure) -> Text {
+  today = change.today else return "Removed from the register"
+  frozen = change.frozen else return "Registered at {measure.text(today)}"
+  if frozen == today {
+    return "Altered since, and now racing at {measure.text(today)}"
+  }
+
+  "Changed from {measure.text(frozen)} to {measure.text(today)}"
+}
+
+pub view LateChanges(changes: List<LateChange>, measure: Measure) {
+  if changes.is_empty() { return }
+
+  <div class="stack tight">
+    <h2>"Changed since the ballot opened"</h2>
+    <p class="muted">"The ballot goes by the frozen figures, so none of this wins an exemption."</p>
+    <ul class="list late">
+      for change in changes {
+        <li>
+          <div>
+            "{change.name} ({change.owner}) " <small>"{what_happened(change, measure)} "</small>
+          </div>
+          if change.is_unprotected { <span class="badge danger">"Out if this passes"</span> }
+        </li>
+      }
+    </ul>
+  </div>
+}

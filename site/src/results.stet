@@ -1,0 +1,87 @@
+// A ballot's count, and what it means, in words and bars.
+import ../../share/count { Choice, Count, Outcome }
+import ../../src/ballots { Stage }
+
+pub table outcome_title(outcome: Outcome) -> Str {
+  :rejected        => "Rejected"
+  :excludes_nobody => "Passed"
+  :boats_exempt    => "Passed, boats exempt"
+  :boats_out       => "Passed, boats out"
+}
+
+table outcome_tone(outcome: Outcome) -> Literal {
+  :rejected        => ""
+  :excludes_nobody => "success"
+  :boats_exempt    => "warning"
+  :boats_out       => "danger"
+}
+
+pub view StageBadge(stage: Stage, outcome: Outcome) {
+  match stage {
+    :open => <span class="badge primary">"Open"</span>
+    :withdrawn => <span class="badge">"Withdrawn"</span>
+    :closed(_) => <span class="badge {outcome_tone(outcome)}">{outcome_title(outcome)}</span>
+  }
+}
+
+// What closing the ballot on this count would do.
+pub fn forecast(count: Count) -> Text {
+  boats = count.boats.with_noun("boat", "boats")
+  match count.outcome() {
+    :rejected => "It would be rejected, since it needs more yes votes than no."
+    :excludes_nobody => "It would pass, and exclude no boat on the ballot."
+    :boats_exempt => "It would pass, and {boats} would be exempt."
+    :boats_out => "It would pass, and {boats} would be out with no exemption."
+  }
+}
+
+// What closing the ballot on this count did, and why.
+pub fn account_of(count: Count) -> Text {
+  votes = "{count.yes.with_noun("vote", "votes")} to {count.no}"
+  support =
+    "{count.owners_for} of {count.owners.with_noun("affected owner", "affected owners")} voted yes"
+  boats = count.boats.with_noun("boat was", "boats were")
+  match count.outcome() {
+    :rejected => "Rejected, with {count.yes} for and {count.no} against. The limits didn't change."
+    :excludes_nobody => "Passed by {votes}. It excluded no boat on the ballot."
+    :boats_exempt =>
+      "Passed by {votes}. {support}, which isn't more than half, so {boats} exempted."
+    :boats_out => "Passed by {votes}. {support}, which is more than half, so {boats} put out."
+  }
+}
+
+pub view OutcomeAlert(count: Count) {
+  <p class="alert outcome {outcome_tone(count.outcome())}">{account_of(count)}</p>
+}
+
+pub view ChoiceBadge(choice: Choice?) {
+  match choice {
+    some(:yes) => <span class="badge success">"Voted yes"</span>
+    some(:no) => <span class="badge danger">"Voted no"</span>
+    some(:abstain) => <span class="badge">"Abstained"</span>
+    none => <span class="badge no-vote">"No vote"</span>
+  }
+}
+
+pub view VoteBar(count: Count) {
+  <div class="tally">
+    <div class="vote-bar" aria-hidden="true">
+      <span class="yes" style.flex-grow="{count.yes}"></span>
+      <span class="no" style.flex-grow="{count.no}"></span>
+    </div>
+    <p><span>"{count.yes} yes "</span><span>"{count.no} no"</span></p>
+  </div>
+}
+
+// One pip for each affected owner, which is filled if they've voted yes.
+pub view OwnerSupport(count: Count) {
+  <div class="support">
+    <div class="pips" aria-hidden="true">
+      for i in 0..count.owners { <span class.filled={i < count.owners_for}></span> }
+    </div>
+    <p>
+      "{count.owners_for} of {count.owners} for it. "
+      <span class="muted">"With {count.owners_needed()}, there are no exemptions."</span>
+    </p>
+  </div>
+}

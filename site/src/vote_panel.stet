@@ -1,0 +1,71 @@
+// The side of a ballot's screen: the member's own vote, the count, and who voted how.
+import locale
+import ../../share/count { Choice }
+import ../../src/ballots { ShownBallot, Vote }
+import ../../src/voting { Voter }
+import ./affected
+import ./results { OwnerSupport, VoteBar }
+
+pub view YourVote(ballot: ShownBallot) {
+  live mine = affected.on_ballot(ballot).filter(boat => boat.is_mine)
+
+  <div class="card stack your-vote">
+    <h2>"Your vote"</h2>
+    if not @mine.is_empty() {
+      <p class="alert warning">
+        "Your {locale.list(@mine.map(boat => Text(boat.details.name)))} would stop qualifying. A yes from you counts toward having no exemptions."
+      </p>
+    }
+    <div class="choices" role="group" aria-label="Your vote">
+      for choice in Choice.all {
+        <button
+          class={choice.name}
+          aria-pressed={ballot.my_vote == choice}
+          on.click={await Server.voting.vote(ballot.number, choice)}
+        >
+          {choice.title}
+        </button>
+      }
+    </div>
+    <p class="muted">"Members can see your vote, and you can change it until the ballot closes."</p>
+  </div>
+}
+
+pub view TheCount(ballot: ShownBallot, votes: List<Vote>, yet_to_vote: List<Voter>) {
+  <div class="card stack">
+    <h2>
+      if ballot.stage is :open { "If it closed now" } else { "The count" }
+    </h2>
+    if ballot.stage is :open {
+      <p class="forecast" role="status">{results.forecast(ballot.count)}</p>
+    }
+    <div class="stack tight">
+      <h3>"All members"</h3>
+      <VoteBar count={ballot.count}/>
+    </div>
+    if ballot.count.owners > 0 {
+      <div class="stack tight">
+        <h3>"Affected owners"</h3>
+        <OwnerSupport count={ballot.count}/>
+      </div>
+    }
+    <dl class="roll">
+      for choice in Choice.all {
+        <Names
+          title={choice.title}
+          names={votes.filter(it => it.choice == choice).map(it => it.voter)}
+        />
+      }
+      if ballot.stage is :open {
+        <Names title="Yet to vote" names={yet_to_vote.map(it => it.name)}/>
+      }
+    </dl>
+  </div>
+}
+
+view Names(title: Str, names: List<Text>) {
+  if not names.is_empty() {
+    <dt>{title}</dt>
+    <dd>{names.sorted_by(name => name.lower_ascii()).join(", ")}</dd>
+  }
+}
