@@ -1,4 +1,4 @@
-// What members see of a ballot.
+// What members see of the ballots.
 import server/backend { User }
 import ../share/count { Choice, Count }
 import ../share/limits { Limit }
@@ -7,7 +7,7 @@ import ./access { Member }
 import ./account
 import ./boats { ListedBoat }
 import ./counting
-import ./state { Ballot, State, Status }
+import ./state { Ballot, Proposal, State, Status }
 
 pub data Closed { at: Moment, measurer: Text }
 pub type Stage = open | withdrawn | closed(Closed)
@@ -40,6 +40,36 @@ export query page(user: User, db: State, number: Int) -> BallotPage {
     may_close: access.ballot_refusal(db, member, number, :close) is none,
     may_withdraw: access.ballot_refusal(db, member, number, :withdraw) is none,
   }
+}
+
+// `count` is none for a ballot that was withdrawn.
+pub data PastBallot { number: Int, limit: Limit, proposer: Text, opened_at: Moment, count: Count? }
+
+pub data Overview {
+  open: List<ShownBallot> = [],
+  past: List<PastBallot> = [],
+  rulebook: Rulebook,
+  has_boat: Bool,
+}
+
+export query overview(user: User, db: State) -> Overview {
+  member = access.member(user)
+  has_boat = access.fleet(db, member).any((_, boat) => boat.owner_id == member.id)
+  var all = Overview { rulebook: access.rulebook(db, member), has_boat }
+  for number, ballot in access.ballots(db, member) {
+    match ballot.status {
+      :open => all.open.push(shown(db, member, number, ballot))
+      :withdrawn => all.past.push(past(db, number, ballot.proposal, none))
+      :closed(closing) => all.past.push(past(db, number, ballot.proposal, closing.count))
+    }
+  }
+
+  all
+}
+
+fn past(db: State, number: Int, proposal: Proposal, count: Count?) -> PastBallot {
+  proposer = account.name_of(db, proposal.proposer_id)
+  PastBallot { number, limit: proposal.limit, proposer, opened_at: proposal.opened_at, count }
 }
 
 fn shown(db: State, member: Member, number: Int, ballot: Ballot) -> ShownBallot {

@@ -7,7 +7,7 @@ with scenarios, test_tabs
 
 test "an owner sees how their boat stands, and that more sail would outgrow her exemption" {
   play(() => {
-    tab = sample_club().ann.open_tab("/")
+    tab = sample_club().ann.open_tab("/fleet")
     tab.click("Osprey")
     expect tab.texts(css(".stats dd")) == ["1,050 mm", "4,200 g", "6,400 cm²"]
     expect tab.is_visible("Why she may race")

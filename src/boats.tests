@@ -72,7 +72,7 @@ test "a member registers a boat, and a figure that's no good is explained"
     with scenarios, test_tabs {
   play(() => {
     _ = new_member("bo").send(Server.boats.register(details("Tern", 650, 1_200, 2_226)))
-    tab = new_member("ann").open_tab("/")
+    tab = new_member("ann").open_tab("/fleet")
     tab.click("Register a boat")
     tab.type("Boat's name", "Osprey")
     tab.type("Length (mm)", "0")

@@ -13,7 +13,7 @@ fn column(tab: BrowserTab, number: Int) -> List<Text> {
 
 test "the fleet list says why each boat may race, or may not" {
   play(() => {
-    tab = sample_club().bo.open_tab("/")
+    tab = sample_club().bo.open_tab("/fleet")
     expect tab.is_visible("7 of 8 boats may race, 2 of them by exemption.")
     expect tab.texts(css(".boat-name"))
       == ["Curlew", "Heron", "Kittiwake", "Merlin", "Osprey", "Puffin", "Sandpiper", "Tern"]
@@ -33,7 +33,7 @@ test "an exempt boat that breaks another limit is out, and only that is given as
   play(() => {
     club = sample_club()
     set_length(club.di, boat_id(club.di, "Heron"), 1_201)
-    tab = club.bo.open_tab("/")
+    tab = club.bo.open_tab("/fleet")
     expect (column(tab, 6)[1], column(tab, 7)[1])
       == ("Out", "1 mm over the maximum length of 1,200 mm (ballot 1)")
   })
@@ -41,6 +41,6 @@ test "an exempt boat that breaks another limit is out, and only that is given as
 
 test "a new club's fleet list says that it's empty" {
   play(() => {
-    expect new_member("ann").open_tab("/").is_visible("Nobody has registered a boat yet.")
+    expect new_member("ann").open_tab("/fleet").is_visible("Nobody has registered a boat yet.")
   })
 }

@@ -8,6 +8,7 @@ import ./account_screen
 import ./ballot_screen
 import ./boat_screen
 import ./fleet_screen
+import ./home_screen
 import ./people_screen
 import ./propose_screen
 import ./reset_screens

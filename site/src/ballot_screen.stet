@@ -11,7 +11,7 @@ import ./affected { AffectedOwners }
 import ./chart { FleetChart }
 import ./late_changes_list { LateChanges }
 import ./layout { Shell }
-import ./results { ChoiceBadge, OutcomeAlert, StageBadge }
+import ./results { ChoiceBadge, OutcomeAlert, OutcomeBadge }
 import ./vote_panel { TheCount, YourVote }
 
 view BallotScreen(number: Int) at "/ballots/{number}" in Shell {
@@ -56,7 +56,11 @@ view Heading(ballot: ShownBallot) {
   <hgroup>
     <p class="eyebrow">
       "Ballot {ballot.number} "
-      <StageBadge stage={ballot.stage} outcome={ballot.count.outcome()}/>
+      match ballot.stage {
+        :open => <span class="badge primary">"Open"</span>
+        :withdrawn => <OutcomeBadge outcome={none}/>
+        :closed(_) => <OutcomeBadge outcome={ballot.count.outcome()}/>
+      }
     </p>
     <h1>{ballot.limit.title()}</h1>
     <p>

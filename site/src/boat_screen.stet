@@ -50,7 +50,7 @@ view BoatButtons(boat: ListedBoat) {
     if not is_sure { return }
     await Server.boats.remove(boat.id, @decision.seen)
     toasts.show("{boat.details.name} has been removed.")
-    router.replace("/")
+    router.replace("/fleet")
   }
 
   <div class="row">

@@ -38,7 +38,7 @@ fn row_for(book: Rulebook, boat: ListedBoat) -> FleetRow {
   }
 }
 
-view FleetScreen() at "/" in Shell {
+view FleetScreen() at "/fleet" in Shell {
   live fleet = await Server.boats.fleet()
   live rows = @fleet.boats.map(boat => row_for(@fleet.rulebook, boat))
   var is_registering = false

@@ -38,7 +38,10 @@ pub view Shell(children: view()) in Layout {
       <a class="brand" href="/"><Icon name={icons.sailboat}/>"Whose Boat Would Be Out"</a>
       <nav>
         if @me.role is not :waiting {
-          <NavLink href="/" sections={[""]} icon={icons.sailboat}>"Fleet"</NavLink>
+          <NavLink href="/" sections={["", "ballots"]} icon={icons.vote}>"Ballots"</NavLink>
+          <NavLink href="/fleet" sections={["fleet", "boats"]} icon={icons.sailboat}>
+            "Fleet"
+          </NavLink>
           <NavLink href="/propose" sections={["propose"]} icon={icons.ruler}>"Propose"</NavLink>
         }
         if @me.is_staff {

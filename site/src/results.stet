@@ -1,8 +1,7 @@
 // A ballot's count, and what it means, in words and bars.
 import ../../share/count { Choice, Count, Outcome }
-import ../../src/ballots { Stage }
 
-pub table outcome_title(outcome: Outcome) -> Str {
+table outcome_title(outcome: Outcome) -> Str {
   :rejected        => "Rejected"
   :excludes_nobody => "Passed"
   :boats_exempt    => "Passed, boats exempt"
@@ -16,11 +15,11 @@ table outcome_tone(outcome: Outcome) -> Literal {
   :boats_out       => "danger"
 }
 
-pub view StageBadge(stage: Stage, outcome: Outcome) {
-  match stage {
-    :open => <span class="badge primary">"Open"</span>
-    :withdrawn => <span class="badge">"Withdrawn"</span>
-    :closed(_) => <span class="badge {outcome_tone(outcome)}">{outcome_title(outcome)}</span>
+// A ballot that was withdrawn has no outcome.
+pub view OutcomeBadge(outcome: Outcome?) {
+  match outcome {
+    some(result) => <span class="badge {outcome_tone(result)}">{outcome_title(result)}</span>
+    none => <span class="badge">"Withdrawn"</span>
   }
 }
 

@@ -1,0 +1,100 @@
+// The first screen: the ballots that are open, the limits in force, and how they came to be.
+import icons { Icon }
+import ../../share/measurements { Measure }
+import ../../share/rulebook { Rulebook }
+import ../../src/ballots { ShownBallot }
+import ./affected
+import ./boat_forms { RegisterBoat }
+import ./chart { FleetChart }
+import ./layout { Shell }
+import ./past_ballots { PastBallots }
+import ./results { ChoiceBadge, VoteBar }
+
+view HomeScreen() at "/" in Shell {
+  live overview = await Server.ballots.overview()
+
+  <title>"Ballots"</title>
+  <header>
+    <h1>"Ballots"</h1>
+    <a class="button primary" href="/propose"><Icon name={icons.ruler}/>"Propose a limit"</a>
+  </header>
+  <FirstBoat has_boat={@overview.has_boat}/>
+  if @overview.open.is_empty() {
+    <p class="empty">"No ballot is open. Any member can propose a limit."</p>
+  }
+  for ballot in @overview.open { <OpenBallotCard ballot={ballot}/> }
+  <section>
+    <h2>"Limits in force"</h2>
+    <dl class="stats in-force">
+      for measure in Measure.all { <LimitsOn measure={measure} book={@overview.rulebook}/> }
+    </dl>
+  </section>
+  if not @overview.past.is_empty() {
+    <section><h2>"Past ballots"</h2><PastBallots ballots={@overview.past}/></section>
+  }
+}
+
+view FirstBoat(has_boat: Bool) {
+  var is_registering = false
+
+  if not has_boat {
+    <div class="alert primary row first-boat">
+      <p>
+        "You have no boat on the register. A ballot can only exempt boats that were there when it opened."
+      </p>
+      <button on.click={@is_registering = true}>"Register a boat"</button>
+    </div>
+  }
+  if @is_registering { <RegisterBoat on.close={@is_registering = false}/> }
+}
+
+view OpenBallotCard(ballot: ShownBallot) {
+  live excluded = affected.on_ballot(ballot)
+  live names = @excluded.map(boat => "{boat.details.name} ({boat.owner})")
+
+  <article class="card open-ballot">
+    <div class="stack">
+      <hgroup>
+        <p class="eyebrow">"Ballot {ballot.number}, proposed by {ballot.proposer}"</p>
+        <h2>{ballot.limit.title()}</h2>
+      </hgroup>
+      <p class="who">
+        if @excluded.is_empty() {
+          "No boat on the ballot would stop qualifying."
+        } else {
+          "Would stop qualifying: {@names.join(", ")}."
+        }
+      </p>
+      <VoteBar count={ballot.count}/>
+      <div class="row">
+        <a class="button" href="/ballots/{ballot.number}">
+          if ballot.my_vote is none {
+            "Vote on ballot {ballot.number}"
+          } else {
+            "See ballot {ballot.number}"
+          }
+        </a>
+        if ballot.my_vote is not none { <ChoiceBadge choice={ballot.my_vote}/> }
+        if @excluded.any(boat => boat.is_mine) {
+          <span class="badge warning">"Affects your boat"</span>
+        }
+      </div>
+    </div>
+    <FleetChart boats={ballot.fleet} book={ballot.rulebook} limit={ballot.limit}/>
+  </article>
+}
+
+view LimitsOn(measure: Measure, book: Rulebook) {
+  live rules = book.rules.filter(rule => rule.limit.measure == measure)
+
+  <div>
+    <dt>{measure.title}</dt>
+    if @rules.is_empty() { <dd class="muted">"No limit"</dd> }
+    for rule in @rules.sorted_by(it => it.limit.bound is :maximum) key rule.ballot {
+      <dd>
+        "{rule.limit.amount_text()} "
+        <a href="/ballots/{rule.ballot}">"{rule.limit.bound.name}, by ballot {rule.ballot}"</a>
+      </dd>
+    }
+  </div>
+}

@@ -1,0 +1,68 @@
+import test_tabs { css }
+import server/scenarios
+import ../share/limits { min_length, min_weight }
+import ./ballot_screen { club_with_open_ballot }
+import ./boats { add_boat }
+import ./ending { close_ballot }
+import ./main { play }
+import ./people { new_member }
+import ./propose_screen { charted }
+import ./sample_club { cast, open_ballot, sample_club }
+
+with scenarios, test_tabs
+
+test "a member sees whose boats each open ballot would exclude, and which need their vote" {
+  play(() => {
+    club = club_with_open_ballot()
+    _ = open_ballot(club.di, min_weight(1_000))
+    cast(3, :no, [copy club.ann, copy club.di])
+    cast(3, :yes, [copy club.bo])
+
+    tab = club.ann.open_tab("/")
+    expect tab.texts(css(".who")) == [
+      "Would stop qualifying: Osprey (Ann), Kittiwake (Ann), Heron (Di).",
+      "No boat on the ballot would stop qualifying.",
+    ]
+    expect charted(tab, "newly_excluded") == ["Kittiwake", "Osprey", "Heron"]
+    expect tab.texts(css(".tally p")) == ["1 yes 2 no", "0 yes 0 no"]
+    expect tab.texts(css(".open-ballot .badge")) == ["Voted no", "Affects your boat"]
+    expect tab.is_visible("See ballot 3") and tab.is_visible("Vote on ballot 4")
+    expect club.bo.open_tab("/").texts(css(".open-ballot .badge")) == ["Voted yes"]
+  })
+}
+
+test "the limits in force are listed, and so is every ballot that has ended, newest first" {
+  play(() => {
+    club = sample_club()
+    cast(open_ballot(club.di, min_length(600)), :yes, [copy club.di])
+    close_ballot(3)
+    cast(open_ballot(club.di, min_weight(3_000)), :no, [copy club.ann])
+    close_ballot(4)
+    club.di.send(Server.ending.withdraw(open_ballot(club.di, min_weight(300))))
+
+    tab = club.ann.open_tab("/")
+    expect tab.texts(css(".in-force dd")) == [
+      "600 mm minimum, by ballot 3",
+      "1,200 mm maximum, by ballot 1",
+      "No limit",
+      "6,200 cm² maximum, by ballot 2",
+    ]
+    expect tab.texts(css("tbody .badge"))
+      == ["Withdrawn", "Rejected", "Passed", "Passed, boats exempt", "Passed, boats out"]
+    expect tab.texts(css("tbody tr:nth-child(4) td"))[..5]
+      == ["Maximum sail area 6,200 cm²", "2", "Bo", "Mar 1, 2027", "3 yes, 1 no"]
+  })
+}
+
+test "a new member is asked to register a boat, even if others have" {
+  play(() => {
+    _ = add_boat(new_member("bo"), "Tern", 1_000)
+    tab = new_member("ann").open_tab("/")
+    expect tab.is_visible("No ballot is open. Any member can propose a limit.")
+    tab.click("Register a boat")
+    tab.type("Boat's name", "Osprey")
+    for field in ["Length (mm)", "Weight (g)", "Sail area (cm²)"] { tab.type(field, "1000") }
+    tab.click("Register")
+    expect not tab.is_visible("Register a boat")
+  })
+}
