@@ -7,6 +7,7 @@ import ./access { Member }
 import ./account
 import ./boats { ListedBoat }
 import ./counting
+import ./late_changes { LateChange }
 import ./state { Ballot, Proposal, State, Status }
 
 pub data Closed { at: Moment, measurer: Text }
@@ -22,6 +23,7 @@ pub data ShownBallot {
   stage: Stage,
   rulebook: Rulebook,
   fleet: List<ListedBoat>,
+  late_changes: List<LateChange>,  // only while it's open
   count: Count,
   my_vote: Choice?,
 }
@@ -90,6 +92,11 @@ fn shown(db: State, member: Member, number: Int, ballot: Ballot) -> ShownBallot 
     stage: stage_of(db, ballot.status),
     rulebook,
     fleet: boats.listed(db, member, proposal.fleet),
+    late_changes: if ballot.status is :open {
+      late_changes.since(db, member, proposal)
+    } else {
+      []
+    },
     count,
     my_vote: votes.get(member.id),
   }

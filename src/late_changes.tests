@@ -6,6 +6,7 @@ import ./boats { add_boat, remove_boat, set_length }
 import ./ending { close_ballot, racing }
 import ./main { play }
 import ./sample_club { boat_id, cast, open_ballot, sample_club }
+import ./ballots
 
 with scenarios, test_tabs
 
@@ -32,7 +33,29 @@ test "an open ballot lists what has changed since, and is right about who'd be o
     cast(3, :yes, [copy club.bo])
     close_ballot(3)
     expect racing(club.bo) == ["Kittiwake", "Puffin", "Sandpiper", "Merlin", "Wren"]
-    expect club.bo.send(Server.late_changes.list(3)).is_empty()
+    expect club.bo.send(Server.ballots.page(3)).ballot.late_changes.is_empty()
+  })
+}
+
+test "the owner of a late boat is warned, and so is the measurer" {
+  play(() => {
+    club = club_with_open_ballot()
+    _ = add_boat(club.cy, "Skua", 1_100)
+    cast(3, :yes, [copy club.bo])
+
+    tab = club.cy.open_tab("/")
+    expect tab.is_visible("Added or changed since it opened, and out if it passes: Skua (Cy).")
+    expect tab.is_visible("Affects your boat")
+    tab.click("Vote on ballot 3")
+    expect tab.has_text(css(".your-vote"), "Your Skua isn't on the ballot as she is now.")
+
+    office = club.measurer.open_tab("/ballots/3")
+    expect office.count(css(".your-vote .alert")) == 0
+    office.click("Close the ballot")
+    expect office.has_text(
+      css("dialog"),
+      "It would put out 1 boat added or changed since it opened.",
+    )
   })
 }
 

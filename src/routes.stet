@@ -6,7 +6,6 @@ import ./account_mail
 import ./ballots
 import ./boats
 import ./ending
-import ./late_changes
 import ./people
 import ./proposing
 import ./reset
@@ -26,7 +25,6 @@ pub fn add(edit router: backend.Router) {
   ballots.add_routes(edit router)
   boats.add_routes(edit router)
   ending.add_routes(edit router)
-  late_changes.add_routes(edit router)
   people.add_routes(edit router)
   proposing.add_routes(edit router)
   reset.add_routes(edit router)

@@ -5,7 +5,6 @@ import locale
 import widgets/dialog
 import ../../src/ballots { ShownBallot, Vote }
 import ../../src/ending { Tally }
-import ../../src/late_changes
 import ../../src/voting
 import ./affected { AffectedOwners }
 import ./chart { FleetChart }
@@ -17,7 +16,6 @@ import ./vote_panel { TheCount, YourVote }
 view BallotScreen(number: Int) at "/ballots/{number}" in Shell {
   live page = await Server.ballots.page(number)
   live electorate = await Server.voting.electorate()
-  live changes = await Server.late_changes.list(number)
   live ballot = @page.ballot
   live yet_to_vote = @electorate.filter(voter => not @page.votes.any(it => it.voter_id == voter.id))
 
@@ -42,7 +40,7 @@ view BallotScreen(number: Int) at "/ballots/{number}" in Shell {
           <FleetChart boats={@ballot.fleet} book={@ballot.rulebook} limit={@ballot.limit}/>
         </div>
         <Excluded ballot={@ballot} votes={@page.votes}/>
-        <LateChanges changes={@changes} measure={@ballot.limit.measure}/>
+        <LateChanges changes={@ballot.late_changes} measure={@ballot.limit.measure}/>
       </div>
       <div class="stack">
         if @ballot.stage is :open { <YourVote ballot={@ballot}/> }
@@ -104,7 +102,7 @@ view CloseButton(ballot: ShownBallot, yet_to_vote: Int) {
     turnout = if yet_to_vote == 0 { "Everyone has voted." } else { "{missing} yet to vote." }
     is_sure = await dialog.confirm(
       "Close ballot {ballot.number} for good?",
-      detail: "{results.forecast(ballot.count)} {turnout}",
+      detail: "{results.forecast(ballot)} {turnout}",
       accept: "Close it",
     )
 

@@ -50,6 +50,7 @@ view FirstBoat(has_boat: Bool) {
 
 view OpenBallotCard(ballot: ShownBallot) {
   live excluded = affected.on_ballot(ballot)
+  live late = ballot.late_changes.filter(change => change.is_unprotected)
   live names = @excluded.map(boat => "{boat.details.name} ({boat.owner})")
 
   <article class="card open-ballot">
@@ -65,6 +66,11 @@ view OpenBallotCard(ballot: ShownBallot) {
           "Would stop qualifying: {@names.join(", ")}."
         }
       </p>
+      if not @late.is_empty() {
+        <p class="who">
+          "Added or changed since it opened, and out if it passes: {@late.map(it => "{it.name} ({it.owner})").join(", ")}."
+        </p>
+      }
       <VoteBar count={ballot.count}/>
       <div class="row">
         <a class="button" href="/ballots/{ballot.number}">
@@ -75,7 +81,7 @@ view OpenBallotCard(ballot: ShownBallot) {
           }
         </a>
         if ballot.my_vote is not none { <ChoiceBadge choice={ballot.my_vote}/> }
-        if @excluded.any(boat => boat.is_mine) {
+        if @excluded.any(boat => boat.is_mine) or @late.any(change => change.is_mine) {
           <span class="badge warning">"Affects your boat"</span>
         }
       </div>

@@ -1,5 +1,6 @@
 // A ballot's count, and what it means, in words and bars.
 import ../../share/count { Choice, Count, Outcome }
+import ../../src/ballots { ShownBallot }
 
 table outcome_title(outcome: Outcome) -> Str {
   :rejected        => "Rejected"
@@ -23,8 +24,15 @@ pub view OutcomeBadge(outcome: Outcome?) {
   }
 }
 
-// What closing the ballot on this count would do.
-pub fn forecast(count: Count) -> Text {
+// What closing the ballot now would do.
+pub fn forecast(ballot: ShownBallot) -> Text {
+  on_the_ballot = forecast_for(ballot.count)
+  late = ballot.late_changes.count(change => change.is_unprotected)
+  if late == 0 or not ballot.count.passes() { return on_the_ballot }
+  "{on_the_ballot} It would put out {late.with_noun("boat", "boats")} added or changed since it opened."
+}
+
+fn forecast_for(count: Count) -> Text {
   boats = count.boats.with_noun("boat", "boats")
   match count.outcome() {
     :rejected => "It would be rejected, since it needs more yes votes than no."

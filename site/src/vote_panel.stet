@@ -16,6 +16,11 @@ pub view YourVote(ballot: ShownBallot) {
         "Your {locale.list(@mine.map(boat => Text(boat.details.name)))} would stop qualifying. A yes from you counts toward having no exemptions."
       </p>
     }
+    for change in ballot.late_changes if change.is_mine and change.is_unprotected {
+      <p class="alert danger">
+        "Your {change.name} isn't on the ballot as she is now. If it passes, she's out with no exemption."
+      </p>
+    }
     <div class="choices" role="group" aria-label="Your vote">
       for choice in Choice.all {
         <button
@@ -37,7 +42,7 @@ pub view TheCount(ballot: ShownBallot, votes: List<Vote>, yet_to_vote: List<Vote
       if ballot.stage is :open { "If it closed now" } else { "The count" }
     </h2>
     if ballot.stage is :open {
-      <p class="forecast" role="status">{results.forecast(ballot.count)}</p>
+      <p class="forecast" role="status">{results.forecast(ballot)}</p>
     }
     <div class="stack tight">
       <h3>"All members"</h3>
