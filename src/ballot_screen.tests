@@ -30,7 +30,7 @@ test "an owner is warned, votes, and sees the count follow everyone's votes" {
     tab.click("Yes")
     expect tab.attribute("Yes", "aria-pressed") == "true"
     expect forecast(tab) == "It would pass, and 3 boats would be exempt."
-    expect tab.texts(css(".support p")) == ["1 of 2 for it. With 2, there are no exemptions."]
+    expect tab.texts(css(".support p")) == ["1 of 2 voted yes. It takes 2 to rule out exemptions."]
     expect (tab.count(css(".pips span")), tab.count(css(".pips .filled"))) == (2, 1)
     expect tab.texts(css(".affected .badge")) == ["Voted yes", "No vote"]
 
@@ -66,7 +66,7 @@ test "the measurer is told what closing would do, and is stopped if a vote comes
     tab.click("Close it")
     wait(45s)
     expect tab.texts(css(".outcome")) == [
-      "Passed by 3 votes to 0. 2 of 2 affected owners voted yes, which is more than half, so 3 boats were put out.",
+      "Passed by 3 votes to 0. Of 2 affected owners, 2 voted yes, which is more than half, so 3 boats were put out.",
     ]
     expect tab.is_visible("3 boats of 2 owners stopped qualifying")
       and not tab.is_visible("Your vote")
@@ -99,7 +99,7 @@ test "a closed ballot shows the fleet as it was, whatever has happened since" {
 
     tab.visit("/ballots/2")
     expect tab.texts(css(".outcome")) == [
-      "Passed by 3 votes to 1. 1 of 2 affected owners voted yes, which isn't more than half, so 2 boats were exempted.",
+      "Passed by 3 votes to 1. Of 2 affected owners, 1 voted yes, which isn't more than half, so 2 boats were exempted.",
     ]
     expect charted(tab, "newly_excluded") == ["Osprey", "Heron"]
     expect tab.texts(css(".affected .badge")) == ["Voted yes", "Voted no"]

@@ -23,7 +23,7 @@ test "trying a figure charts the fleet against it, and lists whose boats would b
     expect charted(tab, "already_out") == ["Curlew"]
     expect charted(tab, "mine") == ["Puffin", "Kittiwake", "Osprey"]
     expect tab.texts(css(".key"))
-      == ["Stops qualifying: 3", "Unaffected: 4", "Out already: 1", "Yours", "In place of 1,200 mm"]
+      == ["Newly excluded: 3", "Unaffected: 4", "Out already: 1", "Yours", "In place of 1,200 mm"]
 
     // The axis runs from 400 to 1,400.
     expect tab.texts(css(".axis span")) == ["400", "600", "800", "1,000", "1,200", "1,400"]

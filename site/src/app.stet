@@ -2,6 +2,7 @@
 // import that file here.
 import calls { CallError }
 import icons { Icon }
+import router
 import site
 import ./layout { Porch }
 import ./account_screen
@@ -12,7 +13,7 @@ import ./home_screen
 import ./people_screen
 import ./propose_screen
 import ./reset_screens
-import ./sign_in { SignInForm }
+import ./welcome { Welcome }
 
 const config = site.Config {}
 
@@ -21,25 +22,17 @@ const config = site.Config {}
 view ErrorPage(error: CallError) at else in Porch {
   // If a session has just ended, the layout is already offering a sign-in.
   if error.kind is :signed_out and not Server.session_ended {
-    <SignInForm/>
+    <Welcome/>
   } else {
     <Refusal error={error}/>
   }
 }
 
+// Someone who is waiting to be let in sees this at every address.
 view Refusal(error: CallError) {
-  // Someone who is waiting to be let in moves on as soon as they are.
-  task live {
-    run while error.kind is :forbidden
-    await Server.follow_changes()
-  }
-
-  <div class="card stack refusal">
+  <div class="stack refusal">
     <Icon name={icons.anchor}/>
     <h1>{error.message}</h1>
-    <div class="row">
-      <a class="button" href="/">"Back to the club"</a>
-      <button class="ghost" on.click={Server.sign_out("/")}>"Sign out"</button>
-    </div>
+    if not router.segments().is_empty() { <a class="button" href="/">"Back to the ballots"</a> }
   </div>
 }

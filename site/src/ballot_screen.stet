@@ -63,10 +63,10 @@ view Heading(ballot: ShownBallot) {
     <h1>{ballot.limit.title()}</h1>
     <p>
       "Proposed by {ballot.proposer}. Measurements frozen on {locale.date_time(ballot.opened_at)}."
-      if ballot.stage is :closed(closed) {
-        " Closed by {closed.measurer} on {locale.moment_date(closed.at)}."
-      }
     </p>
+    if ballot.stage is :closed(closed) {
+      <p>"Closed by {closed.measurer} on {locale.date_time(closed.at)}."</p>
+    }
   </hgroup>
 }
 

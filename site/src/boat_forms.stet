@@ -69,6 +69,12 @@ view BoatFields(edit boat: Draft<Details>) {
 
 view AmountField(measure: Measure, ...input) {
   <div>
-    <label>"{measure.title} ({measure.unit})" <input inputmode="numeric" required .../></label>
+    <label>
+      {measure.title}
+      <span class="input">
+        <input aria-label="{measure.title} ({measure.unit})" inputmode="numeric" required .../>
+        <span>{measure.unit}</span>
+      </span>
+    </label>
   </div>
 }

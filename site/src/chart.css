@@ -37,7 +37,7 @@
 
 .boats {
   --yacht: 1.7rem;
-  --lane-height: 3.3rem;
+  --lane-height: 3.5rem;
   position: relative;
   height: calc(max(var(--lanes), 2) * var(--lane-height));
   margin: 0;
@@ -49,6 +49,7 @@
   position: absolute;
   bottom: calc(var(--lane) * var(--lane-height));
   display: grid;
+  gap: 2px;
   justify-items: center;
   margin: 0;
   translate: -50%;

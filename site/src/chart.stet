@@ -15,7 +15,7 @@ const most_named_lanes = 7
 data Marker { key id: Text, name: Text, tip: Text, effect: Effect, is_mine: Bool, percent: F64 }
 
 table effect_label(effect: Effect) -> Str {
-  :newly_excluded => "Stops qualifying"
+  :newly_excluded => "Newly excluded"
   :let_back_in    => "Back in"
   :still_exempt   => "Keeps her exemption"
   :still_races    => "Unaffected"
@@ -104,7 +104,7 @@ view Boats(markers: List<Marker>) {
 }
 
 // The mast is in the middle, so that's the point that sits on a boat's measurement.
-view Yacht() {
+pub view Yacht() {
   <svg class="yacht" viewBox="0 0 24 28" aria-hidden="true">
     <path class="pennant" d="M12 0.5 19 3 12 5.5Z"/>
     <path d="M11.2 3.5V21H2.5C4.5 14 7.5 8 11.2 3.5ZM13 8C16.5 12 19.5 16.5 21 21H13ZM1.5 23H22.5L19 27H4.5Z"/>

@@ -16,7 +16,9 @@ view HomeScreen() at "/" in Shell {
   <title>"Ballots"</title>
   <header>
     <h1>"Ballots"</h1>
-    <a class="button primary" href="/propose"><Icon name={icons.ruler}/>"Propose a limit"</a>
+    <a class="button" class.primary={@overview.has_boat} href="/propose">
+      <Icon name={icons.ruler}/>"Propose a limit"
+    </a>
   </header>
   <FirstBoat has_boat={@overview.has_boat}/>
   if @overview.open.is_empty() {
@@ -42,7 +44,7 @@ view FirstBoat(has_boat: Bool) {
       <p>
         "You have no boat on the register. A ballot can only exempt boats that were there when it opened."
       </p>
-      <button on.click={@is_registering = true}>"Register a boat"</button>
+      <button class="primary" on.click={@is_registering = true}>"Register a boat"</button>
     </div>
   }
   if @is_registering { <RegisterBoat on.close={@is_registering = false}/> }

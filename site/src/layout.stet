@@ -34,7 +34,7 @@ pub view Shell(children: view()) in Layout {
   task live { await Server.follow_changes() }
 
   <div class="shell">
-    <header>
+    <header class="dark masthead">
       <a class="brand" href="/"><Icon name={icons.sailboat}/>"Whose Boat Would Be Out"</a>
       <nav>
         if @me.role is not :waiting {

@@ -23,7 +23,7 @@ view PeopleScreen() at "/people" in Shell {
     </hgroup>
   </header>
   <div class="columns top">
-    <ul class="list wide">
+    <ul class="list wide people">
       for person in @everyone.sorted_by(it => it.is_disabled or it.role is not :waiting) {
         <PersonRow person={person} gives_roles={@gives_roles}/>
       }

@@ -46,7 +46,7 @@ fn forecast_for(count: Count) -> Text {
 pub fn account_of(count: Count) -> Text {
   votes = "{count.yes.with_noun("vote", "votes")} to {count.no}"
   support =
-    "{count.owners_for} of {count.owners.with_noun("affected owner", "affected owners")} voted yes"
+    "Of {count.owners.with_noun("affected owner", "affected owners")}, {count.owners_for} voted yes"
   boats = count.boats.with_noun("boat was", "boats were")
   match count.outcome() {
     :rejected => "Rejected, with {count.yes} for and {count.no} against. The limits didn't change."
@@ -87,8 +87,8 @@ pub view OwnerSupport(count: Count) {
       for i in 0..count.owners { <span class.filled={i < count.owners_for}></span> }
     </div>
     <p>
-      "{count.owners_for} of {count.owners} for it. "
-      <span class="muted">"With {count.owners_needed()}, there are no exemptions."</span>
+      "{count.owners_for} of {count.owners} voted yes. "
+      <span class="muted">"It takes {count.owners_needed()} to rule out exemptions."</span>
     </p>
   </div>
 }

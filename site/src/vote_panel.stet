@@ -13,7 +13,7 @@ pub view YourVote(ballot: ShownBallot) {
     <h2>"Your vote"</h2>
     if not @mine.is_empty() {
       <p class="alert warning">
-        "Your {locale.list(@mine.map(boat => Text(boat.details.name)))} would stop qualifying. A yes from you counts toward having no exemptions."
+        "Your {locale.list(@mine.map(boat => Text(boat.details.name)))} would stop qualifying. If most affected owners vote yes, there's no exemption."
       </p>
     }
     for change in ballot.late_changes if change.is_mine and change.is_unprotected {
