@@ -1,6 +1,7 @@
 import test_tabs { BrowserTab, css }
 import server/scenarios
 import ../share/limits { Limit, max_length }
+import ./boats { add_boat }
 import ./main { play }
 import ./people { new_member }
 import ./sample_club { open_ballot, sample_club }
@@ -53,6 +54,24 @@ test "a minimum shades the other side, and the slider moves it" {
     expect style_of(tab, css(".beyond")).contains("left: 0%; width: 50%")
     expect tab.texts(css(".excluded-boat"))[1]
       == "Sandpiper, 2,000 g 1,000 g under entered Mar 1, 2027"
+  })
+}
+
+test "a one-design class is drawn as one boat, and still counted in full" {
+  play(() => {
+    ann = new_member("Ann")
+    for name in ["A", "B", "C", "D"] { _ = add_boat(ann, name, 1_000) }
+    for name in ["E", "F", "G"] { _ = add_boat(ann, name, 650) }
+    tab = ann.open_tab("/propose")
+    tab.type("Limit", "999")
+    expect tab.texts(css(".marker")) == ["E", "F", "G", "4 boats"]
+    expect tab.name_of(css(".marker.newly_excluded"))
+      == "Newly excluded at 1,000 mm: A (Ann), B (Ann), C (Ann), D (Ann)"
+    expect tab.texts(css(".key"))[..2] == ["Newly excluded: 4", "Unaffected: 3"]
+
+    for name in ["H", "I", "J", "K", "L", "M"] { _ = add_boat(ann, name, 1_000) }
+    test_tabs.wait(15s)
+    expect tab.name_of(css(".marker.newly_excluded")).ends_with("J (Ann), K (Ann) and 2 more")
   })
 }
 

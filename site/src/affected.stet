@@ -14,6 +14,15 @@ pub fn on_ballot(ballot: ShownBallot) -> List<ListedBoat> {
   newly_excluded(ballot.fleet, ballot.rulebook, ballot.limit)
 }
 
+const most_names = 8
+
+// As in "Osprey (Ann), Heron (Di)". A long list is cut short, and says by how many.
+pub fn names_of(boats: [ListedBoat]) -> Text {
+  named = boats[..min(boats.size, most_names)]
+  names = named.map(boat => "{boat.details.name} ({boat.owner})").join(", ")
+  if named.size == boats.size { names } else { "{names} and {boats.size - named.size} more" }
+}
+
 pub data Owner { key id: Text, name: Text, is_me: Bool, boats: List<ListedBoat> }
 
 // Owners go by their ids, since two members may have the same name.

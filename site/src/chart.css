@@ -68,13 +68,29 @@
   white-space: nowrap;
 }
 
+.marker[data-count]::after {
+  content: attr(data-count);
+  position: absolute;
+  z-index: 1;
+  top: -.2rem;
+  right: 55%;
+  padding-inline: .3rem;
+  border-radius: .5rem;
+  outline: 1px solid var(--card);
+  background: var(--hull);
+  color: var(--card);
+  font-size: .7rem;
+  font-weight: 700;
+  line-height: 1.3;
+}
+
 @media (width < 40rem) {
   .boats { --yacht: min(1.7rem, 8cqw); --lane-height: 2rem }
   .marker span { display: none }
 }
 
-/* However many boats share a figure, their lanes close up to fit. */
-.boats.compact { --yacht: clamp(.8rem, 3.2cqw, 1.4rem); --lane-height: min(var(--yacht) * 1.25, 24rem / var(--lanes)) }
+/* However many boats are close together, their lanes close up to fit. */
+.boats.compact { --yacht: clamp(.8rem, 3.2cqw, 1.4rem); --lane-height: min(var(--yacht) * 1.25, 18rem / var(--lanes)) }
 .compact .marker span { display: none }
 
 .yacht { width: var(--yacht); height: auto; overflow: visible; fill: var(--hull); stroke: var(--hull); stroke-linejoin: round }

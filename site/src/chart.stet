@@ -1,8 +1,10 @@
 // Charts the fleet against a proposed limit. Each boat floats at her measurement, and the water
 // beyond the limit is shaded.
 import ../../share/limits { Limit }
+import ../../share/measurements { Amount }
 import ../../share/rulebook { Effect, Rulebook }
 import ../../src/boats { ListedBoat }
+import ./affected
 import ./chart_layout { Axis }
 
 // The room that a boat takes along the axis, in percent, with her name and without it.
@@ -12,7 +14,18 @@ const compact_gap = 3.5
 // A fleet that needs more lanes than this is drawn small, with its names in tooltips.
 const most_named_lanes = 7
 
-data Marker { key id: Text, name: Text, tip: Text, effect: Effect, is_mine: Bool, percent: F64 }
+// Boats of one design measure the same. More than this many are drawn as one, with their number.
+const most_drawn_alike = 3
+
+data Marker {
+  key id: Text,
+  name: Text,
+  tip: Text,
+  boat_count: Int,
+  effect: Effect,
+  is_mine: Bool,
+  percent: F64,
+}
 
 table effect_label(effect: Effect) -> Str {
   :newly_excluded => "Newly excluded"
@@ -28,20 +41,32 @@ pub fn axis_of(boats: [ListedBoat], book: Rulebook, limit: Limit) -> Axis {
   chart_layout.axis_around(figures, limit.amount)
 }
 
+// The markers go from left to right.
 fn markers_for(boats: [ListedBoat], book: Rulebook, limit: Limit, axis: Axis) -> List<Marker> {
-  in_order = boats.sorted_by(boat => boat.details.measurements.get(limit.measure))
-  in_order.map(boat => {
-    figure = boat.details.measurements.get(limit.measure)
-    effect = book.effect(limit, boat.id, boat.details.measurements)
-    Marker {
-      id: boat.id,
-      name: boat.details.name,
-      tip: "{boat.details.name} ({boat.owner}), {limit.measure.text(figure)}: {effect_label(effect)}",
-      effect,
-      is_mine: boat.is_mine,
-      percent: axis.percent(figure),
+  var alike = Map<(Amount, Effect), List<ListedBoat>>()
+  for boat in boats.sorted_by(it => it.details.measurements.get(limit.measure)) {
+    figures = boat.details.measurements
+    alike.get_or_insert((figures.get(limit.measure), book.effect(limit, boat.id, figures)), [])
+      .push(boat)
+  }
+
+  var markers = List<Marker>()
+  for key, group in alike {
+    (figure, effect) = key
+    for drawn in group.chunks(if group.size > most_drawn_alike { group.size } else { 1 }) {
+      markers.push(Marker {
+        id: drawn[0].id,
+        name: if drawn.size == 1 { drawn[0].details.name } else { "{drawn.size} boats" },
+        tip: "{effect_label(effect)} at {limit.measure.text(figure)}: {affected.names_of(drawn)}",
+        boat_count: drawn.size,
+        effect,
+        is_mine: drawn.any(boat => boat.is_mine),
+        percent: axis.percent(figure),
+      })
     }
-  })
+  }
+
+  markers
 }
 
 // `children` goes under the axis, and is as wide as it.
@@ -91,6 +116,7 @@ view Boats(markers: List<Marker>) {
       <li
         class="marker {marker.effect.name}"
         class.mine={marker.is_mine}
+        data-count={if marker.boat_count > 1 { "{marker.boat_count}" }}
         style.left="{marker.percent}%"
         style.--lane="{@lanes[i]}"
         aria-label={marker.tip}
@@ -114,7 +140,7 @@ pub view Yacht() {
 view Legend(markers: List<Marker>, earlier: Limit?) {
   <figcaption>
     for effect in Effect.all {
-      count = markers.count(marker => marker.effect == effect)
+      count = markers.filter(marker => marker.effect == effect).sum(marker => marker.boat_count)
       if count > 0 {
         <span class="key {effect.name}"><Yacht/>"{effect_label(effect)}: {count}"</span>
       }

@@ -53,7 +53,6 @@ view FirstBoat(has_boat: Bool) {
 view OpenBallotCard(ballot: ShownBallot) {
   live excluded = affected.on_ballot(ballot)
   live late = ballot.late_changes.filter(change => change.is_unprotected)
-  live names = @excluded.map(boat => "{boat.details.name} ({boat.owner})")
 
   <article class="card open-ballot">
     <div class="stack">
@@ -65,7 +64,7 @@ view OpenBallotCard(ballot: ShownBallot) {
         if @excluded.is_empty() {
           "No boat on the ballot would stop qualifying."
         } else {
-          "Would stop qualifying: {@names.join(", ")}."
+          "Would stop qualifying: {affected.names_of(@excluded)}."
         }
       </p>
       if not @late.is_empty() {
