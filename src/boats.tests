@@ -84,8 +84,8 @@ test "a member registers a boat, and a figure that's no good is explained"
     tab.type("Length (mm)", "1000")
     tab.click("Register")
     expect tab.texts(css("tbody td")) == [
-      "Osprey", "ann", "1,000 mm", "4,100 g", "5,900 cm²", "Qualifies", "No limits are in force",
-      "Tern", "bo", "650 mm", "1,200 g", "2,226 cm²", "Qualifies", "No limits are in force",
+      "Osprey", "ann", "Qualifies", "No limits are in force", "1,000 mm", "4,100 g", "5,900 cm²",
+      "Tern", "bo", "Qualifies", "No limits are in force", "650 mm", "1,200 g", "2,226 cm²",
     ]
   })
 }

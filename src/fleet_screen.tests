@@ -18,8 +18,8 @@ test "the fleet list says why each boat may race, or may not" {
     expect tab.texts(css(".boat-name"))
       == ["Curlew", "Heron", "Kittiwake", "Merlin", "Osprey", "Puffin", "Sandpiper", "Tern"]
     expect column(tab, 2) == ["Cy", "Di", "Ann", "Di", "Ann", "Ann", "Bo", "Bo"]
-    expect column(tab, 6)[..5] == ["Out", "Exempt", "Qualifies", "Qualifies", "Exempt"]
-    expect column(tab, 7)[2] == "Meets every limit"
+    expect column(tab, 3)[..5] == ["Out", "Exempt", "Qualifies", "Qualifies", "Exempt"]
+    expect column(tab, 4)[2] == "Meets every limit"
     expect tab.texts(css(".reason")) == [
       "90 mm over the maximum length of 1,200 mm (ballot 1)",
       "700 cm² over the maximum sail area of 6,200 cm² (ballot 2)",
@@ -34,7 +34,7 @@ test "an exempt boat that breaks another limit is out, and only that is given as
     club = sample_club()
     set_length(club.di, boat_id(club.di, "Heron"), 1_201)
     tab = club.bo.open_tab("/fleet")
-    expect (column(tab, 6)[1], column(tab, 7)[1])
+    expect (column(tab, 3)[1], column(tab, 4)[1])
       == ("Out", "1 mm over the maximum length of 1,200 mm (ballot 1)")
   })
 }

@@ -68,11 +68,11 @@ view FleetTable(rows: List<FleetRow>, has_limits: Bool) {
   live columns = [
     data_table.column("name", "Boat", also_shows: ["sail_number"]),
     data_table.column("owner", "Owner", filter: true),
+    data_table.column("standing", "Standing", options: @standings, cell_class: "card-top"),
+    data_table.column("why", "Why", cell_class: "wrap", has_data: false),
     data_table.column("length", "Length"),
     data_table.column("weight", "Weight"),
     data_table.column("sail_area", "Sail area"),
-    data_table.column("standing", "Standing", options: @standings, cell_class: "card-top"),
-    data_table.column("why", "Why", cell_class: "wrap", has_data: false),
   ]
   live table = data_table.table(rows, row => row.id, @columns, default_sort: "name")
 
