@@ -69,6 +69,11 @@ pub fn enact(book: Rulebook, number: Int, limit: Limit, fleet: Fleet, totals: Co
     result == book
   }
 
+  // Limits of other kinds stay as they are, with their exemptions.
+  claim every rule in book.rules {
+    (rule.limit.measure, rule.limit.bound) == (limit.measure, limit.bound) or result.rules.has(rule)
+  }
+
   // This is the brief's rule.
   claim every id, boat in fleet {
     if passes and book.newly_excludes(limit, id, boat.measurements) {

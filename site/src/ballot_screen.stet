@@ -95,8 +95,9 @@ view Excluded(ballot: ShownBallot, votes: List<Vote>) {
 
 view CloseButton(ballot: ShownBallot, yet_to_vote: Int) {
   fn close() {
-    // This is the count that the question describes. The server refuses if it changes meanwhile.
     excluded_ids = Set.of(affected.on_ballot(ballot).map(boat => boat.id))
+
+    // allow(unchecked-edit): the question below describes this very count.
     seen = Seen.of(Tally { number: ballot.number, count: ballot.count, excluded_ids })
     missing = yet_to_vote.with_noun("member has", "members have")
     turnout = if yet_to_vote == 0 { "Everyone has voted." } else { "{missing} yet to vote." }

@@ -52,8 +52,10 @@ view ProposeScreen(
     class="proposal"
     on.submit={
       excluded_ids = Set.of(@excluded.map(boat => boat.id))
-      number =
-        await Server.proposing.propose(Seen.of(Preview { limit: @limit, excluded_ids }), form)
+
+      // allow(unchecked-edit): the list is meant to keep changing as they move the limit.
+      seen = Seen.of(Preview { limit: @limit, excluded_ids })
+      number = await Server.proposing.propose(seen, form)
       form.reset()
       router.push("/ballots/{number}")
     }

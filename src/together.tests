@@ -1,0 +1,104 @@
+// What happens when people act at the same moment, or the server fails in the middle.
+import tasks
+import server/scenarios { power_loss, start }
+import ../share/limits { max_length }
+import ./account { signed_in }
+import ./ballots
+import ./boats { add_boat, details }
+import ./ending { close_ballot, closing, racing }
+import ./main { play }
+import ./people { invited, new_member }
+import ./proposing { proposal }
+import ./voting { count_of }
+
+with scenarios
+
+test "a vote that races the close is either counted or refused" {
+  play(() => {
+    (ann, bo, measurer) = (new_member("ann"), new_member("bo"), signed_in("measurer"))
+    _ = bo.send(proposal(max_length(1_000), [add_boat(ann, "Osprey", 1_050)]))
+    bo.send(Server.voting.vote(1, :yes))
+    close = closing(measurer, 1)
+    simulate(only: [], () => {
+      (voted, closed) = tasks.all(
+        () => ann.post_call(Server.voting.vote(1, :yes)).status() == 200,
+        () => measurer.post_call(close).status() == 200,
+      )
+
+      // Ann's vote would put her boat out, so it also stops a close that didn't expect it.
+      expect voted != closed
+      if voted { close_ballot(1) }
+      expect count_of(bo, 1).yes == if voted { 2 } else { 1 }
+      expect racing(bo).is_empty() == voted
+    })
+  })
+}
+
+test "a boat that races the opening is either on the ballot, or gets no exemption" {
+  play(() => {
+    (ann, bo) = (new_member("ann"), new_member("bo"))
+    simulate(only: [], () => {
+      (_, is_open) = tasks.all(
+        () => ann.post_call(Server.boats.register(details("Osprey", 1_050))),
+        () => bo.post_call(proposal(max_length(1_000))).status() == 200,
+      )
+
+      if not is_open {
+        _ = bo.send(proposal(max_length(1_000), [copy bo.send(Server.boats.fleet()).boats[0].id]))
+      }
+
+      bo.send(Server.voting.vote(1, :yes))
+      close_ballot(1)
+      expect racing(bo).is_empty() == is_open
+    })
+  })
+}
+
+test "of two measurers who close a ballot at once, one does" {
+  play(() => {
+    measurers = [signed_in("measurer"), invited("ann", :measurer).0]
+    measurers[0].send(Server.voting.vote(measurers[0].send(proposal(max_length(1_000))), :yes))
+    close = closing(measurers[0], 1)
+    simulate(only: [], () => {
+      replies = tasks.map_index(2, i => measurers[i].post_call(close))
+      expect replies.count(reply => reply.status() == 200) == 1
+    })
+  })
+}
+
+test "a close saves the result and the exemptions together, whatever fails" {
+  play(() => {
+    (ann, measurer) = (new_member("ann"), signed_in("measurer"))
+    _ = measurer.send(proposal(max_length(1_000), [add_boat(ann, "Osprey", 1_050)]))
+    measurer.send(Server.voting.vote(1, :yes))
+    (close, same_call) = (closing(measurer, 1), measurer.with_header("idempotency-key", "close-1"))
+    _ = simulate(() => same_call.post_call(close))
+
+    is_closed = ann.send(Server.ballots.page(1)).ballot.stage is :closed(_)
+    expect ann.send(Server.boats.fleet()).rulebook.rules.size == if is_closed { 1 } else { 0 }
+    expect racing(ann) == ["Osprey"]
+
+    same_call.send(close)
+    power_loss()
+    start([])
+    expect ann.send(Server.boats.fleet()).rulebook.rules[0].exemptions.size == 1
+    expect count_of(ann, 1).outcome() is :boats_exempt
+  })
+}
+
+test "a ballot stays open for months, and a member who leaves meanwhile still counts" {
+  play(() => {
+    ((ann, ann_id), measurer) = (invited("ann"), signed_in("measurer"))
+    _ = measurer.send(proposal(max_length(1_000), [add_boat(ann, "Osprey", 1_050)]))
+    ann.send(Server.voting.vote(1, :yes))
+    measurer.send(Server.people.set_disabled(ann_id, true))
+    expect ann.send(Server.voting.vote(1, :no)) fails e and e.kind is :signed_out
+
+    scenarios.move_clock(scenarios.day * 100)
+    bo = new_member("bo")
+    bo.send(Server.voting.vote(1, :yes))
+    expect bo.send(Server.voting.electorate()).map(it => it.name) == ["The measurer", "bo"]
+    close_ballot(1)
+    expect count_of(bo, 1).yes == 2 and racing(bo).is_empty()
+  })
+}
