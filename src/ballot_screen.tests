@@ -1,3 +1,4 @@
+import calls { Edit }
 import test_tabs { BrowserTab, css }
 import server/scenarios { becomes_true, wait }
 import ../share/limits { max_length }
@@ -7,6 +8,7 @@ import ./main { play }
 import ./propose_screen { charted }
 import ./sample_club { Club, boat_id, cast, open_ballot, sample_club }
 import ./ballots
+import ./account
 
 with scenarios, test_tabs
 
@@ -103,6 +105,15 @@ test "a closed ballot shows the fleet as it was, whatever has happened since" {
     ]
     expect charted(tab, "newly_excluded") == ["Osprey", "Heron"]
     expect tab.texts(css(".affected .badge")) == ["Voted yes", "Voted no"]
+  })
+}
+
+test "two owners who have the same name are still two owners" {
+  play(() => {
+    club = club_with_open_ballot()
+    _ = club.di.send(Server.account.rename(Edit.of("Di", "Ann")))
+    cast(3, :yes, [copy club.di])
+    expect club.bo.open_tab("/ballots/3").texts(css(".affected .badge")) == ["No vote", "Voted yes"]
   })
 }
 

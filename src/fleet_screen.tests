@@ -1,9 +1,11 @@
 import test_tabs { BrowserTab, css }
 import server/scenarios
+import ../share/limits { Limit }
 import ./boats { set_length }
+import ./ending { close_ballot }
 import ./main { play }
 import ./people { new_member }
-import ./sample_club { boat_id, sample_club }
+import ./sample_club { boat_id, cast, open_ballot, sample_club }
 
 with scenarios, test_tabs
 
@@ -36,6 +38,19 @@ test "an exempt boat that breaks another limit is out, and only that is given as
     tab = club.bo.open_tab("/fleet")
     expect (column(tab, 3)[1], column(tab, 4)[1])
       == ("Out", "1 mm over the maximum length of 1,200 mm (ballot 1)")
+  })
+}
+
+test "an exemption that carries over to a looser limit still names the ballot that granted it" {
+  play(() => {
+    club = sample_club()
+    looser = Limit { measure: :sail_area, bound: :maximum, amount: 6_500 }
+    cast(open_ballot(club.bo, looser), :yes, [copy club.ann, copy club.di])
+    close_ballot(3)
+    tab = club.bo.open_tab("/fleet")
+    expect column(tab, 4)[1]
+      == "Exempt from the maximum sail area of 6,500 cm², up to 7,000 cm² (ballot 2)"
+    expect column(tab, 3)[4] == "Qualifies"
   })
 }
 

@@ -21,6 +21,7 @@ test "an open ballot lists what has changed since, and is right about who'd be o
 
     tab = club.bo.open_tab("/ballots/3")
     expect tab.is_visible("3 boats of 2 owners would stop qualifying")
+    expect tab.is_visible("It would be rejected, since it needs more yes votes than no.")
     expect tab.texts(css(".late li")) == [
       "Osprey (Ann) Changed from 1,050 mm to 1,060 mm Out if this passes",
       "Kittiwake (Ann) Changed from 1,020 mm to 1,010 mm",
