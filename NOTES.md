@@ -61,5 +61,8 @@ The brief is silent on these. Each says what the app does today.
 - A boat that's removed during a ballot stays on it, and her owner still counts. Her exemptions end
   with her: registering her again doesn't bring them back.
 - A boat that's remeasured beyond her exemption can't race, until she's back within it.
-- If the boats or the votes change under a proposer or a measurer, their press is refused once, so
-  that they see what they're deciding.
+- An open ballot also lists the boats that have been added, changed or removed since it opened, and
+  warns of any that it would put out with no exemption.
+- Opening or closing a ballot is refused if its newly excluded boats, or its count, are no longer
+  the ones that the person was shown. They can look again, and press again.
+- Anyone can change their own name, and old ballots then show the new one.
