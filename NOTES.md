@@ -9,9 +9,11 @@ The brief is silent on these. Each says what the app does today.
    were exempted would often give their owners' votes away in any case.
 3. **Does an exemption outlive its limit?** It carries over to a looser limit. A tighter limit asks
    the question again: the boat counts as newly excluded, and her owner as affected.
-4. **What if another ballot passes while one is open?** The measurements stay frozen, but "newly
-   excluded" is judged by the limits in force when the ballot closes. So the list of boats on an
-   open ballot can change, and members can change their votes.
+4. **What if another ballot passes while one is open?** The boats that the open one listed at its
+   opening stay on it, and their owners keep their say, even if the other has put them out.
+   Otherwise an edit between the two openings could win or lose an exemption. A boat that the other
+   lets back in joins the list, for as long as her frozen figures may race, and members can change
+   their votes. Allowing only one open ballot at a time would settle this more simply.
 5. **Can a boat be edited just before a ballot opens?** Yes, since the freeze starts at the opening.
    The ballot shows the day on which each excluded boat's figures were entered.
 
@@ -40,7 +42,7 @@ The brief is silent on these. Each says what the app does today.
 
 ### Exemptions
 - A boat is newly excluded if, at her frozen measurements, she may race without the proposed limit
-  and couldn't with it.
+  and couldn't with it. One that was so when the ballot opened stays so until it ends.
 - A passed limit exempts the newly excluded boats unless more than half of their owners voted yes.
   Each owner counts once. Exactly half isn't enough, and an owner who abstains or doesn't vote
   hasn't voted yes.

@@ -28,7 +28,7 @@ Of that count, for any fleet, limits and votes (src/counting.stet and share/rule
 - A limit passes exactly when it has more yes votes than no, and leaves limits of other kinds alone.
 - A newly excluded boat may then race, at her frozen figures, exactly when no more than half of the affected owners voted yes. Each owner counts once.
 - Unless more than half did, every boat on the ballot that could race at her frozen figures still can.
-- A new exemption only goes to a boat on the ballot that could race, and is for her frozen figure. It doesn't cover a figure further outside the limit.
+- A new exemption only goes to a newly excluded boat, and is for her frozen figure. It doesn't cover a figure further outside the limit.
 - A looser limit newly excludes no boat.
 
 The compiler also checks that a saved vote can only be read by the rules, or for someone who has been let in. The proofs take Stet's store and accounts on trust.

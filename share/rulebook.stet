@@ -84,6 +84,12 @@ pub fn Rulebook.newly_excludes(self, limit: Limit, boat_id: Str, boat: Measureme
   @may_race(boat_id, boat) and not @rule_for(limit).verdict(boat_id, boat).lets_race()
 }
 
+// Like `newly_excludes`, but leaves aside the limits of other kinds, which she may or may not meet.
+pub fn Rulebook.newly_bars(self, limit: Limit, boat_id: Str, boat: Measurements) -> Bool {
+  @rules.all(rule => not rule.limit.is_same_kind(limit) or rule.verdict(boat_id, boat).lets_race())
+    and not @rule_for(limit).verdict(boat_id, boat).lets_race()
+}
+
 // What a proposed limit would do to a boat, before any new exemptions.
 pub type Effect = newly_excluded | let_back_in | still_exempt | still_races | already_out
 

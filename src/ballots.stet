@@ -23,6 +23,7 @@ pub data ShownBallot {
   stage: Stage,
   rulebook: Rulebook,
   fleet: List<ListedBoat>,
+  excluded_ids: Set<Text>,         // the boats that `count` is about
   late_changes: List<LateChange>,  // only while it's open
   count: Count,
   my_vote: Choice?,
@@ -80,7 +81,7 @@ fn shown(db: State, member: Member, number: Int, ballot: Ballot) -> ShownBallot 
     (closing.rulebook, closing.count)
   } else {
     in_force = access.rulebook(db, member)
-    (in_force, counting.count(in_force, proposal.limit, proposal.fleet, votes))
+    (in_force, counting.count(in_force, proposal, votes))
   }
 
   ShownBallot {
@@ -92,6 +93,7 @@ fn shown(db: State, member: Member, number: Int, ballot: Ballot) -> ShownBallot 
     stage: stage_of(db, ballot.status),
     rulebook,
     fleet: boats.listed(db, member, proposal.fleet),
+    excluded_ids: counting.newly_excluded_ids(rulebook, proposal),
     late_changes: if ballot.status is :open {
       late_changes.since(db, member, proposal)
     } else {

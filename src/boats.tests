@@ -13,10 +13,18 @@ pub fn add_boat(owner: TestClient, name: Str, length: Int, weight: Int = 4_000) 
   owner.send(Server.boats.register(details(name, length, weight)))
 }
 
-pub fn set_length(member: TestClient, id: Str, length: Int) {
+fn remeasure(member: TestClient, id: Str, change: fn(Measurements) -> Measurements) {
   was = member.send(Server.boats.page(id)).boat.details
-  now = Details { ..was, measurements: Measurements { ..was.measurements, length } }
+  now = Details { ..was, measurements: change(was.measurements) }
   _ = member.send(Server.boats.update(id, Edit.of(was, now)))
+}
+
+pub fn set_length(member: TestClient, id: Str, length: Int) {
+  remeasure(member, id, was => Measurements { ..was, length })
+}
+
+pub fn set_weight(member: TestClient, id: Str, weight: Int) {
+  remeasure(member, id, was => Measurements { ..was, weight })
 }
 
 pub fn remove_boat(member: TestClient, id: Str) {

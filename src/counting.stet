@@ -1,65 +1,79 @@
-// Counts a ballot, and works out what it does to the rulebook. `fleet` is always the one that the
-// ballot froze, by boat id, and `votes` is by voter id.
+// Counts a ballot, and works out what it does to the rulebook. A fleet is by boat id, and votes are
+// by voter id.
 import ../share/count { Choice, Count }
 import ../share/limits { Limit }
 import ../share/rulebook { Exemption, Rule, Rulebook }
-import ./state { Boat }
+import ./state { Boat, Proposal }
 
 pub type Fleet = Map<Text, Boat>
 pub type Votes = Map<Text, Choice>
 
-pub fn newly_excluded(book: Rulebook, limit: Limit, fleet: Fleet) -> Fleet {
+// The boats that a ballot on `limit` would list if it opened now.
+pub fn excluded_ids(book: Rulebook, limit: Limit, fleet: Fleet) -> Set<Text> {
+  Set.of(fleet.filter((id, boat) => book.newly_excludes(limit, id, boat.measurements)).keys())
+}
+
+// A boat that was listed at the opening stays on the ballot, whatever passes on other measurements.
+// Those ballots froze other figures, so going by them would let an edit change this one's result.
+fn affects(book: Rulebook, proposal: Proposal, id: Str, boat: Boat) -> Bool {
+  book.newly_excludes(proposal.limit, id, boat.measurements)
+    or (proposal.listed_ids.has(id) and book.newly_bars(proposal.limit, id, boat.measurements))
+}
+
+pub fn newly_excluded(book: Rulebook, proposal: Proposal) -> Fleet {
   claim every id: Text {
     result.get(id)
-      == if fleet.get(id) is some(boat) and book.newly_excludes(limit, id, boat.measurements) {
+      == if proposal.fleet.get(id) is some(boat) and affects(book, proposal, id, boat) {
         some(boat)
       } else {
         none
       }
   }
 
-  fleet.filter((id, boat) => book.newly_excludes(limit, id, boat.measurements))
+  proposal.fleet.filter((id, boat) => affects(book, proposal, id, boat))
 }
 
-pub fn excluded_ids(book: Rulebook, limit: Limit, fleet: Fleet) -> Set<Text> {
-  Set.of(newly_excluded(book, limit, fleet).keys())
+pub fn newly_excluded_ids(book: Rulebook, proposal: Proposal) -> Set<Text> {
+  Set.of(newly_excluded(book, proposal).keys())
 }
 
 // The owners of the newly excluded boats. It's a set, so owning three of them counts for no more
 // than owning one.
-fn affected_owners(book: Rulebook, limit: Limit, fleet: Fleet) -> Set<Text> {
+fn affected_owners(book: Rulebook, proposal: Proposal) -> Set<Text> {
   claim every owner_id: Text {
-    result.has(owner_id) == any id, boat in fleet {
-      boat.owner_id == owner_id and book.newly_excludes(limit, id, boat.measurements)
+    result.has(owner_id) == any id, boat in proposal.fleet {
+      boat.owner_id == owner_id and affects(book, proposal, id, boat)
     }
   }
 
   var owners = Set<Text>()
-  for _, boat in newly_excluded(book, limit, fleet) { owners.add(boat.owner_id) }
+  for _, boat in newly_excluded(book, proposal) { owners.add(boat.owner_id) }
   owners
 }
 
-pub fn count(book: Rulebook, limit: Limit, fleet: Fleet, votes: Votes) -> Count {
+pub fn count(book: Rulebook, proposal: Proposal, votes: Votes) -> Count {
   claim result.yes == votes.values().count(choice => choice == :yes)
   claim result.no == votes.values().count(choice => choice == :no)
 
-  spec affected = affected_owners(book, limit, fleet)
+  spec affected = affected_owners(book, proposal)
   claim result.owners == affected.size
   claim result.owners_for == votes.count((id, choice) => affected.has(id) and choice == :yes)
 
-  owners = affected_owners(book, limit, fleet)
+  owners = affected_owners(book, proposal)
   Count {
     yes: votes.count((_, choice) => choice is :yes),
     no: votes.count((_, choice) => choice is :no),
     abstentions: votes.count((_, choice) => choice is :abstain),
-    boats: newly_excluded(book, limit, fleet).size,
+    boats: newly_excluded(book, proposal).size,
     owners: owners.size,
     owners_for: votes.count((voter_id, choice) => choice is :yes and owners.has(voter_id)),
   }
 }
 
 // Returns the rulebook as ballot `number` leaves it.
-pub fn enact(book: Rulebook, number: Int, limit: Limit, fleet: Fleet, totals: Count) -> Rulebook {
+pub fn enact(book: Rulebook, number: Int, proposal: Proposal, totals: Count) -> Rulebook {
+  spec limit = proposal.limit
+  spec fleet = proposal.fleet
   spec passes = totals.yes > totals.no
   spec most_agree = 2 * totals.owners_for > totals.owners
 
@@ -86,22 +100,22 @@ pub fn enact(book: Rulebook, number: Int, limit: Limit, fleet: Fleet, totals: Co
     if book.may_race(id, boat.measurements) { most_agree or result.may_race(id, boat.measurements) }
   }
 
-  // A new exemption only goes to a boat that was racing at her frozen figures, and is for those.
+  // A new exemption only goes to a newly excluded boat, and is for her frozen figure.
   claim every rule in result.rules {
     every id, exemption in rule.exemptions {
       (any earlier in book.rules {
         earlier.limit.is_same_kind(rule.limit) and earlier.exemptions.get(id) == exemption
       })
         or (fleet.get(id) is some(boat)
-          and book.may_race(id, boat.measurements)
+          and affects(book, proposal, id, boat)
           and exemption.figure == boat.measurements.get(rule.limit.measure))
     }
   }
 
   if not totals.passes() { return book }
-  rule = book.rule_for(limit, ballot: number)
+  rule = book.rule_for(proposal.limit, ballot: number)
   if not totals.exempts() { return book.amended(rule) }
-  book.amended(with_exemptions(rule, newly_excluded(book, limit, fleet)))
+  book.amended(with_exemptions(rule, newly_excluded(book, proposal)))
 }
 
 pub fn with_exemptions(rule: Rule, boats: Fleet) -> Rule {

@@ -1,5 +1,5 @@
 import ../share/limits { max_length }
-import ./state { boat_of }
+import ./state { boat_of, proposal_of }
 
 // Ann has three boats over 1,000 mm, Bo, Cy and Di have one each, and Ed's is exactly on it.
 fn sample_fleet() -> Fleet {
@@ -26,8 +26,8 @@ fn votes(yes: [Str], no: [Str] = [], abstain: [Str] = []) -> Votes {
 
 // The rulebook after a club's first ballot, on a maximum length.
 fn first_ballot(length: Int, fleet: Fleet, cast: Votes) -> Rulebook {
-  limit = max_length(length)
-  enact(Rulebook {}, 1, limit, fleet, count(Rulebook {}, limit, fleet, cast))
+  proposal = proposal_of(max_length(length), fleet)
+  enact(Rulebook {}, 1, proposal, count(Rulebook {}, proposal, cast))
 }
 
 // The boats that may race after a ballot on a maximum length of 1,000 mm.
@@ -38,7 +38,7 @@ fn racing_after(cast: Votes) -> List<Text> {
 
 test "each owner counts once, and only if one of their boats is newly excluded" {
   cast = votes(yes: ["ann", "ed", "flo"], no: ["bo"], abstain: ["cy", "gus"])
-  expect count(Rulebook {}, max_length(1_000), sample_fleet(), cast)
+  expect count(Rulebook {}, proposal_of(max_length(1_000), sample_fleet()), cast)
     == Count { yes: 3, no: 1, abstentions: 2, boats: 6, owners: 4, owners_for: 1 }
 }
 
@@ -60,14 +60,15 @@ test "a tie changes nothing, and nor does a ballot with no votes" {
 }
 
 test "a limit can pass in a club with no boats" {
-  expect count(Rulebook {}, max_length(1_000), Map(), votes(yes: ["ann"])).outcome()
+  expect count(Rulebook {}, proposal_of(max_length(1_000), Map()), votes(yes: ["ann"])).outcome()
     is :excludes_nobody
   expect first_ballot(1_000, Map(), votes(yes: ["ann"])).rules.size == 1
 }
 
 test "the owner of a boat that's out already has no say in the exemptions" {
   book = first_ballot(1_045, sample_fleet(), votes(yes: ["cy", "di"]))
-  totals = count(book, max_length(1_000), sample_fleet(), votes(yes: ["ann", "cy", "di"]))
+  proposal = proposal_of(max_length(1_000), sample_fleet(), book)
+  totals = count(book, proposal, votes(yes: ["ann", "cy", "di"]))
   expect (totals.boats, totals.owners, totals.owners_for) == (4, 2, 1)
   expect totals.outcome() is :boats_exempt
 }

@@ -12,15 +12,15 @@ pub data Tally { number: Int, count: Count, excluded_ids: Set<Text> }
 export mutation close(edit db: State, edit tx: Tx, seen: Seen<Tally>) {
   (member, number) = (access.acting_member(tx), seen.value.number)
   proposal = access.ballot_for(db, member, number, :close).proposal
-  (limit, fleet, book) = (proposal.limit, proposal.fleet, access.rulebook(db, member))
+  book = access.rulebook(db, member)
 
-  count = counting.count(book, limit, fleet, access.votes(db, member, number))
+  count = counting.count(book, proposal, access.votes(db, member, number))
   seen.check_unchanged(
-    Tally { number, count, excluded_ids: counting.excluded_ids(book, limit, fleet) },
+    Tally { number, count, excluded_ids: counting.newly_excluded_ids(book, proposal) },
     message: "The count has just changed. Check it, and close the ballot again.",
   )
 
-  db.rulebook = counting.enact(book, number, limit, fleet, count)
+  db.rulebook = counting.enact(book, number, proposal, count)
   closing = Closing { at: tx.now, measurer_id: member.id, rulebook: book, count }
   db.ballots.put(number, Ballot { proposal, status: :closed(closing) })
 }

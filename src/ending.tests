@@ -12,12 +12,11 @@ import ./voting
 // The call from a page that shows ballot `number` as `viewer` would see it now.
 pub fn closing(viewer: TestClient, number: Int) -> ExportCall<()> {
   ballot = viewer.send(Server.ballots.page(number)).ballot
-  excluded = ballot.fleet.filter(boat => {
-    ballot.rulebook.newly_excludes(ballot.limit, boat.id, boat.details.measurements)
-  })
-
-  excluded_ids = Set.of(excluded.map(boat => boat.id))
-  Server.ending.close(Seen.of(Tally { number, count: ballot.count, excluded_ids }))
+  Server.ending.close(Seen.of(Tally {
+    number,
+    count: ballot.count,
+    excluded_ids: ballot.excluded_ids,
+  }))
 }
 
 pub fn close_ballot(number: Int) {

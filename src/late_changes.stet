@@ -21,8 +21,7 @@ pub data LateChange {
 pub fn since(db: State, member: Member, proposal: Proposal) -> List<LateChange> {
   (limit, frozen) = (proposal.limit, proposal.fleet)
   (today, book) = (access.fleet(db, member), access.rulebook(db, member))
-  at_best =
-    counting.with_exemptions(book.rule_for(limit), counting.newly_excluded(book, limit, frozen))
+  at_best = counting.with_exemptions(book.rule_for(limit), counting.newly_excluded(book, proposal))
 
   var every_boat = copy frozen
   for id, boat in today { every_boat[id] = boat }

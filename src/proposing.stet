@@ -23,13 +23,22 @@ export mutation propose(edit db: State, edit tx: Tx, seen: Seen<Preview>, reason
     fail calls.invalid("Ballot {rival} on {limit.measure.noun} is open, and has to end first.")
   }
 
+  listed_ids = counting.excluded_ids(book, limit, fleet)
   seen.check_unchanged(
-    Preview { limit, excluded_ids: counting.excluded_ids(book, limit, fleet) },
+    Preview { limit, excluded_ids: listed_ids },
     message: "The boats that would be out have just changed. Check the list, and try again.",
   )
 
   number = db.ballots.size() + 1
-  proposal = Proposal { proposer_id: member.id, limit, reason, opened_at: tx.now, fleet }
+  proposal = Proposal {
+    proposer_id: member.id,
+    limit,
+    reason,
+    opened_at: tx.now,
+    fleet,
+    listed_ids,
+  }
+
   db.ballots.insert(number, Ballot { proposal, status: :open })
   number
 }

@@ -37,9 +37,12 @@ pub fn ballots_open_on_the_real_fleet(before: State, after: State, tx: Tx) -> Bo
   after.ballots.all_changes(before.ballots, (_, old_ballot, new_ballot) => {
     if old_ballot is not none { return true }
     ballot = new_ballot else return true
+    proposal = ballot.proposal
     ballot.status is :open
-      and ballot.proposal.proposer_id == tx.user_id
-      and ballot.proposal.fleet == before.fleet()
+      and proposal.proposer_id == tx.user_id
+      and proposal.fleet == before.fleet()
+      and proposal.listed_ids
+        == counting.excluded_ids(before.rulebook, proposal.limit, proposal.fleet)
   })
 }
 
@@ -71,11 +74,10 @@ pub fn results_follow_the_votes(before: State, after: State) -> Bool {
   after.ballots.all_changes(before.ballots, (number, _, new_ballot) => {
     ballot = new_ballot else return true
     :closed(closing) = ballot.status else return true
-    (limit, fleet) = (ballot.proposal.limit, ballot.proposal.fleet)
-    count = counting.count(before.rulebook, limit, fleet, before.votes_on(number))
+    count = counting.count(before.rulebook, ballot.proposal, before.votes_on(number))
     closing.count == count
       and closing.rulebook == before.rulebook
-      and after.rulebook == counting.enact(before.rulebook, number, limit, fleet, count)
+      and after.rulebook == counting.enact(before.rulebook, number, ballot.proposal, count)
   })
 }
 

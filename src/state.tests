@@ -3,6 +3,7 @@
 
 import ../share/limits { max_length }
 import ../share/rulebook { Exemption, Rule }
+import ./counting
 
 pub fn boat_of(owner_id: Str, length: Int = 1_000) -> Boat {
   Boat {
@@ -15,11 +16,14 @@ pub fn boat_of(owner_id: Str, length: Int = 1_000) -> Boat {
   }
 }
 
-// Bo's proposal of a maximum length of 990 mm.
-fn ballot_on(fleet: Map<Text, Boat>, proposer_id: Str = "bo") -> Ballot {
-  limit = max_length(990)
-  proposal = Proposal { proposer_id, limit, reason: "", opened_at: Moment.epoch(), fleet }
-  Ballot { proposal, status: :open }
+// Bo's proposal, as it's saved if `book` is in force.
+pub fn proposal_of(limit: Limit, fleet: Map<Text, Boat>, book: Rulebook = Rulebook {}) -> Proposal {
+  listed_ids = counting.excluded_ids(book, limit, fleet)
+  Proposal { proposer_id: "bo", limit, reason: "", opened_at: Moment.epoch(), fleet, listed_ids }
+}
+
+fn ballot_on(fleet: Map<Text, Boat>) -> Ballot {
+  Ballot { proposal: proposal_of(max_length(990), fleet), status: :open }
 }
 
 // Ann has one boat, which open ballot 1 would exclude. Bo has voted for it. Ballot 3 has ended.
@@ -86,6 +90,14 @@ test "a ballot opens on the fleet as it is, in its proposer's name" {
 
   stretched = Map.of_pairs([(Text("osprey"), boat_of("ann", 1_200))])
   expect not is_allowed("bo", club => club.ballots.put(2, ballot_on(stretched)))
+}
+
+test "a ballot lists just the boats that it newly excludes when it opens" {
+  expect not is_allowed("bo", club => {
+    var ballot = ballot_on(club.fleet())
+    ballot.proposal.listed_ids = each(Set<Text>(), Set.of([Text("osprey"), Text("tern")]))
+    club.ballots.put(2, ballot)
+  })
 }
 
 test "a ballot's limit and measurements never change" {

@@ -11,7 +11,7 @@ pub fn newly_excluded(boats: [ListedBoat], book: Rulebook, limit: Limit) -> List
 }
 
 pub fn on_ballot(ballot: ShownBallot) -> List<ListedBoat> {
-  newly_excluded(ballot.fleet, ballot.rulebook, ballot.limit)
+  ballot.fleet.filter(boat => ballot.excluded_ids.has(boat.id))
 }
 
 const most_names = 8

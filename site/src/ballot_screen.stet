@@ -7,7 +7,7 @@ import ../../src/ballots { ShownBallot, Vote }
 import ../../src/ending { Tally }
 import ../../src/voting
 import ./affected { AffectedOwners }
-import ./chart { FleetChart }
+import ./chart { BallotChart }
 import ./late_changes_list { LateChanges }
 import ./layout { Shell }
 import ./results { ChoiceBadge, OutcomeAlert, OutcomeBadge }
@@ -37,7 +37,7 @@ view BallotScreen(number: Int) at "/ballots/{number}" in Shell {
     <div class="columns top">
       <div class="stack wide roomy">
         <div class="card">
-          <FleetChart boats={@ballot.fleet} book={@ballot.rulebook} limit={@ballot.limit}/>
+          <BallotChart ballot={@ballot}/>
         </div>
         <Excluded ballot={@ballot} votes={@page.votes}/>
         <LateChanges changes={@ballot.late_changes} measure={@ballot.limit.measure}/>
@@ -95,10 +95,13 @@ view Excluded(ballot: ShownBallot, votes: List<Vote>) {
 
 view CloseButton(ballot: ShownBallot, yet_to_vote: Int) {
   fn close() {
-    excluded_ids = Set.of(affected.on_ballot(ballot).map(boat => boat.id))
-
     // allow(unchecked-edit): the question below describes this very count.
-    seen = Seen.of(Tally { number: ballot.number, count: ballot.count, excluded_ids })
+    seen = Seen.of(Tally {
+      number: ballot.number,
+      count: ballot.count,
+      excluded_ids: ballot.excluded_ids,
+    })
+
     missing = yet_to_vote.with_noun("member has", "members have")
     turnout = if yet_to_vote == 0 { "Everyone has voted." } else { "{missing} yet to vote." }
     is_sure = await dialog.confirm(

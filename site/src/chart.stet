@@ -3,6 +3,7 @@
 import ../../share/limits { Limit }
 import ../../share/measurements { Amount }
 import ../../share/rulebook { Effect, Rulebook }
+import ../../src/ballots { ShownBallot }
 import ../../src/boats { ListedBoat }
 import ./affected
 import ./chart_layout { Axis }
@@ -42,12 +43,23 @@ pub fn axis_of(boats: [ListedBoat], book: Rulebook, limit: Limit) -> Axis {
 }
 
 // The markers go from left to right.
-fn markers_for(boats: [ListedBoat], book: Rulebook, limit: Limit, axis: Axis) -> List<Marker> {
+fn markers_for(
+  boats: [ListedBoat],
+  book: Rulebook,
+  limit: Limit,
+  listed_ids: Set<Text>,
+  axis: Axis,
+) -> List<Marker> {
   var alike = Map<(Amount, Effect), List<ListedBoat>>()
   for boat in boats.sorted_by(it => it.details.measurements.get(limit.measure)) {
     figures = boat.details.measurements
-    alike.get_or_insert((figures.get(limit.measure), book.effect(limit, boat.id, figures)), [])
-      .push(boat)
+    effect = if listed_ids.has(boat.id) {
+      Effect.newly_excluded
+    } else {
+      book.effect(limit, boat.id, figures)
+    }
+
+    alike.get_or_insert((figures.get(limit.measure), effect), []).push(boat)
   }
 
   var markers = List<Marker>()
@@ -69,10 +81,26 @@ fn markers_for(boats: [ListedBoat], book: Rulebook, limit: Limit, axis: Axis) ->
   markers
 }
 
+pub view BallotChart(ballot: ShownBallot) {
+  <FleetChart
+    boats={ballot.fleet}
+    book={ballot.rulebook}
+    limit={ballot.limit}
+    listed_ids={ballot.excluded_ids}
+  />
+}
+
+// A ballot's `listed_ids` are drawn as newly excluded, even if another has since put them out.
 // `children` goes under the axis, and is as wide as it.
-pub view FleetChart(boats: List<ListedBoat>, book: Rulebook, limit: Limit, children: view()) {
+pub view FleetChart(
+  boats: List<ListedBoat>,
+  book: Rulebook,
+  limit: Limit,
+  listed_ids: Set<Text> = Set(),
+  children: view(),
+) {
   live axis = axis_of(boats, book, limit)
-  live markers = markers_for(boats, book, limit, @axis)
+  live markers = markers_for(boats, book, limit, listed_ids, @axis)
 
   <figure
     class="chart"

@@ -5,7 +5,7 @@ import ../../share/rulebook { Rulebook }
 import ../../src/ballots { ShownBallot }
 import ./affected
 import ./boat_forms { RegisterBoat }
-import ./chart { FleetChart }
+import ./chart { BallotChart }
 import ./layout { Shell }
 import ./past_ballots { PastBallots }
 import ./results { ChoiceBadge, VoteBar }
@@ -87,7 +87,7 @@ view OpenBallotCard(ballot: ShownBallot) {
         }
       </div>
     </div>
-    <FleetChart boats={ballot.fleet} book={ballot.rulebook} limit={ballot.limit}/>
+    <BallotChart ballot={ballot}/>
   </article>
 }
 

@@ -1,0 +1,90 @@
+// Two ballots that are open together, with a boat edited between their openings. Each ballot then
+// has its own figures for her. The measurer may close them in either order.
+import test_tabs { css }
+import server/scenarios
+import ../share/limits { max_length, min_weight }
+import ./account { signed_in }
+import ./boats { add_boat, set_length, set_weight }
+import ./ending { close_ballot, racing }
+import ./main { play }
+import ./people { new_member }
+import ./propose_screen { charted }
+import ./sample_club { cast, open_ballot }
+import ./voting { count_of }
+
+with scenarios, test_tabs
+
+fn close_both(first: Int) {
+  close_ballot(first)
+  close_ballot(3 - first)
+}
+
+test "a boat that's ballasted for one ballot keeps her exemption on another" {
+  play(() => {
+    (ann, bo) = (new_member("ann"), new_member("bo"))
+    osprey = add_boat(ann, "Osprey", 1_050, weight: 3_000)
+    cast(open_ballot(bo, max_length(1_000)), :yes, [copy bo])
+    set_weight(ann, osprey, each(3_200, 4_000))
+    cast(open_ballot(bo, min_weight(3_500)), :yes, [copy bo])
+    close_both(first: each(1, 2))
+    expect racing(ann) == ["Osprey"]
+    expect count_of(ann, 1).outcome() is :boats_exempt
+  })
+}
+
+test "an edit that sways a second ballot wins no exemption on the first" {
+  play(() => {
+    (ann, bo, cy) = (new_member("ann"), new_member("bo"), new_member("cy"))
+    osprey = add_boat(ann, "Osprey", 1_050)
+    _ = (add_boat(bo, "Tern", 1_050, weight: 3_000), add_boat(cy, "Curlew", 1_050, weight: 3_000))
+    cast(open_ballot(bo, max_length(1_000)), :yes, [copy bo, copy cy])
+
+    // Ann is outvoted. By lightening Osprey she joins Bo in a majority that puts the others out.
+    set_weight(ann, osprey, 3_000)
+    cast(open_ballot(ann, min_weight(3_500)), :yes, [copy ann, copy bo])
+    set_weight(ann, osprey, 4_000)
+    close_both(first: each(1, 2))
+    expect racing(ann).is_empty()
+    expect (count_of(ann, 1).owners, count_of(ann, 1).owners_for) == (3, 2)
+  })
+}
+
+test "a figure that only the second ballot froze wins no exemption from the first one's limit" {
+  play(() => {
+    (ann, bo) = (new_member("ann"), new_member("bo"))
+    osprey = add_boat(ann, "Osprey", 990, weight: 3_000)
+    cast(open_ballot(bo, max_length(1_000)), :yes, [copy bo])
+    set_length(ann, osprey, 1_050)
+    cast(open_ballot(bo, min_weight(3_500)), :yes, [copy bo])
+    close_both(first: each(1, 2))
+    expect racing(ann).is_empty()
+
+    // Ballot 2 listed her, so she's exempt from the weight once she's short enough again.
+    set_length(ann, osprey, 1_000)
+    expect racing(ann) == ["Osprey"]
+  })
+}
+
+test "a boat that another ballot has put out is still listed and charted, and can be closed on" {
+  play(() => {
+    (ann, bo) = (new_member("ann"), new_member("bo"))
+    osprey = add_boat(ann, "Osprey", 1_050, weight: 3_000)
+    cast(open_ballot(bo, max_length(1_000)), :yes, [copy bo])
+    cast(open_ballot(bo, min_weight(3_500)), :yes, [copy ann])
+    close_ballot(2)
+
+    tab = signed_in("measurer").open_tab("/")
+    expect charted(tab, "newly_excluded") == ["Osprey"]
+    tab.click("Vote on ballot 1")
+    expect tab.has_text(css(".affected"), "Osprey, 1,050 mm")
+    tab.click("Close the ballot")
+    tab.click("Close it")
+    expect tab.is_visible("1 boat of 1 owner got an exemption")
+    expect charted(tab, "newly_excluded") == ["Osprey"]
+
+    // That exemption is from the length alone.
+    expect racing(ann).is_empty()
+    set_weight(ann, osprey, 3_500)
+    expect racing(ann) == ["Osprey"]
+  })
+}
