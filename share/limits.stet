@@ -22,14 +22,29 @@ pub fn Limit.admits(self, figure: Amount) -> Bool {
 
 // A passed limit takes the place of the one of its kind.
 pub fn Limit.is_same_kind(self, other: Limit) -> Bool {
+  claim result == ((@measure, @bound) == (other.measure, other.bound))
+
   @measure == other.measure and @bound == other.bound
 }
 
 // Whether this is of the same kind as `other`, and admits all that `other` does.
-pub fn Limit.loosens(self, other: Limit) -> Bool { @is_same_kind(other) and @admits(other.amount) }
+pub fn Limit.loosens(self, other: Limit) -> Bool {
+  claim result
+    == (@is_same_kind(other) and every figure: Amount {
+      if other.admits(figure) { @admits(figure) }
+    })
+
+  prove other.admits(other.amount)
+  @is_same_kind(other) and @admits(other.amount)
+}
 
 // Whether no boat at all could meet both.
 pub fn Limit.contradicts(self, other: Limit) -> Bool {
+  claim result
+    == (@measure == other.measure
+      and every figure: Amount { not (@admits(figure) and other.admits(figure)) })
+
+  prove other.admits(other.amount) and @admits(@amount)
   @measure == other.measure and @bound != other.bound and not @admits(other.amount)
 }
 

@@ -16,6 +16,10 @@ pub fn Measure.text(self, amount: Int) -> Text { "{amount.with_commas()} {@unit}
 pub data Measurements { length: Amount, weight: Amount, sail_area: Amount }
 
 pub fn Measurements.get(self, measure: Measure) -> Amount {
+  claim if measure is :length { result == @length }
+  claim if measure is :weight { result == @weight }
+  claim if measure is :sail_area { result == @sail_area }
+
   match measure {
     :length => @length
     :weight => @weight

@@ -24,6 +24,9 @@ fn judge(limit: Limit, exemption: Exemption?, boat: Measurements) -> Verdict {
 }
 
 pub fn Rule.verdict(self, boat_id: Str, boat: Measurements) -> Verdict {
+  claim (result is :meets) == is_within(boat, @limit, @limit.amount)
+  claim if result is :exempt(held) | :outgrown(held) { @exemptions.get(boat_id) == held }
+
   // No edit takes a boat further outside a limit than her exemption's figure and leaves her racing.
   claim result.lets_race()
     == (@limit.admits(boat.get(@limit.measure))
@@ -40,7 +43,26 @@ pub data Rulebook { rules: List<Rule> = [] }
 pub Rulebook is Json
 
 pub fn Rulebook.may_race(self, boat_id: Str, boat: Measurements) -> Bool {
+  // She is within every limit, or within the figure of her own exemption from it.
+  claim result == every rule in @rules {
+    is_within(boat, rule.limit, rule.limit.amount)
+      or (rule.exemptions.get(boat_id) is some(held) and is_within(boat, rule.limit, held.figure))
+  }
+
   @rules.all(rule => rule.verdict(boat_id, boat).lets_race())
+}
+
+// Whether a boat would meet a limit of this kind if it were set at `amount`. This is what the
+// claims go by, so it mustn't call the code that they check.
+pub spec fn is_within(boat: Measurements, kind: Limit, amount: Int) -> Bool {
+  match (kind.measure, kind.bound) {
+    (:length, :maximum) => boat.length <= amount
+    (:length, :minimum) => boat.length >= amount
+    (:weight, :maximum) => boat.weight <= amount
+    (:weight, :minimum) => boat.weight >= amount
+    (:sail_area, :maximum) => boat.sail_area <= amount
+    (:sail_area, :minimum) => boat.sail_area >= amount
+  }
 }
 
 // The rule that `limit` would take the place of.
@@ -50,6 +72,9 @@ pub fn Rulebook.replaced_by(self, limit: Limit) -> Rule? {
 
 // Says why `limit` can't be put to a ballot, or returns none if it can.
 pub fn Rulebook.objection_to(self, limit: Limit) -> Text? {
+  claim (result is none)
+    == every rule in @rules { rule.limit != limit and not limit.contradicts(rule.limit) }
+
   if @rules.any(rule => rule.limit == limit) { return "That limit is already in force." }
   opposite = (try @rules.first_where(rule => limit.contradicts(rule.limit))).limit
   "No boat could meet both that and the {opposite.kind_text()} of {opposite.amount_text()}."

@@ -61,20 +61,39 @@ pub type State {
 }
 
 // Every boat as she is now, by id.
-pub fn State.fleet(self) -> Map<Text, Boat> { @boats.all().to_map() }
+pub fn State.fleet(self) -> Map<Text, Boat> {
+  claim every id: Text { result.get(id) == @boats.row(id) }
+
+  @boats.all().to_map()
+}
 
 // One ballot's votes, by voter id. A claim in main.stet limits who may call this.
 pub fn State.votes_on(self, number: Int) -> Map<Text, Choice> {
+  claim every voter_id: Text { result.get(voter_id) == @vote_of(number, voter_id) }
+
   var votes = Map<Text, Choice>()
   for row in @votes.all().under(number) {
+    invariant every voter_id: Text {
+      votes.get(voter_id)
+        == if _rest.rows_left().has((number, voter_id)) { none } else { @vote_of(number, voter_id) }
+    }
+
     vote = row.value()
-    votes[vote.owner] = vote.read(private_rows.read_as(vote.owner)) else never
+    votes[row.key().1] = vote.read(private_rows.read_as(vote.owner)) else never
   }
 
   votes
 }
 
+// The choice that's saved for one member on one ballot.
+pub spec fn State.vote_of(self, number: Int, voter_id: Text) -> Choice? {
+  vote = try @votes.row((number, voter_id))
+  vote.read(private_rows.read_as(vote.owner))
+}
+
 pub fn State.others_have_voted(self, number: Int, member_id: Str) -> Bool {
+  claim result == any voter_id: Text { voter_id != member_id and @votes.has((number, voter_id)) }
+
   own_votes = if @votes.has((number, member_id)) { 1 } else { 0 }
   @votes.count_under(number) > own_votes
 }

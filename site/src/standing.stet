@@ -10,6 +10,8 @@ pub table Standing | title: Str  | tone: Literal {
 
 pub fn standing_of(book: Rulebook, boat_id: Str, boat: Measurements) -> Standing {
   claim (result is :out) == not book.may_race(boat_id, boat)
+  claim (result is :qualifies)
+    == every rule in book.rules { rulebook.is_within(boat, rule.limit, rule.limit.amount) }
 
   if not book.may_race(boat_id, boat) { return :out }
   if book.rules.all(rule => rule.verdict(boat_id, boat) is :meets) { :qualifies } else { :exempt }
