@@ -67,6 +67,11 @@ pub spec fn is_within(boat: Measurements, kind: Limit, amount: Int) -> Bool {
 
 // The rule that `limit` would take the place of.
 pub fn Rulebook.replaced_by(self, limit: Limit) -> Rule? {
+  claim match result {
+    some(rule) => @rules.has(rule) and rule.limit.is_same_kind(limit)
+    none => every rule in @rules { not rule.limit.is_same_kind(limit) }
+  }
+
   @rules.first_where(rule => rule.limit.is_same_kind(limit))
 }
 
@@ -93,6 +98,10 @@ pub fn Rulebook.rule_for(self, limit: Limit, ballot: Int = 0) -> Rule {
 
 // The rulebook once `rule` has taken the place of the one of its kind.
 pub fn Rulebook.amended(self, rule: Rule) -> Rulebook {
+  claim every kind: Limit {
+    if not kind.is_same_kind(rule.limit) { result.replaced_by(kind) == @replaced_by(kind) }
+  }
+
   var rules = @rules.filter(other => not other.limit.is_same_kind(rule.limit))
   rules.push(rule)
   Rulebook { rules }
@@ -111,6 +120,14 @@ pub fn Rulebook.newly_excludes(self, limit: Limit, boat_id: Str, boat: Measureme
 
 // Like `newly_excludes`, but leaves aside the limits of other kinds, which she may or may not meet.
 pub fn Rulebook.newly_bars(self, limit: Limit, boat_id: Str, boat: Measurements) -> Bool {
+  claim @newly_excludes(limit, boat_id, boat) == (result and @may_race(boat_id, boat))
+  claim result
+    == (not is_within(boat, limit, limit.amount)
+      and not (@replaced_by(limit) is some(earlier) and limit.loosens(earlier.limit))
+      and every rule in @rules {
+        if rule.limit.is_same_kind(limit) { rule.verdict(boat_id, boat).lets_race() }
+      })
+
   @rules.all(rule => not rule.limit.is_same_kind(limit) or rule.verdict(boat_id, boat).lets_race())
     and not @rule_for(limit).verdict(boat_id, boat).lets_race()
 }

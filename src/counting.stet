@@ -10,12 +10,21 @@ pub type Votes = Map<Text, Choice>
 
 // The boats that a ballot on `limit` would list if it opened now.
 pub fn excluded_ids(book: Rulebook, limit: Limit, fleet: Fleet) -> Set<Text> {
+  claim every id: Text {
+    result.has(id)
+      == (fleet.get(id) is some(boat) and book.newly_excludes(limit, id, boat.measurements))
+  }
+
   Set.of(fleet.filter((id, boat) => book.newly_excludes(limit, id, boat.measurements)).keys())
 }
 
 // A boat that was listed at the opening stays on the ballot, whatever passes on other measurements.
 // Those ballots froze other figures, so going by them would let an edit change this one's result.
-fn affects(book: Rulebook, proposal: Proposal, id: Str, boat: Boat) -> Bool {
+pub fn affects(book: Rulebook, proposal: Proposal, id: Str, boat: Boat) -> Bool {
+  claim result
+    == (book.newly_bars(proposal.limit, id, boat.measurements)
+      and (book.may_race(id, boat.measurements) or proposal.listed_ids.has(id)))
+
   book.newly_excludes(proposal.limit, id, boat.measurements)
     or (proposal.listed_ids.has(id) and book.newly_bars(proposal.limit, id, boat.measurements))
 }
@@ -34,6 +43,10 @@ pub fn newly_excluded(book: Rulebook, proposal: Proposal) -> Fleet {
 }
 
 pub fn newly_excluded_ids(book: Rulebook, proposal: Proposal) -> Set<Text> {
+  claim every id: Text {
+    result.has(id) == (proposal.fleet.get(id) is some(boat) and affects(book, proposal, id, boat))
+  }
+
   Set.of(newly_excluded(book, proposal).keys())
 }
 
@@ -54,6 +67,8 @@ fn affected_owners(book: Rulebook, proposal: Proposal) -> Set<Text> {
 pub fn count(book: Rulebook, proposal: Proposal, votes: Votes) -> Count {
   claim result.yes == votes.values().count(choice => choice == :yes)
   claim result.no == votes.values().count(choice => choice == :no)
+  claim result.abstentions == votes.values().count(choice => choice == :abstain)
+  claim result.boats == proposal.fleet.count((id, boat) => affects(book, proposal, id, boat))
 
   spec affected = affected_owners(book, proposal)
   claim result.owners == affected.size
@@ -88,10 +103,30 @@ pub fn enact(book: Rulebook, number: Int, proposal: Proposal, totals: Count) -> 
     (rule.limit.measure, rule.limit.bound) == (limit.measure, limit.bound) or result.rules.has(rule)
   }
 
+  // The limit of the same kind goes, and no other comes in.
+  claim if passes {
+    result.rules.count(rule => rule.limit.is_same_kind(limit)) == 1 and every rule in result.rules {
+      if rule.limit.is_same_kind(limit) {
+        rule.limit == limit and rule.ballot == number
+      } else {
+        book.rules.has(rule)
+      }
+    }
+  }
+
   // This is the brief's rule.
   claim every id, boat in fleet {
     if passes and book.newly_excludes(limit, id, boat.measurements) {
       result.may_race(id, boat.measurements) == not most_agree
+    }
+  }
+
+  // It also holds for a listed boat that a limit of another kind keeps out for now.
+  claim every id, boat in fleet {
+    every rule in result.rules {
+      if passes and rule.limit == limit and affects(book, proposal, id, boat) {
+        rule.verdict(id, boat.measurements).lets_race() == not most_agree
+      }
     }
   }
 
@@ -108,6 +143,9 @@ pub fn enact(book: Rulebook, number: Int, proposal: Proposal, totals: Count) -> 
       })
         or (fleet.get(id) is some(boat)
           and affects(book, proposal, id, boat)
+          and rule.limit == limit
+          and not most_agree
+          and exemption.ballot == number
           and exemption.figure == boat.measurements.get(rule.limit.measure))
     }
   }
