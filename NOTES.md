@@ -32,7 +32,12 @@ The brief is silent on these. Each says what the app does today.
 - Only a boat's owner or a measurer can change or remove her.
 - A boat may race if she meets each limit in force, or has an exemption from it that covers her.
 
+### Limits
+- There's one limit of each kind at most, and a passed limit replaces the one of its kind.
+- A minimum never exceeds its maximum.
+
 ### Ballots
+- Only one ballot on each measurement is open at a time.
 - A ballot opens with every boat's measurements as they are at that moment. Neither they nor the
   proposal ever change afterward.
 - Each member has one vote, however many boats they own. Nobody votes for someone else.
@@ -54,8 +59,7 @@ The brief is silent on these. Each says what the app does today.
 - Length is in whole millimeters, weight in grams and sail area in square centimeters, from 1 to
   99,999.
 - A limit is a maximum or a minimum for one measurement. A boat that's exactly on it meets it.
-- A passed limit replaces the one of the same kind. A limit can be loosened, but not repealed.
-- Only one ballot on each measurement is open at a time.
+- A limit can be loosened, but not repealed.
 - A proposal is refused if it's the limit already in force, or would put a minimum above a maximum.
 - A member votes yes or no, or abstains, and can change that until the ballot ends. A member who was
   let in after it opened can vote too, and a vote still counts if its voter leaves.

@@ -3,6 +3,7 @@
 import ../share/count { Choice, Count }
 import ../share/limits { Limit }
 import ../share/rulebook { Exemption, Rule, Rulebook }
+import ./invariants
 import ./state { Boat, Proposal }
 
 pub type Fleet = Map<Text, Boat>
@@ -95,7 +96,7 @@ pub fn enact(book: Rulebook, number: Int, proposal: Proposal, totals: Count) -> 
   claim if passes {
     any rule in result.rules { rule.limit == limit }
   } else {
-    result == book
+    identical(result, book)
   }
 
   // Limits of other kinds stay as they are, with their exemptions.
@@ -113,6 +114,8 @@ pub fn enact(book: Rulebook, number: Int, proposal: Proposal, totals: Count) -> 
       }
     }
   }
+
+  claim if invariants.kinds_differ(book) { invariants.kinds_differ(result) }
 
   // This is the brief's rule.
   claim every id, boat in fleet {

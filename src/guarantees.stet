@@ -26,15 +26,14 @@ pub proof fn outcome_is_what_happens(
     if affects(book, proposal, id, boat) { not after.may_race(id, boat.measurements) }
   }
 
-  claim (count.outcome() is :rejected) == (count.yes <= count.no)
-  claim match count.outcome() {
-    :rejected => after == book
-    :excludes_nobody => is_in_force and not affects_some and all_still_race
-    :boats_exempt =>
-      is_in_force and affects_some and all_still_race and 2 * count.owners_for <= count.owners
-    :boats_out =>
-      is_in_force and affects_some and all_affected_are_out and 2 * count.owners_for > count.owners
-  }
+  spec most_agree = 2 * count.owners_for > count.owners
+  spec outcome = count.outcome()
+
+  claim (outcome is :rejected) == (count.yes <= count.no)
+  claim if outcome is :rejected { identical(after, book) } else { is_in_force }
+  claim if outcome is :excludes_nobody { not affects_some and all_still_race }
+  claim if outcome is :boats_exempt { affects_some and not most_agree and all_still_race }
+  claim if outcome is :boats_out { affects_some and most_agree and all_affected_are_out }
 }
 
 // A boat that meets a passed limit may race, even if the limit that it replaces kept her out,

@@ -8,6 +8,7 @@ import ../share/count { Choice, Count }
 import ../share/limits { Limit }
 import ../share/measurements { Measurements }
 import ../share/rulebook { Rulebook }
+import ./invariants
 import ./roles { Role }
 import ./rules
 
@@ -98,6 +99,29 @@ pub fn State.others_have_voted(self, number: Int, member_id: Str) -> Bool {
   @votes.count_under(number) > own_votes
 }
 
+// The limit that each open ballot proposes, by ballot number.
+pub fn State.open_limits(self) -> Map<Int, Limit> {
+  claim every number: Int { result.get(number) == @open_limit(number) }
+
+  var limits = Map<Int, Limit>()
+  for row in @ballots.all() {
+    invariant every number: Int {
+      limits.get(number) == if _rest.rows_left().has(number) { none } else { @open_limit(number) }
+    }
+
+    limit =
+      row.read(ballot => if ballot.status is :open { some(ballot.proposal.limit) } else { none })
+    if limit is some(proposed) { limits[row.key()] = proposed }
+  }
+
+  limits
+}
+
+pub spec fn State.open_limit(self, number: Int) -> Limit? {
+  ballot = try @ballots.row(number)
+  if ballot.status is :open { ballot.proposal.limit } else { none }
+}
+
 pub State is store.Tables
 
 pub const database = saved_state.Database<State>.new()
@@ -165,5 +189,30 @@ pub State is saved_state.Stored {
     by_ballot = rules.rulebook_changes_by_ballot(before, after)
     kept_by_ballot = tx.keeps_rule("limits and exemptions only change by a ballot", by_ballot)
     proved require kept_by_ballot
+
+    // So no mutation is ever refused by `invariants`. Only tests skip proofs (see package.stet).
+    if not tx.skips_proof {
+      proved require if invariants.hold(before) { invariants.hold(after) }
+    }
+  }
+
+  // This runs after every change too, and at a start on rows that another release saved.
+  fn invariants(before: State, after: State, edit checks: saved_state.Checks) {
+    (book, open_limits) = (after.rulebook, after.open_limits())
+    checks.guard_rule(
+      "there's one limit of each kind at most",
+      invariants.one_limit_of_each_kind(book),
+    )
+    checks.guard_rule("a minimum never exceeds its maximum", invariants.limits_can_all_be_met(book))
+    checks.guard_rule(
+      "one ballot at most is open on a measurement",
+      invariants.one_ballot_on_each_measure(open_limits),
+    )
+    checks.guard_rule(
+      "no open ballot contradicts a limit in force",
+      invariants.proposals_can_be_met(book, open_limits),
+    )
+    proof invariants.tests_are_exact(after, open_limits)
+    proved require if invariants.hold(before) and checks.have_passed() { invariants.hold(after) }
   }
 }

@@ -1,7 +1,7 @@
 // These tests break each rule in `State.rules` on purpose. The mutations never do, so nothing else
 // would notice if a rule were weakened or removed.
 
-import ../share/limits { max_length }
+import ../share/limits { max_length, min_length, min_weight }
 import ../share/rulebook { Exemption, Rule }
 import ./counting
 
@@ -22,31 +22,32 @@ pub fn proposal_of(limit: Limit, fleet: Map<Text, Boat>, book: Rulebook = Rulebo
   Proposal { proposer_id: "bo", limit, reason: "", opened_at: Moment.epoch(), fleet, listed_ids }
 }
 
-fn ballot_on(fleet: Map<Text, Boat>) -> Ballot {
-  Ballot { proposal: proposal_of(max_length(990), fleet), status: :open }
+fn ballot_on(fleet: Map<Text, Boat>, limit: Limit = min_weight(4_500)) -> Ballot {
+  Ballot { proposal: proposal_of(limit, fleet), status: :open }
 }
 
 // Ann has one boat, which open ballot 1 would exclude. Bo has voted for it. Ballot 3 has ended.
 fn sample_club() -> State {
   var club = State {}
   club.boats.insert("osprey", boat_of("ann"))
-  club.ballots.insert(1, ballot_on(club.fleet()))
+  club.ballots.insert(1, ballot_on(club.fleet(), max_length(990)))
   club.ballots.insert(3, Ballot { ..ballot_on(club.fleet()), status: :withdrawn })
   cast(edit club, 1, "bo")
   club
 }
 
-// Returns whether the rules let `user_id` make this edit.
-fn is_allowed(
+// Returns the first rule that `user_id` would break by this edit. The tests name it, so that one
+// rule can't go missing behind another that refuses the same edit.
+fn broken_by(
   user_id: Str,
   role: Role = :member,
   before: State = sample_club(),
   make_edit: fn(edit State),
-) -> Bool {
+) -> Text? {
   var after = copy before, tx = saved_state.fake_tx(user_id, Moment.epoch(), role.rank)
   make_edit(edit after)
   saved_state.run_rules(before, after, edit tx)
-  tx.broken_rule is none
+  tx.broken_rule.map(broken => Text(broken.text()))
 }
 
 fn cast(edit club: State, number: Int, voter_id: Str, choice: Choice = :yes) {
@@ -58,72 +59,81 @@ fn edit_ballot(edit club: State, make_edit: fn(edit Ballot)) {
 }
 
 test "only staff can set someone else's name" {
-  expect is_allowed("ann", club => club.names.put("ann", "Ann"))
-  expect not is_allowed("bo", club => club.names.put("ann", "Ann"))
-  expect is_allowed("bo", :secretary, club => club.names.put("ann", "Ann"))
+  rule = "only staff can set someone else's name"
+  expect broken_by("ann", club => club.names.put("ann", "Ann")) is none
+  expect broken_by("bo", club => club.names.put("ann", "Ann")) == rule
+  expect broken_by("bo", :secretary, club => club.names.put("ann", "Ann")) is none
 }
 
 test "a boat belongs for good to whoever registered her" {
-  expect is_allowed("bo", club => club.boats.put("tern", boat_of("bo")))
-  expect not is_allowed("bo", club => club.boats.put("tern", boat_of("ann")))
-  expect not is_allowed(each("ann", "bo"), club => club.boats.put("osprey", boat_of("bo")))
+  rule = "a boat belongs for good to whoever registered her"
+  expect broken_by("bo", club => club.boats.put("tern", boat_of("bo"))) is none
+  expect broken_by("bo", club => club.boats.put("tern", boat_of("ann"))) == rule
+  expect broken_by(each("ann", "bo"), club => club.boats.put("osprey", boat_of("bo"))) == rule
 }
 
 test "only her owner or a measurer changes a boat" {
-  expect is_allowed("ann", club => club.boats.put("osprey", boat_of("ann", 900)))
-  expect is_allowed("cy", :measurer, club => club.boats.put("osprey", boat_of("ann", 900)))
-  expect not is_allowed("cy", :secretary, club => club.boats.put("osprey", boat_of("ann", 900)))
-  expect not is_allowed("cy", :secretary, club => club.boats.remove("osprey"))
+  rule = "only her owner or a measurer changes a boat"
+  expect broken_by("ann", club => club.boats.put("osprey", boat_of("ann", 900))) is none
+  expect broken_by("cy", :measurer, club => club.boats.put("osprey", boat_of("ann", 900))) is none
+  expect broken_by("cy", :secretary, club => club.boats.put("osprey", boat_of("ann", 900))) == rule
+  expect broken_by("cy", :secretary, club => club.boats.remove("osprey")) == rule
 }
 
 test "only a member changes anything in the club" {
-  expect not is_allowed("bo", :waiting, club => club.boats.put("tern", boat_of("bo")))
-  expect not is_allowed("ann", :waiting, club => club.boats.remove("osprey"))
-  expect not is_allowed("ann", :waiting, club => cast(edit club, 1, "ann"))
-  expect not is_allowed("bo", :waiting, club => club.ballots.put(2, ballot_on(club.fleet())))
+  rule = "only a member changes anything in the club"
+  expect broken_by("bo", :waiting, club => club.boats.put("tern", boat_of("bo"))) == rule
+  expect broken_by("ann", :waiting, club => club.boats.remove("osprey")) == rule
+  expect broken_by("ann", :waiting, club => cast(edit club, 1, "ann")) == rule
+  expect broken_by("bo", :waiting, club => club.ballots.put(2, ballot_on(club.fleet()))) == rule
 }
 
 test "a ballot opens on the fleet as it is, in its proposer's name" {
-  expect is_allowed("bo", club => club.ballots.put(2, ballot_on(club.fleet())))
-  expect not is_allowed("ann", club => club.ballots.put(2, ballot_on(club.fleet())))
-  expect not is_allowed("bo", club => club.ballots.put(2, ballot_on(Map())))
+  rule = "a ballot opens on the fleet as it is"
+  expect broken_by("bo", club => club.ballots.put(2, ballot_on(club.fleet()))) is none
+  expect broken_by("ann", club => club.ballots.put(2, ballot_on(club.fleet()))) == rule
+  expect broken_by("bo", club => club.ballots.put(2, ballot_on(Map()))) == rule
 
   stretched = Map.of_pairs([(Text("osprey"), boat_of("ann", 1_200))])
-  expect not is_allowed("bo", club => club.ballots.put(2, ballot_on(stretched)))
+  expect broken_by("bo", club => club.ballots.put(2, ballot_on(stretched))) == rule
 }
 
 test "a ballot lists just the boats that it newly excludes when it opens" {
-  expect not is_allowed("bo", club => {
+  rule = "a ballot opens on the fleet as it is"
+  expect broken_by("bo", club => {
     var ballot = ballot_on(club.fleet())
     ballot.proposal.listed_ids = each(Set<Text>(), Set.of([Text("osprey"), Text("tern")]))
     club.ballots.put(2, ballot)
-  })
+  }) == rule
 }
 
 test "a ballot's limit and measurements never change" {
-  expect not is_allowed("bo", :measurer, club => club.ballots.remove(1))
-  expect not is_allowed("bo", :measurer, club => {
+  rule = "a ballot's limit and measurements never change"
+  expect broken_by("bo", :measurer, club => club.ballots.remove(1)) == rule
+  expect broken_by("bo", :measurer, club => {
     edit_ballot(edit club, ballot => { ballot.proposal.limit = max_length(900) })
-  })
+  }) == rule
 
-  expect not is_allowed("ann", :measurer, club => {
+  expect broken_by("ann", :measurer, club => {
     edit_ballot(edit club, ballot => {
       ballot.proposal.fleet[each("osprey", "tern")] = boat_of("ann", 1_200)
     })
-  })
+  }) == rule
 }
 
 test "each member casts one vote, and only their own" {
-  expect is_allowed("ann", club => cast(edit club, 1, "ann"))
-  expect is_allowed("bo", club => cast(edit club, 1, "bo", :no))
-  expect not is_allowed("bo", :measurer, club => cast(edit club, 1, "ann"))
-  expect not is_allowed("ann", :measurer, club => club.votes.remove((1, "bo")))
-  expect not is_allowed("bo", club => club.votes.put((1, "bo again"), Private("bo", Choice.yes)))
-  expect not is_allowed("bo", club => club.votes.put((1, "bo"), Private("ann", Choice.yes)))
+  rule = "each member casts one vote, and only their own"
+  expect broken_by("ann", club => cast(edit club, 1, "ann")) is none
+  expect broken_by("bo", club => cast(edit club, 1, "bo", :no)) is none
+  expect broken_by("bo", :measurer, club => cast(edit club, 1, "ann")) == rule
+  expect broken_by("ann", :measurer, club => club.votes.remove((1, "bo"))) == rule
+  expect broken_by("bo", club => club.votes.put((1, "bo again"), Private("bo", Choice.yes))) == rule
+  expect broken_by("bo", club => club.votes.put((1, "bo"), Private("ann", Choice.yes))) == rule
 }
 
 test "votes only change while their ballot is open" {
-  expect not is_allowed("ann", club => cast(edit club, each(2, 3), "ann"))
+  rule = "votes only change while their ballot is open"
+  expect broken_by("ann", club => cast(edit club, each(2, 3), "ann")) == rule
 }
 
 // Closes ballot 1 as it should be. It passes by Bo's vote, so Ann's boat is exempt.
@@ -144,39 +154,74 @@ fn withdraw_first(edit club: State) {
 }
 
 test "a ballot ends once, and only a measurer closes one" {
-  expect is_allowed("cy", :measurer, club => close_first(edit club, "cy"))
-  expect not is_allowed(
-    "cy",
-    each(Role.member, Role.secretary),
-    club => close_first(edit club, "cy"),
-  )
-  expect not is_allowed("cy", :measurer, club => close_first(edit club, "di"))
-  expect not is_allowed("bo", :measurer, club => club.ballots.put(3, ballot_on(club.fleet())))
+  rule = "a ballot ends once, and only a measurer closes one"
+  expect broken_by("cy", :measurer, club => close_first(edit club, "cy")) is none
+  expect broken_by("cy", each(Role.member, Role.secretary), club => close_first(edit club, "cy"))
+    == rule
+  expect broken_by("cy", :measurer, club => close_first(edit club, "di")) == rule
+  expect broken_by("bo", :measurer, club => club.ballots.put(3, ballot_on(club.fleet()))) == rule
 }
 
 test "only its proposer withdraws a ballot, and only until someone else has voted" {
-  expect is_allowed("bo", withdraw_first)
-  expect not is_allowed("cy", :measurer, withdraw_first)
+  rule = "a ballot ends once, and only a measurer closes one"
+  expect broken_by("bo", withdraw_first) is none
+  expect broken_by("cy", :measurer, withdraw_first) == rule
 
   var contested = sample_club()
   cast(edit contested, 1, "ann", :no)
-  expect not is_allowed("bo", before: contested, withdraw_first)
+  expect broken_by("bo", before: contested, withdraw_first) == rule
 }
 
 test "a ballot's result is what its votes say" {
-  expect not is_allowed("cy", :measurer, club => {
+  rule = "a ballot's result is what its votes say"
+  expect broken_by("cy", :measurer, club => {
     close_first(edit club, "cy")
     club.rulebook = each(Rulebook {}, exempting_osprey(1_200))
-  })
+  }) == rule
 
   var tied = sample_club()
   cast(edit tied, 1, "ann", :no)
-  expect not is_allowed("cy", :measurer, before: tied, club => {
+  expect broken_by("cy", :measurer, before: tied, club => {
     close_first(edit club, "cy")
     club.rulebook = each(Rulebook {}, exempting_osprey(1_000))
-  })
+  }) == rule
 }
 
 test "limits and exemptions only change by a ballot" {
-  expect not is_allowed("cy", :measurer, club => { club.rulebook = exempting_osprey(1_000) })
+  rule = "limits and exemptions only change by a ballot"
+  expect broken_by("cy", :measurer, club => { club.rulebook = exempting_osprey(1_000) }) == rule
+}
+
+test "one ballot at most is open on a measurement" {
+  limit = each(max_length(900), min_length(500))
+  expect broken_by("bo", club => club.ballots.put(2, ballot_on(club.fleet(), limit)))
+    == "one ballot at most is open on a measurement"
+}
+
+// A club that was saved with these limits in force, as an earlier release might have left it.
+fn club_with(limits: [Limit]) -> State {
+  var club = sample_club()
+  club.rulebook.rules = limits.map(limit => Rule { limit, ballot: 3, exemptions: Map() })
+  club
+}
+
+fn broken_in(club: State) -> Text? {
+  broken_by("bo", before: club, _ => {})
+}
+
+test "there's one limit of each kind at most" {
+  expect broken_in(club_with([max_length(1_200), min_length(500), min_weight(900)])) is none
+  expect broken_in(club_with([max_length(1_200), min_weight(900), max_length(each(1_100, 1_200))]))
+    == "there's one limit of each kind at most"
+}
+
+test "a minimum never exceeds its maximum" {
+  expect broken_in(club_with([max_length(900), min_length(900)])) is none
+  expect broken_in(club_with([max_length(900), min_length(901)]))
+    == "a minimum never exceeds its maximum"
+}
+
+test "no open ballot contradicts a limit in force" {
+  expect broken_in(club_with([min_length(990)])) is none
+  expect broken_in(club_with([min_length(991)])) == "no open ballot contradicts a limit in force"
 }
