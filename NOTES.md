@@ -30,6 +30,7 @@ The brief is silent on these. Each says what the app does today.
 ### Boats
 - Nobody registers a boat in someone else's name, and a boat never changes hands.
 - Only a boat's owner or a measurer can change or remove her.
+- A new boat never has the id of one that a ballot or an exemption names, since exemptions go by id.
 - A boat may race if she meets each limit in force, or has an exemption from it that covers her.
 
 ### Limits

@@ -1,5 +1,5 @@
 import calls { ExportCall }
-import server/scenarios { TestClient }
+import server/scenarios { TestClient, kill, start }
 import ../share/limits { max_length, min_weight }
 import ./account { signed_in }
 import ./boats { add_boat, remove_boat, set_length }
@@ -103,6 +103,23 @@ test "removing a boat doesn't take her owner out of the count" with scenarios {
     close_ballot(1)
     _ = add_boat(ann, "Osprey", 1_050)
     expect racing(ann) == ["Tern"]
+  })
+}
+
+test "an exemption ends with its boat, even if she's registered again after a restart"
+    with scenarios {
+  play(() => {
+    (ann, bo) = (new_member("ann"), new_member("bo"))
+    osprey = add_boat(ann, "Osprey", 1_050)
+    bo.send(Server.voting.vote(bo.send(proposal(max_length(1_000), [osprey])), :yes))
+    close_ballot(1)
+    expect racing(ann) == ["Osprey"]
+
+    remove_boat(ann, osprey)
+    kill()
+    start([])
+    _ = add_boat(ann, "Osprey", 1_050)
+    expect racing(ann).is_empty()
   })
 }
 

@@ -31,6 +31,22 @@ pub fn boats_change_by_owner_or_measurer(before: State, after: State, tx: Tx) ->
     or after.boats.all_old_rows(before.boats, boat => boat.owner_id == tx.user_id)
 }
 
+// Exemptions go by boat id, and outlast a boat that's removed. So a new boat with her id would race
+// on her exemptions, or be given one by a ballot that froze her.
+pub fn new_boats_have_new_ids(before: State, after: State) -> Bool {
+  after.boats.all_changes(before.boats, (id, old_boat, _) => {
+    old_boat is not none or not is_on_record(before, id)
+  })
+}
+
+fn is_on_record(state: State, boat_id: Str) -> Bool {
+  for row in state.ballots.all() {
+    if row.read(ballot => ballot.proposal.fleet.has(boat_id)) { return true }
+  }
+
+  state.rulebook.rules.any(rule => rule.exemptions.has(boat_id))
+}
+
 // ## Ballots
 
 pub fn ballots_open_on_the_real_fleet(before: State, after: State, tx: Tx) -> Bool {

@@ -162,6 +162,10 @@ pub State is saved_state.Stored {
     kept_edits = tx.keeps_rule("only her owner or a measurer changes a boat", edits)
     proved require kept_edits
 
+    // This one is only guarded, since the prover doesn't know that `tx.new_id` never repeats.
+    new_ids = rules.new_boats_have_new_ids(before, after)
+    tx.guard_rule("a new boat never takes an id that a ballot or an exemption has", new_ids)
+
     opening = rules.ballots_open_on_the_real_fleet(before, after, tx)
     kept_opening = tx.keeps_rule("a ballot opens on the fleet as it is", opening)
     proved require kept_opening

@@ -80,6 +80,15 @@ test "only her owner or a measurer changes a boat" {
   expect broken_by("cy", :secretary, club => club.boats.remove("osprey")) == rule
 }
 
+test "a new boat never takes a removed boat's id" {
+  rule = "a new boat never takes an id that a ballot or an exemption has"
+  var on_a_ballot = sample_club()
+  on_a_ballot.boats.remove("osprey")
+  before = each(on_a_ballot, State { rulebook: exempting_osprey(1_000) })
+  expect broken_by("ann", before: before, club => club.boats.put("osprey", boat_of("ann"))) == rule
+  expect broken_by("ann", before: before, club => club.boats.put("tern", boat_of("ann"))) is none
+}
+
 test "only a member changes anything in the club" {
   rule = "only a member changes anything in the club"
   expect broken_by("bo", :waiting, club => club.boats.put("tern", boat_of("bo"))) == rule
