@@ -5,6 +5,7 @@ import ../share/measurements { Measurements }
 import ../share/rulebook { Rulebook }
 import ./access { Member }
 import ./account
+import ./roles { Role }
 import ./state { Boat, State }
 
 pub type BoatName = state.BoatName
@@ -67,8 +68,24 @@ export query page(user: User, db: State, id: Text) -> BoatPage {
   }
 }
 
+spec fn has_details(boat: Boat, details: Details) -> Bool {
+  boat.name == details.name
+    and boat.sail_number == details.sail_number
+    and boat.measurements == details.measurements
+}
+
+// A ballot shows when a boat's figures were entered, so members can see a last-minute edit.
+spec fn is_stamped(boat: Boat, tx: Tx) -> Bool {
+  boat.measured_at == tx.now and boat.measured_by_id == tx.user_id
+}
+
 // Returns the new boat's id.
 export mutation register(edit db: State, edit tx: Tx, details: Details) -> Text {
+  claim succeeds == (old tx.role >= Role.member.rank)
+  claim if succeeds {
+    db.boats.row(result) is some(saved) and has_details(saved, details) and is_stamped(saved, tx)
+  }
+
   member = access.acting_member(tx)
   Details { name, sail_number, measurements } = details
   id = tx.new_id()
@@ -86,6 +103,19 @@ export mutation register(edit db: State, edit tx: Tx, details: Details) -> Text 
 
 // An open ballot has its own copy of the boat, which this doesn't touch.
 export mutation update(edit db: State, edit tx: Tx, id: Text, change: Edit<Details>) -> Details {
+  claim if succeeds {
+    (old db).boats.row(id) is some(was)
+      and db.boats.row(id) is some(saved)
+      and has_details(saved, result)
+      and if saved.measurements == was.measurements {
+        (saved.measured_at, saved.measured_by_id) == (was.measured_at, was.measured_by_id)
+      } else {
+        is_stamped(saved, tx)
+      }
+  }
+
+  claim if succeeds { db.boats.differs_only_at(old db.boats, id) }
+
   member = access.acting_member(tx)
   var boat = access.boat_to_change(db, member, id)
   Details { name, sail_number, measurements } = change.over(details_of(boat))
@@ -99,6 +129,15 @@ export mutation update(edit db: State, edit tx: Tx, id: Text, change: Edit<Detai
 }
 
 export mutation remove(edit db: State, edit tx: Tx, id: Text, seen: Seen<Details>) {
+  claim succeeds
+    == (old tx.role >= Role.member.rank
+      and (old db).boats.row(id) is some(boat)
+      and (boat.owner_id == old tx.user_id or old tx.role >= Role.measurer.rank)
+      and has_details(boat, seen.value))
+  claim if succeeds {
+    db.boats.row(id) is none and db.boats.differs_only_at(old db.boats, id)
+  }
+
   seen.check_unchanged(details_of(access.boat_to_change(db, access.acting_member(tx), id)))
   db.boats.remove(id)
 }

@@ -4,12 +4,29 @@ import server/backend { Tx }
 import ../share/count { Count }
 import ./access
 import ./counting
+import ./roles { Role }
 import ./state { Ballot, Closing, State }
 
 // What the measurer was shown when they chose to close a ballot.
 pub data Tally { number: Int, count: Count, excluded_ids: Set<Text> }
 
+spec fn is_current(db: State, tally: Tally) -> Bool {
+  db.ballots.row(tally.number) is some(ballot)
+    and ballot.status is :open
+    and tally.count == counting.count(db.rulebook, ballot.proposal, db.votes_on(tally.number))
+    and tally.excluded_ids == counting.newly_excluded_ids(db.rulebook, ballot.proposal)
+}
+
 export mutation close(edit db: State, edit tx: Tx, seen: Seen<Tally>) {
+  // A measurer whose screen is up to date is never refused.
+  claim succeeds == (old tx.role >= Role.measurer.rank and is_current(old db, seen.value))
+
+  // The ballot that's closed is the one that the measurer was shown, on the count that they saw.
+  claim if succeeds {
+    db.ballots.row(seen.value.number)?.status is some(:closed(closing))
+      and closing.count == seen.value.count
+  }
+
   (member, number) = (access.acting_member(tx), seen.value.number)
   proposal = access.ballot_for(db, member, number, :close).proposal
   book = access.rulebook(db, member)
@@ -26,6 +43,14 @@ export mutation close(edit db: State, edit tx: Tx, seen: Seen<Tally>) {
 }
 
 export mutation withdraw(edit db: State, edit tx: Tx, number: Int) {
+  claim succeeds
+    == (old tx.role >= Role.member.rank
+      and (old db).ballots.row(number) is some(was)
+      and was.status is :open
+      and was.proposal.proposer_id == old tx.user_id
+      and not (old db).others_have_voted(number, old tx.user_id))
+  claim if succeeds { db.ballots.row(number)?.status is some(:withdrawn) }
+
   ballot = access.ballot_for(db, access.acting_member(tx), number, :withdraw)
   db.ballots.put(number, Ballot { ..ballot, status: :withdrawn })
 }

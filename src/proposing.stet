@@ -5,6 +5,7 @@ import ../share/limits { Limit }
 import ../share/measurements { Measure }
 import ./access { Member }
 import ./counting
+import ./roles { Role }
 import ./state { Ballot, Proposal, State }
 
 pub type Reason = state.Reason
@@ -12,8 +13,25 @@ pub type Reason = state.Reason
 // A limit, and the ids of the boats that its proposer was shown it would newly exclude.
 pub data Preview { limit: Limit, excluded_ids: Set<Text> }
 
+spec fn may_open(db: State, preview: Preview) -> Bool {
+  db.rulebook.objection_to(preview.limit) is none
+    and (every number: Int { db.open_limit(number)?.measure != preview.limit.measure })
+    and preview.excluded_ids == counting.excluded_ids(db.rulebook, preview.limit, db.fleet())
+}
+
 // Returns the ballot's number.
 export mutation propose(edit db: State, edit tx: Tx, seen: Seen<Preview>, reason: Reason) -> Int {
+  claim succeeds == (old tx.role >= Role.member.rank and may_open(old db, seen.value))
+
+  // The ballot is on the limit that was sent, and lists the boats that its proposer was shown.
+  claim if succeeds {
+    db.ballots.row(result) is some(opened)
+      and opened.proposal.limit == seen.value.limit
+      and opened.proposal.listed_ids == seen.value.excluded_ids
+      and opened.proposal.reason == reason
+      and opened.proposal.opened_at == tx.now
+  }
+
   member = access.acting_member(tx)
   (limit, fleet, book) = (seen.value.limit, access.fleet(db, member), access.rulebook(db, member))
   if book.objection_to(limit) is some(objection) { fail calls.invalid(objection) }
