@@ -15,6 +15,7 @@ import server/saved_state
 import ./access
 import ./guarantees  // so that its claims are proved with the program
 import ./people
+import ./privacy  // likewise
 import ./routes
 import ./state { database }
 

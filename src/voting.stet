@@ -11,6 +11,8 @@ pub data Voter { key id: Text, name: Text }
 
 // Everyone who could vote today, so that a ballot can show who has yet to.
 export query electorate(user: User) -> List<Voter> {
+  claim if user.role < Role.member.rank { fails }
+
   _ = access.member(user)
   database.members()
     .list().items
