@@ -1,12 +1,14 @@
 import server/access_test { Customer }
-import server/scenarios { anonymous }
+import server/scenarios { Reply, anonymous, checkpoint }
 import server/two_worlds
-import ../share/limits { max_length }
-import ./account { joined, signed_in }
+import ../share/limits { max_length, min_weight }
+import ./account { joined, mailed_code, signed_in }
 import ./boats { add_boat }
+import ./ending { closing }
 import ./main { play }
 import ./people { invited, new_member }
 import ./proposing { proposal }
+import ./reset
 import ./voting
 
 // The club's members share all of its data, so this tests the roles: it tries each export,
@@ -18,7 +20,7 @@ test "each route refuses those who may not use it" with scenarios {
 
 // This plays a scene twice, changing only a secret, and fails if any route then sends an outsider
 // something different.
-test "only staff can tell what a member's email address is" with scenarios {
+test "only staff can tell an invited member's email address" with scenarios {
   set_time_limit(5m)
   two_worlds.run(play, worlds => {
     (measurer, (bo, _)) = (signed_in("measurer"), invited("bo"))
@@ -29,6 +31,36 @@ test "only staff can tell what a member's email address is" with scenarios {
       () => measurer.post_call(Server.people.invite("Ann", "amy@example.com", :member)),
     )
     _ = bo.send(proposal(max_length(1_000)))
+  })
+}
+
+// Ann accepts an invitation to `mailbox`, and then appears on every screen that shows a member.
+fn take_part(mailbox: Str) -> Reply {
+  (measurer, since) = (signed_in("measurer"), checkpoint())
+  measurer.send(Server.people.invite("Ann", "{mailbox}@example.com", :measurer))
+  anonymous().send(Server.reset.set_password(mailed_code(mailbox, since), "a-password"))
+
+  ann = signed_in(mailbox)
+  _ = ann.send(proposal(max_length(1_000), [add_boat(ann, "Osprey", 1_050)]))
+  ann.send(closing(ann, 1))
+  number = ann.send(proposal(min_weight(3_000)))
+  _ = add_boat(ann, "Tern", 990)
+  ann.post_call(Server.voting.vote(number, :yes))
+}
+
+test "only staff can tell the address of a member who owns boats, proposes and votes"
+    with scenarios {
+  set_time_limit(5m)
+
+  // The outsiders replay the scene's own sign-in, which has both Ann's address and her password.
+  two_worlds.run(play, except: ["POST /_calls/account/sign_in"], worlds => {
+    (measurer, bo) = (signed_in("measurer"), new_member("bo"))
+    _ = worlds.secretly_either(
+      owner: measurer,
+      outsiders: [bo, anonymous()],
+      () => take_part("ann"),
+      () => take_part("amy"),
+    )
   })
 }
 
