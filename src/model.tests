@@ -1,0 +1,201 @@
+// Plays random seasons on the real server and on a plain model of NOTES.md, and compares them after
+// each step. The model mustn't call the app's own rules, or a slip would be in both.
+import calls { Edit }
+import random
+import server/scenarios { TestClient, kill, start }
+import ../share/count { Choice, Count }
+import ../share/limits { Bound, Limit }
+import ../share/measurements { Measure, Measurements }
+import ./ballots
+import ./boats { Details, remove_boat }
+import ./ending { close_ballot, racing }
+import ./main { play }
+import ./people { new_member }
+import ./sample_club { open_ballot }
+import ./voting
+
+// ## The model
+
+// `figures` is in the order of `Measure.all`.
+data Yacht { owner: Int, figures: List<Int> }
+
+// Yachts go by their names, which are never used twice, and members by their positions.
+data Poll { limit: Limit, frozen: Map<Text, Yacht>, listed: List<Text>, votes: Map<Int, Choice> }
+
+// A yacht's `allowance` is the furthest figure that her exemption covers.
+data Restriction { amount: Int, allowances: Map<Text, Int> }
+
+data Model {
+  yachts: Map<Text, Yacht> = Map(),
+  in_force: Map<(Measure, Bound), Restriction> = Map(),
+  open: Map<Int, Poll> = Map(),
+}
+
+fn within(bound: Bound, figure: Int, amount: Int) -> Bool {
+  if bound is :maximum { figure <= amount } else { figure >= amount }
+}
+
+fn Model.races(self, name: Str, yacht: Yacht) -> Bool {
+  @in_force.all((kind, rule) => {
+    figure = yacht.figures[Int(kind.0)]
+    within(kind.1, figure, rule.amount)
+      or within(kind.1, figure, rule.allowances.get(name) else rule.amount)
+  })
+}
+
+fn Model.is_looser(self, limit: Limit) -> Bool {
+  @in_force.get((limit.measure, limit.bound)) is some(rule)
+    and within(limit.bound, rule.amount, limit.amount)
+}
+
+fn Model.may_propose(self, limit: Limit) -> Bool {
+  opposite = if limit.bound is :maximum { Bound.minimum } else { Bound.maximum }
+  @in_force.get((limit.measure, limit.bound))?.amount != Int(limit.amount)
+    and within(
+      limit.bound,
+      @in_force.get((limit.measure, opposite))?.amount else limit.amount,
+      limit.amount,
+    )
+    and @open.all((_, poll) => poll.limit.measure != limit.measure)
+}
+
+fn Model.affected(self, poll: Poll) -> Map<Text, Yacht> {
+  limit = poll.limit
+  poll.frozen.filter((name, yacht) => {
+    is_outside = not within(limit.bound, yacht.figures[Int(limit.measure)], limit.amount)
+    poll.listed.has(name) or (is_outside and @races(name, yacht) and not @is_looser(limit))
+  })
+}
+
+fn Model.tally(self, poll: Poll) -> Count {
+  affected = @affected(poll)
+  owners = Set.of(affected.map((_, yacht) => yacht.owner))
+  Count {
+    yes: poll.votes.values().count(it => it is :yes),
+    no: poll.votes.values().count(it => it is :no),
+    abstentions: poll.votes.values().count(it => it is :abstain),
+    boats: affected.size,
+    owners: owners.size,
+    owners_for: poll.votes.count((voter, choice) => owners.has(voter) and choice is :yes),
+  }
+}
+
+fn Model.pass(edit self, poll: Poll, exempts: Bool) {
+  limit = poll.limit
+  kind = (limit.measure, limit.bound)
+  var allowances = Map<Text, Int>()
+  if @is_looser(limit) { allowances = @in_force.get(kind)?.allowances else Map() }
+  if exempts {
+    for name, yacht in @affected(poll) { allowances[name] = yacht.figures[Int(limit.measure)] }
+  }
+
+  @in_force[kind] = Restriction { amount: limit.amount, allowances }
+}
+
+fn Model.racing(self) -> List<Text> { @yachts.filter((name, yacht) => @races(name, yacht)).keys() }
+
+// The yachts that race today, and wouldn't if this ballot passed with exemptions.
+fn Model.unprotected(self, poll: Poll) -> List<Text> {
+  var at_best = copy self
+  at_best.pass(poll, true)
+  @racing().filter(name => not at_best.racing().has(name))
+}
+
+// ## A season
+
+fn expect_agreement(model: Model, viewer: TestClient) {
+  expect racing(viewer) == model.racing()
+  shown = viewer.send(Server.ballots.overview()).open
+  expect shown.map(ballot => ballot.number) == model.open.keys().sorted()
+  for ballot in shown {
+    poll = model.open.get(ballot.number) else never
+    listed = ballot.fleet.filter(boat => ballot.excluded_ids.has(boat.id))
+    warned = ballot.late_changes.filter(change => change.is_unprotected)
+    expect listed.map(boat => Text(boat.details.name)) == model.affected(poll).keys()
+    expect warned.map(change => change.name) == model.unprotected(poll)
+    expect ballot.count == model.tally(poll)
+  }
+}
+
+fn details_for(name: Str, yacht: Yacht) -> Details {
+  [length, weight, sail_area] = yacht.figures else never
+  Details { name, sail_number: "", measurements: Measurements { length, weight, sail_area } }
+}
+
+// With so few figures, boats are often exactly on a limit, and limits on each other.
+fn any_figure(edit rng: random.Rng) -> Int { 1 + rng.below(5) }
+
+fn one_of<T: Copy>(edit rng: random.Rng, choices: [T]) -> T? {
+  if choices.is_empty() { none } else { choices[rng.below(choices.size)] }
+}
+
+type Step = register | remeasure | remove | propose | vote | close | restart
+
+const steps: List<Step> = [
+  :register, :register, :remeasure, :remeasure, :remeasure, :remove, :propose, :propose, :propose,
+  :propose, :vote, :vote, :vote, :vote, :vote, :vote, :vote, :close, :close, :restart,
+]
+
+test "the server agrees with a plain model of the club" (seed: u32) with scenarios {
+  set_time_limit(3m)
+  play(() => {
+    club = ["ann", "bo", "cy"].map(name => new_member(name))
+    var model = Model {}, ids = Map<Text, Text>(), rng = random.new(seed)
+    for turn in 0..100 {
+      who = rng.below(club.size)
+      match if turn < 4 { Step.register } else { steps[rng.below(steps.size)] } {
+        :register => {
+          name: Text = "boat {turn}"
+          yacht = Yacht { owner: who, figures: Measure.all.map(_ => any_figure(edit rng)) }
+          ids[name] = club[who].send(Server.boats.register(details_for(name, yacht)))
+          model.yachts[name] = yacht
+        }
+        :remeasure => {
+          name = one_of(edit rng, model.yachts.keys()) else continue
+          edit yacht = model.yachts.get(name) else never
+          was = details_for(name, yacht)
+          yacht.figures[rng.below(3)] = any_figure(edit rng)
+          change = Edit.of(was, details_for(name, yacht))
+          _ = club[yacht.owner].send(Server.boats.update(ids.get(name) else never, change))
+        }
+        :remove => {
+          name = one_of(edit rng, model.yachts.keys()) else continue
+          remove_boat(club[model.yachts.get(name)?.owner else never], ids.get(name) else never)
+          model.yachts.retain((other, _) => other != name)
+        }
+        :propose => {
+          (measure, bound) = (Measure.all[rng.below(3)], Bound.all[rng.below(2)])
+          limit = Limit { measure, bound, amount: any_figure(edit rng) }
+          if not model.may_propose(limit) {
+            expect open_ballot(club[who], limit) fails e and e.kind is :invalid
+            continue
+          }
+
+          var poll = Poll { limit, frozen: model.yachts, listed: [], votes: Map() }
+          poll.listed = model.affected(poll).keys()
+          model.open[open_ballot(club[who], limit)] = poll
+        }
+        :vote => {
+          number = one_of(edit rng, model.open.keys()) else continue
+          choice = [Choice.yes, :yes, :yes, :no, :abstain][rng.below(5)]
+          club[who].send(Server.voting.vote(number, choice))
+          edit poll = model.open.get(number) else never
+          poll.votes[who] = choice
+        }
+        :close => {
+          number = one_of(edit rng, model.open.keys()) else continue
+          close_ballot(number)
+          poll = model.open.swap_remove(number) else never
+          tally = model.tally(poll)
+          if tally.yes > tally.no { model.pass(poll, 2 * tally.owners_for <= tally.owners) }
+        }
+        :restart => {
+          kill()
+          start([])
+        }
+      }
+
+      expect_agreement(model, club[who])
+    }
+  })
+}
