@@ -98,6 +98,8 @@ test "a closed ballot shows the fleet as it was, whatever has happened since" {
     tab = club.bo.open_tab("/ballots/1")
     expect charted(tab, "newly_excluded") == ["Curlew"]
     expect tab.has_text(css(".affected"), "Curlew, 1,290 mm")
+    expect tab.has_text(css("hgroup"), "Proposed by Bo.")
+    expect tab.has_text(css("hgroup"), "Closed by The measurer on Mar 1, 2027")
 
     tab.visit("/ballots/2")
     expect tab.texts(css(".outcome")) == [

@@ -25,6 +25,7 @@ export mutation close(edit db: State, edit tx: Tx, seen: Seen<Tally>) {
   claim if succeeds {
     db.ballots.row(seen.value.number)?.status is some(:closed(closing))
       and closing.count == seen.value.count
+      and closing.at == tx.now
   }
 
   (member, number) = (access.acting_member(tx), seen.value.number)

@@ -22,6 +22,10 @@ fn id_of(staff: TestClient, name: Str) -> Text {
     else panic("not listed")).id
 }
 
+fn changeable_by(staff: TestClient) -> List<Text> {
+  staff.send(Server.people.list()).filter(it => it.may_change).map(it => it.name)
+}
+
 test "a measurer invites someone as secretary, demotes them, and disables them"
     with scenarios, test_tabs {
   play(() => {
@@ -52,6 +56,23 @@ test "a secretary can't give a role, or change their equals or a measurer" with 
     for person in ann.send(Server.people.list()) {
       expect ann.send(Server.people.set_disabled(person.id, true)) fails e and e.kind is :forbidden
     }
+  })
+}
+
+test "a secretary can't change a member's role, even to take away their vote" with scenarios {
+  play(() => {
+    ((ann, _), (bo, bo_id)) = (invited("ann", :secretary), invited("bo"))
+    expect ann.send(Server.people.set_role(bo_id, each(Role.all))) fails e
+      and e.message == "Only a measurer can do that."
+    expect bo.send(Server.account.me()).role is :member
+  })
+}
+
+test "staff are only offered the accounts that they may change" with scenarios {
+  play(() => {
+    ((ann, _), (bo, _), _) = (invited("ann", :measurer), invited("bo", :secretary), invited("cy"))
+    expect changeable_by(ann) == ["The measurer", "bo", "cy"]
+    expect changeable_by(bo) == ["cy"]
   })
 }
 

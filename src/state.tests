@@ -107,6 +107,12 @@ test "a ballot opens on the fleet as it is, in its proposer's name" {
   expect broken_by("bo", club => club.ballots.put(2, ballot_on(stretched))) == rule
 }
 
+test "a ballot can't begin as one that has ended" {
+  ended = Ballot { ..ballot_on(sample_club().fleet()), status: :withdrawn }
+  expect broken_by("bo", club => club.ballots.put(2, ended))
+    == "a ballot opens on the fleet as it is"
+}
+
 test "a ballot lists just the boats that it newly excludes when it opens" {
   rule = "a ballot opens on the fleet as it is"
   expect broken_by("bo", club => {
@@ -186,6 +192,13 @@ test "a ballot's result is what its votes say" {
   expect broken_by("cy", :measurer, club => {
     close_first(edit club, "cy")
     club.rulebook = each(Rulebook {}, exempting_osprey(1_200))
+  }) == rule
+
+  expect broken_by("cy", :measurer, club => {
+    close_first(edit club, "cy")
+    edit_ballot(edit club, ballot => {
+      if edit ballot.status is :closed(closing) { closing.rulebook = exempting_osprey(1_000) }
+    })
   }) == rule
 
   var tied = sample_club()

@@ -2,7 +2,7 @@ import tasks
 import server/scenarios { TestClient }
 import ../share/count { Count }
 import ../share/limits { max_length, min_weight }
-import ./account { joined }
+import ./account { joined, signed_in }
 import ./boats { add_boat }
 import ./main { play }
 import ./people { new_member }
@@ -27,6 +27,14 @@ test "a member's last vote is the one that counts, on that ballot alone" with sc
       == ["ann: yes"]
     expect bo.send(Server.voting.electorate()).map(it => it.name) == ["The measurer", "ann", "bo"]
     expect ann.send(Server.voting.vote(3, :yes)) fails e and e.kind is :not_found
+  })
+}
+
+test "someone who hasn't accepted their invitation isn't waited for" with scenarios {
+  play(() => {
+    measurer = signed_in("measurer")
+    measurer.send(Server.people.invite("ann", "ann@example.com", :member))
+    expect measurer.send(Server.voting.electorate()).map(it => it.name) == ["The measurer"]
   })
 }
 
