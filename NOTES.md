@@ -54,6 +54,7 @@ The brief is silent on these. Each says what the app does today.
   hasn't voted yes.
 - Nobody gains an exemption by adding or editing a boat. An exemption covers the figure that was
   frozen and anything nearer the limit, and nothing further out.
+- Only a looser limit lets a boat race at figures at which she couldn't before.
 - A looser limit never puts a boat out.
 
 ## Other rules that a user would notice

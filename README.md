@@ -19,27 +19,48 @@ Open http://127.0.0.1:8081 and sign in with those, as the club's first measurer.
 Of every change to the saved data, and checked again as each is saved (src/rules.stet):
 - Only someone who has been let in changes a boat, a ballot or a vote.
 - A boat never changes hands, and only her owner or a measurer changes or removes her.
-- A ballot opens on a copy of the fleet as it is. That copy and the proposed limit never change.
+- A ballot opens on a copy of every saved boat, and lists just those that its limit newly excludes. That copy, that list and the limit never change.
 - Each member has one vote, which only they can cast, and only while the ballot is open.
-- A ballot ends once. Only a measurer closes it, and only its proposer withdraws it.
-- Limits and exemptions change only when a ballot closes, to what the count of its frozen fleet gives.
+- A ballot ends once. Only a measurer closes it. Only its proposer withdraws it, and only until someone else has voted.
+- Limits and exemptions change only when a ballot closes, to what its frozen fleet and all of its saved votes give.
 
-Of that count, for any fleet, limits and votes (src/counting.stet and share/rulebook.stet):
-- A limit passes exactly when it has more yes votes than no, and leaves limits of other kinds alone.
-- A newly excluded boat may then race, at her frozen figures, exactly when no more than half of the affected owners voted yes. Each owner counts once.
-- Unless more than half did, every boat on the ballot that could race at her frozen figures still can.
-- A new exemption only goes to a newly excluded boat, and is for her frozen figure. It doesn't cover a figure further outside the limit.
-- A looser limit newly excludes no boat.
+Of all the saved data, and checked again at each change and when a new release starts (src/invariants.stet):
+- There's one limit of each kind at most, and a minimum never exceeds its maximum.
+- One ballot at most is open on a measurement, and its limit doesn't contradict one in force.
 
-The compiler also checks that a saved vote can only be read by the rules, or for someone who has been let in. The proofs take Stet's store and accounts on trust.
+Of closing a ballot, for any fleet, limits and votes (src/counting.stet, src/guarantees.stet and share/):
+- A boat may race exactly when, for every limit, the figure that it's about is within the limit or within her own exemption from it.
+- The count has the right numbers of yes and no votes, abstentions, newly excluded boats, their owners, and those owners who voted yes. Each owner counts once.
+- A limit passes exactly when it has more yes votes than no. It replaces the one of its kind, and no other limit comes, goes or changes.
+- A newly excluded boat is then exempt, at her frozen figure, exactly when no more than half of the affected owners voted yes. Unless more than half did, every boat that could race at her frozen figures still can.
+- A new exemption only goes to a newly excluded boat. So a boat that races outside a tighter limit was on its ballot, and is no further out than she was there.
+- A boat that a ballot listed at its opening stays on it when a ballot on another measurement closes.
+- A looser limit puts no boat out, and one that it admits may race again unless another limit stops her. No other ballot lets a boat race at figures at which she couldn't before.
+- The outcome that's worked out for the screens (rejected, passed, boats exempt or boats out) is what happens to the limits and to the frozen fleet.
+
+Of the calls that members make:
+- Registering or removing a boat, proposing, voting, closing and withdrawing are each accepted exactly when the club's rules allow it and the caller's screen was up to date.
+- A new boat, a proposal and a vote are saved as they were sent, and a ballot closes on the count that the measurer was shown. New figures are saved with the time and with who entered them.
+- Someone who is waiting to be let in is refused each call about boats, ballots and votes, in the same way whatever the club has saved (src/privacy.stet). They're refused the list of voters too.
+
+The compiler also checks that a saved vote can only be read by the rules or for someone who has been let in, and that no change skips the proofs.
+
+### Where the proofs stop
+- They take Stet's store, accounts and sign-in on trust, and say nothing of a call that panics.
+- The rules about changes don't cover rows that an earlier release saved. A ballot from before the app saved its opening list has none, so another ballot can still take a boat off it.
+- "Accepted" is about the mutation's own code. Sign-in, the store's limits and the checks below can still refuse it.
+- The proof about people who are waiting covers the calls that src/privacy.stet lists, and not how long a reply takes.
+- A boat that's let back in after a ballot opened isn't on its opening list, so a third ballot can take her off it again.
+
+## What's checked at each change, but not proved
+- A new boat never takes the id of one that a ballot or an exemption names.
+- Only secretaries and measurers set someone else's name.
 
 ## What's only tested
-- Reading the fleet and one ballot's votes out of their tables, to hand to the count.
-- That each limit is compared with the right measurement, and that a boat has to satisfy all of them.
-- That fair requests are accepted, and that a vote or a figure is saved as it was sent.
-- That exemptions carry over to a looser limit, that a ballot can't be withdrawn once someone else has voted, and which proposals are refused.
-- That strangers see nothing of the club, that only secretaries and measurers see email addresses, and who may let people in or give roles.
-- All that the screens show, including the chart and the boats that have changed since a ballot opened.
+- That a fair edit to a boat is accepted and saved as it was typed, and that an out-of-date one is refused.
+- That the queries hand the page the right boats, votes and counts, and warn of each boat that a ballot would put out without listing her. src/model.tests compares the boats, counts and warnings with a plain model, over random seasons of edits and overlapping ballots.
+- That visitors and people who have left see nothing of the club, that only secretaries and measurers see email addresses, and who may let people in or give roles.
+- All that the screens show, including the chart and the words for why a boat may race. The one exception is the choice of Qualifies, Exempt or Out for given figures, which is proved.
 - Screens that are out of date, people who act at once, lost replies, crashes and restarts.
 
 The app takes members' word for their measurements, though a measurer can correct them. Measurers can demote or disable each other.

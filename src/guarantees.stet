@@ -1,6 +1,6 @@
-// What members can rely on when a ballot closes, worded from their side. Nothing calls these: `stet
-// prove` proves each for any limits, fleet and votes. `boat` is any figures at all, so they also
-// cover a boat that has been added or edited since the ballot opened.
+// What members can rely on when a ballot closes, worded from their side. Nothing calls these. Each
+// is proved for any limits, fleet and votes. A parameter `boat` is any figures at all, so it also
+// covers a boat that has been added or edited since the ballot opened.
 import ../share/count { Count }
 import ../share/measurements { Measurements }
 import ../share/rulebook { Rulebook, is_within }
