@@ -61,7 +61,16 @@ fn affected_owners(book: Rulebook, proposal: Proposal) -> Set<Text> {
   }
 
   var owners = Set<Text>()
-  for _, boat in newly_excluded(book, proposal) { owners.add(boat.owner_id) }
+  for _, boat in newly_excluded(book, proposal) {
+    invariant every owner_id in owners {
+      any id, frozen in proposal.fleet {
+        frozen.owner_id == owner_id and affects(book, proposal, id, frozen)
+      }
+    }
+
+    owners.add(boat.owner_id)
+  }
+
   owners
 }
 
