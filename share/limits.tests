@@ -2,6 +2,10 @@ pub fn max_length(amount: Amount) -> Limit { Limit { measure: :length, bound: :m
 pub fn min_length(amount: Amount) -> Limit { Limit { measure: :length, bound: :minimum, amount } }
 pub fn min_weight(amount: Amount) -> Limit { Limit { measure: :weight, bound: :minimum, amount } }
 
+pub fn max_sail_area(amount: Amount) -> Limit {
+  Limit { measure: :sail_area, bound: :maximum, amount }
+}
+
 test "a boat that's exactly on a limit meets it" {
   expect max_length(1_000).admits(1_000) and not max_length(1_000).admits(1_001)
   expect min_weight(4_000).admits(4_000) and not min_weight(4_000).admits(3_999)

@@ -27,6 +27,10 @@ pub fn set_weight(member: TestClient, id: Str, weight: Int) {
   remeasure(member, id, was => Measurements { ..was, weight })
 }
 
+pub fn set_sail_area(member: TestClient, id: Str, sail_area: Int) {
+  remeasure(member, id, was => Measurements { ..was, sail_area })
+}
+
 pub fn remove_boat(member: TestClient, id: Str) {
   member.send(Server.boats.remove(id, Seen.of(member.send(Server.boats.page(id)).boat.details)))
 }

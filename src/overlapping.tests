@@ -1,10 +1,10 @@
-// Two ballots that are open together, with a boat edited between their openings. Each ballot then
-// has its own figures for her. The measurer may close them in either order.
+// Ballots that are open together, with a boat edited between their openings. Each ballot then has
+// its own figures for her. The measurer may close them in any order.
 import test_tabs { css }
-import server/scenarios
-import ../share/limits { max_length, min_weight }
+import server/scenarios { TestClient }
+import ../share/limits { Limit, max_length, max_sail_area, min_weight }
 import ./account { signed_in }
-import ./boats { add_boat, set_length, set_weight }
+import ./boats { add_boat, set_length, set_sail_area, set_weight }
 import ./ending { close_ballot, racing }
 import ./main { play }
 import ./people { new_member }
@@ -86,5 +86,65 @@ test "a boat that another ballot has put out is still listed and charted, and ca
     expect racing(ann).is_empty()
     set_weight(ann, osprey, 3_500)
     expect racing(ann) == ["Osprey"]
+  })
+}
+
+// ## Boats that are let back in
+
+// Opens a ballot on `limit`, and closes it with a yes from each of `voters`.
+fn pass(limit: Limit, voters: [TestClient]) {
+  number = open_ballot(voters[0], limit)
+  cast(number, :yes, voters)
+  close_ballot(number)
+}
+
+test "an outvoted owner wins no exemption by an edit, if her opponents' boats were let back in" {
+  play(() => {
+    (ann, bo, cy) = (new_member("ann"), new_member("bo"), new_member("cy"))
+    pass(min_weight(3_500), [copy bo])
+    osprey = add_boat(ann, "Osprey", 1_050)
+    set_sail_area(ann, osprey, 5_000)
+    _ = (add_boat(bo, "Tern", 1_050, weight: 3_000), add_boat(cy, "Curlew", 1_050, weight: 3_000))
+    on_length = open_ballot(bo, max_length(1_000))
+    cast(on_length, :yes, [copy bo, copy cy])
+    pass(min_weight(3_000), [copy bo])
+
+    // With more sail for a while, Ann joins Bo in a majority that puts the others out.
+    set_sail_area(ann, osprey, each(5_000, 6_000))
+    pass(max_sail_area(5_500), [copy ann, copy bo])
+    set_sail_area(ann, osprey, 5_000)
+    close_ballot(on_length)
+    expect racing(ann).is_empty()
+    expect (count_of(ann, on_length).owners, count_of(ann, on_length).owners_for) == (3, 2)
+  })
+}
+
+test "a boat that was let back in keeps her exemption if her sail is cut for another ballot" {
+  play(() => {
+    (ann, bo) = (new_member("ann"), new_member("bo"))
+    pass(min_weight(3_500), [copy bo])
+    osprey = add_boat(ann, "Osprey", 1_050, weight: 3_000)
+    on_length = open_ballot(bo, max_length(1_000))
+    cast(on_length, :yes, [copy bo])
+    pass(min_weight(3_000), [copy bo])
+    set_sail_area(ann, osprey, each(6_000, 5_000))
+    pass(max_sail_area(5_500), [copy bo])
+    close_ballot(on_length)
+    expect racing(ann) == ["Osprey"]
+  })
+}
+
+test "an edit doesn't decide whether a boat joins a ballot when she's let back in" {
+  play(() => {
+    (ann, bo) = (new_member("ann"), new_member("bo"))
+    pass(min_weight(3_500), [copy bo])
+    osprey = add_boat(ann, "Osprey", 1_050, weight: 3_000)
+    on_length = open_ballot(bo, max_length(1_000))
+
+    // With ballast she may race, and so is exempted from the limit on sail.
+    set_weight(ann, osprey, each(4_000, 3_000))
+    pass(max_sail_area(5_500), [copy bo])
+    pass(min_weight(3_000), [copy bo])
+    expect count_of(ann, on_length).boats == 1
   })
 }
