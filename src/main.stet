@@ -13,7 +13,8 @@ import server/http
 import server/private_rows
 import server/saved_state
 import ./access
-import ./guarantees  // so that its claims are proved with the program
+import ./guarantees   // so that its claims are proved with the program
+import ./overlapping  // likewise
 import ./people
 import ./privacy  // likewise
 import ./routes
