@@ -9,11 +9,13 @@ The brief is silent on these. Each says what the app does today.
    were exempted would often give their owners' votes away in any case.
 3. **Does an exemption outlive its limit?** It carries over to a looser limit. A tighter limit asks
    the question again: the boat counts as newly excluded, and her owner as affected.
-4. **What if another ballot passes while one is open?** The boats that the open one listed at its
-   opening stay on it, and their owners keep their say, even if the other has put them out.
-   Otherwise an edit between the two openings could win or lose an exemption. A boat that the other
-   lets back in joins the list, for as long as her frozen figures may race, and members can change
-   their votes. Allowing only one open ballot at a time would settle this more simply.
+4. **What if another ballot passes while one is open?** That can add boats to the open one, and never
+   takes any off. A boat that was out at the opening joins it once each limit that kept her out has
+   been loosened to admit her. Limits that come in or are tightened meanwhile are left aside, so an
+   owner has a say even if one of those keeps their boat out. Otherwise an edit between the openings
+   could win or lose an exemption. A yes that an owner cast before their boat joined counts as an
+   affected owner's, unless they change it before the close. Allowing only one open ballot at a time
+   would settle all of this more simply.
 5. **Can a boat be edited just before a ballot opens?** Yes, since the freeze starts at the opening.
    The ballot shows the day on which each excluded boat's figures were entered.
 
@@ -48,7 +50,9 @@ The brief is silent on these. Each says what the app does today.
 
 ### Exemptions
 - A boat is newly excluded if, at her frozen measurements, she may race without the proposed limit
-  and couldn't with it. One that was so when the ballot opened stays so until it ends.
+  and couldn't with it. Question 4 says how other ballots bear on that.
+- A boat that's on a ballot stays on it, and nothing that's done to a boat after it opens changes
+  which boats are on it.
 - A passed limit exempts the newly excluded boats unless more than half of their owners voted yes.
   Each owner counts once. Exactly half isn't enough, and an owner who abstains or doesn't vote
   hasn't voted yes.

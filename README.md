@@ -34,9 +34,12 @@ Of closing a ballot, for any fleet, limits and votes (src/counting.stet, src/gua
 - A limit passes exactly when it has more yes votes than no. It replaces the one of its kind, and no other limit comes, goes or changes.
 - A newly excluded boat is then exempt, at her frozen figure, exactly when no more than half of the affected owners voted yes. Unless more than half did, every boat that could race at her frozen figures still can.
 - A new exemption only goes to a newly excluded boat. So a boat that races outside a tighter limit was on its ballot, and is no further out than she was there.
-- A boat that a ballot listed at its opening stays on it when a ballot on another measurement closes.
 - A looser limit puts no boat out, and one that it admits may race again unless another limit stops her. No other ballot lets a boat race at figures at which she couldn't before.
 - The outcome that's worked out for the screens (rejected, passed, boats exempt or boats out) is what happens to the limits and to the frozen fleet.
+
+Of a ballot that's open while any number of others close (src/overlapping.stet):
+- Which boats are on it depends on its frozen figures and on which limits have passed. So adding or editing a boat can't change that, even by swaying another ballot's exemptions.
+- A boat that's on it stays on it. One that was out at the opening joins it exactly when its limit would bar her, and each limit that kept her out has been loosened to admit her.
 
 Of the calls that members make:
 - Registering or removing a boat, proposing, voting, closing and withdrawing are each accepted exactly when the club's rules allow it and the caller's screen was up to date.
@@ -47,10 +50,9 @@ The compiler also checks that a saved vote can only be read by the rules or for 
 
 ### Where the proofs stop
 - They take Stet's store, accounts and sign-in on trust, and say nothing of a call that panics.
-- The rules about changes don't cover rows that an earlier release saved. A ballot from before the app saved its opening list has none, so another ballot can still take a boat off it.
+- The rules about changes don't cover rows that an earlier release saved. A ballot that was opened before the app saved the limits with it can still lose a boat to another ballot, so close any such ballot before others.
 - "Accepted" is about the mutation's own code. Sign-in, the store's limits and the checks below can still refuse it.
 - The proof about people who are waiting covers the calls that src/privacy.stet lists, and not how long a reply takes.
-- A boat that's let back in after a ballot opened isn't on its opening list, so a third ballot can take her off it again.
 
 ## What's checked at each change, but not proved
 - A new boat never takes the id of one that a ballot or an exemption names.

@@ -36,8 +36,9 @@ pub fn Rule.verdict(self, boat_id: Str, boat: Measurements) -> Verdict {
   judge(@limit, @exemptions.get(boat_id), boat)
 }
 
-// It has one rule of each kind at most, in the order that they were passed.
-pub data Rulebook { rules: List<Rule> = [] }
+// It has one rule of each kind at most, in the order that they were passed. Each limit that passes
+// is also added to `passed`, and stays there once it has been replaced.
+pub data Rulebook { rules: List<Rule> = [], passed: List<Limit> = [] }
 
 // All of it is meant for every member, so it is sent as it is saved.
 pub Rulebook is Json
@@ -104,7 +105,26 @@ pub fn Rulebook.amended(self, rule: Rule) -> Rulebook {
 
   var rules = @rules.filter(other => not other.limit.is_same_kind(rule.limit))
   rules.push(rule)
-  Rulebook { rules }
+  Rulebook { rules, passed: @passed + [rule.limit] }
+}
+
+// Whether each of these rules either lets a boat race, or has been loosened to admit her at some
+// time before `later`. Limits that have come in or been tightened since don't count against her.
+pub fn Rulebook.has_cleared(self, later: Rulebook, boat_id: Str, boat: Measurements) -> Bool {
+  claim result == every rule in @rules {
+    rule.verdict(boat_id, boat).lets_race() or later.has_admitted(self, rule.limit, boat)
+  }
+
+  @rules.all(rule => {
+    rule.verdict(boat_id, boat).lets_race() or later.has_admitted(self, rule.limit, boat)
+  })
+}
+
+// Whether a boat is within any limit of this kind that has passed since `earlier`.
+pub fn Rulebook.has_admitted(self, earlier: Rulebook, kind: Limit, boat: Measurements) -> Bool {
+  any i, limit in @passed {
+    i >= earlier.passed.size and limit.is_same_kind(kind) and limit.admits(boat.get(kind.measure))
+  }
 }
 
 // Whether a boat may race now, and couldn't under `limit` without a new exemption.

@@ -19,15 +19,22 @@ pub fn excluded_ids(book: Rulebook, limit: Limit, fleet: Fleet) -> Set<Text> {
   Set.of(fleet.filter((id, boat) => book.newly_excludes(limit, id, boat.measurements)).keys())
 }
 
-// A boat that was listed at the opening stays on the ballot, whatever passes on other measurements.
-// Those ballots froze other figures, so going by them would let an edit change this one's result.
+// A boat is on a ballot if the limit bars her, and she could race when it opened or has been let
+// back in since. What other ballots put out or exempt makes no difference. They froze other
+// figures, so going by that would let an edit change this one's result. overlapping.stet proves
+// that it can't.
 pub fn affects(book: Rulebook, proposal: Proposal, id: Str, boat: Boat) -> Bool {
-  claim result
-    == (book.newly_bars(proposal.limit, id, boat.measurements)
-      and (book.may_race(id, boat.measurements) or proposal.listed_ids.has(id)))
+  // A ballot that was saved without its rulebook goes by its opening list, and by who may race now.
+  claim if proposal.rulebook is none {
+    result
+      == (book.newly_bars(proposal.limit, id, boat.measurements)
+        and (book.may_race(id, boat.measurements) or proposal.listed_ids.has(id)))
+  }
 
-  book.newly_excludes(proposal.limit, id, boat.measurements)
-    or (proposal.listed_ids.has(id) and book.newly_bars(proposal.limit, id, boat.measurements))
+  book.newly_bars(proposal.limit, id, boat.measurements)
+    and (book.may_race(id, boat.measurements)
+      or proposal.listed_ids.has(id)
+      or (proposal.rulebook is some(opening) and opening.has_cleared(book, id, boat.measurements)))
 }
 
 pub fn newly_excluded(book: Rulebook, proposal: Proposal) -> Fleet {
@@ -124,6 +131,7 @@ pub fn enact(book: Rulebook, number: Int, proposal: Proposal, totals: Count) -> 
     }
   }
 
+  claim if passes { result.passed == book.passed + [limit] }
   claim if invariants.kinds_differ(book) { invariants.kinds_differ(result) }
 
   // This is the brief's rule.

@@ -19,15 +19,24 @@ import ./voting
 // `figures` is in the order of `Measure.all`.
 data Yacht { owner: Int, figures: List<Int> }
 
-// Yachts go by their names, which are never used twice, and members by their positions.
-data Poll { limit: Limit, frozen: Map<Text, Yacht>, listed: List<Text>, votes: Map<Int, Choice> }
+type Kind = (Measure, Bound)
+
+// Yachts go by their names, which are never used twice, and members by their positions. `barred`
+// has each yacht that's outside the limit, and the kinds of limit that have kept her out since it
+// opened.
+data Poll {
+  limit: Limit,
+  frozen: Map<Text, Yacht>,
+  barred: Map<Text, List<Kind>>,
+  votes: Map<Int, Choice>,
+}
 
 // A yacht's `allowance` is the furthest figure that her exemption covers.
 data Restriction { amount: Int, allowances: Map<Text, Int> }
 
 data Model {
   yachts: Map<Text, Yacht> = Map(),
-  in_force: Map<(Measure, Bound), Restriction> = Map(),
+  in_force: Map<Kind, Restriction> = Map(),
   open: Map<Int, Poll> = Map(),
 }
 
@@ -35,13 +44,17 @@ fn within(bound: Bound, figure: Int, amount: Int) -> Bool {
   if bound is :maximum { figure <= amount } else { figure >= amount }
 }
 
-fn Model.races(self, name: Str, yacht: Yacht) -> Bool {
-  @in_force.all((kind, rule) => {
+fn Model.obstacles(self, name: Str, yacht: Yacht) -> List<Kind> {
+  broken = @in_force.filter((kind, rule) => {
     figure = yacht.figures[Int(kind.0)]
-    within(kind.1, figure, rule.amount)
-      or within(kind.1, figure, rule.allowances.get(name) else rule.amount)
+    not within(kind.1, figure, rule.amount)
+      and not within(kind.1, figure, rule.allowances.get(name) else rule.amount)
   })
+
+  broken.keys()
 }
+
+fn Model.races(self, name: Str, yacht: Yacht) -> Bool { @obstacles(name, yacht).is_empty() }
 
 fn Model.is_looser(self, limit: Limit) -> Bool {
   @in_force.get((limit.measure, limit.bound)) is some(rule)
@@ -59,16 +72,22 @@ fn Model.may_propose(self, limit: Limit) -> Bool {
     and @open.all((_, poll) => poll.limit.measure != limit.measure)
 }
 
-fn Model.affected(self, poll: Poll) -> Map<Text, Yacht> {
-  limit = poll.limit
-  poll.frozen.filter((name, yacht) => {
+fn Model.poll_on(self, limit: Limit) -> Poll {
+  var barred = Map<Text, List<Kind>>()
+  for name, yacht in @yachts {
     is_outside = not within(limit.bound, yacht.figures[Int(limit.measure)], limit.amount)
-    poll.listed.has(name) or (is_outside and @races(name, yacht) and not @is_looser(limit))
-  })
+    if is_outside and not @is_looser(limit) { barred[name] = @obstacles(name, yacht) }
+  }
+
+  Poll { limit, frozen: @yachts, barred, votes: Map() }
+}
+
+fn Poll.affected(self) -> Map<Text, Yacht> {
+  @frozen.filter((name, _) => @barred.get(name)?.is_empty() == true)
 }
 
 fn Model.tally(self, poll: Poll) -> Count {
-  affected = @affected(poll)
+  affected = poll.affected()
   owners = Set.of(affected.map((_, yacht) => yacht.owner))
   Count {
     yes: poll.votes.values().count(it => it is :yes),
@@ -86,10 +105,16 @@ fn Model.pass(edit self, poll: Poll, exempts: Bool) {
   var allowances = Map<Text, Int>()
   if @is_looser(limit) { allowances = @in_force.get(kind)?.allowances else Map() }
   if exempts {
-    for name, yacht in @affected(poll) { allowances[name] = yacht.figures[Int(limit.measure)] }
+    for name, yacht in poll.affected() { allowances[name] = yacht.figures[Int(limit.measure)] }
   }
 
   @in_force[kind] = Restriction { amount: limit.amount, allowances }
+  for _, edit other in @open {
+    for name, yacht in other.frozen {
+      if not within(limit.bound, yacht.figures[Int(limit.measure)], limit.amount) { continue }
+      if edit other.barred.get(name) is some(obstacles) { obstacles.retain(it => it != kind) }
+    }
+  }
 }
 
 fn Model.racing(self) -> List<Text> { @yachts.filter((name, yacht) => @races(name, yacht)).keys() }
@@ -111,7 +136,7 @@ fn expect_agreement(model: Model, viewer: TestClient) {
     poll = model.open.get(ballot.number) else never
     listed = ballot.fleet.filter(boat => ballot.excluded_ids.has(boat.id))
     warned = ballot.late_changes.filter(change => change.is_unprotected)
-    expect listed.map(boat => Text(boat.details.name)) == model.affected(poll).keys()
+    expect listed.map(boat => Text(boat.details.name)) == poll.affected().keys()
     expect warned.map(change => change.name) == model.unprotected(poll)
     expect ballot.count == model.tally(poll)
   }
@@ -171,8 +196,7 @@ test "the server agrees with a plain model of the club" (seed: u32) with scenari
             continue
           }
 
-          var poll = Poll { limit, frozen: model.yachts, listed: [], votes: Map() }
-          poll.listed = model.affected(poll).keys()
+          poll = model.poll_on(limit)
           model.open[open_ballot(club[who], limit)] = poll
         }
         :vote => {

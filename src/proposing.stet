@@ -55,6 +55,7 @@ export mutation propose(edit db: State, edit tx: Tx, seen: Seen<Preview>, reason
     opened_at: tx.now,
     fleet,
     listed_ids,
+    rulebook: book,
   }
 
   db.ballots.insert(number, Ballot { proposal, status: :open })

@@ -57,6 +57,7 @@ pub fn ballots_open_on_the_real_fleet(before: State, after: State, tx: Tx) -> Bo
     ballot.status is :open
       and proposal.proposer_id == tx.user_id
       and proposal.fleet == before.fleet()
+      and proposal.rulebook == before.rulebook
       and proposal.listed_ids
         == counting.excluded_ids(before.rulebook, proposal.limit, proposal.fleet)
   })

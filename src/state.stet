@@ -32,15 +32,18 @@ pub data Boat {
 
 pub type Reason = Text where it.char_count() <= 1_000, "Keep the reason to 1,000 characters."
 
-// All that's fixed when a ballot opens. `fleet` is a copy of every boat, by id, and `listed_ids` is
-// those of them that the limit newly excluded then.
+// All that's fixed when a ballot opens. `fleet` is a copy of every boat, by id, `listed_ids` is
+// those of them that the limit newly excluded then, and `rulebook` is the one that was in force.
 pub data Proposal {
   proposer_id: Text,
   limit: Limit,
   reason: Reason,
   opened_at: Moment,
   fleet: Map<Text, Boat>,
-  listed_ids: Set<Text> = Set(),  // Ballots that were saved without this have none.
+
+  // A ballot that an earlier release opened may not have these.
+  listed_ids: Set<Text> = Set(),
+  rulebook: Rulebook? = none,
 }
 
 // `rulebook` is the one that the ballot was counted against, before its own limit went in.

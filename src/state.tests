@@ -19,7 +19,15 @@ pub fn boat_of(owner_id: Str, length: Int = 1_000) -> Boat {
 // Bo's proposal, as it's saved if `book` is in force.
 pub fn proposal_of(limit: Limit, fleet: Map<Text, Boat>, book: Rulebook = Rulebook {}) -> Proposal {
   listed_ids = counting.excluded_ids(book, limit, fleet)
-  Proposal { proposer_id: "bo", limit, reason: "", opened_at: Moment.epoch(), fleet, listed_ids }
+  Proposal {
+    proposer_id: "bo",
+    limit,
+    reason: "",
+    opened_at: Moment.epoch(),
+    fleet,
+    listed_ids,
+    rulebook: book,
+  }
 }
 
 fn ballot_on(fleet: Map<Text, Boat>, limit: Limit = min_weight(4_500)) -> Ballot {
@@ -122,6 +130,14 @@ test "a ballot lists just the boats that it newly excludes when it opens" {
   }) == rule
 }
 
+test "a ballot saves the limits that are in force when it opens" {
+  expect broken_by("bo", club => {
+    var ballot = ballot_on(club.fleet())
+    ballot.proposal.rulebook = each(none, some(exempting_osprey(1_000)))
+    club.ballots.put(2, ballot)
+  }) == "a ballot opens on the fleet as it is"
+}
+
 test "a ballot's limit and measurements never change" {
   rule = "a ballot's limit and measurements never change"
   expect broken_by("bo", :measurer, club => club.ballots.remove(1)) == rule
@@ -161,7 +177,8 @@ fn close_first(edit club: State, measurer_id: Str) {
 
 fn exempting_osprey(figure: Int) -> Rulebook {
   exemptions = Map.of_pairs([(Text("osprey"), Exemption { figure, ballot: 1 })])
-  Rulebook { rules: [Rule { limit: max_length(990), ballot: 1, exemptions }] }
+  limit = max_length(990)
+  Rulebook { rules: [Rule { limit, ballot: 1, exemptions }], passed: [limit] }
 }
 
 fn withdraw_first(edit club: State) {
