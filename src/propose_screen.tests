@@ -57,6 +57,17 @@ test "a minimum shades the other side, and the slider moves it" {
   })
 }
 
+test "a weight that was tried doesn't become a length when Propose is pressed again" {
+  play(() => {
+    tab = sample_club().bo.open_tab("/propose")
+    tab.click("Weight")
+    tab.click("Minimum")
+    tab.type("Limit", "3000")
+    tab.click("Propose")
+    expect tab.value("Limit") == "1200" and tab.is_visible("Maximum length 1,200 mm")
+  })
+}
+
 test "a one-design class is drawn as one boat, and still counted in full" {
   play(() => {
     ann = new_member("Ann")
