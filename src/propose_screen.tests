@@ -68,6 +68,38 @@ test "a weight that was tried doesn't become a length when Propose is pressed ag
   })
 }
 
+type Move = choose_weight | choose_minimum | follow_link | go_back | reload
+
+test "however a member moves about, a figure only shows for the kind of limit it was meant for" {
+  set_time_limit(2m)
+  play(() => {
+    ann = new_member("Ann")
+    _ = add_boat(ann, "Osprey", 1_050, weight: 4_000)
+    tab = ann.open_tab("/propose?measure=sail_area")
+
+    // to have steps to go back
+    for target in ["Propose", "Weight", "Propose"] { tab.click(target) }
+
+    // Each figure that's typed is new, and is noted with the address, which names the kind.
+    var typed_at = Map<Text, Text>()
+    for turn, move in [each(Move.all), each(Move.all)] {
+      tab.type("Limit", "{turn + 1}")
+      typed_at["{turn + 1}"] = tab.address()
+      match move {
+        :choose_weight => tab.click("Weight")
+        :choose_minimum => tab.click("Minimum")
+        :follow_link => tab.click("Propose")
+        :go_back => tab.back()
+        :reload => tab.reload()
+      }
+
+      unit = tab.texts(css(".amount span"))[0]
+      osprey = if unit == "mm" { "1050" } else if unit == "g" { "4000" } else { "6000" }
+      expect tab.value("Limit") == osprey or typed_at.get(tab.value("Limit")) == tab.address()
+    }
+  })
+}
+
 test "a one-design class is drawn as one boat, and still counted in full" {
   play(() => {
     ann = new_member("Ann")
