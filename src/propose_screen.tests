@@ -68,6 +68,21 @@ test "a weight that was tried doesn't become a length when Propose is pressed ag
   })
 }
 
+test "a figure that's being tried outlasts a reload, another screen and someone else's boat" {
+  play(() => {
+    club = sample_club()
+    tab = club.bo.open_tab("/propose")
+    tab.click("Weight")
+    tab.type("Limit", "3000")
+    tab.reload()
+    tab.click("Fleet")
+    tab.back()
+    _ = add_boat(club.cy, "Skua", 1_100, weight: 9_000)
+    test_tabs.wait(15s)
+    expect tab.value("Limit") == "3000" and tab.is_visible("Maximum weight 3,000 g")
+  })
+}
+
 type Move = choose_weight | choose_minimum | follow_link | go_back | reload
 
 test "however a member moves about, a figure only shows for the kind of limit it was meant for" {

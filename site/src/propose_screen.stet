@@ -34,9 +34,11 @@ view ProposeScreen(
 
   live excluded = affected.newly_excluded(@fleet.boats, @fleet.rulebook, @limit)
 
-  fn choose(new_measure: Measure, new_bound: Bound) {
-    (@measure, @bound) = (new_measure, new_bound)
-    @amount = starting_amount(@fleet, new_measure, new_bound)
+  // A link or Back can change the kind of limit too, so its buttons can't be left to do this.
+  task start_afresh {
+    restart on @measure, @bound
+
+    @amount = starting_amount(@fleet, @measure, @bound)
   }
 
   <title>"Propose a limit"</title>
@@ -62,7 +64,7 @@ view ProposeScreen(
   >
     <div class="card stack">
       <div class="row limit-picker">
-        <KindPicker limit={@limit} on.choose={choose(value.measure, value.bound)}/>
+        <KindPicker limit={@limit} on.choose={(@measure, @bound) = (value.measure, value.bound)}/>
         <label class="input amount">
           // Someone who presses Enter here is trying a figure, and not asking for a ballot.
           <input
