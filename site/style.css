@@ -8,11 +8,14 @@
 .masthead { --background: #0f2c47; --sidebar: #0f2c47; --accent: #24496b; --secondary: #24496b; --border: #24496b; --muted-foreground: #b9cbdc; background: var(--background) }
 .masthead nav a svg { color: inherit }
 .me { display: flex; align-items: center; gap: .5rem; color: inherit; text-decoration: none }
+.me .wide-only { max-width: 12rem; overflow: hidden; text-overflow: ellipsis; white-space: nowrap }
 .columns.top { align-items: start }
 .tight { --gap: .5rem }
 .roomy { --gap: 1.5rem }
 .eyebrow { display: flex; align-items: center; gap: .6rem; margin-bottom: .3rem; font-weight: 600 }
-h1, .list li > div { overflow-wrap: anywhere }
+h1, p, .list li > div { overflow-wrap: anywhere }
+/* A table's column is as wide as its longest cell, so one long name would push the others off. */
+.name-cell { display: inline-block; width: max-content; max-width: 11rem; white-space: normal; overflow-wrap: anywhere }
 
 /* Accounts */
 .sign-in { width: 100%; max-width: 24rem; margin-inline: auto }

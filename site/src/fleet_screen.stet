@@ -80,9 +80,12 @@ view FleetTable(rows: List<FleetRow>, has_limits: Bool) {
     view cell(row, field) {
       match field {
         "name" => {
-          <a class="boat-name" href="/boats/{row.id}">{row.name}</a>
-          <span class="sail-number">{row.sail_number}</span>
+          <span class="name-cell">
+            <a class="boat-name" href="/boats/{row.id}">{row.name}</a>
+            <span class="sail-number">{row.sail_number}</span>
+          </span>
         }
+        "owner" => <span class="name-cell">{row.owner}</span>
         "length" => "{Measure.length.text(row.length)}"
         "weight" => "{Measure.weight.text(row.weight)}"
         "sail_area" => "{Measure.sail_area.text(row.sail_area)}"

@@ -44,6 +44,7 @@ pub view PastBallots(ballots: List<PastBallot>) {
     view cell(row, field) {
       match field {
         "title" => <a class="row-link" href="/ballots/{row.number}">{row.title}</a>
+        "proposer" => <span class="name-cell">{row.proposer}</span>
         "opened_at" => "{locale.moment_date(row.opened_at)}"
         "outcome" => <OutcomeBadge outcome={row.outcome}/>
         else => "{@table.cell_text(row, field)}"
