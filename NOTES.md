@@ -7,8 +7,10 @@ The brief is silent on these. Each says what the app does today.
    or closing date, so the measurer can close a ballot on one vote.
 2. **Are votes secret?** No. Members see how each other voted, as in a show of hands. Whether boats
    were exempted would often give their owners' votes away in any case.
-3. **Does an exemption outlive its limit?** It carries over to a looser limit. A tighter limit asks
-   the question again: the boat counts as newly excluded, and her owner as affected.
+3. **Does an exemption outlive its limit?** It carries over to a looser limit, and ends at a tighter
+   one. A boat that was racing on it counts as newly excluded again. But if she's within the new
+   limit at the freeze, or is out for any reason, she isn't on the ballot, so her exemption ends with
+   no say and no warning. It could instead be kept, or put her on the ballot.
 4. **What if another ballot passes while one is open?** That can add boats to the open one, and never
    takes any off. A boat that was out at the opening joins it once each limit that kept her out has
    been loosened to admit her. Limits that come in or are tightened meanwhile are left aside, so an
@@ -16,8 +18,17 @@ The brief is silent on these. Each says what the app does today.
    could win or lose an exemption. A yes that an owner cast before their boat joined counts as an
    affected owner's, unless they change it before the close. Allowing only one open ballot at a time
    would settle all of this more simply.
-5. **Can a boat be edited just before a ballot opens?** Yes, since the freeze starts at the opening.
-   The ballot shows the day on which each excluded boat's figures were entered.
+5. **Can a boat be added or edited just before a ballot opens?** Yes, since the freeze starts at the
+   opening, and the proposer picks that moment. So they can win an exemption. They can also make
+   themselves an affected owner, vote yes, and tip the majority that puts others' boats out, and then
+   undo the edit. The ballot shows the day on which each excluded boat's figures were entered, and
+   what has changed since. A ballot could instead only count figures that the measurer has confirmed.
+6. **Can an exemption pass to another boat?** In effect, yes. It stays with the entry on the register,
+   whose owner can type another boat's name, sail number and figures over it, even during a ballot.
+   She races if she's within the exempted figure. Such edits could instead need the measurer.
+7. **How much may one member add?** There's no limit on boats or ballots, and each ballot keeps a
+   copy of the fleet for good, even if it's withdrawn. So a member with a script could fill the
+   server, after which nobody could vote. A daily limit on proposals would stop most of that.
 
 ## Rules that always hold
 
@@ -56,8 +67,8 @@ The brief is silent on these. Each says what the app does today.
 - A passed limit exempts the newly excluded boats unless more than half of their owners voted yes.
   Each owner counts once. Exactly half isn't enough, and an owner who abstains or doesn't vote
   hasn't voted yes.
-- Nobody gains an exemption by adding or editing a boat. An exemption covers the figure that was
-  frozen and anything nearer the limit, and nothing further out.
+- Nobody gains an exemption by adding or editing a boat after its ballot has opened. An exemption
+  covers the figure that was frozen and anything nearer the limit, and nothing further out.
 - Only a looser limit lets a boat race at figures at which she couldn't before.
 - A looser limit never puts a boat out.
 
@@ -73,8 +84,8 @@ The brief is silent on these. Each says what the app does today.
 - A boat that's removed during a ballot stays on it, and her owner still counts. Her exemptions end
   with her: registering her again doesn't bring them back.
 - A boat that's remeasured beyond her exemption can't race, until she's back within it.
-- An open ballot also lists the boats that have been added, changed or removed since it opened, and
-  warns of any that it would put out with no exemption.
+- An open ballot also lists the boats that have been added or removed since it opened, or whose
+  figure for its measurement has changed. It warns of any that it would put out with no exemption.
 - Opening or closing a ballot is refused if its newly excluded boats, or its count, are no longer
   the ones that the person was shown. They can look again, and press again.
-- Anyone can change their own name, and old ballots then show the new one.
+- Anyone can change their own name, even to another member's, and old ballots then show the new one.

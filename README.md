@@ -52,6 +52,8 @@ The compiler also checks that a saved vote can only be read by the rules or for 
 - They take Stet's store, accounts and sign-in on trust, and say nothing of a call that panics.
 - The rules about changes don't cover rows that an earlier release saved. A ballot that was opened before the app saved the limits with it can still lose a boat to another ballot, so close any such ballot before others.
 - "Accepted" is about the mutation's own code. Sign-in, the store's limits and the checks below can still refuse it.
+- An exemption and a say go by the figures that were on the register when the ballot opened. Nothing stops an edit just before that (NOTES.md, question 5).
+- The proofs about overlapping ballots are of the counting. They take as given what the lists above prove of the saved data, such as that one ballot at most is open on a measurement.
 - The proof about people who are waiting covers the calls that src/privacy.stet lists, and not how long a reply takes.
 
 ## What's checked at each change, but not proved
