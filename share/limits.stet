@@ -44,6 +44,7 @@ pub fn Limit.contradicts(self, other: Limit) -> Bool {
     == (@measure == other.measure
       and every figure: Amount { not (@admits(figure) and other.admits(figure)) })
 
+  // If any figure meets both, one of their own amounts does.
   prove other.admits(other.amount) and @admits(@amount)
   @measure == other.measure and @bound != other.bound and not @admits(other.amount)
 }

@@ -69,6 +69,7 @@ fn affected_owners(book: Rulebook, proposal: Proposal) -> Set<Text> {
 
   var owners = Set<Text>()
   for _, boat in newly_excluded(book, proposal) {
+    // Each owner so far has an affected boat. Saying so steadies the proof.
     invariant every owner_id in owners {
       any id, frozen in proposal.fleet {
         frozen.owner_id == owner_id and affects(book, proposal, id, frozen)
