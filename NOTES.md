@@ -3,21 +3,10 @@
 ## Open questions
 The brief is silent on these. Each says what the app does today.
 
-1. **What does it take to pass?** More yes votes than no votes. A tie fails, and there's no quorum
-   or closing date, so the measurer can close a ballot on one vote.
-2. **Are votes secret?** No. Members see how each other voted, as in a show of hands. Whether boats
-   were exempted would often give their owners' votes away in any case.
 3. **Does an exemption outlive its limit?** It carries over to a looser limit, and ends at a tighter
    one. A boat that was racing on it counts as newly excluded again. But if she's within the new
    limit at the freeze, or is out for any reason, she isn't on the ballot, so her exemption ends with
    no say and no warning. It could instead be kept, or put her on the ballot.
-4. **What if another ballot passes while one is open?** That can add boats to the open one, and never
-   takes any off. A boat that was out at the opening joins it once each limit that kept her out has
-   been loosened to admit her. Limits that come in or are tightened meanwhile are left aside, so an
-   owner has a say even if one of those keeps their boat out. Otherwise an edit between the openings
-   could win or lose an exemption. A yes that an owner cast before their boat joined counts as an
-   affected owner's, unless they change it before the close. Allowing only one open ballot at a time
-   would settle all of this more simply.
 5. **Can a boat be added or edited just before a ballot opens?** Yes, since the freeze starts at the
    opening, and the proposer picks that moment. So they can win an exemption. They can also make
    themselves an affected owner, vote yes, and tip the majority that puts others' boats out, and then
@@ -26,9 +15,6 @@ The brief is silent on these. Each says what the app does today.
 6. **Can an exemption pass to another boat?** In effect, yes. It stays with the entry on the register,
    whose owner can type another boat's name, sail number and figures over it, even during a ballot.
    She races if she's within the exempted figure. Such edits could instead need the measurer.
-7. **How much may one member add?** There's no limit on boats or ballots, and each ballot keeps a
-   copy of the fleet for good, even if it's withdrawn. So a member with a script could fill the
-   server, after which nobody could vote. A daily limit on proposals would stop most of that.
 
 ## Rules that always hold
 
@@ -51,7 +37,7 @@ The brief is silent on these. Each says what the app does today.
 - A minimum never exceeds its maximum.
 
 ### Ballots
-- Only one ballot on each measurement is open at a time.
+- Several ballots can be open, but only one on each measurement.
 - A ballot opens with every boat's measurements as they are at that moment. Neither they nor the
   proposal ever change afterward.
 - Each member has one vote, however many boats they own. Nobody votes for someone else.
@@ -61,7 +47,9 @@ The brief is silent on these. Each says what the app does today.
 
 ### Exemptions
 - A boat is newly excluded if, at her frozen measurements, she may race without the proposed limit
-  and couldn't with it. Question 4 says how other ballots bear on that.
+  and couldn't with it.
+- A boat that was out at the opening joins an open ballot once each limit that kept her out has been
+  loosened to admit her. Limits that come in or are tightened meanwhile are left aside.
 - A boat that's on a ballot stays on it, and nothing that's done to a boat after it opens changes
   which boats are on it.
 - A passed limit exempts the newly excluded boats unless more than half of their owners voted yes.
@@ -78,6 +66,10 @@ The brief is silent on these. Each says what the app does today.
 - A limit is a maximum or a minimum for one measurement. A boat that's exactly on it meets it.
 - A limit can be loosened, but not repealed.
 - A proposal is refused if it's the limit already in force, or would put a minimum above a maximum.
+- A limit passes with more yes votes than no. There's no quorum or closing date.
+- Members see how each other voted.
+- A yes that an owner cast before their boat joined a ballot counts as an affected owner's.
+- Nothing limits how many boats or ballots a member adds.
 - A member votes yes or no, or abstains, and can change that until the ballot ends. A member who was
   let in after it opened can vote too, and a vote still counts if its voter leaves.
 - The proposer can withdraw a ballot until someone else has voted on it. It stays in the history.
