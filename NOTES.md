@@ -29,6 +29,7 @@ The brief is silent on these. Each says what the app does today.
 ### Boats
 - Nobody registers a boat in someone else's name, and a boat never changes hands.
 - Only a boat's owner or a measurer can change or remove her.
+- Only a measurer confirms figures. A confirmation covers those figures until they next change.
 - A new boat never has the id of one that a ballot or an exemption names, since exemptions go by id.
 - A boat may race if she meets each limit in force, or has an exemption from it that covers her.
 
@@ -75,6 +76,10 @@ The brief is silent on these. Each says what the app does today.
 - The proposer can withdraw a ballot until someone else has voted on it. It stays in the history.
 - A boat that's removed during a ballot stays on it, and her owner still counts. Her exemptions end
   with her: registering her again doesn't bring them back.
+- A measurer can confirm any boat's figures, unless they've changed since they were shown, even if
+  they've been changed back. Her page says who last did, and when.
+- A measurer who registers a boat or changes any of her figures confirms all three by that. A change
+  of name or sail number neither gives a confirmation nor ends one, and nor does a change of role.
 - A boat that's remeasured beyond her exemption can't race, until she's back within it.
 - An open ballot also lists the boats that have been added or removed since it opened, or whose
   figure for its measurement has changed. It warns of any that it would put out with no exemption.

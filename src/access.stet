@@ -49,6 +49,16 @@ pub fn boat_to_change(db: State, member: Member, id: Str) -> Boat {
   found
 }
 
+pub fn may_confirm(member: Member) -> Bool { member.rank >= Role.measurer.rank }
+
+pub fn boat_to_confirm(db: State, member: Member, id: Str) -> Boat {
+  if not may_confirm(member) {
+    fail calls.forbidden("Only a measurer can confirm a boat's figures.")
+  }
+
+  boat(db, member, id)
+}
+
 // ## Limits and ballots
 
 pub fn rulebook(db: State, _member: Member) -> Rulebook { db.rulebook }

@@ -1,6 +1,9 @@
 import test_tabs { css }
-import server/scenarios
+import server/scenarios { wait }
+import ./account { signed_in }
+import ./boats { details, set_length, shown_boat }
 import ./main { play }
+import ./people { new_member }
 import ./sample_club { boat_id, sample_club }
 
 with scenarios, test_tabs
@@ -38,5 +41,24 @@ test "an owner removes a boat once they've been warned, and others aren't offere
     expect tab.is_visible("6 of 7 boats may race, 2 of them by exemption.")
     onlooker.reload()
     expect onlooker.is_visible("That boat isn't on the register.")
+  })
+}
+
+test "the measurer confirms a boat's figures on her page, once they've seen the latest" {
+  play(() => {
+    ann = new_member("Ann")
+    id = ann.send(Server.boats.register(details("Osprey", 1_050)))
+    (tab, office) = (ann.open_tab("/boats/{id}"), signed_in("measurer").open_tab("/boats/{id}"))
+    expect not tab.is_visible("Confirm figures for Osprey")
+
+    set_length(ann, id, 1_051)
+    wait(15s)
+    office.click("Confirm figures for Osprey")
+    expect shown_boat(ann, id).confirmed is none
+
+    wait(5s)
+    office.click("Confirm figures for Osprey")
+    wait(15s)
+    expect tab.texts(css(".confirmed")) == ["Confirmed by The measurer on Mar 1, 2027, 9:00 AM."]
   })
 }

@@ -6,13 +6,15 @@ import ../share/rulebook { Rulebook }
 import ./access { Member }
 import ./account
 import ./roles { Role }
-import ./state { Boat, State }
+import ./state { Boat, Confirmation, State }
 
 pub type BoatName = state.BoatName
 pub type SailNumber = state.SailNumber
 
 // What an owner types about their boat.
 pub data Details { name: BoatName, sail_number: SailNumber, measurements: Measurements }
+
+pub data Confirmed { measurer: Text, at: Moment }
 
 pub data ListedBoat {
   key id: Text,
@@ -22,6 +24,7 @@ pub data ListedBoat {
   is_mine: Bool,
   measured_at: Moment,
   measured_by: Text,
+  confirmed: Confirmed?,
 }
 
 fn details_of(boat: Boat) -> Details {
@@ -37,6 +40,9 @@ fn describe(db: State, member: Member, id: Str, boat: Boat) -> ListedBoat {
     is_mine: boat.owner_id == member.id,
     measured_at: boat.measured_at,
     measured_by: account.name_of(db, boat.measured_by_id),
+    confirmed: boat.confirmation.map(given => {
+      Confirmed { measurer: account.name_of(db, given.measurer_id), at: given.at }
+    }),
   }
 }
 
@@ -56,7 +62,7 @@ export query fleet(user: User, db: State) -> Register {
   }
 }
 
-pub data BoatPage { boat: ListedBoat, rulebook: Rulebook, may_change: Bool }
+pub data BoatPage { boat: ListedBoat, rulebook: Rulebook, may_change: Bool, may_confirm: Bool }
 
 export query page(user: User, db: State, id: Text) -> BoatPage {
   member = access.member(user)
@@ -65,6 +71,7 @@ export query page(user: User, db: State, id: Text) -> BoatPage {
     boat: describe(db, member, id, boat),
     rulebook: access.rulebook(db, member),
     may_change: access.may_change(member, boat),
+    may_confirm: access.may_confirm(member),
   }
 }
 
@@ -76,7 +83,14 @@ spec fn has_details(boat: Boat, details: Details) -> Bool {
 
 // A ballot shows when a boat's figures were entered, so members can see a last-minute edit.
 spec fn is_stamped(boat: Boat, tx: Tx) -> Bool {
-  boat.measured_at == tx.now and boat.measured_by_id == tx.user_id
+  boat.measured_at == tx.now
+    and boat.measured_by_id == tx.user_id
+    and (boat.confirmation is not none) == (tx.role >= Role.measurer.rank)
+}
+
+// A measurer's own figures need no further confirming.
+fn confirmation_by(member: Member, now: Moment) -> Confirmation? {
+  if access.may_confirm(member) { Confirmation { measurer_id: member.id, at: now } } else { none }
 }
 
 // Returns the new boat's id.
@@ -96,6 +110,7 @@ export mutation register(edit db: State, edit tx: Tx, details: Details) -> Text 
     measurements,
     measured_at: tx.now,
     measured_by_id: member.id,
+    confirmation: confirmation_by(member, tx.now),
   })
 
   id
@@ -109,6 +124,7 @@ export mutation update(edit db: State, edit tx: Tx, id: Text, change: Edit<Detai
       and has_details(saved, result)
       and if saved.measurements == was.measurements {
         (saved.measured_at, saved.measured_by_id) == (was.measured_at, was.measured_by_id)
+          and saved.confirmation == was.confirmation
       } else {
         is_stamped(saved, tx)
       }
@@ -120,12 +136,44 @@ export mutation update(edit db: State, edit tx: Tx, id: Text, change: Edit<Detai
   var boat = access.boat_to_change(db, member, id)
   Details { name, sail_number, measurements } = change.over(details_of(boat))
   if measurements != boat.measurements {
-    boat = Boat { ..boat, measurements, measured_at: tx.now, measured_by_id: member.id }
+    boat = Boat {
+      ..boat,
+      measurements,
+      measured_at: tx.now,
+      measured_by_id: member.id,
+      confirmation: confirmation_by(member, tx.now),
+    }
   }
 
   boat = Boat { ..boat, name, sail_number }
   db.boats.put(id, boat)
   details_of(boat)
+}
+
+// What a measurer was shown. The time tells apart figures that have been changed and changed back.
+pub data Figures { measurements: Measurements, measured_at: Moment }
+
+export mutation confirm(edit db: State, edit tx: Tx, id: Text, seen: Seen<Figures>) {
+  claim succeeds
+    == (old tx.role >= Role.measurer.rank
+      and (old db).boats.row(id) is some(boat)
+      and boat.measurements == seen.value.measurements
+      and boat.measured_at == seen.value.measured_at)
+  claim if succeeds {
+    (old db).boats.row(id) is some(was)
+      and db.boats.row(id)
+        == Boat { ..was, confirmation: Confirmation { measurer_id: tx.user_id, at: tx.now } }
+      and db.boats.differs_only_at(old db.boats, id)
+  }
+
+  member = access.acting_member(tx)
+  boat = access.boat_to_confirm(db, member, id)
+  seen.check_unchanged(
+    Figures { measurements: boat.measurements, measured_at: boat.measured_at },
+    message: "Her figures have just changed. Check them, and confirm them again.",
+  )
+
+  db.boats.put(id, Boat { ..boat, confirmation: confirmation_by(member, tx.now) })
 }
 
 export mutation remove(edit db: State, edit tx: Tx, id: Text, seen: Seen<Details>) {

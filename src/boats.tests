@@ -1,3 +1,4 @@
+import calls { ExportCall }
 import test_tabs { css }
 import server/scenarios { TestClient, anonymous, kill, start }
 import ./account { signed_in }
@@ -31,6 +32,16 @@ pub fn set_sail_area(member: TestClient, id: Str, sail_area: Int) {
   remeasure(member, id, was => Measurements { ..was, sail_area })
 }
 
+// The call from a page that shows `boat`.
+pub fn confirming(boat: ListedBoat) -> ExportCall<()> {
+  figures = Figures { measurements: boat.details.measurements, measured_at: boat.measured_at }
+  Server.boats.confirm(boat.id, Seen.of(figures))
+}
+
+pub fn shown_boat(member: TestClient, id: Str) -> ListedBoat {
+  member.send(Server.boats.page(id)).boat
+}
+
 pub fn remove_boat(member: TestClient, id: Str) {
   member.send(Server.boats.remove(id, Seen.of(member.send(Server.boats.page(id)).boat.details)))
 }
@@ -52,6 +63,43 @@ test "only her owner or the measurer corrects or removes a boat" with scenarios 
 
     remove_boat(ann, osprey)
     expect ann.send(Server.boats.page(osprey)) fails e and e.kind is :not_found
+  })
+}
+
+test "only a measurer confirms figures, and only until they next change" with scenarios {
+  play(() => {
+    (ann, (secretary, _), measurer) =
+      (new_member("ann"), invited("bo", :secretary), signed_in("measurer"))
+    osprey = ann.send(Server.boats.register(details("Osprey", 1_000)))
+    for member in [copy ann, copy secretary] {
+      expect not member.send(Server.boats.page(osprey)).may_confirm
+      expect member.send(confirming(shown_boat(member, osprey))) fails e and e.kind is :forbidden
+    }
+
+    expect shown_boat(ann, osprey).confirmed is none
+    measurer.send(confirming(shown_boat(measurer, osprey)))
+    set_length(ann, osprey, 1_000)
+    expect shown_boat(ann, osprey).confirmed?.measurer == "The measurer"
+
+    set_weight(ann, osprey, 4_001)
+    set_weight(ann, osprey, 4_000)
+    expect shown_boat(ann, osprey).confirmed is none
+  })
+}
+
+test "figures that have changed since they were shown aren't confirmed, even if they're back"
+    with scenarios {
+  play(() => {
+    (ann, measurer) = (new_member("ann"), signed_in("measurer"))
+    osprey = ann.send(Server.boats.register(details("Osprey", 1_000)))
+    out_of_date = confirming(shown_boat(measurer, osprey))
+    for length in [1_001, 1_000] {
+      scenarios.wait(1s)
+      set_length(ann, osprey, length)
+      expect measurer.send(out_of_date) fails e and e.message.contains("have just changed")
+    }
+
+    expect shown_boat(ann, osprey).confirmed is none
   })
 }
 

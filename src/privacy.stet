@@ -6,7 +6,7 @@ import server/backend { Tx, User }
 import ../share/count { Choice }
 import ./account
 import ./ballots
-import ./boats { Details }
+import ./boats { Details, Figures }
 import ./ending { Tally }
 import ./proposing { Preview, Reason }
 import ./roles { Role }
@@ -18,6 +18,7 @@ pub type Query = ballot(number: Int) | overview | boat(id: Text) | fleet | open_
 pub type Mutation =
   | register(Details)
   | update(id: Text, change: Edit<Details>)
+  | confirm(id: Text, seen: Seen<Figures>)
   | remove(id: Text, seen: Seen<Details>)
   | propose(seen: Seen<Preview>, reason: Reason)
   | vote(number: Int, choice: Choice)
@@ -83,6 +84,7 @@ fn attempt(edit tx: Tx, edit db: State, asked: Mutation) {
   match asked {
     :register(details) => _ = boats.register(edit db, edit tx, details)
     :update(id, change) => _ = boats.update(edit db, edit tx, id, change)
+    :confirm(id, seen) => boats.confirm(edit db, edit tx, id, seen)
     :remove(id, seen) => boats.remove(edit db, edit tx, id, seen)
     :propose(seen, reason) => _ = proposing.propose(edit db, edit tx, seen, reason)
     :vote(number, choice) => voting.vote(edit db, edit tx, number, choice)

@@ -3,7 +3,7 @@
 import server/backend { Tx }
 import ./counting
 import ./roles { Role }
-import ./state { State }
+import ./state { Confirmation, State }
 
 // ## People and boats
 
@@ -29,6 +29,20 @@ pub fn boats_keep_their_owners(before: State, after: State, tx: Tx) -> Bool {
 pub fn boats_change_by_owner_or_measurer(before: State, after: State, tx: Tx) -> Bool {
   tx.role >= Role.measurer.rank
     or after.boats.all_old_rows(before.boats, boat => boat.owner_id == tx.user_id)
+}
+
+// Nor can anyone carry a confirmation over to other figures.
+pub fn only_measurers_confirm(before: State, after: State, tx: Tx) -> Bool {
+  after.boats.all_changes(before.boats, (_, old_boat, new_boat) => {
+    boat = new_boat else return true
+    given = boat.confirmation else return true
+    is_kept =
+      old_boat is some(was) and was.confirmation == given and was.measurements == boat.measurements
+
+    is_kept
+      or (tx.role >= Role.measurer.rank
+        and given == Confirmation { measurer_id: tx.user_id, at: tx.now })
+  })
 }
 
 // Exemptions go by boat id, and outlast a boat that's removed. So a new boat with her id would race

@@ -21,6 +21,9 @@ pub type BoatName = Text
 
 pub type SailNumber = Text where it.char_count() <= 12, "Keep the sail number to 12 characters."
 
+// A measurer's word for a boat's figures, given by entering them or by confirming them later.
+pub data Confirmation { measurer_id: Text, at: Moment }
+
 pub data Boat {
   owner_id: Text,
   name: BoatName,
@@ -28,6 +31,7 @@ pub data Boat {
   measurements: Measurements,
   measured_at: Moment,  // when those figures were entered
   measured_by_id: Text,
+  confirmation: Confirmation? = none,  // It ends when the figures change.
 }
 
 pub type Reason = Text where it.char_count() <= 1_000, "Keep the reason to 1,000 characters."
@@ -164,6 +168,10 @@ pub State is saved_state.Stored {
     edits = rules.boats_change_by_owner_or_measurer(before, after, tx)
     kept_edits = tx.keeps_rule("only her owner or a measurer changes a boat", edits)
     proved require kept_edits
+
+    confirming = rules.only_measurers_confirm(before, after, tx)
+    kept_confirming = tx.keeps_rule("only a measurer confirms a boat's figures", confirming)
+    proved require kept_confirming
 
     // This one is only guarded, since the prover doesn't know that `tx.new_id` never repeats.
     new_ids = rules.new_boats_have_new_ids(before, after)

@@ -88,6 +88,33 @@ test "only her owner or a measurer changes a boat" {
   expect broken_by("cy", :secretary, club => club.boats.remove("osprey")) == rule
 }
 
+fn confirmed_by(measurer_id: Str, boat: Boat, at: Moment = Moment.epoch()) -> Boat {
+  Boat { ..boat, confirmation: Confirmation { measurer_id, at } }
+}
+
+test "only a measurer confirms a boat's figures, in their own name and at the time" {
+  rule = "only a measurer confirms a boat's figures"
+  osprey = boat_of("ann")
+  expect broken_by("cy", :measurer, club => club.boats.put("osprey", confirmed_by("cy", osprey)))
+    is none
+  expect broken_by("ann", each(Role.member, Role.secretary), club => {
+    club.boats.put(each("osprey", "tern"), confirmed_by(each("ann", "cy"), osprey))
+  }) == rule
+
+  forged = each(confirmed_by("di", osprey), confirmed_by("cy", osprey, at: Moment.epoch() + 1h))
+  expect broken_by("cy", :measurer, club => club.boats.put("osprey", forged)) == rule
+}
+
+test "a confirmation doesn't carry over to other figures" {
+  var before = State {}
+  before.boats.put("osprey", confirmed_by("cy", boat_of("ann")))
+  renamed = confirmed_by("cy", Boat { ..boat_of("ann"), name: "Tern" })
+  expect broken_by("ann", before: before, club => club.boats.put("osprey", renamed)) is none
+  expect broken_by("ann", before: before, club => {
+    club.boats.put("osprey", confirmed_by("cy", boat_of("ann", 900)))
+  }) == "only a measurer confirms a boat's figures"
+}
+
 test "a new boat never takes a removed boat's id" {
   rule = "a new boat never takes an id that a ballot or an exemption has"
   var on_a_ballot = sample_club()

@@ -9,6 +9,7 @@ import ../../share/measurements { Measure }
 import ../../share/rulebook { Rule, Rulebook }
 import ../../src/boats { ListedBoat }
 import ./boat_forms { EditBoat }
+import ./confirming { ConfirmButton }
 import ./layout { Shell }
 import ./standing { ReasonText, StandingBadge }
 
@@ -24,8 +25,15 @@ view BoatScreen(id: Text) at "/boats/{id}" in Shell {
       <p>
         "Owned by {@boat.owner}. Figures entered by {@boat.measured_by} on {locale.moment_date(@boat.measured_at)}."
       </p>
+      if @boat.confirmed is some(confirmed) {
+        <p class="confirmed">
+          "Confirmed by {confirmed.measurer} on {locale.date_time(confirmed.at)}."
+        </p>
+      }
     </hgroup>
-    if @page.may_change { <BoatButtons boat={@boat} key={id}/> }
+    if @page.may_change {
+      <BoatButtons boat={@boat} may_confirm={@page.may_confirm} key={id}/>
+    }
   </header>
   <dl class="stats">
     for measure in Measure.all {
@@ -35,7 +43,7 @@ view BoatScreen(id: Text) at "/boats/{id}" in Shell {
   <Checks boat={@boat} book={@page.rulebook}/>
 }
 
-view BoatButtons(boat: ListedBoat) {
+view BoatButtons(boat: ListedBoat, may_confirm: Bool) {
   live decision = calls.deciding_on(boat.details)
   var is_editing = false
 
@@ -54,6 +62,7 @@ view BoatButtons(boat: ListedBoat) {
   }
 
   <div class="row">
+    if may_confirm { <ConfirmButton boat={boat}/> }
     <button on.click={@is_editing = true}><Icon name={icons.pencil}/>"Edit"</button>
     <button class="ghost" on.click={await remove()}>"Remove"</button>
   </div>
