@@ -4,7 +4,7 @@ import ../share/count { Choice }
 import ../share/limits { Limit, max_length }
 import ../share/measurements { Measurements }
 import ./account { signed_in }
-import ./boats { Details }
+import ./boats { Details, details }
 import ./ending { close_ballot }
 import ./people { new_member }
 import ./proposing { proposal }
@@ -42,6 +42,24 @@ pub fn sample_club() -> Club {
   close_ballot(2)
 
   Club { ann, bo, cy, di, measurer: signed_in("measurer") }
+}
+
+pub data Trio { ann: TestClient, bo: TestClient, cy: TestClient, measurer: TestClient }
+
+// A month ago Ann registered Osprey and Bo registered Tern, both of 1,100 mm, and Cy registered
+// Wren, of 950 mm. Nobody has confirmed them, and no limit is in force.
+pub fn three_owners() -> Trio {
+  (ann, bo, cy) = (new_member("Ann"), new_member("Bo"), new_member("Cy"))
+  _ = ann.send(Server.boats.register(details("Osprey", 1_100)))
+  _ = bo.send(Server.boats.register(details("Tern", 1_100)))
+  _ = cy.send(Server.boats.register(details("Wren", 950)))
+  scenarios.move_clock(scenarios.day * 30)
+  Trio {
+    ann: signed_in("Ann"),
+    bo: signed_in("Bo"),
+    cy: signed_in("Cy"),
+    measurer: signed_in("measurer"),
+  }
 }
 
 fn add(owner: TestClient, name: Str, sail_number: Str, length: Int, weight: Int, sail_area: Int) {
