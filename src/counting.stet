@@ -37,6 +37,12 @@ pub fn affects(book: Rulebook, proposal: Proposal, id: Str, boat: Boat) -> Bool 
       or (proposal.rulebook is some(opening) and opening.has_cleared(book, id, boat.measurements)))
 }
 
+// Whether a ballot lists a boat, or she could join it by being let back in. That goes by her frozen
+// figures, and overlapping.stet proves that it stays the same for as long as the ballot is open.
+pub fn is_at_stake(book: Rulebook, proposal: Proposal, id: Str) -> Bool {
+  proposal.fleet.get(id) is some(boat) and book.newly_bars(proposal.limit, id, boat.measurements)
+}
+
 pub fn newly_excluded(book: Rulebook, proposal: Proposal) -> Fleet {
   claim every id: Text {
     result.get(id)

@@ -4,7 +4,7 @@ import ../share/count { Count }
 import ../share/limits { Limit }
 import ../share/measurements { Measurements }
 import ../share/rulebook { Rulebook, is_within }
-import ./counting { affects, enact }
+import ./counting { affects, enact, is_at_stake }
 import ./invariants
 import ./state { Proposal }
 
@@ -69,6 +69,25 @@ pub proof fn boats_stay(opening: Rulebook, proposal: Proposal, others: [Closed],
 
   list_after(opening, proposal, others, n)
   list_after(opening, proposal, others, others.size)
+}
+
+// The boats at stake never change, and no others are ever on the ballot. So every figure that gives
+// an owner a say, or a boat an exemption, was tested for freshness at the opening.
+pub proof fn stakes_are_fixed(opening: Rulebook, proposal: Proposal, others: [Closed], n: Int) {
+  require can_happen(opening, proposal, others) and 0 <= n <= others.size
+
+  spec book = after(opening, others, n)
+  claim every id, boat in proposal.fleet {
+    is_at_stake(book, proposal, id) == is_at_stake(opening, proposal, id)
+      and if affects(book, proposal, id, boat) { is_at_stake(opening, proposal, id) }
+  }
+
+  prove every id, boat in proposal.fleet {
+    book.newly_bars(proposal.limit, id, boat.measurements)
+      == opening.newly_bars(proposal.limit, id, boat.measurements)
+  } by {
+    bars_the_same(opening, others, n, proposal.limit, id, boat.measurements)
+  }
 }
 
 // A ballot is about the boats that its limit barred at its opening, apart from any that's kept out

@@ -45,6 +45,17 @@ pub fn only_measurers_confirm(before: State, after: State, tx: Tx) -> Bool {
   })
 }
 
+pub fn figures_keep_their_dates(before: State, after: State, tx: Tx) -> Bool {
+  after.boats.all_changes(before.boats, (_, old_boat, new_boat) => {
+    boat = new_boat else return true
+    if old_boat is some(was) and was.measurements == boat.measurements {
+      boat.measured_at == was.measured_at
+    } else {
+      boat.measured_at == tx.now
+    }
+  })
+}
+
 // Exemptions go by boat id, and outlast a boat that's removed. So a new boat with her id would race
 // on her exemptions, or be given one by a ballot that froze her.
 pub fn new_boats_have_new_ids(before: State, after: State) -> Bool {
@@ -74,6 +85,16 @@ pub fn ballots_open_on_the_real_fleet(before: State, after: State, tx: Tx) -> Bo
       and proposal.rulebook == before.rulebook
       and proposal.listed_ids
         == counting.excluded_ids(before.rulebook, proposal.limit, proposal.fleet)
+  })
+}
+
+pub fn ballots_open_on_settled_figures(before: State, after: State, tx: Tx) -> Bool {
+  after.ballots.all_changes(before.ballots, (_, old_ballot, new_ballot) => {
+    if old_ballot is not none { return true }
+    proposal = new_ballot?.proposal else return true
+    proposal.fleet.all((id, boat) => {
+      not (boat.is_fresh(tx.now) and counting.is_at_stake(before.rulebook, proposal, id))
+    })
   })
 }
 

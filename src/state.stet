@@ -1,5 +1,6 @@
 // What the server saves, and the rules that it follows. Rows are held in memory, and each change is
 // synced to a log on disk before the reply is sent.
+import server/backend { Now }
 import server/members
 import server/private_rows { Private }
 import server/saved_state
@@ -32,6 +33,18 @@ pub data Boat {
   measured_at: Moment,  // when those figures were entered
   measured_by_id: Text,
   confirmation: Confirmation? = none,  // It ends when the figures change.
+}
+
+// When her figures will have stood for a week, or none if a measurer has confirmed them.
+pub fn Boat.fresh_until(self) -> Moment? {
+  if @confirmation is none { @measured_at + 168h } else { none }
+}
+
+pub fn Boat.is_fresh(self, now: Now) -> Bool {
+  claim result
+    == (@confirmation is none and now.micros() - @measured_at.micros() < 168 * 3_600_000_000)
+
+  @fresh_until() is some(until) and now < until
 }
 
 pub type Reason = Text where it.char_count() <= 1_000, "Keep the reason to 1,000 characters."
@@ -173,6 +186,10 @@ pub State is saved_state.Stored {
     kept_confirming = tx.keeps_rule("only a measurer confirms a boat's figures", confirming)
     proved require kept_confirming
 
+    dates = rules.figures_keep_their_dates(before, after, tx)
+    kept_dates = tx.keeps_rule("a boat's figures are dated when they're entered", dates)
+    proved require kept_dates
+
     // This one is only guarded, since the prover doesn't know that `tx.new_id` never repeats.
     new_ids = rules.new_boats_have_new_ids(before, after)
     tx.guard_rule("a new boat never takes an id that a ballot or an exemption has", new_ids)
@@ -180,6 +197,10 @@ pub State is saved_state.Stored {
     opening = rules.ballots_open_on_the_real_fleet(before, after, tx)
     kept_opening = tx.keeps_rule("a ballot opens on the fleet as it is", opening)
     proved require kept_opening
+
+    settled = rules.ballots_open_on_settled_figures(before, after, tx)
+    kept_settled = tx.keeps_rule("no ballot opens with fresh figures at stake", settled)
+    proved require kept_settled
 
     frozen = rules.proposals_are_frozen(before, after)
     kept_frozen = tx.keeps_rule("a ballot's limit and measurements never change", frozen)

@@ -37,7 +37,7 @@ fn ballot_on(fleet: Map<Text, Boat>, limit: Limit = min_weight(4_500)) -> Ballot
 // Ann has one boat, which open ballot 1 would exclude. Bo has voted for it. Ballot 3 has ended.
 fn sample_club() -> State {
   var club = State {}
-  club.boats.insert("osprey", boat_of("ann"))
+  club.boats.insert("osprey", confirmed_by("flo", boat_of("ann")))
   club.ballots.insert(1, ballot_on(club.fleet(), max_length(990)))
   club.ballots.insert(3, Ballot { ..ballot_on(club.fleet()), status: :withdrawn })
   cast(edit club, 1, "bo")
@@ -115,6 +115,14 @@ test "a confirmation doesn't carry over to other figures" {
   }) == "only a measurer confirms a boat's figures"
 }
 
+fn dated(boat: Boat, age: Duration) -> Boat { Boat { ..boat, measured_at: Moment.epoch() - age } }
+
+test "a boat's figures are dated when they're entered" {
+  backdated = dated(boat_of("ann", each(900, 1_000)), 168h)
+  expect broken_by("ann", club => club.boats.put(each("osprey", "tern"), backdated))
+    == "a boat's figures are dated when they're entered"
+}
+
 test "a new boat never takes a removed boat's id" {
   rule = "a new boat never takes an id that a ballot or an exemption has"
   var on_a_ballot = sample_club()
@@ -140,6 +148,28 @@ test "a ballot opens on the fleet as it is, in its proposer's name" {
 
   stretched = Map.of_pairs([(Text("osprey"), boat_of("ann", 1_200))])
   expect broken_by("bo", club => club.ballots.put(2, ballot_on(stretched))) == rule
+}
+
+// Bo opens a ballot on `limit`, in a club that has only `boat`, and a maximum length of 990 mm.
+fn broken_by_opening(limit: Limit, boat: Boat) -> Text? {
+  var before = State { rulebook: exempting_osprey(1_000) }
+  before.boats.put("tern", boat)
+  proposal = proposal_of(limit, before.fleet(), before.rulebook)
+  broken_by("bo", before: before, club => club.ballots.put(2, Ballot { proposal, status: :open }))
+}
+
+test "no ballot opens with fresh figures at stake" {
+  listed_or_could_join = boat_of("ann", each(990, 991))
+  expect broken_by_opening(
+    min_weight(4_001),
+    dated(listed_or_could_join, each(-1h, 0s, 168h - 1ms)),
+  ) == "no ballot opens with fresh figures at stake"
+  expect broken_by_opening(min_weight(4_001), dated(listed_or_could_join, 168h)) is none
+  expect broken_by_opening(min_weight(4_001), confirmed_by("cy", listed_or_could_join)) is none
+  expect broken_by_opening(min_weight(4_000), listed_or_could_join) is none
+
+  // Only a ballot on length could let her back in, and none can open beside this one.
+  expect broken_by_opening(max_length(900), boat_of("ann", 991)) is none
 }
 
 test "a ballot can't begin as one that has ended" {
