@@ -7,11 +7,6 @@ The brief is silent on these. Each says what the app does today.
    one. A boat that was racing on it counts as newly excluded again. But if she's within the new
    limit at the freeze, or is out for any reason, she isn't on the ballot, so her exemption ends with
    no say and no warning. It could instead be kept, or put her on the ballot.
-5. **Can a boat be added or edited just before a ballot opens?** Yes, since the freeze starts at the
-   opening, and the proposer picks that moment. So they can win an exemption. They can also make
-   themselves an affected owner, vote yes, and tip the majority that puts others' boats out, and then
-   undo the edit. The ballot shows the day on which each excluded boat's figures were entered, and
-   what has changed since. A ballot could instead only count figures that the measurer has confirmed.
 6. **Can an exemption pass to another boat?** In effect, yes. It stays with the entry on the register,
    whose owner can type another boat's name, sail number and figures over it, even during a ballot.
    She races if she's within the exempted figure. Such edits could instead need the measurer.
@@ -41,6 +36,10 @@ The brief is silent on these. Each says what the app does today.
 - Several ballots can be open, but only one on each measurement.
 - A ballot opens with every boat's measurements as they are at that moment. Neither they nor the
   proposal ever change afterward.
+- A boat is *at stake* on a ballot if it lists her, or if she could join it by being let back in.
+- Figures are *fresh* for 168 hours after they're entered, unless a measurer entered them or has
+  confirmed them. No ballot opens with fresh figures at stake. Freshness never changes who may race,
+  or a ballot that has opened.
 - Each member has one vote, however many boats they own. Nobody votes for someone else.
 - Nobody casts or changes a vote once the ballot has ended.
 - Only a measurer closes a ballot. A ballot that has ended is never changed, reopened or removed.
@@ -80,6 +79,7 @@ The brief is silent on these. Each says what the app does today.
   they've been changed back. Her page says who last did, and when.
 - A measurer who registers a boat or changes any of her figures confirms all three by that. A change
   of name or sail number neither gives a confirmation nor ends one, and nor does a change of role.
+- Figures that were saved before there were confirmations go by their date, whoever entered them.
 - A boat that's remeasured beyond her exemption can't race, until she's back within it.
 - An open ballot also lists the boats that have been added or removed since it opened, or whose
   figure for its measurement has changed. It warns of any that it would put out with no exemption.

@@ -1,6 +1,7 @@
 pub fn max_length(amount: Amount) -> Limit { Limit { measure: :length, bound: :maximum, amount } }
 pub fn min_length(amount: Amount) -> Limit { Limit { measure: :length, bound: :minimum, amount } }
 pub fn min_weight(amount: Amount) -> Limit { Limit { measure: :weight, bound: :minimum, amount } }
+pub fn max_weight(amount: Amount) -> Limit { Limit { measure: :weight, bound: :maximum, amount } }
 
 pub fn max_sail_area(amount: Amount) -> Limit {
   Limit { measure: :sail_area, bound: :maximum, amount }

@@ -9,15 +9,26 @@ pub fn details(name: Str, length: Int, weight: Int = 4_000, sail_area: Int = 6_0
   Details { name, sail_number: "", measurements: Measurements { length, weight, sail_area } }
 }
 
-// Returns the boat's id.
+// Registers a boat, and has the measurer confirm her so that a ballot can open. Returns her id.
+pub fn add_confirmed(owner: TestClient, boat: Details) -> Text {
+  id = owner.send(Server.boats.register(boat))
+  confirm_boat(id)
+  id
+}
+
 pub fn add_boat(owner: TestClient, name: Str, length: Int, weight: Int = 4_000) -> Text {
-  owner.send(Server.boats.register(details(name, length, weight)))
+  add_confirmed(owner, details(name, length, weight))
 }
 
 fn remeasure(member: TestClient, id: Str, change: fn(Measurements) -> Measurements) {
   was = member.send(Server.boats.page(id)).boat.details
   now = Details { ..was, measurements: change(was.measurements) }
   _ = member.send(Server.boats.update(id, Edit.of(was, now)))
+}
+
+pub fn set_name(member: TestClient, id: Str, name: Str) {
+  was = shown_boat(member, id).details
+  _ = member.send(Server.boats.update(id, Edit.of(was, Details { ..was, name })))
 }
 
 pub fn set_length(member: TestClient, id: Str, length: Int) {
@@ -40,6 +51,11 @@ pub fn confirming(boat: ListedBoat) -> ExportCall<()> {
 
 pub fn shown_boat(member: TestClient, id: Str) -> ListedBoat {
   member.send(Server.boats.page(id)).boat
+}
+
+pub fn confirm_boat(id: Str) {
+  measurer = signed_in("measurer")
+  measurer.send(confirming(shown_boat(measurer, id)))
 }
 
 pub fn remove_boat(member: TestClient, id: Str) {

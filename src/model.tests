@@ -7,7 +7,7 @@ import ../share/count { Choice, Count }
 import ../share/limits { Bound, Limit }
 import ../share/measurements { Measure, Measurements }
 import ./ballots
-import ./boats { Details, remove_boat }
+import ./boats { Details, confirm_boat, remove_boat }
 import ./ending { close_ballot, racing }
 import ./main { play }
 import ./people { new_member }
@@ -16,8 +16,8 @@ import ./voting
 
 // ## The model
 
-// `figures` is in the order of `Measure.all`.
-data Yacht { owner: Int, figures: List<Int> }
+// `figures` is in the order of `Measure.all`. They're fresh while `fresh_days` is above zero.
+data Yacht { owner: Int, figures: List<Int>, fresh_days: Int = 7 }
 
 type Kind = (Measure, Bound)
 
@@ -84,6 +84,11 @@ fn Model.poll_on(self, limit: Limit) -> Poll {
 
 fn Poll.affected(self) -> Map<Text, Yacht> {
   @frozen.filter((name, _) => @barred.get(name)?.is_empty() == true)
+}
+
+// No other ballot on its measurement can pass meanwhile, and any other limit could be loosened.
+fn Poll.at_stake(self) -> List<Text> {
+  @barred.filter((_, obstacles) => obstacles.all(kind => kind.0 != @limit.measure)).keys()
 }
 
 fn Model.tally(self, poll: Poll) -> Count {
@@ -154,11 +159,11 @@ fn one_of<T: Copy>(edit rng: random.Rng, choices: [T]) -> T? {
   if choices.is_empty() { none } else { choices[rng.below(choices.size)] }
 }
 
-type Step = register | remeasure | remove | propose | vote | close | restart
+type Step = register | remeasure | remove | propose | vote | close | wait | restart
 
 const steps: List<Step> = [
   :register, :register, :remeasure, :remeasure, :remeasure, :remove, :propose, :propose, :propose,
-  :propose, :vote, :vote, :vote, :vote, :vote, :vote, :vote, :close, :close, :restart,
+  :propose, :vote, :vote, :vote, :vote, :vote, :vote, :vote, :close, :close, :wait, :restart,
 ]
 
 test "the server agrees with a plain model of the club" (seed: u32) with scenarios {
@@ -180,6 +185,7 @@ test "the server agrees with a plain model of the club" (seed: u32) with scenari
           edit yacht = model.yachts.get(name) else never
           was = details_for(name, yacht)
           yacht.figures[rng.below(3)] = any_figure(edit rng)
+          if details_for(name, yacht) != was { yacht.fresh_days = 7 }
           change = Edit.of(was, details_for(name, yacht))
           _ = club[yacht.owner].send(Server.boats.update(ids.get(name) else never, change))
         }
@@ -197,6 +203,14 @@ test "the server agrees with a plain model of the club" (seed: u32) with scenari
           }
 
           poll = model.poll_on(limit)
+          for name in poll.at_stake() {
+            edit yacht = model.yachts.get(name) else never
+            if yacht.fresh_days <= 0 { continue }
+            expect open_ballot(club[who], limit) fails e and e.message.starts_with("{name} ")
+            confirm_boat(ids.get(name) else never)
+            yacht.fresh_days = 0
+          }
+
           model.open[open_ballot(club[who], limit)] = poll
         }
         :vote => {
@@ -212,6 +226,11 @@ test "the server agrees with a plain model of the club" (seed: u32) with scenari
           poll = model.open.swap_remove(number) else never
           tally = model.tally(poll)
           if tally.yes > tally.no { model.pass(poll, 2 * tally.owners_for <= tally.owners) }
+        }
+        :wait => {
+          days = 3 + rng.below(2)
+          scenarios.move_clock(scenarios.day * days)
+          for _, edit yacht in model.yachts { yacht.fresh_days -= days }
         }
         :restart => {
           kill()

@@ -4,15 +4,21 @@ import test_tabs { css }
 import server/scenarios { TestClient }
 import ../share/limits { Limit, max_length, max_sail_area, min_weight }
 import ./account { signed_in }
-import ./boats { add_boat, set_length, set_sail_area, set_weight }
+import ./boats { add_boat, confirm_boat, set_length, set_sail_area, set_weight }
 import ./ending { close_ballot, racing }
 import ./main { play }
 import ./people { new_member }
 import ./propose_screen { charted }
-import ./sample_club { cast, open_ballot }
+import ./sample_club { cast }
 import ./voting { count_of }
 
 with scenarios, test_tabs
+
+// The measurer confirms every edit first, so none of these ballots has to wait for fresh figures.
+fn open_ballot(member: TestClient, limit: Limit) -> Int {
+  for boat in member.send(Server.boats.fleet()).boats { confirm_boat(boat.id) }
+  sample_club.open_ballot(member, limit)
+}
 
 fn close_both(first: Int) {
   close_ballot(first)

@@ -1,6 +1,6 @@
 // Proposing a limit, which opens a ballot on it.
 import calls { Seen }
-import server/backend { Tx, User }
+import server/backend { Now, Tx, User }
 import ../share/limits { Limit }
 import ../share/measurements { Measure }
 import ./access { Member }
@@ -13,15 +13,18 @@ pub type Reason = state.Reason
 // A limit, and the ids of the boats that its proposer was shown it would newly exclude.
 pub data Preview { limit: Limit, excluded_ids: Set<Text> }
 
-spec fn may_open(db: State, preview: Preview) -> Bool {
+spec fn may_open(db: State, preview: Preview, now: Now) -> Bool {
   db.rulebook.objection_to(preview.limit) is none
     and (every number: Int { db.open_limit(number)?.measure != preview.limit.measure })
+    and (every id, boat in db.fleet() {
+      not (boat.is_fresh(now) and db.rulebook.newly_bars(preview.limit, id, boat.measurements))
+    })
     and preview.excluded_ids == counting.excluded_ids(db.rulebook, preview.limit, db.fleet())
 }
 
 // Returns the ballot's number.
 export mutation propose(edit db: State, edit tx: Tx, seen: Seen<Preview>, reason: Reason) -> Int {
-  claim succeeds == (old tx.role >= Role.member.rank and may_open(old db, seen.value))
+  claim succeeds == (old tx.role >= Role.member.rank and may_open(old db, seen.value, old tx.now))
 
   // The ballot is on the limit that was sent, and lists the boats that its proposer was shown.
   claim if succeeds {
@@ -39,6 +42,15 @@ export mutation propose(edit db: State, edit tx: Tx, seen: Seen<Preview>, reason
   // Two ballots on one measurement could overturn or contradict each other.
   if open_by_measure(db, member).get(limit.measure) is some(rival) {
     fail calls.invalid("Ballot {rival} on {limit.measure.noun} is open, and has to end first.")
+  }
+
+  // The proposer picks the moment of the freeze, so they could otherwise edit a boat to suit it.
+  fresh = fleet.filter((id, boat) => {
+    boat.is_fresh(tx.now) and book.newly_bars(limit, id, boat.measurements)
+  })
+
+  if fresh.size > 0 {
+    fail calls.invalid(too_fresh(fresh.values()[0].name, fresh.size - 1))
   }
 
   listed_ids = counting.excluded_ids(book, limit, fleet)
@@ -60,6 +72,11 @@ export mutation propose(edit db: State, edit tx: Tx, seen: Seen<Preview>, reason
 
   db.ballots.insert(number, Ballot { proposal, status: :open })
   number
+}
+
+fn too_fresh(name: Str, others: Int) -> Text {
+  subject = if others == 0 { "{name} has" } else { "{name} and {others} more have" }
+  "{subject} fresh figures, which have to stand for a week unless a measurer confirms them."
 }
 
 // The number of the ballot that's open on each measurement that has one.

@@ -4,7 +4,7 @@ import ../share/count { Choice }
 import ../share/limits { Limit, max_length }
 import ../share/measurements { Measurements }
 import ./account { signed_in }
-import ./boats { Details, details }
+import ./boats { Details, add_confirmed, details }
 import ./ending { close_ballot }
 import ./people { new_member }
 import ./proposing { proposal }
@@ -64,7 +64,7 @@ pub fn three_owners() -> Trio {
 
 fn add(owner: TestClient, name: Str, sail_number: Str, length: Int, weight: Int, sail_area: Int) {
   measurements = Measurements { length, weight, sail_area }
-  _ = owner.send(Server.boats.register(Details { name, sail_number, measurements }))
+  _ = add_confirmed(owner, Details { name, sail_number, measurements })
 }
 
 // Proposes a limit as a page that's up to date would, and returns the ballot's number.

@@ -4,7 +4,7 @@ import server/scenarios { power_loss, start }
 import ../share/limits { max_length }
 import ./account { signed_in }
 import ./ballots
-import ./boats { add_boat, details }
+import ./boats { add_boat, confirm_boat, confirming, details, set_length, shown_boat }
 import ./ending { close_ballot, closing, racing }
 import ./main { play }
 import ./people { invited, new_member }
@@ -44,12 +44,42 @@ test "a boat that races the opening is either on the ballot, or gets no exemptio
       )
 
       if not is_open {
-        _ = bo.send(proposal(max_length(1_000), [copy bo.send(Server.boats.fleet()).boats[0].id]))
+        osprey = copy bo.send(Server.boats.fleet()).boats[0].id
+        confirm_boat(osprey)
+        _ = bo.send(proposal(max_length(1_000), [osprey]))
       }
 
       bo.send(Server.voting.vote(1, :yes))
       close_ballot(1)
       expect racing(bo).is_empty() == is_open
+    })
+  })
+}
+
+test "an edit that races the opening either stops it, or comes too late to count" {
+  play(() => {
+    (ann, bo) = (new_member("ann"), new_member("bo"))
+    osprey = add_boat(ann, "Osprey", 1_050)
+    simulate(only: [], () => {
+      (_, is_open) = tasks.all(
+        () => set_length(ann, osprey, 1_200),
+        () => bo.post_call(proposal(max_length(1_000), [copy osprey])).status() == 200,
+      )
+
+      frozen = bo.send(Server.ballots.overview()).open.map(it => it.fleet[0].details)
+      expect frozen == if is_open { [details("Osprey", 1_050)] } else { [] }
+    })
+  })
+}
+
+test "a confirmation that races an edit never covers the new figures" {
+  play(() => {
+    (ann, measurer) = (new_member("ann"), signed_in("measurer"))
+    osprey = ann.send(Server.boats.register(details("Osprey", 1_050)))
+    confirm = confirming(shown_boat(measurer, osprey))
+    simulate(only: [], () => {
+      _ = tasks.all(() => set_length(ann, osprey, 1_200), () => measurer.post_call(confirm))
+      expect shown_boat(ann, osprey).confirmed is none
     })
   })
 }
