@@ -47,6 +47,8 @@ fieldset[name=code] { display: contents }
 .limit-picker .amount { width: 8.5rem; font-weight: 600 }
 /* A thumb's middle stops half its width from each end, so the slider overhangs the axis by that. */
 .limit-slider { width: calc(100% + 16px); max-width: none; margin-inline: -8px }
+.fresh > li { flex-wrap: wrap }
+.fresh > li > div { flex-basis: 14rem }
 .affected > li { align-items: start }
 .excluded-boat { display: flex; flex-wrap: wrap; gap: 0 .6rem; margin: .15rem 0 0 }
 .excluded-boat .muted { align-self: center; font-size: .85em }

@@ -25,6 +25,7 @@ pub data ListedBoat {
   measured_at: Moment,
   measured_by: Text,
   confirmed: Confirmed?,
+  fresh_until: Moment?,
 }
 
 fn details_of(boat: Boat) -> Details {
@@ -43,6 +44,7 @@ fn describe(db: State, member: Member, id: Str, boat: Boat) -> ListedBoat {
     confirmed: boat.confirmation.map(given => {
       Confirmed { measurer: account.name_of(db, given.measurer_id), at: given.at }
     }),
+    fresh_until: boat.fresh_until(),
   }
 }
 
@@ -52,13 +54,14 @@ pub fn listed(db: State, member: Member, boats: Map<Text, Boat>) -> List<ListedB
 }
 
 // The boats come with the rulebook, so that the page never judges them by an older one.
-pub data Register { boats: List<ListedBoat>, rulebook: Rulebook }
+pub data Register { boats: List<ListedBoat>, rulebook: Rulebook, may_confirm: Bool }
 
 export query fleet(user: User, db: State) -> Register {
   member = access.member(user)
   Register {
     boats: listed(db, member, access.fleet(db, member)),
     rulebook: access.rulebook(db, member),
+    may_confirm: access.may_confirm(member),
   }
 }
 

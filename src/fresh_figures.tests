@@ -1,5 +1,6 @@
 // Figures that were entered in the last week, and that no measurer has vouched for.
-import server/scenarios { TestClient, day, kill, minute, move_clock, start }
+import test_tabs { css }
+import server/scenarios { TestClient, day, kill, minute, move_clock, start, wait }
 import ../share/limits { Limit, max_length, max_weight }
 import ./boats { confirm_boat, details, set_length, set_name, set_weight }
 import ./ending { close_ballot, racing }
@@ -83,7 +84,8 @@ test "a measurer's word for figures lets a ballot open, until they next change" 
   })
 }
 
-test "a fresh boat that could join a ballot holds it up, and a looser limit has none at stake" {
+test "a fresh boat that could join a ballot holds it up, and a looser limit has none at stake"
+    with test_tabs {
   play(() => {
     club = three_owners()
     cast(open_ballot(club.ann, max_weight(4_500)), :yes, [copy club.ann])
@@ -91,5 +93,61 @@ test "a fresh boat that could join a ballot holds it up, and a looser limit has 
     _ = club.cy.send(Server.boats.register(details("Gull", 1_100, weight: 5_000)))
     expect is_held_up_by("Gull", club.ann)
     expect try_ballot(club.ann, max_weight(4_800)) == 0
+
+    tab = club.ann.open_tab("/propose")
+    tab.type("Limit", "1000")
+    expect tab.is_visible("2 boats of 2 owners would stop qualifying")
+    expect tab.texts(css(".fresh a")) == ["Gull"] and tab.is_disabled("Open the ballot")
+    expect tab.has_text(css(".fresh"), "She's out, but could join the ballot by being let back in.")
+  })
+}
+
+test "the Propose screen names the fresh boats, and waits for the last of them" with test_tabs {
+  play(() => {
+    club = three_owners()
+    set_length(club.cy, boat_id(club.cy, "Wren"), 1_100)
+    tab = club.ann.open_tab("/propose")
+    expect tab.value("Limit") == "1100" and tab.is_enabled("Open the ballot")
+    tab.type("Limit", "1000")
+    expect tab.is_visible("3 boats of 3 owners would stop qualifying")
+    expect tab.texts(css(".fresh li"))
+      == ["Wren (Cy) 1,100 mm, 4,000 g, 6,000 cm², entered Mar 31, 2027, 9:00 AM."]
+    expect not tab.is_visible("Confirm figures for Wren")
+
+    move_clock(day)
+    set_weight(club.bo, boat_id(club.bo, "Tern"), 4_001)
+    wait(15s)
+    expect tab.texts(css(".fresh a")) == ["Tern", "Wren"]
+    expect tab.texts(css(".alert")) == [
+      "Fresh figures are at stake, so this ballot could open on Apr 8, 2027, 9:00 AM. A measurer can confirm them sooner.",
+    ]
+
+    move_clock(day * 7 - minute)
+    wait(15s)
+    expect tab.texts(css(".fresh a")) == ["Tern"] and tab.is_disabled("Open the ballot")
+    wait(45s)
+    tab.click("Open the ballot")
+    expect tab.address() == "/ballots/1"
+  })
+}
+
+test "the measurer confirms figures on the Propose screen, once they've seen the latest"
+    with test_tabs {
+  play(() => {
+    club = three_owners()
+    wren = boat_id(club.cy, "Wren")
+    set_length(club.cy, wren, 1_100)
+    tab = club.measurer.open_tab("/propose")
+    tab.type("Limit", "1000")
+    set_length(club.cy, wren, 1_101)
+    wait(15s)
+    tab.click("Confirm figures for Wren")
+    expect tab.has_text(css(".fresh"), "1,101 mm") and tab.is_disabled("Open the ballot")
+
+    wait(5s)
+    tab.click("Confirm figures for Wren")
+    expect tab.count(css(".fresh")) == 0 and tab.address() == "/propose"
+    tab.click("Open the ballot")
+    expect tab.has_text(css(".affected"), "Wren, 1,101 mm")
   })
 }

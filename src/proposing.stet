@@ -79,6 +79,15 @@ fn too_fresh(name: Str, others: Int) -> Text {
   "{subject} fresh figures, which have to stand for a week unless a measurer confirms them."
 }
 
+// The page tells which figures are fresh by this, since a device's own clock may be wrong. It takes
+// no `db`, so it's run again every few seconds, and not just after a save.
+export query time(user: User, now: Now) -> Moment {
+  claim if user.role < Role.member.rank { fails }
+
+  _ = access.member(user)
+  now
+}
+
 // The number of the ballot that's open on each measurement that has one.
 export query open_ballots(user: User, db: State) -> Map<Measure, Int> {
   open_by_measure(db, access.member(user))

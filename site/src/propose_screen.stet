@@ -1,5 +1,6 @@
 // Where a member tries a limit against the fleet, and then opens a ballot on it.
 import calls { Seen }
+import locale
 import router
 import ../../share/limits { Bound, Limit }
 import ../../share/measurements { Amount, Measure }
@@ -7,6 +8,7 @@ import ../../src/boats { ListedBoat, Register }
 import ../../src/proposing { Preview }
 import ./affected { AffectedOwners }
 import ./chart { FleetChart }
+import ./fresh_boats { FreshBoats }
 import ./layout { Shell }
 
 // Where to start: at the limit in force, or else at one that just admits every boat.
@@ -23,6 +25,7 @@ view ProposeScreen(
 ) at "/propose" in Shell {
   live fleet = await Server.boats.fleet()
   live open_ballots = await Server.proposing.open_ballots()
+  live now = await Server.proposing.time()
   var amount: Amount? = starting_amount(@fleet, @measure, @bound)
 
   // While the field is blank, the chart shows where it started.
@@ -33,6 +36,7 @@ view ProposeScreen(
   }
 
   live excluded = affected.newly_excluded(@fleet.boats, @fleet.rulebook, @limit)
+  live fresh = fresh_boats.at_stake(@fleet, @limit, @now)
 
   // A link or Back can change the kind of limit too, so its buttons can't be left to do this.
   task start_afresh {
@@ -82,10 +86,14 @@ view ProposeScreen(
       </FleetChart>
     </div>
     <div class="columns top">
-      <Consequences excluded={@excluded} limit={@limit}/>
+      <div class="stack wide roomy">
+        <Consequences excluded={@excluded} limit={@limit}/>
+        <FreshBoats boats={@fresh} fleet={@fleet}/>
+      </div>
       <OpenBallot
         objection={@fleet.rulebook.objection_to(@limit)}
         rival={@open_ballots.get(@measure)}
+        fresh_until={@fresh.filter_map(boat => boat.fresh_until).max()}
         limit={@limit}
       />
     </div>
@@ -136,7 +144,7 @@ view LimitSlider(fleet: Register, limit: Limit, on.slide: Amount) {
 view Consequences(excluded: List<ListedBoat>, limit: Limit) {
   live owners = affected.owners_of(excluded).size
 
-  <div class="stack wide tight">
+  <div class="stack tight">
     if excluded.is_empty() {
       <h2>"No boat would stop qualifying"</h2>
       <p class="muted">"Every boat that may race today still could."</p>
@@ -151,7 +159,7 @@ view Consequences(excluded: List<ListedBoat>, limit: Limit) {
 }
 
 // `rival` is the ballot that's already open on this measurement.
-view OpenBallot(limit: Limit, objection: Text?, rival: Int?) {
+view OpenBallot(limit: Limit, objection: Text?, rival: Int?, fresh_until: Moment?) {
   <div class="card stack">
     <h2>{limit.title()}</h2>
     <label>
@@ -167,10 +175,17 @@ view OpenBallot(limit: Limit, objection: Text?, rival: Int?) {
       </p>
     } else if objection is some(text) {
       <p class="alert">{text}</p>
+    } else if fresh_until is some(moment) {
+      <p class="alert warning">
+        "Fresh figures are at stake, so this ballot could open on {locale.date_time(moment)}. A measurer can confirm them sooner."
+      </p>
     } else {
       <p class="muted">"Opening the ballot freezes every boat's measurements for it."</p>
     }
-    <button class="primary" disabled={rival is not none or objection is not none}>
+    <button
+      class="primary"
+      disabled={rival is not none or objection is not none or fresh_until is not none}
+    >
       "Open the ballot"
     </button>
   </div>

@@ -1,0 +1,42 @@
+// The boats whose fresh figures keep a ballot from opening.
+import locale
+import ../../share/limits { Limit }
+import ../../share/measurements { Measure }
+import ../../src/boats { ListedBoat, Register }
+import ./confirming { ConfirmButton }
+
+pub fn at_stake(fleet: Register, limit: Limit, now: Moment) -> List<ListedBoat> {
+  fleet.boats.filter(boat => {
+    boat.fresh_until is some(until)
+      and now < until
+      and fleet.rulebook.newly_bars(limit, boat.id, boat.details.measurements)
+  })
+}
+
+pub view FreshBoats(boats: List<ListedBoat>, fleet: Register) {
+  if boats.is_empty() { return }
+
+  <div class="stack tight">
+    <h2>"{boats.size.with_noun("boat has", "boats have")} fresh figures"</h2>
+    <p class="muted">
+      "A ballot only opens on figures that have stood for a week, or that a measurer has confirmed."
+    </p>
+    <ul class="list fresh">
+      for boat in boats {
+        figures = boat.details.measurements
+        <li>
+          <div>
+            <span><a href="/boats/{boat.id}">{boat.details.name}</a>" ({boat.owner}) "</span>
+            <small>
+              "{Measure.all.map(it => it.text(figures.get(it))).join(", ")}, entered {locale.date_time(boat.measured_at)}. "
+              if not fleet.rulebook.may_race(boat.id, figures) {
+                "She's out, but could join the ballot by being let back in."
+              }
+            </small>
+          </div>
+          if fleet.may_confirm { <ConfirmButton boat={boat}/> }
+        </li>
+      }
+    </ul>
+  </div>
+}
