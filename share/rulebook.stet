@@ -66,6 +66,11 @@ pub spec fn is_within(boat: Measurements, kind: Limit, amount: Int) -> Bool {
   }
 }
 
+// That's so whether or not she needs it at her present figures.
+pub fn Rulebook.holds_exemption(self, boat_id: Str) -> Bool {
+  @rules.any(rule => rule.exemptions.has(boat_id))
+}
+
 // The rule that `limit` would take the place of.
 pub fn Rulebook.replaced_by(self, limit: Limit) -> Rule? {
   claim match result {

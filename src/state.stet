@@ -9,6 +9,7 @@ import ../share/count { Choice, Count }
 import ../share/limits { Limit }
 import ../share/measurements { Measurements }
 import ../share/rulebook { Rulebook }
+import ./counting
 import ./invariants
 import ./roles { Role }
 import ./rules
@@ -142,6 +143,30 @@ pub spec fn State.open_limit(self, number: Int) -> Limit? {
   if ballot.status is :open { ballot.proposal.limit } else { none }
 }
 
+// Whether a boat holds an exemption, or could get one from a ballot that's open.
+pub fn State.is_exempt_or_at_stake(self, boat_id: Str) -> Bool {
+  claim result
+    == (@rulebook.holds_exemption(boat_id) or any number: Int {
+      @ballots.row(number) is some(ballot) and puts_at_stake(ballot, @rulebook, boat_id)
+    })
+
+  for row in @ballots.all() {
+    invariant every number: Int {
+      if @ballots.row(number) is some(ballot) and not _rest.rows_left().has(number) {
+        not puts_at_stake(ballot, @rulebook, boat_id)
+      }
+    }
+
+    if row.read(ballot => puts_at_stake(ballot, @rulebook, boat_id)) { return true }
+  }
+
+  @rulebook.holds_exemption(boat_id)
+}
+
+fn puts_at_stake(ballot: Ballot, book: Rulebook, boat_id: Str) -> Bool {
+  ballot.status is :open and counting.is_at_stake(book, ballot.proposal, boat_id)
+}
+
 pub State is store.Tables
 
 pub const database = saved_state.Database<State>.new()
@@ -189,6 +214,10 @@ pub State is saved_state.Stored {
     dates = rules.figures_keep_their_dates(before, after, tx)
     kept_dates = tx.keeps_rule("a boat's figures are dated when they're entered", dates)
     proved require kept_dates
+
+    names = rules.protected_boats_keep_their_names(before, after, tx)
+    kept_names = tx.keeps_rule("only a measurer renames a boat that's exempt or at stake", names)
+    proved require kept_names
 
     // This one is only guarded, since the prover doesn't know that `tx.new_id` never repeats.
     new_ids = rules.new_boats_have_new_ids(before, after)

@@ -3,7 +3,6 @@
 
 import ../share/limits { max_length, min_length, min_weight }
 import ../share/rulebook { Exemption, Rule }
-import ./counting
 
 pub fn boat_of(owner_id: Str, length: Int = 1_000) -> Boat {
   Boat {
@@ -121,6 +120,50 @@ test "a boat's figures are dated when they're entered" {
   backdated = dated(boat_of("ann", each(900, 1_000)), 168h)
   expect broken_by("ann", club => club.boats.put(each("osprey", "tern"), backdated))
     == "a boat's figures are dated when they're entered"
+}
+
+// A club in which Ann's boat is saved under `id`, and ballot 1 on a minimum weight has `status`.
+fn club_owning(
+  id: Str,
+  boat: Boat,
+  limit: Limit = min_weight(4_000),
+  status: Status = :open,
+) -> State {
+  var club = State { rulebook: exempting_osprey(1_000) }
+  club.boats.put(id, boat)
+  club.ballots.put(1, Ballot { proposal: proposal_of(limit, club.fleet(), club.rulebook), status })
+  club
+}
+
+fn rename_all(edit club: State, name: Str, sail_number: Str) {
+  for id, boat in club.fleet() { club.boats.put(id, Boat { ..boat, name, sail_number }) }
+}
+
+test "only a measurer renames a boat that's exempt or at stake" {
+  racing_on_it_or_not = boat_of("ann", each(990, 1_000, 1_001))
+  listed_or_could_join = boat_of("ann", each(990, 991))
+  before = each(
+    club_owning("osprey", racing_on_it_or_not),
+    club_owning("tern", listed_or_could_join, min_weight(4_001)),
+  )
+
+  (name, sail_number) = each(("Brand New", ""), ("Osprey", "9"))
+  expect broken_by("ann", each(Role.member, Role.secretary), before: before, club => {
+    rename_all(edit club, name, sail_number)
+  }) == "only a measurer renames a boat that's exempt or at stake"
+
+  expect broken_by(
+    "cy",
+    :measurer,
+    before: before,
+    club => rename_all(edit club, name, sail_number),
+  ) is none
+}
+
+test "an owner renames any other boat" {
+  tern = boat_of("ann", 990)
+  before = each(club_owning("tern", tern), club_owning("tern", tern, min_weight(4_001), :withdrawn))
+  expect broken_by("ann", before: before, club => rename_all(edit club, "Brand New", "9")) is none
 }
 
 test "a new boat never takes a removed boat's id" {
