@@ -7,9 +7,6 @@ The brief is silent on these. Each says what the app does today.
    one. A boat that was racing on it counts as newly excluded again. But if she's within the new
    limit at the freeze, or is out for any reason, she isn't on the ballot, so her exemption ends with
    no say and no warning. It could instead be kept, or put her on the ballot.
-6. **Can an exemption pass to another boat?** In effect, yes. It stays with the entry on the register,
-   whose owner can type another boat's name, sail number and figures over it, even during a ballot.
-   She races if she's within the exempted figure. Such edits could instead need the measurer.
 
 ## Rules that always hold
 
@@ -25,6 +22,8 @@ The brief is silent on these. Each says what the app does today.
 - Nobody registers a boat in someone else's name, and a boat never changes hands.
 - Only a boat's owner or a measurer can change or remove her.
 - Only a measurer confirms figures. A confirmation covers those figures until they next change.
+- Only a measurer changes the name or sail number of a boat that holds an exemption, or is at stake
+  on an open ballot. Her owner can still change her figures, or remove her.
 - A new boat never has the id of one that a ballot or an exemption names, since exemptions go by id.
 - A boat may race if she meets each limit in force, or has an exemption from it that covers her.
 

@@ -49,6 +49,11 @@ pub fn boat_to_change(db: State, member: Member, id: Str) -> Boat {
   found
 }
 
+// An exemption goes with a boat's entry, so typing another boat over it would hand it to her.
+pub fn may_rename(db: State, member: Member, id: Str) -> Bool {
+  member.rank >= Role.measurer.rank or not db.is_exempt_or_at_stake(id)
+}
+
 pub fn may_confirm(member: Member) -> Bool { member.rank >= Role.measurer.rank }
 
 pub fn boat_to_confirm(db: State, member: Member, id: Str) -> Boat {

@@ -65,7 +65,13 @@ export query fleet(user: User, db: State) -> Register {
   }
 }
 
-pub data BoatPage { boat: ListedBoat, rulebook: Rulebook, may_change: Bool, may_confirm: Bool }
+pub data BoatPage {
+  boat: ListedBoat,
+  rulebook: Rulebook,
+  may_change: Bool,
+  may_rename: Bool,
+  may_confirm: Bool,
+}
 
 export query page(user: User, db: State, id: Text) -> BoatPage {
   member = access.member(user)
@@ -74,6 +80,7 @@ export query page(user: User, db: State, id: Text) -> BoatPage {
     boat: describe(db, member, id, boat),
     rulebook: access.rulebook(db, member),
     may_change: access.may_change(member, boat),
+    may_rename: access.may_rename(db, member, id),
     may_confirm: access.may_confirm(member),
   }
 }
@@ -138,6 +145,13 @@ export mutation update(edit db: State, edit tx: Tx, id: Text, change: Edit<Detai
   member = access.acting_member(tx)
   var boat = access.boat_to_change(db, member, id)
   Details { name, sail_number, measurements } = change.over(details_of(boat))
+  is_renamed = name != boat.name or sail_number != boat.sail_number
+  if is_renamed and not access.may_rename(db, member, id) {
+    fail calls.forbidden(
+      "Only a measurer can change the name or sail number of a boat that holds an exemption, or is at stake on an open ballot."
+    )
+  }
+
   if measurements != boat.measurements {
     boat = Boat {
       ..boat,

@@ -7,7 +7,7 @@ import ../share/count { Choice, Count }
 import ../share/limits { Bound, Limit }
 import ../share/measurements { Measure, Measurements }
 import ./ballots
-import ./boats { Details, confirm_boat, remove_boat }
+import ./boats { Details, confirm_boat, remove_boat, set_name }
 import ./ending { close_ballot, racing }
 import ./main { play }
 import ./people { new_member }
@@ -91,6 +91,11 @@ fn Poll.at_stake(self) -> List<Text> {
   @barred.filter((_, obstacles) => obstacles.all(kind => kind.0 != @limit.measure)).keys()
 }
 
+fn Model.may_rename(self, name: Str) -> Bool {
+  @in_force.all((_, rule) => not rule.allowances.has(name))
+    and @open.all((_, poll) => not poll.at_stake().has(name))
+}
+
 fn Model.tally(self, poll: Poll) -> Count {
   affected = poll.affected()
   owners = Set.of(affected.map((_, yacht) => yacht.owner))
@@ -159,11 +164,12 @@ fn one_of<T: Copy>(edit rng: random.Rng, choices: [T]) -> T? {
   if choices.is_empty() { none } else { choices[rng.below(choices.size)] }
 }
 
-type Step = register | remeasure | remove | propose | vote | close | wait | restart
+type Step = register | remeasure | rename | remove | propose | vote | close | wait | restart
 
 const steps: List<Step> = [
-  :register, :register, :remeasure, :remeasure, :remeasure, :remove, :propose, :propose, :propose,
-  :propose, :vote, :vote, :vote, :vote, :vote, :vote, :vote, :close, :close, :wait, :restart,
+  :register, :register, :remeasure, :remeasure, :remeasure, :rename, :remove, :propose, :propose,
+  :propose, :propose, :vote, :vote, :vote, :vote, :vote, :vote, :vote, :close, :close, :wait,
+  :restart,
 ]
 
 test "the server agrees with a plain model of the club" (seed: u32) with scenarios {
@@ -188,6 +194,17 @@ test "the server agrees with a plain model of the club" (seed: u32) with scenari
           if details_for(name, yacht) != was { yacht.fresh_days = 7 }
           change = Edit.of(was, details_for(name, yacht))
           _ = club[yacht.owner].send(Server.boats.update(ids.get(name) else never, change))
+        }
+        :rename => {
+          for name, yacht in model.yachts {
+            (owner, id) = (club[yacht.owner], ids.get(name) else never)
+            if model.may_rename(name) {
+              set_name(owner, id, "another")
+              set_name(owner, id, name)
+            } else {
+              expect set_name(owner, id, "another") fails e and e.kind is :forbidden
+            }
+          }
         }
         :remove => {
           name = one_of(edit rng, model.yachts.keys()) else continue

@@ -1,8 +1,11 @@
 // An exemption goes with a boat's entry on the register, so another boat mustn't be typed over it.
 import calls { Edit }
-import server/scenarios
-import ../share/limits { max_length }
-import ./boats { Details, details, set_name, set_weight, shown_boat }
+import test_tabs { css }
+import server/scenarios { wait }
+import ../share/limits { max_length, max_weight }
+import ./boats {
+  Details, add_boat, details, remove_boat, set_length, set_name, set_weight, shown_boat,
+}
 import ./ending { close_ballot }
 import ./main { play }
 import ./sample_club { boat_id, cast, open_ballot, three_owners }
@@ -32,5 +35,65 @@ test "an owner can't type another boat over one that a ballot lists, or has exem
     close_ballot(number)
     expect set_name(club.ann, osprey, "Brand New") fails e and e.kind is :forbidden
     expect shown_boat(club.ann, osprey).details == details("Osprey II", 1_100, weight: 4_001)
+  })
+}
+
+test "an owner can rename a boat once her ballot is rejected or withdrawn, or has put her out" {
+  play(() => {
+    club = three_owners()
+    number = open_ballot(club.bo, max_length(1_000))
+    match each("rejected", "withdrawn", "out") {
+      "rejected" => close_ballot(number)
+      "withdrawn" => club.bo.send(Server.ending.withdraw(number))
+      else => {
+        cast(number, :yes, [copy club.ann, copy club.bo])
+        close_ballot(number)
+      }
+    }
+
+    set_name(club.ann, boat_id(club.ann, "Osprey"), "Brand New")
+  })
+}
+
+test "a boat is at stake by her frozen figures, even if she has yet to join, and can be removed" {
+  play(() => {
+    club = three_owners()
+    cast(open_ballot(club.ann, max_weight(4_500)), :yes, [copy club.ann])
+    close_ballot(1)
+    (gull, wren) = (add_boat(club.cy, "Gull", 1_100, weight: 5_000), boat_id(club.cy, "Wren"))
+    _ = open_ballot(club.bo, max_length(1_000))
+
+    set_length(club.cy, gull, 900)
+    expect set_name(club.cy, gull, "Brand New") fails e and e.kind is :forbidden
+    remove_boat(club.cy, gull)
+
+    set_length(club.cy, wren, 1_100)
+    set_name(club.cy, wren, "Jenny")
+  })
+}
+
+test "the edit form locks her name and says why, even if the ballot opens while it's being typed"
+    with test_tabs {
+  play(() => {
+    club = three_owners()
+    osprey = boat_id(club.ann, "Osprey")
+    tab = club.ann.open_tab("/boats/{osprey}")
+    tab.click("Edit")
+    expect tab.count(css("dialog [readonly], dialog .alert")) == 0
+    tab.type("Boat's name", "Brand New")
+    tab.type("Weight (g)", "4001")
+
+    _ = open_ballot(club.bo, max_length(1_000))
+    wait(15s)
+    expect tab.has_text(css("dialog"), "only a measurer can change her name or sail number.")
+    expect tab.count(css("dialog [readonly]")) == 2 and tab.value("Boat's name") == "Osprey"
+    tab.click("Save")
+    expect shown_boat(club.ann, osprey).details == details("Osprey", 1_100, weight: 4_001)
+
+    office = club.measurer.open_tab("/boats/{osprey}")
+    office.click("Edit")
+    office.type("Sail number", "9")
+    office.click("Save")
+    expect shown_boat(club.ann, osprey).details.sail_number == "9"
   })
 }

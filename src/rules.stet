@@ -57,11 +57,12 @@ pub fn figures_keep_their_dates(before: State, after: State, tx: Tx) -> Bool {
 }
 
 pub fn protected_boats_keep_their_names(before: State, after: State, tx: Tx) -> Bool {
-  tx.role >= Role.measurer.rank or after.boats.all_changes(before.boats, (id, old_boat, new_boat) => {
-    (some(was), some(boat)) = (old_boat, new_boat) else return true
-    (boat.name == was.name and boat.sail_number == was.sail_number)
-      or not before.is_exempt_or_at_stake(id)
-  })
+  tx.role >= Role.measurer.rank
+    or after.boats.all_changes(before.boats, (id, old_boat, new_boat) => {
+      (some(was), some(boat)) = (old_boat, new_boat) else return true
+      (boat.name == was.name and boat.sail_number == was.sail_number)
+        or not before.is_exempt_or_at_stake(id)
+    })
 }
 
 // Exemptions go by boat id, and outlast a boat that's removed. So a new boat with her id would race

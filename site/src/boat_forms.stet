@@ -30,8 +30,16 @@ pub view RegisterBoat(on.close) {
   </dialog.Dialog>
 }
 
-pub view EditBoat(boat: ListedBoat, on.close) {
+pub view EditBoat(boat: ListedBoat, may_rename: Bool, on.close) {
   var draft = Draft.of(boat.details)
+
+  // A ballot may open while they type, and a locked field would then keep them from saving at all.
+  task take_back_names {
+    run while not may_rename
+
+    @draft.name.set(boat.details.name)
+    @draft.sail_number.set(boat.details.sail_number)
+  }
 
   <dialog.Dialog aria-label="Edit {boat.details.name}" on.close={on.close()}>
     <form
@@ -43,7 +51,12 @@ pub view EditBoat(boat: ListedBoat, on.close) {
       }
     >
       <h2>"Edit {boat.details.name}"</h2>
-      <BoatFields boat={edit @draft}/>
+      if not may_rename {
+        <p class="alert">
+          "She holds an exemption or is at stake on an open ballot, so only a measurer can change her name or sail number."
+        </p>
+      }
+      <BoatFields boat={edit @draft} may_rename={may_rename}/>
       <p class="muted">
         "A ballot that's open keeps her old figures, and an exemption doesn't stretch to cover new ones."
       </p>
@@ -55,10 +68,22 @@ pub view EditBoat(boat: ListedBoat, on.close) {
   </dialog.Dialog>
 }
 
-view BoatFields(edit boat: Draft<Details>) {
+view BoatFields(edit boat: Draft<Details>, may_rename: Bool = true) {
   <div class="boat-names">
-    <Field label="Boat's name" value={edit @boat.name} required autofocus autocomplete="off"/>
-    <Field label="Sail number" value={edit @boat.sail_number} placeholder="Optional"/>
+    <Field
+      label="Boat's name"
+      value={edit @boat.name}
+      readonly={not may_rename}
+      required
+      autofocus
+      autocomplete="off"
+    />
+    <Field
+      label="Sail number"
+      value={edit @boat.sail_number}
+      readonly={not may_rename}
+      placeholder={if may_rename { "Optional" }}
+    />
   </div>
   <div class="boat-figures">
     <AmountField measure={:length} value={edit @boat.measurements.length}/>

@@ -32,7 +32,12 @@ view BoatScreen(id: Text) at "/boats/{id}" in Shell {
       }
     </hgroup>
     if @page.may_change {
-      <BoatButtons boat={@boat} may_confirm={@page.may_confirm} key={id}/>
+      <BoatButtons
+        boat={@boat}
+        may_rename={@page.may_rename}
+        may_confirm={@page.may_confirm}
+        key={id}
+      />
     }
   </header>
   <dl class="stats">
@@ -43,7 +48,7 @@ view BoatScreen(id: Text) at "/boats/{id}" in Shell {
   <Checks boat={@boat} book={@page.rulebook}/>
 }
 
-view BoatButtons(boat: ListedBoat, may_confirm: Bool) {
+view BoatButtons(boat: ListedBoat, may_rename: Bool, may_confirm: Bool) {
   live decision = calls.deciding_on(boat.details)
   var is_editing = false
 
@@ -66,7 +71,9 @@ view BoatButtons(boat: ListedBoat, may_confirm: Bool) {
     <button on.click={@is_editing = true}><Icon name={icons.pencil}/>"Edit"</button>
     <button class="ghost" on.click={await remove()}>"Remove"</button>
   </div>
-  if @is_editing { <EditBoat boat={boat} on.close={@is_editing = false}/> }
+  if @is_editing {
+    <EditBoat boat={boat} may_rename={may_rename} on.close={@is_editing = false}/>
+  }
 }
 
 view Checks(boat: ListedBoat, book: Rulebook) {
