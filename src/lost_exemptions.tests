@@ -1,7 +1,7 @@
 // A tighter limit ends exemptions, including those of boats that its ballot doesn't list.
 import test_tabs { css }
 import server/scenarios
-import ../share/limits { max_length, max_sail_area }
+import ../share/limits { Limit, max_length, max_sail_area, min_weight }
 import ./account { signed_in }
 import ./boats { add_confirmed, details, set_length, set_sail_area }
 import ./ending { close_ballot }
@@ -47,5 +47,31 @@ test "the owners of boats that aren't on a ballot are told that it would end the
       == ["Your Osprey isn't on the ballot. If it passes, her exemption up to 6,400 cm² ends."]
     expect club.bo.open_tab("/ballots/3").texts(css(".your-vote .alert"))
       == ["Your Heron isn't on the ballot. If it passes, her exemption up to 7,000 cm² ends."]
+  })
+}
+
+test "a boat is named and her owner warned just when the ballot then takes her exemption" {
+  set_time_limit(3m)
+  play(() => {
+    club = club_with_exemptions()
+    heron = boat_id(club.bo, "Heron")
+    set_sail_area(club.measurer, heron, each(6_000, 7_000, 7_001))
+    set_length(club.measurer, heron, each(1_100, 1_250))
+    least_sail = Limit { measure: :sail_area, bound: :minimum, amount: 5_000 }
+    limit = each(max_sail_area(6_199), max_sail_area(6_201), least_sail, min_weight(3_000))
+
+    tab = club.bo.open_tab("/propose?measure={limit.measure.name}&bound={limit.bound.name}")
+    tab.type("Limit", "{limit.amount}")
+    proposed = tab.count(css(".list > li"), showing: "Heron")
+    tab.click("Open the ballot")
+    listed = tab.count(css(".list > li"), showing: "Heron")
+    warned = tab.count(css(".your-vote .alert"), showing: "Heron")
+    tab.click("Ballots")
+    flagged = tab.count(css(".badge", text: "Affects your boat"))
+
+    cast(3, :yes, [copy club.ann, copy club.bo])
+    close_ballot(3)
+    times = if club.bo.send(Server.boats.fleet()).rulebook.holds_exemption(heron) { 0 } else { 1 }
+    expect [proposed, listed, warned, flagged] == [times; 4]
   })
 }
