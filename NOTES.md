@@ -1,12 +1,16 @@
 # Notes
 
 ## Open questions
-The brief is silent on these. Each says what the app does today.
+The brief and the tickets are silent on these. Each says what the app does today.
 
-3. **Does an exemption outlive its limit?** It carries over to a looser limit, and ends at a tighter
-   one. A boat that was racing on it counts as newly excluded again. But if she's within the new
-   limit at the freeze, or is out for any reason, she isn't on the ballot, so her exemption ends with
-   no say and no warning. It could instead be kept, or put her on the ballot.
+1. **Does a boat still hold an exemption once a looser limit admits her exempted figure?** Yes, since
+   it carries over, although it then gives her nothing. So only a measurer renames her, and a tighter
+   limit names her as losing it. It could instead end when it's no longer of any use.
+2. **Can an edit just before a ballot take a boat off it?** Yes. Her fresh figures aren't at stake,
+   so it opens. Her owner gives up their say and any exemption, but leaves one affected owner fewer,
+   which can tip the majority of the rest. The boat's earlier figures could instead count for a week.
+3. **Can a member put off a ballot?** Yes, by entering figures that would be at stake, and again
+   after each confirmation. A measurer can remove the boat, and a secretary can disable the account.
 
 ## Rules that always hold
 
@@ -58,6 +62,10 @@ The brief is silent on these. Each says what the app does today.
   covers the figure that was frozen and anything nearer the limit, and nothing further out.
 - Only a looser limit lets a boat race at figures at which she couldn't before.
 - A looser limit never puts a boat out.
+- An exemption carries over to a looser limit, and ends at a tighter one. A boat that was racing on
+  it counts as newly excluded again.
+- The Propose screen and an open ballot name each registered boat that isn't on the ballot and whose
+  exemption would end, and her owner is warned beside the voting buttons.
 
 ## Other rules that a user would notice
 - Length is in whole millimeters, weight in grams and sail area in square centimeters, from 1 to

@@ -102,6 +102,14 @@ pub fn Rulebook.rule_for(self, limit: Limit, ballot: Int = 0) -> Rule {
   rule
 }
 
+// The exemption that a boat would lose if `limit` passed.
+pub fn Rulebook.exemption_ended_by(self, limit: Limit, boat_id: Str) -> Exemption? {
+  claim if result is not none { result == @replaced_by(limit)?.exemptions.get(boat_id) }
+
+  earlier = try @replaced_by(limit)
+  if limit.loosens(earlier.limit) { none } else { earlier.exemptions.get(boat_id) }
+}
+
 // The rulebook once `rule` has taken the place of the one of its kind.
 pub fn Rulebook.amended(self, rule: Rule) -> Rulebook {
   claim every kind: Limit {

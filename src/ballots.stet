@@ -23,8 +23,9 @@ pub data ShownBallot {
   stage: Stage,
   rulebook: Rulebook,
   fleet: List<ListedBoat>,
-  excluded_ids: Set<Text>,         // the boats that `count` is about
-  late_changes: List<LateChange>,  // only while it's open
+  excluded_ids: Set<Text>,              // the boats that `count` is about
+  late_changes: List<LateChange>,       // only while it's open
+  losing_exemptions: List<ListedBoat>,  // likewise, and only boats that it doesn't list
   count: Count,
   my_vote: Choice?,
 }
@@ -84,6 +85,7 @@ fn shown(db: State, member: Member, number: Int, ballot: Ballot) -> ShownBallot 
     (in_force, counting.count(in_force, proposal, votes))
   }
 
+  excluded_ids = counting.newly_excluded_ids(rulebook, proposal)
   ShownBallot {
     number,
     limit: proposal.limit,
@@ -93,15 +95,35 @@ fn shown(db: State, member: Member, number: Int, ballot: Ballot) -> ShownBallot 
     stage: stage_of(db, ballot.status),
     rulebook,
     fleet: boats.listed(db, member, proposal.fleet),
-    excluded_ids: counting.newly_excluded_ids(rulebook, proposal),
+    excluded_ids,
     late_changes: if ballot.status is :open {
       late_changes.since(db, member, proposal)
+    } else {
+      []
+    },
+    losing_exemptions: if ballot.status is :open {
+      losing_exemptions(db, member, proposal.limit, excluded_ids)
     } else {
       []
     },
     count,
     my_vote: votes.get(member.id),
   }
+}
+
+// This goes by today's register, since a boat that has been removed has nothing left to lose.
+fn losing_exemptions(
+  db: State,
+  member: Member,
+  limit: Limit,
+  excluded_ids: Set<Text>,
+) -> List<ListedBoat> {
+  book = access.rulebook(db, member)
+  losing = access.fleet(db, member).filter((id, _) => {
+    not excluded_ids.has(id) and book.exemption_ended_by(limit, id) is not none
+  })
+
+  boats.listed(db, member, losing)
 }
 
 fn stage_of(db: State, status: Status) -> Stage {

@@ -5,6 +5,7 @@ import ../share/count { Count }
 import ../share/measurements { Measurements }
 import ../share/rulebook { Rulebook, is_within }
 import ./counting { Votes, affects, enact }
+import ./invariants
 import ./state { Proposal }
 
 // The outcome that the screens report is what happens to the limits and to the boats.
@@ -102,6 +103,34 @@ pub proof fn late_changes_gain_nothing(
   claim is_within(boat, limit, limit.amount)
     or (proposal.fleet.get(id) is some(frozen)
       and is_within(boat, limit, frozen.measurements.get(limit.measure)))
+}
+
+// A boat that isn't on a ballot keeps each of her exemptions, but for the one that the screens say
+// would end, which does.
+pub proof fn exemptions_end_as_warned(
+  book: Rulebook,
+  number: Int,
+  proposal: Proposal,
+  count: Count,
+  id: Text,
+) {
+  require invariants.kinds_differ(book) and count.yes > count.no
+  require not counting.newly_excluded_ids(book, proposal).has(id)
+
+  spec after = enact(book, number, proposal, count)
+  spec is_warned = book.exemption_ended_by(proposal.limit, id) is not none
+  claim every rule in book.rules {
+    every later in after.rules {
+      if later.limit.is_same_kind(rule.limit) {
+        later.exemptions.get(id)
+          == if is_warned and rule.limit.is_same_kind(proposal.limit) {
+            none
+          } else {
+            rule.exemptions.get(id)
+          }
+      }
+    }
+  }
 }
 
 // Closing a ballot on another measurement takes no listed boat off this one.

@@ -3,7 +3,7 @@ import test_tabs { css }
 import server/scenarios
 import ../share/limits { Limit, max_length, max_sail_area, min_weight }
 import ./account { signed_in }
-import ./boats { add_confirmed, details, set_length, set_sail_area }
+import ./boats { add_confirmed, details, remove_boat, set_length, set_sail_area }
 import ./ending { close_ballot }
 import ./main { play }
 import ./people { new_member }
@@ -32,6 +32,7 @@ test "the owners of boats that aren't on a ballot are told that it would end the
     club = club_with_exemptions()
     set_sail_area(club.ann, boat_id(club.ann, "Osprey"), 6_000)
     set_length(club.bo, boat_id(club.bo, "Heron"), 1_250)
+    scenarios.move_clock(scenarios.day * 7)  // Heron could join the ballot, so it has to wait.
     named: List<Text> = ["Osprey (Ann) Exempt up to 6,400 cm²", "Heron (Bo) Exempt up to 7,000 cm²"]
 
     tab = club.cy.open_tab("/propose?measure=sail_area")
@@ -73,5 +74,27 @@ test "a boat is named and her owner warned just when the ballot then takes her e
     close_ballot(3)
     times = if club.bo.send(Server.boats.fleet()).rulebook.holds_exemption(heron) { 0 } else { 1 }
     expect [proposed, listed, warned, flagged] == [times; 4]
+  })
+}
+
+test "a boat is only named while she's registered and off the ballot, and while it's open" {
+  play(() => {
+    club = club_with_exemptions()
+    osprey = boat_id(club.ann, "Osprey")
+    set_sail_area(club.ann, osprey, 6_000)
+    set_length(club.measurer, boat_id(club.bo, "Heron"), 1_250)
+    number = open_ballot(club.cy, max_sail_area(6_100))
+    tab = club.cy.open_tab("/")
+    expect tab.is_visible("Would lose an exemption: Osprey (Ann), Heron (Bo).")
+
+    cast(open_ballot(club.cy, max_length(1_300)), :yes, [copy club.cy])
+    close_ballot(number + 1)
+    tab.visit("/ballots/{number}")
+    expect tab.has_text(css(".affected"), "Heron")
+      and tab.texts(css(".lost small")) == ["Exempt up to 6,400 cm²"]
+
+    if each(true, false) { remove_boat(club.ann, osprey) } else { close_ballot(number) }
+    tab.reload()
+    expect tab.count(css(".lost")) == 0
   })
 }

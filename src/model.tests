@@ -136,6 +136,20 @@ fn Model.unprotected(self, poll: Poll) -> List<Text> {
   @racing().filter(name => not at_best.racing().has(name))
 }
 
+fn Model.is_exempt(self, kind: Kind, name: Str) -> Bool {
+  @in_force.get(kind)?.allowances.has(name) == true
+}
+
+// The yachts that aren't on this ballot, and would have an exemption fewer once it had passed.
+fn Model.losing(self, poll: Poll) -> List<Text> {
+  var later = copy self
+  later.pass(poll, false)
+  @yachts.keys().filter(name => {
+    not poll.affected().has(name)
+      and @in_force.keys().any(kind => @is_exempt(kind, name) and not later.is_exempt(kind, name))
+  })
+}
+
 // ## A season
 
 fn expect_agreement(model: Model, viewer: TestClient) {
@@ -148,6 +162,7 @@ fn expect_agreement(model: Model, viewer: TestClient) {
     warned = ballot.late_changes.filter(change => change.is_unprotected)
     expect listed.map(boat => Text(boat.details.name)) == poll.affected().keys()
     expect warned.map(change => change.name) == model.unprotected(poll)
+    expect ballot.losing_exemptions.map(boat => Text(boat.details.name)) == model.losing(poll)
     expect ballot.count == model.tally(poll)
   }
 }

@@ -10,6 +10,7 @@ import ./affected { AffectedOwners }
 import ./chart { BallotChart }
 import ./late_changes_list { LateChanges }
 import ./layout { Shell }
+import ./lost_exemptions { LostExemptions }
 import ./results { ChoiceBadge, OutcomeAlert, OutcomeBadge }
 import ./vote_panel { TheCount, YourVote }
 
@@ -40,6 +41,11 @@ view BallotScreen(number: Int) at "/ballots/{number}" in Shell {
           <BallotChart ballot={@ballot}/>
         </div>
         <Excluded ballot={@ballot} votes={@page.votes}/>
+        <LostExemptions
+          boats={@ballot.losing_exemptions}
+          book={@ballot.rulebook}
+          limit={@ballot.limit}
+        />
         <LateChanges changes={@ballot.late_changes} measure={@ballot.limit.measure}/>
       </div>
       <div class="stack">

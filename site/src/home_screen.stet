@@ -53,6 +53,7 @@ view FirstBoat(has_boat: Bool) {
 view OpenBallotCard(ballot: ShownBallot) {
   live excluded = affected.on_ballot(ballot)
   live late = ballot.late_changes.filter(change => change.is_unprotected)
+  live losing = ballot.losing_exemptions
 
   <article class="card open-ballot">
     <div class="stack">
@@ -67,6 +68,9 @@ view OpenBallotCard(ballot: ShownBallot) {
           "Would stop qualifying: {affected.names_of(@excluded)}."
         }
       </p>
+      if not @losing.is_empty() {
+        <p class="who">"Would lose an exemption: {affected.names_of(@losing)}."</p>
+      }
       if not @late.is_empty() {
         <p class="who">
           "Added or changed since it opened, and out if it passes: {@late.map(it => "{it.name} ({it.owner})").join(", ")}."
@@ -82,7 +86,7 @@ view OpenBallotCard(ballot: ShownBallot) {
           }
         </a>
         if ballot.my_vote is not none { <ChoiceBadge choice={ballot.my_vote}/> }
-        if @excluded.any(boat => boat.is_mine) or @late.any(change => change.is_mine) {
+        if (@excluded + @losing).any(boat => boat.is_mine) or @late.any(change => change.is_mine) {
           <span class="badge warning">"Affects your boat"</span>
         }
       </div>

@@ -10,6 +10,7 @@ import ./affected { AffectedOwners }
 import ./chart { FleetChart }
 import ./fresh_boats { FreshBoats }
 import ./layout { Shell }
+import ./lost_exemptions { LostExemptions }
 
 // Where to start: at the limit in force, or else at one that just admits every boat.
 fn starting_amount(fleet: Register, measure: Measure, bound: Bound) -> Amount {
@@ -36,6 +37,7 @@ view ProposeScreen(
   }
 
   live excluded = affected.newly_excluded(@fleet.boats, @fleet.rulebook, @limit)
+  live losing = lost_exemptions.if_proposed(@fleet.boats, @fleet.rulebook, @limit)
   live fresh = fresh_boats.at_stake(@fleet, @limit, @now)
 
   // A link or Back can change the kind of limit too, so its buttons can't be left to do this.
@@ -88,6 +90,7 @@ view ProposeScreen(
     <div class="columns top">
       <div class="stack wide roomy">
         <Consequences excluded={@excluded} limit={@limit}/>
+        <LostExemptions boats={@losing} book={@fleet.rulebook} limit={@limit}/>
         <FreshBoats boats={@fresh} fleet={@fleet}/>
       </div>
       <OpenBallot

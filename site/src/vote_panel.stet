@@ -4,6 +4,7 @@ import ../../share/count { Choice }
 import ../../src/ballots { ShownBallot, Vote }
 import ../../src/voting { Voter }
 import ./affected
+import ./lost_exemptions
 import ./results { OwnerSupport, VoteBar }
 
 pub view YourVote(ballot: ShownBallot) {
@@ -14,6 +15,11 @@ pub view YourVote(ballot: ShownBallot) {
     if not @mine.is_empty() {
       <p class="alert warning">
         "Your {locale.list(@mine.map(boat => Text(boat.details.name)))} would stop qualifying. If most affected owners vote yes, there's no exemption."
+      </p>
+    }
+    for boat in ballot.losing_exemptions if boat.is_mine {
+      <p class="alert warning">
+        "Your {boat.details.name} isn't on the ballot. If it passes, her exemption {lost_exemptions.extent(ballot.rulebook, ballot.limit, boat)} ends."
       </p>
     }
     for change in ballot.late_changes if change.is_mine and change.is_unprotected {
