@@ -1,10 +1,13 @@
 // Names that could change the direction of the text around them.
-import test_tabs { css }
+import calls { Edit }
+import test_tabs { BrowserTab, css }
 import server/scenarios
-import ../share/limits { max_length }
-import ./boats { add_boat }
+import ../share/limits { max_length, max_weight }
+import ./account
+import ./boats { Details, add_boat, details, set_weight }
+import ./ending { close_ballot }
 import ./main { play }
-import ./sample_club { open_ballot, three_owners }
+import ./sample_club { cast, open_ballot, three_owners }
 
 with scenarios, test_tabs
 
@@ -14,5 +17,90 @@ test "a direction override in a boat's name doesn't turn her figure round" {
     _ = add_boat(club.cy, "Gull\u{202e}", 1_075)
     tab = club.ann.open_tab("/ballots/{open_ballot(club.ann, max_length(1_000))}")
     expect tab.texts(css(".excluded-boat"))[2] == "Gull, 1,075 mm 75 mm over entered Mar 31, 2027"
+  })
+}
+
+// Whether anything in `text` can reach the words around it, by Unicode's rules for direction. A
+// Hebrew letter draws in the figures that follow it, unless it's between U+2068 and U+2069.
+fn can_turn_text(text: Str) -> Bool {
+  var depth = 0
+  for c in text.chars {
+    match c {
+      '\u{2066}'..='\u{2068}' => depth += 1
+      '\u{2069}' if depth > 0 => depth -= 1
+      '\u{2029}' if depth > 0 => return true
+      '\u{202a}'..='\u{202e}' | '\u{200f}' | '\u{5d0}'..='\u{5ea}' if depth == 0 => return true
+      else => {}
+    }
+  }
+
+  depth > 0
+}
+
+// An avatar's initials and a ballot's reason are left out, since each has a box to itself.
+fn expect_in_order(tab: BrowserTab) {
+  lines = tab.texts(css("h1, h2, p, dd, td, small, strong, .list > li > div, .marker, .toast"))
+  expect (lines + [tab.title()]).filter(can_turn_text) == []
+}
+
+test "no name that a member types can turn the text around it, on any screen" {
+  set_time_limit(3m)
+  play(() => {
+    club = three_owners()
+    (owner, typed) = (
+      club.measurer,
+      each(
+        "a\u{202e}",
+        "a\u{2067}",
+        "a\u{2069}\u{202b}",
+        "\u{5d0}",
+        "a\u{200f}",
+        "\u{5d0}\u{2029}\u{5d0}",
+      ),
+    )
+
+    // The measurer is named wherever a member can be, and so is each of these boats.
+    _ = owner.send(Server.account.rename(Edit.of("The measurer", typed)))
+    boat = Details { ..details(typed, 1_000, weight: 5_000), sail_number: typed }
+    exempt = owner.send(Server.boats.register(boat))
+    cast(open_ballot(owner, max_weight(4_500)), :yes, [copy club.cy])
+    close_ballot(1)
+    set_weight(owner, exempt, 4_000)
+    _ = add_boat(owner, typed, 1_075)
+    cast(open_ballot(owner, max_length(1_050)), :yes, [copy owner])
+    _ = open_ballot(owner, max_weight(4_400))
+    _ = add_boat(owner, typed, 1_075)
+    _ = club.cy.send(Server.boats.register(Details { ..details(typed, 900), sail_number: typed }))
+    refusal = open_ballot(owner, limits.max_sail_area(5_000)) catch e {
+      expect not can_turn_text(e.message)
+      0
+    }
+
+    expect refusal == 0
+
+    tab = owner.open_tab("/")
+    expect_in_order(tab)
+    for address in [
+      "/fleet", "/ballots/1", "/ballots/2", "/ballots/3", "/people", "/propose?measure=weight",
+    ] {
+      tab.visit(address)
+      expect_in_order(tab)
+    }
+
+    tab.type("Limit", "3000")
+    expect tab.count(css(".fresh li")) == 1
+    expect_in_order(tab)
+
+    tab.visit("/boats/{exempt}")
+    for button in [
+      css("button", text: "Confirm figures"),
+      "Edit",
+      "Cancel",
+      "Remove",
+      "Remove her",
+    ] {
+      tab.click(button)
+      expect_in_order(tab)
+    }
   })
 }
