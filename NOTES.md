@@ -31,6 +31,9 @@ The brief and the tickets are silent on these. Each says what the app does today
 - A new boat never has the id of one that a ballot or an exemption names, since exemptions go by id.
 - A boat may race if she meets each limit in force, or has an exemption from it that covers her.
 
+### Names
+- No text that a member types changes how the text around it reads.
+
 ### Limits
 - There's one limit of each kind at most, and a passed limit replaces the one of its kind.
 - A minimum never exceeds its maximum.
@@ -92,4 +95,6 @@ The brief and the tickets are silent on these. Each says what the app does today
   figure for its measurement has changed. It warns of any that it would put out with no exemption.
 - Opening or closing a ballot is refused if its newly excluded boats, or its count, are no longer
   the ones that the person was shown. They can look again, and press again.
+- A name or a sail number is shown without its direction overrides or line breaks, and renaming a
+  boat drops them for good. One in Hebrew or Arabic still reads from right to left.
 - Anyone can change their own name, even to another member's, and old ballots then show the new one.

@@ -2,13 +2,15 @@
 import calls { Edit }
 import server/backend { Password, Session, Tx, User }
 import ../share/joining { anyone_may_join }
+import ../share/typed_text { isolated }
 import ./account_mail
 import ./roles { Role }
 import ./state { database, State }
 
 pub type UserName = state.UserName
 
-pub fn name_of(db: State, user_id: Str) -> Text { db.names.get(user_id) else "" }
+// Someone's name, as it's shown.
+pub fn name_of(db: State, user_id: Str) -> Text { isolated(db.names.get(user_id) else "") }
 
 pub data Me { name: UserName, role: Role, is_staff: Bool }
 

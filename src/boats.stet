@@ -3,6 +3,7 @@ import calls { Edit, Seen }
 import server/backend { Tx, User }
 import ../share/measurements { Measurements }
 import ../share/rulebook { Rulebook }
+import ../share/typed_text { isolated, without_controls }
 import ./access { Member }
 import ./account
 import ./roles { Role }
@@ -16,8 +17,11 @@ pub data Details { name: BoatName, sail_number: SailNumber, measurements: Measur
 
 pub data Confirmed { measurer: Text, at: Moment }
 
+// Show `name` and `sail_number`, and not those in `details`, which are as they were typed.
 pub data ListedBoat {
   key id: Text,
+  name: Text,
+  sail_number: Text,
   details: Details,
   owner_id: Text,
   owner: Text,
@@ -35,6 +39,8 @@ fn details_of(boat: Boat) -> Details {
 fn describe(db: State, member: Member, id: Str, boat: Boat) -> ListedBoat {
   ListedBoat {
     id,
+    name: isolated(boat.name),
+    sail_number: isolated(boat.sail_number),
     details: details_of(boat),
     owner_id: boat.owner_id,
     owner: account.name_of(db, boat.owner_id),
@@ -144,25 +150,31 @@ export mutation update(edit db: State, edit tx: Tx, id: Text, change: Edit<Detai
 
   member = access.acting_member(tx)
   var boat = access.boat_to_change(db, member, id)
-  Details { name, sail_number, measurements } = change.over(details_of(boat))
-  is_renamed = name != boat.name or sail_number != boat.sail_number
+  typed = change.over(details_of(boat))
+  is_renamed = typed.name != boat.name or typed.sail_number != boat.sail_number
   if is_renamed and not access.may_rename(db, member, id) {
     fail calls.forbidden(
       "Only a measurer can change the name or sail number of a boat that holds an exemption, or is at stake on an open ballot."
     )
   }
 
-  if measurements != boat.measurements {
+  if typed.measurements != boat.measurements {
     boat = Boat {
       ..boat,
-      measurements,
+      measurements: typed.measurements,
       measured_at: tx.now,
       measured_by_id: member.id,
       confirmation: confirmation_by(member, tx.now),
     }
   }
 
-  boat = Boat { ..boat, name, sail_number }
+  // Stet's form quotes a new name to anyone else who is editing her, and doesn't isolate it.
+  if is_renamed {
+    boat.name = BoatName.of(without_controls(typed.name))
+      else fail calls.invalid("Enter a name of up to 60 characters.")
+    boat.sail_number = without_controls(typed.sail_number)
+  }
+
   db.boats.put(id, boat)
   details_of(boat)
 }

@@ -1,6 +1,7 @@
 // What has happened to the fleet since an open ballot froze it. None of it counts, but members
 // should know of a boat that the limit would put out although the ballot doesn't list her.
 import ../share/measurements { Amount }
+import ../share/typed_text { isolated }
 import ./access { Member }
 import ./account
 import ./counting
@@ -27,7 +28,7 @@ pub fn since(db: State, member: Member, proposal: Proposal) -> List<LateChange> 
   for id, boat in today { every_boat[id] = boat }
   changes = every_boat.map((id, boat) => LateChange {
     id,
-    name: boat.name,
+    name: isolated(boat.name),
     owner: account.name_of(db, boat.owner_id),
     is_mine: boat.owner_id == member.id,
     frozen: frozen.get(id)?.measurements.get(limit.measure),

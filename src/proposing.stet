@@ -3,6 +3,7 @@ import calls { Seen }
 import server/backend { Now, Tx, User }
 import ../share/limits { Limit }
 import ../share/measurements { Measure }
+import ../share/typed_text { isolated }
 import ./access { Member }
 import ./counting
 import ./roles { Role }
@@ -50,7 +51,7 @@ export mutation propose(edit db: State, edit tx: Tx, seen: Seen<Preview>, reason
   })
 
   if fresh.size > 0 {
-    fail calls.invalid(too_fresh(fresh.values()[0].name, fresh.size - 1))
+    fail calls.invalid(too_fresh(isolated(fresh.values()[0].name), fresh.size - 1))
   }
 
   listed_ids = counting.excluded_ids(book, limit, fleet)

@@ -4,10 +4,10 @@ import test_tabs { BrowserTab, css }
 import server/scenarios
 import ../share/limits { max_length, max_weight }
 import ./account
-import ./boats { Details, add_boat, details, set_weight }
+import ./boats { Details, add_boat, details, set_name, set_weight }
 import ./ending { close_ballot }
 import ./main { play }
-import ./sample_club { cast, open_ballot, three_owners }
+import ./sample_club { boat_id, cast, open_ballot, three_owners }
 
 with scenarios, test_tabs
 
@@ -102,5 +102,33 @@ test "no name that a member types can turn the text around it, on any screen" {
       tab.click(button)
       expect_in_order(tab)
     }
+  })
+}
+
+test "a new name doesn't turn round the message to someone else who is editing her" {
+  play(() => {
+    club = three_owners()
+    wren = boat_id(club.cy, "Wren")
+    tab = club.measurer.open_tab("/boats/{wren}")
+    tab.click("Edit")
+    tab.type("Boat's name", "Wren II")
+    expect set_name(club.cy, wren, "\u{202e}") fails e and e.kind is :invalid
+    set_name(club.cy, wren, "Jenny\u{202e}")
+    scenarios.wait(15s)
+    tab.click("Save")
+    expect tab.has_text(css("dialog"), "This changed to “Jenny” while you were editing.")
+  })
+}
+
+test "an old name with an override in it doesn't keep an owner from changing her figures" {
+  play(() => {
+    club = three_owners()
+    gull = add_boat(club.cy, "Gull\u{202e}", 1_075)
+    _ = open_ballot(club.ann, max_length(1_000))
+    tab = club.cy.open_tab("/boats/{gull}")
+    tab.click("Edit")
+    tab.type("Weight (g)", "4001")
+    tab.click("Save")
+    expect tab.texts(css(".stats dd"))[1] == "4,001 g"
   })
 }

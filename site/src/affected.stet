@@ -3,6 +3,7 @@ import avatar { Avatar }
 import locale
 import ../../share/limits { Limit }
 import ../../share/rulebook { Rulebook }
+import ../../share/typed_text { without_controls }
 import ../../src/ballots { ShownBallot }
 import ../../src/boats { ListedBoat }
 
@@ -19,7 +20,7 @@ const most_names = 8
 // As in "Osprey (Ann), Heron (Di)". A long list is cut short, and says by how many.
 pub fn names_of(boats: [ListedBoat]) -> Text {
   named = boats[..min(boats.size, most_names)]
-  names = named.map(boat => "{boat.details.name} ({boat.owner})").join(", ")
+  names = named.map(boat => "{boat.name} ({boat.owner})").join(", ")
   if named.size == boats.size { names } else { "{names} and {boats.size - named.size} more" }
 }
 
@@ -46,7 +47,7 @@ pub view AffectedOwners(boats: List<ListedBoat>, limit: Limit, aside: view(Text)
   <ul class="list affected">
     for owner in owners_of(boats) {
       <li>
-        <Avatar name={owner.name}/>
+        <Avatar name={without_controls(owner.name)}/>
         <div>
           <strong>
             if owner.is_me { "{owner.name} (you)" } else { "{owner.name}" }
@@ -63,7 +64,7 @@ view ExcludedBoat(boat: ListedBoat, limit: Limit) {
   live figure = boat.details.measurements.get(limit.measure)
 
   <p class="excluded-boat">
-    <span>"{boat.details.name}, {limit.measure.text(@figure)} "</span>
+    <span>"{boat.name}, {limit.measure.text(@figure)} "</span>
     <span class="danger">"{limit.excess_text(@figure)} "</span>
     <span class="muted">"entered {locale.moment_date(boat.measured_at)}"</span>
   </p>

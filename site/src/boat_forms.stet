@@ -41,7 +41,7 @@ pub view EditBoat(boat: ListedBoat, may_rename: Bool, on.close) {
     @draft.sail_number.set(boat.details.sail_number)
   }
 
-  <dialog.Dialog aria-label="Edit {boat.details.name}" on.close={on.close()}>
+  <dialog.Dialog aria-label="Edit {boat.name}" on.close={on.close()}>
     <form
       edits={edit @draft}
       key={boat.id}
@@ -50,7 +50,7 @@ pub view EditBoat(boat: ListedBoat, may_rename: Bool, on.close) {
         on.close()
       }
     >
-      <h2>"Edit {boat.details.name}"</h2>
+      <h2>"Edit {boat.name}"</h2>
       if not may_rename {
         <p class="alert">
           "She holds an exemption or is at stake on an open ballot, so only a measurer can change her name or sail number."

@@ -16,12 +16,11 @@ import ./standing { ReasonText, StandingBadge }
 view BoatScreen(id: Text) at "/boats/{id}" in Shell {
   live page = await Server.boats.page(id)
   live boat = @page.boat
-  live details = @boat.details
 
-  <title>{@details.name}</title>
+  <title>{@boat.name}</title>
   <header>
     <hgroup>
-      <h1>{@details.name}<span class="sail-number">{@details.sail_number}</span></h1>
+      <h1>{@boat.name}<span class="sail-number">{@boat.sail_number}</span></h1>
       <p>
         "Owned by {@boat.owner}. Figures entered by {@boat.measured_by} on {locale.moment_date(@boat.measured_at)}."
       </p>
@@ -42,7 +41,9 @@ view BoatScreen(id: Text) at "/boats/{id}" in Shell {
   </header>
   <dl class="stats">
     for measure in Measure.all {
-      <div><dt>{measure.title}</dt><dd>{measure.text(@details.measurements.get(measure))}</dd></div>
+      <div>
+        <dt>{measure.title}</dt><dd>{measure.text(@boat.details.measurements.get(measure))}</dd>
+      </div>
     }
   </dl>
   <Checks boat={@boat} book={@page.rulebook}/>
@@ -54,7 +55,7 @@ view BoatButtons(boat: ListedBoat, may_rename: Bool, may_confirm: Bool) {
 
   fn remove() {
     is_sure = await dialog.confirm(
-      "Remove {boat.details.name} from the register?",
+      "Remove {boat.name} from the register?",
       detail: "Any exemptions end with her, and registering her again won't bring them back.",
       accept: "Remove her",
       is_destructive: true,
@@ -62,7 +63,7 @@ view BoatButtons(boat: ListedBoat, may_rename: Bool, may_confirm: Bool) {
 
     if not is_sure { return }
     await Server.boats.remove(boat.id, @decision.seen)
-    toasts.show("{boat.details.name} has been removed.")
+    toasts.show("{boat.name} has been removed.")
     router.replace("/fleet")
   }
 

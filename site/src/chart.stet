@@ -68,7 +68,7 @@ fn markers_for(
     for drawn in group.chunks(if group.size > most_drawn_alike { group.size } else { 1 }) {
       markers.push(Marker {
         id: drawn[0].id,
-        name: if drawn.size == 1 { drawn[0].details.name } else { "{drawn.size} boats" },
+        name: if drawn.size == 1 { drawn[0].name } else { "{drawn.size} boats" },
         tip: "{effect_label(effect)} at {limit.measure.text(figure)}: {affected.names_of(drawn)}",
         boat_count: drawn.size,
         effect,

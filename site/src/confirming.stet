@@ -12,10 +12,10 @@ pub view ConfirmButton(boat: ListedBoat) {
 
   <button
     type="button"
-    aria-label="Confirm figures for {boat.details.name}"
+    aria-label="Confirm figures for {boat.name}"
     on.click={
       await Server.boats.confirm(boat.id, @decision.seen)
-      toasts.show("The figures for {boat.details.name} are confirmed.", kind: :success)
+      toasts.show("The figures for {boat.name} are confirmed.", kind: :success)
     }
   >
     <Icon name={icons.badge_check}/>"Confirm figures"

@@ -27,8 +27,8 @@ fn row_for(book: Rulebook, boat: ListedBoat) -> FleetRow {
   figures = boat.details.measurements
   FleetRow {
     id: boat.id,
-    name: boat.details.name,
-    sail_number: boat.details.sail_number,
+    name: boat.name,
+    sail_number: boat.sail_number,
     owner: boat.owner,
     length: figures.length,
     weight: figures.weight,

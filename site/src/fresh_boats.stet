@@ -26,7 +26,7 @@ pub view FreshBoats(boats: List<ListedBoat>, fleet: Register) {
         figures = boat.details.measurements
         <li>
           <div>
-            <span><a href="/boats/{boat.id}">{boat.details.name}</a>" ({boat.owner}) "</span>
+            <span><a href="/boats/{boat.id}">{boat.name}</a>" ({boat.owner}) "</span>
             <small>
               "{Measure.all.map(it => it.text(figures.get(it))).join(", ")}, entered {locale.date_time(boat.measured_at)}. "
               if not fleet.rulebook.may_race(boat.id, figures) {

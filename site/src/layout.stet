@@ -5,6 +5,7 @@ import router
 import widgets/dialog
 import widgets/toasts
 import widgets/tooltips
+import ../../share/typed_text { isolated }
 import ../../src/account
 import ./sign_in { SignInAgain }
 
@@ -51,7 +52,7 @@ pub view Shell(children: view()) in Layout {
       <div class="row end">
         <a class="me" href="/account" aria-label="Your account">
           <Avatar name={@me.name}/>
-          <span class="wide-only">{@me.name}</span>
+          <span class="wide-only">{isolated(@me.name)}</span>
         </a>
         <button class="ghost small" on.click={Server.sign_out("/")}>"Sign out"</button>
       </div>

@@ -30,7 +30,7 @@ pub view LostExemptions(boats: List<ListedBoat>, book: Rulebook, limit: Limit) {
       for boat in boats {
         <li>
           <div>
-            "{boat.details.name} ({boat.owner}) "
+            "{boat.name} ({boat.owner}) "
             <small>"Exempt {extent(book, limit, boat)}"</small>
           </div>
         </li>

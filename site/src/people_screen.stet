@@ -3,6 +3,7 @@ import avatar { Avatar }
 import icons { Icon }
 import widgets/menus { Menu, MenuItem }
 import widgets/toasts
+import ../../share/typed_text { without_controls }
 import ../../src/account
 import ../../src/people { Person }
 import ../../src/roles { Role }
@@ -34,7 +35,7 @@ view PeopleScreen() at "/people" in Shell {
 
 view PersonRow(person: Person, gives_roles: Bool) {
   <li tabindex="-1">
-    <Avatar name={person.name}/>
+    <Avatar name={without_controls(person.name)}/>
     <div>{person.name} <small>{person.email}</small></div>
     if person.is_invited { <span class="badge">"Invited"</span> }
     if person.is_disabled {

@@ -14,12 +14,12 @@ pub view YourVote(ballot: ShownBallot) {
     <h2>"Your vote"</h2>
     if not @mine.is_empty() {
       <p class="alert warning">
-        "Your {locale.list(@mine.map(boat => Text(boat.details.name)))} would stop qualifying. If most affected owners vote yes, there's no exemption."
+        "Your {locale.list(@mine.map(boat => boat.name))} would stop qualifying. If most affected owners vote yes, there's no exemption."
       </p>
     }
     for boat in ballot.losing_exemptions if boat.is_mine {
       <p class="alert warning">
-        "Your {boat.details.name} isn't on the ballot. If it passes, her exemption {lost_exemptions.extent(ballot.rulebook, ballot.limit, boat)} ends."
+        "Your {boat.name} isn't on the ballot. If it passes, her exemption {lost_exemptions.extent(ballot.rulebook, ballot.limit, boat)} ends."
       </p>
     }
     for change in ballot.late_changes if change.is_mine and change.is_unprotected {
