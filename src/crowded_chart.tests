@@ -1,4 +1,5 @@
 // Fleets that are hard to chart, in Chromium.
+import random
 import test_tabs { BoundingBox, BrowserTab, css }
 import server/scenarios
 import ./boats { details }
@@ -40,5 +41,49 @@ test "forty close boats spread along the axis, and a far-off one is at its end" 
     expect along[along.size - 2] - along[0] >= 0.5
     expect 0.9 < along[along.size - 1] < 1.0
     expect not any_overlap(markers)
+  })
+}
+
+// Up to three classes of boat, each more or less alike, and a few that are like no other.
+fn any_fleet(edit rng: random.Rng) -> List<Int> {
+  var lengths = List.filled_by(rng.below(4), _ => 1 + rng.below([100, 99_999][rng.below(2)]))
+  for _ in 0..=rng.below(3) {
+    (least, spread) = (500 + rng.below(1_000), [1, 5, 20, 300][rng.below(4)])
+    for _ in 0..=rng.below(60) { lengths.push(least + rng.below(spread)) }
+  }
+
+  lengths
+}
+
+test "in any fleet, each boat is counted on her own side of the limit, and nothing is hidden" {
+  set_time_limit(5m)
+  play(() => {
+    var rng = random.new(each(0..8))
+    lengths = any_fleet(edit rng)
+    tab = chart_of(lengths, 1)
+    for limit in [lengths[0], lengths[rng.below(lengths.size)], 1 + rng.below(99_999)] {
+      tab.type("Limit", "{limit}")
+      for width in [390, 1_280] {
+        tab.resize(width, 800)
+        (water, line) = (tab.bounding_box(css(".water")), tab.bounding_box(css(".limit-line")))
+        markers = tab.bounding_boxes(css(".marker"))
+        expect not any_overlap(markers + [tab.bounding_box(css(".limit-line span"))])
+        expect not any_overlap(tab.bounding_boxes(css(".marker > *")))
+        expect not any_overlap(tab.bounding_boxes(css(".axis span")))
+        expect markers.all(box => water.overlaps(box)) and water.height < 500.0
+
+        // A label is a boat's name, or begins with a group's count.
+        for (effect, side) in [("still_races", -1.0), ("newly_excluded", 1.0)] {
+          drawn = css(".marker.{effect}")
+          boats = lengths.count(length => (length > limit) == (side > 0.0))
+          if width == 1_280 {
+            expect tab.texts(drawn).sum(label => label.cut(' ').0.to_int() else 1) == boats
+          }
+
+          expect boats == 0
+            or tab.bounding_boxes(drawn).all(box => (middle(box) - middle(line)) * side > -1.0)
+        }
+      }
+    }
   })
 }
