@@ -95,6 +95,9 @@ The brief and the tickets are silent on these. Each says what the app does today
   figure for its measurement has changed. It warns of any that it would put out with no exemption.
 - Opening or closing a ballot is refused if its newly excluded boats, or its count, are no longer
   the ones that the person was shown. They can look again, and press again.
+- A crowded chart draws close boats as one marker with their count, and never groups boats from both
+  sides of the limit. Pressing a marker lists its boats. Up to a third of the fleet, if it's far from
+  the rest, gathers at the chart's ends, and so does a limit that's out there with them.
 - A name or a sail number is shown without its direction overrides or line breaks, and renaming a
   boat drops them for good. One in Hebrew or Arabic still reads from right to left.
 - Anyone can change their own name, even to another member's, and old ballots then show the new one.

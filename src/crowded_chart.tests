@@ -1,7 +1,8 @@
 // Fleets that are hard to chart, in Chromium.
 import random
-import test_tabs { BoundingBox, BrowserTab, css }
+import test_tabs { BoundingBox, BrowserTab, css, open_blank_tab }
 import server/scenarios
+import ./account { sign_in_by_form }
 import ./boats { details }
 import ./main { play }
 import ./people { new_member }
@@ -9,13 +10,16 @@ import ./people { new_member }
 with scenarios, test_tabs
 
 // The Propose screen, for boats that are named by their positions in `lengths`.
-fn chart_of(lengths: [Int], limit: Int) -> BrowserTab {
+fn chart_of(lengths: [Int], limit: Int, has_touch_screen: Bool = false) -> BrowserTab {
   ann = new_member("Ann")
   for i, length in lengths {
     _ = ann.send(Server.boats.register(details("No. {i}", length)))
   }
 
-  tab = ann.open_tab("/propose")
+  tab = open_blank_tab()
+  if has_touch_screen { tab.add_touch_screen() }
+  tab.visit("/propose")
+  sign_in_by_form(tab, "ann", "a-password")
   tab.type("Limit", "{limit}")
   tab
 }
@@ -32,8 +36,9 @@ fn any_overlap(boxes: [BoundingBox]) -> Bool {
 test "forty close boats spread along the axis, and a far-off one is at its end" {
   set_time_limit(2m)
   play(() => {
-    tab = chart_of(crowded_fleet(), 1_000)
-    tab.resize(each(1_280, 390), 800)
+    width = each(1_280, 390)
+    tab = chart_of(crowded_fleet(), 1_000, has_touch_screen: width == 390)
+    tab.resize(width, 800)
     expect tab.texts(css(".key"))[..2] == ["Newly excluded: 11", "Unaffected: 30"]
 
     (water, markers) = (tab.bounding_box(css(".water")), tab.bounding_boxes(css(".marker")))
@@ -41,6 +46,7 @@ test "forty close boats spread along the axis, and a far-off one is at its end" 
     expect along[along.size - 2] - along[0] >= 0.5
     expect 0.9 < along[along.size - 1] < 1.0
     expect not any_overlap(markers)
+    expect tab.is_visible("1 far off, at 10,000 mm")
   })
 }
 
@@ -85,5 +91,24 @@ test "in any fleet, each boat is counted on her own side of the limit, and nothi
         }
       }
     }
+  })
+}
+
+test "every name in a group can be reached by touch, and by the keyboard" {
+  play(() => {
+    tab = chart_of(List.filled(12, 1_050) + [950], 1_000)
+    group = css(".marker.newly_excluded")
+    if each(true, false) {
+      tab.tap(group)
+    } else {
+      tab.press_in("Limit", "tab")
+      tab.press("tab")
+      expect tab.is_focused(group)
+      tab.press("enter")
+    }
+
+    expect tab.texts(css(".marked-boats li")) == List.filled_by(12, i => "No. {i} (Ann), 1,050 mm")
+    tab.press("escape")
+    expect tab.count(css(".marked-boats")) == 0 and tab.address() == "/propose"
   })
 }

@@ -21,6 +21,7 @@
 .limit-line { border-left: 2px solid var(--destructive) }
 .earlier-line, .dashes { border-left: 2px dashed var(--input) }
 .dashes { height: 1rem }
+.break { position: absolute; inset-block: 0 -2px; width: 5px; background: var(--card); translate: -50% }
 
 .limit-line span {
   position: absolute;
@@ -36,8 +37,8 @@
 .limit-line.flipped span { left: auto; right: 0 }
 
 .boats {
-  --yacht: 1.7rem;
-  --lane-height: 3.5rem;
+  --yacht: min(1.7rem, 8cqw);
+  --lane-height: calc(var(--yacht) * 1.2 + 1.45rem);
   position: relative;
   height: calc(max(var(--lanes), 2) * var(--lane-height));
   margin: 0;
@@ -45,53 +46,43 @@
   list-style: none;
 }
 
+.boats > li { margin: 0 }
+
+/* A marker keeps within its lane, and within `marker_gap` across, so none can hide another. */
 .marker {
   position: absolute;
   bottom: calc(var(--lane) * var(--lane-height));
   display: grid;
+  grid-template-rows: auto 1rem;
+  grid-template-columns: minmax(0, 1fr);
   gap: 2px;
   justify-items: center;
+  width: 8.8cqw;
+  min-width: 0;
+  min-height: 0;
   margin: 0;
   translate: -50%;
 }
 
-.marker span {
-  max-width: 8.8cqw;
-  padding-inline: .3rem;
-  overflow: hidden;
-  border-radius: .5rem;
-  background: var(--card);
-  font-size: .72rem;
-  font-weight: 500;
-  line-height: 1.4;
-  text-overflow: ellipsis;
-  white-space: nowrap;
-}
+.name, .count { max-width: 100%; padding-inline: .3rem; border-radius: .5rem; font-size: .72rem; line-height: 1rem; white-space: nowrap }
+.name { overflow: hidden; background: var(--card); font-weight: 500; text-overflow: ellipsis }
+.count { min-width: 1rem; text-align: center; background: var(--hull); color: var(--card); font-weight: 700 }
 
-.marker[data-count]::after {
-  content: attr(data-count);
-  position: absolute;
-  z-index: 1;
-  top: -.2rem;
-  right: 55%;
-  padding-inline: .3rem;
-  border-radius: .5rem;
-  outline: 1px solid var(--card);
-  background: var(--hull);
-  color: var(--card);
-  font-size: .7rem;
-  font-weight: 700;
-  line-height: 1.3;
+@container (width < 44rem) {
+  .count { padding-inline: .6cqw; font-size: min(.72rem, 3.6cqw) }
+  .count span { display: none }
 }
 
 @media (width < 40rem) {
-  .boats { --yacht: min(1.7rem, 8cqw); --lane-height: 2rem }
-  .marker span { display: none }
+  .name { display: none }
 }
 
-/* However many boats are close together, their lanes close up to fit. */
-.boats.compact { --yacht: clamp(.8rem, 3.2cqw, 1.4rem); --lane-height: min(var(--yacht) * 1.25, 18rem / var(--lanes)) }
-.compact .marker span { display: none }
+.marked-boats { margin: .4rem 0 0; padding: 0; list-style: none; overflow-wrap: anywhere }
+
+/* Ticks would run into each other, so every second one goes. */
+@container (width < 24rem) {
+  .axis.close span:nth-child(even) { display: none }
+}
 
 .yacht { width: var(--yacht); height: auto; overflow: visible; fill: var(--hull); stroke: var(--hull); stroke-linejoin: round }
 .pennant { display: none; fill: var(--warning-mark); stroke: var(--warning-mark) }
@@ -106,6 +97,8 @@
 
 .axis { position: relative; height: 1.25rem; color: var(--muted-foreground); font-size: .75rem }
 .axis span { position: absolute; translate: -50%; font-variant-numeric: tabular-nums }
+.far-off { color: var(--muted-foreground); font-size: .75rem }
+.far-off.high_strip { text-align: right }
 
 figcaption { --yacht: .95rem; display: flex; flex-wrap: wrap; gap: .35rem 1.25rem; margin-top: .5rem; font-size: .85rem }
 .key { display: inline-flex; align-items: center; gap: .4rem }

@@ -1,32 +1,33 @@
 // Charts the fleet against a proposed limit. Each boat floats at her measurement, and the water
 // beyond the limit is shaded.
+import widgets/menus { Popover }
 import ../../share/limits { Limit }
-import ../../share/measurements { Amount }
+import ../../share/measurements { Measure }
 import ../../share/rulebook { Effect, Rulebook }
 import ../../src/ballots { ShownBallot }
 import ../../src/boats { ListedBoat }
 import ./affected
-import ./chart_layout { Axis }
+import ./chart_layout { Axis, Stretch }
 
-// The room that a boat takes along the axis, in percent, with her name and without it.
-const named_gap = 9.0
-const compact_gap = 3.5
-
-// A fleet that needs more lanes than this is drawn small, with its names in tooltips.
-const most_named_lanes = 7
+// The room that a marker takes across the chart, in percent. chart.css keeps each within that.
+const marker_gap = 9.0
 
 // Boats of one design measure the same. More than this many are drawn as one, with their number.
 const most_drawn_alike = 3
 
-data Marker {
-  key id: Text,
-  name: Text,
-  tip: Text,
-  boat_count: Int,
-  effect: Effect,
-  is_mine: Bool,
-  percent: F64,
-}
+// A fleet that needs more lanes than the first of these is drawn in groups. Each group spans the
+// least of `group_spans`, in percent, with which they all fit in the second.
+const most_named_lanes = 7
+const most_grouped_lanes = 4
+const group_spans: List<F64> = [0.0, 1.5, 3.0, 6.0, marker_gap]
+
+// Boats only share a marker if these are the same for them all.
+data Kind { effect: Effect, is_admitted: Bool, stretch: Stretch }
+
+// Its boats are in order of their figures, and go across the chart from `from` to `to`.
+data Marker { key id: Text, kind: Kind, boats: List<ListedBoat>, from: F64, to: F64 }
+
+fn Marker.percent(self) -> F64 { (@from + @to) / 2.0 }
 
 table effect_label(effect: Effect) -> Str {
   :newly_excluded => "Newly excluded"
@@ -36,10 +37,19 @@ table effect_label(effect: Effect) -> Str {
   :already_out    => "Out already"
 }
 
+fn figure_of(boat: ListedBoat, measure: Measure) -> Int { boat.details.measurements.get(measure) }
+
+// As in "1,000 mm" or "986 to 990 mm".
+fn range_text(boats: [ListedBoat], measure: Measure) -> Text {
+  figures = boats.map(boat => figure_of(boat, measure))
+  (some(least), some(most)) = (figures.min(), figures.max()) else return ""
+  if least == most { measure.text(most) } else { "{least.with_commas()} to {measure.text(most)}" }
+}
+
 pub fn axis_of(boats: [ListedBoat], book: Rulebook, limit: Limit) -> Axis {
-  var figures = boats.map(boat => Int(boat.details.measurements.get(limit.measure)))
-  if book.replaced_by(limit) is some(earlier) { figures.push(earlier.limit.amount) }
-  chart_layout.axis_around(figures, limit.amount)
+  figures = boats.map(boat => figure_of(boat, limit.measure))
+  earlier = book.replaced_by(limit).map(rule => Int(rule.limit.amount))
+  chart_layout.axis_around(figures, limit.amount, earlier: earlier)
 }
 
 // The markers go from left to right.
@@ -50,8 +60,7 @@ fn markers_for(
   listed_ids: Set<Text>,
   axis: Axis,
 ) -> List<Marker> {
-  var alike = Map<(Amount, Effect), List<ListedBoat>>()
-  for boat in boats.sorted_by(it => it.details.measurements.get(limit.measure)) {
+  singles = boats.sorted_by(boat => figure_of(boat, limit.measure)).map(boat => {
     figures = boat.details.measurements
     effect = if listed_ids.has(boat.id) {
       Effect.newly_excluded
@@ -59,26 +68,48 @@ fn markers_for(
       book.effect(limit, boat.id, figures)
     }
 
-    alike.get_or_insert((figures.get(limit.measure), effect), []).push(boat)
-  }
+    figure = figures.get(limit.measure)
+    kind = Kind { effect, is_admitted: limit.admits(figure), stretch: axis.stretch_of(figure) }
+    percent = axis.boat_percent(figure, limit.amount)
+    Marker { id: boat.id, kind, boats: [copy boat], from: percent, to: percent }
+  })
 
-  var markers = List<Marker>()
-  for key, group in alike {
-    (figure, effect) = key
-    for drawn in group.chunks(if group.size > most_drawn_alike { group.size } else { 1 }) {
-      markers.push(Marker {
-        id: drawn[0].id,
-        name: if drawn.size == 1 { drawn[0].name } else { "{drawn.size} boats" },
-        tip: "{effect_label(effect)} at {limit.measure.text(figure)}: {affected.names_of(drawn)}",
-        boat_count: drawn.size,
-        effect,
-        is_mine: drawn.any(boat => boat.is_mine),
-        percent: axis.percent(figure),
-      })
+  var markers = grouped(singles, 0.0).flat_map(marker => {
+    if marker.boats.size > most_drawn_alike or marker.kind.stretch is not :scale {
+      return [copy marker]
     }
+
+    marker.boats.map(boat => Marker { ..marker, id: boat.id, boats: [copy boat] })
+  })
+
+  if lanes_of(markers).all(lane => lane < most_named_lanes) { return markers }
+  for span in group_spans {
+    markers = grouped(singles, span)
+    if lanes_of(markers).all(lane => lane < most_grouped_lanes) { break }
   }
 
   markers
+}
+
+// Joins markers of one kind that are within `span` of the first of them.
+fn grouped(singles: [Marker], span: F64) -> List<Marker> {
+  var groups = List<Marker>(), latest = Map<Kind, Int>()
+  for single in singles {
+    if latest.get(single.kind) is some(i) and single.to - groups[i].from <= span {
+      groups[i].boats.extend(single.boats)
+      groups[i].to = single.to
+    } else {
+      latest[single.kind] = groups.size
+      groups.push(single)
+    }
+  }
+
+  groups.sort_with((a, b) => a.percent() < b.percent())
+  groups
+}
+
+fn lanes_of(markers: [Marker]) -> List<Int> {
+  chart_layout.lanes_for(markers.map(marker => marker.percent()), marker_gap)
 }
 
 pub view BallotChart(ballot: ShownBallot) {
@@ -91,7 +122,7 @@ pub view BallotChart(ballot: ShownBallot) {
 }
 
 // A ballot's `listed_ids` are drawn as newly excluded, even if another has since put them out.
-// `children` goes under the axis, and is as wide as it.
+// `children` goes under the axis, and is as wide as its scale.
 pub view FleetChart(
   boats: List<ListedBoat>,
   book: Rulebook,
@@ -101,6 +132,7 @@ pub view FleetChart(
 ) {
   live axis = axis_of(boats, book, limit)
   live markers = markers_for(boats, book, limit, listed_ids, @axis)
+  live (start, end) = (@axis.percent(@axis.low), @axis.percent(@axis.high))
 
   <figure
     class="chart"
@@ -108,14 +140,19 @@ pub view FleetChart(
   >
     <div class="water">
       <LimitLines axis={@axis} limit={limit} earlier={book.replaced_by(limit)?.limit}/>
-      <Boats markers={@markers}/>
+      <Boats markers={@markers} measure={limit.measure}/>
     </div>
-    <div class="axis" aria-hidden="true">
+    <div
+      class="axis"
+      class.close={@axis.percent(@axis.low + @axis.step) - @start < 16.0}
+      aria-hidden="true"
+    >
       for tick in @axis.ticks() {
         <span style.left="{@axis.percent(tick)}%">{tick.with_commas()}</span>
       }
     </div>
-    children()
+    <FarOff markers={@markers} measure={limit.measure}/>
+    <div style.margin-left="{@start}%" style.width="{@end - @start}%">children()</div>
     <Legend markers={@markers} earlier={book.replaced_by(limit)?.limit}/>
   </figure>
 }
@@ -125,6 +162,12 @@ view LimitLines(axis: Axis, limit: Limit, earlier: Limit?) {
   live (from, to) = if limit.bound is :maximum { (@percent, 100.0) } else { (0.0, @percent) }
 
   <div class="beyond" style.left="{@from}%" style.width="{@to - @from}%"></div>
+  if axis.gathers_low {
+    <div class="break" style.left="{axis.percent(axis.low)}%"></div>
+  }
+  if axis.gathers_high {
+    <div class="break" style.left="{axis.percent(axis.high)}%"></div>
+  }
   if earlier is some(replaced) {
     <div class="earlier-line" style.left="{axis.percent(replaced.amount)}%"></div>
   }
@@ -133,28 +176,58 @@ view LimitLines(axis: Axis, limit: Limit, earlier: Limit?) {
   </div>
 }
 
-view Boats(markers: List<Marker>) {
-  live positions = markers.map(marker => marker.percent)
-  live is_compact =
-    chart_layout.lanes_for(@positions, named_gap).any(lane => lane >= most_named_lanes)
-  live lanes = chart_layout.lanes_for(@positions, if @is_compact { compact_gap } else { named_gap })
+view Boats(markers: List<Marker>, measure: Measure) {
+  live lanes = lanes_of(markers)
 
-  <ul class="boats" class.compact={@is_compact} style.--lanes="{(@lanes.max() else 0) + 1}">
+  <ul class="boats" style.--lanes="{(@lanes.max() else 0) + 1}">
     for i, marker in markers {
-      <li
-        class="marker {marker.effect.name}"
-        class.mine={marker.is_mine}
-        data-count={if marker.boat_count > 1 { "{marker.boat_count}" }}
-        style.left="{marker.percent}%"
-        style.--lane="{@lanes[i]}"
-        aria-label={marker.tip}
-        data-tip={marker.tip}
-      >
-        <Yacht/>
-        <span>{marker.name}</span>
-      </li>
+      <li><MarkerButton marker={marker} lane={@lanes[i]} measure={measure}/></li>
     }
   </ul>
+}
+
+// A tooltip needs a pointer and is cut short, so pressing a marker lists all of its boats.
+view MarkerButton(marker: Marker, lane: Int, measure: Measure) {
+  live title = "{effect_label(marker.kind.effect)} at {range_text(marker.boats, measure)}"
+  live tip = "{@title}: {affected.names_of(marker.boats)}"
+
+  <Popover
+    class="plain marker {marker.kind.effect.name}"
+    class.mine={marker.boats.any(boat => boat.is_mine)}
+    style.left="{marker.percent()}%"
+    style.--lane="{lane}"
+    aria-label={@tip}
+    data-tip={@tip}
+    popup_label={@title}
+  >
+    view label() {
+      <Yacht/>
+      if marker.boats is [boat] {
+        <span class="name">{boat.name}</span>
+      } else {
+        <span class="count">"{marker.boats.size}"<span>" boats"</span></span>
+      }
+    }
+    <strong>{@title}</strong>
+    <ul class="marked-boats">
+      for boat in marker.boats {
+        <li>"{boat.name} ({boat.owner}), {measure.text(figure_of(boat, measure))}"</li>
+      }
+    </ul>
+  </Popover>
+}
+
+// Says what the boats at each end measure, since the scale doesn't.
+view FarOff(markers: List<Marker>, measure: Measure) {
+  for stretch in [Stretch.low_strip, :high_strip] {
+    boats =
+      markers.filter(marker => marker.kind.stretch == stretch).flat_map(marker => marker.boats)
+    if not boats.is_empty() {
+      <div class="far-off {stretch.name}">
+        "{boats.size} far off, at {range_text(boats, measure)}"
+      </div>
+    }
+  }
 }
 
 // The mast is in the middle, so that's the point that sits on a boat's measurement.
@@ -168,12 +241,13 @@ pub view Yacht() {
 view Legend(markers: List<Marker>, earlier: Limit?) {
   <figcaption>
     for effect in Effect.all {
-      count = markers.filter(marker => marker.effect == effect).sum(marker => marker.boat_count)
+      count =
+        markers.filter(marker => marker.kind.effect == effect).sum(marker => marker.boats.size)
       if count > 0 {
         <span class="key {effect.name}"><Yacht/>"{effect_label(effect)}: {count}"</span>
       }
     }
-    if markers.any(marker => marker.is_mine) {
+    if markers.any(marker => marker.boats.any(boat => boat.is_mine)) {
       <span class="key mine already_out"><Yacht/>"Yours"</span>
     }
     if earlier is some(replaced) {
