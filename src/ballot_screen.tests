@@ -34,7 +34,7 @@ test "an owner is warned, votes, and sees the count follow everyone's votes" {
     expect forecast(tab) == "It would pass, and 3 boats would be exempt."
     expect tab.texts(css(".support p")) == ["1 of 2 voted yes. It takes 2 to rule out exemptions."]
     expect (tab.count(css(".pips span")), tab.count(css(".pips .filled"))) == (2, 1)
-    expect tab.texts(css(".affected .badge")) == ["Voted yes", "No vote"]
+    expect tab.texts(css(".affected .badge")) == ["Voted yes", "Yet to vote"]
 
     cast(3, :no, [copy club.bo])
     cast(3, :abstain, [copy club.cy])
@@ -110,12 +110,25 @@ test "a closed ballot shows the fleet as it was, whatever has happened since" {
   })
 }
 
+test "an owner who hasn't voted isn't made to look like one who voted no" {
+  play(() => {
+    club = club_with_open_ballot()
+    cast(3, :no, [copy club.di])
+    tab = club.bo.open_tab("/ballots/3")
+    expect tab.texts(css(".affected .badge")) == ["Yet to vote", "Voted no"]
+    close_ballot(3)
+    wait(15s)
+    expect tab.texts(css(".affected .badge")) == ["Didn't vote", "Voted no"]
+  })
+}
+
 test "two owners who have the same name are still two owners" {
   play(() => {
     club = club_with_open_ballot()
     _ = club.di.send(Server.account.rename(Edit.of("Di", "Ann")))
     cast(3, :yes, [copy club.di])
-    expect club.bo.open_tab("/ballots/3").texts(css(".affected .badge")) == ["No vote", "Voted yes"]
+    expect club.bo.open_tab("/ballots/3").texts(css(".affected .badge"))
+      == ["Yet to vote", "Voted yes"]
   })
 }
 
