@@ -85,7 +85,7 @@ view OpenBallotCard(ballot: ShownBallot) {
             "See ballot {ballot.number}"
           }
         </a>
-        if ballot.my_vote is not none { <ChoiceBadge choice={ballot.my_vote}/> }
+        if ballot.my_vote is not none { <ChoiceBadge choice={ballot.my_vote} is_open={true}/> }
         if (@excluded + @losing).any(boat => boat.is_mine) or @late.any(change => change.is_mine) {
           <span class="badge warning">"Affects your boat"</span>
         }

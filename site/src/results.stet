@@ -61,12 +61,12 @@ pub view OutcomeAlert(count: Count) {
   <p class="alert outcome {outcome_tone(count.outcome())}">{account_of(count)}</p>
 }
 
-pub view ChoiceBadge(choice: Choice?) {
+pub view ChoiceBadge(choice: Choice?, is_open: Bool) {
   match choice {
     some(:yes) => <span class="badge success">"Voted yes"</span>
     some(:no) => <span class="badge danger">"Voted no"</span>
     some(:abstain) => <span class="badge">"Abstained"</span>
-    none => <span class="badge no-vote">"No vote"</span>
+    none => <span class="badge no-vote">if is_open { "Yet to vote" } else { "Didn't vote" }</span>
   }
 }
 
