@@ -153,6 +153,15 @@ test "the screen says why a ballot can't be opened" {
   })
 }
 
+test "a figure that's no good is explained as soon as it's typed" {
+  play(() => {
+    tab = new_member("ann").open_tab("/propose")
+    tab.type("Limit", each("0", "100000", "10.5"))
+    expect tab.is_visible("Enter a whole number from 1 to 99,999.")
+    expect tab.is_disabled("Open the ballot")
+  })
+}
+
 test "a figure that's no good opens no ballot, and a lost reply opens only one" {
   play(() => {
     ann = new_member("ann")
