@@ -162,6 +162,23 @@ test "a figure that's no good is explained as soon as it's typed" {
   })
 }
 
+test "whatever is typed, the screen either offers a ballot on that figure or says what to enter" {
+  play(() => {
+    tab = new_member("ann").open_tab("/propose")
+    good: List<(Text, Text)> = [("1", "1"), ("99999", "99,999"), ("1,200", "1,200"), (" 7 ", "7")]
+    for bad in ["", " ", "-1", "1e3", "12,00", "1 200", "900 mm", "99999999999999999999"] {
+      tab.type("Limit", bad)
+      expect tab.texts(css(".field-error")) == ["Enter a whole number from 1 to 99,999."]
+      expect tab.is_disabled("Open the ballot") and tab.texts(css(".card h2")) == ["No figure yet"]
+      for (typed, shown) in good {
+        tab.type("Limit", typed)
+        expect tab.count(css(".field-error")) == 0 and tab.is_enabled("Open the ballot")
+        expect tab.texts(css(".card h2")) == ["Maximum length {shown} mm"]
+      }
+    }
+  })
+}
+
 test "a figure that's no good opens no ballot, and a lost reply opens only one" {
   play(() => {
     ann = new_member("ann")
