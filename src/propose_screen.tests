@@ -184,7 +184,8 @@ test "a figure that's no good opens no ballot, and a lost reply opens only one" 
     ann = new_member("ann")
     tab = ann.open_tab("/propose")
     tab.type("Limit", each("", "0", "1.5"))
-    tab.click("Open the ballot")
+    expect tab.is_disabled("Open the ballot")
+    tab.press_in("Slide the limit", "enter")
     expect ann.send(Server.proposing.open_ballots()).is_empty()
 
     tab.type("Limit", "900")

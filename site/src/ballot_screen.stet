@@ -93,7 +93,10 @@ view Excluded(ballot: ShownBallot, votes: List<Vote>) {
     <h2>{excluded_heading(ballot)}</h2>
     <AffectedOwners boats={affected.on_ballot(ballot)} limit={ballot.limit}>
       view aside(owner_id) {
-        <ChoiceBadge choice={votes.first_where(vote => vote.voter_id == owner_id)?.choice} is_open={ballot.stage is :open}/>
+        <ChoiceBadge
+          choice={votes.first_where(vote => vote.voter_id == owner_id)?.choice}
+          is_open={ballot.stage is :open}
+        />
       }
     </AffectedOwners>
   </div>

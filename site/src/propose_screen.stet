@@ -29,7 +29,7 @@ view ProposeScreen(
   live now = await Server.proposing.time()
   var amount: Amount? = starting_amount(@fleet, @measure, @bound)
 
-  // While the field is blank, the chart shows where it started.
+  // While the field has no good figure, the chart shows where it started.
   live limit = Limit {
     measure: @measure,
     bound: @bound,
@@ -78,10 +78,17 @@ view ProposeScreen(
             inputmode="numeric"
             value={edit @amount}
             required
+            aria-invalid={@amount is none}
+            aria-describedby={if @amount is none { "bad-figure" }}
             on.keydown.enter.prevent={}
           />
           <span>{@measure.unit}</span>
         </label>
+        if @amount is none {
+          <small id="bad-figure" class="field-error" role="alert">
+            "Enter a whole number from 1 to 99,999."
+          </small>
+        }
       </div>
       <FleetChart boats={@fleet.boats} book={@fleet.rulebook} limit={@limit}>
         <LimitSlider fleet={@fleet} limit={@limit} on.slide={@amount = value}/>
@@ -97,7 +104,8 @@ view ProposeScreen(
         objection={@fleet.rulebook.objection_to(@limit)}
         rival={@open_ballots.get(@measure)}
         fresh_until={@fresh.filter_map(boat => boat.fresh_until).max()}
-        limit={@limit}
+        measure={@measure}
+        limit={@amount.map(_ => @limit)}
       />
     </div>
   </form>
@@ -162,18 +170,26 @@ view Consequences(excluded: List<ListedBoat>, limit: Limit) {
 }
 
 // `rival` is the ballot that's already open on this measurement.
-view OpenBallot(limit: Limit, objection: Text?, rival: Int?, fresh_until: Moment?) {
+view OpenBallot(
+  measure: Measure,
+  limit: Limit?,
+  objection: Text?,
+  rival: Int?,
+  fresh_until: Moment?,
+) {
   <div class="card stack">
-    <h2>{limit.title()}</h2>
+    <h2>{limit?.title() else "No figure yet"}</h2>
     <label>
       "Why do you propose it?"
       <textarea name="reason" rows="3" placeholder="Optional"></textarea>
     </label>
-    if rival is some(number) {
+    if limit is none {
+      <p class="muted">"Enter the limit above."</p>
+    } else if rival is some(number) {
       <p class="alert warning">
         <span>
           <a href="/ballots/{number}">"Ballot {number}"</a>
-          " on {limit.measure.noun} is open, and has to end first."
+          " on {measure.noun} is open, and has to end first."
         </span>
       </p>
     } else if objection is some(text) {
@@ -187,7 +203,9 @@ view OpenBallot(limit: Limit, objection: Text?, rival: Int?, fresh_until: Moment
     }
     <button
       class="primary"
-      disabled={rival is not none or objection is not none or fresh_until is not none}
+      disabled={
+        limit is none or rival is not none or objection is not none or fresh_until is not none
+      }
     >
       "Open the ballot"
     </button>

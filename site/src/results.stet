@@ -66,7 +66,9 @@ pub view ChoiceBadge(choice: Choice?, is_open: Bool) {
     some(:yes) => <span class="badge success">"Voted yes"</span>
     some(:no) => <span class="badge danger">"Voted no"</span>
     some(:abstain) => <span class="badge">"Abstained"</span>
-    none => <span class="badge no-vote">if is_open { "Yet to vote" } else { "Didn't vote" }</span>
+    none => <span class="badge no-vote">
+      if is_open { "Yet to vote" } else { "Didn't vote" }
+    </span>
   }
 }
 
