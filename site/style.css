@@ -49,6 +49,7 @@ fieldset[name=code] { display: contents }
 .limit-slider { width: calc(100% + 16px); max-width: none; margin-inline: -8px }
 .fresh > li { flex-wrap: wrap }
 .fresh > li > div { flex-basis: 14rem }
+.fresh small { white-space: normal }
 .affected > li { align-items: start }
 .excluded-boat { display: flex; flex-wrap: wrap; gap: 0 .6rem; margin: .15rem 0 0 }
 .excluded-boat .muted { align-self: center; font-size: .85em }

@@ -59,3 +59,16 @@ test "every screen fits a phone and a desktop, even with the longest text that's
     expect too_wide.is_empty()
   })
 }
+
+test "a phone shows all the figures that a measurer would confirm, and a marker's longest name" {
+  play(() => {
+    club = sample_club()
+    _ = club.cy.send(Server.boats.register(details("W".repeat(60), 1_100, 99_999, 99_999)))
+    tab = club.measurer.open_tab("/propose")
+    tab.resize(390, 800)
+    tab.type("Limit", "1000")
+    tab.tap(css(".marker[aria-label*=WWW]"))
+    expect tab.count(css(".fresh small, .marked-boats li")) == 2
+    expect not tab.overflows_horizontally(css("html, .fresh small, .marked-boats"))
+  })
+}
