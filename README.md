@@ -2,7 +2,7 @@
 
 A web app in which a model yacht club votes on measurement limits, and sees whose boats each would exclude.
 
-Members register their boats' length, weight and sail area. Any of them can slide a limit along a chart of the fleet, and open a ballot on it, which freezes every boat's measurements. Members vote, and the measurer closes the ballot. If it passes, the newly excluded boats are exempt unless more than half of their owners voted yes. The fleet list says why each boat may race. [NOTES.md](NOTES.md) has the rules in full, and the questions that the brief left open.
+Members register their boats' length, weight and sail area. Any of them can slide a limit along a chart of the fleet, and open a ballot on it, which freezes every boat's measurements. It can't open while a boat that's at stake has fresh figures: ones under a week old that no measurer has confirmed. Members vote, and the measurer closes the ballot. If it passes, the newly excluded boats are exempt unless more than half of their owners voted yes. The fleet list says why each boat may race. [NOTES.md](NOTES.md) has the rules in full, and the questions that the brief left open.
 
 ## Starting it
 
@@ -19,6 +19,9 @@ Open http://127.0.0.1:8081 and sign in with those, as the club's first measurer.
 Of every change to the saved data, and checked again as each is saved (src/rules.stet):
 - Only someone who has been let in changes a boat, a ballot or a vote.
 - A boat never changes hands, and only her owner or a measurer changes or removes her.
+- New figures are dated when they're saved, and that date stays until they next change. Only a measurer confirms them, in their own name, and a confirmation never carries over to other figures.
+- Only a measurer changes the name or sail number of a boat that holds an exemption, or is at stake on an open ballot.
+- No ballot opens with a boat at stake whose figures are unconfirmed and under 168 hours old.
 - A ballot opens on a copy of every saved boat, and lists just those that its limit newly excludes. That copy, that list and the limit never change.
 - Each member has one vote, which only they can cast, and only while the ballot is open.
 - A ballot ends once. Only a measurer closes it. Only its proposer withdraws it, and only until someone else has voted.
@@ -35,15 +38,17 @@ Of closing a ballot, for any fleet, limits and votes (src/counting.stet, src/gua
 - A newly excluded boat is then exempt, at her frozen figure, exactly when no more than half of the affected owners voted yes. Unless more than half did, every boat that could race at her frozen figures still can.
 - A new exemption only goes to a newly excluded boat. So a boat that races outside a tighter limit was on its ballot, and is no further out than she was there.
 - A looser limit puts no boat out, and one that it admits may race again unless another limit stops her. No other ballot lets a boat race at figures at which she couldn't before.
+- When a limit passes, a boat that isn't on its ballot loses the exemption that's worked out for the warnings, and keeps any other.
 - The outcome that's worked out for the screens (rejected, passed, boats exempt or boats out) is what happens to the limits and to the frozen fleet.
 
 Of a ballot that's open while any number of others close (src/overlapping.stet):
 - Which boats are on it depends on its frozen figures and on which limits have passed. So adding or editing a boat can't change that, even by swaying another ballot's exemptions.
 - A boat that's on it stays on it. One that was out at the opening joins it exactly when its limit would bar her, and each limit that kept her out has been loosened to admit her.
+- The boats at stake stay the same, and no other boat is ever on it.
 
 Of the calls that members make:
-- Registering or removing a boat, proposing, voting, closing and withdrawing are each accepted exactly when the club's rules allow it and the caller's screen was up to date.
-- A new boat, a proposal and a vote are saved as they were sent, and a ballot closes on the count that the measurer was shown. New figures are saved with the time and with who entered them.
+- Registering, confirming or removing a boat, proposing, voting, closing and withdrawing are each accepted exactly when the club's rules allow it and the caller's screen was up to date.
+- A new boat, a proposal and a vote are saved as they were sent, and a ballot closes on the count that the measurer was shown. New figures are saved with the time and with who entered them, and come confirmed exactly when that's a measurer.
 - Someone who is waiting to be let in is refused each call about boats, ballots and votes, in the same way whatever the club has saved (src/privacy.stet). They're refused the list of voters too.
 
 The compiler also checks that a saved vote can only be read by the rules or for someone who has been let in, and that no change skips the proofs.
@@ -52,7 +57,7 @@ The compiler also checks that a saved vote can only be read by the rules or for 
 - They take Stet's store, accounts and sign-in on trust, and say nothing of a call that panics.
 - The rules about changes don't cover rows that an earlier release saved. A ballot that was opened before the app saved the limits with it can still lose a boat to another ballot, so close any such ballot before others.
 - "Accepted" is about the mutation's own code. Sign-in, the store's limits and the checks below can still refuse it.
-- An exemption and a say go by the figures that were on the register when the ballot opened. Nothing stops an edit just before that (NOTES.md, question 5).
+- A ballot that an earlier release opened was never tested for fresh figures, and a boat that was renamed then keeps her exemptions.
 - The proofs about overlapping ballots are of the counting. They take as given what the lists above prove of the saved data, such as that one ballot at most is open on a measurement.
 - The proof about people who are waiting covers the calls that src/privacy.stet lists, and not how long a reply takes.
 
@@ -61,20 +66,25 @@ The compiler also checks that a saved vote can only be read by the rules or for 
 - Only secretaries and measurers set someone else's name.
 
 ## What's only tested
-- That a fair edit to a boat is accepted and saved as it was typed, and that an out-of-date one is refused.
-- That the queries hand the page the right boats, votes and counts, and warn of each boat that a ballot would put out without listing her. src/model.tests compares the boats, counts and warnings with a plain model, over random seasons of edits and overlapping ballots.
+- That a fair edit to a boat is accepted and saved as it was typed, apart from a new name's direction controls and line breaks, and that an out-of-date one is refused.
+- That the queries hand the page the right boats, votes and counts, and warn of each boat that a ballot would put out, or whose exemption it would end, without listing her. src/model.tests compares the boats, counts, warnings and refusals with a plain model, over random seasons of edits and overlapping ballots.
 - That visitors and people who have left see nothing of the club, that only secretaries and measurers see email addresses, and who may let people in or give roles.
 - All that the screens show, including the chart and the words for why a boat may race. The one exception is the choice of Qualifies, Exempt or Out for given figures, which is proved.
+- That no name changes how the text around it reads, and that no marker on the chart hides another.
 - Screens that are out of date, people who act at once, lost replies, crashes and restarts.
 
-The app takes members' word for their measurements, though a measurer can correct them. Measurers can demote or disable each other.
+## What it takes on trust
+The app can't see the hull, so the rules about fresh figures and names have limits.
+- **It trusts measurers.** One can enter or confirm any figures and rename any boat, even their own, and open a ballot at once. Measurers can demote or disable each other.
+- **It trusts figures that have stood for a week.** A member who enters false ones that far ahead gets a say and may get an exemption, unless a measurer corrects them. An edit that takes a boat off a ballot isn't held up at all (NOTES.md, question 2).
+- **It knows a boat only by her name, sail number and figures.** An owner can sail another hull under an exempt boat's name and number, and can rename a boat at any time before she's at stake. Only someone at the lake can tell.
 
 ## Finding your way
 - share/ says what a limit is and who may race. The server and the page both use it.
 - src/ is the server. Start with state.stet, which has the data, and access.stet, which says who may do what. The tests of the screens are here too, since they run against the real server.
 - site/ is the page, which starts in site/src/app.stet.
 
-The page uses Stet's look, data tables, dialogs, menus, toasts, tooltips, avatars and icons. The chart is drawn by hand, since Stet has no part for charts. Its slider is the browser's own, since widgets/range_slider has two thumbs. The choice of limit uses the look's segmented buttons and not widgets/tabs, since it's a form's input and not a set of panels.
+The page uses Stet's look, data tables, dialogs, menus, popovers, toasts, tooltips, avatars and icons. The chart is drawn by hand, since Stet has no part for charts. Its slider is the browser's own, since widgets/range_slider has two thumbs. The choice of limit uses the look's segmented buttons and not widgets/tabs, since it's a form's input and not a set of panels.
 
 ## Putting it online
 Stet's pages are experimental.
