@@ -6,6 +6,7 @@ import ../share/measurements { Measurements }
 import ../share/rulebook { Rulebook, is_within }
 import ./counting { Votes, affects, enact }
 import ./invariants
+import ./overlapping { Closed, still_bars }
 import ./state { Proposal }
 
 // The outcome that the screens report is what happens to the limits and to the boats.
@@ -146,5 +147,19 @@ pub proof fn listed_boats_stay(
     if proposal.listed_ids.has(id) and affects(book, proposal, id, boat) {
       affects(enact(book, number, other, count), proposal, id, boat)
     }
+  }
+
+  // Without this step, the search for a proof sometimes reaches its limit.
+  prove every id, boat in proposal.fleet {
+    enact(book, number, other, count).newly_bars(proposal.limit, id, boat.measurements)
+      == book.newly_bars(proposal.limit, id, boat.measurements)
+  } by {
+    still_bars(
+      book,
+      Closed { number, proposal: other, count },
+      proposal.limit,
+      id,
+      boat.measurements,
+    )
   }
 }

@@ -193,7 +193,13 @@ proof fn bars_the_same(
   }
 }
 
-proof fn still_bars(book: Rulebook, closed: Closed, limit: Limit, id: Text, boat: Measurements) {
+pub proof fn still_bars(
+  book: Rulebook,
+  closed: Closed,
+  limit: Limit,
+  id: Text,
+  boat: Measurements,
+) {
   require closed.proposal.limit.measure != limit.measure
 
   spec later = enact(book, closed.number, closed.proposal, closed.count)
