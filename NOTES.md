@@ -8,7 +8,8 @@ The brief and the tickets are silent on these. Each says what the app does today
    limit names her as losing it. It could instead end when it's no longer of any use.
 2. **Can an edit just before a ballot take a boat off it?** Yes. Her fresh figures aren't at stake,
    so it opens. Her owner gives up their say and any exemption, but leaves one affected owner fewer,
-   which can tip the majority of the rest. The boat's earlier figures could instead count for a week.
+   which can tip the majority of the rest. Removing her does the same. Her earlier figures could
+   instead count for a week.
 3. **Can a member put off a ballot?** Yes, by entering figures that would be at stake, and again
    after each confirmation. A measurer can remove the boat, and a secretary can disable the account.
 

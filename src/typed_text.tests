@@ -2,7 +2,7 @@
 import calls { Edit }
 import test_tabs { BrowserTab, css }
 import server/scenarios
-import ../share/limits { max_length, max_weight }
+import ../share/limits { max_length, max_sail_area, max_weight }
 import ./account
 import ./boats { Details, add_boat, details, set_name, set_weight }
 import ./ending { close_ballot }
@@ -71,12 +71,9 @@ test "no name that a member types can turn the text around it, on any screen" {
     _ = open_ballot(owner, max_weight(4_400))
     _ = add_boat(owner, typed, 1_075)
     _ = club.cy.send(Server.boats.register(Details { ..details(typed, 900), sail_number: typed }))
-    refusal = open_ballot(owner, limits.max_sail_area(5_000)) catch e {
-      expect not can_turn_text(e.message)
-      0
-    }
-
-    expect refusal == 0
+    expect open_ballot(owner, max_sail_area(5_000)) fails e
+      and e.message.contains("fresh figures")
+      and not can_turn_text(e.message)
 
     tab = owner.open_tab("/")
     expect_in_order(tab)
