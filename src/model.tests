@@ -6,6 +6,7 @@ import server/scenarios { TestClient, kill, start }
 import ../share/count { Choice, Count }
 import ../share/limits { Bound, Limit }
 import ../share/measurements { Measure, Measurements }
+import ./account { signed_in }
 import ./ballots
 import ./boats { Details, confirm_boat, remove_boat, set_name }
 import ./ending { close_ballot, racing }
@@ -190,7 +191,8 @@ const steps: List<Step> = [
 test "the server agrees with a plain model of the club" (seed: u32) with scenarios {
   set_time_limit(3m)
   play(() => {
-    club = ["ann", "bo", "cy"].map(name => new_member(name))
+    members: [Str] = ["ann", "bo", "cy"]
+    var club = members.map(name => new_member(name))
     var model = Model {}, ids = Map<Text, Text>(), rng = random.new(seed)
     for turn in 0..100 {
       who = rng.below(club.size)
@@ -262,6 +264,7 @@ test "the server agrees with a plain model of the club" (seed: u32) with scenari
         :wait => {
           days = 3 + rng.below(2)
           scenarios.move_clock(scenarios.day * days)
+          club = members.map(name => signed_in(name))  // A session only lasts for a month.
           for _, edit yacht in model.yachts { yacht.fresh_days -= days }
         }
         :restart => {
