@@ -1,36 +1,50 @@
 # Notes
 
 ## Open questions
-The brief and the tickets are silent on these. Each says what the app does today.
-
-1. **Does a boat still hold an exemption once a looser limit admits her exempted figure?** Yes, since
-   it carries over, although it then gives her nothing. So only a measurer renames her, and a tighter
-   limit names her as losing it. It could instead end when it's no longer of any use.
-2. **Can an edit just before a ballot take a boat off it?** Yes. Her fresh figures aren't at stake,
-   so it opens. Her owner gives up their say and any exemption, but leaves one affected owner fewer,
-   which can tip the majority of the rest. Removing her does the same. Her earlier figures could
-   instead count for a week.
-3. **Can a member put off a ballot?** Yes, by entering figures that would be at stake, and again
-   after each confirmation. A measurer can remove the boat, and a secretary can disable the account.
+None.
 
 ## Rules that always hold
 
 ### Who may see and do what
 - A visitor, or someone who has joined and is waiting to be let in, sees nothing of the club and
   changes nothing in it.
-- A member sees every boat, ballot and vote. They register their own boats, propose limits and vote.
+- A member sees every boat, ballot and vote. They register their own boats, and propose limits and
+  vote in any class.
 - A secretary is a member who also lets people in, invites them and disables their accounts.
 - A measurer is a secretary who also closes ballots, corrects or removes any boat, and gives roles.
+- Only a measurer adds, renames or removes a class, or moves a boat to another.
 - Only secretaries and measurers see other people's email addresses.
+
+### Classes
+- Every boat is in exactly one class that exists. Her owner picks it when registering her.
+- A class's name has 1 to 40 characters, isn't blank, and differs from the others, ignoring case and
+  outer spaces.
+- A class is only removed if it has no boats, has never had a ballot, and isn't the last.
+- A new class has no limits.
+- Each limit, ballot and exemption belongs to one class. The rules below on those and on fresh
+  figures hold within a class, going by its boats and limits alone.
+- A ballot never changes another class's limits or exemptions, or whether a boat that's in another
+  class may race.
+
+### Moving
+- A move changes neither a boat's figures, their date nor their confirmation.
+- No move changes an exemption, or which boats and owners count on a ballot that has opened.
+- The whole move is refused if any of its boats has been removed or moved since it was shown, or
+  would stand otherwise than was shown.
+- An exemption does nothing for a boat in another class. She still holds it while she's away, and
+  it covers her again if she's moved back before it has ended.
+- A ballot freezes which boats are in its class. One that's moved out stays on it, her owner still
+  counts, and any exemption that she wins waits for her return. One that's moved in is treated like
+  one that was registered late.
 
 ### Boats
 - Nobody registers a boat in someone else's name, and a boat never changes hands.
 - Only a boat's owner or a measurer can change or remove her.
 - Only a measurer confirms figures. A confirmation covers those figures until they next change.
 - Only a measurer changes the name or sail number of a boat that holds an exemption, or is at stake
-  on an open ballot. Her owner can still change her figures, or remove her.
+  on an open ballot, in any class. Her owner can still change her figures, or remove her.
 - A new boat never has the id of one that a ballot or an exemption names, since exemptions go by id.
-- A boat may race if she meets each limit in force, or has an exemption from it that covers her.
+- A boat may race if she meets each limit of her class, or has an exemption from it that covers her.
 
 ### Names
 - No text that a member types changes how the text around it reads.
@@ -41,8 +55,8 @@ The brief and the tickets are silent on these. Each says what the app does today
 
 ### Ballots
 - Several ballots can be open, but only one on each measurement.
-- A ballot opens with every boat's measurements as they are at that moment. Neither they nor the
-  proposal ever change afterward.
+- A ballot opens with the measurements of every boat in its class, as they are at that moment.
+  Neither they nor the proposal ever change afterward.
 - A boat is *at stake* on a ballot if it lists her, or if she could join it by being let back in.
 - Figures are *fresh* for 168 hours after they're entered, unless a measurer entered them or has
   confirmed them. No ballot opens with fresh figures at stake. Freshness never changes who may race,
@@ -69,13 +83,21 @@ The brief and the tickets are silent on these. Each says what the app does today
 - An exemption carries over to a looser limit, and ends at a tighter one. A boat that was racing on
   it counts as newly excluded again.
 - The Propose screen and an open ballot name each registered boat that isn't on the ballot and whose
-  exemption would end, and her owner is warned beside the voting buttons.
+  exemption would end, whichever class she's in now. Her owner is warned beside the voting buttons.
 
 ## Other rules that a user would notice
 - Length is in whole millimeters, weight in grams and sail area in square centimeters, from 1 to
   99,999.
 - A limit is a maximum or a minimum for one measurement. A boat that's exactly on it meets it.
 - A limit can be loosened, but not repealed.
+- A boat still holds an exemption once a looser limit admits her exempted figure. So only a measurer
+  renames her, and a tighter limit names her as losing it.
+- A new club starts with one class, "General", which also has all that was saved before there were
+  classes. With only one class, nobody has to pick one.
+- Classes are listed alphabetically. Ballots have one run of numbers, and show their class's present
+  name.
+- Propose starts on the class of the member's earliest boat that's still registered, or else on the
+  first.
 - A proposal is refused if it's the limit already in force, or would put a minimum above a maximum.
 - A limit passes with more yes votes than no. There's no quorum or closing date.
 - Members see how each other voted.
@@ -92,8 +114,9 @@ The brief and the tickets are silent on these. Each says what the app does today
   of name or sail number neither gives a confirmation nor ends one, and nor does a change of role.
 - Figures that were saved before there were confirmations go by their date, whoever entered them.
 - A boat that's remeasured beyond her exemption can't race, until she's back within it.
-- An open ballot also lists the boats that have been added or removed since it opened, or whose
-  figure for its measurement has changed. It warns of any that it would put out with no exemption.
+- An open ballot also lists the boats of its class that have been added, removed, moved in or moved
+  out since it opened, or whose figure for its measurement has changed. It warns of any that it would
+  put out with no exemption.
 - Opening or closing a ballot is refused if its newly excluded boats, or its count, are no longer
   the ones that the person was shown. They can look again, and press again.
 - A crowded chart draws close boats as one marker with their count, and never groups boats from both

@@ -2,7 +2,7 @@
 
 A web app in which a model yacht club votes on measurement limits, and sees whose boats each would exclude.
 
-Members register their boats' length, weight and sail area. Any of them can slide a limit along a chart of the fleet, and open a ballot on it, which freezes every boat's measurements. It can't open while a boat that's at stake has fresh figures: ones under a week old that no measurer has confirmed. Members vote, and the measurer closes the ballot. If it passes, the newly excluded boats are exempt unless more than half of their owners voted yes. The fleet list says why each boat may race. [NOTES.md](NOTES.md) has the rules in full, and the questions that the brief left open.
+Members register their boats' length, weight and sail area. Any of them can slide a limit along a chart of the fleet, and open a ballot on it, which freezes every boat's measurements. It can't open while a boat that's at stake has fresh figures: ones under a week old that no measurer has confirmed. Members vote, and the measurer closes the ballot. If it passes, the newly excluded boats are exempt unless more than half of their owners voted yes. The fleet list says why each boat may race. [NOTES.md](NOTES.md) has the rules in full.
 
 ## Starting it
 
@@ -76,7 +76,9 @@ The compiler also checks that a saved vote can only be read by the rules or for 
 ## What it takes on trust
 The app can't see the hull, so the rules about fresh figures and names have limits.
 - **It trusts measurers.** One can enter or confirm any figures and rename any boat, even their own, and open a ballot at once. Measurers can demote or disable each other.
-- **It trusts figures that have stood for a week.** A member who enters false ones that far ahead gets a say and may get an exemption, unless a measurer corrects them. An edit that takes a boat off a ballot isn't held up at all (NOTES.md, question 2).
+- **It trusts figures that have stood for a week.** A member who enters false ones that far ahead gets a say and may get an exemption, unless a measurer corrects them.
+- **An edit just before a ballot can take a boat off it,** and so can removing her. Her fresh figures aren't at stake, so it opens. Her owner gives up their say and any exemption, but leaves one affected owner fewer, which can tip the majority of the rest.
+- **A member can put off a ballot** by entering figures that would be at stake, and again after each confirmation. A measurer can remove the boat, and a secretary can disable the account.
 - **It knows a boat only by her name, sail number and figures.** An owner can sail another hull under an exempt boat's name and number, and can rename a boat at any time before she's at stake. Only someone at the lake can tell.
 
 ## Finding your way
