@@ -159,6 +159,18 @@ test "a figure that's no good is explained as soon as it's typed" {
     tab.type("Limit", each("0", "100000", "10.5"))
     expect tab.is_visible("Enter a whole number from 1 to 99,999.")
     expect tab.is_disabled("Open the ballot")
+    expect not tab.has_text(css("main"), "would stop qualifying")
+  })
+}
+
+test "the key only names the limit in force if the figure would take its place" {
+  play(() => {
+    tab = sample_club().bo.open_tab("/propose")
+    for (typed, times) in [("1199", 1), ("1200", 0), ("1201", 1), ("10.5", 0)] {
+      tab.type("Limit", typed)
+      expect tab.count(css(".key", text: "In place of 1,200 mm")) == times
+      expect tab.count(css(".earlier-line")) == times
+    }
   })
 }
 

@@ -133,13 +133,14 @@ pub view FleetChart(
   live axis = axis_of(boats, book, limit)
   live markers = markers_for(boats, book, limit, listed_ids, @axis)
   live (start, end) = (@axis.percent(@axis.low), @axis.percent(@axis.high))
+  live earlier = if book.replaced_by(limit) is some(rule) and rule.limit != limit { rule.limit } else { none }
 
   <figure
     class="chart"
     aria-label="The fleet against a {limit.kind_text()} of {limit.amount_text()}"
   >
     <div class="water">
-      <LimitLines axis={@axis} limit={limit} earlier={book.replaced_by(limit)?.limit}/>
+      <LimitLines axis={@axis} limit={limit} earlier={@earlier}/>
       <Boats markers={@markers} measure={limit.measure}/>
     </div>
     <div
@@ -153,7 +154,7 @@ pub view FleetChart(
     </div>
     <FarOff markers={@markers} measure={limit.measure}/>
     <div style.margin-left="{@start}%" style.width="{@end - @start}%">children()</div>
-    <Legend markers={@markers} earlier={book.replaced_by(limit)?.limit}/>
+    <Legend markers={@markers} earlier={@earlier}/>
   </figure>
 }
 

@@ -96,7 +96,7 @@ view ProposeScreen(
     </div>
     <div class="columns top">
       <div class="stack wide roomy">
-        <Consequences excluded={@excluded} limit={@limit}/>
+        if @amount is not none { <Consequences excluded={@excluded} limit={@limit}/> }
         <LostExemptions boats={@losing} book={@fleet.rulebook} limit={@limit}/>
         <FreshBoats boats={@fresh} fleet={@fleet}/>
       </div>
