@@ -6,7 +6,7 @@ import server/backend { Tx, User }
 import ../share/count { Choice }
 import ../share/rulebook { Rulebook }
 import ./roles { Role }
-import ./state { Ballot, Boat, State }
+import ./state { Ballot, Boat, BoatClass, State }
 
 // Someone who has been let in. Only this module can make one, so whatever takes a Member is closed
 // to strangers.
@@ -27,10 +27,24 @@ fn admitted(id: Str, rank: Int) -> Member {
   Member { id, rank }
 }
 
+// ## Classes
+
+// Every class, by id.
+pub fn classes(db: State, _member: Member) -> Map<Text, BoatClass> { db.classes.by_id }
+
+// A screen may still show one that has been removed.
+pub fn class(db: State, _member: Member, id: Str) -> BoatClass {
+  db.classes.by_id.get(id) else fail calls.invalid("That class has been removed.")
+}
+
 // ## Boats
 
 // Every boat, by id.
 pub fn fleet(db: State, _member: Member) -> Map<Text, Boat> { db.fleet() }
+
+pub fn fleet_of(db: State, _member: Member, class_id: Str) -> Map<Text, Boat> {
+  db.fleet_of(class_id)
+}
 
 pub fn boat(db: State, _member: Member, id: Str) -> Boat {
   db.boats.get(id) else fail calls.not_found("That boat isn't on the register.")
@@ -66,7 +80,7 @@ pub fn boat_to_confirm(db: State, member: Member, id: Str) -> Boat {
 
 // ## Limits and ballots
 
-pub fn rulebook(db: State, _member: Member) -> Rulebook { db.rulebook }
+pub fn rulebook(db: State, _member: Member, class_id: Str) -> Rulebook { db.rulebook(class_id) }
 
 // Every ballot, by number.
 pub fn ballots(db: State, _member: Member) -> Map<Int, Ballot> { db.ballots.all().to_map() }

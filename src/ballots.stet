@@ -6,6 +6,7 @@ import ../share/rulebook { Rulebook }
 import ./access { Member }
 import ./account
 import ./boats { ListedBoat }
+import ./classes { ListedClass }
 import ./counting
 import ./late_changes { LateChange }
 import ./state { Ballot, Proposal, State, Status }
@@ -52,14 +53,14 @@ pub data PastBallot { number: Int, limit: Limit, proposer: Text, opened_at: Mome
 pub data Overview {
   open: List<ShownBallot> = [],
   past: List<PastBallot> = [],
-  rulebook: Rulebook,
+  classes: List<ListedClass>,
   has_boat: Bool,
 }
 
 export query overview(user: User, db: State) -> Overview {
   member = access.member(user)
   has_boat = access.fleet(db, member).any((_, boat) => boat.owner_id == member.id)
-  var all = Overview { rulebook: access.rulebook(db, member), has_boat }
+  var all = Overview { classes: classes.listed(db, member), has_boat }
   for number, ballot in access.ballots(db, member) {
     match ballot.status {
       :open => all.open.push(shown(db, member, number, ballot))
@@ -81,7 +82,7 @@ fn shown(db: State, member: Member, number: Int, ballot: Ballot) -> ShownBallot 
   (rulebook, count) = if ballot.status is :closed(closing) {
     (closing.rulebook, closing.count)
   } else {
-    in_force = access.rulebook(db, member)
+    in_force = access.rulebook(db, member, proposal.class_id)
     (in_force, counting.count(in_force, proposal, votes))
   }
 
@@ -102,7 +103,7 @@ fn shown(db: State, member: Member, number: Int, ballot: Ballot) -> ShownBallot 
       []
     },
     losing_exemptions: if ballot.status is :open {
-      losing_exemptions(db, member, proposal.limit, excluded_ids)
+      losing_exemptions(db, member, rulebook, proposal.limit, excluded_ids)
     } else {
       []
     },
@@ -111,14 +112,15 @@ fn shown(db: State, member: Member, number: Int, ballot: Ballot) -> ShownBallot 
   }
 }
 
-// This goes by today's register, since a boat that has been removed has nothing left to lose.
+// This goes by today's register, since a boat that has been removed has nothing left to lose. One
+// that's away in another class still has.
 fn losing_exemptions(
   db: State,
   member: Member,
+  book: Rulebook,
   limit: Limit,
   excluded_ids: Set<Text>,
 ) -> List<ListedBoat> {
-  book = access.rulebook(db, member)
   losing = access.fleet(db, member).filter((id, _) => {
     not excluded_ids.has(id) and book.exemption_ended_by(limit, id) is not none
   })

@@ -2,10 +2,10 @@
 import calls { Edit, Seen }
 import server/backend { Tx, User }
 import ../share/measurements { Measurements }
-import ../share/rulebook { Rulebook }
 import ../share/typed_text { isolated, without_controls }
 import ./access { Member }
 import ./account
+import ./classes { ListedClass }
 import ./roles { Role }
 import ./state { Boat, Confirmation, State }
 
@@ -23,6 +23,7 @@ pub data ListedBoat {
   name: Text,
   sail_number: Text,
   details: Details,
+  class_id: Text,
   owner_id: Text,
   owner: Text,
   is_mine: Bool,
@@ -42,6 +43,7 @@ fn describe(db: State, member: Member, id: Str, boat: Boat) -> ListedBoat {
     name: isolated(boat.name),
     sail_number: isolated(boat.sail_number),
     details: details_of(boat),
+    class_id: boat.class_id,
     owner_id: boat.owner_id,
     owner: account.name_of(db, boat.owner_id),
     is_mine: boat.owner_id == member.id,
@@ -59,21 +61,21 @@ pub fn listed(db: State, member: Member, boats: Map<Text, Boat>) -> List<ListedB
   boats.map((id, boat) => describe(db, member, id, boat))
 }
 
-// The boats come with the rulebook, so that the page never judges them by an older one.
-pub data Register { boats: List<ListedBoat>, rulebook: Rulebook, may_confirm: Bool }
+// The boats come with the classes, so that the page never judges them by older limits.
+pub data Register { boats: List<ListedBoat>, classes: List<ListedClass>, may_confirm: Bool }
 
 export query fleet(user: User, db: State) -> Register {
   member = access.member(user)
   Register {
     boats: listed(db, member, access.fleet(db, member)),
-    rulebook: access.rulebook(db, member),
+    classes: classes.listed(db, member),
     may_confirm: access.may_confirm(member),
   }
 }
 
 pub data BoatPage {
   boat: ListedBoat,
-  rulebook: Rulebook,
+  classes: List<ListedClass>,
   may_change: Bool,
   may_rename: Bool,
   may_confirm: Bool,
@@ -84,7 +86,7 @@ export query page(user: User, db: State, id: Text) -> BoatPage {
   boat = access.boat(db, member, id)
   BoatPage {
     boat: describe(db, member, id, boat),
-    rulebook: access.rulebook(db, member),
+    classes: classes.listed(db, member),
     may_change: access.may_change(member, boat),
     may_rename: access.may_rename(db, member, id),
     may_confirm: access.may_confirm(member),

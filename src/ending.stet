@@ -13,8 +13,13 @@ pub data Tally { number: Int, count: Count, excluded_ids: Set<Text> }
 spec fn is_current(db: State, tally: Tally) -> Bool {
   db.ballots.row(tally.number) is some(ballot)
     and ballot.status is :open
-    and tally.count == counting.count(db.rulebook, ballot.proposal, db.votes_on(tally.number))
-    and tally.excluded_ids == counting.newly_excluded_ids(db.rulebook, ballot.proposal)
+    and tally.count == counting.count(
+      db.rulebook(ballot.proposal.class_id),
+      ballot.proposal,
+      db.votes_on(tally.number),
+    )
+    and tally.excluded_ids
+      == counting.newly_excluded_ids(db.rulebook(ballot.proposal.class_id), ballot.proposal)
 }
 
 export mutation close(edit db: State, edit tx: Tx, seen: Seen<Tally>) {
@@ -30,7 +35,7 @@ export mutation close(edit db: State, edit tx: Tx, seen: Seen<Tally>) {
 
   (member, number) = (access.acting_member(tx), seen.value.number)
   proposal = access.ballot_for(db, member, number, :close).proposal
-  book = access.rulebook(db, member)
+  book = access.rulebook(db, member, proposal.class_id)
 
   count = counting.count(book, proposal, access.votes(db, member, number))
   seen.check_unchanged(
@@ -38,7 +43,9 @@ export mutation close(edit db: State, edit tx: Tx, seen: Seen<Tally>) {
     message: "The count has just changed. Check it, and close the ballot again.",
   )
 
-  db.rulebook = counting.enact(book, number, proposal, count)
+  edit class =
+    db.classes.by_id.get(proposal.class_id) else panic("a ballot's class is never removed")
+  class.rulebook = counting.enact(book, number, proposal, count)
   closing = Closing { at: tx.now, measurer_id: member.id, rulebook: book, count }
   db.ballots.put(number, Ballot { proposal, status: :closed(closing) })
 }

@@ -3,6 +3,7 @@ import server/scenarios { TestClient, kill, start }
 import ../share/limits { max_length, min_weight }
 import ./account { signed_in }
 import ./boats { add_boat, remove_boat, set_length }
+import ./classes { rulebook_of }
 import ./main { play }
 import ./people { invited, new_member }
 import ./proposing { proposal }
@@ -27,8 +28,11 @@ pub fn close_ballot(number: Int) {
 // The names of the boats that may race today.
 pub fn racing(member: TestClient) -> List<Text> {
   register = member.send(Server.boats.fleet())
+  books = Map.of(register.classes, class => (class.id, class.rulebook))
   register.boats
-    .filter(boat => register.rulebook.may_race(boat.id, boat.details.measurements))
+    .filter(
+      boat => (books.get(boat.class_id) else never).may_race(boat.id, boat.details.measurements)
+    )
     .map(boat => Text(boat.details.name))
 }
 
@@ -151,7 +155,7 @@ test "its proposer can withdraw a ballot until someone else has voted" with scen
     }
 
     ann.send(Server.ending.withdraw(1))
-    expect ann.send(Server.boats.fleet()).rulebook.rules.is_empty()
+    expect rulebook_of(ann).rules.is_empty()
 
     expect ann.send(proposal(max_length(1_000))) == 2
     bo.send(Server.voting.vote(2, :no))

@@ -4,6 +4,7 @@ import server/scenarios { TestClient, day, kill, minute, move_clock, start, wait
 import ../share/limits { Limit, max_length, max_weight }
 import ./boats { confirm_boat, details, set_length, set_name, set_weight }
 import ./ending { close_ballot, racing }
+import ./classes { rulebook_of }
 import ./main { play }
 import ./sample_club { boat_id, cast, open_ballot, three_owners }
 import ./voting { count_of }
@@ -45,7 +46,7 @@ test "an edit just before a ballot can't make its proposer an affected owner" {
     count = count_of(club.cy, number)
     expect (count.boats, count.owners, count.owners_for) == (2, 2, 1)
     expect racing(club.cy) == ["Osprey", "Tern", "Wren"]
-    rules = club.cy.send(Server.boats.fleet()).rulebook.rules
+    rules = rulebook_of(club.cy).rules
     expect rules[0].exemptions.map((_, held) => Int(held.figure)) == [1_100, 1_100]
   })
 }

@@ -1,18 +1,22 @@
 // What's true of all the saved rows at all times, and the tests of it behind `State.invariants`.
 import ../share/limits { Limit }
 import ../share/rulebook { Rulebook }
-import ./state { State }
+import ./state { ClassLimit, State }
 
 // ## What holds
 
 pub spec fn hold(state: State) -> Bool {
   opaque
-  kinds_differ(state.rulebook)
-    and (every rule in state.rulebook.rules { fits(state.rulebook, rule.limit) })
+  (every _, class in state.classes.by_id {
+    kinds_differ(class.rulebook)
+      and every rule in class.rulebook.rules { fits(class.rulebook, rule.limit) }
+  })
     and every number: Int {
       if state.open_limit(number) is some(proposed) {
-        fits(state.rulebook, proposed) and every other: Int {
-          other == number or state.open_limit(other)?.measure != proposed.measure
+        fits(state.rulebook(proposed.class_id), proposed.limit) and every other: Int {
+          if other != number and state.open_limit(other) is some(rival) {
+            rival.class_id != proposed.class_id or rival.limit.measure != proposed.limit.measure
+          }
         }
       }
     }
@@ -43,15 +47,14 @@ pub proof fn new_state_is_valid() { claim hold(State {}) }
 
 // ## The tests
 
-pub proof fn tests_are_exact(state: State, open_limits: Map<Int, Limit>) {
+pub proof fn tests_are_exact(state: State, open_limits: Map<Int, ClassLimit>) {
   require every number: Int { open_limits.get(number) == state.open_limit(number) }
 
-  spec book = state.rulebook
   claim hold(state)
-    == (one_limit_of_each_kind(book)
-      and limits_can_all_be_met(book)
+    == (state.classes.by_id.all((_, class) => one_limit_of_each_kind(class.rulebook))
+      and state.classes.by_id.all((_, class) => limits_can_all_be_met(class.rulebook))
       and one_ballot_on_each_measure(open_limits)
-      and proposals_can_be_met(book, open_limits))
+      and proposals_can_be_met(state, open_limits))
 }
 
 pub fn one_limit_of_each_kind(book: Rulebook) -> Bool {
@@ -67,17 +70,19 @@ pub fn limits_can_all_be_met(book: Rulebook) -> Bool {
   book.rules.all(rule => can_be_met(book, rule.limit))
 }
 
-pub fn one_ballot_on_each_measure(open_limits: Map<Int, Limit>) -> Bool {
-  open_limits.all((number, limit) => {
-    open_limits.all(
-      (other_number, other) => other_number == number or other.measure != limit.measure
-    )
+pub fn one_ballot_on_each_measure(open_limits: Map<Int, ClassLimit>) -> Bool {
+  open_limits.all((number, open) => {
+    open_limits.all((other_number, other) => {
+      other_number == number
+        or other.limit.measure != open.limit.measure
+        or other.class_id != open.class_id
+    })
   })
 }
 
 // A proposal is only tested when it's made, so it has to stay possible until its ballot ends.
-pub fn proposals_can_be_met(book: Rulebook, open_limits: Map<Int, Limit>) -> Bool {
-  open_limits.all((_, limit) => can_be_met(book, limit))
+pub fn proposals_can_be_met(state: State, open_limits: Map<Int, ClassLimit>) -> Bool {
+  open_limits.all((_, open) => can_be_met(state.rulebook(open.class_id), open.limit))
 }
 
 fn can_be_met(book: Rulebook, limit: Limit) -> Bool {

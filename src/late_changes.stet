@@ -21,7 +21,8 @@ pub data LateChange {
 
 pub fn since(db: State, member: Member, proposal: Proposal) -> List<LateChange> {
   (limit, frozen) = (proposal.limit, proposal.fleet)
-  (today, book) = (access.fleet(db, member), access.rulebook(db, member))
+  today = access.fleet_of(db, member, proposal.class_id)
+  book = access.rulebook(db, member, proposal.class_id)
   at_best = counting.with_exemptions(book.rule_for(limit), counting.newly_excluded(book, proposal))
 
   var every_boat = copy frozen

@@ -5,6 +5,7 @@ import ../share/limits { Limit, max_length, max_sail_area, min_weight }
 import ./account { signed_in }
 import ./boats { add_confirmed, details, remove_boat, set_length, set_sail_area }
 import ./ending { close_ballot }
+import ./classes { rulebook_of }
 import ./main { play }
 import ./people { new_member }
 import ./sample_club { Trio, boat_id, cast, open_ballot }
@@ -72,7 +73,7 @@ test "a boat is named and her owner warned just when the ballot then takes her e
 
     cast(3, :yes, [copy club.ann, copy club.bo])
     close_ballot(3)
-    times = if club.bo.send(Server.boats.fleet()).rulebook.holds_exemption(heron) { 0 } else { 1 }
+    times = if rulebook_of(club.bo).holds_exemption(heron) { 0 } else { 1 }
     expect [proposed, listed, warned, flagged] == [times; 4]
   })
 }

@@ -11,25 +11,33 @@ import ./state { Ballot, Proposal, State }
 
 pub type Reason = state.Reason
 
-// A limit, and the ids of the boats that its proposer was shown it would newly exclude.
-pub data Preview { limit: Limit, excluded_ids: Set<Text> }
+// A limit for a class, and the ids of the boats that its proposer was shown it would newly exclude.
+pub data Preview { class_id: Text, limit: Limit, excluded_ids: Set<Text> }
 
 spec fn may_open(db: State, preview: Preview, now: Now) -> Bool {
-  db.rulebook.objection_to(preview.limit) is none
-    and (every number: Int { db.open_limit(number)?.measure != preview.limit.measure })
-    and (every id, boat in db.fleet() {
-      not (boat.is_fresh(now) and db.rulebook.newly_bars(preview.limit, id, boat.measurements))
+  (book, fleet) = (db.rulebook(preview.class_id), db.fleet_of(preview.class_id))
+  db.has_class(preview.class_id)
+    and book.objection_to(preview.limit) is none
+    and (every number: Int {
+      if db.open_limit(number) is some(open) {
+        open.class_id != preview.class_id or open.limit.measure != preview.limit.measure
+      }
     })
-    and preview.excluded_ids == counting.excluded_ids(db.rulebook, preview.limit, db.fleet())
+    and (every id, boat in fleet {
+      not (boat.is_fresh(now) and book.newly_bars(preview.limit, id, boat.measurements))
+    })
+    and preview.excluded_ids == counting.excluded_ids(book, preview.limit, fleet)
 }
 
 // Returns the ballot's number.
 export mutation propose(edit db: State, edit tx: Tx, seen: Seen<Preview>, reason: Reason) -> Int {
   claim succeeds == (old tx.role >= Role.member.rank and may_open(old db, seen.value, old tx.now))
 
-  // The ballot is on the limit that was sent, and lists the boats that its proposer was shown.
+  // The ballot is on the class and limit that were sent, and lists the boats that its proposer was
+  // shown.
   claim if succeeds {
     db.ballots.row(result) is some(opened)
+      and opened.proposal.class_id == seen.value.class_id
       and opened.proposal.limit == seen.value.limit
       and opened.proposal.listed_ids == seen.value.excluded_ids
       and opened.proposal.reason == reason
@@ -37,12 +45,17 @@ export mutation propose(edit db: State, edit tx: Tx, seen: Seen<Preview>, reason
   }
 
   member = access.acting_member(tx)
-  (limit, fleet, book) = (seen.value.limit, access.fleet(db, member), access.rulebook(db, member))
+  (class_id, limit) = (seen.value.class_id, seen.value.limit)
+  (book, fleet) =
+    (access.class(db, member, class_id).rulebook, access.fleet_of(db, member, class_id))
   if book.objection_to(limit) is some(objection) { fail calls.invalid(objection) }
 
   // Two ballots on one measurement could overturn or contradict each other.
-  if open_by_measure(db, member).get(limit.measure) is some(rival) {
-    fail calls.invalid("Ballot {rival} on {limit.measure.noun} is open, and has to end first.")
+  if open_now(db, member).first_where(it => it.class_id == class_id and it.measure == limit.measure)
+      is some(rival) {
+    fail calls.invalid(
+      "Ballot {rival.number} on {limit.measure.noun} is open, and has to end first."
+    )
   }
 
   // The proposer picks the moment of the freeze, so they could otherwise edit a boat to suit it.
@@ -56,7 +69,7 @@ export mutation propose(edit db: State, edit tx: Tx, seen: Seen<Preview>, reason
 
   listed_ids = counting.excluded_ids(book, limit, fleet)
   seen.check_unchanged(
-    Preview { limit, excluded_ids: listed_ids },
+    Preview { class_id, limit, excluded_ids: listed_ids },
     message: "The boats that would be out have just changed. Check the list, and try again.",
   )
 
@@ -69,6 +82,7 @@ export mutation propose(edit db: State, edit tx: Tx, seen: Seen<Preview>, reason
     fleet,
     listed_ids,
     rulebook: book,
+    class_id,
   }
 
   db.ballots.insert(number, Ballot { proposal, status: :open })
@@ -89,13 +103,18 @@ export query time(user: User, now: Now) -> Moment {
   now
 }
 
-// The number of the ballot that's open on each measurement that has one.
-export query open_ballots(user: User, db: State) -> Map<Measure, Int> {
-  open_by_measure(db, access.member(user))
+pub data OpenBallot { number: Int, class_id: Text, measure: Measure }
+
+export query open_ballots(user: User, db: State) -> List<OpenBallot> {
+  open_now(db, access.member(user))
 }
 
-fn open_by_measure(db: State, member: Member) -> Map<Measure, Int> {
-  Map.of_pairs(
-    access.open_ballots(db, member).map((number, ballot) => (ballot.proposal.limit.measure, number))
-  )
+fn open_now(db: State, member: Member) -> List<OpenBallot> {
+  access.open_ballots(db, member).map((number, ballot) => {
+    OpenBallot {
+      number,
+      class_id: ballot.proposal.class_id,
+      measure: ballot.proposal.limit.measure,
+    }
+  })
 }

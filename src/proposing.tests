@@ -5,10 +5,19 @@ import ../share/limits { max_length, min_length, min_weight }
 import ./boats { add_boat }
 import ./main { play }
 import ./people { new_member }
+import ./state { general_id }
 
 // The call from a page that shows `excluded_ids` as the boats that would be out.
-pub fn proposal(limit: Limit, excluded_ids: List<Text> = [], reason: Str = "") -> ExportCall<Int> {
-  Server.proposing.propose(Seen.of(Preview { limit, excluded_ids: Set.of(excluded_ids) }), reason)
+pub fn proposal(
+  limit: Limit,
+  excluded_ids: List<Text> = [],
+  reason: Str = "",
+  class_id: Str = general_id,
+) -> ExportCall<Int> {
+  Server.proposing.propose(
+    Seen.of(Preview { class_id, limit, excluded_ids: Set.of(excluded_ids) }),
+    reason,
+  )
 }
 
 test "a proposal is refused if it would exclude a boat that its proposer wasn't shown"

@@ -78,7 +78,7 @@ fn is_on_record(state: State, boat_id: Str) -> Bool {
     if row.read(ballot => ballot.proposal.fleet.has(boat_id)) { return true }
   }
 
-  state.rulebook.holds_exemption(boat_id)
+  state.holds_exemption(boat_id)
 }
 
 // ## Ballots
@@ -88,12 +88,12 @@ pub fn ballots_open_on_the_real_fleet(before: State, after: State, tx: Tx) -> Bo
     if old_ballot is not none { return true }
     ballot = new_ballot else return true
     proposal = ballot.proposal
+    book = before.rulebook(proposal.class_id)
     ballot.status is :open
       and proposal.proposer_id == tx.user_id
-      and proposal.fleet == before.fleet()
-      and proposal.rulebook == before.rulebook
-      and proposal.listed_ids
-        == counting.excluded_ids(before.rulebook, proposal.limit, proposal.fleet)
+      and proposal.fleet == before.fleet_of(proposal.class_id)
+      and proposal.rulebook == book
+      and proposal.listed_ids == counting.excluded_ids(book, proposal.limit, proposal.fleet)
   })
 }
 
@@ -101,8 +101,9 @@ pub fn ballots_open_on_settled_figures(before: State, after: State, tx: Tx) -> B
   after.ballots.all_changes(before.ballots, (_, old_ballot, new_ballot) => {
     if old_ballot is not none { return true }
     proposal = new_ballot?.proposal else return true
+    book = before.rulebook(proposal.class_id)
     proposal.fleet.all((id, boat) => {
-      not (boat.is_fresh(tx.now) and counting.is_at_stake(before.rulebook, proposal, id))
+      not (boat.is_fresh(tx.now) and counting.is_at_stake(book, proposal, id))
     })
   })
 }
@@ -135,20 +136,29 @@ pub fn results_follow_the_votes(before: State, after: State) -> Bool {
   after.ballots.all_changes(before.ballots, (number, _, new_ballot) => {
     ballot = new_ballot else return true
     :closed(closing) = ballot.status else return true
-    count = counting.count(before.rulebook, ballot.proposal, before.votes_on(number))
+    book = before.rulebook(ballot.proposal.class_id)
+    count = counting.count(book, ballot.proposal, before.votes_on(number))
     closing.count == count
-      and closing.rulebook == before.rulebook
-      and after.rulebook == counting.enact(before.rulebook, number, ballot.proposal, count)
+      and closing.rulebook == book
+      and after.rulebook(ballot.proposal.class_id)
+        == counting.enact(book, number, ballot.proposal, count)
   })
 }
 
-// If a ballot does close, the rule above says exactly what the rulebook becomes.
-pub fn rulebook_changes_by_ballot(before: State, after: State) -> Bool {
-  none_closed = after.ballots.all_changes(before.ballots, (_, _, ballot) => {
-    ballot?.status is not some(:closed(_))
-  })
+// If one of a class's ballots does close, the rule above says exactly what its rulebook becomes.
+pub fn rulebooks_change_by_their_own_ballots(before: State, after: State) -> Bool {
+  before.classes.by_id.all((id, _) => is_kept_or_voted_on(before, after, id))
+    and after.classes.by_id.all(
+      (id, _) => before.has_class(id) or is_kept_or_voted_on(before, after, id)
+    )
+}
 
-  not none_closed or after.rulebook == before.rulebook
+fn is_kept_or_voted_on(before: State, after: State, class_id: Str) -> Bool {
+  after.rulebook(class_id) == before.rulebook(class_id)
+    or not after.ballots.all_changes(before.ballots, (_, _, new_ballot) => {
+      ballot = new_ballot else return true
+      ballot.proposal.class_id != class_id or ballot.status is not :closed(_)
+    })
 }
 
 // ## Votes

@@ -5,9 +5,11 @@ import ../share/limits { Limit, max_length }
 import ../share/measurements { Measurements }
 import ./account { signed_in }
 import ./boats { Details, add_confirmed, details }
+import ./classes { rulebook_of }
 import ./ending { close_ballot }
 import ./people { new_member }
 import ./proposing { proposal }
+import ./state { general_id }
 import ./voting
 
 pub data Club {
@@ -68,13 +70,18 @@ fn add(owner: TestClient, name: Str, sail_number: Str, length: Int, weight: Int,
 }
 
 // Proposes a limit as a page that's up to date would, and returns the ballot's number.
-pub fn open_ballot(member: TestClient, limit: Limit, reason: Str = "") -> Int {
-  register = member.send(Server.boats.fleet())
-  excluded = register.boats.filter(boat => {
-    register.rulebook.newly_excludes(limit, boat.id, boat.details.measurements)
+pub fn open_ballot(
+  member: TestClient,
+  limit: Limit,
+  reason: Str = "",
+  class_id: Str = general_id,
+) -> Int {
+  book = rulebook_of(member, class_id)
+  excluded = member.send(Server.boats.fleet()).boats.filter(boat => {
+    boat.class_id == class_id and book.newly_excludes(limit, boat.id, boat.details.measurements)
   })
 
-  member.send(proposal(limit, excluded.map(boat => boat.id), reason))
+  member.send(proposal(limit, excluded.map(boat => boat.id), reason, class_id))
 }
 
 pub fn cast(number: Int, choice: Choice, voters: [TestClient]) {

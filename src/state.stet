@@ -23,6 +23,28 @@ pub type BoatName = Text
 
 pub type SailNumber = Text where it.char_count() <= 12, "Keep the sail number to 12 characters."
 
+pub type ClassName = Text
+  where not it.is_blank() and it.char_count() <= 40, "Enter a name of up to 40 characters."
+
+pub data BoatClass { name: ClassName, rulebook: Rulebook = Rulebook {} }
+
+// The class that a club starts with. All that was saved before there were classes belongs to it.
+pub const general_id = "general"
+
+// These aren't a table, since one can't start with a row in it.
+pub data Classes { by_id: Map<Text, BoatClass> }
+
+pub Classes is store.Row {
+  version = 2
+  fn upgrade(take old: Rulebook) -> Classes { only_general(old) }
+}
+
+fn only_general(take rulebook: Rulebook) -> Classes {
+  var by_id = Map<Text, BoatClass>()
+  by_id[general_id] = BoatClass { name: "General", rulebook }
+  Classes { by_id }
+}
+
 // A measurer's word for a boat's figures, given by entering them or by confirming them later.
 pub data Confirmation { measurer_id: Text, at: Moment }
 
@@ -34,6 +56,7 @@ pub data Boat {
   measured_at: Moment,  // when those figures were entered
   measured_by_id: Text,
   confirmation: Confirmation? = none,  // It ends when the figures change.
+  class_id: Text = general_id,
 }
 
 // When her figures will have stood for a week, or none if a measurer has confirmed them.
@@ -50,8 +73,9 @@ pub fn Boat.is_fresh(self, now: Now) -> Bool {
 
 pub type Reason = Text where it.char_count() <= 1_000, "Keep the reason to 1,000 characters."
 
-// All that's fixed when a ballot opens. `fleet` is a copy of every boat, by id, `listed_ids` is
-// those of them that the limit newly excluded then, and `rulebook` is the one that was in force.
+// All that's fixed when a ballot opens. `fleet` is a copy of every boat in its class, by id,
+// `listed_ids` is those of them that the limit newly excluded then, and `rulebook` is the one that
+// was in force for the class.
 pub data Proposal {
   proposer_id: Text,
   limit: Limit,
@@ -62,6 +86,7 @@ pub data Proposal {
   // A ballot that an earlier release opened may not have these.
   listed_ids: Set<Text> = Set(),
   rulebook: Rulebook? = none,
+  class_id: Text = general_id,
 }
 
 // `rulebook` is the one that the ballot was counted against, before its own limit went in.
@@ -79,7 +104,21 @@ pub type State {
 
   // By ballot number and voter id. These would hurt most to leak outside the club.
   pub votes: store.Table<(Int, Text), Private<Choice>> = store.Table(),
-  pub rulebook: Rulebook = Rulebook {},
+  pub classes: Classes = only_general(Rulebook {}),
+}
+
+pub fn State.has_class(self, class_id: Str) -> Bool { @classes.by_id.has(class_id) }
+
+const no_limits = Rulebook {}
+
+// A class has no limits before it's added, or after it's removed.
+pub fn State.rulebook(self, class_id: Str) -> read Rulebook {
+  if @classes.by_id.get(class_id) is some(class) { class.rulebook } else { no_limits }
+}
+
+// In any class, whether or not she's in it now.
+pub fn State.holds_exemption(self, boat_id: Str) -> Bool {
+  @classes.by_id.any((_, class) => class.rulebook.holds_exemption(boat_id))
 }
 
 // Every boat as she is now, by id.
@@ -87,6 +126,14 @@ pub fn State.fleet(self) -> Map<Text, Boat> {
   claim every id: Text { result.get(id) == @boats.row(id) }
 
   @boats.all().to_map()
+}
+
+pub fn State.fleet_of(self, class_id: Str) -> Map<Text, Boat> {
+  claim every id: Text {
+    result.get(id) == if @boats.row(id)?.class_id == class_id { @boats.row(id) } else { none }
+  }
+
+  @fleet().filter((_, boat) => boat.class_id == class_id)
 }
 
 // One ballot's votes, by voter id. A claim in main.stet limits who may call this.
@@ -120,54 +167,60 @@ pub fn State.others_have_voted(self, number: Int, member_id: Str) -> Bool {
   @votes.count_under(number) > own_votes
 }
 
+pub data ClassLimit { class_id: Text, limit: Limit }
+
+fn limit_if_open(ballot: Ballot) -> ClassLimit? {
+  if ballot.status is not :open { return none }
+  ClassLimit { class_id: ballot.proposal.class_id, limit: ballot.proposal.limit }
+}
+
 // The limit that each open ballot proposes, by ballot number.
-pub fn State.open_limits(self) -> Map<Int, Limit> {
+pub fn State.open_limits(self) -> Map<Int, ClassLimit> {
   claim every number: Int { result.get(number) == @open_limit(number) }
 
-  var limits = Map<Int, Limit>()
+  var limits = Map<Int, ClassLimit>()
   for row in @ballots.all() {
     invariant every number: Int {
       limits.get(number) == if _rest.rows_left().has(number) { none } else { @open_limit(number) }
     }
 
-    limit =
-      row.read(ballot => if ballot.status is :open { some(ballot.proposal.limit) } else { none })
-    if limit is some(proposed) { limits[row.key()] = proposed }
+    if row.read(limit_if_open) is some(proposed) { limits[row.key()] = proposed }
   }
 
   limits
 }
 
-pub spec fn State.open_limit(self, number: Int) -> Limit? {
-  ballot = try @ballots.row(number)
-  if ballot.status is :open { ballot.proposal.limit } else { none }
+pub spec fn State.open_limit(self, number: Int) -> ClassLimit? {
+  limit_if_open(try @ballots.row(number))
 }
 
 // Whether a boat holds an exemption, or could get one from a ballot that's open.
 pub fn State.is_exempt_or_at_stake(self, boat_id: Str) -> Bool {
   claim result
-    == (@rulebook.holds_exemption(boat_id) or any number: Int {
-      @ballots.row(number) is some(ballot) and puts_at_stake(ballot, @rulebook, boat_id)
+    == (@holds_exemption(boat_id) or any number: Int {
+      @ballots.row(number) is some(ballot) and @puts_at_stake(ballot, boat_id)
     })
 
   for row in @ballots.all() {
     invariant every number: Int {
       if @ballots.row(number) is some(ballot) and not _rest.rows_left().has(number) {
-        not puts_at_stake(ballot, @rulebook, boat_id)
+        not @puts_at_stake(ballot, boat_id)
       }
     }
 
-    if row.read(ballot => puts_at_stake(ballot, @rulebook, boat_id)) { return true }
+    if row.read(ballot => @puts_at_stake(ballot, boat_id)) { return true }
   }
 
-  @rulebook.holds_exemption(boat_id)
+  @holds_exemption(boat_id)
 }
 
-fn puts_at_stake(ballot: Ballot, book: Rulebook, boat_id: Str) -> Bool {
-  ballot.status is :open and counting.is_at_stake(book, ballot.proposal, boat_id)
+fn State.puts_at_stake(self, ballot: Ballot, boat_id: Str) -> Bool {
+  ballot.status is :open
+    and counting.is_at_stake(@rulebook(ballot.proposal.class_id), ballot.proposal, boat_id)
 }
 
-pub State is store.Tables
+// The classes took the place of the club's one rulebook.
+pub State is store.Tables { classes as "rulebook" }
 
 pub const database = saved_state.Database<State>.new()
 
@@ -190,7 +243,7 @@ pub State is saved_state.Stored {
   // has the prover show that no mutation breaks its rule, including any that's added later.
   fn rules(before: State, after: State, edit tx: saved_state.Tx) {
     // A new table won't compile until it's listed here, as a reminder to give it a rule.
-    State { names: _, boats: _, ballots: _, votes: _, rulebook: _ } = after
+    State { names: _, boats: _, ballots: _, votes: _, classes: _ } = after
 
     own_names = rules.names_are_their_own(before, after, tx)
     tx.guard_rule("only staff can set someone else's name", own_names)
@@ -251,8 +304,9 @@ pub State is saved_state.Stored {
     kept_results = tx.keeps_rule("a ballot's result is what its votes say", results)
     proved require kept_results
 
-    by_ballot = rules.rulebook_changes_by_ballot(before, after)
-    kept_by_ballot = tx.keeps_rule("limits and exemptions only change by a ballot", by_ballot)
+    by_ballot = rules.rulebooks_change_by_their_own_ballots(before, after)
+    kept_by_ballot =
+      tx.keeps_rule("limits and exemptions only change by their class's ballots", by_ballot)
     proved require kept_by_ballot
 
     // So no mutation is ever refused by `invariants`. Only tests skip proofs (see package.stet).
@@ -263,19 +317,22 @@ pub State is saved_state.Stored {
 
   // This runs after every change too, and at a start on rows that another release saved.
   fn invariants(before: State, after: State, edit checks: saved_state.Checks) {
-    (book, open_limits) = (after.rulebook, after.open_limits())
+    open_limits = after.open_limits()
     checks.guard_rule(
       "there's one limit of each kind at most",
-      invariants.one_limit_of_each_kind(book),
+      after.classes.by_id.all((_, class) => invariants.one_limit_of_each_kind(class.rulebook)),
     )
-    checks.guard_rule("a minimum never exceeds its maximum", invariants.limits_can_all_be_met(book))
+    checks.guard_rule(
+      "a minimum never exceeds its maximum",
+      after.classes.by_id.all((_, class) => invariants.limits_can_all_be_met(class.rulebook)),
+    )
     checks.guard_rule(
       "one ballot at most is open on a measurement",
       invariants.one_ballot_on_each_measure(open_limits),
     )
     checks.guard_rule(
       "no open ballot contradicts a limit in force",
-      invariants.proposals_can_be_met(book, open_limits),
+      invariants.proposals_can_be_met(after, open_limits),
     )
     proof invariants.tests_are_exact(after, open_limits)
     proved require if invariants.hold(before) and checks.have_passed() { invariants.hold(after) }

@@ -61,6 +61,11 @@ fn cast(edit club: State, number: Int, voter_id: Str, choice: Choice = :yes) {
   club.votes.put((number, voter_id), Private(voter_id, choice))
 }
 
+fn set_rulebook(edit club: State, rulebook: Rulebook, class_id: Str = general_id) {
+  edit class = club.classes.by_id.get(class_id) else never
+  class.rulebook = rulebook
+}
+
 fn edit_ballot(edit club: State, make_edit: fn(edit Ballot)) {
   _ = club.ballots.update(1, make_edit)
 }
@@ -129,9 +134,13 @@ fn club_owning(
   limit: Limit = min_weight(4_000),
   status: Status = :open,
 ) -> State {
-  var club = State { rulebook: exempting_osprey(1_000) }
+  var club = State { classes: only_general(exempting_osprey(1_000)) }
   club.boats.put(id, boat)
-  club.ballots.put(1, Ballot { proposal: proposal_of(limit, club.fleet(), club.rulebook), status })
+  club.ballots.put(1, Ballot {
+    proposal: proposal_of(limit, club.fleet(), club.rulebook(general_id)),
+    status,
+  })
+
   club
 }
 
@@ -170,7 +179,7 @@ test "a new boat never takes a removed boat's id" {
   rule = "a new boat never takes an id that a ballot or an exemption has"
   var on_a_ballot = sample_club()
   on_a_ballot.boats.remove("osprey")
-  before = each(on_a_ballot, State { rulebook: exempting_osprey(1_000) })
+  before = each(on_a_ballot, State { classes: only_general(exempting_osprey(1_000)) })
   expect broken_by("ann", before: before, club => club.boats.put("osprey", boat_of("ann"))) == rule
   expect broken_by("ann", before: before, club => club.boats.put("tern", boat_of("ann"))) is none
 }
@@ -195,9 +204,9 @@ test "a ballot opens on the fleet as it is, in its proposer's name" {
 
 // Bo opens a ballot on `limit`, in a club that has only `boat`, and a maximum length of 990 mm.
 fn broken_by_opening(limit: Limit, boat: Boat) -> Text? {
-  var before = State { rulebook: exempting_osprey(1_000) }
+  var before = State { classes: only_general(exempting_osprey(1_000)) }
   before.boats.put("tern", boat)
-  proposal = proposal_of(limit, before.fleet(), before.rulebook)
+  proposal = proposal_of(limit, before.fleet(), before.rulebook(general_id))
   broken_by("bo", before: before, club => club.ballots.put(2, Ballot { proposal, status: :open }))
 }
 
@@ -272,7 +281,7 @@ fn close_first(edit club: State, measurer_id: Str) {
   count = Count { yes: 1, no: 0, abstentions: 0, boats: 1, owners: 1, owners_for: 0 }
   closing = Closing { at: Moment.epoch(), measurer_id, rulebook: Rulebook {}, count }
   edit_ballot(edit club, ballot => { ballot.status = :closed(closing) })
-  club.rulebook = exempting_osprey(1_000)
+  set_rulebook(edit club, exempting_osprey(1_000))
 }
 
 fn exempting_osprey(figure: Int) -> Rulebook {
@@ -308,7 +317,7 @@ test "a ballot's result is what its votes say" {
   rule = "a ballot's result is what its votes say"
   expect broken_by("cy", :measurer, club => {
     close_first(edit club, "cy")
-    club.rulebook = each(Rulebook {}, exempting_osprey(1_200))
+    set_rulebook(edit club, each(Rulebook {}, exempting_osprey(1_200)))
   }) == rule
 
   expect broken_by("cy", :measurer, club => {
@@ -322,13 +331,14 @@ test "a ballot's result is what its votes say" {
   cast(edit tied, 1, "ann", :no)
   expect broken_by("cy", :measurer, before: tied, club => {
     close_first(edit club, "cy")
-    club.rulebook = each(Rulebook {}, exempting_osprey(1_000))
+    set_rulebook(edit club, each(Rulebook {}, exempting_osprey(1_000)))
   }) == rule
 }
 
-test "limits and exemptions only change by a ballot" {
-  rule = "limits and exemptions only change by a ballot"
-  expect broken_by("cy", :measurer, club => { club.rulebook = exempting_osprey(1_000) }) == rule
+test "limits and exemptions only change by their class's ballots" {
+  rule = "limits and exemptions only change by their class's ballots"
+  expect broken_by("cy", :measurer, club => set_rulebook(edit club, exempting_osprey(1_000)))
+    == rule
 }
 
 test "one ballot at most is open on a measurement" {
@@ -340,7 +350,8 @@ test "one ballot at most is open on a measurement" {
 // A club that was saved with these limits in force, as an earlier release might have left it.
 fn club_with(limits: [Limit]) -> State {
   var club = sample_club()
-  club.rulebook.rules = limits.map(limit => Rule { limit, ballot: 3, exemptions: Map() })
+  rules = limits.map(limit => Rule { limit, ballot: 3, exemptions: Map() })
+  set_rulebook(edit club, Rulebook { rules })
   club
 }
 

@@ -6,6 +6,7 @@ import ./account { signed_in }
 import ./ballots
 import ./boats { add_boat, confirm_boat, confirming, details, set_length, shown_boat }
 import ./ending { close_ballot, closing, racing }
+import ./classes { rulebook_of }
 import ./main { play }
 import ./people { invited, new_member }
 import ./proposing { proposal }
@@ -105,13 +106,13 @@ test "a close saves the result and the exemptions together, whatever fails" {
     _ = simulate(() => same_call.post_call(close))
 
     is_closed = ann.send(Server.ballots.page(1)).ballot.stage is :closed(_)
-    expect ann.send(Server.boats.fleet()).rulebook.rules.size == if is_closed { 1 } else { 0 }
+    expect rulebook_of(ann).rules.size == if is_closed { 1 } else { 0 }
     expect racing(ann) == ["Osprey"]
 
     same_call.send(close)
     power_loss()
     start([])
-    expect ann.send(Server.boats.fleet()).rulebook.rules[0].exemptions.size == 1
+    expect rulebook_of(ann).rules[0].exemptions.size == 1
     expect count_of(ann, 1).outcome() is :boats_exempt
   })
 }

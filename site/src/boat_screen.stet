@@ -8,6 +8,7 @@ import widgets/toasts
 import ../../share/measurements { Measure }
 import ../../share/rulebook { Rule, Rulebook }
 import ../../src/boats { ListedBoat }
+import ./boat_classes { class_of }
 import ./boat_forms { EditBoat }
 import ./confirming { ConfirmButton }
 import ./layout { Shell }
@@ -16,6 +17,7 @@ import ./standing { ReasonText, StandingBadge }
 view BoatScreen(id: Text) at "/boats/{id}" in Shell {
   live page = await Server.boats.page(id)
   live boat = @page.boat
+  live class = class_of(@page.classes, @boat)
 
   <title>{@boat.name}</title>
   <header>
@@ -46,7 +48,7 @@ view BoatScreen(id: Text) at "/boats/{id}" in Shell {
       </div>
     }
   </dl>
-  <Checks boat={@boat} book={@page.rulebook}/>
+  <Checks boat={@boat} book={@class.rulebook}/>
 }
 
 view BoatButtons(boat: ListedBoat, may_rename: Bool, may_confirm: Bool) {

@@ -133,7 +133,11 @@ pub view FleetChart(
   live axis = axis_of(boats, book, limit)
   live markers = markers_for(boats, book, limit, listed_ids, @axis)
   live (start, end) = (@axis.percent(@axis.low), @axis.percent(@axis.high))
-  live earlier = if book.replaced_by(limit) is some(rule) and rule.limit != limit { rule.limit } else { none }
+  live earlier = if book.replaced_by(limit) is some(rule) and rule.limit != limit {
+    rule.limit
+  } else {
+    none
+  }
 
   <figure
     class="chart"

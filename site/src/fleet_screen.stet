@@ -3,8 +3,9 @@ import fields
 import icons { Icon }
 import extra/data_table { DataTable, FilterOption }
 import ../../share/measurements { Measure }
-import ../../share/rulebook { Rulebook }
 import ../../src/boats { ListedBoat }
+import ../../src/classes { ListedClass }
+import ./boat_classes { class_of }
 import ./boat_forms { RegisterBoat }
 import ./layout { Shell }
 import ./standing { Reason, ReasonText, Standing, StandingBadge }
@@ -19,11 +20,13 @@ data FleetRow {
   sail_area: Int,
   standing: Standing,
   reasons: List<Reason>,
+  has_limits: Bool,
 }
 
 FleetRow is fields.Fields
 
-fn row_for(book: Rulebook, boat: ListedBoat) -> FleetRow {
+fn row_for(class: ListedClass, boat: ListedBoat) -> FleetRow {
+  book = class.rulebook
   figures = boat.details.measurements
   FleetRow {
     id: boat.id,
@@ -35,12 +38,13 @@ fn row_for(book: Rulebook, boat: ListedBoat) -> FleetRow {
     sail_area: figures.sail_area,
     standing: standing.standing_of(book, boat.id, figures),
     reasons: standing.deciding_reasons(book, boat.id, figures),
+    has_limits: not book.rules.is_empty(),
   }
 }
 
 view FleetScreen() at "/fleet" in Shell {
   live fleet = await Server.boats.fleet()
-  live rows = @fleet.boats.map(boat => row_for(@fleet.rulebook, boat))
+  live rows = @fleet.boats.map(boat => row_for(class_of(@fleet.classes, boat), boat))
   var is_registering = false
 
   <title>"The fleet"</title>
@@ -51,7 +55,7 @@ view FleetScreen() at "/fleet" in Shell {
       "Register a boat"
     </button>
   </header>
-  <FleetTable rows={@rows} has_limits={not @fleet.rulebook.rules.is_empty()}/>
+  <FleetTable rows={@rows}/>
   if @is_registering { <RegisterBoat on.close={@is_registering = false}/> }
 }
 
@@ -63,7 +67,7 @@ fn summary(rows: [FleetRow]) -> Text {
   "{racing} of {rows.size.with_noun("boat", "boats")} may race{by_exemption}."
 }
 
-view FleetTable(rows: List<FleetRow>, has_limits: Bool) {
+view FleetTable(rows: List<FleetRow>) {
   live standings = Standing.all.map(it => FilterOption { value: it.name, label: it.title })
   live columns = [
     data_table.column("name", "Boat", also_shows: ["sail_number"]),
@@ -90,7 +94,7 @@ view FleetTable(rows: List<FleetRow>, has_limits: Bool) {
         "weight" => "{Measure.weight.text(row.weight)}"
         "sail_area" => "{Measure.sail_area.text(row.sail_area)}"
         "standing" => <StandingBadge standing={row.standing}/>
-        "why" => <Why reasons={row.reasons} has_limits={has_limits}/>
+        "why" => <Why reasons={row.reasons} has_limits={row.has_limits}/>
         else => "{@table.cell_text(row, field)}"
       }
     }

@@ -2,18 +2,24 @@
 import locale
 import ../../share/limits { Limit }
 import ../../share/measurements { Measure }
-import ../../src/boats { ListedBoat, Register }
+import ../../share/rulebook { Rulebook }
+import ../../src/boats { ListedBoat }
 import ./confirming { ConfirmButton }
 
-pub fn at_stake(fleet: Register, limit: Limit, now: Moment) -> List<ListedBoat> {
-  fleet.boats.filter(boat => {
+pub fn at_stake(
+  boats: [ListedBoat],
+  book: Rulebook,
+  limit: Limit,
+  now: Moment,
+) -> List<ListedBoat> {
+  boats.filter(boat => {
     boat.fresh_until is some(until)
       and now < until
-      and fleet.rulebook.newly_bars(limit, boat.id, boat.details.measurements)
+      and book.newly_bars(limit, boat.id, boat.details.measurements)
   })
 }
 
-pub view FreshBoats(boats: List<ListedBoat>, fleet: Register) {
+pub view FreshBoats(boats: List<ListedBoat>, book: Rulebook, may_confirm: Bool) {
   if boats.is_empty() { return }
 
   <div class="stack tight">
@@ -29,12 +35,12 @@ pub view FreshBoats(boats: List<ListedBoat>, fleet: Register) {
             <span><a href="/boats/{boat.id}">{boat.name}</a>" ({boat.owner}) "</span>
             <small>
               "{Measure.all.map(it => it.text(figures.get(it))).join(", ")}, entered {locale.date_time(boat.measured_at)}. "
-              if not fleet.rulebook.may_race(boat.id, figures) {
+              if not book.may_race(boat.id, figures) {
                 "She's out, but could join the ballot by being let back in."
               }
             </small>
           </div>
-          if fleet.may_confirm { <ConfirmButton boat={boat}/> }
+          if may_confirm { <ConfirmButton boat={boat}/> }
         </li>
       }
     </ul>

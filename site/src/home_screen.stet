@@ -27,9 +27,11 @@ view HomeScreen() at "/" in Shell {
   for ballot in @overview.open { <OpenBallotCard ballot={ballot}/> }
   <section>
     <h2>"Limits in force"</h2>
-    <dl class="stats in-force">
-      for measure in Measure.all { <LimitsOn measure={measure} book={@overview.rulebook}/> }
-    </dl>
+    for class in @overview.classes {
+      <dl class="stats in-force">
+        for measure in Measure.all { <LimitsOn measure={measure} book={class.rulebook}/> }
+      </dl>
+    }
   </section>
   if not @overview.past.is_empty() {
     <section><h2>"Past ballots"</h2><PastBallots ballots={@overview.past}/></section>

@@ -2,11 +2,15 @@
 import ../../share/limits { Limit }
 import ../../share/rulebook { Rulebook }
 import ../../src/boats { ListedBoat }
+import ../../src/classes { ListedClass }
 
-pub fn if_proposed(boats: [ListedBoat], book: Rulebook, limit: Limit) -> List<ListedBoat> {
+// `boats` is the whole club's, since one that's away in another class still holds her exemption.
+pub fn if_proposed(boats: [ListedBoat], class: ListedClass, limit: Limit) -> List<ListedBoat> {
+  book = class.rulebook
   boats.filter(boat => {
     book.exemption_ended_by(limit, boat.id) is not none
-      and not book.newly_excludes(limit, boat.id, boat.details.measurements)
+      and not (boat.class_id == class.id
+        and book.newly_excludes(limit, boat.id, boat.details.measurements))
   })
 }
 

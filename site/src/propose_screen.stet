@@ -4,7 +4,8 @@ import locale
 import router
 import ../../share/limits { Bound, Limit }
 import ../../share/measurements { Amount, Measure }
-import ../../src/boats { ListedBoat, Register }
+import ../../share/rulebook { Rulebook }
+import ../../src/boats { ListedBoat }
 import ../../src/proposing { Preview }
 import ./affected { AffectedOwners }
 import ./chart { FleetChart }
@@ -13,10 +14,10 @@ import ./layout { Shell }
 import ./lost_exemptions { LostExemptions }
 
 // Where to start: at the limit in force, or else at one that just admits every boat.
-fn starting_amount(fleet: Register, measure: Measure, bound: Bound) -> Amount {
-  in_force = fleet.rulebook.replaced_by(Limit { measure, bound, amount: 1 })
+fn starting_amount(boats: [ListedBoat], book: Rulebook, measure: Measure, bound: Bound) -> Amount {
+  in_force = book.replaced_by(Limit { measure, bound, amount: 1 })
   if in_force is some(rule) { return rule.limit.amount }
-  figures = fleet.boats.map(boat => boat.details.measurements.get(measure))
+  figures = boats.map(boat => boat.details.measurements.get(measure))
   (if bound is :maximum { figures.max() } else { figures.min() }) else 1_000
 }
 
@@ -27,24 +28,27 @@ view ProposeScreen(
   live fleet = await Server.boats.fleet()
   live open_ballots = await Server.proposing.open_ballots()
   live now = await Server.proposing.time()
-  var amount: Amount? = starting_amount(@fleet, @measure, @bound)
+  live class = @fleet.classes[0]
+  live boats = @fleet.boats.filter(boat => boat.class_id == @class.id)
+  live book = @class.rulebook
+  var amount: Amount? = starting_amount(@boats, @book, @measure, @bound)
 
   // While the field has no good figure, the chart shows where it started.
   live limit = Limit {
     measure: @measure,
     bound: @bound,
-    amount: @amount else starting_amount(@fleet, @measure, @bound),
+    amount: @amount else starting_amount(@boats, @book, @measure, @bound),
   }
 
-  live excluded = affected.newly_excluded(@fleet.boats, @fleet.rulebook, @limit)
-  live losing = lost_exemptions.if_proposed(@fleet.boats, @fleet.rulebook, @limit)
-  live fresh = fresh_boats.at_stake(@fleet, @limit, @now)
+  live excluded = affected.newly_excluded(@boats, @book, @limit)
+  live losing = lost_exemptions.if_proposed(@fleet.boats, @class, @limit)
+  live fresh = fresh_boats.at_stake(@boats, @book, @limit, @now)
 
   // A link or Back can change the kind of limit too, so its buttons can't be left to do this.
   task start_afresh {
     restart on @measure, @bound
 
-    @amount = starting_amount(@fleet, @measure, @bound)
+    @amount = starting_amount(@boats, @book, @measure, @bound)
   }
 
   <title>"Propose a limit"</title>
@@ -62,7 +66,7 @@ view ProposeScreen(
       excluded_ids = Set.of(@excluded.map(boat => boat.id))
 
       // allow(unchecked-edit): the list is meant to keep changing as they move the limit.
-      seen = Seen.of(Preview { limit: @limit, excluded_ids })
+      seen = Seen.of(Preview { class_id: @class.id, limit: @limit, excluded_ids })
       number = await Server.proposing.propose(seen, form)
       form.reset()
       router.push("/ballots/{number}")
@@ -90,19 +94,23 @@ view ProposeScreen(
           </small>
         }
       </div>
-      <FleetChart boats={@fleet.boats} book={@fleet.rulebook} limit={@limit}>
-        <LimitSlider fleet={@fleet} limit={@limit} on.slide={@amount = value}/>
+      <FleetChart boats={@boats} book={@book} limit={@limit}>
+        <LimitSlider boats={@boats} book={@book} limit={@limit} on.slide={@amount = value}/>
       </FleetChart>
     </div>
     <div class="columns top">
       <div class="stack wide roomy">
         if @amount is not none { <Consequences excluded={@excluded} limit={@limit}/> }
-        <LostExemptions boats={@losing} book={@fleet.rulebook} limit={@limit}/>
-        <FreshBoats boats={@fresh} fleet={@fleet}/>
+        <LostExemptions boats={@losing} book={@book} limit={@limit}/>
+        <FreshBoats boats={@fresh} book={@book} may_confirm={@fleet.may_confirm}/>
       </div>
       <OpenBallot
-        objection={@fleet.rulebook.objection_to(@limit)}
-        rival={@open_ballots.get(@measure)}
+        objection={@book.objection_to(@limit)}
+        rival={
+          @open_ballots.first_where(
+            it => it.class_id == @class.id and it.measure == @measure
+          )?.number
+        }
         fresh_until={@fresh.filter_map(boat => boat.fresh_until).max()}
         measure={@measure}
         limit={@amount.map(_ => @limit)}
@@ -137,8 +145,8 @@ view KindPicker(limit: Limit, on.choose: Limit) {
 }
 
 // It runs along the chart's axis, so its thumb sits under the limit's line.
-view LimitSlider(fleet: Register, limit: Limit, on.slide: Amount) {
-  live axis = chart.axis_of(fleet.boats, fleet.rulebook, limit)
+view LimitSlider(boats: List<ListedBoat>, book: Rulebook, limit: Limit, on.slide: Amount) {
+  live axis = chart.axis_of(boats, book, limit)
 
   <input
     class="limit-slider"

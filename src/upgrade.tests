@@ -1,0 +1,47 @@
+// The data in test/before_classes was saved in a scene, by the last release that had no classes.
+import test_tabs { css }
+import server/scenarios
+import ./account { signed_in }
+import ./main { play }
+import ./boats
+
+with scenarios, test_tabs
+
+const first_journal: [u8] = embed "../test/before_classes/state.0"
+const second_journal: [u8] = embed "../test/before_classes/state.1"
+const journal_end: [u8] = embed "../test/before_classes/state.end"
+
+// Ann's Osprey, Bo's Tern and Cy's Wren are exempt from a maximum length of 900 mm, which Di's
+// Puffin and Ed's Dunlin meet. Ann and Bo have voted for open ballot 2, on a minimum weight of
+// 4,000 g.
+fn play_on_old_data(scene: fn()) {
+  files: [(Str, [u8])] = [
+    ("data/state.0", first_journal),
+    ("data/state.1", second_journal),
+    ("data/state.end", journal_end),
+  ]
+
+  play(files: files, () => {
+    scenarios.move_clock(scenarios.day * 31)
+    scene()
+  })
+}
+
+test "all that was saved before there were classes is in General, and stands as it did" {
+  play_on_old_data(() => {
+    ann = signed_in("Ann")
+    expect ann.send(Server.boats.fleet()).classes.map(class => class.name) == ["General"]
+
+    tab = ann.open_tab("/fleet")
+    expect tab.texts(css(".boat-name")) == ["Dunlin", "Osprey", "Puffin", "Tern", "Wren"]
+    expect tab.texts(css("tbody .badge"))
+      == ["Qualifies", "Exempt", "Qualifies", "Exempt", "Exempt"]
+    tab.visit("/")
+    expect tab.is_visible(
+      "Would stop qualifying: Osprey (Ann), Tern (Bo), Puffin (Di), Dunlin (Ed)."
+    )
+    expect tab.texts(css(".tally p")) == ["2 yes 0 no"]
+    tab.visit("/ballots/1")
+    expect tab.is_visible("3 boats of 3 owners got an exemption")
+  })
+}
