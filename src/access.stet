@@ -37,6 +37,19 @@ pub fn class(db: State, _member: Member, id: Str) -> BoatClass {
   db.classes.by_id.get(id) else fail calls.invalid("That class has been removed.")
 }
 
+pub fn may_manage_classes(member: Member) -> Bool { member.rank >= Role.measurer.rank }
+
+pub fn check_may_manage_classes(member: Member) {
+  if not may_manage_classes(member) {
+    fail calls.forbidden("Only a measurer can change the classes, or move a boat to another.")
+  }
+}
+
+pub fn class_to_change(db: State, member: Member, id: Str) -> BoatClass {
+  check_may_manage_classes(member)
+  class(db, member, id)
+}
+
 // ## Boats
 
 // Every boat, by id.

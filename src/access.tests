@@ -1,14 +1,17 @@
+import calls { Seen }
 import server/access_test { Customer }
-import server/scenarios { Reply, anonymous, checkpoint }
+import server/scenarios { Reply, TestClient, anonymous, checkpoint }
 import server/two_worlds
 import ../share/limits { max_length, min_weight }
 import ./account { joined, mailed_code, signed_in }
 import ./boats { add_boat }
+import ./classes
 import ./ending { closing }
 import ./main { play }
 import ./people { invited, new_member }
 import ./proposing { proposal }
 import ./reset
+import ./state { general_id }
 import ./voting
 
 // The club's members share all of its data, so this tests the roles: it tries each export,
@@ -31,7 +34,13 @@ test "only staff can tell an invited member's email address" with scenarios {
       () => measurer.post_call(Server.people.invite("Ann", "amy@example.com", :member)),
     )
     _ = bo.send(proposal(max_length(1_000)))
+    try_measurers_calls(bo)
   })
+}
+
+// two_worlds can't make up arguments for these.
+fn try_measurers_calls(outsider: TestClient) {
+  _ = outsider.post_call(Server.classes.remove(general_id, Seen.of("General")))
 }
 
 // Ann accepts an invitation to `mailbox`, and then appears on every screen that shows a member.
@@ -61,6 +70,7 @@ test "only staff can tell the address of a member who owns boats, proposes and v
       () => take_part("ann"),
       () => take_part("amy"),
     )
+    try_measurers_calls(bo)
   })
 }
 
@@ -104,7 +114,8 @@ fn set_up_users(name: Str) -> Customer {
       (signed_out, "/_calls/account/me"),
       (stranger, not_for_strangers),
       (leaver, not_for_strangers),
-      (secretary, not_for_secretaries),
+      (copy secretary, not_for_secretaries),
+      (secretary, "/_calls/classes/*"),
     ],
   }
 }

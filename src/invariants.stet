@@ -1,11 +1,25 @@
 // What's true of all the saved rows at all times, and the tests of it behind `State.invariants`.
+import unicode
 import ../share/limits { Limit }
 import ../share/rulebook { Rulebook }
 import ./state { ClassLimit, State }
 
 // ## What holds
 
-pub spec fn hold(state: State) -> Bool {
+pub spec fn hold(state: State) -> Bool { classes_hold(state) and limits_hold(state) }
+
+spec fn classes_hold(state: State) -> Bool {
+  state.classes.by_id.size > 0
+    and names_differ(state)
+    and (every id: Text {
+      if state.boats.row(id) is some(boat) { state.has_class(boat.class_id) }
+    })
+    and every number: Int {
+      if state.ballots.row(number) is some(ballot) { state.has_class(ballot.proposal.class_id) }
+    }
+}
+
+spec fn limits_hold(state: State) -> Bool {
   opaque
   (every _, class in state.classes.by_id {
     kinds_differ(class.rulebook)
@@ -50,11 +64,33 @@ pub proof fn new_state_is_valid() { claim hold(State {}) }
 pub proof fn tests_are_exact(state: State, open_limits: Map<Int, ClassLimit>) {
   require every number: Int { open_limits.get(number) == state.open_limit(number) }
 
-  claim hold(state)
+  claim limits_hold(state)
     == (state.classes.by_id.all((_, class) => one_limit_of_each_kind(class.rulebook))
       and state.classes.by_id.all((_, class) => limits_can_all_be_met(class.rulebook))
       and one_ballot_on_each_measure(open_limits)
       and proposals_can_be_met(state, open_limits))
+}
+
+pub fn names_differ(state: State) -> Bool {
+  claim result == every id, class in state.classes.by_id { not state.is_name_taken(class.name, id) }
+
+  var keys = Set<Text>()
+  for _, class in state.classes.by_id {
+    if not keys.add(unicode.name_key(class.name)) { return false }
+  }
+
+  true
+}
+
+// This can be broken by saving a boat, or by removing a class.
+pub fn boats_have_classes(before: State, after: State) -> Bool {
+  after.boats.all_new_values(before.boats, boat => boat.class_id, id => after.has_class(id))
+    and before.classes.by_id.all((id, _) => after.has_class(id) or not after.has_boats_in(id))
+}
+
+pub fn ballots_have_classes(before: State, after: State) -> Bool {
+  after.ballots.all_new_values(before.ballots, ballot => ballot.proposal.class_id, id => after.has_class(id))
+    and before.classes.by_id.all((id, _) => after.has_class(id) or not after.has_ballot_in(id))
 }
 
 pub fn one_limit_of_each_kind(book: Rulebook) -> Bool {

@@ -7,13 +7,14 @@ import ../share/count { Choice }
 import ./account
 import ./ballots
 import ./boats { Details, Figures }
+import ./classes { ClassName }
 import ./ending { Tally }
 import ./proposing { Preview, Reason }
 import ./roles { Role }
 import ./state { State }
 import ./voting
 
-pub type Query = ballot(number: Int) | overview | boat(id: Text) | fleet | open_ballots
+pub type Query = ballot(number: Int) | overview | boat(id: Text) | fleet | open_ballots | classes
 
 pub type Mutation =
   | register(Details)
@@ -24,6 +25,9 @@ pub type Mutation =
   | vote(number: Int, choice: Choice)
   | close(Seen<Tally>)
   | withdraw(number: Int)
+  | add_class(ClassName)
+  | rename_class(id: Text, name: Edit<ClassName>)
+  | remove_class(id: Text, seen: Seen<ClassName>)
 
 pub fn queries_tell_strangers_nothing(
   user: User,
@@ -77,6 +81,7 @@ fn ask(user: User, db: State, asked: Query) {
     :boat(id) => _ = boats.page(user, db, id)
     :fleet => _ = boats.fleet(user, db)
     :open_ballots => _ = proposing.open_ballots(user, db)
+    :classes => _ = classes.managed(user, db)
   }
 }
 
@@ -90,5 +95,8 @@ fn attempt(edit tx: Tx, edit db: State, asked: Mutation) {
     :vote(number, choice) => voting.vote(edit db, edit tx, number, choice)
     :close(seen) => ending.close(edit db, edit tx, seen)
     :withdraw(number) => ending.withdraw(edit db, edit tx, number)
+    :add_class(name) => _ = classes.add(edit db, edit tx, name)
+    :rename_class(id, name) => _ = classes.rename(edit db, edit tx, id, name)
+    :remove_class(id, seen) => classes.remove(edit db, edit tx, id, seen)
   }
 }

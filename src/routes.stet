@@ -5,6 +5,7 @@ import ./account
 import ./account_mail
 import ./ballots
 import ./boats
+import ./classes
 import ./ending
 import ./people
 import ./proposing
@@ -24,6 +25,7 @@ pub fn add(edit router: backend.Router) {
   account.add_routes(edit router)
   ballots.add_routes(edit router)
   boats.add_routes(edit router)
+  classes.add_routes(edit router)
   ending.add_routes(edit router)
   people.add_routes(edit router)
   proposing.add_routes(edit router)

@@ -81,6 +81,14 @@ fn is_on_record(state: State, boat_id: Str) -> Bool {
   state.holds_exemption(boat_id)
 }
 
+// ## Classes
+
+pub fn only_measurers_change_classes(before: State, after: State, tx: Tx) -> Bool {
+  tx.role >= Role.measurer.rank
+    or (before.classes.by_id.all((id, class) => after.classes.by_id.get(id)?.name == class.name)
+      and after.classes.by_id.all((id, _) => before.has_class(id)))
+}
+
 // ## Ballots
 
 pub fn ballots_open_on_the_real_fleet(before: State, after: State, tx: Tx) -> Bool {

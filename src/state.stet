@@ -1,5 +1,6 @@
 // What the server saves, and the rules that it follows. Rows are held in memory, and each change is
 // synced to a log on disk before the reply is sent.
+import unicode
 import server/backend { Now }
 import server/members
 import server/private_rows { Private }
@@ -108,6 +109,33 @@ pub type State {
 }
 
 pub fn State.has_class(self, class_id: Str) -> Bool { @classes.by_id.has(class_id) }
+
+// Two classes' names have to differ in more than case and outer spaces.
+pub fn State.is_name_taken(self, name: Str, except_id: Str) -> Bool {
+  key = unicode.name_key(name)
+  @classes.by_id.any((id, class) => id != except_id and unicode.name_key(class.name) == key)
+}
+
+pub fn State.has_boats_in(self, class_id: Str) -> Bool {
+  claim result == any id: Text { @boats.row(id)?.class_id == class_id }
+
+  for row in @boats.all() {
+    if row.read(boat => boat.class_id == class_id) { return true }
+  }
+
+  false
+}
+
+// Whether it's open, closed or withdrawn.
+pub fn State.has_ballot_in(self, class_id: Str) -> Bool {
+  claim result == any number: Int { @ballots.row(number)?.proposal.class_id == class_id }
+
+  for row in @ballots.all() {
+    if row.read(ballot => ballot.proposal.class_id == class_id) { return true }
+  }
+
+  false
+}
 
 const no_limits = Rulebook {}
 
@@ -252,6 +280,10 @@ pub State is saved_state.Stored {
     kept_by_members = tx.keeps_rule("only a member changes anything in the club", by_members)
     proved require kept_by_members
 
+    classes = rules.only_measurers_change_classes(before, after, tx)
+    kept_classes = tx.keeps_rule("only a measurer adds, renames or removes a class", classes)
+    proved require kept_classes
+
     owners = rules.boats_keep_their_owners(before, after, tx)
     kept_owners = tx.keeps_rule("a boat belongs for good to whoever registered her", owners)
     proved require kept_owners
@@ -333,6 +365,16 @@ pub State is saved_state.Stored {
     checks.guard_rule(
       "no open ballot contradicts a limit in force",
       invariants.proposals_can_be_met(after, open_limits),
+    )
+    checks.guard_rule("the club has a class", after.classes.by_id.size > 0)
+    checks.guard_rule("no two classes have the same name", invariants.names_differ(after))
+    checks.guard_rule(
+      "every boat is in a class that exists",
+      invariants.boats_have_classes(before, after),
+    )
+    checks.guard_rule(
+      "every ballot is for a class that exists",
+      invariants.ballots_have_classes(before, after),
     )
     proof invariants.tests_are_exact(after, open_limits)
     proved require if invariants.hold(before) and checks.have_passed() { invariants.hold(after) }

@@ -375,3 +375,78 @@ test "no open ballot contradicts a limit in force" {
   expect broken_in(club_with([min_length(990)])) is none
   expect broken_in(club_with([min_length(991)])) == "no open ballot contradicts a limit in force"
 }
+
+// ## Classes
+
+fn put_class(edit club: State, id: Str, name: Str) { club.classes.by_id[id] = BoatClass { name } }
+
+fn drop_class(edit club: State, id: Str) { _ = club.classes.by_id.swap_remove(id) }
+
+fn with_dragon(take club: State = sample_club()) -> State {
+  put_class(edit club, "dragon", "Dragon")
+  club
+}
+
+test "only a measurer adds, renames or removes a class" {
+  rule = "only a measurer adds, renames or removes a class"
+  (role, id) = (each(Role.all), each("dragon", "vintage"))
+  expected = if role is :measurer { none } else { some(Text(rule)) }
+  expect broken_by("cy", role, before: with_dragon(), club => put_class(edit club, id, "Vintage"))
+    == expected
+  expect broken_by("cy", role, before: with_dragon(), club => drop_class(edit club, "dragon"))
+    == expected
+}
+
+test "the club has a class, and no two have the same name" {
+  expect broken_by("cy", :measurer, before: State {}, club => drop_class(edit club, general_id))
+    == "the club has a class"
+  expect broken_by("cy", :measurer, club => put_class(edit club, "other", " general "))
+    == "no two classes have the same name"
+}
+
+test "every boat is in a class that exists" {
+  rule = "every boat is in a class that exists"
+  puffin = Boat { ..boat_of("ann"), class_id: "dragon" }
+  expect broken_by("ann", club => club.boats.put("puffin", puffin)) == rule
+  expect broken_by(
+    "cy",
+    :measurer,
+    before: with_dragon(),
+    club => drop_class(edit club, general_id),
+  ) == rule
+}
+
+fn dragon_ballot(limit: Limit) -> Ballot {
+  Ballot { proposal: Proposal { ..proposal_of(limit, Map()), class_id: "dragon" }, status: :open }
+}
+
+test "every ballot is for a class that exists" {
+  rule = "every ballot is for a class that exists"
+  expect broken_by("bo", club => club.ballots.put(2, dragon_ballot(max_length(900)))) == rule
+
+  var before = with_dragon()
+  before.ballots.put(2, Ballot { ..dragon_ballot(max_length(900)), status: :withdrawn })
+  expect broken_by("cy", :measurer, before: before, club => drop_class(edit club, "dragon")) == rule
+}
+
+test "a ballot opens on the boats of its own class, beside another class's on that measurement" {
+  var ballot = dragon_ballot(max_length(1_000))
+  expect broken_by("bo", before: with_dragon(), club => club.ballots.put(2, ballot)) is none
+
+  ballot.proposal.fleet = sample_club().fleet()
+  expect broken_by("bo", before: with_dragon(), club => club.ballots.put(2, ballot))
+    == "a ballot opens on the fleet as it is"
+}
+
+test "a ballot never changes another class's limits, and a new class has none" {
+  rule = "limits and exemptions only change by their class's ballots"
+  expect broken_by("cy", :measurer, before: with_dragon(), club => {
+    close_first(edit club, "cy")
+    set_rulebook(edit club, exempting_osprey(1_000), "dragon")
+  }) == rule
+
+  expect broken_by("cy", :measurer, club => {
+    put_class(edit club, "dragon", "Dragon")
+    set_rulebook(edit club, exempting_osprey(1_000), "dragon")
+  }) == rule
+}
