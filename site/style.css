@@ -13,7 +13,10 @@
 .tight { --gap: .5rem }
 .roomy { --gap: 1.5rem }
 .eyebrow { display: flex; align-items: center; gap: .6rem; margin-bottom: .3rem; font-weight: 600 }
-h1, p, .list li > div { overflow-wrap: anywhere }
+h1, h2, p, .list li > div { overflow-wrap: anywhere }
+.wrapping > li { flex-wrap: wrap }
+.wrapping > li > div { flex-basis: 14rem }
+.wrapping small { white-space: normal }
 /* A table's column is as wide as its longest cell, so one long name would push the others off. */
 .name-cell { display: inline-block; width: max-content; max-width: 11rem; white-space: normal; overflow-wrap: anywhere }
 
@@ -47,9 +50,6 @@ fieldset[name=code] { display: contents }
 .limit-picker .amount { width: 8.5rem; font-weight: 600 }
 /* A thumb's middle stops half its width from each end, so the slider overhangs the axis by that. */
 .limit-slider { width: calc(100% + 16px); max-width: none; margin-inline: -8px }
-.fresh > li { flex-wrap: wrap }
-.fresh > li > div { flex-basis: 14rem }
-.fresh small { white-space: normal }
 .affected > li { align-items: start }
 .excluded-boat { display: flex; flex-wrap: wrap; gap: 0 .6rem; margin: .15rem 0 0 }
 .excluded-boat .muted { align-self: center; font-size: .85em }

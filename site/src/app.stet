@@ -8,6 +8,7 @@ import ./layout { Porch }
 import ./account_screen
 import ./ballot_screen
 import ./boat_screen
+import ./classes_screen
 import ./fleet_screen
 import ./home_screen
 import ./people_screen

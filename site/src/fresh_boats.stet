@@ -27,7 +27,7 @@ pub view FreshBoats(boats: List<ListedBoat>, book: Rulebook, may_confirm: Bool) 
     <p class="muted">
       "A ballot only opens on figures that have stood for a week, or that a measurer has confirmed."
     </p>
-    <ul class="list fresh">
+    <ul class="list wrapping fresh">
       for boat in boats {
         figures = boat.details.measurements
         <li>

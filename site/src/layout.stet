@@ -45,6 +45,9 @@ pub view Shell(children: view()) in Layout {
           </NavLink>
           <NavLink href="/propose" sections={["propose"]} icon={icons.ruler}>"Propose"</NavLink>
         }
+        if @me.role is :measurer {
+          <NavLink href="/classes" sections={["classes"]} icon={icons.shapes}>"Classes"</NavLink>
+        }
         if @me.is_staff {
           <NavLink href="/people" sections={["people"]} icon={icons.users}>"People"</NavLink>
         }
