@@ -33,6 +33,11 @@ fieldset[name=code] { display: contents }
 .refusal h1 { font-size: 1.35rem }
 .people > li { align-items: center; gap: .75rem }
 
+/* Classes */
+.class-picker { min-width: 0; max-width: 100% }
+.class-picker label { grid-template-columns: minmax(0, 1fr) }
+.class-picker select { width: 100%; text-overflow: ellipsis }
+
 /* Boats */
 .boat-name { font-weight: 600 }
 .sail-number { margin-inline-start: .5em; color: var(--muted-foreground); font-size: .85em; font-weight: 400 }

@@ -1,7 +1,7 @@
 import test_tabs { css }
 import server/scenarios { wait }
 import ./account { signed_in }
-import ./boats { details, set_length, shown_boat }
+import ./boats { details, registering, set_length, shown_boat }
 import ./main { play }
 import ./people { new_member }
 import ./sample_club { boat_id, sample_club }
@@ -47,7 +47,7 @@ test "an owner removes a boat once they've been warned, and others aren't offere
 test "the measurer confirms a boat's figures on her page, once they've seen the latest" {
   play(() => {
     ann = new_member("Ann")
-    id = ann.send(Server.boats.register(details("Osprey", 1_050)))
+    id = ann.send(registering(details("Osprey", 1_050)))
     (tab, office) = (ann.open_tab("/boats/{id}"), signed_in("measurer").open_tab("/boats/{id}"))
     expect not tab.is_visible("Confirm figures for Osprey")
 

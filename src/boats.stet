@@ -112,13 +112,17 @@ fn confirmation_by(member: Member, now: Moment) -> Confirmation? {
 }
 
 // Returns the new boat's id.
-export mutation register(edit db: State, edit tx: Tx, details: Details) -> Text {
-  claim succeeds == (old tx.role >= Role.member.rank)
+export mutation register(edit db: State, edit tx: Tx, class_id: Text, details: Details) -> Text {
+  claim succeeds == (old tx.role >= Role.member.rank and (old db).has_class(class_id))
   claim if succeeds {
-    db.boats.row(result) is some(saved) and has_details(saved, details) and is_stamped(saved, tx)
+    db.boats.row(result) is some(saved)
+      and saved.class_id == class_id
+      and has_details(saved, details)
+      and is_stamped(saved, tx)
   }
 
   member = access.acting_member(tx)
+  _ = access.class(db, member, class_id)
   Details { name, sail_number, measurements } = details
   id = tx.new_id()
   db.boats.insert(id, Boat {
@@ -129,6 +133,7 @@ export mutation register(edit db: State, edit tx: Tx, details: Details) -> Text 
     measured_at: tx.now,
     measured_by_id: member.id,
     confirmation: confirmation_by(member, tx.now),
+    class_id,
   })
 
   id

@@ -1,17 +1,23 @@
 import calls { ExportCall }
-import test_tabs { css }
+import test_tabs { BrowserTab, css }
 import server/scenarios { TestClient, anonymous, kill, start }
 import ./account { signed_in }
+import ./classes { add_class, remove_class }
 import ./main { play }
 import ./people { invited, new_member }
+import ./state { general_id }
 
 pub fn details(name: Str, length: Int, weight: Int = 4_000, sail_area: Int = 6_000) -> Details {
   Details { name, sail_number: "", measurements: Measurements { length, weight, sail_area } }
 }
 
+pub fn registering(boat: Details, class_id: Str = general_id) -> ExportCall<Text> {
+  Server.boats.register(class_id, boat)
+}
+
 // Registers a boat, and has the measurer confirm her so that a ballot can open. Returns her id.
 pub fn add_confirmed(owner: TestClient, boat: Details) -> Text {
-  id = owner.send(Server.boats.register(boat))
+  id = owner.send(registering(boat))
   confirm_boat(id)
   id
 }
@@ -86,7 +92,7 @@ test "only a measurer confirms figures, and only until they next change" with sc
   play(() => {
     (ann, (secretary, _), measurer) =
       (new_member("ann"), invited("bo", :secretary), signed_in("measurer"))
-    osprey = ann.send(Server.boats.register(details("Osprey", 1_000)))
+    osprey = ann.send(registering(details("Osprey", 1_000)))
     for member in [copy ann, copy secretary] {
       expect not member.send(Server.boats.page(osprey)).may_confirm
       expect member.send(confirming(shown_boat(member, osprey))) fails e and e.kind is :forbidden
@@ -107,7 +113,7 @@ test "figures that have changed since they were shown aren't confirmed, even if 
     with scenarios {
   play(() => {
     (ann, measurer) = (new_member("ann"), signed_in("measurer"))
-    osprey = ann.send(Server.boats.register(details("Osprey", 1_000)))
+    osprey = ann.send(registering(details("Osprey", 1_000)))
     out_of_date = confirming(shown_boat(measurer, osprey))
     for length in [1_001, 1_000] {
       scenarios.wait(1s)
@@ -135,10 +141,10 @@ test "a boat is registered once, even if that's sent again after a restart" with
   play(() => {
     ann = new_member("ann")
     same_call = ann.with_header("idempotency-key", "k1")
-    id = same_call.send(Server.boats.register(details("Osprey", 1_000)))
+    id = same_call.send(registering(details("Osprey", 1_000)))
     kill()
     start([])
-    expect same_call.send(Server.boats.register(details("Osprey", 1_000))) == id
+    expect same_call.send(registering(details("Osprey", 1_000))) == id
     expect ann.send(Server.boats.fleet()).boats.size == 1
     expect anonymous().send(Server.boats.fleet()) fails e and e.kind is :signed_out
   })
@@ -147,9 +153,10 @@ test "a boat is registered once, even if that's sent again after a restart" with
 test "a member registers a boat, and a figure that's no good is explained"
     with scenarios, test_tabs {
   play(() => {
-    _ = new_member("bo").send(Server.boats.register(details("Tern", 650, 1_200, 2_226)))
+    _ = new_member("bo").send(registering(details("Tern", 650, 1_200, 2_226)))
     tab = new_member("ann").open_tab("/fleet")
     tab.click("Register a boat")
+    expect not tab.is_visible("Her class")
     tab.type("Boat's name", "Osprey")
     tab.type("Length (mm)", "0")
     tab.type("Weight (g)", "4100")
@@ -160,8 +167,69 @@ test "a member registers a boat, and a figure that's no good is explained"
     tab.type("Length (mm)", "1000")
     tab.click("Register")
     expect tab.texts(css("tbody td")) == [
-      "Osprey", "ann", "Qualifies", "No limits are in force", "1,000 mm", "4,100 g", "5,900 cm²",
-      "Tern", "bo", "Qualifies", "No limits are in force", "650 mm", "1,200 g", "2,226 cm²",
+      "Osprey",
+      "ann",
+      "General",
+      "Qualifies",
+      "No limits are in force",
+      "1,000 mm",
+      "4,100 g",
+      "5,900 cm²",
+      "Tern",
+      "bo",
+      "General",
+      "Qualifies",
+      "No limits are in force",
+      "650 mm",
+      "1,200 g",
+      "2,226 cm²",
     ]
+  })
+}
+
+fn fill_in_puffin(tab: BrowserTab) {
+  tab.click("Register a boat")
+  tab.type("Boat's name", "Puffin")
+  for field in ["Length (mm)", "Weight (g)", "Sail area (cm²)"] { tab.type(field, "650") }
+}
+
+test "an owner has to pick one of several classes, and her page names it"
+    with scenarios, test_tabs {
+  play(() => {
+    (ann, _, _) = (new_member("ann"), add_class("Vintage"), add_class("Dragon"))
+    tab = ann.open_tab(each("/", "/fleet"))
+    fill_in_puffin(tab)
+    expect tab.texts(css("dialog option")) == ["Choose a class", "Dragon", "General", "Vintage"]
+    tab.click("Register")
+    expect ann.send(Server.boats.fleet()).boats.is_empty()
+
+    tab.type("Her class", "Vintage")
+    tab.click("Register")
+    tab.click("Fleet")
+    tab.click("Puffin")
+    expect tab.texts(css(".eyebrow")) == ["Vintage"]
+  })
+}
+
+test "a boat isn't registered in a class that has been removed, nor in another in its place"
+    with scenarios, test_tabs {
+  play(() => {
+    (ann, dragon) = (new_member("ann"), add_class("Dragon"))
+    tab = ann.open_tab("/fleet")
+    fill_in_puffin(tab)
+    tab.type("Her class", "Dragon")
+    remove_class(signed_in("measurer"), dragon)
+    expect ann.send(registering(details("Puffin", 650), dragon)) fails e
+      and e.message == "That class has been removed."
+
+    scenarios.wait(each(0s, 15s))
+    tab.click("Register")
+    expect tab.has_text(css("dialog"), "That class has been removed.")
+    expect ann.send(Server.boats.fleet()).boats.is_empty()
+
+    scenarios.wait(15s)
+    tab.type("Her class", "General")
+    tab.click("Register")
+    expect tab.texts(css("tbody td"))[..3] == ["Puffin", "ann", "General"]
   })
 }

@@ -3,7 +3,7 @@ import random
 import test_tabs { BoundingBox, BrowserTab, css, open_blank_tab }
 import server/scenarios
 import ./account { sign_in_by_form }
-import ./boats { details }
+import ./boats { details, registering }
 import ./main { play }
 import ./people { new_member }
 
@@ -12,9 +12,7 @@ with scenarios, test_tabs
 // The Propose screen, for boats that are named by their positions in `lengths`.
 fn chart_of(lengths: [Int], limit: Int, has_touch_screen: Bool = false) -> BrowserTab {
   ann = new_member("Ann")
-  for i, length in lengths {
-    _ = ann.send(Server.boats.register(details("No. {i}", length)))
-  }
+  for i, length in lengths { _ = ann.send(registering(details("No. {i}", length))) }
 
   tab = open_blank_tab()
   if has_touch_screen { tab.add_touch_screen() }

@@ -1,11 +1,11 @@
 import test_tabs { BrowserTab, css }
 import server/scenarios
-import ../share/limits { Limit }
+import ../share/limits { Limit, min_weight }
 import ./boats { set_length }
 import ./ending { close_ballot }
 import ./main { play }
 import ./people { new_member }
-import ./sample_club { boat_id, cast, open_ballot, sample_club }
+import ./sample_club { boat_id, cast, open_ballot, sample_club, two_classes }
 
 with scenarios, test_tabs
 
@@ -20,8 +20,8 @@ test "the fleet list says why each boat may race, or may not" {
     expect tab.texts(css(".boat-name"))
       == ["Curlew", "Heron", "Kittiwake", "Merlin", "Osprey", "Puffin", "Sandpiper", "Tern"]
     expect column(tab, 2) == ["Cy", "Di", "Ann", "Di", "Ann", "Ann", "Bo", "Bo"]
-    expect column(tab, 3)[..5] == ["Out", "Exempt", "Qualifies", "Qualifies", "Exempt"]
-    expect column(tab, 4)[2] == "Meets every limit"
+    expect column(tab, 4)[..5] == ["Out", "Exempt", "Qualifies", "Qualifies", "Exempt"]
+    expect column(tab, 5)[2] == "Meets every limit"
     expect tab.texts(css(".reason")) == [
       "90 mm over the maximum length of 1,200 mm (ballot 1)",
       "700 cm² over the maximum sail area of 6,200 cm² (ballot 2)",
@@ -36,7 +36,7 @@ test "an exempt boat that breaks another limit is out, and only that is given as
     club = sample_club()
     set_length(club.di, boat_id(club.di, "Heron"), 1_201)
     tab = club.bo.open_tab("/fleet")
-    expect (column(tab, 3)[1], column(tab, 4)[1])
+    expect (column(tab, 4)[1], column(tab, 5)[1])
       == ("Out", "1 mm over the maximum length of 1,200 mm (ballot 1)")
   })
 }
@@ -48,14 +48,35 @@ test "an exemption that carries over to a looser limit still names the ballot th
     cast(open_ballot(club.bo, looser), :yes, [copy club.ann, copy club.di])
     close_ballot(3)
     tab = club.bo.open_tab("/fleet")
-    expect column(tab, 4)[1]
+    expect column(tab, 5)[1]
       == "Exempt from the maximum sail area of 6,500 cm², up to 7,000 cm² (ballot 2)"
-    expect column(tab, 3)[4] == "Qualifies"
+    expect column(tab, 4)[4] == "Qualifies"
   })
 }
 
 test "a new club's fleet list says that it's empty" {
   play(() => {
     expect new_member("ann").open_tab("/fleet").is_visible("Nobody has registered a boat yet.")
+  })
+}
+
+test "the fleet list judges each boat by her own class's limits, and filters by class" {
+  play(() => {
+    club = two_classes()
+    cast(open_ballot(club.di, min_weight(4_000), class_id: club.one_metre), :yes, [
+      copy club.ann,
+      copy club.bo,
+    ])
+    close_ballot(1)
+
+    tab = club.ann.open_tab("/fleet")
+    expect tab.texts(css(".boat-name")) == ["Dunlin", "Osprey", "Puffin", "Tern", "Wren"]
+    expect column(tab, 3) == ["Dragon", "One Metre", "Dragon", "One Metre", "One Metre"]
+    expect column(tab, 4) == ["Qualifies", "Out", "Qualifies", "Out", "Qualifies"]
+    expect (column(tab, 5)[0], column(tab, 5)[4]) == ("No limits are in force", "Meets every limit")
+
+    tab.click(css("button:not(th *)", text: "Class"))
+    tab.click("Dragon")
+    expect tab.texts(css(".boat-name")) == ["Dunlin", "Puffin"]
   })
 }

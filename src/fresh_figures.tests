@@ -2,7 +2,7 @@
 import test_tabs { css }
 import server/scenarios { TestClient, day, kill, minute, move_clock, start, wait }
 import ../share/limits { Limit, max_length, max_weight }
-import ./boats { confirm_boat, details, set_length, set_name, set_weight }
+import ./boats { confirm_boat, details, registering, set_length, set_name, set_weight }
 import ./ending { close_ballot, racing }
 import ./classes { rulebook_of }
 import ./main { play }
@@ -80,7 +80,7 @@ test "a measurer's word for figures lets a ballot open, until they next change" 
     expect is_held_up_by("Wren", club.ann)
 
     set_length(club.measurer, wren, 1_100)
-    _ = club.measurer.send(Server.boats.register(details("Skua", 1_100)))
+    _ = club.measurer.send(registering(details("Skua", 1_100)))
     expect try_ballot(club.ann) == 4
   })
 }
@@ -91,7 +91,7 @@ test "a fresh boat that could join a ballot holds it up, and a looser limit has 
     club = three_owners()
     cast(open_ballot(club.ann, max_weight(4_500)), :yes, [copy club.ann])
     close_ballot(1)
-    _ = club.cy.send(Server.boats.register(details("Gull", 1_100, weight: 5_000)))
+    _ = club.cy.send(registering(details("Gull", 1_100, weight: 5_000)))
     expect is_held_up_by("Gull", club.ann)
     expect try_ballot(club.ann, max_weight(4_800)) == 0
 

@@ -89,8 +89,11 @@ pub fn boats_have_classes(before: State, after: State) -> Bool {
 }
 
 pub fn ballots_have_classes(before: State, after: State) -> Bool {
-  after.ballots.all_new_values(before.ballots, ballot => ballot.proposal.class_id, id => after.has_class(id))
-    and before.classes.by_id.all((id, _) => after.has_class(id) or not after.has_ballot_in(id))
+  after.ballots.all_new_values(
+    before.ballots,
+    ballot => ballot.proposal.class_id,
+    id => after.has_class(id),
+  ) and before.classes.by_id.all((id, _) => after.has_class(id) or not after.has_ballot_in(id))
 }
 
 pub fn one_limit_of_each_kind(book: Rulebook) -> Bool {

@@ -3,7 +3,7 @@ import calls { Edit }
 import test_tabs { css }
 import server/scenarios
 import ../share/limits { max_length, min_weight }
-import ./boats { Details, add_boat, details }
+import ./boats { Details, add_boat, details, registering }
 import ./ending { close_ballot }
 import ./main { play }
 import ./sample_club { cast, open_ballot, sample_club }
@@ -31,10 +31,10 @@ test "every screen fits a phone and a desktop, even with the longest text that's
     owner = club.measurer
     _ = owner.send(Server.account.rename(Edit.of("The measurer", "W".repeat(100))))
     longest = Details { ..details("W".repeat(60), 1_100), sail_number: "W".repeat(12) }
-    id = owner.send(Server.boats.register(longest))
+    id = owner.send(registering(longest))
     close_ballot(open_ballot(owner, min_weight(4_500)))
     cast(open_ballot(owner, max_length(1_000), "W".repeat(1_000)), :yes, [copy owner])
-    _ = owner.send(Server.boats.register(longest))
+    _ = owner.send(registering(longest))
 
     tab = owner.open_tab("/")
     tab.resize(each(390, 1_280), 800)
@@ -63,7 +63,7 @@ test "every screen fits a phone and a desktop, even with the longest text that's
 test "a phone shows all the figures that a measurer would confirm, and a marker's longest name" {
   play(() => {
     club = sample_club()
-    _ = club.cy.send(Server.boats.register(details("W".repeat(60), 1_100, 99_999, 99_999)))
+    _ = club.cy.send(registering(details("W".repeat(60), 1_100, 99_999, 99_999)))
     tab = club.measurer.open_tab("/propose")
     tab.resize(390, 800)
     tab.type("Limit", "1000")

@@ -8,7 +8,7 @@ import ../share/limits { Bound, Limit }
 import ../share/measurements { Measure, Measurements }
 import ./account { signed_in }
 import ./ballots
-import ./boats { Details, confirm_boat, remove_boat, set_name }
+import ./boats { Details, confirm_boat, registering, remove_boat, set_name }
 import ./ending { close_ballot, racing }
 import ./main { play }
 import ./people { new_member }
@@ -200,7 +200,7 @@ test "the server agrees with a plain model of the club" (seed: u32) with scenari
         :register => {
           name: Text = "boat {turn}"
           yacht = Yacht { owner: who, figures: Measure.all.map(_ => any_figure(edit rng)) }
-          ids[name] = club[who].send(Server.boats.register(details_for(name, yacht)))
+          ids[name] = club[who].send(registering(details_for(name, yacht)))
           model.yachts[name] = yacht
         }
         :remeasure => {

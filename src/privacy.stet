@@ -17,7 +17,7 @@ import ./voting
 pub type Query = ballot(number: Int) | overview | boat(id: Text) | fleet | open_ballots | classes
 
 pub type Mutation =
-  | register(Details)
+  | register(class_id: Text, details: Details)
   | update(id: Text, change: Edit<Details>)
   | confirm(id: Text, seen: Seen<Figures>)
   | remove(id: Text, seen: Seen<Details>)
@@ -87,7 +87,7 @@ fn ask(user: User, db: State, asked: Query) {
 
 fn attempt(edit tx: Tx, edit db: State, asked: Mutation) {
   match asked {
-    :register(details) => _ = boats.register(edit db, edit tx, details)
+    :register(class_id, details) => _ = boats.register(edit db, edit tx, class_id, details)
     :update(id, change) => _ = boats.update(edit db, edit tx, id, change)
     :confirm(id, seen) => boats.confirm(edit db, edit tx, id, seen)
     :remove(id, seen) => boats.remove(edit db, edit tx, id, seen)

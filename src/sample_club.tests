@@ -4,8 +4,8 @@ import ../share/count { Choice }
 import ../share/limits { Limit, max_length }
 import ../share/measurements { Measurements }
 import ./account { signed_in }
-import ./boats { Details, add_confirmed, details }
-import ./classes { rulebook_of }
+import ./boats { Details, add_confirmed, details, registering }
+import ./classes { add_class, remove_class, rulebook_of }
 import ./ending { close_ballot }
 import ./people { new_member }
 import ./proposing { proposal }
@@ -52,15 +52,49 @@ pub data Trio { ann: TestClient, bo: TestClient, cy: TestClient, measurer: TestC
 // Wren, of 950 mm. Nobody has confirmed them, and no limit is in force.
 pub fn three_owners() -> Trio {
   (ann, bo, cy) = (new_member("Ann"), new_member("Bo"), new_member("Cy"))
-  _ = ann.send(Server.boats.register(details("Osprey", 1_100)))
-  _ = bo.send(Server.boats.register(details("Tern", 1_100)))
-  _ = cy.send(Server.boats.register(details("Wren", 950)))
+  _ = ann.send(registering(details("Osprey", 1_100)))
+  _ = bo.send(registering(details("Tern", 1_100)))
+  _ = cy.send(registering(details("Wren", 950)))
   scenarios.move_clock(scenarios.day * 30)
   Trio {
     ann: signed_in("Ann"),
     bo: signed_in("Bo"),
     cy: signed_in("Cy"),
     measurer: signed_in("measurer"),
+  }
+}
+
+pub data MixedClub {
+  ann: TestClient,
+  bo: TestClient,
+  cy: TestClient,
+  di: TestClient,
+  ed: TestClient,
+  measurer: TestClient,
+  dragon: Text,
+  one_metre: Text,
+}
+
+// A month ago Ann registered Osprey, Bo Tern and Cy Wren in One Metre, and Di registered Puffin and
+// Ed Dunlin in Dragon. Nobody has confirmed them, and no limit is in force.
+pub fn two_classes() -> MixedClub {
+  (one_metre, dragon) = (add_class("One Metre"), add_class("Dragon"))
+  remove_class(signed_in("measurer"), general_id)
+  _ = new_member("Ann").send(registering(details("Osprey", 1_000, 3_900), one_metre))
+  _ = new_member("Bo").send(registering(details("Tern", 1_000, 3_950), one_metre))
+  _ = new_member("Cy").send(registering(details("Wren", 1_000, 4_050), one_metre))
+  _ = new_member("Di").send(registering(details("Puffin", 650, 1_200, 2_200), dragon))
+  _ = new_member("Ed").send(registering(details("Dunlin", 650, 1_200, 2_200), dragon))
+  scenarios.move_clock(scenarios.day * 30)
+  MixedClub {
+    ann: signed_in("Ann"),
+    bo: signed_in("Bo"),
+    cy: signed_in("Cy"),
+    di: signed_in("Di"),
+    ed: signed_in("Ed"),
+    measurer: signed_in("measurer"),
+    dragon,
+    one_metre,
   }
 }
 

@@ -4,7 +4,7 @@ import server/scenarios { power_loss, start }
 import ../share/limits { max_length }
 import ./account { signed_in }
 import ./ballots
-import ./boats { add_boat, confirm_boat, confirming, details, set_length, shown_boat }
+import ./boats { add_boat, confirm_boat, confirming, details, registering, set_length, shown_boat }
 import ./ending { close_ballot, closing, racing }
 import ./classes { rulebook_of }
 import ./main { play }
@@ -40,7 +40,7 @@ test "a boat that races the opening is either on the ballot, or gets no exemptio
     (ann, bo) = (new_member("ann"), new_member("bo"))
     simulate(only: [], () => {
       (_, is_open) = tasks.all(
-        () => ann.post_call(Server.boats.register(details("Osprey", 1_050))),
+        () => ann.post_call(registering(details("Osprey", 1_050))),
         () => bo.post_call(proposal(max_length(1_000))).status() == 200,
       )
 
@@ -76,7 +76,7 @@ test "an edit that races the opening either stops it, or comes too late to count
 test "a confirmation that races an edit never covers the new figures" {
   play(() => {
     (ann, measurer) = (new_member("ann"), signed_in("measurer"))
-    osprey = ann.send(Server.boats.register(details("Osprey", 1_050)))
+    osprey = ann.send(registering(details("Osprey", 1_050)))
     confirm = confirming(shown_boat(measurer, osprey))
     simulate(only: [], () => {
       _ = tasks.all(() => set_length(ann, osprey, 1_200), () => measurer.post_call(confirm))

@@ -4,7 +4,7 @@ import test_tabs { BrowserTab, css }
 import server/scenarios
 import ../share/limits { max_length, max_sail_area, max_weight }
 import ./account
-import ./boats { Details, add_boat, details, set_name, set_weight }
+import ./boats { Details, add_boat, details, registering, set_name, set_weight }
 import ./ending { close_ballot }
 import ./main { play }
 import ./sample_club { boat_id, cast, open_ballot, three_owners }
@@ -62,7 +62,7 @@ test "no name that a member types can turn the text around it, on any screen" {
     // The measurer is named wherever a member can be, and so is each of these boats.
     _ = owner.send(Server.account.rename(Edit.of("The measurer", typed)))
     boat = Details { ..details(typed, 1_000, weight: 5_000), sail_number: typed }
-    exempt = owner.send(Server.boats.register(boat))
+    exempt = owner.send(registering(boat))
     cast(open_ballot(owner, max_weight(4_500)), :yes, [copy club.cy])
     close_ballot(1)
     set_weight(owner, exempt, 4_000)
@@ -70,7 +70,7 @@ test "no name that a member types can turn the text around it, on any screen" {
     cast(open_ballot(owner, max_length(1_050)), :yes, [copy owner])
     _ = open_ballot(owner, max_weight(4_400))
     _ = add_boat(owner, typed, 1_075)
-    _ = club.cy.send(Server.boats.register(Details { ..details(typed, 900), sail_number: typed }))
+    _ = club.cy.send(registering(Details { ..details(typed, 900), sail_number: typed }))
     expect open_ballot(owner, max_sail_area(5_000)) fails e
       and e.message.contains("fresh figures")
       and not can_turn_text(e.message)

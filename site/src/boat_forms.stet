@@ -4,17 +4,20 @@ import widgets/dialog
 import widgets/toasts
 import ../../share/measurements { Measure }
 import ../../src/boats { Details, ListedBoat }
+import ../../src/classes { ListedClass }
+import ./boat_classes { ClassPicker }
 import ./layout { Field }
 
-pub view RegisterBoat(on.close) {
+pub view RegisterBoat(classes: List<ListedClass>, on.close) {
   var draft = Draft<Details>.blank()
+  var class_id = boat_classes.only_id(classes)
 
   <dialog.Dialog aria-label="Register a boat" on.close={on.close()}>
     <form
       edits={edit @draft}
       key={1}
       on.submit={
-        _ = await Server.boats.register(form)
+        _ = await Server.boats.register(@class_id, form)
         form.reset()
         toasts.show("Your boat is on the register.", kind: :success)
         on.close()
@@ -22,6 +25,12 @@ pub view RegisterBoat(on.close) {
     >
       <h2>"Register a boat"</h2>
       <BoatFields boat={edit @draft}/>
+      <ClassPicker
+        classes={classes}
+        chosen_id={@class_id}
+        label="Her class"
+        on.choose={@class_id = value}
+      />
       <footer>
         <button type="button" on.click={on.close()}>"Cancel"</button>
         <button class="primary">"Register"</button>

@@ -22,6 +22,7 @@ view BoatScreen(id: Text) at "/boats/{id}" in Shell {
   <title>{@boat.name}</title>
   <header>
     <hgroup>
+      <p class="eyebrow">{@class.name}</p>
       <h1>{@boat.name}<span class="sail-number">{@boat.sail_number}</span></h1>
       <p>
         "Owned by {@boat.owner}. Figures entered by {@boat.measured_by} on {locale.moment_date(@boat.measured_at)}."

@@ -39,11 +39,20 @@ view ClassRow(shown: ManagedClass) {
       <strong>{shown.name}</strong>
       if shown.objection is some(objection) { <small>{objection}</small> }
     </div>
-    <button class="small" aria-label="Rename {shown.name}" on.click={@is_renaming = true}>"Rename"</button>
-    <button class="small ghost" aria-label="Remove {shown.name}" disabled={shown.objection is not none} on.click={await remove()}>
+    <button class="small" aria-label="Rename {shown.name}" on.click={@is_renaming = true}>
+      "Rename"
+    </button>
+    <button
+      class="small ghost"
+      aria-label="Remove {shown.name}"
+      disabled={shown.objection is not none}
+      on.click={await remove()}
+    >
       "Remove"
     </button>
-    if @is_renaming { <RenameClass shown={shown} on.close={@is_renaming = false}/> }
+    if @is_renaming {
+      <RenameClass shown={shown} on.close={@is_renaming = false}/>
+    }
   </li>
 }
 

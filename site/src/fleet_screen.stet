@@ -15,6 +15,7 @@ data FleetRow {
   name: Text,
   sail_number: Text,
   owner: Text,
+  class: Text,
   length: Int,
   weight: Int,
   sail_area: Int,
@@ -33,6 +34,7 @@ fn row_for(class: ListedClass, boat: ListedBoat) -> FleetRow {
     name: boat.name,
     sail_number: boat.sail_number,
     owner: boat.owner,
+    class: class.name,
     length: figures.length,
     weight: figures.weight,
     sail_area: figures.sail_area,
@@ -55,8 +57,10 @@ view FleetScreen() at "/fleet" in Shell {
       "Register a boat"
     </button>
   </header>
-  <FleetTable rows={@rows}/>
-  if @is_registering { <RegisterBoat on.close={@is_registering = false}/> }
+  <FleetTable rows={@rows} classes={@fleet.classes}/>
+  if @is_registering {
+    <RegisterBoat classes={@fleet.classes} on.close={@is_registering = false}/>
+  }
 }
 
 fn summary(rows: [FleetRow]) -> Text {
@@ -67,11 +71,13 @@ fn summary(rows: [FleetRow]) -> Text {
   "{racing} of {rows.size.with_noun("boat", "boats")} may race{by_exemption}."
 }
 
-view FleetTable(rows: List<FleetRow>) {
+view FleetTable(rows: List<FleetRow>, classes: List<ListedClass>) {
+  live class_names = classes.map(it => FilterOption { value: it.name, label: it.name })
   live standings = Standing.all.map(it => FilterOption { value: it.name, label: it.title })
   live columns = [
     data_table.column("name", "Boat", also_shows: ["sail_number"]),
     data_table.column("owner", "Owner", filter: true),
+    data_table.column("class", "Class", options: @class_names),
     data_table.column("standing", "Standing", options: @standings, cell_class: "card-top"),
     data_table.column("why", "Why", cell_class: "wrap", has_data: false),
     data_table.column("length", "Length"),
@@ -90,6 +96,7 @@ view FleetTable(rows: List<FleetRow>) {
           </span>
         }
         "owner" => <span class="name-cell">{row.owner}</span>
+        "class" => <span class="name-cell">{row.class}</span>
         "length" => "{Measure.length.text(row.length)}"
         "weight" => "{Measure.weight.text(row.weight)}"
         "sail_area" => "{Measure.sail_area.text(row.sail_area)}"

@@ -3,6 +3,7 @@ import icons { Icon }
 import ../../share/measurements { Measure }
 import ../../share/rulebook { Rulebook }
 import ../../src/ballots { ShownBallot }
+import ../../src/classes { ListedClass }
 import ./affected
 import ./boat_forms { RegisterBoat }
 import ./chart { BallotChart }
@@ -20,7 +21,7 @@ view HomeScreen() at "/" in Shell {
       <Icon name={icons.ruler}/>"Propose a limit"
     </a>
   </header>
-  <FirstBoat has_boat={@overview.has_boat}/>
+  <FirstBoat has_boat={@overview.has_boat} classes={@overview.classes}/>
   if @overview.open.is_empty() {
     <p class="empty">"No ballot is open. Any member can propose a limit."</p>
   }
@@ -38,7 +39,7 @@ view HomeScreen() at "/" in Shell {
   }
 }
 
-view FirstBoat(has_boat: Bool) {
+view FirstBoat(has_boat: Bool, classes: List<ListedClass>) {
   var is_registering = false
 
   if not has_boat {
@@ -49,7 +50,9 @@ view FirstBoat(has_boat: Bool) {
       <button class="primary" on.click={@is_registering = true}>"Register a boat"</button>
     </div>
   }
-  if @is_registering { <RegisterBoat on.close={@is_registering = false}/> }
+  if @is_registering {
+    <RegisterBoat classes={classes} on.close={@is_registering = false}/>
+  }
 }
 
 view OpenBallotCard(ballot: ShownBallot) {
