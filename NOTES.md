@@ -97,7 +97,10 @@ None.
 - Classes are listed alphabetically. Ballots have one run of numbers, and show their class's present
   name.
 - Propose starts on the class of the member's earliest boat that's still registered, or else on the
-  first.
+  first. A figure that has been entered stays when another class is picked.
+- If a class is removed while a screen has it picked, the screen asks for another, even if only one
+  is left.
+- A class's name is saved without its outer spaces, and one that has no visible character is blank.
 - A proposal is refused if it's the limit already in force, or would put a minimum above a maximum.
 - A limit passes with more yes votes than no. There's no quorum or closing date.
 - Members see how each other voted.

@@ -1,11 +1,12 @@
 import test_tabs { BrowserTab, css }
 import server/scenarios
 import ../share/limits { Limit, max_length }
-import ./boats { add_boat }
+import ./boats { add_boat, details, registering, remove_boat }
+import ./classes { add_class, remove_class }
 import ./main { play }
 import ./people { new_member }
-import ./sample_club { open_ballot, sample_club }
-import ./proposing
+import ./sample_club { boat_id, open_ballot, sample_club, two_classes }
+import ./proposing { proposal }
 import ./ballots
 
 with scenarios, test_tabs
@@ -210,5 +211,76 @@ test "a figure that's no good opens no ballot, and a lost reply opens only one" 
     expect tab.address() == "/ballots/1"
     ballot = ann.send(Server.ballots.page(1)).ballot
     expect ballot.limit == max_length(900) and ballot.reason == "They fit in a car."
+  })
+}
+
+// ## Classes
+
+fn class_shown(tab: BrowserTab) -> Text { tab.texts(css(".proposal .eyebrow")).join("") }
+
+test "it starts on the class of the member's earliest boat, or else on the first" {
+  play(() => {
+    club = two_classes()
+    _ = club.ann.send(registering(details("Auk", 650), club.dragon))
+    expect class_shown(club.ann.open_tab("/propose")) == "One Metre"
+    expect class_shown(club.di.open_tab("/propose")) == "Dragon"
+    expect class_shown(club.measurer.open_tab("/propose")) == "Dragon"
+
+    // A screen that's open stays on the class that it started on.
+    tab = club.ann.open_tab("/propose")
+    remove_boat(club.ann, boat_id(club.ann, "Osprey"))
+    test_tabs.wait(15s)
+    expect class_shown(tab) == "One Metre"
+    expect class_shown(club.ann.open_tab("/propose")) == "Dragon"
+  })
+}
+
+test "it charts one class, and keeps a figure that was typed when another is picked" {
+  play(() => {
+    club = two_classes()
+    tab = club.di.open_tab("/propose")
+    expect tab.texts(css("option")) == ["Dragon", "One Metre"] and tab.value("Limit") == "650"
+    tab.type("Class", "One Metre")
+    expect tab.value("Limit") == "1000"
+
+    tab.type("Limit", "900")
+    expect tab.is_visible("3 boats of 3 owners would stop qualifying")
+    expect tab.texts(css(".marker")) == ["Osprey", "Tern", "Wren"]
+    tab.type("Class", "Dragon")
+    expect tab.value("Limit") == "900" and tab.is_visible("No boat would stop qualifying")
+    expect tab.texts(css(".marker")) == ["Puffin", "Dunlin"]
+
+    tab.type("Class", "One Metre")
+    tab.reload()
+    expect class_shown(tab) == "One Metre" and tab.value("Class") == club.one_metre
+    tab.click("Open the ballot")
+    expect tab.is_visible("3 boats of 3 owners would stop qualifying")
+      and tab.address() == "/ballots/1"
+
+    tab.click("Propose")
+    tab.type("Limit", "600")
+    expect class_shown(tab) == "Dragon" and tab.is_enabled("Open the ballot")
+    tab.type("Class", "One Metre")
+    expect tab.has_text(css(".alert"), "Ballot 1 on length is open")
+  })
+}
+
+test "no ballot opens for a class that has been removed, nor for another in its place" {
+  play(() => {
+    club = sample_club()
+    tab = club.ann.open_tab("/propose")
+    expect not tab.is_visible("Class")
+
+    dragon = add_class("Dragon")
+    test_tabs.wait(15s)
+    tab.type("Class", "Dragon")
+    remove_class(club.measurer, dragon)
+    expect club.ann.send(proposal(max_length(900), class_id: dragon)) fails e
+      and e.message == "That class has been removed."
+
+    test_tabs.wait(15s)
+    expect tab.is_visible("That class has been removed.") and not tab.is_visible("Open the ballot")
+    tab.type("Class", "General")
+    expect tab.is_visible("Maximum length 1,200 mm")
   })
 }

@@ -2,15 +2,16 @@
 import ../../share/limits { Limit }
 import ../../share/rulebook { Rulebook }
 import ../../src/boats { ListedBoat }
-import ../../src/classes { ListedClass }
 
 // `boats` is the whole club's, since one that's away in another class still holds her exemption.
-pub fn if_proposed(boats: [ListedBoat], class: ListedClass, limit: Limit) -> List<ListedBoat> {
-  book = class.rulebook
+pub fn if_proposed(
+  boats: [ListedBoat],
+  book: Rulebook,
+  limit: Limit,
+  excluded_ids: Set<Text>,
+) -> List<ListedBoat> {
   boats.filter(boat => {
-    book.exemption_ended_by(limit, boat.id) is not none
-      and not (boat.class_id == class.id
-        and book.newly_excludes(limit, boat.id, boat.details.measurements))
+    book.exemption_ended_by(limit, boat.id) is not none and not excluded_ids.has(boat.id)
   })
 }
 

@@ -5,9 +5,10 @@ import router
 import ../../share/limits { Bound, Limit }
 import ../../share/measurements { Amount, Measure }
 import ../../share/rulebook { Rulebook }
-import ../../src/boats { ListedBoat }
+import ../../src/boats { ListedBoat, Register }
 import ../../src/proposing { Preview }
 import ./affected { AffectedOwners }
+import ./boat_classes { ClassPicker }
 import ./chart { FleetChart }
 import ./fresh_boats { FreshBoats }
 import ./layout { Shell }
@@ -21,34 +22,51 @@ fn starting_amount(boats: [ListedBoat], book: Rulebook, measure: Measure, bound:
   (if bound is :maximum { figures.max() } else { figures.min() }) else 1_000
 }
 
+// The boats are in the order that they were registered, and a club always has a class.
+fn starting_class_id(fleet: Register) -> Text {
+  fleet.boats.first_where(boat => boat.is_mine)?.class_id else fleet.classes[0].id
+}
+
 view ProposeScreen(
+  edit class: Text? = none,
   edit measure: Measure = :length,
   edit bound: Bound = :maximum,
 ) at "/propose" in Shell {
   live fleet = await Server.boats.fleet()
   live open_ballots = await Server.proposing.open_ballots()
   live now = await Server.proposing.time()
-  live class = @fleet.classes[0]
-  live boats = @fleet.boats.filter(boat => boat.class_id == @class.id)
-  live book = @class.rulebook
-  var amount: Amount? = starting_amount(@boats, @book, @measure, @bound)
+
+  // This is a var so that someone else's change can't switch the class under a figure.
+  var first_id = starting_class_id(@fleet)
+  live class_id = @class else @first_id
+  live chosen = @fleet.classes.first_where(it => it.id == @class_id)  // none if it's been removed
+  live boats = @fleet.boats.filter(boat => boat.class_id == @class_id)
+  live book = @chosen?.rulebook else Rulebook {}
+
+  live start = starting_amount(@boats, @book, @measure, @bound)
+  var amount: Amount? = @start
+  var suggested = @start
 
   // While the field has no good figure, the chart shows where it started.
-  live limit = Limit {
-    measure: @measure,
-    bound: @bound,
-    amount: @amount else starting_amount(@boats, @book, @measure, @bound),
-  }
+  live limit = Limit { measure: @measure, bound: @bound, amount: @amount else @start }
 
   live excluded = affected.newly_excluded(@boats, @book, @limit)
-  live losing = lost_exemptions.if_proposed(@fleet.boats, @class, @limit)
+  live excluded_ids = Set.of(@excluded.map(boat => boat.id))
+  live losing = lost_exemptions.if_proposed(@fleet.boats, @book, @limit, @excluded_ids)
   live fresh = fresh_boats.at_stake(@boats, @book, @limit, @now)
 
   // A link or Back can change the kind of limit too, so its buttons can't be left to do this.
   task start_afresh {
     restart on @measure, @bound
 
-    @amount = starting_amount(@boats, @book, @measure, @bound)
+    (@amount, @suggested) = (@start, @start)
+  }
+
+  // A figure that they've entered stays, so that they can try it on each class.
+  task follow_class {
+    restart on @class_id
+
+    if @amount == @suggested { (@amount, @suggested) = (@start, @start) }
   }
 
   <title>"Propose a limit"</title>
@@ -59,14 +77,16 @@ view ProposeScreen(
         "Try a figure, and see whose boat would be out. Nobody else sees it until you open a ballot."
       </p>
     </hgroup>
+    <ClassPicker classes={@fleet.classes} chosen_id={@class_id} on.choose={@class = value}/>
   </header>
+
+  class_name = @chosen?.name else return
+
   <form
     class="proposal"
     on.submit={
-      excluded_ids = Set.of(@excluded.map(boat => boat.id))
-
       // allow(unchecked-edit): the list is meant to keep changing as they move the limit.
-      seen = Seen.of(Preview { class_id: @class.id, limit: @limit, excluded_ids })
+      seen = Seen.of(Preview { class_id: @class_id, limit: @limit, excluded_ids: @excluded_ids })
       number = await Server.proposing.propose(seen, form)
       form.reset()
       router.push("/ballots/{number}")
@@ -105,10 +125,11 @@ view ProposeScreen(
         <FreshBoats boats={@fresh} book={@book} may_confirm={@fleet.may_confirm}/>
       </div>
       <OpenBallot
+        class_name={class_name}
         objection={@book.objection_to(@limit)}
         rival={
           @open_ballots.first_where(
-            it => it.class_id == @class.id and it.measure == @measure
+            it => it.class_id == @class_id and it.measure == @measure
           )?.number
         }
         fresh_until={@fresh.filter_map(boat => boat.fresh_until).max()}
@@ -166,7 +187,7 @@ view Consequences(excluded: List<ListedBoat>, limit: Limit) {
   <div class="stack tight">
     if excluded.is_empty() {
       <h2>"No boat would stop qualifying"</h2>
-      <p class="muted">"Every boat that may race today still could."</p>
+      <p class="muted">"Every boat that may race in this class today still could."</p>
     } else {
       <h2>"{affected.boats_and_owners(excluded.size, @owners)} would stop qualifying"</h2>
       <p class="muted">
@@ -177,8 +198,9 @@ view Consequences(excluded: List<ListedBoat>, limit: Limit) {
   </div>
 }
 
-// `rival` is the ballot that's already open on this measurement.
+// `rival` is the ballot that's already open on this measurement, in this class.
 view OpenBallot(
+  class_name: Str,
   measure: Measure,
   limit: Limit?,
   objection: Text?,
@@ -186,7 +208,9 @@ view OpenBallot(
   fresh_until: Moment?,
 ) {
   <div class="card stack">
-    <h2>{limit?.title() else "No figure yet"}</h2>
+    <hgroup>
+      <p class="eyebrow">{class_name}</p><h2>{limit?.title() else "No figure yet"}</h2>
+    </hgroup>
     <label>
       "Why do you propose it?"
       <textarea name="reason" rows="3" placeholder="Optional"></textarea>
@@ -207,7 +231,7 @@ view OpenBallot(
         "Fresh figures are at stake, so this ballot could open on {locale.date_time(moment)}. A measurer can confirm them sooner."
       </p>
     } else {
-      <p class="muted">"Opening the ballot freezes every boat's measurements for it."</p>
+      <p class="muted">"Opening the ballot freezes the measurements of every boat in its class."</p>
     }
     <button
       class="primary"
