@@ -13,7 +13,7 @@
 .tight { --gap: .5rem }
 .roomy { --gap: 1.5rem }
 .eyebrow { display: flex; align-items: center; gap: .6rem; margin-bottom: .3rem; font-weight: 600 }
-h1, h2, p, .list li > div { overflow-wrap: anywhere }
+h1, h2, h3, p, .list li > div { overflow-wrap: anywhere }
 .wrapping > li { flex-wrap: wrap }
 .wrapping > li > div { flex-basis: 14rem }
 .wrapping small { white-space: normal }
@@ -60,6 +60,7 @@ fieldset[name=code] { display: contents }
 .excluded-boat .muted { align-self: center; font-size: .85em }
 
 /* Ballots */
+hgroup > .ballot-class { color: var(--foreground); font-size: 1.1rem; font-weight: 600 }
 .motive { max-width: 46rem; margin-block: 1rem 1.25rem; padding: 0 1rem; border-inline-start: 3px solid var(--ring); color: inherit; font: italic 1.15rem/1.5 var(--font-heading); white-space: pre-line; overflow-wrap: anywhere }
 .outcome { max-width: none; margin-bottom: 1.25rem }
 .outcome, .forecast { font-weight: 500 }

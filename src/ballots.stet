@@ -17,6 +17,7 @@ pub type Stage = open | withdrawn | closed(Closed)
 // `rulebook` is the one that the proposal is compared with, and `fleet` is the frozen one.
 pub data ShownBallot {
   key number: Int,
+  class_name: Text,
   limit: Limit,
   reason: Text,
   proposer: Text,
@@ -48,19 +49,38 @@ export query page(user: User, db: State, number: Int) -> BallotPage {
 }
 
 // `count` is none for a ballot that was withdrawn.
-pub data PastBallot { number: Int, limit: Limit, proposer: Text, opened_at: Moment, count: Count? }
+pub data PastBallot {
+  number: Int,
+  class_name: Text,
+  limit: Limit,
+  proposer: Text,
+  opened_at: Moment,
+  count: Count?,
+}
+
+// How many boats a class has, and how many of them may race.
+pub data ClassSummary { class: ListedClass, boats: Int, racing: Int }
 
 pub data Overview {
   open: List<ShownBallot> = [],
   past: List<PastBallot> = [],
-  classes: List<ListedClass>,
+  classes: List<ClassSummary>,
   has_boat: Bool,
 }
 
 export query overview(user: User, db: State) -> Overview {
   member = access.member(user)
-  has_boat = access.fleet(db, member).any((_, boat) => boat.owner_id == member.id)
-  var all = Overview { classes: classes.listed(db, member), has_boat }
+  fleet = access.fleet(db, member)
+  has_boat = fleet.any((_, boat) => boat.owner_id == member.id)
+  summaries = classes.listed(db, member).map(class => ClassSummary {
+    class,
+    boats: fleet.count((_, boat) => boat.class_id == class.id),
+    racing: fleet.count(
+      (id, boat) => boat.class_id == class.id and class.rulebook.may_race(id, boat.measurements)
+    ),
+  })
+
+  var all = Overview { classes: summaries, has_boat }
   for number, ballot in access.ballots(db, member) {
     match ballot.status {
       :open => all.open.push(shown(db, member, number, ballot))
@@ -74,7 +94,14 @@ export query overview(user: User, db: State) -> Overview {
 
 fn past(db: State, number: Int, proposal: Proposal, count: Count?) -> PastBallot {
   proposer = account.name_of(db, proposal.proposer_id)
-  PastBallot { number, limit: proposal.limit, proposer, opened_at: proposal.opened_at, count }
+  PastBallot {
+    number,
+    class_name: classes.name_of(db, proposal.class_id),
+    limit: proposal.limit,
+    proposer,
+    opened_at: proposal.opened_at,
+    count,
+  }
 }
 
 fn shown(db: State, member: Member, number: Int, ballot: Ballot) -> ShownBallot {
@@ -89,6 +116,7 @@ fn shown(db: State, member: Member, number: Int, ballot: Ballot) -> ShownBallot 
   excluded_ids = counting.newly_excluded_ids(rulebook, proposal)
   ShownBallot {
     number,
+    class_name: classes.name_of(db, proposal.class_id),
     limit: proposal.limit,
     reason: proposal.reason,
     proposer: account.name_of(db, proposal.proposer_id),

@@ -13,6 +13,11 @@ pub type ClassName = state.ClassName
 
 pub data ListedClass { key id: Text, name: Text, rulebook: Rulebook }
 
+// A class's name, as it's shown.
+pub fn name_of(db: State, id: Str) -> Text {
+  isolated(db.classes.by_id.get(id)?.name else panic("a class that's in use is never removed"))
+}
+
 // In alphabetical order.
 pub fn listed(db: State, member: Member) -> List<ListedClass> {
   access.classes(db, member)

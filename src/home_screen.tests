@@ -49,8 +49,8 @@ test "the limits in force are listed, and so is every ballot that has ended, new
     ]
     expect tab.texts(css("tbody .badge"))
       == ["Withdrawn", "Rejected", "Passed", "Passed, boats exempt", "Passed, boats out"]
-    expect tab.texts(css("tbody tr:nth-child(4) td"))[..5]
-      == ["Maximum sail area 6,200 cm²", "2", "Bo", "Mar 1, 2027", "3 yes, 1 no"]
+    expect tab.texts(css("tbody tr:nth-child(4) td"))[..6]
+      == ["Maximum sail area 6,200 cm²", "General", "2", "Bo", "Mar 1, 2027", "3 yes, 1 no"]
   })
 }
 

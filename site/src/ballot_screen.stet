@@ -20,11 +20,11 @@ view BallotScreen(number: Int) at "/ballots/{number}" in Shell {
   live ballot = @page.ballot
   live yet_to_vote = @electorate.filter(voter => not @page.votes.any(it => it.voter_id == voter.id))
 
-  <title>"Ballot {number}: {@ballot.limit.title()}"</title>
+  <title>"Ballot {number}: {@ballot.limit.title()} for {@ballot.class_name}"</title>
   <header>
     <Heading ballot={@ballot}/>
     <div class="row">
-      if @page.may_withdraw { <WithdrawButton number={number}/> }
+      if @page.may_withdraw { <WithdrawButton ballot={@ballot}/> }
       if @page.may_close {
         <CloseButton ballot={@ballot} yet_to_vote={@yet_to_vote.size}/>
       }
@@ -67,6 +67,7 @@ view Heading(ballot: ShownBallot) {
       }
     </p>
     <h1>{ballot.limit.title()}</h1>
+    <p class="ballot-class">"For {ballot.class_name}"</p>
     <p>
       "Proposed by {ballot.proposer}. Measurements frozen on {locale.date_time(ballot.opened_at)}."
     </p>
@@ -114,7 +115,7 @@ view CloseButton(ballot: ShownBallot, yet_to_vote: Int) {
     missing = yet_to_vote.with_noun("member has", "members have")
     turnout = if yet_to_vote == 0 { "Everyone has voted." } else { "{missing} yet to vote." }
     is_sure = await dialog.confirm(
-      "Close ballot {ballot.number} for good?",
+      "Close {ballot.class_name} ballot {ballot.number} for good?",
       detail: "{results.forecast(ballot)} {turnout}",
       accept: "Close it",
     )
@@ -127,11 +128,14 @@ view CloseButton(ballot: ShownBallot, yet_to_vote: Int) {
   </button>
 }
 
-view WithdrawButton(number: Int) {
+view WithdrawButton(ballot: ShownBallot) {
   <button
     on.click={
-      if await dialog.confirm("Withdraw ballot {number}?", accept: "Withdraw it") {
-        await Server.ending.withdraw(number)
+      if await dialog.confirm(
+        "Withdraw {ballot.class_name} ballot {ballot.number}?",
+        accept: "Withdraw it",
+      ) {
+        await Server.ending.withdraw(ballot.number)
       }
     }
   >

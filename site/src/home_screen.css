@@ -7,6 +7,8 @@
 
 .first-boat { display: flex; flex-wrap: wrap; align-items: center; justify-content: space-between }
 
+.class-limits + .class-limits { margin-top: 1.5rem }
+.class-limits .row { align-items: baseline; row-gap: 0 }
 .in-force dd { color: var(--foreground); font-family: var(--font-heading); font-size: 1.6rem; font-weight: 600 }
 .in-force dd.muted { color: var(--muted-foreground); font-weight: 400 }
 .in-force dd a { font-family: var(--font-sans); font-size: .85rem; font-weight: 400; letter-spacing: 0; white-space: nowrap }

@@ -2,7 +2,7 @@
 import icons { Icon }
 import ../../share/measurements { Measure }
 import ../../share/rulebook { Rulebook }
-import ../../src/ballots { ShownBallot }
+import ../../src/ballots { ClassSummary, ShownBallot }
 import ../../src/classes { ListedClass }
 import ./affected
 import ./boat_forms { RegisterBoat }
@@ -21,18 +21,14 @@ view HomeScreen() at "/" in Shell {
       <Icon name={icons.ruler}/>"Propose a limit"
     </a>
   </header>
-  <FirstBoat has_boat={@overview.has_boat} classes={@overview.classes}/>
+  <FirstBoat has_boat={@overview.has_boat} classes={@overview.classes.map(it => it.class)}/>
   if @overview.open.is_empty() {
     <p class="empty">"No ballot is open. Any member can propose a limit."</p>
   }
   for ballot in @overview.open { <OpenBallotCard ballot={ballot}/> }
   <section>
     <h2>"Limits in force"</h2>
-    for class in @overview.classes {
-      <dl class="stats in-force">
-        for measure in Measure.all { <LimitsOn measure={measure} book={class.rulebook}/> }
-      </dl>
-    }
+    for summary in @overview.classes key summary.class.id { <ClassLimits summary={summary}/> }
   </section>
   if not @overview.past.is_empty() {
     <section><h2>"Past ballots"</h2><PastBallots ballots={@overview.past}/></section>
@@ -65,6 +61,7 @@ view OpenBallotCard(ballot: ShownBallot) {
       <hgroup>
         <p class="eyebrow">"Ballot {ballot.number}, proposed by {ballot.proposer}"</p>
         <h2>{ballot.limit.title()}</h2>
+        <p class="ballot-class">"For {ballot.class_name}"</p>
       </hgroup>
       <p class="who">
         if @excluded.is_empty() {
@@ -98,6 +95,20 @@ view OpenBallotCard(ballot: ShownBallot) {
     </div>
     <BallotChart ballot={ballot}/>
   </article>
+}
+
+view ClassLimits(summary: ClassSummary) {
+  <div class="stack tight class-limits">
+    <div class="row">
+      <h3>{summary.class.name}</h3>
+      <p class="muted">"{summary.racing} of {summary.boats.with_noun("boat", "boats")} may race"</p>
+    </div>
+    <dl class="stats in-force">
+      for measure in Measure.all {
+        <LimitsOn measure={measure} book={summary.class.rulebook}/>
+      }
+    </dl>
+  </div>
 }
 
 view LimitsOn(measure: Measure, book: Rulebook) {

@@ -9,6 +9,7 @@ import ./results { OutcomeBadge }
 data PastRow {
   number: Int,
   title: Text,
+  class: Text,
   proposer: Text,
   opened_at: Moment,
   votes: Text,
@@ -21,6 +22,7 @@ fn row_for(ballot: PastBallot) -> PastRow {
   PastRow {
     number: ballot.number,
     title: ballot.limit.title(),
+    class: ballot.class_name,
     proposer: ballot.proposer,
     opened_at: ballot.opened_at,
     votes: ballot.count.map(count => "{count.yes} yes, {count.no} no") else "",
@@ -31,6 +33,7 @@ fn row_for(ballot: PastBallot) -> PastRow {
 pub view PastBallots(ballots: List<PastBallot>) {
   live columns = [
     data_table.column("title", "Proposal"),
+    data_table.column("class", "Class"),
     data_table.column("number", "Ballot"),
     data_table.column("proposer", "Proposed by"),
     data_table.column("opened_at", "Opened"),
@@ -44,6 +47,7 @@ pub view PastBallots(ballots: List<PastBallot>) {
     view cell(row, field) {
       match field {
         "title" => <a class="row-link" href="/ballots/{row.number}">{row.title}</a>
+        "class" => <span class="name-cell">{row.class}</span>
         "proposer" => <span class="name-cell">{row.proposer}</span>
         "opened_at" => "{locale.moment_date(row.opened_at)}"
         "outcome" => <OutcomeBadge outcome={row.outcome}/>
