@@ -66,6 +66,21 @@ pub spec fn is_within(boat: Measurements, kind: Limit, amount: Int) -> Bool {
   }
 }
 
+pub table Standing | title: Str  | tone: Literal {
+  qualifies        | "Qualifies" | "success"
+  exempt           | "Exempt"    | "warning"
+  out              | "Out"       | "danger"
+}
+
+pub fn standing_of(book: Rulebook, boat_id: Str, boat: Measurements) -> Standing {
+  claim (result is :out) == not book.may_race(boat_id, boat)
+  claim (result is :qualifies)
+    == every rule in book.rules { is_within(boat, rule.limit, rule.limit.amount) }
+
+  if not book.may_race(boat_id, boat) { return :out }
+  if book.rules.all(rule => rule.verdict(boat_id, boat) is :meets) { :qualifies } else { :exempt }
+}
+
 // That's so whether or not she needs it at her present figures.
 pub fn Rulebook.holds_exemption(self, boat_id: Str) -> Bool {
   @rules.any(rule => rule.exemptions.has(boat_id))

@@ -8,6 +8,7 @@ import ./boats { add_boat }
 import ./classes
 import ./ending { closing }
 import ./main { play }
+import ./moving { Move }
 import ./people { invited, new_member }
 import ./proposing { proposal }
 import ./reset
@@ -41,6 +42,7 @@ test "only staff can tell an invited member's email address" with scenarios {
 // two_worlds can't make up arguments for these.
 fn try_measurers_calls(outsider: TestClient) {
   _ = outsider.post_call(Server.classes.remove(general_id, Seen.of("General")))
+  _ = outsider.post_call(Server.moving.move(Seen.of(Move { class_id: general_id, boats: Map() })))
 }
 
 // Ann accepts an invitation to `mailbox`, and then appears on every screen that shows a member.
@@ -115,7 +117,7 @@ fn set_up_users(name: Str) -> Customer {
       (stranger, not_for_strangers),
       (leaver, not_for_strangers),
       (copy secretary, not_for_secretaries),
-      (secretary, "/_calls/classes/*"),
+      (secretary, "/_calls/classes/* /_calls/moving/*"),
     ],
   }
 }

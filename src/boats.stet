@@ -24,6 +24,7 @@ pub data ListedBoat {
   sail_number: Text,
   details: Details,
   class_id: Text,
+  moves: Int,
   owner_id: Text,
   owner: Text,
   is_mine: Bool,
@@ -44,6 +45,7 @@ fn describe(db: State, member: Member, id: Str, boat: Boat) -> ListedBoat {
     sail_number: isolated(boat.sail_number),
     details: details_of(boat),
     class_id: boat.class_id,
+    moves: boat.moves,
     owner_id: boat.owner_id,
     owner: account.name_of(db, boat.owner_id),
     is_mine: boat.owner_id == member.id,

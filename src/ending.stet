@@ -33,6 +33,18 @@ export mutation close(edit db: State, edit tx: Tx, seen: Seen<Tally>) {
       and closing.at == tx.now
   }
 
+  // No other class's limits or exemptions change, nor whether any of its boats may race.
+  claim if succeeds and db.ballots.row(seen.value.number) is some(closed) {
+    (every class_id: Text {
+      class_id == closed.proposal.class_id or db.rulebook(class_id) == (old db).rulebook(class_id)
+    })
+      and every id: Text {
+        if (old db).boats.row(id)?.class_id != closed.proposal.class_id {
+          db.may_race(id) == (old db).may_race(id)
+        }
+      }
+  }
+
   (member, number) = (access.acting_member(tx), seen.value.number)
   proposal = access.ballot_for(db, member, number, :close).proposal
   book = access.rulebook(db, member, proposal.class_id)

@@ -9,6 +9,7 @@ import ./ballots
 import ./boats { Details, Figures }
 import ./classes { ClassName }
 import ./ending { Tally }
+import ./moving { Move }
 import ./proposing { Preview, Reason }
 import ./roles { Role }
 import ./state { State }
@@ -28,6 +29,7 @@ pub type Mutation =
   | add_class(ClassName)
   | rename_class(id: Text, name: Edit<ClassName>)
   | remove_class(id: Text, seen: Seen<ClassName>)
+  | move(Seen<Move>)
 
 pub fn queries_tell_strangers_nothing(
   user: User,
@@ -98,5 +100,6 @@ fn attempt(edit tx: Tx, edit db: State, asked: Mutation) {
     :add_class(name) => _ = classes.add(edit db, edit tx, name)
     :rename_class(id, name) => _ = classes.rename(edit db, edit tx, id, name)
     :remove_class(id, seen) => classes.remove(edit db, edit tx, id, seen)
+    :move(seen) => moving.move(edit db, edit tx, seen)
   }
 }

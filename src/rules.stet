@@ -3,7 +3,7 @@
 import server/backend { Tx }
 import ./counting
 import ./roles { Role }
-import ./state { Confirmation, State }
+import ./state { Boat, Confirmation, State }
 
 // ## People and boats
 
@@ -87,6 +87,25 @@ pub fn only_measurers_change_classes(before: State, after: State, tx: Tx) -> Boo
   tx.role >= Role.measurer.rank
     or (before.classes.by_id.all((id, class) => after.classes.by_id.get(id)?.name == class.name)
       and after.classes.by_id.all((id, _) => before.has_class(id)))
+}
+
+pub fn only_measurers_move_boats(before: State, after: State, tx: Tx) -> Bool {
+  after.boats.all_changes(before.boats, (_, old_boat, new_boat) => {
+    boat = new_boat else return true
+    was = old_boat else return boat.moves == 0
+    if boat.class_id == was.class_id { return boat.moves == was.moves }
+    tx.role >= Role.measurer.rank
+      and boat.moves > was.moves
+      and Boat { ..boat, class_id: was.class_id, moves: was.moves } == was
+  })
+}
+
+// Limits and exemptions only change with a ballot. So a move leaves them and every count as they
+// are, and a ballot can't reach another class by moving or editing its boats.
+pub fn boats_and_ballots_change_apart(before: State, after: State) -> Bool {
+  after.boats.all_changes(before.boats, (_, _, _) => false)
+    or (after.ballots.all_changes(before.ballots, (_, _, _) => false)
+      and after.votes.all_changes(before.votes, (_, _, _) => false))
 }
 
 // ## Ballots

@@ -58,7 +58,10 @@ pub data Boat {
   measured_by_id: Text,
   confirmation: Confirmation? = none,  // It ends when the figures change.
   class_id: Text = general_id,
+  moves: Int = 0,  // how many times she has been moved to another class
 }
+
+pub fn Boat.moved_to(self, class_id: Str) -> Boat { Boat { ..self, class_id, moves: @moves + 1 } }
 
 // When her figures will have stood for a week, or none if a measurer has confirmed them.
 pub fn Boat.fresh_until(self) -> Moment? {
@@ -142,6 +145,11 @@ const no_limits = Rulebook {}
 // A class has no limits before it's added, or after it's removed.
 pub fn State.rulebook(self, class_id: Str) -> read Rulebook {
   if @classes.by_id.get(class_id) is some(class) { class.rulebook } else { no_limits }
+}
+
+pub spec fn State.may_race(self, boat_id: Text) -> Bool {
+  @boats.row(boat_id) is some(boat)
+    and @rulebook(boat.class_id).may_race(boat_id, boat.measurements)
 }
 
 // In any class, whether or not she's in it now.
@@ -304,6 +312,11 @@ pub State is saved_state.Stored {
     kept_names = tx.keeps_rule("only a measurer renames a boat that's exempt or at stake", names)
     proved require kept_names
 
+    moves = rules.only_measurers_move_boats(before, after, tx)
+    kept_moves =
+      tx.keeps_rule("only a measurer moves a boat, and changes nothing else of hers", moves)
+    proved require kept_moves
+
     // This one is only guarded, since the prover doesn't know that `tx.new_id` never repeats.
     new_ids = rules.new_boats_have_new_ids(before, after)
     tx.guard_rule("a new boat never takes an id that a ballot or an exemption has", new_ids)
@@ -340,6 +353,10 @@ pub State is saved_state.Stored {
     kept_by_ballot =
       tx.keeps_rule("limits and exemptions only change by their class's ballots", by_ballot)
     proved require kept_by_ballot
+
+    apart = rules.boats_and_ballots_change_apart(before, after)
+    kept_apart = tx.keeps_rule("no change touches both a boat and a ballot", apart)
+    proved require kept_apart
 
     // So no mutation is ever refused by `invariants`. Only tests skip proofs (see package.stet).
     if not tx.skips_proof {

@@ -450,3 +450,41 @@ test "a ballot never changes another class's limits, and a new class has none" {
     set_rulebook(edit club, exempting_osprey(1_000), "dragon")
   }) == rule
 }
+
+// ## Moves
+
+fn edit_osprey(edit club: State, change: fn(Boat) -> Boat) {
+  club.boats.put("osprey", change(club.boats.get("osprey") else never))
+}
+
+fn move_osprey(edit club: State) { edit_osprey(edit club, boat => boat.moved_to("dragon")) }
+
+test "only a measurer moves a boat, and changes nothing else of hers" {
+  rule = "only a measurer moves a boat, and changes nothing else of hers"
+  expect broken_by("cy", :measurer, before: with_dragon(), move_osprey) is none
+  expect broken_by("ann", each(Role.member, Role.secretary), before: with_dragon(), move_osprey)
+    == rule
+  expect broken_by("cy", :measurer, before: with_dragon(), club => {
+    edit_osprey(
+      edit club,
+      boat => each(
+        Boat { ..boat.moved_to("dragon"), confirmation: none },
+        boat_of("ann", 900).moved_to("dragon"),
+        Boat { ..boat, class_id: "dragon" },
+        Boat { ..boat, moves: 1 },
+      ),
+    )
+  }) == rule
+}
+
+test "a move changes no exemption, and no ballot" {
+  expect broken_by("cy", :measurer, before: with_dragon(), club => {
+    move_osprey(edit club)
+    set_rulebook(edit club, exempting_osprey(1_000), each("dragon", general_id))
+  }) == "limits and exemptions only change by their class's ballots"
+
+  expect broken_by("cy", :measurer, before: with_dragon(), club => {
+    move_osprey(edit club)
+    if each(true, false) { close_first(edit club, "cy") } else { cast(edit club, 1, "cy") }
+  }) == "no change touches both a boat and a ballot"
+}

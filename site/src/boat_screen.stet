@@ -6,7 +6,7 @@ import router
 import widgets/dialog
 import widgets/toasts
 import ../../share/measurements { Measure }
-import ../../share/rulebook { Rule, Rulebook }
+import ../../share/rulebook { Rule, Rulebook, standing_of }
 import ../../src/boats { ListedBoat }
 import ./boat_classes { class_of }
 import ./boat_forms { EditBoat }
@@ -81,7 +81,7 @@ view BoatButtons(boat: ListedBoat, may_rename: Bool, may_confirm: Bool) {
 }
 
 view Checks(boat: ListedBoat, book: Rulebook) {
-  live result = standing.standing_of(book, boat.id, boat.details.measurements)
+  live result = standing_of(book, boat.id, boat.details.measurements)
 
   <section>
     <header>

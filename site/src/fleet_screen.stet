@@ -3,12 +3,13 @@ import fields
 import icons { Icon }
 import extra/data_table { DataTable, FilterOption }
 import ../../share/measurements { Measure }
+import ../../share/rulebook { Standing, standing_of }
 import ../../src/boats { ListedBoat }
 import ../../src/classes { ListedClass }
 import ./boat_classes { class_of }
 import ./boat_forms { RegisterBoat }
 import ./layout { Shell }
-import ./standing { Reason, ReasonText, Standing, StandingBadge }
+import ./standing { Reason, ReasonText, StandingBadge }
 
 data FleetRow {
   id: Text,
@@ -38,7 +39,7 @@ fn row_for(class: ListedClass, boat: ListedBoat) -> FleetRow {
     length: figures.length,
     weight: figures.weight,
     sail_area: figures.sail_area,
-    standing: standing.standing_of(book, boat.id, figures),
+    standing: standing_of(book, boat.id, figures),
     reasons: standing.deciding_reasons(book, boat.id, figures),
     has_limits: not book.rules.is_empty(),
   }

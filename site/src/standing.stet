@@ -1,21 +1,6 @@
 // Whether a boat may race, and why.
 import ../../share/measurements { Measurements }
-import ../../share/rulebook { Rule, Rulebook, Verdict }
-
-pub table Standing | title: Str  | tone: Literal {
-  qualifies        | "Qualifies" | "success"
-  exempt           | "Exempt"    | "warning"
-  out              | "Out"       | "danger"
-}
-
-pub fn standing_of(book: Rulebook, boat_id: Str, boat: Measurements) -> Standing {
-  claim (result is :out) == not book.may_race(boat_id, boat)
-  claim (result is :qualifies)
-    == every rule in book.rules { rulebook.is_within(boat, rule.limit, rule.limit.amount) }
-
-  if not book.may_race(boat_id, boat) { return :out }
-  if book.rules.all(rule => rule.verdict(boat_id, boat) is :meets) { :qualifies } else { :exempt }
-}
+import ../../share/rulebook { Rule, Rulebook, Standing, Verdict }
 
 // A sentence about one limit, and the ballot that it comes from.
 pub data Reason { text: Text, ballot: Int }

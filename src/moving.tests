@@ -1,0 +1,124 @@
+import calls { ExportCall }
+import server/scenarios { TestClient, day, minute, move_clock }
+import ../share/limits { min_weight }
+import ./account { signed_in }
+import ./boats { confirm_boat, remove_boat, set_weight, shown_boat }
+import ./class_ballots { open_the_ballot }
+import ./classes { remove_class, rulebook_of }
+import ./ending { close_ballot }
+import ./main { play }
+import ./people { invited }
+import ./sample_club { boat_id, cast, open_ballot, two_classes }
+import ./voting { count_of }
+
+with scenarios
+
+// The call from a page that shows these boats as they are now.
+pub fn move_of(names: [Str], class_id: Str) -> ExportCall<()> {
+  measurer = signed_in("measurer")
+  book = rulebook_of(measurer, class_id)
+  chosen =
+    measurer.send(Server.boats.fleet()).boats.filter(boat => names.any(name => boat.name == name))
+  boats = Map.of(chosen, boat => {
+    (
+      boat.id,
+      Prospect {
+        moves: boat.moves,
+        standing: standing_of(book, boat.id, boat.details.measurements),
+      },
+    )
+  })
+
+  Server.moving.move(Seen.of(Move { class_id, boats }))
+}
+
+pub fn move_boats(names: [Str], class_id: Str) {
+  signed_in("measurer").send(move_of(names, class_id))
+}
+
+pub fn boats_in(member: TestClient, class_id: Str) -> List<Text> {
+  member.send(Server.boats.fleet()).boats.filter(it => it.class_id == class_id).map(it => it.name)
+}
+
+test "only a measurer moves a boat, and her figures, their date and their confirmation stay" {
+  play(() => {
+    club = two_classes()
+    osprey = boat_id(club.ann, "Osprey")
+    for other in [copy club.ann, invited("Flo", :secretary).0] {
+      expect other.send(move_of(["Osprey"], club.dragon)) fails e and e.kind is :forbidden
+    }
+
+    if each(true, false) { confirm_boat(osprey) }
+    was = shown_boat(club.ann, osprey)
+    move_clock(day)
+    move_boats(["Osprey"], club.dragon)
+    expect shown_boat(club.ann, osprey)
+      == boats.ListedBoat { ..was, class_id: club.dragon, moves: 1 }
+  })
+}
+
+type Meanwhile = removed | moved | moved_and_back | remeasured | limit_passed
+
+test "the whole move is refused if any boat has been removed or moved, or would stand otherwise" {
+  play(() => {
+    club = two_classes()
+    cast(open_ballot(club.cy, min_weight(1_100), class_id: club.one_metre), :yes, [copy club.cy])
+    close_ballot(1)
+    dunlin = boat_id(club.ed, "Dunlin")
+    out_of_date = move_of(["Puffin", "Dunlin"], club.one_metre)
+    match each(Meanwhile.all) {
+      :removed => remove_boat(club.ed, dunlin)
+      :moved => move_boats(["Dunlin"], club.one_metre)
+      :moved_and_back => {
+        move_boats(["Dunlin"], club.one_metre)
+        move_boats(["Dunlin"], club.dragon)
+      }
+      :remeasured => set_weight(club.ed, dunlin, 1_099)
+      :limit_passed => {
+        cast(open_the_ballot(club), :yes, [copy club.cy])
+        close_ballot(2)
+      }
+    }
+
+    expect club.measurer.send(out_of_date) fails e and e.message.contains("Nothing was moved")
+    expect boats_in(club.di, club.dragon).has("Puffin")
+  })
+}
+
+test "a change that leaves a boat standing as she was shown doesn't stop her move" {
+  play(() => {
+    club = two_classes()
+    shown = move_of(["Puffin", "Dunlin"], club.one_metre)
+    set_weight(club.ed, boat_id(club.ed, "Dunlin"), 1_100)
+    club.measurer.send(shown)
+    expect boats_in(club.di, club.dragon).is_empty()
+  })
+}
+
+test "a class can be removed once its boats are moved out, and then none can be moved in" {
+  play(() => {
+    club = two_classes()
+    expect remove_class(club.measurer, club.dragon) fails e and e.message.contains("has boats")
+    move_boats(["Puffin", "Dunlin"], club.one_metre)
+    out_of_date = move_of(["Puffin"], club.dragon)
+    remove_class(club.measurer, club.dragon)
+    expect club.measurer.send(out_of_date) fails e and e.message == "That class has been removed."
+  })
+}
+
+test "fresh figures only hold up a ballot in their boat's class, and go with her" {
+  play(() => {
+    club = two_classes()
+    set_weight(club.di, boat_id(club.di, "Puffin"), 1_250)
+    club.di.send(Server.ending.withdraw(open_the_ballot(club)))
+    expect open_ballot(club.di, min_weight(1_300), class_id: club.dragon) fails e
+      and e.message.starts_with("Puffin has fresh figures")
+
+    move_clock(day * 2)
+    move_boats(["Puffin", "Dunlin"], club.one_metre)
+    move_clock(day * 5 - minute)
+    expect open_the_ballot(club) fails e and e.message.starts_with("Puffin has fresh figures")
+    move_clock(minute)
+    expect count_of(club.di, open_the_ballot(club)).boats == 4
+  })
+}
