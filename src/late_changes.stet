@@ -4,11 +4,14 @@ import ../share/measurements { Amount }
 import ../share/typed_text { isolated }
 import ./access { Member }
 import ./account
+import ./classes
 import ./counting
-import ./state { Proposal, State }
+import ./state { Boat, Proposal, State }
 
-// A boat's figure for the ballot's measurement. `frozen` is none if she's been registered since,
-// and `today` is none if she's been removed.
+pub type Crossing = moved_in | moved_out(class_name: Text)
+
+// A boat's figure for the ballot's measurement. `frozen` is none if she's been registered or moved
+// in since, and `today` is none if she's been removed.
 pub data LateChange {
   key id: Text,
   name: Text,
@@ -16,12 +19,14 @@ pub data LateChange {
   is_mine: Bool,
   frozen: Amount?,
   today: Amount?,
+  crossing: Crossing?,
   is_unprotected: Bool,  // She may race today, and no exemption from this ballot would cover her.
 }
 
 pub fn since(db: State, member: Member, proposal: Proposal) -> List<LateChange> {
   (limit, frozen) = (proposal.limit, proposal.fleet)
-  today = access.fleet_of(db, member, proposal.class_id)
+  today = access.fleet(db, member)
+    .filter((id, boat) => boat.class_id == proposal.class_id or frozen.has(id))
   book = access.rulebook(db, member, proposal.class_id)
   at_best = counting.with_exemptions(book.rule_for(limit), counting.newly_excluded(book, proposal))
 
@@ -34,10 +39,20 @@ pub fn since(db: State, member: Member, proposal: Proposal) -> List<LateChange> 
     is_mine: boat.owner_id == member.id,
     frozen: frozen.get(id)?.measurements.get(limit.measure),
     today: today.get(id)?.measurements.get(limit.measure),
+    crossing: crossing_of(db, proposal, id, boat),
     is_unprotected: today.has(id)
+      and boat.class_id == proposal.class_id
       and book.may_race(id, boat.measurements)
       and not at_best.verdict(id, boat.measurements).lets_race(),
   })
 
-  changes.filter(change => change.frozen != change.today or change.is_unprotected)
+  changes.filter(
+    change => change.frozen != change.today or change.crossing is not none or change.is_unprotected
+  )
+}
+
+// A boat that's in the class and wasn't at the opening came by her last move, if she has had one.
+fn crossing_of(db: State, proposal: Proposal, id: Str, boat: Boat) -> Crossing? {
+  if boat.class_id != proposal.class_id { return :moved_out(classes.name_of(db, boat.class_id)) }
+  if boat.moves > 0 and not proposal.fleet.has(id) { :moved_in } else { none }
 }

@@ -2,6 +2,11 @@
 import test_tabs { css }
 import server/scenarios
 import ./account { signed_in }
+import ./classes { add_class, rename_class }
+import ./ending { close_ballot }
+import ./moved_boats { status_of }
+import ./moving { move_boats }
+import ./state { general_id }
 import ./main { play }
 import ./boats
 
@@ -43,5 +48,29 @@ test "all that was saved before there were classes is in General, and stands as 
     expect tab.texts(css(".tally p")) == ["2 yes 0 no"]
     tab.visit("/ballots/1")
     expect tab.is_visible("3 boats of 3 owners got an exemption")
+  })
+}
+
+test "an old club is split into classes while one of its ballots is open" {
+  play_on_old_data(() => {
+    measurer = signed_in("measurer")
+    rename_class(measurer, general_id, "One Metre")
+    move_boats(["Puffin", "Dunlin"], add_class("Dragon"))
+    scenarios.kill()
+    scenarios.start([])
+    for number in [1, 2] {
+      expect measurer.open_tab("/ballots/{number}").texts(css(".ballot-class")) == ["For One Metre"]
+    }
+
+    close_ballot(2)
+    expect measurer.open_tab("/ballots/2")
+      .has_text(css(".outcome"), "Of 4 affected owners, 2 voted yes")
+    for name in ["Osprey", "Tern"] { expect status_of(measurer, name) == ["Exempt"] }
+    for name in ["Puffin", "Dunlin"] {
+      expect status_of(measurer, name) == [
+        "Qualifies",
+        "In One Metre: Exempt from the minimum weight of 4,000 g, down to 1,200 g (ballot 2) Not in use",
+      ]
+    }
   })
 }

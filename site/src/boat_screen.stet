@@ -8,11 +8,12 @@ import widgets/toasts
 import ../../share/measurements { Measure }
 import ../../share/rulebook { Rule, Rulebook, standing_of }
 import ../../src/boats { ListedBoat }
+import ../../src/classes { ListedClass }
 import ./boat_classes { class_of }
 import ./boat_forms { EditBoat }
 import ./confirming { ConfirmButton }
 import ./layout { Shell }
-import ./standing { ReasonText, StandingBadge }
+import ./standing { Reason, ReasonText, StandingBadge }
 
 view BoatScreen(id: Text) at "/boats/{id}" in Shell {
   live page = await Server.boats.page(id)
@@ -50,6 +51,7 @@ view BoatScreen(id: Text) at "/boats/{id}" in Shell {
     }
   </dl>
   <Checks boat={@boat} book={@class.rulebook}/>
+  <IdleExemptions boat={@boat} classes={@page.classes}/>
 }
 
 view BoatButtons(boat: ListedBoat, may_rename: Bool, may_confirm: Bool) {
@@ -108,4 +110,29 @@ view Check(boat: ListedBoat, rule: Rule) {
     }
     <div><ReasonText reason={standing.reason_for(rule, boat.id, boat.details.measurements)}/></div>
   </li>
+}
+
+fn idle_exemptions(boat: ListedBoat, classes: [ListedClass]) -> List<Reason> {
+  classes.filter(class => class.id != boat.class_id).flat_map(class => {
+    class.rulebook.rules.filter_map(rule => {
+      held = try rule.exemptions.get(boat.id)
+      Reason { text: "In {class.name}: {standing.exemption_text(rule.limit, held)}", ballot: held.ballot }
+    })
+  })
+}
+
+view IdleExemptions(boat: ListedBoat, classes: List<ListedClass>) {
+  live reasons = idle_exemptions(boat, classes)
+
+  if @reasons.is_empty() { return }
+
+  <section>
+    <h2>"Exemptions in other classes"</h2>
+    <p class="muted">"An exemption covers her again if she's moved back before it has ended."</p>
+    <ul class="list idle">
+      for reason in @reasons key reason.ballot {
+        <li><div><ReasonText reason={reason}/>" "</div><span class="badge">"Not in use"</span></li>
+      }
+    </ul>
+  </section>
 }

@@ -4,6 +4,8 @@ import ../../src/late_changes { LateChange }
 
 fn what_happened(change: LateChange, measure: Measure) -> Text {
   today = change.today else return "Removed from the register"
+  if change.crossing is some(:moved_out(class_name)) { return "Moved out, to {class_name}" }
+  if change.crossing is some(:moved_in) { return "Moved in, at {measure.text(today)}" }
   frozen = change.frozen else return "Registered at {measure.text(today)}"
   if frozen == today {
     return "Altered since, and now racing at {measure.text(today)}"

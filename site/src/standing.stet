@@ -1,9 +1,14 @@
 // Whether a boat may race, and why.
+import ../../share/limits { Limit }
 import ../../share/measurements { Measurements }
-import ../../share/rulebook { Rule, Rulebook, Standing, Verdict }
+import ../../share/rulebook { Exemption, Rule, Rulebook, Standing, Verdict }
 
 // A sentence about one limit, and the ballot that it comes from.
 pub data Reason { text: Text, ballot: Int }
+
+pub fn exemption_text(limit: Limit, held: Exemption) -> Text {
+  "Exempt from the {limit.kind_text()} of {limit.amount_text()}, {limit.bound.as_far_as} {limit.measure.text(held.figure)}"
+}
 
 pub fn reason_for(rule: Rule, boat_id: Str, boat: Measurements) -> Reason {
   limit = rule.limit
@@ -12,10 +17,7 @@ pub fn reason_for(rule: Rule, boat_id: Str, boat: Measurements) -> Reason {
   match rule.verdict(boat_id, boat) {
     :meets => Reason { text: "Meets {named}", ballot: rule.ballot }
     :breaks => Reason { text: "{excess} {named}", ballot: rule.ballot }
-    :exempt(held) => Reason {
-      text: "Exempt from {named}, {limit.bound.as_far_as} {limit.measure.text(held.figure)}",
-      ballot: held.ballot,
-    }
+    :exempt(held) => Reason { text: exemption_text(limit, held), ballot: held.ballot }
     :outgrown(held) => Reason {
       text: "{excess} {named}, and only exempt {limit.bound.as_far_as} {limit.measure.text(held.figure)}",
       ballot: held.ballot,

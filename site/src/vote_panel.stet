@@ -8,13 +8,21 @@ import ./lost_exemptions
 import ./results { OwnerSupport, VoteBar }
 
 pub view YourVote(ballot: ShownBallot) {
-  live mine = affected.on_ballot(ballot).filter(boat => boat.is_mine)
+  live away = ballot.late_changes.filter(change => {
+    change.is_mine and change.crossing is some(:moved_out(_)) and ballot.excluded_ids.has(change.id)
+  })
+  live mine = affected.on_ballot(ballot).filter(boat => boat.is_mine and not @away.any(it => it.id == boat.id))
 
   <div class="card stack your-vote">
     <h2>"Your vote"</h2>
     if not @mine.is_empty() {
       <p class="alert warning">
         "Your {locale.list(@mine.map(boat => boat.name))} would stop qualifying. If most affected owners vote yes, there's no exemption."
+      </p>
+    }
+    for change in @away {
+      <p class="alert warning">
+        "Your {change.name} has been moved out, but is still on the ballot. If most affected owners vote yes, she has no exemption to come back to."
       </p>
     }
     for boat in ballot.losing_exemptions if boat.is_mine {
