@@ -98,6 +98,8 @@ None.
   name.
 - Propose starts on the class of the member's earliest boat that's still registered, or else on the
   first. A figure that has been entered stays when another class is picked.
+- A boat that has been moved and moved back since a move was shown also stops it. One that's selected
+  but is in the new class already is left out of the move.
 - If a class is removed while a screen has it picked, the screen asks for another, even if only one
   is left.
 - A class's name is saved without its outer spaces, and one that has no visible character is blank.

@@ -45,6 +45,11 @@ pub fn check_may_manage_classes(member: Member) {
   }
 }
 
+// With only one class, there's nowhere to move a boat to.
+pub fn may_move(db: State, member: Member) -> Bool {
+  may_manage_classes(member) and db.classes.by_id.size > 1
+}
+
 pub fn class_to_change(db: State, member: Member, id: Str) -> BoatClass {
   check_may_manage_classes(member)
   class(db, member, id)

@@ -64,7 +64,12 @@ pub fn listed(db: State, member: Member, boats: Map<Text, Boat>) -> List<ListedB
 }
 
 // The boats come with the classes, so that the page never judges them by older limits.
-pub data Register { boats: List<ListedBoat>, classes: List<ListedClass>, may_confirm: Bool }
+pub data Register {
+  boats: List<ListedBoat>,
+  classes: List<ListedClass>,
+  may_confirm: Bool,
+  may_move: Bool,
+}
 
 export query fleet(user: User, db: State) -> Register {
   member = access.member(user)
@@ -72,6 +77,7 @@ export query fleet(user: User, db: State) -> Register {
     boats: listed(db, member, access.fleet(db, member)),
     classes: classes.listed(db, member),
     may_confirm: access.may_confirm(member),
+    may_move: access.may_move(db, member),
   }
 }
 
@@ -81,6 +87,7 @@ pub data BoatPage {
   may_change: Bool,
   may_rename: Bool,
   may_confirm: Bool,
+  may_move: Bool,
 }
 
 export query page(user: User, db: State, id: Text) -> BoatPage {
@@ -92,6 +99,7 @@ export query page(user: User, db: State, id: Text) -> BoatPage {
     may_change: access.may_change(member, boat),
     may_rename: access.may_rename(db, member, id),
     may_confirm: access.may_confirm(member),
+    may_move: access.may_move(db, member),
   }
 }
 

@@ -13,6 +13,7 @@ import ./boat_classes { class_of }
 import ./boat_forms { EditBoat }
 import ./confirming { ConfirmButton }
 import ./layout { Shell }
+import ./move_dialog { MoveBoats }
 import ./standing { Reason, ReasonText, StandingBadge }
 
 view BoatScreen(id: Text) at "/boats/{id}" in Shell {
@@ -39,6 +40,8 @@ view BoatScreen(id: Text) at "/boats/{id}" in Shell {
         boat={@boat}
         may_rename={@page.may_rename}
         may_confirm={@page.may_confirm}
+        may_move={@page.may_move}
+        classes={@page.classes}
         key={id}
       />
     }
@@ -54,9 +57,16 @@ view BoatScreen(id: Text) at "/boats/{id}" in Shell {
   <IdleExemptions boat={@boat} classes={@page.classes}/>
 }
 
-view BoatButtons(boat: ListedBoat, may_rename: Bool, may_confirm: Bool) {
+view BoatButtons(
+  boat: ListedBoat,
+  may_rename: Bool,
+  may_confirm: Bool,
+  may_move: Bool,
+  classes: List<ListedClass>,
+) {
   live decision = calls.deciding_on(boat.details)
   var is_editing = false
+  var is_moving = false
 
   fn remove() {
     is_sure = await dialog.confirm(
@@ -75,10 +85,16 @@ view BoatButtons(boat: ListedBoat, may_rename: Bool, may_confirm: Bool) {
   <div class="row">
     if may_confirm { <ConfirmButton boat={boat}/> }
     <button on.click={@is_editing = true}><Icon name={icons.pencil}/>"Edit"</button>
+    if may_move {
+      <button on.click={@is_moving = true}>"Change class"</button>
+    }
     <button class="ghost" on.click={await remove()}>"Remove"</button>
   </div>
   if @is_editing {
     <EditBoat boat={boat} may_rename={may_rename} on.close={@is_editing = false}/>
+  }
+  if @is_moving {
+    <MoveBoats boats={[copy boat]} classes={classes} on.close={@is_moving = false}/>
   }
 }
 
@@ -116,7 +132,10 @@ fn idle_exemptions(boat: ListedBoat, classes: [ListedClass]) -> List<Reason> {
   classes.filter(class => class.id != boat.class_id).flat_map(class => {
     class.rulebook.rules.filter_map(rule => {
       held = try rule.exemptions.get(boat.id)
-      Reason { text: "In {class.name}: {standing.exemption_text(rule.limit, held)}", ballot: held.ballot }
+      Reason {
+        text: "In {class.name}: {standing.exemption_text(rule.limit, held)}",
+        ballot: held.ballot,
+      }
     })
   })
 }

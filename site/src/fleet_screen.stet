@@ -4,11 +4,12 @@ import icons { Icon }
 import extra/data_table { DataTable, FilterOption }
 import ../../share/measurements { Measure }
 import ../../share/rulebook { Standing, standing_of }
-import ../../src/boats { ListedBoat }
+import ../../src/boats { ListedBoat, Register }
 import ../../src/classes { ListedClass }
 import ./boat_classes { class_of }
 import ./boat_forms { RegisterBoat }
 import ./layout { Shell }
+import ./move_dialog { MoveBoats }
 import ./standing { Reason, ReasonText, StandingBadge }
 
 data FleetRow {
@@ -58,7 +59,7 @@ view FleetScreen() at "/fleet" in Shell {
       "Register a boat"
     </button>
   </header>
-  <FleetTable rows={@rows} classes={@fleet.classes}/>
+  <FleetTable rows={@rows} fleet={@fleet}/>
   if @is_registering {
     <RegisterBoat classes={@fleet.classes} on.close={@is_registering = false}/>
   }
@@ -72,8 +73,8 @@ fn summary(rows: [FleetRow]) -> Text {
   "{racing} of {rows.size.with_noun("boat", "boats")} may race{by_exemption}."
 }
 
-view FleetTable(rows: List<FleetRow>, classes: List<ListedClass>) {
-  live class_names = classes.map(it => FilterOption { value: it.name, label: it.name })
+view FleetTable(rows: List<FleetRow>, fleet: Register) {
+  live class_names = fleet.classes.map(it => FilterOption { value: it.name, label: it.name })
   live standings = Standing.all.map(it => FilterOption { value: it.name, label: it.title })
   live columns = [
     data_table.column("name", "Boat", also_shows: ["sail_number"]),
@@ -85,9 +86,24 @@ view FleetTable(rows: List<FleetRow>, classes: List<ListedClass>) {
     data_table.column("weight", "Weight"),
     data_table.column("sail_area", "Sail area"),
   ]
-  live table = data_table.table(rows, row => row.id, @columns, default_sort: "name")
+  live table = data_table.table(
+    rows,
+    row => row.id,
+    @columns,
+    default_sort: "name",
+    selectable: fleet.may_move,
+  )
+  live selected = fleet.boats.filter(boat => @table.selected.has(boat.id))
+  var is_moving = false
 
   <DataTable table={@table} label="The fleet" empty="Nobody has registered a boat yet.">
+    view buttons() {
+      if fleet.may_move {
+        <button disabled={@selected.is_empty()} on.click={@is_moving = true}>
+          "Move selected boats"
+        </button>
+      }
+    }
     view cell(row, field) {
       match field {
         "name" => {
@@ -107,6 +123,14 @@ view FleetTable(rows: List<FleetRow>, classes: List<ListedClass>) {
       }
     }
   </DataTable>
+  if @is_moving {
+    <MoveBoats
+      boats={@selected}
+      classes={fleet.classes}
+      on.move={@table.clear_selection()}
+      on.close={@is_moving = false}
+    />
+  }
 }
 
 view Why(reasons: List<Reason>, has_limits: Bool) {

@@ -11,7 +11,9 @@ pub view YourVote(ballot: ShownBallot) {
   live away = ballot.late_changes.filter(change => {
     change.is_mine and change.crossing is some(:moved_out(_)) and ballot.excluded_ids.has(change.id)
   })
-  live mine = affected.on_ballot(ballot).filter(boat => boat.is_mine and not @away.any(it => it.id == boat.id))
+
+  live mine = affected.on_ballot(ballot)
+    .filter(boat => boat.is_mine and not @away.any(it => it.id == boat.id))
 
   <div class="card stack your-vote">
     <h2>"Your vote"</h2>
