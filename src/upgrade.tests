@@ -7,7 +7,7 @@ import ./ending { close_ballot }
 import ./moved_boats { status_of }
 import ./moving { move_boats }
 import ./state { general_id }
-import ./main { play }
+import ./main { play_with_files }
 import ./boats
 
 with scenarios, test_tabs
@@ -26,7 +26,7 @@ fn play_on_old_data(scene: fn()) {
     ("data/state.end", journal_end),
   ]
 
-  play(files: files, () => {
+  play_with_files(files, () => {
     scenarios.move_clock(scenarios.day * 31)
     scene()
   })
