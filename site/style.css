@@ -18,7 +18,7 @@ h1, h2, h3, p, .list li > div { overflow-wrap: anywhere }
 .wrapping > li > div { flex-basis: 14rem }
 .wrapping small { white-space: normal }
 /* A table's column is as wide as its longest cell, so one long name would push the others off. */
-.name-cell { display: inline-block; width: max-content; max-width: 11rem; white-space: normal; overflow-wrap: anywhere }
+.name-cell { display: inline-block; width: max-content; max-width: 9rem; white-space: normal; overflow-wrap: anywhere }
 
 /* Accounts */
 .sign-in { width: 100%; max-width: 24rem; margin-inline: auto }
@@ -37,6 +37,11 @@ fieldset[name=code] { display: contents }
 .class-picker { min-width: 0; max-width: 100% }
 .class-picker label { grid-template-columns: minmax(0, 1fr) }
 .class-picker select { width: 100%; text-overflow: ellipsis }
+.prospects { margin-block: 0 }
+.prospects > li > div { flex-basis: 8rem }
+/* A filter's choices would otherwise run off a phone's edge. */
+[popover] label { white-space: normal; overflow-wrap: anywhere }
+[popover] label > input { flex: none }
 
 /* Boats */
 .boat-name { font-weight: 600 }

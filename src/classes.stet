@@ -28,8 +28,8 @@ pub fn listed(db: State, member: Member) -> List<ListedClass> {
 
 // Says why a class can't be removed, or returns none if it can.
 fn objection_to_removing(db: State, id: Str) -> Text? {
-  if db.has_boats_in(id) { return "A class that has boats can't be removed." }
   if db.has_ballot_in(id) { return "A class that has had a ballot can't be removed." }
+  if db.has_boats_in(id) { return "A class that has boats can't be removed." }
   if db.classes.by_id.size == 1 { return "The last class can't be removed." }
   none
 }

@@ -4,9 +4,14 @@ import test_tabs { css }
 import server/scenarios
 import ../share/limits { max_length, min_weight }
 import ./boats { Details, add_boat, details, registering }
+import ./class_ballots { open_the_ballot }
+import ./classes { add_class, rename_class }
 import ./ending { close_ballot }
 import ./main { play }
-import ./sample_club { cast, open_ballot, sample_club }
+import ./move_dialog { start_moving }
+import ./moving { boats_in }
+import ./sample_club { boat_id, cast, open_ballot, sample_club, two_classes }
+import ./state { general_id }
 import ./account
 
 with scenarios, test_tabs
@@ -18,7 +23,9 @@ test "one member's long names don't push why each boat may race off the fleet li
     _ = club.cy.send(
       Server.account.rename(Edit.of("Cy", "Commodore Cyril Featherstonehaugh-Cholmondeley"))
     )
-    tab = club.bo.open_tab("/fleet")
+    rename_class(club.measurer, general_id, "International One Metre, Before 1998")
+    _ = add_class("Dragon")
+    tab = each(club.bo, club.measurer).open_tab("/fleet")
     tab.resize(1_024, 768)
     expect tab.bounding_boxes(css(".why")).all(box => box.x + box.width <= 1_024.0)
   })
@@ -30,6 +37,8 @@ test "every screen fits a phone and a desktop, even with the longest text that's
     club = sample_club()
     owner = club.measurer
     _ = owner.send(Server.account.rename(Edit.of("The measurer", "W".repeat(100))))
+    rename_class(owner, general_id, "W".repeat(40))
+    _ = add_class("Dragon")
     longest = Details { ..details("W".repeat(60), 1_100), sail_number: "W".repeat(12) }
     id = owner.send(registering(longest))
     close_ballot(open_ballot(owner, min_weight(4_500)))
@@ -70,5 +79,63 @@ test "a phone shows all the figures that a measurer would confirm, and a marker'
     tab.tap(css(".marker[aria-label*=WWW]"))
     expect tab.count(css(".fresh small, .marked-boats li")) == 2
     expect not tab.overflows_horizontally(css("html, .fresh small, .marked-boats"))
+  })
+}
+
+test "with eight classes of the longest names, a member picks any and the measurer moves two boats" {
+  set_time_limit(2m)
+  play(() => {
+    club = two_classes()
+    names: List<Text> = List.filled_by(8, i => "{"W".repeat(39)}{i}")
+    rename_class(club.measurer, club.dragon, names[0])
+    rename_class(club.measurer, club.one_metre, names[1])
+    for name in names[2..] { _ = add_class(name) }
+    cast(open_the_ballot(club), :yes, [copy club.cy])
+    close_ballot(1)
+    _ = open_ballot(club.cy, min_weight(4_020), class_id: club.one_metre)
+
+    (width, parts) = (
+      each(390, 1_280),
+      css("html, main p, main small, main :has(> table), dialog, dialog small, :popover-open"),
+    )
+    tab = club.ann.open_tab("/propose")
+    tab.resize(width, 800)
+    for name in names {
+      tab.type("Class", name)
+      expect tab.texts(css(".eyebrow")) == [copy name] and not tab.overflows_horizontally(parts)
+    }
+
+    office = club.measurer.open_tab("/fleet")
+    office.resize(width, 800)
+    start_moving(office, ["Osprey", "Tern"])
+    office.type("New class", names[0])
+    expect not office.overflows_horizontally(parts)
+    office.click("Move")
+    expect boats_in(club.ann, club.dragon) == ["Osprey", "Tern", "Puffin", "Dunlin"]
+
+    // Each is an address, and the button to press there.
+    screens: List<(Text, Text?)> = [
+      ("/", "Register a boat"),
+      ("/fleet", css("button:not(th *)", text: "Class")),
+      ("/boats/{boat_id(club.ann, "Osprey")}", "Change class"),
+      ("/ballots/1", none),
+      ("/ballots/2", "Close the ballot"),
+      ("/classes", "Rename {names[7]}"),
+      ("/classes", "Remove {names[7]}"),
+    ]
+
+    var too_wide = List<Text>()
+    for (address, button) in screens {
+      office.visit(address)
+      if button is some(target) { office.click(target) }
+      if office.overflows_horizontally(parts) { too_wide.push(address) }
+    }
+
+    expect too_wide == []
+
+    office.visit("/fleet")
+    office.click(css("button:not(th *)", text: "Class"))
+    for name in names[..2] { office.click(name) }
+    expect not office.overflows_horizontally(parts)
   })
 }

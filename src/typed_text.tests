@@ -5,9 +5,12 @@ import server/scenarios
 import ../share/limits { max_length, max_sail_area, max_weight }
 import ./account
 import ./boats { Details, add_boat, details, registering, set_name, set_weight }
+import ./classes { add_class, rename_class }
 import ./ending { close_ballot }
 import ./main { play }
 import ./sample_club { boat_id, cast, open_ballot, three_owners }
+import ./moving { move_boats }
+import ./state { general_id }
 
 with scenarios, test_tabs
 
@@ -39,7 +42,7 @@ fn can_turn_text(text: Str) -> Bool {
 
 // An avatar's initials and a ballot's reason are left out, since each has a box to itself.
 fn expect_in_order(tab: BrowserTab) {
-  lines = tab.texts(css("h1, h2, p, dd, td, small, strong, .list > li > div, .marker, .toast"))
+  lines = tab.texts(css("h1, h2, h3, p, dd, td, small, strong, .list > li > div, .marker, .toast"))
   expect (lines + [tab.title()]).filter(can_turn_text) == []
 }
 
@@ -59,7 +62,9 @@ test "no name that a member types can turn the text around it, on any screen" {
       ),
     )
 
-    // The measurer is named wherever a member can be, and so is each of these boats.
+    // The measurer is named wherever a member can be, and so is each of these boats and classes.
+    rename_class(owner, general_id, "b{typed}")
+    other_class = add_class("c{typed}")
     _ = owner.send(Server.account.rename(Edit.of("The measurer", typed)))
     boat = Details { ..details(typed, 1_000, weight: 5_000), sail_number: typed }
     exempt = owner.send(registering(boat))
@@ -75,10 +80,12 @@ test "no name that a member types can turn the text around it, on any screen" {
       and e.message.contains("fresh figures")
       and not can_turn_text(e.message)
 
+    move_boats(["Tern"], other_class)
     tab = owner.open_tab("/")
     expect_in_order(tab)
     for address in [
-      "/fleet", "/ballots/1", "/ballots/2", "/ballots/3", "/people", "/propose?measure=weight",
+      "/fleet", "/ballots/1", "/ballots/2", "/ballots/3", "/people", "/classes",
+      "/propose?measure=weight",
     ] {
       tab.visit(address)
       expect_in_order(tab)
@@ -93,6 +100,8 @@ test "no name that a member types can turn the text around it, on any screen" {
       css("button", text: "Confirm figures"),
       "Edit",
       "Cancel",
+      "Change class",
+      "Move",
       "Remove",
       "Remove her",
     ] {

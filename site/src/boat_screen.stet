@@ -109,7 +109,7 @@ view Checks(boat: ListedBoat, book: Rulebook) {
       <StandingBadge standing={@result}/>
     </header>
     if book.rules.is_empty() {
-      <p class="empty">"No limits are in force, so every boat may race."</p>
+      <p class="empty">"No limits are in force for her class, so every boat in it may race."</p>
     }
     <ul class="list checks">
       for rule in book.rules key rule.ballot { <Check boat={boat} rule={rule}/> }
@@ -148,7 +148,7 @@ view IdleExemptions(boat: ListedBoat, classes: List<ListedClass>) {
   <section>
     <h2>"Exemptions in other classes"</h2>
     <p class="muted">"An exemption covers her again if she's moved back before it has ended."</p>
-    <ul class="list idle">
+    <ul class="list wrapping idle">
       for reason in @reasons key reason.ballot {
         <li><div><ReasonText reason={reason}/>" "</div><span class="badge">"Not in use"</span></li>
       }

@@ -39,17 +39,19 @@ view ClassRow(shown: ManagedClass) {
       <strong>{shown.name}</strong>
       if shown.objection is some(objection) { <small>{objection}</small> }
     </div>
-    <button class="small" aria-label="Rename {shown.name}" on.click={@is_renaming = true}>
-      "Rename"
-    </button>
-    <button
-      class="small ghost"
-      aria-label="Remove {shown.name}"
-      disabled={shown.objection is not none}
-      on.click={await remove()}
-    >
-      "Remove"
-    </button>
+    <span class="row">
+      <button class="small" aria-label="Rename {shown.name}" on.click={@is_renaming = true}>
+        "Rename"
+      </button>
+      <button
+        class="small ghost"
+        aria-label="Remove {shown.name}"
+        disabled={shown.objection is not none}
+        on.click={await remove()}
+      >
+        "Remove"
+      </button>
+    </span>
     if @is_renaming {
       <RenameClass shown={shown} on.close={@is_renaming = false}/>
     }

@@ -19,8 +19,8 @@ pub view LateChanges(changes: List<LateChange>, measure: Measure) {
 
   <div class="stack tight">
     <h2>"Changed since the ballot opened"</h2>
-    <p class="muted">"The ballot goes by the frozen figures, so none of this wins an exemption."</p>
-    <ul class="list late">
+    <p class="muted">"The ballot goes by the boats and figures that it froze, so none of this changes whom it could exempt."</p>
+    <ul class="list wrapping late">
       for change in changes {
         <li>
           <div>

@@ -69,7 +69,7 @@ view MoveForm(
     }
   >
     <p>"How each boat would stand in {to.name}:"</p>
-    <ul class="list prospects">
+    <ul class="list wrapping prospects">
       for boat in boats {
         <li>
           <div>
