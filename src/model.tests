@@ -9,16 +9,25 @@ import ../share/measurements { Measure, Measurements }
 import ./account { signed_in }
 import ./ballots
 import ./boats { Details, confirm_boat, registering, remove_boat, set_name }
+import ./classes { add_class, remove_class }
 import ./ending { close_ballot, racing }
 import ./main { play }
+import ./moving { move_boats }
 import ./people { new_member }
 import ./sample_club { open_ballot }
+import ./state { general_id }
 import ./voting
 
 // ## The model
 
 // `figures` is in the order of `Measure.all`. They're fresh while `fresh_days` is above zero.
-data Yacht { owner: Int, figures: List<Int>, fresh_days: Int = 7 }
+data Yacht {
+  owner: Int,
+  class: Text,
+  figures: List<Int>,
+  fresh_days: Int = 7,
+  has_moved: Bool = false,
+}
 
 type Kind = (Measure, Bound)
 
@@ -26,6 +35,7 @@ type Kind = (Measure, Bound)
 // has each yacht that's outside the limit, and the kinds of limit that have kept her out since it
 // opened.
 data Poll {
+  class: Text,
   limit: Limit,
   frozen: Map<Text, Yacht>,
   barred: Map<Text, List<Kind>>,
@@ -35,10 +45,23 @@ data Poll {
 // A yacht's `allowance` is the furthest figure that her exemption covers.
 data Restriction { amount: Int, allowances: Map<Text, Int> }
 
+data Class { in_force: Map<Kind, Restriction> = Map(), has_had_poll: Bool = false }
+
+// Classes go by the server's ids.
 data Model {
+  classes: Map<Text, Class>,
   yachts: Map<Text, Yacht> = Map(),
-  in_force: Map<Kind, Restriction> = Map(),
   open: Map<Int, Poll> = Map(),
+}
+
+fn Model.in_force(self, class: Str) -> Map<Kind, Restriction> {
+  @classes.get(class)?.in_force else never
+}
+
+fn Model.may_remove(self, class: Str) -> Bool {
+  @classes.size > 1
+    and @classes.get(class)?.has_had_poll == false
+    and @yachts.all((_, yacht) => yacht.class != class)
 }
 
 fn within(bound: Bound, figure: Int, amount: Int) -> Bool {
@@ -46,7 +69,7 @@ fn within(bound: Bound, figure: Int, amount: Int) -> Bool {
 }
 
 fn Model.obstacles(self, name: Str, yacht: Yacht) -> List<Kind> {
-  broken = @in_force.filter((kind, rule) => {
+  broken = @in_force(yacht.class).filter((kind, rule) => {
     figure = yacht.figures[Int(kind.0)]
     not within(kind.1, figure, rule.amount)
       and not within(kind.1, figure, rule.allowances.get(name) else rule.amount)
@@ -57,30 +80,31 @@ fn Model.obstacles(self, name: Str, yacht: Yacht) -> List<Kind> {
 
 fn Model.races(self, name: Str, yacht: Yacht) -> Bool { @obstacles(name, yacht).is_empty() }
 
-fn Model.is_looser(self, limit: Limit) -> Bool {
-  @in_force.get((limit.measure, limit.bound)) is some(rule)
+fn Model.is_looser(self, class: Str, limit: Limit) -> Bool {
+  @in_force(class).get((limit.measure, limit.bound)) is some(rule)
     and within(limit.bound, rule.amount, limit.amount)
 }
 
-fn Model.may_propose(self, limit: Limit) -> Bool {
+fn Model.may_propose(self, class: Str, limit: Limit) -> Bool {
   opposite = if limit.bound is :maximum { Bound.minimum } else { Bound.maximum }
-  @in_force.get((limit.measure, limit.bound))?.amount != Int(limit.amount)
+  @in_force(class).get((limit.measure, limit.bound))?.amount != Int(limit.amount)
     and within(
       limit.bound,
-      @in_force.get((limit.measure, opposite))?.amount else limit.amount,
+      @in_force(class).get((limit.measure, opposite))?.amount else limit.amount,
       limit.amount,
     )
-    and @open.all((_, poll) => poll.limit.measure != limit.measure)
+    and @open.all((_, poll) => poll.class != class or poll.limit.measure != limit.measure)
 }
 
-fn Model.poll_on(self, limit: Limit) -> Poll {
+fn Model.poll_on(self, class: Str, limit: Limit) -> Poll {
+  frozen = @yachts.filter((_, yacht) => yacht.class == class)
   var barred = Map<Text, List<Kind>>()
-  for name, yacht in @yachts {
+  for name, yacht in frozen {
     is_outside = not within(limit.bound, yacht.figures[Int(limit.measure)], limit.amount)
-    if is_outside and not @is_looser(limit) { barred[name] = @obstacles(name, yacht) }
+    if is_outside and not @is_looser(class, limit) { barred[name] = @obstacles(name, yacht) }
   }
 
-  Poll { limit, frozen: @yachts, barred, votes: Map() }
+  Poll { class, limit, frozen, barred, votes: Map() }
 }
 
 fn Poll.affected(self) -> Map<Text, Yacht> {
@@ -93,7 +117,7 @@ fn Poll.at_stake(self) -> List<Text> {
 }
 
 fn Model.may_rename(self, name: Str) -> Bool {
-  @in_force.all((_, rule) => not rule.allowances.has(name))
+  @classes.all((_, class) => class.in_force.all((_, rule) => not rule.allowances.has(name)))
     and @open.all((_, poll) => not poll.at_stake().has(name))
 }
 
@@ -114,13 +138,18 @@ fn Model.pass(edit self, poll: Poll, exempts: Bool) {
   limit = poll.limit
   kind = (limit.measure, limit.bound)
   var allowances = Map<Text, Int>()
-  if @is_looser(limit) { allowances = @in_force.get(kind)?.allowances else Map() }
+  if @is_looser(poll.class, limit) {
+    allowances = @in_force(poll.class).get(kind)?.allowances else Map()
+  }
+
   if exempts {
     for name, yacht in poll.affected() { allowances[name] = yacht.figures[Int(limit.measure)] }
   }
 
-  @in_force[kind] = Restriction { amount: limit.amount, allowances }
+  edit class = @classes.get(poll.class) else never
+  class.in_force[kind] = Restriction { amount: limit.amount, allowances }
   for _, edit other in @open {
+    if other.class != poll.class { continue }
     for name, yacht in other.frozen {
       if not within(limit.bound, yacht.figures[Int(limit.measure)], limit.amount) { continue }
       if edit other.barred.get(name) is some(obstacles) { obstacles.retain(it => it != kind) }
@@ -137,8 +166,8 @@ fn Model.unprotected(self, poll: Poll) -> List<Text> {
   @racing().filter(name => not at_best.racing().has(name))
 }
 
-fn Model.is_exempt(self, kind: Kind, name: Str) -> Bool {
-  @in_force.get(kind)?.allowances.has(name) == true
+fn Model.exemptions_held(self, name: Str) -> Int {
+  @classes.values().sum(class => class.in_force.count((_, rule) => rule.allowances.has(name)))
 }
 
 // The yachts that aren't on this ballot, and would have an exemption fewer once it had passed.
@@ -146,23 +175,46 @@ fn Model.losing(self, poll: Poll) -> List<Text> {
   var later = copy self
   later.pass(poll, false)
   @yachts.keys().filter(name => {
-    not poll.affected().has(name)
-      and @in_force.keys().any(kind => @is_exempt(kind, name) and not later.is_exempt(kind, name))
+    not poll.affected().has(name) and later.exemptions_held(name) < @exemptions_held(name)
   })
+}
+
+fn Model.moved_out(self, poll: Poll) -> List<Text> {
+  @yachts.filter((name, yacht) => poll.frozen.has(name) and yacht.class != poll.class).keys()
+}
+
+fn Model.moved_in(self, poll: Poll) -> List<Text> {
+  @yachts
+    .filter(
+      (name, yacht) => not poll.frozen.has(name) and yacht.class == poll.class and yacht.has_moved
+    )
+    .keys()
 }
 
 // ## A season
 
 fn expect_agreement(model: Model, viewer: TestClient) {
   expect racing(viewer) == model.racing()
-  shown = viewer.send(Server.ballots.overview()).open
+  overview = viewer.send(Server.ballots.overview())
+  expect Set.of(overview.classes.map(it => it.class.id)) == Set.of(model.classes.keys())
+  for summary in overview.classes {
+    yachts = model.yachts.filter((_, yacht) => yacht.class == summary.class.id)
+    expect summary.boats == yachts.size
+    expect summary.racing == yachts.count((name, yacht) => model.races(name, yacht))
+  }
+
+  shown = overview.open
   expect shown.map(ballot => ballot.number) == model.open.keys().sorted()
   for ballot in shown {
     poll = model.open.get(ballot.number) else never
     listed = ballot.fleet.filter(boat => ballot.excluded_ids.has(boat.id))
     warned = ballot.late_changes.filter(change => change.is_unprotected)
     expect listed.map(boat => Text(boat.details.name)) == poll.affected().keys()
-    expect warned.map(change => change.name) == model.unprotected(poll)
+    expect warned.map(change => change.name).sorted() == model.unprotected(poll).sorted()
+    moved_out = ballot.late_changes.filter(change => change.crossing is some(:moved_out(_)))
+    moved_in = ballot.late_changes.filter(change => change.crossing is some(:moved_in))
+    expect moved_out.map(change => change.name) == model.moved_out(poll)
+    expect moved_in.map(change => change.name) == model.moved_in(poll)
     expect ballot.losing_exemptions.map(boat => Text(boat.details.name)) == model.losing(poll)
     expect ballot.count == model.tally(poll)
   }
@@ -180,12 +232,24 @@ fn one_of<T: Copy>(edit rng: random.Rng, choices: [T]) -> T? {
   if choices.is_empty() { none } else { choices[rng.below(choices.size)] }
 }
 
-type Step = register | remeasure | rename | remove | propose | vote | close | wait | restart
+type Step =
+  | register
+  | remeasure
+  | rename
+  | remove
+  | propose
+  | vote
+  | close
+  | wait
+  | restart
+  | move
+  | add_class
+  | remove_class
 
 const steps: List<Step> = [
   :register, :register, :remeasure, :remeasure, :remeasure, :rename, :remove, :propose, :propose,
   :propose, :propose, :vote, :vote, :vote, :vote, :vote, :vote, :vote, :close, :close, :wait,
-  :restart,
+  :restart, :move, :move, :move, :add_class, :remove_class,
 ]
 
 test "the server agrees with a plain model of the club" (seed: u32) with scenarios {
@@ -193,14 +257,16 @@ test "the server agrees with a plain model of the club" (seed: u32) with scenari
   play(() => {
     members: [Str] = ["ann", "bo", "cy"]
     var club = members.map(name => new_member(name))
-    var model = Model {}, ids = Map<Text, Text>(), rng = random.new(seed)
-    for turn in 0..100 {
+    var model = Model { classes: Map.of_pairs([(Text(general_id), Class {})]) }
+    var ids = Map<Text, Text>(), rng = random.new(seed)
+    for turn in 0..150 {
       who = rng.below(club.size)
-      match if turn < 4 { Step.register } else { steps[rng.below(steps.size)] } {
+      class = one_of(edit rng, model.classes.keys()) else never
+      match if turn < 6 { Step.register } else { steps[rng.below(steps.size)] } {
         :register => {
           name: Text = "boat {turn}"
-          yacht = Yacht { owner: who, figures: Measure.all.map(_ => any_figure(edit rng)) }
-          ids[name] = club[who].send(registering(details_for(name, yacht)))
+          yacht = Yacht { owner: who, class, figures: Measure.all.map(_ => any_figure(edit rng)) }
+          ids[name] = club[who].send(registering(details_for(name, yacht), class))
           model.yachts[name] = yacht
         }
         :remeasure => {
@@ -231,21 +297,24 @@ test "the server agrees with a plain model of the club" (seed: u32) with scenari
         :propose => {
           (measure, bound) = (Measure.all[rng.below(3)], Bound.all[rng.below(2)])
           limit = Limit { measure, bound, amount: any_figure(edit rng) }
-          if not model.may_propose(limit) {
-            expect open_ballot(club[who], limit) fails e and e.kind is :invalid
+          if not model.may_propose(class, limit) {
+            expect open_ballot(club[who], limit, class_id: class) fails e and e.kind is :invalid
             continue
           }
 
-          poll = model.poll_on(limit)
+          poll = model.poll_on(class, limit)
           for name in poll.at_stake() {
             edit yacht = model.yachts.get(name) else never
             if yacht.fresh_days <= 0 { continue }
-            expect open_ballot(club[who], limit) fails e and e.message.starts_with("{name} ")
+            expect open_ballot(club[who], limit, class_id: class) fails e
+              and e.message.starts_with("{name} ")
             confirm_boat(ids.get(name) else never)
             yacht.fresh_days = 0
           }
 
-          model.open[open_ballot(club[who], limit)] = poll
+          model.open[open_ballot(club[who], limit, class_id: class)] = poll
+          edit polled = model.classes.get(class) else never
+          polled.has_had_poll = true
         }
         :vote => {
           number = one_of(edit rng, model.open.keys()) else continue
@@ -270,6 +339,27 @@ test "the server agrees with a plain model of the club" (seed: u32) with scenari
         :restart => {
           kill()
           start([])
+        }
+        :move => {
+          var moved = List<Text>()
+          for name, edit yacht in model.yachts {
+            if yacht.class == class or rng.below(3) > 0 { continue }
+            (yacht.class, yacht.has_moved) = (class, true)
+            moved.push(name)
+          }
+
+          move_boats(moved.map(name => name[..]), class)
+        }
+        :add_class => {
+          if model.classes.size < 3 { model.classes[add_class("class {turn}")] = Class {} }
+        }
+        :remove_class => {
+          if model.may_remove(class) {
+            remove_class(signed_in("measurer"), class)
+            model.classes.retain((other, _) => other != class)
+          } else {
+            expect remove_class(signed_in("measurer"), class) fails e and e.kind is :invalid
+          }
         }
       }
 

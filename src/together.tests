@@ -1,4 +1,5 @@
 // What happens when people act at the same moment, or the server fails in the middle.
+import calls { Seen }
 import tasks
 import server/scenarios { power_loss, start }
 import ../share/limits { max_length }
@@ -6,8 +7,9 @@ import ./account { signed_in }
 import ./ballots
 import ./boats { add_boat, confirm_boat, confirming, details, registering, set_length, shown_boat }
 import ./ending { close_ballot, closing, racing }
-import ./classes { rulebook_of }
+import ./classes { add_class, class_names, rulebook_of }
 import ./main { play }
+import ./moving { boats_in, move_of }
 import ./people { invited, new_member }
 import ./proposing { proposal }
 import ./voting { count_of }
@@ -131,5 +133,72 @@ test "a ballot stays open for months, and a member who leaves meanwhile still co
     expect bo.send(Server.voting.electorate()).map(it => it.name) == ["The measurer", "bo"]
     close_ballot(1)
     expect count_of(bo, 1).yes == 2 and racing(bo).is_empty()
+  })
+}
+
+test "a class that's removed as it's being used either stays, or takes nothing with it" {
+  play(() => {
+    (ann, measurer, dragon) = (new_member("ann"), signed_in("measurer"), add_class("Dragon"))
+    _ = add_boat(ann, "Osprey", 1_050)
+    (use, move) = (each("register", "propose", "move"), move_of(["Osprey"], dragon))
+    simulate(only: [], () => {
+      (used, removed) = tasks.all(
+        () => match use {
+          "register" => ann.post_call(registering(details("Puffin", 650), dragon))
+          "propose" => ann.post_call(proposal(max_length(1_000), class_id: dragon))
+          else => measurer.post_call(move)
+        },
+        () => measurer.post_call(Server.classes.remove(dragon, Seen.of("Dragon"))),
+      )
+
+      expect [used.status(), removed.status()].sorted() == [200, 400]
+      expect class_names(ann).has("Dragon") == (used.status() == 200)
+    })
+  })
+}
+
+test "of two measurers who add one name or move one boat at once, one does" {
+  play(() => {
+    measurers = [signed_in("measurer"), invited("ann", :measurer).0]
+    _ = add_boat(measurers[1], "Osprey", 1_050)
+    moves = ["Dragon", "Vintage"].map(name => move_of(["Osprey"], add_class(name)))
+    simulate(only: [], () => {
+      added = tasks.map_index(2, i => measurers[i].post_call(Server.classes.add(["IOM", "iom"][i])))
+      moved = tasks.map_index(2, i => measurers[i].post_call(moves[i]))
+      expect [added, moved].all(replies => replies.count(reply => reply.status() == 200) == 1)
+    })
+  })
+}
+
+test "a move that races the opening either stops it, or leaves her on the ballot" {
+  play(() => {
+    (ann, measurer) = (new_member("ann"), signed_in("measurer"))
+    (osprey, dragon) = (add_boat(ann, "Osprey", 1_050), add_class("Dragon"))
+    move = move_of(["Osprey"], dragon)
+    simulate(only: [], () => {
+      (_, is_open) = tasks.all(
+        () => measurer.send(move),
+        () => ann.post_call(proposal(max_length(1_000), [copy osprey])).status() == 200,
+      )
+
+      listed = ann.send(Server.ballots.overview()).open.map(it => Int(it.count.boats))
+      expect listed == if is_open { [1] } else { [] }
+    })
+  })
+}
+
+test "a move saves all of its boats or none, whatever fails" {
+  play(() => {
+    (ann, dragon) = (new_member("ann"), add_class("Dragon"))
+    _ = (add_boat(ann, "Puffin", 650), add_boat(ann, "Dunlin", 650))
+    move = move_of(["Puffin", "Dunlin"], dragon)
+    same_call = signed_in("measurer").with_header("idempotency-key", "move-1")
+    _ = simulate(() => same_call.post_call(move))
+    expect boats_in(ann, dragon).size != 1
+
+    same_call.send(move)
+    power_loss()
+    start([])
+    expect boats_in(ann, dragon) == ["Puffin", "Dunlin"]
   })
 }
