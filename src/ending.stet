@@ -36,7 +36,8 @@ export mutation close(edit db: State, edit tx: Tx, seen: Seen<Tally>) {
   // No other class's limits or exemptions change, nor whether any of its boats may race.
   claim if succeeds and db.ballots.row(seen.value.number) is some(closed) {
     (every class_id: Text {
-      class_id == closed.proposal.class_id or db.rulebook(class_id) == (old db).rulebook(class_id)
+      class_id == closed.proposal.class_id
+        or identical(db.rulebook(class_id), (old db).rulebook(class_id))
     })
       and every id: Text {
         if (old db).boats.row(id)?.class_id != closed.proposal.class_id {

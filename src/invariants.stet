@@ -2,15 +2,12 @@
 import unicode
 import ../share/limits { Limit }
 import ../share/rulebook { Rulebook }
-import ./state { ClassLimit, State }
+import ./state { ClassLimit, Classes, State }
 
 // ## What holds
 
-pub spec fn hold(state: State) -> Bool { classes_hold(state) and limits_hold(state) }
-
-spec fn classes_hold(state: State) -> Bool {
+pub spec fn classes_exist(state: State) -> Bool {
   state.classes.by_id.size > 0
-    and names_differ(state)
     and (every id: Text {
       if state.boats.row(id) is some(boat) { state.has_class(boat.class_id) }
     })
@@ -19,7 +16,7 @@ spec fn classes_hold(state: State) -> Bool {
     }
 }
 
-spec fn limits_hold(state: State) -> Bool {
+pub spec fn limits_hold(state: State) -> Bool {
   opaque
   (every _, class in state.classes.by_id {
     kinds_differ(class.rulebook)
@@ -57,7 +54,7 @@ spec fn fits(book: Rulebook, limit: Limit) -> Bool {
   }
 }
 
-pub proof fn new_state_is_valid() { claim hold(State {}) }
+pub proof fn new_state_is_valid() { claim classes_exist(State {}) and limits_hold(State {}) }
 
 // ## The tests
 
@@ -71,15 +68,8 @@ pub proof fn tests_are_exact(state: State, open_limits: Map<Int, ClassLimit>) {
       and proposals_can_be_met(state, open_limits))
 }
 
-pub fn names_differ(state: State) -> Bool {
-  claim result == every id, class in state.classes.by_id { not state.is_name_taken(class.name, id) }
-
-  var keys = Set<Text>()
-  for _, class in state.classes.by_id {
-    if not keys.add(unicode.name_key(class.name)) { return false }
-  }
-
-  true
+pub fn names_differ(classes: Classes) -> Bool {
+  Set.of(classes.by_id.map((_, class) => unicode.name_key(class.name))).size == classes.by_id.size
 }
 
 // This can be broken by saving a boat, or by removing a class.

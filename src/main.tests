@@ -1,7 +1,8 @@
 // Scenes run the real main on a simulated network, disk and clock.
 import server/scenarios
 
-// Starts the server and runs a scene. `stet eval` only finds this if the scene is its one parameter.
+// Starts the server and runs a scene. `stet eval` only finds this if the scene is its one
+// parameter.
 pub fn play(scene: fn()) { play_with_files([], scene) }
 
 pub fn play_with_files(files: [(Str, [u8])], scene: fn()) {

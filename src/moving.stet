@@ -1,10 +1,11 @@
 // Moving boats to another class.
 import calls { Seen }
 import server/backend { Tx }
+import server/store
 import ../share/rulebook { Standing, standing_of }
-import ./access
+import ./access { Member }
 import ./roles { Role }
-import ./state { State }
+import ./state { Boat, State }
 
 // How a boat would stand in her new class. `moves` tells if she has been moved since it was shown,
 // even if she's been moved back.
@@ -41,23 +42,51 @@ export mutation move(edit db: State, edit tx: Tx, seen: Seen<Move>) {
   claim identical(db.classes, old db.classes)
   claim identical(db.ballots, old db.ballots) and identical(db.votes, old db.votes)
 
-  (member, class_id) = (access.acting_member(tx), seen.value.class_id)
-  book = access.class_to_change(db, member, class_id).rulebook
-  boats = access.fleet(db, member)
-    .filter((id, boat) => seen.value.boats.has(id) and boat.class_id != class_id)
+  member = access.acting_member(tx)
+  access.check_may_manage_classes(member)
+  check_as_shown(db, member, seen)
+  move_each(edit db.boats, seen.value)
+}
 
-  var prospects = Map<Text, Prospect>()
-  for id, boat in boats {
-    prospects[id] = Prospect {
-      moves: boat.moves,
-      standing: standing_of(book, id, boat.measurements),
-    }
+fn move_each(edit boats: store.Table<Text, Boat>, move: Move) {
+  claim every id: Text {
+    boats.row(id)
+      == if move.boats.has(id) {
+        (old boats).row(id)?.moved_to(move.class_id)
+      } else {
+        (old boats).row(id)
+      }
   }
 
+  for id, _ in move.boats {
+    invariant every other: Text {
+      boats.row(other)
+        == if move.boats.has(other) and not _rest.has(other) {
+          (old boats).row(other)?.moved_to(move.class_id)
+        } else {
+          (old boats).row(other)
+        }
+    }
+
+    boat = boats.get(id) else panic("she has just been checked")
+    boats.put(id, boat.moved_to(move.class_id))
+  }
+}
+
+fn check_as_shown(db: State, member: Member, seen: Seen<Move>) {
+  claim succeeds == is_as_shown(db, seen.value)
+
+  class_id = seen.value.class_id
+  (book, fleet) = (access.class(db, member, class_id).rulebook, access.fleet(db, member))
+  unchanged = seen.value.boats.filter((id, shown) => {
+    fleet.get(id) is some(boat)
+      and boat.class_id != class_id
+      and shown
+        == Prospect { moves: boat.moves, standing: standing_of(book, id, boat.measurements) }
+  })
+
   seen.check_unchanged(
-    Move { class_id, boats: prospects },
+    Move { class_id, boats: unchanged },
     message: "A boat has just been removed or moved, or would now stand otherwise. Nothing was moved, so check the list and try again.",
   )
-
-  for id, boat in boats { db.boats.put(id, boat.moved_to(class_id)) }
 }

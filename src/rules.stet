@@ -174,18 +174,16 @@ pub fn results_follow_the_votes(before: State, after: State) -> Bool {
 
 // If one of a class's ballots does close, the rule above says exactly what its rulebook becomes.
 pub fn rulebooks_change_by_their_own_ballots(before: State, after: State) -> Bool {
-  before.classes.by_id.all((id, _) => is_kept_or_voted_on(before, after, id))
-    and after.classes.by_id.all(
-      (id, _) => before.has_class(id) or is_kept_or_voted_on(before, after, id)
-    )
+  after.classes.by_id.all((id, class) => {
+    class.rulebook == before.rulebook(id) or closes_a_ballot_in(before, after, id)
+  })
 }
 
-fn is_kept_or_voted_on(before: State, after: State, class_id: Str) -> Bool {
-  after.rulebook(class_id) == before.rulebook(class_id)
-    or not after.ballots.all_changes(before.ballots, (_, _, new_ballot) => {
-      ballot = new_ballot else return true
-      ballot.proposal.class_id != class_id or ballot.status is not :closed(_)
-    })
+fn closes_a_ballot_in(before: State, after: State, class_id: Str) -> Bool {
+  not after.ballots.all_changes(before.ballots, (_, _, new_ballot) => {
+    ballot = new_ballot else return true
+    ballot.proposal.class_id != class_id or ballot.status is not :closed(_)
+  })
 }
 
 // ## Votes

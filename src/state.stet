@@ -358,42 +358,59 @@ pub State is saved_state.Stored {
     kept_apart = tx.keeps_rule("no change touches both a boat and a ballot", apart)
     proved require kept_apart
 
-    // So no mutation is ever refused by `invariants`. Only tests skip proofs (see package.stet).
+    // So no mutation breaks these invariants. Only tests skip proofs (see package.stet).
     if not tx.skips_proof {
-      proved require if invariants.hold(before) { invariants.hold(after) }
+      proved require if invariants.limits_hold(before) { invariants.limits_hold(after) }
+      proved require if invariants.classes_exist(before) { invariants.classes_exist(after) }
     }
   }
 
   // This runs after every change too, and at a start on rows that another release saved.
   fn invariants(before: State, after: State, edit checks: saved_state.Checks) {
-    open_limits = after.open_limits()
-    checks.guard_rule(
-      "there's one limit of each kind at most",
-      after.classes.by_id.all((_, class) => invariants.one_limit_of_each_kind(class.rulebook)),
-    )
-    checks.guard_rule(
-      "a minimum never exceeds its maximum",
-      after.classes.by_id.all((_, class) => invariants.limits_can_all_be_met(class.rulebook)),
-    )
-    checks.guard_rule(
-      "one ballot at most is open on a measurement",
-      invariants.one_ballot_on_each_measure(open_limits),
-    )
-    checks.guard_rule(
-      "no open ballot contradicts a limit in force",
-      invariants.proposals_can_be_met(after, open_limits),
-    )
-    checks.guard_rule("the club has a class", after.classes.by_id.size > 0)
-    checks.guard_rule("no two classes have the same name", invariants.names_differ(after))
-    checks.guard_rule(
-      "every boat is in a class that exists",
-      invariants.boats_have_classes(before, after),
-    )
-    checks.guard_rule(
-      "every ballot is for a class that exists",
-      invariants.ballots_have_classes(before, after),
-    )
+    (classes, open_limits) = (after.classes.by_id, after.open_limits())
+
+    kinds = classes.all((_, class) => invariants.one_limit_of_each_kind(class.rulebook))
+    checks.guard_rule("there's one limit of each kind at most", kinds)
+
+    bounds = classes.all((_, class) => invariants.limits_can_all_be_met(class.rulebook))
+    checks.guard_rule("a minimum never exceeds its maximum", bounds)
+
+    measures = invariants.one_ballot_on_each_measure(open_limits)
+    checks.guard_rule("one ballot at most is open on a measurement", measures)
+
+    proposals = invariants.proposals_can_be_met(after, open_limits)
+    checks.guard_rule("no open ballot contradicts a limit in force", proposals)
+
+    has_class = classes.size > 0
+    checks.guard_rule("the club has a class", has_class)
+
+    boats = invariants.boats_have_classes(before, after)
+    checks.guard_rule("every boat is in a class that exists", boats)
+
+    ballots = invariants.ballots_have_classes(before, after)
+    checks.guard_rule("every ballot is for a class that exists", ballots)
+
+    // This one is only guarded, since the prover can't show that `unicode.name_key` returns.
+    checks.guard_rule("no two classes have the same name", invariants.names_differ(after.classes))
+
+    // The guards are enough to show that the rows are valid. `have_passed` covers each of them, but
+    // the proof for a start isn't found unless they're named too.
     proof invariants.tests_are_exact(after, open_limits)
-    proved require if invariants.hold(before) and checks.have_passed() { invariants.hold(after) }
+    proved require if invariants.limits_hold(before)
+        and checks.have_passed()
+        and kinds
+        and bounds
+        and measures
+        and proposals {
+      invariants.limits_hold(after)
+    }
+
+    proved require if invariants.classes_exist(before)
+        and checks.have_passed()
+        and has_class
+        and boats
+        and ballots {
+      invariants.classes_exist(after)
+    }
   }
 }

@@ -19,7 +19,9 @@ pub view LateChanges(changes: List<LateChange>, measure: Measure) {
 
   <div class="stack tight">
     <h2>"Changed since the ballot opened"</h2>
-    <p class="muted">"The ballot goes by the boats and figures that it froze, so none of this changes whom it could exempt."</p>
+    <p class="muted">
+      "The ballot goes by the boats and figures that it froze, so none of this changes whom it could exempt."
+    </p>
     <ul class="list wrapping late">
       for change in changes {
         <li>
