@@ -227,7 +227,9 @@ pub fn State.open_limits(self) -> Map<Int, ClassLimit> {
 }
 
 pub spec fn State.open_limit(self, number: Int) -> ClassLimit? {
-  limit_if_open(try @ballots.row(number))
+  ballot = try @ballots.row(number)
+  Proposal { class_id, limit, .. } = ballot.proposal
+  if ballot.status is :open { ClassLimit { class_id, limit } } else { none }
 }
 
 // Whether a boat holds an exemption, or could get one from a ballot that's open.
