@@ -1,7 +1,13 @@
 # Notes
 
 ## Open questions
-None.
+1. **Who counts as a boat's owner on a ballot that was already open when she was handed over?** The
+   seller, on that ballot alone. The ticket on handovers says that the buyer counts at once. But a
+   ballot is counted on the fleet that it froze, and nobody gains an exemption by changing a boat
+   after it opens, and the ticket drops neither rule. Otherwise a measurer who had seen the votes
+   could give or deny every listed boat an exemption, by handing one to a member who had voted the
+   other way. The buyer is still shown as her owner and gets the warnings, and the ballot says who
+   counts. A handover could instead wait until no open ballot has her at stake.
 
 ## Rules that always hold
 
@@ -12,7 +18,7 @@ None.
   vote in any class.
 - A secretary is a member who also lets people in, invites them and disables their accounts.
 - A measurer is a secretary who also closes ballots, corrects or removes any boat, and gives roles.
-- Only a measurer adds, renames or removes a class, or moves a boat to another.
+- Only a measurer adds, renames or removes a class, moves a boat to another, or hands a boat over.
 - Only secretaries and measurers see other people's email addresses.
 
 ### Classes
@@ -37,8 +43,20 @@ None.
   counts, and any exemption that she wins waits for her return. One that's moved in is treated like
   one that was registered late.
 
+### Handing over
+- A boat only changes hands by a handover, and only to a member who has been let in, has accepted
+  any invitation and isn't disabled. That can be the measurer. Her present owner may have left.
+- A handover changes nothing of hers but her owner and the record of her latest handover. So it
+  neither makes her figures fresh nor confirms them, and a locked name stays locked.
+- No handover changes a limit, an exemption, or which boats and owners count on a ballot that has
+  opened.
+- From then on the buyer may change or remove her, gets the warnings about her, and counts as her
+  owner on each ballot that opens. The seller may do no more to her than any other member.
+- A handover is refused if she has been removed, or her owner isn't the one that the measurer was
+  shown. An edit to her doesn't stop it.
+
 ### Boats
-- Nobody registers a boat in someone else's name, and a boat never changes hands.
+- Nobody registers a boat in someone else's name.
 - Only a boat's owner or a measurer can change or remove her.
 - Only a measurer confirms figures. A confirmation covers those figures until they next change.
 - Only a measurer changes the name or sail number of a boat that holds an exemption, or is at stake
@@ -120,8 +138,16 @@ None.
 - Figures that were saved before there were confirmations go by their date, whoever entered them.
 - A boat that's remeasured beyond her exemption can't race, until she's back within it.
 - An open ballot also lists the boats of its class that have been added, removed, moved in or moved
-  out since it opened, or whose figure for its measurement has changed. It warns of any that it would
-  put out with no exemption.
+  out since it opened, or whose owner or figure for its measurement has changed. It warns of any that
+  it would put out with no exemption.
+- The measurer picks a buyer from an alphabetical list of names, each with its email address. A
+  boat's page tells every member of her latest handover: from whom, by which measurer, and on what
+  day. No mail is sent.
+- A boat that has been handed over and handed back since the measurer was shown her can still be
+  handed over.
+- An open ballot names a boat's present owner, but groups its newly excluded boats under the owners
+  who count. A ballot that has ended names the owners that it froze, and so does an open one for a
+  boat that has been removed.
 - Opening or closing a ballot is refused if its newly excluded boats, or its count, are no longer
   the ones that the person was shown. They can look again, and press again.
 - A crowded chart draws close boats as one marker with their count, and never groups boats from both
