@@ -3,6 +3,7 @@
 
 import calls
 import server/backend { Tx, User }
+import server/members
 import ../share/count { Choice }
 import ../share/rulebook { Rulebook }
 import ./roles { Role }
@@ -25,6 +26,11 @@ fn admitted(id: Str, rank: Int) -> Member {
   }
 
   Member { id, rank }
+}
+
+// Whether someone could vote today, or be handed a boat.
+pub fn is_active(person: members.Member) -> Bool {
+  person.role >= Role.member.rank and not person.disabled and not person.invited
 }
 
 // ## Classes
@@ -94,6 +100,14 @@ pub fn boat_to_confirm(db: State, member: Member, id: Str) -> Boat {
   }
 
   boat(db, member, id)
+}
+
+pub fn may_hand_over(member: Member) -> Bool { member.rank >= Role.measurer.rank }
+
+pub fn check_may_hand_over(member: Member) {
+  if not may_hand_over(member) {
+    fail calls.forbidden("Only a measurer can hand a boat over.")
+  }
 }
 
 // ## Limits and ballots

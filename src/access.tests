@@ -7,6 +7,7 @@ import ./account { joined, mailed_code, signed_in }
 import ./boats { add_boat }
 import ./classes
 import ./ending { closing }
+import ./handing_over
 import ./main { play }
 import ./moving { Move }
 import ./people { invited, new_member }
@@ -43,6 +44,11 @@ test "only staff can tell an invited member's email address" with scenarios {
 fn try_measurers_calls(outsider: TestClient) {
   _ = outsider.post_call(Server.classes.remove(general_id, Seen.of("General")))
   _ = outsider.post_call(Server.moving.move(Seen.of(Move { class_id: general_id, boats: Map() })))
+  for boat in outsider.send(Server.boats.fleet()).boats {
+    _ = outsider.post_call(
+      Server.handing_over.hand_over(boat.id, Seen.of(boat.owner_id), boat.owner_id)
+    )
+  }
 }
 
 // Ann accepts an invitation to `mailbox`, and then appears on every screen that shows a member.
@@ -117,7 +123,7 @@ fn set_up_users(name: Str) -> Customer {
       (stranger, not_for_strangers),
       (leaver, not_for_strangers),
       (copy secretary, not_for_secretaries),
-      (secretary, "/_calls/classes/* /_calls/moving/*"),
+      (secretary, "/_calls/classes/* /_calls/moving/* /_calls/handing_over/*"),
     ],
   }
 }

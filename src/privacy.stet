@@ -9,6 +9,7 @@ import ./ballots
 import ./boats { Details, Figures }
 import ./classes { ClassName }
 import ./ending { Tally }
+import ./handing_over
 import ./moving { Move }
 import ./proposing { Preview, Reason }
 import ./roles { Role }
@@ -30,6 +31,7 @@ pub type Mutation =
   | rename_class(id: Text, name: Edit<ClassName>)
   | remove_class(id: Text, seen: Seen<ClassName>)
   | move(Seen<Move>)
+  | hand_over(id: Text, seen_owner_id: Seen<Text>, buyer_id: Text)
 
 pub fn queries_tell_strangers_nothing(
   user: User,
@@ -101,5 +103,6 @@ fn attempt(edit tx: Tx, edit db: State, asked: Mutation) {
     :rename_class(id, name) => _ = classes.rename(edit db, edit tx, id, name)
     :remove_class(id, seen) => classes.remove(edit db, edit tx, id, seen)
     :move(seen) => moving.move(edit db, edit tx, seen)
+    :hand_over(id, seen, buyer_id) => handing_over.hand_over(edit db, edit tx, id, seen, buyer_id)
   }
 }

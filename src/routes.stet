@@ -7,6 +7,7 @@ import ./ballots
 import ./boats
 import ./classes
 import ./ending
+import ./handing_over
 import ./moving
 import ./people
 import ./proposing
@@ -28,6 +29,7 @@ pub fn add(edit router: backend.Router) {
   boats.add_routes(edit router)
   classes.add_routes(edit router)
   ending.add_routes(edit router)
+  handing_over.add_routes(edit router)
   moving.add_routes(edit router)
   people.add_routes(edit router)
   proposing.add_routes(edit router)

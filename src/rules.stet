@@ -3,7 +3,7 @@
 import server/backend { Tx }
 import ./counting
 import ./roles { Role }
-import ./state { Boat, Confirmation, State }
+import ./state { Boat, Confirmation, Handover, State }
 
 // ## People and boats
 
@@ -19,10 +19,10 @@ pub fn only_members_act(before: State, after: State, tx: Tx) -> Bool {
       and after.votes.all_changes(before.votes, (_, _, _) => false))
 }
 
-pub fn boats_keep_their_owners(before: State, after: State, tx: Tx) -> Bool {
+pub fn boats_start_with_their_owners(before: State, after: State, tx: Tx) -> Bool {
   after.boats.all_changes(before.boats, (_, old_boat, new_boat) => {
     boat = new_boat else return true
-    boat.owner_id == (old_boat?.owner_id else tx.user_id)
+    old_boat is not none or (boat.owner_id == tx.user_id and boat.handover is none)
   })
 }
 
@@ -81,6 +81,28 @@ fn is_on_record(state: State, boat_id: Str) -> Bool {
   state.holds_exemption(boat_id)
 }
 
+// ## Handovers
+
+// Each is recorded truly, and nothing else changes that record.
+pub fn only_measurers_hand_boats_over(before: State, after: State, tx: Tx) -> Bool {
+  after.boats.all_changes(before.boats, (_, old_boat, new_boat) => {
+    (some(was), some(boat)) = (old_boat, new_boat) else return true
+    if boat.owner_id == was.owner_id { return boat.handover == was.handover }
+    tx.role >= Role.measurer.rank
+      and boat.handover == Handover { seller_id: was.owner_id, measurer_id: tx.user_id, at: tx.now }
+      and Boat { ..boat, owner_id: was.owner_id, handover: was.handover } == was
+  })
+}
+
+pub fn boats_go_to_members(before: State, after: State, tx: Tx) -> Bool {
+  after.boats.all_changes(before.boats, (_, old_boat, new_boat) => {
+    (some(was), some(boat)) = (old_boat, new_boat) else return true
+    if boat.owner_id == was.owner_id { return true }
+    buyer = tx.members.get(boat.owner_id) else return false
+    buyer.role >= Role.member.rank and not buyer.invited and not buyer.disabled
+  })
+}
+
 // ## Classes
 
 pub fn only_measurers_change_classes(before: State, after: State, tx: Tx) -> Bool {
@@ -100,8 +122,8 @@ pub fn only_measurers_move_boats(before: State, after: State, tx: Tx) -> Bool {
   })
 }
 
-// Limits and exemptions only change with a ballot. So a move leaves them and every count as they
-// are, and a ballot can't reach another class by moving or editing its boats.
+// Limits and exemptions only change with a ballot. So a move or a handover leaves them and every
+// count as they are, and a ballot can't reach another class by moving or editing its boats.
 pub fn boats_and_ballots_change_apart(before: State, after: State) -> Bool {
   after.boats.all_changes(before.boats, (_, _, _) => false)
     or (after.ballots.all_changes(before.ballots, (_, _, _) => false)

@@ -64,6 +64,25 @@ pub fn three_owners() -> Trio {
   }
 }
 
+pub data Quartet { ann: TestClient, bo: TestClient, cy: TestClient, di: TestClient, measurer: TestClient }
+
+// A month ago Ann registered Osprey and Kittiwake, and Bo registered Tern, each of 1,100 mm, and Cy
+// registered Wren, of 950 mm. Di has no boat. Nobody has confirmed them, and no limit is in force.
+pub fn four_members() -> Quartet {
+  (ann, bo, cy, _) = (new_member("Ann"), new_member("Bo"), new_member("Cy"), new_member("Di"))
+  for name in ["Osprey", "Kittiwake"] { _ = ann.send(registering(details(name, 1_100))) }
+  _ = bo.send(registering(details("Tern", 1_100)))
+  _ = cy.send(registering(details("Wren", 950)))
+  scenarios.move_clock(scenarios.day * 30)
+  Quartet {
+    ann: signed_in("Ann"),
+    bo: signed_in("Bo"),
+    cy: signed_in("Cy"),
+    di: signed_in("Di"),
+    measurer: signed_in("measurer"),
+  }
+}
+
 pub data MixedClub {
   ann: TestClient,
   bo: TestClient,

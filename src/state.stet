@@ -49,6 +49,9 @@ fn only_general(take rulebook: Rulebook) -> Classes {
 // A measurer's word for a boat's figures, given by entering them or by confirming them later.
 pub data Confirmation { measurer_id: Text, at: Moment }
 
+// `seller_id` is whose she was until then.
+pub data Handover { seller_id: Text, measurer_id: Text, at: Moment }
+
 pub data Boat {
   owner_id: Text,
   name: BoatName,
@@ -58,7 +61,8 @@ pub data Boat {
   measured_by_id: Text,
   confirmation: Confirmation? = none,  // It ends when the figures change.
   class_id: Text = general_id,
-  moves: Int = 0,  // how many times she has been moved to another class
+  moves: Int = 0,              // how many times she has been moved to another class
+  handover: Handover? = none,  // only the latest
 }
 
 pub fn Boat.moved_to(self, class_id: Str) -> Boat { Boat { ..self, class_id, moves: @moves + 1 } }
@@ -294,9 +298,20 @@ pub State is saved_state.Stored {
     kept_classes = tx.keeps_rule("only a measurer adds, renames or removes a class", classes)
     proved require kept_classes
 
-    owners = rules.boats_keep_their_owners(before, after, tx)
-    kept_owners = tx.keeps_rule("a boat belongs for good to whoever registered her", owners)
+    owners = rules.boats_start_with_their_owners(before, after, tx)
+    kept_owners = tx.keeps_rule("a new boat belongs to whoever registered her", owners)
     proved require kept_owners
+
+    handovers = rules.only_measurers_hand_boats_over(before, after, tx)
+    kept_handovers = tx.keeps_rule(
+      "only a measurer hands a boat over, and changes nothing else of hers",
+      handovers,
+    )
+    proved require kept_handovers
+
+    buyers = rules.boats_go_to_members(before, after, tx)
+    kept_buyers = tx.keeps_rule("a boat is only handed to a member who has been let in", buyers)
+    proved require kept_buyers
 
     edits = rules.boats_change_by_owner_or_measurer(before, after, tx)
     kept_edits = tx.keeps_rule("only her owner or a measurer changes a boat", edits)

@@ -1,6 +1,8 @@
 // These tests break each rule in `State.rules` on purpose. The mutations never do, so nothing else
 // would notice if a rule were weakened or removed.
 
+import sim
+import system { FakeDisk }
 import ../share/limits { max_length, min_length, min_weight }
 import ../share/rulebook { Exemption, Rule }
 
@@ -51,7 +53,12 @@ fn broken_by(
   before: State = sample_club(),
   make_edit: fn(edit State),
 ) -> Text? {
-  var after = copy before, tx = saved_state.fake_tx(user_id, Moment.epoch(), role.rank)
+  var tx = saved_state.fake_tx(user_id, Moment.epoch(), role.rank)
+  broken_within(edit tx, before, make_edit)
+}
+
+fn broken_within(edit tx: saved_state.Tx, before: State, make_edit: fn(edit State)) -> Text? {
+  var after = copy before
   make_edit(edit after)
   saved_state.run_rules(before, after, edit tx)
   tx.broken_rule.map(broken => Text(broken.text()))
@@ -77,11 +84,12 @@ test "only staff can set someone else's name" {
   expect broken_by("bo", :secretary, club => club.names.put("ann", "Ann")) is none
 }
 
-test "a boat belongs for good to whoever registered her" {
-  rule = "a boat belongs for good to whoever registered her"
+test "a new boat belongs to whoever registered her" {
+  rule = "a new boat belongs to whoever registered her"
   expect broken_by("bo", club => club.boats.put("tern", boat_of("bo"))) is none
   expect broken_by("bo", club => club.boats.put("tern", boat_of("ann"))) == rule
-  expect broken_by(each("ann", "bo"), club => club.boats.put("osprey", boat_of("bo"))) == rule
+  expect broken_by("cy", :measurer, club => club.boats.put("tern", boat_of("ann"))) == rule
+  expect broken_by("bo", club => club.boats.put("tern", handed(boat_of("ann"), "bo"))) == rule
 }
 
 test "only her owner or a measurer changes a boat" {
@@ -487,4 +495,103 @@ test "a move changes no exemption, and no ballot" {
     move_osprey(edit club)
     if each(true, false) { close_first(edit club, "cy") } else { cast(edit club, 1, "cy") }
   }) == "no change touches both a boat and a ballot"
+}
+
+// ## Handovers
+
+fn handed(boat: Boat, buyer_id: Str) -> Boat {
+  handover = Handover { seller_id: boat.owner_id, measurer_id: "cy", at: Moment.epoch() }
+  Boat { ..boat, owner_id: buyer_id, handover }
+}
+
+type Account = active | waiting | invited | disabled
+
+// Returns the id of a new account, which only `tx` knows of.
+fn add_buyer(edit tx: saved_state.Tx, account: Account) -> Text {
+  sim.fast_hashes()
+  with Fs, Disk, FileInfo, FileControl = FakeDisk.new() {
+    with saved_state.Store = database.open_in("data", store_options) {
+      password = if account is :invited {
+        members.no_password()
+      } else {
+        members.hash_password("a-password", database)
+      }
+
+      id = copy members.add_account(edit tx, "di@example.com", password, database).id
+      role = if account is :waiting { Role.waiting } else { Role.member }
+      members.set_role(edit tx, id, role.rank, members.allowed_by_app(), database)
+      if account is :disabled {
+        members.disable(edit tx, id, members.allowed_by_app(), database)
+      }
+
+      id
+    }
+  }
+}
+
+// Cy hands Osprey to Di, and makes a further edit in the same change.
+fn broken_by_handover(
+  role: Role = :measurer,
+  account: Account = :active,
+  make_edit: fn(edit State),
+) -> Text? {
+  var tx = saved_state.fake_tx("cy", Moment.epoch(), role.rank), before = with_dragon()
+  edit_osprey(edit before, boat => Boat { ..boat, owner_id: "cy" })
+  buyer_id = add_buyer(edit tx, account)
+  broken_within(edit tx, before, club => {
+    edit_osprey(edit club, boat => handed(boat, buyer_id))
+    make_edit(edit club)
+  })
+}
+
+test "only a measurer hands a boat over, and changes nothing else of hers" {
+  rule = "only a measurer hands a boat over, and changes nothing else of hers"
+  expect broken_by_handover(_ => {}) is none
+  expect broken_by_handover(each(Role.member, Role.secretary), _ => {}) == rule
+  expect broken_by(each("ann", "bo"), club => club.boats.put("osprey", boat_of("bo"))) == rule
+  expect broken_by_handover(club => {
+    edit_osprey(
+      edit club,
+      boat => each(
+        boat.moved_to("dragon"),
+        confirmed_by("cy", boat),
+        Boat { ..boat, name: "Tern" },
+        Boat { ..boat, measured_by_id: boat.owner_id },
+        Boat { ..boat, measurements: boat_of("ann", 900).measurements, confirmation: none },
+      ),
+    )
+  }) == rule
+}
+
+test "a handover is recorded truly, and nothing else changes that record" {
+  rule = "only a measurer hands a boat over, and changes nothing else of hers"
+  truth = Handover { seller_id: "cy", measurer_id: "cy", at: Moment.epoch() }
+  handover = each(
+    none,
+    some(Handover { ..truth, seller_id: "bo" }),
+    some(Handover { ..truth, measurer_id: "bo" }),
+    some(Handover { ..truth, at: truth.at - 1h }),
+  )
+
+  expect broken_by_handover(club => edit_osprey(edit club, boat => Boat { ..boat, handover }))
+    == rule
+  expect broken_by("cy", :measurer, club => {
+    edit_osprey(edit club, boat => Boat { ..boat, handover: truth })
+  }) == rule
+}
+
+test "a boat is only handed to a member who has been let in" {
+  rule = "a boat is only handed to a member who has been let in"
+  expect broken_by_handover(account: each(Account.waiting, :invited, :disabled), _ => {}) == rule
+  expect broken_by("cy", :measurer, club => edit_osprey(edit club, boat => handed(boat, "nobody")))
+    == rule
+}
+
+test "a handover changes no limit, and nobody who counts on a ballot" {
+  expect broken_by_handover(club => set_rulebook(edit club, exempting_osprey(1_000)))
+    == "limits and exemptions only change by their class's ballots"
+  expect broken_by_handover(club => {
+    today = club.fleet()
+    edit_ballot(edit club, ballot => { ballot.proposal.fleet = today })
+  }) == "a ballot's limit and measurements never change"
 }

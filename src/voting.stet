@@ -16,9 +16,7 @@ export query electorate(user: User) -> List<Voter> {
   _ = access.member(user)
   database.members()
     .list().items
-    .filter(
-      person => person.role >= Role.member.rank and not person.disabled and not person.invited
-    )
+    .filter(access.is_active)
     .map(person => Voter { id: person.id, name: account.name_of(database.state(), person.id) })
 }
 

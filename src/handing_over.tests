@@ -1,0 +1,135 @@
+import calls { ExportCall }
+import server/scenarios { TestClient, checkpoint, day, minute, move_clock, wait }
+import ../share/limits { max_length }
+import ./account { joined, signed_in }
+import ./boats { ListedBoat, confirm_boat, remove_boat, set_length, set_weight, shown_boat }
+import ./main { play }
+import ./people { id_of, invited }
+import ./sample_club { boat_id, four_members, open_ballot }
+import ./voting { count_of }
+
+with scenarios
+
+// The call from a page that shows the boat as she is now.
+pub fn handover_of(boat_name: Str, buyer: Str) -> ExportCall<()> {
+  measurer = signed_in("measurer")
+  boat = shown_boat(measurer, boat_id(measurer, boat_name))
+  Server.handing_over.hand_over(boat.id, Seen.of(boat.owner_id), id_of(measurer, buyer))
+}
+
+pub fn hand_to(boat_name: Str, buyer: Str) {
+  signed_in("measurer").send(handover_of(boat_name, buyer))
+}
+
+pub fn owner_of(viewer: TestClient, boat_name: Str) -> Text {
+  shown_boat(viewer, boat_id(viewer, boat_name)).owner
+}
+
+pub fn disable(name: Str) {
+  measurer = signed_in("measurer")
+  measurer.send(Server.people.set_disabled(id_of(measurer, name), true))
+}
+
+// Mal is waiting to be let in, Ivy hasn't accepted her invitation, and Lee has been disabled.
+pub fn add_outsiders() {
+  _ = (joined("mal"), invited("Lee"))
+  signed_in("measurer").send(Server.people.invite("Ivy", "ivy@example.com", :member))
+  disable("Lee")
+}
+
+test "a handover changes only whose she is, and sends no mail" {
+  play(() => {
+    club = four_members()
+    osprey = boat_id(club.ann, "Osprey")
+    if each(true, false) { confirm_boat(osprey) }
+    (was, since) = (shown_boat(club.cy, osprey), checkpoint())
+    move_clock(day)
+    hand_to("Osprey", "Di")
+    wait(1m)
+    expect since.outgoing_calls("MAIL di@example.com").is_empty()
+    expect since.outgoing_calls("MAIL ann@example.com").is_empty()
+    expect shown_boat(club.cy, osprey)
+      == ListedBoat { ..was, owner_id: id_of(club.measurer, "Di"), owner: "Di" }
+
+    expect set_weight(club.ann, osprey, 4_001) fails e and e.kind is :forbidden
+    expect remove_boat(club.ann, osprey) fails e and e.kind is :forbidden
+    set_weight(club.di, osprey, 4_001)
+    remove_boat(club.di, osprey)
+  })
+}
+
+test "only a measurer hands a boat over, and only to another member who has been let in" {
+  play(() => {
+    club = four_members()
+    for other in [copy club.ann, copy club.di, invited("Flo", :secretary).0] {
+      expect other.send(handover_of("Osprey", "Di")) fails e and e.kind is :forbidden
+    }
+
+    add_outsiders()
+    expect hand_to("Osprey", "Ann") fails e and e.message == "She's already owned by Ann."
+    expect hand_to("Osprey", "mal") fails e and e.message.starts_with("mal isn't a member")
+    expect hand_to("Osprey", "Ivy") fails e and e.message.starts_with("Ivy isn't a member")
+    expect hand_to("Osprey", "Lee") fails e and e.message.starts_with("Lee has been disabled")
+
+    to_ivy = handover_of("Osprey", "Ivy")
+    club.measurer.send(Server.people.withdraw(id_of(club.measurer, "Ivy")))
+    expect club.measurer.send(to_ivy) fails e and e.message == "That account has been removed."
+    expect owner_of(club.cy, "Osprey") == "Ann"
+  })
+}
+
+test "the measurer can take a boat over, and hand on one whose owner has left" {
+  play(() => {
+    club = four_members()
+    hand_to("Osprey", "measurer")
+    disable("Bo")
+    hand_to("Tern", "Cy")
+    expect club.cy.send(Server.boats.fleet()).boats.map(boat => boat.owner)
+      == ["The measurer", "Ann", "Cy", "Cy"]
+  })
+}
+
+test "a handover is refused if she has changed hands or gone, or the buyer has been disabled" {
+  play(() => {
+    club = four_members()
+    (osprey, out_of_date) = (boat_id(club.ann, "Osprey"), handover_of("Osprey", "Di"))
+    disable("Di")
+    expect club.measurer.send(out_of_date) fails e and e.message.contains("Di has been disabled")
+
+    club.measurer.send(Server.people.set_disabled(id_of(club.measurer, "Di"), false))
+    invited("Flo", :measurer).0.send(handover_of("Osprey", "Bo"))
+    expect club.measurer.send(out_of_date) fails e and e.message.contains("now owned by Bo")
+    expect owner_of(club.cy, "Osprey") == "Bo"
+
+    hand_to("Osprey", "Ann")
+    remove_boat(club.ann, osprey)
+    expect club.measurer.send(out_of_date) fails e
+      and e.message == "That boat isn't on the register."
+  })
+}
+
+test "an edit doesn't stop a handover, and nor does her being handed over and back" {
+  play(() => {
+    club = four_members()
+    (osprey, shown) = (boat_id(club.ann, "Osprey"), handover_of("Osprey", "Di"))
+    set_weight(club.ann, osprey, 4_100)
+    for buyer in ["Bo", "Ann"] { hand_to("Osprey", buyer) }
+    club.measurer.send(shown)
+    boat = shown_boat(club.di, osprey)
+    expect boat.is_mine and boat.details.measurements.weight == 4_100
+  })
+}
+
+test "fresh figures stay fresh through a handover, and for no longer" {
+  play(() => {
+    club = four_members()
+    set_length(club.ann, boat_id(club.ann, "Osprey"), 1_120)
+    move_clock(day * 2)
+    hand_to("Osprey", "Di")
+    move_clock(day * 5 - minute)
+    expect open_ballot(club.cy, max_length(1_000)) fails e
+      and e.message.starts_with("Osprey has fresh figures")
+    move_clock(minute)
+    expect count_of(club.cy, open_ballot(club.cy, max_length(1_000))).boats == 3
+  })
+}
