@@ -13,7 +13,7 @@
 .tight { --gap: .5rem }
 .roomy { --gap: 1.5rem }
 .eyebrow { display: flex; align-items: center; gap: .6rem; margin-bottom: .3rem; font-weight: 600 }
-h1, h2, h3, p, .list li > div { overflow-wrap: anywhere }
+h1, h2, h3, p, .list li > div, .toast { overflow-wrap: anywhere }
 .wrapping > li { flex-wrap: wrap }
 .wrapping > li > div { flex-basis: 14rem }
 .wrapping small { white-space: normal }
@@ -48,6 +48,10 @@ fieldset[name=code] { display: contents }
 .sail-number { margin-inline-start: .5em; color: var(--muted-foreground); font-size: .85em; font-weight: 400 }
 .boat-names { display: grid; grid-template-columns: 2fr 1fr; gap: .75rem }
 .boat-figures { display: grid; grid-template-columns: repeat(auto-fit, minmax(7.5rem, 1fr)); gap: .75rem }
+.buyer { white-space: normal; overflow-wrap: anywhere }
+.buyer small { display: block; color: var(--muted-foreground) }
+[aria-checked=true] > .buyer { color: var(--primary-text); font-weight: 600 }
+.handover p { margin-block: 0 }
 .why { display: grid; gap: .25rem }
 .reason a { white-space: nowrap }
 

@@ -7,7 +7,7 @@ import ./account { joined, mailed_code, signed_in }
 import ./boats { add_boat }
 import ./classes
 import ./ending { closing }
-import ./handing_over
+import ./handing_over { handover_of }
 import ./main { play }
 import ./moving { Move }
 import ./people { invited, new_member }
@@ -62,6 +62,7 @@ fn take_part(mailbox: Str) -> Reply {
   ann.send(closing(ann, 1))
   number = ann.send(proposal(min_weight(3_000)))
   _ = add_boat(ann, "Tern", 990)
+  ann.send(handover_of("Osprey", "measurer"))
   ann.post_call(Server.voting.vote(number, :yes))
 }
 

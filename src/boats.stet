@@ -81,13 +81,17 @@ export query fleet(user: User, db: State) -> Register {
   }
 }
 
+pub data HandedOver { seller: Text, measurer: Text, at: Moment }
+
 pub data BoatPage {
   boat: ListedBoat,
+  handed_over: HandedOver?,
   classes: List<ListedClass>,
   may_change: Bool,
   may_rename: Bool,
   may_confirm: Bool,
   may_move: Bool,
+  may_hand_over: Bool,
 }
 
 export query page(user: User, db: State, id: Text) -> BoatPage {
@@ -95,11 +99,17 @@ export query page(user: User, db: State, id: Text) -> BoatPage {
   boat = access.boat(db, member, id)
   BoatPage {
     boat: describe(db, member, id, boat),
+    handed_over: boat.handover.map(latest => HandedOver {
+      seller: account.name_of(db, latest.seller_id),
+      measurer: account.name_of(db, latest.measurer_id),
+      at: latest.at,
+    }),
     classes: classes.listed(db, member),
     may_change: access.may_change(member, boat),
     may_rename: access.may_rename(db, member, id),
     may_confirm: access.may_confirm(member),
     may_move: access.may_move(db, member),
+    may_hand_over: access.may_hand_over(member),
   }
 }
 

@@ -1,10 +1,31 @@
 // Handing a boat that has been sold to her buyer.
 import calls { Seen }
-import server/backend { Tx }
+import extra/text_order
+import server/backend { Tx, User }
+import ../share/typed_text { isolated, without_controls }
 import ./access
 import ./account
 import ./roles { Role }
-import ./state { Boat, Handover, State }
+import ./state { database, Boat, Handover, State }
+
+// Two members can share a name, so each comes with their address.
+pub data Buyer { key id: Text, name: Text, email: Text }
+
+// Everyone who could be handed a boat, in alphabetical order.
+export query buyers(user: User) -> List<Buyer> {
+  claim if user.role < Role.measurer.rank { fails }
+
+  access.check_may_hand_over(access.member(user))
+  database.members()
+    .list().items
+    .filter(access.is_active)
+    .map(person => Buyer {
+      id: person.id,
+      name: account.name_of(database.state(), person.id),
+      email: isolated(person.name),
+    })
+    .sorted_by(buyer => (text_order.sort_key(without_controls(buyer.name)), buyer.email[..]))
+}
 
 spec fn may_take_her(tx: Tx, buyer_id: Text) -> Bool {
   tx.members.get(buyer_id) is some(buyer)

@@ -7,10 +7,12 @@ import ./boats { Details, add_boat, details, registering }
 import ./class_ballots { open_the_ballot }
 import ./classes { add_class, rename_class }
 import ./ending { close_ballot }
+import ./handover_dialog { pick_buyer }
+import ./handing_over { hand_to }
 import ./main { play }
 import ./move_dialog { start_moving }
 import ./moving { boats_in }
-import ./sample_club { boat_id, cast, open_ballot, sample_club, two_classes }
+import ./sample_club { boat_id, cast, four_members, open_ballot, sample_club, two_classes }
 import ./state { general_id }
 import ./account
 
@@ -137,5 +139,42 @@ test "with eight classes of the longest names, a member picks any and the measur
     office.click(css("button:not(th *)", text: "Class"))
     for name in names[..2] { office.click(name) }
     expect not office.overflows_horizontally(parts)
+  })
+}
+
+test "on a phone, the measurer hands a boat to a member with the longest name, and on from them" {
+  set_time_limit(2m)
+  play(() => {
+    club = four_members()
+    _ = club.di.send(Server.account.rename(Edit.of("Di", "W".repeat(100))))
+    _ = open_ballot(club.cy, max_length(1_000))
+    address = "/boats/{boat_id(club.ann, "Osprey")}"
+    parts = css("html, main p, main small, dialog, dialog p, [role=listbox], .form-error, .toast")
+
+    office = club.measurer.open_tab(address)
+    office.resize(390, 800)
+    pick_buyer(office, "di@example.com")
+    expect not office.overflows_horizontally(parts)
+    office.click("Hand her over")
+    expect office.has_text(css("hgroup"), "Owned by {"W".repeat(100)}.")
+    expect not office.overflows_horizontally(parts)
+
+    for member in [copy club.ann, copy club.di] {
+      tab = member.open_tab("/")
+      tab.resize(390, 800)
+      for screen in ["/", "/fleet", "/ballots/1", "/propose", address[..]] {
+        tab.visit(screen)
+        expect not tab.overflows_horizontally(parts)
+      }
+    }
+
+    // Their name is then in a refusal, and in the record of the next handover.
+    hand_to("Osprey", "Ann")
+    office.reload()
+    pick_buyer(office, "bo@example.com")
+    expect not office.overflows_horizontally(parts)
+    hand_to("Osprey", "Di")
+    office.click("Hand her over")
+    expect office.has_text(css(".form-error"), "WWW") and not office.overflows_horizontally(parts)
   })
 }

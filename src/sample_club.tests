@@ -64,7 +64,13 @@ pub fn three_owners() -> Trio {
   }
 }
 
-pub data Quartet { ann: TestClient, bo: TestClient, cy: TestClient, di: TestClient, measurer: TestClient }
+pub data Quartet {
+  ann: TestClient,
+  bo: TestClient,
+  cy: TestClient,
+  di: TestClient,
+  measurer: TestClient,
+}
 
 // A month ago Ann registered Osprey and Kittiwake, and Bo registered Tern, each of 1,100 mm, and Cy
 // registered Wren, of 950 mm. Di has no boat. Nobody has confirmed them, and no limit is in force.

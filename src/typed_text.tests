@@ -7,6 +7,7 @@ import ./account
 import ./boats { Details, add_boat, details, registering, set_name, set_weight }
 import ./classes { add_class, rename_class }
 import ./ending { close_ballot }
+import ./handing_over { hand_to }
 import ./main { play }
 import ./sample_club { boat_id, cast, open_ballot, three_owners }
 import ./moving { move_boats }
@@ -42,7 +43,9 @@ fn can_turn_text(text: Str) -> Bool {
 
 // An avatar's initials and a ballot's reason are left out, since each has a box to itself.
 fn expect_in_order(tab: BrowserTab) {
-  lines = tab.texts(css("h1, h2, h3, p, dd, td, small, strong, .list > li > div, .marker, .toast"))
+  lines = tab.texts(
+    css("h1, h2, h3, p, dd, td, small, strong, .list > li > div, .marker, .toast, .buyer")
+  )
   expect (lines + [tab.title()]).filter(can_turn_text) == []
 }
 
@@ -81,6 +84,7 @@ test "no name that a member types can turn the text around it, on any screen" {
       and not can_turn_text(e.message)
 
     move_boats(["Tern"], other_class)
+    for buyer in ["measurer", "Bo"] { hand_to("Osprey", buyer) }
     tab = owner.open_tab("/")
     expect_in_order(tab)
     for address in [
@@ -94,6 +98,12 @@ test "no name that a member types can turn the text around it, on any screen" {
     tab.type("Limit", "3000")
     expect tab.count(css(".fresh li")) == 1
     expect_in_order(tab)
+
+    tab.visit("/boats/{boat_id(owner, "Osprey")}")
+    for button in ["Hand over", css(".buyer", showing: "measurer@"), "Hand her over"] {
+      tab.click(button)
+      expect_in_order(tab)
+    }
 
     tab.visit("/boats/{exempt}")
     for button in [

@@ -12,6 +12,7 @@ import ../../src/classes { ListedClass }
 import ./boat_classes { class_of }
 import ./boat_forms { EditBoat }
 import ./confirming { ConfirmButton }
+import ./handover_dialog { HandOver }
 import ./layout { Shell }
 import ./move_dialog { MoveBoats }
 import ./standing { Reason, ReasonText, StandingBadge }
@@ -34,6 +35,11 @@ view BoatScreen(id: Text) at "/boats/{id}" in Shell {
           "Confirmed by {confirmed.measurer} on {locale.date_time(confirmed.at)}."
         </p>
       }
+      if @page.handed_over is some(latest) {
+        <p class="handed-over">
+          "Handed over from {latest.seller} by {latest.measurer} on {locale.moment_date(latest.at)}."
+        </p>
+      }
     </hgroup>
     if @page.may_change {
       <BoatButtons
@@ -41,6 +47,7 @@ view BoatScreen(id: Text) at "/boats/{id}" in Shell {
         may_rename={@page.may_rename}
         may_confirm={@page.may_confirm}
         may_move={@page.may_move}
+        may_hand_over={@page.may_hand_over}
         classes={@page.classes}
         key={id}
       />
@@ -62,11 +69,13 @@ view BoatButtons(
   may_rename: Bool,
   may_confirm: Bool,
   may_move: Bool,
+  may_hand_over: Bool,
   classes: List<ListedClass>,
 ) {
   live decision = calls.deciding_on(boat.details)
   var is_editing = false
   var is_moving = false
+  var is_handing_over = false
 
   fn remove() {
     is_sure = await dialog.confirm(
@@ -88,6 +97,9 @@ view BoatButtons(
     if may_move {
       <button on.click={@is_moving = true}>"Change class"</button>
     }
+    if may_hand_over {
+      <button on.click={@is_handing_over = true}>"Hand over"</button>
+    }
     <button class="ghost" on.click={await remove()}>"Remove"</button>
   </div>
   if @is_editing {
@@ -95,6 +107,9 @@ view BoatButtons(
   }
   if @is_moving {
     <MoveBoats boats={[copy boat]} classes={classes} on.close={@is_moving = false}/>
+  }
+  if @is_handing_over {
+    <HandOver boat={boat} on.close={@is_handing_over = false}/>
   }
 }
 
