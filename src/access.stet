@@ -74,6 +74,9 @@ pub fn boat(db: State, _member: Member, id: Str) -> Boat {
   db.boats.get(id) else fail calls.not_found("That boat isn't on the register.")
 }
 
+// This is none if she has been removed.
+pub fn owner_id(db: State, _member: Member, id: Str) -> Text? { db.boats.get(id)?.owner_id }
+
 pub fn may_change(member: Member, found: Boat) -> Bool {
   found.owner_id == member.id or member.rank >= Role.measurer.rank
 }

@@ -9,12 +9,13 @@ import ./boats { ListedBoat }
 import ./classes { ListedClass }
 import ./counting
 import ./late_changes { LateChange }
-import ./state { Ballot, Proposal, State, Status }
+import ./state { Ballot, Boat, Proposal, State, Status }
 
 pub data Closed { at: Moment, measurer: Text }
 pub type Stage = open | withdrawn | closed(Closed)
 
-// `rulebook` is the one that the proposal is compared with, and `fleet` is the frozen one.
+// `rulebook` is the one that the proposal is compared with, and `fleet` is the frozen one. While
+// it's open, each of those boats is under her present owner, and `late_changes` has any seller.
 pub data ShownBallot {
   key number: Int,
   class_name: Text,
@@ -123,7 +124,11 @@ fn shown(db: State, member: Member, number: Int, ballot: Ballot) -> ShownBallot 
     opened_at: proposal.opened_at,
     stage: stage_of(db, ballot.status),
     rulebook,
-    fleet: boats.listed(db, member, proposal.fleet),
+    fleet: if ballot.status is :open {
+      boats.listed(db, member, under_present_owners(db, member, proposal.fleet))
+    } else {
+      boats.listed(db, member, proposal.fleet)
+    },
     excluded_ids,
     late_changes: if ballot.status is :open {
       late_changes.since(db, member, proposal)
@@ -138,6 +143,15 @@ fn shown(db: State, member: Member, number: Int, ballot: Ballot) -> ShownBallot 
     count,
     my_vote: votes.get(member.id),
   }
+}
+
+// This is only for showing. The count goes by the owners that were frozen.
+fn under_present_owners(db: State, member: Member, take frozen: Map<Text, Boat>) -> Map<Text, Boat> {
+  for id, edit boat in frozen {
+    if access.owner_id(db, member, id) is some(owner_id) { boat.owner_id = owner_id }
+  }
+
+  frozen
 }
 
 // This goes by today's register, since a boat that has been removed has nothing left to lose. One

@@ -10,6 +10,9 @@ import ./state { Boat, Proposal, State }
 
 pub type Crossing = moved_in | moved_out(class_name: Text)
 
+// Whoever owned a boat at the opening, and so counts as her owner on the ballot.
+pub data Seller { id: Text, name: Text, is_me: Bool }
+
 // A boat's figure for the ballot's measurement. `frozen` is none if she's been registered or moved
 // in since, and `today` is none if she's been removed.
 pub data LateChange {
@@ -20,6 +23,7 @@ pub data LateChange {
   frozen: Amount?,
   today: Amount?,
   crossing: Crossing?,
+  seller: Seller?,       // only if she's someone else's now
   is_unprotected: Bool,  // She may race today, and no exemption from this ballot would cover her.
 }
 
@@ -40,15 +44,27 @@ pub fn since(db: State, member: Member, proposal: Proposal) -> List<LateChange> 
     frozen: frozen.get(id)?.measurements.get(limit.measure),
     today: today.get(id)?.measurements.get(limit.measure),
     crossing: crossing_of(db, proposal, id, boat),
+    seller: if frozen.get(id) is some(was) and was.owner_id != boat.owner_id {
+      Seller {
+        id: was.owner_id,
+        name: account.name_of(db, was.owner_id),
+        is_me: was.owner_id == member.id,
+      }
+    } else {
+      none
+    },
     is_unprotected: today.has(id)
       and boat.class_id == proposal.class_id
       and book.may_race(id, boat.measurements)
       and not at_best.verdict(id, boat.measurements).lets_race(),
   })
 
-  changes.filter(
-    change => change.frozen != change.today or change.crossing is not none or change.is_unprotected
-  )
+  changes.filter(change => {
+    change.frozen != change.today
+      or change.crossing is not none
+      or change.seller is not none
+      or change.is_unprotected
+  })
 }
 
 // A boat that's in the class and wasn't at the opening came by her last move, if she has had one.

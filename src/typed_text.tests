@@ -1,5 +1,5 @@
 // Names that could change the direction of the text around them.
-import calls { Edit }
+import calls { Edit, Seen }
 import test_tabs { BrowserTab, css }
 import server/scenarios
 import ../share/limits { max_length, max_sail_area, max_weight }
@@ -9,6 +9,7 @@ import ./classes { add_class, rename_class }
 import ./ending { close_ballot }
 import ./handing_over { hand_to }
 import ./main { play }
+import ./people { id_of }
 import ./sample_club { boat_id, cast, open_ballot, three_owners }
 import ./moving { move_boats }
 import ./state { general_id }
@@ -74,7 +75,7 @@ test "no name that a member types can turn the text around it, on any screen" {
     cast(open_ballot(owner, max_weight(4_500)), :yes, [copy club.cy])
     close_ballot(1)
     set_weight(owner, exempt, 4_000)
-    _ = add_boat(owner, typed, 1_075)
+    sold = add_boat(owner, typed, 1_075)
     cast(open_ballot(owner, max_length(1_050)), :yes, [copy owner])
     _ = open_ballot(owner, max_weight(4_400))
     _ = add_boat(owner, typed, 1_075)
@@ -85,6 +86,10 @@ test "no name that a member types can turn the text around it, on any screen" {
 
     move_boats(["Tern"], other_class)
     for buyer in ["measurer", "Bo"] { hand_to("Osprey", buyer) }
+    hand_to("Wren", "measurer")
+    owner.send(
+      Server.handing_over.hand_over(sold, Seen.of(id_of(owner, "measurer")), id_of(owner, "Cy"))
+    )
     tab = owner.open_tab("/")
     expect_in_order(tab)
     for address in [

@@ -3,6 +3,13 @@ import ../../share/measurements { Measure }
 import ../../src/late_changes { LateChange }
 
 fn what_happened(change: LateChange, measure: Measure) -> Text {
+  seller = change.seller else return other_news(change, measure)
+  sale: Text = "Handed over since it opened, when she was owned by {seller.name}"
+  is_only_sold = change.frozen == change.today and change.crossing is none and not change.is_unprotected
+  if is_only_sold { sale } else { "{other_news(change, measure)}. {sale}" }
+}
+
+fn other_news(change: LateChange, measure: Measure) -> Text {
   today = change.today else return "Removed from the register"
   if change.crossing is some(:moved_out(class_name)) { return "Moved out, to {class_name}" }
   if change.crossing is some(:moved_in) { return "Moved in, at {measure.text(today)}" }
@@ -20,7 +27,7 @@ pub view LateChanges(changes: List<LateChange>, measure: Measure) {
   <div class="stack tight">
     <h2>"Changed since the ballot opened"</h2>
     <p class="muted">
-      "The ballot goes by the boats and figures that it froze, so none of this changes whom it could exempt."
+      "The ballot goes by the boats, owners and figures that it froze, so none of this changes whom it could exempt."
     </p>
     <ul class="list wrapping late">
       for change in changes {

@@ -37,6 +37,18 @@ pub view YourVote(ballot: ShownBallot) {
         "Your {change.name} isn't on the ballot as she is now. If it passes, she's out with no exemption."
       </p>
     }
+    for change in ballot.late_changes if ballot.excluded_ids.has(change.id) {
+      seller = change.seller else continue
+      if seller.is_me {
+        <p class="alert">
+          "You owned {change.name} when this ballot opened, so you still count as her owner on it."
+        </p>
+      } else if change.is_mine {
+        <p class="alert">
+          "{seller.name} owned {change.name} when this ballot opened, and still counts as her owner on it."
+        </p>
+      }
+    }
     <div class="choices" role="group" aria-label="Your vote">
       for choice in Choice.all {
         <button
