@@ -48,7 +48,7 @@ fieldset[name=code] { display: contents }
 .sail-number { margin-inline-start: .5em; color: var(--muted-foreground); font-size: .85em; font-weight: 400 }
 .boat-names { display: grid; grid-template-columns: 2fr 1fr; gap: .75rem }
 .boat-figures { display: grid; grid-template-columns: repeat(auto-fit, minmax(7.5rem, 1fr)); gap: .75rem }
-.buyer { white-space: normal; overflow-wrap: anywhere }
+.buyer { padding-block: .3rem; white-space: normal; overflow-wrap: anywhere }
 .buyer small { display: block; color: var(--muted-foreground) }
 [aria-checked=true] > .buyer { color: var(--primary-text); font-weight: 600 }
 .handover p { margin-block: 0 }
