@@ -11,6 +11,7 @@ import ./ballots
 import ./boats { Details, confirm_boat, registering, remove_boat, set_name }
 import ./classes { add_class, remove_class }
 import ./ending { close_ballot, racing }
+import ./handing_over { hand_to }
 import ./main { play }
 import ./moving { move_boats }
 import ./people { new_member }
@@ -191,10 +192,21 @@ fn Model.moved_in(self, poll: Poll) -> List<Text> {
     .keys()
 }
 
+// Each yacht that has changed hands since the poll opened, and who still counts for her on it.
+fn Model.sellers(self, poll: Poll) -> List<(Text, Int)> {
+  poll.frozen
+    .filter((name, was) => @yachts.get(name) is some(yacht) and yacht.owner != was.owner)
+    .map((name, was) => (copy name, was.owner))
+}
+
 // ## A season
+
+const members: List<Text> = ["ann", "bo", "cy"]
 
 fn expect_agreement(model: Model, viewer: TestClient) {
   expect racing(viewer) == model.racing()
+  expect viewer.send(Server.boats.fleet()).boats.map(boat => boat.owner)
+    == model.yachts.map((_, yacht) => members[yacht.owner])
   overview = viewer.send(Server.ballots.overview())
   expect Set.of(overview.classes.map(it => it.class.id)) == Set.of(model.classes.keys())
   for summary in overview.classes {
@@ -216,6 +228,10 @@ fn expect_agreement(model: Model, viewer: TestClient) {
     expect moved_out.map(change => change.name) == model.moved_out(poll)
     expect moved_in.map(change => change.name) == model.moved_in(poll)
     expect ballot.losing_exemptions.map(boat => Text(boat.details.name)) == model.losing(poll)
+    expect ballot.fleet.map(boat => boat.owner)
+      == poll.frozen.map((name, was) => members[model.yachts.get(name)?.owner else was.owner])
+    expect ballot.late_changes.filter_map(change => (copy change.name, try change.seller?.name))
+      == model.sellers(poll).map(((name, seller)) => (copy name, copy members[seller]))
     expect ballot.count == model.tally(poll)
   }
 }
@@ -245,17 +261,17 @@ type Step =
   | move
   | add_class
   | remove_class
+  | hand_over
 
 const steps: List<Step> = [
   :register, :register, :remeasure, :remeasure, :remeasure, :rename, :remove, :propose, :propose,
   :propose, :propose, :vote, :vote, :vote, :vote, :vote, :vote, :vote, :close, :close, :wait,
-  :restart, :move, :move, :move, :add_class, :remove_class,
+  :restart, :move, :move, :move, :add_class, :remove_class, :hand_over, :hand_over,
 ]
 
 test "the server agrees with a plain model of the club" (seed: u32) with scenarios {
   set_time_limit(3m)
   play(() => {
-    members: [Str] = ["ann", "bo", "cy"]
     var club = members.map(name => new_member(name))
     var model = Model { classes: Map.of_pairs([(Text(general_id), Class {})]) }
     var ids = Map<Text, Text>(), rng = random.new(seed)
@@ -349,6 +365,19 @@ test "the server agrees with a plain model of the club" (seed: u32) with scenari
           }
 
           move_boats(moved.map(name => name[..]), class)
+        }
+        :hand_over => {
+          name = one_of(edit rng, model.yachts.keys()) else continue
+          edit yacht = model.yachts.get(name) else never
+          if yacht.owner == who {
+            expect hand_to(name, members[who]) fails e and e.kind is :invalid
+            continue
+          }
+
+          hand_to(name, members[who])
+          expect remove_boat(club[yacht.owner], ids.get(name) else never) fails e
+            and e.kind is :forbidden
+          yacht.owner = who
         }
         :add_class => {
           if model.classes.size < 3 { model.classes[add_class("class {turn}")] = Class {} }

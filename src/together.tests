@@ -1,5 +1,5 @@
 // What happens when people act at the same moment, or the server fails in the middle.
-import calls { Seen }
+import calls { Edit, Seen }
 import tasks
 import server/scenarios { power_loss, start }
 import ../share/limits { max_length }
@@ -8,6 +8,7 @@ import ./ballots
 import ./boats { add_boat, confirm_boat, confirming, details, registering, set_length, shown_boat }
 import ./ending { close_ballot, closing, racing }
 import ./classes { add_class, class_names, rulebook_of }
+import ./handing_over { handover_of, owner_of }
 import ./main { play }
 import ./moving { boats_in, move_of }
 import ./people { invited, new_member }
@@ -200,5 +201,85 @@ test "a move saves all of its boats or none, whatever fails" {
     power_loss()
     start([])
     expect boats_in(ann, dragon) == ["Puffin", "Dunlin"]
+  })
+}
+
+test "of two measurers who hand one boat over at once, one does" {
+  play(() => {
+    measurers = [signed_in("measurer"), invited("ann", :measurer).0]
+    _ = (add_boat(new_member("bo"), "Osprey", 1_050), new_member("cy"), new_member("di"))
+    buyers = ["cy", "di"]
+    handovers = buyers.map(buyer => handover_of("Osprey", buyer))
+    simulate(only: [], () => {
+      done = tasks.map_index(2, i => measurers[i].post_call(handovers[i]).status() == 200)
+      expect done[0] != done[1]
+      expect owner_of(measurers[0], "Osprey") == buyers[if done[0] { 0 } else { 1 }]
+    })
+  })
+}
+
+test "a handover that races the seller's edit or removal loses neither, or stops it" {
+  play(() => {
+    (ann, measurer, _) = (new_member("ann"), signed_in("measurer"), new_member("di"))
+    (osprey, was) = (add_boat(ann, "Osprey", 1_050), details("Osprey", 1_050))
+    (handover, removes) = (handover_of("Osprey", "di"), each(false, true))
+    simulate(only: [], () => {
+      (is_changed, is_handed) = tasks.all(
+        () => if removes {
+          ann.post_call(Server.boats.remove(osprey, Seen.of(was))).status() == 200
+        } else {
+          change = Edit.of(was, details("Osprey", 1_200))
+          ann.post_call(Server.boats.update(osprey, change)).status() == 200
+        },
+        () => measurer.post_call(handover).status() == 200,
+      )
+
+      fleet = ann.send(Server.boats.fleet()).boats.map(boat => (copy boat.owner, copy boat.details))
+      expect is_handed == not (removes and is_changed)
+      expect fleet
+        == if is_handed {
+          [("di", details("Osprey", if is_changed { 1_200 } else { 1_050 }))]
+        } else {
+          []
+        }
+    })
+  })
+}
+
+test "a ballot that races a handover counts just the owner whom it names" {
+  play(() => {
+    (ann, di, measurer) = (new_member("ann"), new_member("di"), signed_in("measurer"))
+    osprey = add_boat(ann, "Osprey", 1_050)
+    handover = handover_of("Osprey", "di")
+    simulate(only: [], () => {
+      _ = tasks.all(
+        () => measurer.send(handover),
+        () => ann.send(proposal(max_length(1_000), [copy osprey])),
+      )
+
+      di.send(Server.voting.vote(1, :yes))
+      ballot = di.send(Server.ballots.page(1)).ballot
+      seller_counts = ballot.late_changes.any(change => change.seller?.name == "ann")
+      expect ballot.fleet[0].is_mine and ballot.count.owners == 1
+      expect ballot.count.owners_for == if seller_counts { 0 } else { 1 }
+    })
+  })
+}
+
+test "a handover is saved with its record, and once, whatever fails" {
+  play(() => {
+    (ann, _) = (new_member("ann"), new_member("di"))
+    osprey = add_boat(ann, "Osprey", 1_050)
+    handover = handover_of("Osprey", "di")
+    same_call = signed_in("measurer").with_header("idempotency-key", "handover-1")
+    _ = simulate(() => same_call.post_call(handover))
+    page = ann.send(Server.boats.page(osprey))
+    expect page.boat.is_mine == (page.handed_over is none)
+
+    same_call.send(handover)
+    power_loss()
+    start([])
+    expect owner_of(ann, "Osprey") == "di"
+    expect ann.send(Server.boats.page(osprey)).handed_over?.seller == "ann"
   })
 }

@@ -4,6 +4,7 @@ import server/scenarios
 import ./account { signed_in }
 import ./classes { add_class, rename_class }
 import ./ending { close_ballot }
+import ./handing_over { hand_to, owner_of }
 import ./moved_boats { status_of }
 import ./moving { move_boats }
 import ./state { general_id }
@@ -72,5 +73,16 @@ test "an old club is split into classes while one of its ballots is open" {
         "In One Metre: Exempt from the minimum weight of 4,000 g, down to 1,200 g (ballot 2) Not in use",
       ]
     }
+  })
+}
+
+test "a boat that was saved before there were handovers keeps her exemption through one" {
+  play_on_old_data(() => {
+    hand_to("Osprey", "Di")
+    scenarios.kill()
+    scenarios.start([])
+    di = signed_in("Di")
+    expect owner_of(di, "Osprey") == "Di" and status_of(di, "Osprey") == ["Exempt"]
+    expect di.open_tab("/ballots/2").has_text(css(".support"), "2 of 4 voted yes")
   })
 }
