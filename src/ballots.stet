@@ -146,7 +146,11 @@ fn shown(db: State, member: Member, number: Int, ballot: Ballot) -> ShownBallot 
 }
 
 // This is only for showing. The count goes by the owners that were frozen.
-fn under_present_owners(db: State, member: Member, take frozen: Map<Text, Boat>) -> Map<Text, Boat> {
+fn under_present_owners(
+  db: State,
+  member: Member,
+  take frozen: Map<Text, Boat>,
+) -> Map<Text, Boat> {
   for id, edit boat in frozen {
     if access.owner_id(db, member, id) is some(owner_id) { boat.owner_id = owner_id }
   }

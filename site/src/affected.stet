@@ -54,7 +54,12 @@ pub fn boats_and_owners(boats: Int, owners: Int) -> Text {
 }
 
 // `aside` is drawn at the end of each owner's row, and is given their id.
-pub view AffectedOwners(boats: List<ListedBoat>, limit: Limit, sellers: Map<Text, Seller> = Map(), aside: view(Text)) {
+pub view AffectedOwners(
+  boats: List<ListedBoat>,
+  limit: Limit,
+  sellers: Map<Text, Seller> = Map(),
+  aside: view(Text),
+) {
   <ul class="list affected">
     for owner in owners_of(boats, sellers: sellers) {
       <li>
@@ -63,7 +68,9 @@ pub view AffectedOwners(boats: List<ListedBoat>, limit: Limit, sellers: Map<Text
           <strong>
             if owner.is_me { "{owner.name} (you)" } else { "{owner.name}" }
           </strong>
-          for boat in owner.boats { <ExcludedBoat boat={boat} limit={limit} is_sold={sellers.has(boat.id)}/> }
+          for boat in owner.boats {
+            <ExcludedBoat boat={boat} limit={limit} is_sold={sellers.has(boat.id)}/>
+          }
         </div>
         aside(owner.id)
       </li>

@@ -46,7 +46,9 @@ pub view HandOver(boat: ListedBoat, on.close) {
         on.input={@search = value}
         on.pick={@chosen = value}
       >
-        view row(buyer) { <div class="buyer">"{buyer.name} "<small>{buyer.email}</small></div> }
+        view row(buyer) {
+          <div class="buyer">"{buyer.name} "<small>{buyer.email}</small></div>
+        }
       </combobox.Combobox>
       <p class="chosen-buyer" role="status">
         if @chosen is some(buyer) {

@@ -5,7 +5,8 @@ import ../../src/late_changes { LateChange }
 fn what_happened(change: LateChange, measure: Measure) -> Text {
   seller = change.seller else return other_news(change, measure)
   sale: Text = "Handed over since it opened, when she was owned by {seller.name}"
-  is_only_sold = change.frozen == change.today and change.crossing is none and not change.is_unprotected
+  is_only_sold =
+    change.frozen == change.today and change.crossing is none and not change.is_unprotected
   if is_only_sold { sale } else { "{other_news(change, measure)}. {sale}" }
 }
 
