@@ -104,6 +104,17 @@ test "only a measurer is offered a handover, to the other members in alphabetica
   })
 }
 
+test "Enter on a search that finds nobody doesn't hand her to whoever was picked before" {
+  play(() => {
+    club = four_members()
+    tab = osprey_for(club.measurer)
+    pick_buyer(tab, "di@example.com")
+    tab.type("Find her buyer", "Zed")
+    tab.press("enter")
+    expect owner_of(club.cy, "Osprey") == "Ann"
+  })
+}
+
 test "two members of one name are told apart by their addresses, which others aren't shown" {
   play(() => {
     (club, namesake) = (four_members(), new_member("Diana"))

@@ -36,7 +36,7 @@ view BoatScreen(id: Text) at "/boats/{id}" in Shell {
         </p>
       }
       if @page.handed_over is some(latest) {
-        <p class="handed-over">
+        <p>
           "Handed over from {latest.seller} by {latest.measurer} on {locale.moment_date(latest.at)}."
         </p>
       }

@@ -43,14 +43,15 @@ pub view HandOver(boat: ListedBoat, on.close) {
         text={@search}
         options={@offered}
         checked={@offered.filter(buyer => buyer.id == @chosen?.id)}
-        on.input={@search = value}
+        // If nobody matches, Enter would otherwise send the form with an earlier pick.
+        on.input={(@search, @chosen) = (value, none)}
         on.pick={@chosen = value}
       >
         view row(buyer) {
           <div class="buyer">"{buyer.name} "<small>{buyer.email}</small></div>
         }
       </combobox.Combobox>
-      <p class="chosen-buyer" role="status">
+      <p role="status">
         if @chosen is some(buyer) {
           "Her new owner will be " <strong>{buyer.name}</strong> " ({buyer.email})."
         } else {
