@@ -52,6 +52,7 @@ fieldset[name=code] { display: contents }
 .buyer small { display: block; color: var(--muted-foreground) }
 [aria-checked=true] > .buyer { color: var(--primary-text); font-weight: 600 }
 .handover p { margin-block: 0 }
+.handover [role=listbox] { grid-auto-rows: max-content; max-height: min(18rem, 35dvh); overflow-y: auto }
 .why { display: grid; gap: .25rem }
 .reason a { white-space: nowrap }
 

@@ -14,7 +14,8 @@ import ./move_dialog { start_moving }
 import ./moving { boats_in }
 import ./sample_club { boat_id, cast, four_members, open_ballot, sample_club, two_classes }
 import ./state { general_id }
-import ./account
+import ./account { signed_in }
+import ./people { new_member }
 
 with scenarios, test_tabs
 
@@ -176,5 +177,19 @@ test "on a phone, the measurer hands a boat to a member with the longest name, a
     hand_to("Osprey", "Di")
     office.click("Hand her over")
     expect office.has_text(css(".form-error"), "WWW") and not office.overflows_horizontally(parts)
+  })
+}
+
+test "a long list of buyers scrolls by itself, and leaves the button on a phone's screen" {
+  play(() => {
+    club = four_members()
+    for i in 0..15 { _ = new_member("member{i}") }
+    tab = signed_in("measurer").open_tab("/boats/{boat_id(club.ann, "Osprey")}")
+    tab.resize(390, 800)
+    pick_buyer(tab, "member1@example.com")
+    [button] = tab.bounding_boxes(css("dialog .primary")) else never
+    expect button.y + button.height <= 800.0
+    rows = tab.bounding_boxes(css(".buyer"))
+    for i in 1..rows.size { expect rows[i].y >= rows[i - 1].y + rows[i - 1].height - 0.5 }
   })
 }
