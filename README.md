@@ -2,7 +2,7 @@
 
 A web app in which a model yacht club votes on measurement limits, and sees whose boats each would exclude.
 
-Members register their boats' class, length, weight and sail area. Each class has its own limits and ballots. Any member can slide a limit along a chart of one class, and open a ballot on it, which freezes that class's boats and their measurements. It can't open while a boat that's at stake has fresh figures: ones under a week old that no measurer has confirmed. Members vote, and the measurer closes the ballot. If it passes, the newly excluded boats are exempt unless more than half of their owners voted yes. The fleet list says why each boat may race. A measurer adds classes at Classes, and moves boats between them from the fleet list or a boat's page. [NOTES.md](NOTES.md) has the rules in full.
+Members register their boats' class, length, weight and sail area. Each class has its own limits and ballots. Any member can slide a limit along a chart of one class, and open a ballot on it, which freezes that class's boats and their measurements. It can't open while a boat that's at stake has fresh figures: ones under a week old that no measurer has confirmed. Members vote, and the measurer closes the ballot. If it passes, the newly excluded boats are exempt unless more than half of their owners voted yes. The fleet list says why each boat may race. A measurer adds classes at Classes, and moves boats between them from the fleet list or a boat's page. When a boat is sold, a measurer hands her over to the buyer from her page. [NOTES.md](NOTES.md) has the rules in full.
 
 ## Starting it
 
@@ -19,12 +19,13 @@ Open http://127.0.0.1:8081 and sign in with those, as the club's first measurer.
 Of every change to the saved data, and checked again as each is saved (src/rules.stet):
 - Only someone who has been let in changes a boat, a ballot or a vote.
 - Only a measurer adds, renames or removes a class, or moves a boat. A move changes nothing else of hers.
-- A change to a boat, such as a move, changes no ballot, vote, limit or exemption. A change to a ballot changes no boat.
-- A boat never changes hands, and only her owner or a measurer changes or removes her.
+- A change to a boat, such as a move or a handover, changes no ballot, vote, limit or exemption. A change to a ballot changes no boat.
+- A new boat belongs to whoever registered her, and only her owner or a measurer changes or removes her.
+- Only a measurer hands a boat over, and only to a member who has been let in, has accepted any invitation and isn't disabled. That records the seller, the measurer and the time, and changes nothing else of hers, such as her figures, their confirmation or her class.
 - New figures are dated when they're saved, and that date stays until they next change. Only a measurer confirms them, in their own name, and a confirmation never carries over to other figures.
 - Only a measurer changes the name or sail number of a boat that holds an exemption, or is at stake on an open ballot, in any class.
 - No ballot opens with a boat at stake whose figures are unconfirmed and under 168 hours old.
-- A ballot opens on a copy of every boat in its class and no other, and lists just those that its limit newly excludes. That copy, that list, the class and the limit never change.
+- A ballot opens on a copy of every boat in its class and no other, and lists just those that its limit newly excludes. That copy, with each boat's owner, that list, the class and the limit never change.
 - Each member has one vote, which only they can cast, and only while the ballot is open.
 - A ballot ends once. Only a measurer closes it. Only its proposer withdraws it, and only until someone else has voted.
 - A new class has no limits. A class's limits and exemptions change only when one of its own ballots closes, to what that ballot's frozen fleet and all of its saved votes give.
@@ -50,11 +51,12 @@ Of a ballot that's open while any number of others in its class close (src/overl
 - The boats at stake stay the same, and no other boat is ever on it.
 
 Of the calls that members make:
-- Registering, confirming, moving or removing boats, removing a class, proposing, voting, closing and withdrawing are each accepted exactly when the club's rules allow it and the caller's screen was up to date.
+- Registering, confirming, moving, handing over or removing boats, removing a class, proposing, voting, closing and withdrawing are each accepted exactly when the club's rules allow it and the caller's screen was up to date.
 - A new boat, a proposal and a vote are saved as they were sent, and a ballot closes on the count that the measurer was shown. New figures are saved with the time and with who entered them, and come confirmed exactly when that's a measurer.
 - A move takes just the boats that were shown to the class that was chosen. It's refused whole if any of them has been removed or moved since, or would stand otherwise there.
+- A handover gives just that boat to the member who was picked. It's refused if she has been removed, is theirs already, or has another owner than was shown. It changes no limit, exemption, ballot or vote, nor whether any boat may race.
 - Closing a ballot changes no other class's limits or exemptions, nor whether a boat that's in another class may race.
-- Someone who is waiting to be let in is refused each call about classes, boats, ballots and votes, in the same way whatever the club has saved (src/privacy.stet). They're refused the list of voters too.
+- Someone who is waiting to be let in is refused each call about classes, boats, ballots and votes, in the same way whatever the club has saved (src/privacy.stet). They're refused the list of voters too, and anyone but a measurer is refused the list of buyers.
 
 The compiler also checks that a saved vote can only be read by the rules or for someone who has been let in, and that no change skips the proofs.
 
@@ -75,7 +77,8 @@ The compiler also checks that a saved vote can only be read by the rules or for 
 - That a fair edit to a boat is accepted and saved as it was typed, apart from a new name's direction controls and line breaks, and that an out-of-date one is refused.
 - That a fair name for a class is accepted, and one that only looks blank is refused.
 - That what was saved before there were classes opens in General, unchanged. src/upgrade.tests starts on data that the last such release wrote.
-- That the queries hand the page the right classes, boats, votes and counts, and warn of each boat that a ballot would put out, or whose exemption it would end, without listing her. src/model.tests compares the boats, counts, warnings and refusals with a plain model, over random seasons of edits, moves and overlapping ballots.
+- That the queries hand the page the right classes, boats, votes and counts, and warn of each boat that a ballot would put out, or whose exemption it would end, without listing her. src/model.tests compares the boats, counts, warnings and refusals with a plain model, over random seasons of edits, moves, handovers and overlapping ballots.
+- That the measurer is offered the right buyers, that a boat's page tells of her latest handover, and that an open ballot names and warns her buyer.
 - That visitors and people who have left see nothing of the club, that only secretaries and measurers see email addresses, and who may let people in or give roles.
 - All that the screens show, including the chart and the words for why a boat may race. The one exception is the choice of Qualifies, Exempt or Out for given figures and limits, which is proved. That a screen goes by the right class's limits is only tested.
 - That no name changes how the text around it reads, and that no marker on the chart hides another.
@@ -84,6 +87,7 @@ The compiler also checks that a saved vote can only be read by the rules or for 
 ## What it takes on trust
 The app can't see the hull, so the rules about classes, fresh figures and names have limits.
 - **It trusts measurers.** One can enter or confirm any figures and rename or move any boat, even their own, and open a ballot at once. Measurers can demote or disable each other.
+- **It takes the measurer's word for a sale.** Neither the seller nor the buyer is asked, or sent mail. A measurer can hand any boat to any member, or take her over, and a handover just before a ballot changes who counts on it. One after it has opened doesn't: the seller still counts there, as NOTES.md's open question says.
 - **It trusts an owner's choice of class.** Nothing tests that a boat belongs in the one that she's registered in, where she races by its limits and can give her owner a say in its exemptions. A measurer can move her, but she stays on any ballot that has opened.
 - **It trusts figures that have stood for a week.** A member who enters false ones that far ahead gets a say and may get an exemption, unless a measurer corrects them.
 - **An edit just before a ballot can take a boat off it,** and so can removing her. Her fresh figures aren't at stake, so it opens. Her owner gives up their say and any exemption, but leaves one affected owner fewer, which can tip the majority of the rest.
@@ -95,7 +99,7 @@ The app can't see the hull, so the rules about classes, fresh figures and names 
 - src/ is the server. Start with state.stet, which has the data, and access.stet, which says who may do what. The tests of the screens are here too, since they run against the real server.
 - site/ is the page, which starts in site/src/app.stet.
 
-The page uses Stet's look, data tables, dialogs, menus, popovers, toasts, tooltips, avatars and icons. The chart is drawn by hand, since Stet has no part for charts. Its slider is the browser's own, since widgets/range_slider has two thumbs. The choice of limit uses the look's segmented buttons and not widgets/tabs, since it's a form's input and not a set of panels. A class is picked with the browser's own select and not widgets/combobox, since a club has too few to search.
+The page uses Stet's look, data tables, dialogs, menus, popovers, toasts, tooltips, avatars and icons, and its combobox for picking a buyer. The chart is drawn by hand, since Stet has no part for charts. Its slider is the browser's own, since widgets/range_slider has two thumbs. The choice of limit uses the look's segmented buttons and not widgets/tabs, since it's a form's input and not a set of panels. A class is picked with the browser's own select and not widgets/combobox, since a club has too few to search.
 
 ## Putting it online
 Stet's pages are experimental.
@@ -104,6 +108,6 @@ For a hosting service, run `stet release --verify --target x86_64-linux-gnu` and
 - HOST=0.0.0.0 serves other machines, and PORT is 8080 by default. HOSTS lists the names that people call it by, separated by commas, such as notes.example.com or a router's nas.lan or nas.fritz.box. The server refuses any other, apart from an address or a local name such as localhost.
 - STET_BEHIND_PROXY=https says that a proxy in front of it handles TLS. With no proxy, as on a local network, set it to `none`. Passwords and cookies then travel unencrypted.
 - DATA is the folder that it saves in, which has to be on a disk that lasts. After the first start, set DATA_THERE=1, so that it won't start empty if that disk is missing. Back it up with `out/backup --from FOLDER --to NEW_FOLDER`, and never with cp.
-- Take a backup before the first release that has classes, since an earlier one won't start on what it saves.
+- Take a backup before the first release that has classes or handovers, since an earlier one won't start on what it saves.
 - ADMIN_EMAIL and ADMIN_PASSWORD add a measurer. Use an address that's yours, since its mail can reset the password. If no measurer can sign in, a new address adds another.
 - SMTP is the mail relay's HOST:PORT, and SMTP_LOGIN is user:password@HOST if it needs a login. MAIL_FROM is the sender's address, and SITE_URL is where a mail's links lead.
