@@ -16,6 +16,8 @@ Open http://127.0.0.1:8081 and sign in with those, as the club's first measurer.
     stet release        # writes a release of the server, with the page in it, to out/
 
 ## What's proved
+A ballot *lists* the boats that its limit would newly exclude. A boat is *at stake* on it if it lists her, or would once another ballot let her race again. Its *affected owners* are those who owned the listed boats when it opened, even if they've sold them since.
+
 Of every change to the saved data, and checked again as each is saved (src/rules.stet):
 - Only someone who has been let in changes a boat, a ballot or a vote.
 - Only a measurer adds, renames or removes a class, or moves a boat. A move changes nothing else of hers.
@@ -23,9 +25,9 @@ Of every change to the saved data, and checked again as each is saved (src/rules
 - A new boat belongs to whoever registered her, and only her owner or a measurer changes or removes her.
 - Only a measurer hands a boat over, and only to a member who has been let in, has accepted any invitation and isn't disabled. That records the seller, the measurer and the time, and changes nothing else of hers, such as her figures, their confirmation or her class.
 - New figures are dated when they're saved, and that date stays until they next change. Only a measurer confirms them, in their own name, and a confirmation never carries over to other figures.
-- Only a measurer changes the name or sail number of a boat that holds an exemption, or is at stake on an open ballot, in any class.
+- Only a measurer changes the name or sail number of a boat that holds an exemption, or is at stake on an open ballot, in any class. Finding which boats those are is only tested.
 - No ballot opens with a boat at stake whose figures are unconfirmed and under 168 hours old.
-- A ballot opens on a copy of every boat in its class and no other, and lists just those that its limit newly excludes. That copy, with each boat's owner, that list, the class and the limit never change.
+- A ballot opens on a copy of every boat in its class and no other, and lists just those that its limit newly excludes. Its class, its limit and that frozen copy, with each boat's owner, never change.
 - Each member has one vote, which only they can cast, and only while the ballot is open.
 - A ballot ends once. Only a measurer closes it. Only its proposer withdraws it, and only until someone else has voted.
 - A new class has no limits. A class's limits and exemptions change only when one of its own ballots closes, to what that ballot's frozen fleet and all of its saved votes give.
@@ -37,22 +39,23 @@ Of all the saved data, and checked again at each change and when a new release s
 
 Of closing a ballot, for any fleet, limits and votes of its class (src/counting.stet, src/guarantees.stet and share/):
 - A boat may race exactly when, for every limit, the figure that it's about is within the limit or within her own exemption from it.
-- The count has the right numbers of yes and no votes, abstentions, newly excluded boats, their owners, and those owners who voted yes. Each owner counts once.
+- The count has the right numbers of yes and no votes, abstentions, newly excluded boats, affected owners, and affected owners who voted yes. Each owner counts once.
 - A limit passes exactly when it has more yes votes than no. It replaces the one of its kind, and no other limit comes, goes or changes.
 - A newly excluded boat is then exempt, at her frozen figure, exactly when no more than half of the affected owners voted yes. Unless more than half did, every boat that could race at her frozen figures still can.
 - A new exemption only goes to a newly excluded boat. So a boat that races outside a tighter limit was on its ballot, and is no further out than she was there.
 - A looser limit puts no boat out, and one that it admits may race again unless another limit stops her. No other ballot lets a boat race at figures at which she couldn't before.
-- When a limit passes, a boat that isn't on its ballot loses the exemption that's worked out for the warnings, and keeps any other.
-- The outcome that's worked out for the screens (rejected, passed, boats exempt or boats out) is what happens to the limits and to the frozen fleet.
+- When a ballot passes, a boat that it doesn't list loses just the exemption that the app said would end, if any. Showing that warning is only tested.
+- The outcome (rejected, passed, boats exempt or boats out) is what happens to the limits, and to the boats at their frozen figures. A boat that has been added or changed since the opening can still be put out.
 
 Of a ballot that's open while any number of others in its class close (src/overlapping.stet):
-- Which boats are on it depends on its frozen figures and on which limits have passed. So adding or editing a boat can't change that, even by swaying another ballot's exemptions.
-- A boat that's on it stays on it. One that was out at the opening joins it exactly when its limit would bar her, and each limit that kept her out has been loosened to admit her.
-- The boats at stake stay the same, and no other boat is ever on it.
+- Which boats it lists depends only on its frozen figures and on which limits have passed. Adding or editing a boat can't change the list, even by swaying another ballot's exemptions.
+- A listed boat stays listed. One that was out at the opening joins the list exactly when this limit would bar her, and each limit that kept her out has been loosened to admit her. So the order in which ballots are closed can decide whether she's exempt.
+- The boats at stake stay the same, and no other boat is ever listed.
 
 Of the calls that members make:
-- Registering, confirming, moving, handing over or removing boats, removing a class, proposing, voting, closing and withdrawing are each accepted exactly when the club's rules allow it and the caller's screen was up to date.
-- A new boat, a proposal and a vote are saved as they were sent, and a ballot closes on the count that the measurer was shown. New figures are saved with the time and with who entered them, and come confirmed exactly when that's a measurer.
+- Registering, confirming, moving, handing over or removing boats, removing a class, proposing, voting, closing and withdrawing are each accepted exactly when the club's rules allow it, and what the person decided on hasn't changed since it was shown.
+- A ballot only opens on the list of boats that its proposer was shown, and only closes on the count and the list that the measurer was shown. Neither is stopped by a new warning about a boat that has been added or changed, or would lose an exemption.
+- A new boat, a proposal and a vote are saved as they were sent. New figures are saved with the time and with who entered them, and come confirmed exactly when that's a measurer.
 - A move takes just the boats that were shown to the class that was chosen. It's refused whole if any of them has been removed or moved since, or would stand otherwise there.
 - A handover gives just that boat to the member who was picked. It's refused if she has been removed, is theirs already, or has another owner than was shown. It changes no limit, exemption, ballot or vote, nor whether any boat may race.
 - Closing a ballot changes no other class's limits or exemptions, nor whether a boat that's in another class may race.
@@ -62,9 +65,9 @@ The compiler also checks that a saved vote can only be read by the rules or for 
 
 ### Where the proofs stop
 - They take Stet's store, accounts and sign-in on trust, and say nothing of a call that panics.
-- The rules about changes don't cover rows that an earlier release saved. A ballot that was opened before the app saved the limits with it can still lose a boat to another ballot, so close any such ballot before others.
-- "Accepted" is about the mutation's own code. Sign-in, the store's limits and the checks below can still refuse it.
-- A ballot that an earlier release opened was never tested for fresh figures, and a boat that was renamed then keeps her exemptions.
+- The rules about changes don't cover what an earlier release saved. An old ballot may have opened on fresh figures, and a boat that was renamed before names were locked keeps her exemptions. If a ballot was opened before the app saved the limits with it, closing another can take a boat off its list, so close it first.
+- "Shown" means what the page tells the server that it showed. That those are the same is only tested.
+- A call that's "accepted" can still be refused by sign-in, the checks below or the server's memory limit. Enough ballots on a large fleet stop every new proposal, as [REVIEWS.md](REVIEWS.md) describes.
 - The proofs about overlapping ballots are of the counting. They take as given what the lists above prove of the saved data, such as that one ballot at most is open on a measurement.
 - The proof about people who are waiting covers the calls that src/privacy.stet lists, and not how long a reply takes.
 
