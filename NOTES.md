@@ -1,14 +1,5 @@
 # Notes
 
-## Open questions
-1. **Who counts as a boat's owner on a ballot that was already open when she was handed over?** The
-   seller, on that ballot alone. The ticket on handovers says that the buyer counts at once. But a
-   ballot is counted on the fleet that it froze, and nobody gains an exemption by changing a boat
-   after it opens, and the ticket drops neither rule. Otherwise a measurer who had seen the votes
-   could give or deny every listed boat an exemption, by handing one to a member who had voted the
-   other way. The buyer is still shown as her owner and gets the warnings, and the ballot says who
-   counts. A handover could instead wait until no open ballot has her at stake.
-
 ## Rules that always hold
 
 ### Who may see and do what
@@ -49,7 +40,7 @@
 - A handover changes nothing of hers but her owner and the record of her latest handover. So it
   neither makes her figures fresh nor confirms them, and a locked name stays locked.
 - No handover changes a limit, an exemption, or which boats and owners count on a ballot that has
-  opened.
+  opened. So the seller counts on one that was open at the time, and a handover doesn't wait for it.
 - From then on the buyer may change or remove her, gets the warnings about her, and counts as her
   owner on each ballot that opens. The seller may do no more to her than any other member.
 - A handover is refused if she has been removed, or her owner isn't the one that the measurer was

@@ -90,7 +90,8 @@ The compiler also checks that a saved vote can only be read by the rules or for 
 ## What it takes on trust
 The app can't see the hull, so the rules about classes, fresh figures and names have limits.
 - **It trusts measurers.** One can enter or confirm any figures and rename or move any boat, even their own, and open a ballot at once. Measurers can demote or disable each other.
-- **It takes the measurer's word for a sale.** Neither the seller nor the buyer is asked, or sent mail. A measurer can hand any boat to any member, or take her over, and a handover just before a ballot changes who counts on it. One after it has opened doesn't: the seller still counts there, as NOTES.md's open question says.
+- **It trusts secretaries,** who can add voters and disable them. One could carry a ballot by inviting addresses of their own, or by disabling members who have yet to vote.
+- **It takes the measurer's word for a sale.** Neither the seller nor the buyer is asked, or sent mail. A measurer can hand any boat to any member, or take her over, and a handover just before a ballot changes who counts on it. One after it has opened doesn't: the seller still counts there.
 - **It trusts an owner's choice of class.** Nothing tests that a boat belongs in the one that she's registered in, where she races by its limits and can give her owner a say in its exemptions. A measurer can move her, but she stays on any ballot that has opened.
 - **It trusts figures that have stood for a week.** A member who enters false ones that far ahead gets a say and may get an exemption, unless a measurer corrects them.
 - **An edit just before a ballot can take a boat off it,** and so can removing her. Her fresh figures aren't at stake, so it opens. Her owner gives up their say and any exemption, but leaves one affected owner fewer, which can tip the majority of the rest.
