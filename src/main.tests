@@ -6,13 +6,27 @@ import server/scenarios
 pub fn play(scene: fn()) { play_with_files([], scene) }
 
 pub fn play_with_files(files: [(Str, [u8])], scene: fn()) {
-  settings: [Str] = [
+  scenarios.run(main, settings: settings_for_scenes().map(it => it[..]), files: files, scene)
+}
+
+// Each request gets only this many bytes, so that a small club shows what a large one would.
+pub fn play_with_memory(memory: Int, scene: fn()) {
+  scenarios.run(
+    () => {
+      serve(http.Config { ..routes.config(), memory })
+      0
+    },
+    settings: settings_for_scenes().map(it => it[..]),
+    scene,
+  )
+}
+
+fn settings_for_scenes() -> List<Text> {
+  [
     "ADMIN_EMAIL=measurer@example.com",
     "ADMIN_PASSWORD=a-password",
     "SMTP={scenarios.mail_relay_address("smtp")}",
     "MAIL_FROM=app@example.com",
     "SITE_URL=https://app.example",
   ]
-
-  scenarios.run(main, settings: settings, files: files, scene)
 }

@@ -1,0 +1,69 @@
+// However many ballots have ended, no request needs more memory than the server gives it.
+// test/long_history.py tries the built server, with its real limit.
+import test_tabs { css }
+import server/scenarios { TestClient }
+import ../share/limits { max_length, min_weight }
+import ./boats { details, registering, remove_boat, set_name, set_weight }
+import ./classes { add_class, remove_class }
+import ./ending { close_ballot }
+import ./handing_over { hand_to }
+import ./main { play_with_memory }
+import ./moved_boats { status_of }
+import ./moving { move_boats }
+import ./proposing { proposal }
+import ./sample_club { cast, open_ballot, three_owners }
+
+with scenarios, test_tabs
+
+// Every third is rejected, and the rest are withdrawn.
+fn end_ballots(measurer: TestClient, ballots: Int, boats: Int) {
+  ids = List.filled_by(boats, i => measurer.send(registering(details("Boat {i}", 900))))
+  for i in 0..ballots {
+    number = measurer.send(proposal(max_length(1_200)))
+    if i % 3 == 1 { close_ballot(number) } else { measurer.send(Server.ending.withdraw(number)) }
+  }
+
+  for id in ids { remove_boat(measurer, id) }
+}
+
+test "a club with a long history can use every screen, and do all that a new one can" {
+  set_time_limit(5m)
+  (ballots, boats) = each((40, 40), (150, 4))
+  play_with_memory(256 << 10, () => {
+    club = three_owners()
+    end_ballots(club.measurer, ballots, boats)
+
+    (gull, dragon) = (club.cy.send(registering(details("Gull", 650))), add_class("Dragon"))
+    set_name(club.cy, gull, "Skua")
+    set_weight(club.cy, gull, 4_100)
+    move_boats(["Skua"], dragon)
+    hand_to("Skua", "Ann")
+    club.cy.send(Server.ending.withdraw(open_ballot(club.cy, min_weight(3_000))))
+    number = open_ballot(club.bo, max_length(1_000))
+    expect number == ballots + 2
+
+    tab = club.measurer.open_tab("/")
+    screens: List<(Text, Text)> = [
+      ("/", "Ballots"),
+      ("/ballots/1", "Maximum length 1,200 mm"),
+      ("/ballots/{ballots}", "Maximum length 1,200 mm"),
+      ("/ballots/{number}", "Maximum length 1,000 mm"),
+      ("/propose", "Propose a limit"),
+      ("/fleet", "The fleet"),
+      ("/boats/{gull}", "Skua"),
+      ("/classes", "Classes"),
+      ("/people", "People"),
+    ]
+
+    for (address, heading) in screens {
+      tab.visit(address)
+      expect tab.texts(css("h1")) == [copy heading]
+    }
+
+    cast(number, :yes, [copy club.bo, copy club.cy])
+    close_ballot(number)
+    for name in ["Osprey", "Tern"] { expect status_of(club.bo, name) == ["Exempt"] }
+    remove_boat(club.ann, gull)
+    remove_class(club.measurer, dragon)
+  })
+}
