@@ -73,6 +73,7 @@
 - Each member has one vote, however many boats they own. Nobody votes for someone else.
 - Nobody casts or changes a vote once the ballot has ended.
 - Only a measurer closes a ballot. A ballot that has ended is never changed, reopened or removed.
+- However many ballots have ended, members can use every screen, and propose, vote and close.
 - The result is what the votes say, and limits and exemptions change only when a ballot passes.
 
 ### Exemptions

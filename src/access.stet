@@ -7,7 +7,7 @@ import server/members
 import ../share/count { Choice }
 import ../share/rulebook { Rulebook }
 import ./roles { Role }
-import ./state { Ballot, Boat, BoatClass, State }
+import ./state { Ballot, Boat, BoatClass, ClassLimit, State }
 
 // Someone who has been let in. Only this module can make one, so whatever takes a Member is closed
 // to strangers.
@@ -117,11 +117,17 @@ pub fn check_may_hand_over(member: Member) {
 
 pub fn rulebook(db: State, _member: Member, class_id: Str) -> Rulebook { db.rulebook(class_id) }
 
-// Every ballot, by number.
-pub fn ballots(db: State, _member: Member) -> Map<Int, Ballot> { db.ballots.all().to_map() }
+// What each open ballot proposes, by number.
+pub fn open_limits(db: State, _member: Member) -> Map<Int, ClassLimit> { db.open_limits() }
 
-pub fn open_ballots(db: State, member: Member) -> Map<Int, Ballot> {
-  ballots(db, member).filter((_, ballot) => ballot.status is :open)
+// The numbers of the ballots that have ended, in order.
+pub fn ended_ballots(db: State, _member: Member) -> List<Int> {
+  db.ballots.all_with_key(it => it.stage, "ended").keys()
+}
+
+// Looks at a ballot that's known to exist, without copying its fleet.
+pub fn read_ballot<T: Owned>(db: State, _member: Member, number: Int, look: fn(Ballot) -> T) -> T {
+  db.ballots.read(number, look) else panic("a ballot is never removed")
 }
 
 pub fn ballot(db: State, _member: Member, number: Int) -> Ballot {

@@ -40,7 +40,7 @@ pub data BallotPage { ballot: ShownBallot, votes: List<Vote>, may_close: Bool, m
 export query page(user: User, db: State, number: Int) -> BallotPage {
   member = access.member(user)
   BallotPage {
-    ballot: shown(db, member, number, access.ballot(db, member, number)),
+    ballot: shown(db, member, number),
     votes: access.votes(db, member, number).map((voter_id, choice) => {
       Vote { voter_id, voter: account.name_of(db, voter_id), choice }
     }),
@@ -63,8 +63,8 @@ pub data PastBallot {
 pub data ClassSummary { class: ListedClass, boats: Int, racing: Int }
 
 pub data Overview {
-  open: List<ShownBallot> = [],
-  past: List<PastBallot> = [],
+  open: List<ShownBallot>,
+  past: List<PastBallot>,
   classes: List<ClassSummary>,
   has_boat: Bool,
 }
@@ -81,31 +81,27 @@ export query overview(user: User, db: State) -> Overview {
     ),
   })
 
-  var all = Overview { classes: summaries, has_boat }
-  for number, ballot in access.ballots(db, member) {
-    match ballot.status {
-      :open => all.open.push(shown(db, member, number, ballot))
-      :withdrawn => all.past.push(past(db, number, ballot.proposal, none))
-      :closed(closing) => all.past.push(past(db, number, ballot.proposal, closing.count))
-    }
+  Overview {
+    open: access.open_limits(db, member).map((number, _) => shown(db, member, number)),
+    past: access.ended_ballots(db, member).map(number => past_ballot(db, member, number)),
+    classes: summaries,
+    has_boat,
   }
-
-  all
 }
 
-fn past(db: State, number: Int, proposal: Proposal, count: Count?) -> PastBallot {
-  proposer = account.name_of(db, proposal.proposer_id)
-  PastBallot {
+fn past_ballot(db: State, member: Member, number: Int) -> PastBallot {
+  access.read_ballot(db, member, number, ballot => PastBallot {
     number,
-    class_name: classes.name_of(db, proposal.class_id),
-    limit: proposal.limit,
-    proposer,
-    opened_at: proposal.opened_at,
-    count,
-  }
+    class_name: classes.name_of(db, ballot.proposal.class_id),
+    limit: ballot.proposal.limit,
+    proposer: account.name_of(db, ballot.proposal.proposer_id),
+    opened_at: ballot.proposal.opened_at,
+    count: if ballot.status is :closed(closing) { closing.count } else { none },
+  })
 }
 
-fn shown(db: State, member: Member, number: Int, ballot: Ballot) -> ShownBallot {
+fn shown(db: State, member: Member, number: Int) -> ShownBallot {
+  ballot = access.ballot(db, member, number)
   (proposal, votes) = (ballot.proposal, access.votes(db, member, number))
   (rulebook, count) = if ballot.status is :closed(closing) {
     (closing.rulebook, closing.count)

@@ -110,11 +110,7 @@ export query open_ballots(user: User, db: State) -> List<OpenBallot> {
 }
 
 fn open_now(db: State, member: Member) -> List<OpenBallot> {
-  access.open_ballots(db, member).map((number, ballot) => {
-    OpenBallot {
-      number,
-      class_id: ballot.proposal.class_id,
-      measure: ballot.proposal.limit.measure,
-    }
+  access.open_limits(db, member).map((number, open) => {
+    OpenBallot { number, class_id: open.class_id, measure: open.limit.measure }
   })
 }

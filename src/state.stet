@@ -104,11 +104,27 @@ pub type Status = open | withdrawn | closed(Closing)
 
 pub data Ballot { proposal: Proposal, status: Status }
 
+// Ballots are never removed, and each has a copy of its fleet. So find them by these, and don't
+// copy more than a few.
+pub data BallotIndexes {
+  stage: store.Index<Text>,  // "open" or "ended"
+  class: store.Index<Text>,
+}
+
+pub BallotIndexes is store.Indexes<Int, Ballot> {
+  fn add_keys(edit self, _number: Int, ballot: Ballot) {
+    @stage.add(if ballot.status is :open { "open" } else { "ended" })
+    @class.add(ballot.proposal.class_id)
+  }
+}
+
 pub type State {
   // By user id. Show these to others, and not email addresses.
   pub names: store.Table<Text, UserName> = store.Table(),
-  pub boats: store.Table<Text, Boat> = store.Table(),     // by id
-  pub ballots: store.Table<Int, Ballot> = store.Table(),  // by number, from 1
+  pub boats: store.Table<Text, Boat> = store.Table(),  // by id
+
+  // By number, from 1.
+  pub ballots: store.Table<Int, Ballot, store.InMemory, BallotIndexes> = store.Table(),
 
   // By ballot number and voter id. These would hurt most to leak outside the club.
   pub votes: store.Table<(Int, Text), Private<Choice>> = store.Table(),
@@ -137,11 +153,7 @@ pub fn State.has_boats_in(self, class_id: Str) -> Bool {
 pub fn State.has_ballot_in(self, class_id: Str) -> Bool {
   claim result == any number: Int { @ballots.row(number)?.proposal.class_id == class_id }
 
-  for row in @ballots.all() {
-    if row.read(ballot => ballot.proposal.class_id == class_id) { return true }
-  }
-
-  false
+  @ballots.count_by(it => it.class, class_id) > 0
 }
 
 const no_limits = Rulebook {}
@@ -219,7 +231,7 @@ pub fn State.open_limits(self) -> Map<Int, ClassLimit> {
   claim every number: Int { result.get(number) == @open_limit(number) }
 
   var limits = Map<Int, ClassLimit>()
-  for row in @ballots.all() {
+  for row in @ballots.all_with_key(it => it.stage, "open") {
     invariant every number: Int {
       limits.get(number) == if _rest.rows_left().has(number) { none } else { @open_limit(number) }
     }
@@ -243,7 +255,7 @@ pub fn State.is_exempt_or_at_stake(self, boat_id: Str) -> Bool {
       @ballots.row(number) is some(ballot) and @puts_at_stake(ballot, boat_id)
     })
 
-  for row in @ballots.all() {
+  for row in @ballots.all_with_key(it => it.stage, "open") {
     invariant every number: Int {
       if @ballots.row(number) is some(ballot) and not _rest.rows_left().has(number) {
         not @puts_at_stake(ballot, boat_id)
