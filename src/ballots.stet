@@ -49,25 +49,10 @@ export query page(user: User, db: State, number: Int) -> BallotPage {
   }
 }
 
-// `count` is none for a ballot that was withdrawn.
-pub data PastBallot {
-  number: Int,
-  class_name: Text,
-  limit: Limit,
-  proposer: Text,
-  opened_at: Moment,
-  count: Count?,
-}
-
 // How many boats a class has, and how many of them may race.
 pub data ClassSummary { class: ListedClass, boats: Int, racing: Int }
 
-pub data Overview {
-  open: List<ShownBallot>,
-  past: List<PastBallot>,
-  classes: List<ClassSummary>,
-  has_boat: Bool,
-}
+pub data Overview { open: List<ShownBallot>, classes: List<ClassSummary>, has_boat: Bool }
 
 export query overview(user: User, db: State) -> Overview {
   member = access.member(user)
@@ -83,21 +68,9 @@ export query overview(user: User, db: State) -> Overview {
 
   Overview {
     open: access.open_limits(db, member).map((number, _) => shown(db, member, number)),
-    past: access.ended_ballots(db, member).map(number => past_ballot(db, member, number)),
     classes: summaries,
     has_boat,
   }
-}
-
-fn past_ballot(db: State, member: Member, number: Int) -> PastBallot {
-  access.read_ballot(db, member, number, ballot => PastBallot {
-    number,
-    class_name: classes.name_of(db, ballot.proposal.class_id),
-    limit: ballot.proposal.limit,
-    proposer: account.name_of(db, ballot.proposal.proposer_id),
-    opened_at: ballot.proposal.opened_at,
-    count: if ballot.status is :closed(closing) { closing.count } else { none },
-  })
 }
 
 fn shown(db: State, member: Member, number: Int) -> ShownBallot {

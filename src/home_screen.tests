@@ -1,8 +1,9 @@
-import test_tabs { css }
+import test_tabs { BrowserTab, css }
 import server/scenarios
-import ../share/limits { min_length, min_weight }
+import ../share/limits { max_length, min_length, min_weight }
 import ./ballot_screen { club_with_open_ballot }
 import ./boats { add_boat }
+import ./classes { add_class }
 import ./ending { close_ballot }
 import ./main { play }
 import ./people { new_member }
@@ -51,6 +52,68 @@ test "the limits in force are listed, and so is every ballot that has ended, new
       == ["Withdrawn", "Rejected", "Passed", "Passed, boats exempt", "Passed, boats out"]
     expect tab.texts(css("tbody tr:nth-child(4) td"))[..6]
       == ["Maximum sail area 6,200 cm²", "General", "2", "Bo", "Mar 1, 2027", "3 yes, 1 no"]
+  })
+}
+
+fn past_numbers(tab: BrowserTab) -> Text { tab.texts(css("tbody td:nth-child(3)")).join(" ") }
+
+test "past ballots can be sorted by each column, or by several" {
+  play(() => {
+    (club, dragon) = (sample_club(), add_class("dragon"))
+    club.ann.send(Server.ending.withdraw(open_ballot(club.ann, max_length(900))))
+    cast(open_ballot(club.di, min_length(600), class_id: dragon), :yes, [copy club.di])
+    close_ballot(4)
+    close_ballot(open_ballot(club.ann, min_weight(300)))
+    _ = open_ballot(club.cy, min_weight(400))
+
+    tab = club.ann.open_tab("/")
+    orders: List<(Text, Text, Text)> = [
+      ("Proposal", "1 3 2 4 5", "5 4 2 3 1"),
+      ("Class", "4 1 2 3 5", "1 2 3 5 4"),
+      ("Proposed by", "3 5 1 2 4", "4 1 2 3 5"),
+      ("Opened", "1 2 3 4 5", "5 4 3 2 1"),
+      ("Result", "5 4 2 1 3", "1 2 4 5 3"),
+    ]
+
+    for (column, ascending, descending) in orders {
+      for expected in [ascending, descending, "5 4 3 2 1"] {
+        tab.click(css("th button", text: column))
+        expect past_numbers(tab) == expected
+      }
+    }
+
+    tab.click(css("th button", text: "Class"))
+    tab.key_down("shift")
+    tab.click(css("th button", text: "Proposed by"))
+    tab.key_up("shift")
+    expect past_numbers(tab) == "4 3 5 1 2"
+  })
+}
+
+test "a long history is shown a page at a time, and sorted as a whole" {
+  play(() => {
+    (ann, bo) = (new_member("Ann"), new_member("Bo"))
+    for i in 1..=28 {
+      proposer = if i == 2 { bo } else { ann }
+      proposer.send(Server.ending.withdraw(open_ballot(proposer, max_length(900 + i))))
+    }
+
+    tab = ann.open_tab("/")
+    expect tab.is_visible("1–25 of 28") and past_numbers(tab).starts_with("28 27 ")
+    tab.click("Next page")
+    expect past_numbers(tab) == "3 2 1"
+
+    tab.click(css("th button", text: "Proposed by"))
+    tab.click("Page 2")
+    expect past_numbers(tab) == "27 28 2"
+    tab.type("Rows per page", "50")
+    expect tab.count(css("tbody tr")) == 28
+
+    // Anyone can type an address.
+    tab.visit("/?page=99&sort=nonsense")
+    expect past_numbers(tab) == "3 2 1"
+    tab.visit("/?page=-1&page_size=0")
+    expect past_numbers(tab).starts_with("28")
   })
 }
 

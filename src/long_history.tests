@@ -28,7 +28,7 @@ fn end_ballots(measurer: TestClient, ballots: Int, boats: Int) {
 
 test "a club with a long history can use every screen, and do all that a new one can" {
   set_time_limit(5m)
-  (ballots, boats) = each((40, 40), (150, 4))
+  (ballots, boats) = each((40, 40), (600, 0))
   play_with_memory(256 << 10, () => {
     club = three_owners()
     end_ballots(club.measurer, ballots, boats)
@@ -45,6 +45,7 @@ test "a club with a long history can use every screen, and do all that a new one
     tab = club.measurer.open_tab("/")
     screens: List<(Text, Text)> = [
       ("/", "Ballots"),
+      ("/?sort=title,-class,proposer,outcome&page=2", "Ballots"),
       ("/ballots/1", "Maximum length 1,200 mm"),
       ("/ballots/{ballots}", "Maximum length 1,200 mm"),
       ("/ballots/{number}", "Maximum length 1,000 mm"),

@@ -2,6 +2,7 @@
 // refusal: they get the same reply whatever the club has saved. Nothing calls this code. It covers
 // the calls that are listed here, so add each new one. access.tests tries every route.
 import calls { Edit, Seen }
+import extra/data_table
 import server/backend { Tx, User }
 import ../share/count { Choice }
 import ./account
@@ -10,13 +11,21 @@ import ./boats { Details, Figures }
 import ./classes { ClassName }
 import ./ending { Tally }
 import ./handing_over
+import ./history
 import ./moving { Move }
 import ./proposing { Preview, Reason }
 import ./roles { Role }
 import ./state { State }
 import ./voting
 
-pub type Query = ballot(number: Int) | overview | boat(id: Text) | fleet | open_ballots | classes
+pub type Query =
+  | ballot(number: Int)
+  | overview
+  | past_ballots(data_table.Query)
+  | boat(id: Text)
+  | fleet
+  | open_ballots
+  | classes
 
 pub type Mutation =
   | register(class_id: Text, details: Details)
@@ -82,6 +91,7 @@ fn ask(user: User, db: State, asked: Query) {
   match asked {
     :ballot(number) => _ = ballots.page(user, db, number)
     :overview => _ = ballots.overview(user, db)
+    :past_ballots(query) => _ = history.past_ballots(user, db, query)
     :boat(id) => _ = boats.page(user, db, id)
     :fleet => _ = boats.fleet(user, db)
     :open_ballots => _ = proposing.open_ballots(user, db)

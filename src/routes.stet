@@ -8,6 +8,7 @@ import ./boats
 import ./classes
 import ./ending
 import ./handing_over
+import ./history
 import ./moving
 import ./people
 import ./proposing
@@ -30,6 +31,7 @@ pub fn add(edit router: backend.Router) {
   classes.add_routes(edit router)
   ending.add_routes(edit router)
   handing_over.add_routes(edit router)
+  history.add_routes(edit router)
   moving.add_routes(edit router)
   people.add_routes(edit router)
   proposing.add_routes(edit router)

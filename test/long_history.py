@@ -123,7 +123,9 @@ def stop_all_ballots():
 
 def hold_a_ballot(last):
     bo, cy, measurer = Client("bo"), Client("cy"), Client("m")
-    assert len(bo.call("ballots/overview")["past"]) == last
+    assert bo.call("ballots/overview")["open"] == []
+    history = bo.call("history/past_ballots", query={})
+    assert history["total"] == history["rows"][0]["number"] == last
     assert bo.call("proposing/open_ballots") == []
     assert len(bo.call("ballots/page", number=1)["ballot"]["fleet"]) == 2003
     for number in [1, last]:

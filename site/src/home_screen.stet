@@ -1,9 +1,11 @@
 // The first screen: the ballots that are open, the limits in force, and how they came to be.
 import icons { Icon }
+import extra/data_table { Query }
 import ../../share/measurements { Measure }
 import ../../share/rulebook { Rulebook }
 import ../../src/ballots { ClassSummary, ShownBallot }
 import ../../src/classes { ListedClass }
+import ../../src/history
 import ./affected
 import ./boat_forms { RegisterBoat }
 import ./chart { BallotChart }
@@ -11,8 +13,15 @@ import ./layout { Shell }
 import ./past_ballots { PastBallots }
 import ./results { ChoiceBadge, VoteBar }
 
-view HomeScreen() at "/" in Shell {
+view HomeScreen(
+  edit sort: Text = "",
+  edit page: Int = 1,
+  edit page_size: Int = 25,
+) at "/" in Shell {
   live overview = await Server.ballots.overview()
+  live query = Query { sort: @sort, page: @page, page_size: @page_size }
+  live past =
+    await Server.history.past_ballots(Query { sort: @sort, page: @page, page_size: @page_size })
 
   <title>"Ballots"</title>
   <header>
@@ -30,8 +39,15 @@ view HomeScreen() at "/" in Shell {
     <h2>"Limits in force"</h2>
     for summary in @overview.classes key summary.class.id { <ClassLimits summary={summary}/> }
   </section>
-  if not @overview.past.is_empty() {
-    <section><h2>"Past ballots"</h2><PastBallots ballots={@overview.past}/></section>
+  if @past.total > 0 {
+    <section>
+      <h2>"Past ballots"</h2>
+      <PastBallots
+        found={@past}
+        query={@query}
+        on.query={(@sort, @page, @page_size) = (value.sort, value.page, value.page_size)}
+      />
+    </section>
   }
 }
 

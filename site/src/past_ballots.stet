@@ -1,9 +1,9 @@
 // The table of ballots that have ended.
 import fields
 import locale
-import extra/data_table
+import extra/data_table { Query, ServerPage }
 import ../../share/count { Outcome }
-import ../../src/ballots { PastBallot }
+import ../../src/history { PastBallot }
 import ./results { OutcomeBadge }
 
 data PastRow {
@@ -30,7 +30,8 @@ fn row_for(ballot: PastBallot) -> PastRow {
   }
 }
 
-pub view PastBallots(ballots: List<PastBallot>) {
+// The server sorts by the columns' field names. `found` may still be for an earlier query.
+pub view PastBallots(found: ServerPage<PastBallot>, query: Query, on.query: Query) {
   live columns = [
     data_table.column("title", "Proposal"),
     data_table.column("class", "Class"),
@@ -40,8 +41,18 @@ pub view PastBallots(ballots: List<PastBallot>) {
     data_table.column("votes", "Votes", sortable: false),
     data_table.column("outcome", "Result"),
   ]
-  live rows = ballots.map(ballot => row_for(ballot))
-  live table = data_table.table(@rows, row => "{row.number}", @columns, default_sort: "-number")
+  live rows = found.rows.map(ballot => row_for(ballot))
+  live table = data_table.table(
+    @rows,
+    row => "{row.number}",
+    @columns,
+    query,
+    default_sort: "-number",
+    server_total: found.total,
+    is_loading: found.query != query,
+    server_sorts: @columns.size,
+    on.query: on.query(value),
+  )
 
   <data_table.Table table={@table} label="Past ballots">
     view cell(row, field) {
