@@ -48,6 +48,8 @@
 
 ### Boats
 - Nobody registers a boat in someone else's name.
+- Anyone but a measurer is refused a new boat while they own 100 or more, in all classes together.
+  That doesn't stop a handover or an edit.
 - Only a boat's owner or a measurer can change or remove her.
 - Only a measurer confirms figures. A confirmation covers those figures until they next change.
 - Only a measurer changes the name or sail number of a boat that holds an exemption, or is at stake
@@ -64,6 +66,8 @@
 
 ### Ballots
 - Several ballots can be open, but only one on each measurement.
+- Anyone but a measurer is refused a new ballot if they've opened 50 that are under 24 hours old, in
+  all classes together, however those ended.
 - A ballot opens with the measurements of every boat in its class, as they are at that moment.
   Neither they nor the proposal ever change afterward.
 - A boat is *at stake* on a ballot if it lists her, or if she could join it by being let back in.
@@ -117,7 +121,6 @@
 - A limit passes with more yes votes than no. There's no quorum or closing date.
 - Members see how each other voted.
 - A yes that an owner cast before their boat joined a ballot counts as an affected owner's.
-- Nothing limits how many boats or ballots a member adds.
 - A member votes yes or no, or abstains, and can change that until the ballot ends. A member who was
   let in after it opened can vote too, and a vote still counts if its voter leaves.
 - The proposer can withdraw a ballot until someone else has voted on it. It stays in the history.

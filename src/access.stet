@@ -2,7 +2,7 @@
 // test the user themselves.
 
 import calls
-import server/backend { Tx, User }
+import server/backend { Now, Tx, User }
 import server/members
 import ../share/count { Choice }
 import ../share/rulebook { Rulebook }
@@ -77,6 +77,14 @@ pub fn boat(db: State, _member: Member, id: Str) -> Boat {
 // This is none if she has been removed.
 pub fn owner_id(db: State, _member: Member, id: Str) -> Text? { db.boats.get(id)?.owner_id }
 
+const most_boats = 100
+
+pub fn check_may_register(db: State, member: Member) {
+  if member.rank < Role.measurer.rank and db.boats_owned(member.id) >= most_boats {
+    fail calls.forbidden("You can't register a boat while you own {most_boats} or more.")
+  }
+}
+
 pub fn may_change(member: Member, found: Boat) -> Bool {
   found.owner_id == member.id or member.rank >= Role.measurer.rank
 }
@@ -132,6 +140,17 @@ pub fn read_ballot<T: Owned>(db: State, _member: Member, number: Int, look: fn(B
 
 pub fn ballot(db: State, _member: Member, number: Int) -> Ballot {
   db.ballots.get(number) else fail calls.not_found("There's no such ballot.")
+}
+
+const most_recent_ballots = 50
+
+pub fn check_may_propose(db: State, member: Member, now: Now) {
+  if member.rank < Role.measurer.rank
+      and db.recent_ballots(member.id, now).size >= most_recent_ballots {
+    fail calls.forbidden(
+      "You've opened {most_recent_ballots} ballots in the last 24 hours, which is the most that's allowed. Try again later."
+    )
+  }
 }
 
 pub type BallotAction = vote | close | withdraw

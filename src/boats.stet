@@ -133,7 +133,10 @@ fn confirmation_by(member: Member, now: Moment) -> Confirmation? {
 
 // Returns the new boat's id.
 export mutation register(edit db: State, edit tx: Tx, class_id: Text, details: Details) -> Text {
-  claim succeeds == (old tx.role >= Role.member.rank and (old db).has_class(class_id))
+  claim succeeds
+    == (old tx.role >= Role.member.rank
+      and (old db).has_class(class_id)
+      and (old tx.role >= Role.measurer.rank or (old db).boats_owned(old tx.user_id) < 100))
   claim if succeeds {
     db.boats.row(result) is some(saved)
       and saved.class_id == class_id
@@ -142,6 +145,7 @@ export mutation register(edit db: State, edit tx: Tx, class_id: Text, details: D
   }
 
   member = access.acting_member(tx)
+  access.check_may_register(db, member)
   _ = access.class(db, member, class_id)
   Details { name, sail_number, measurements } = details
   id = tx.new_id()

@@ -1,11 +1,10 @@
 // Moving boats to another class.
 import calls { Seen }
 import server/backend { Tx }
-import server/store
 import ../share/rulebook { Standing, standing_of }
 import ./access { Member }
 import ./roles { Role }
-import ./state { Boat, State }
+import ./state { Boats, State }
 
 // How a boat would stand in her new class. `moves` tells if she has been moved since it was shown,
 // even if she's been moved back.
@@ -48,7 +47,7 @@ export mutation move(edit db: State, edit tx: Tx, seen: Seen<Move>) {
   move_each(edit db.boats, seen.value)
 }
 
-fn move_each(edit boats: store.Table<Text, Boat>, move: Move) {
+fn move_each(edit boats: Boats, move: Move) {
   claim every id: Text {
     boats.row(id)
       == if move.boats.has(id) {

@@ -31,7 +31,11 @@ spec fn may_open(db: State, preview: Preview, now: Now) -> Bool {
 
 // Returns the ballot's number.
 export mutation propose(edit db: State, edit tx: Tx, seen: Seen<Preview>, reason: Reason) -> Int {
-  claim succeeds == (old tx.role >= Role.member.rank and may_open(old db, seen.value, old tx.now))
+  claim succeeds
+    == (old tx.role >= Role.member.rank
+      and (old tx.role >= Role.measurer.rank
+        or (old db).recent_ballots(old tx.user_id, old tx.now).size < 50)
+      and may_open(old db, seen.value, old tx.now))
 
   // The ballot is on the class and limit that were sent, and lists the boats that its proposer was
   // shown.
@@ -45,6 +49,7 @@ export mutation propose(edit db: State, edit tx: Tx, seen: Seen<Preview>, reason
   }
 
   member = access.acting_member(tx)
+  access.check_may_propose(db, member, tx.now)
   (class_id, limit) = (seen.value.class_id, seen.value.limit)
   (book, fleet) =
     (access.class(db, member, class_id).rulebook, access.fleet_of(db, member, class_id))

@@ -26,6 +26,13 @@ pub fn boats_start_with_their_owners(before: State, after: State, tx: Tx) -> Boo
   })
 }
 
+// A handover can take an owner past that.
+pub fn members_register_up_to_100_boats(before: State, after: State, tx: Tx) -> Bool {
+  tx.role >= Role.measurer.rank or after.boats.all_changes(before.boats, (_, old_boat, _) => {
+    old_boat is not none or after.boats_owned(tx.user_id) <= 100
+  })
+}
+
 pub fn boats_change_by_owner_or_measurer(before: State, after: State, tx: Tx) -> Bool {
   tx.role >= Role.measurer.rank
     or after.boats.all_old_rows(before.boats, boat => boat.owner_id == tx.user_id)
@@ -155,6 +162,16 @@ pub fn ballots_open_on_settled_figures(before: State, after: State, tx: Tx) -> B
       not (boat.is_fresh(tx.now) and counting.is_at_stake(book, proposal, id))
     })
   })
+}
+
+// Nor can a ballot be left out of that count by being backdated.
+pub fn members_open_up_to_50_ballots_a_day(before: State, after: State, tx: Tx) -> Bool {
+  tx.role >= Role.measurer.rank
+    or after.ballots.all_changes(before.ballots, (_, old_ballot, new_ballot) => {
+      old_ballot is not none
+        or (new_ballot?.proposal.opened_at == tx.now
+          and before.recent_ballots(tx.user_id, tx.now).size < 50)
+    })
 }
 
 pub fn proposals_are_frozen(before: State, after: State) -> Bool {

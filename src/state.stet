@@ -65,6 +65,12 @@ pub data Boat {
   handover: Handover? = none,  // only the latest
 }
 
+pub data BoatIndexes { owner: store.Index<Text> }
+
+pub BoatIndexes is store.Indexes<Text, Boat> {
+  fn add_keys(edit self, _id: Text, boat: Boat) { @owner.add(boat.owner_id) }
+}
+
 pub fn Boat.moved_to(self, class_id: Str) -> Boat { Boat { ..self, class_id, moves: @moves + 1 } }
 
 // When her figures will have stood for a week, or none if a measurer has confirmed them.
@@ -109,19 +115,23 @@ pub data Ballot { proposal: Proposal, status: Status }
 pub data BallotIndexes {
   stage: store.Index<Text>,  // "open" or "ended"
   class: store.Index<Text>,
+  opening: store.Index<(Text, Moment)>,  // by whom, and when
 }
 
 pub BallotIndexes is store.Indexes<Int, Ballot> {
   fn add_keys(edit self, _number: Int, ballot: Ballot) {
     @stage.add(if ballot.status is :open { "open" } else { "ended" })
     @class.add(ballot.proposal.class_id)
+    @opening.add((ballot.proposal.proposer_id, ballot.proposal.opened_at))
   }
 }
+
+pub type Boats = store.Table<Text, Boat, store.InMemory, BoatIndexes>
 
 pub type State {
   // By user id. Show these to others, and not email addresses.
   pub names: store.Table<Text, UserName> = store.Table(),
-  pub boats: store.Table<Text, Boat> = store.Table(),  // by id
+  pub boats: Boats = store.Table(),  // by id
 
   // By number, from 1.
   pub ballots: store.Table<Int, Ballot, store.InMemory, BallotIndexes> = store.Table(),
@@ -154,6 +164,26 @@ pub fn State.has_ballot_in(self, class_id: Str) -> Bool {
   claim result == any number: Int { @ballots.row(number)?.proposal.class_id == class_id }
 
   @ballots.count_by(it => it.class, class_id) > 0
+}
+
+// In all the classes together.
+pub fn State.boats_owned(self, member_id: Str) -> Int {
+  claim result
+    == min(@boats.contents().filter((_, boat) => boat.owner_id == member_id).size(), 1 << 50)
+
+  @boats.count_by(it => it.owner, member_id)
+}
+
+// The ballots that a member has opened and that are under 24 hours old, however they ended.
+pub fn State.recent_ballots(self, member_id: Str, now: Now) -> Set<Int> {
+  claim every number: Int {
+    result.has(number)
+      == (@ballots.row(number)?.proposal is some(proposal)
+        and proposal.proposer_id == member_id
+        and proposal.opened_at > now - 24h)
+  }
+
+  Set.of(@ballots.all_by(it => it.opening).after((member_id, now - 24h)).through(member_id).keys())
 }
 
 const no_limits = Rulebook {}
@@ -314,6 +344,10 @@ pub State is saved_state.Stored {
     kept_owners = tx.keeps_rule("a new boat belongs to whoever registered her", owners)
     proved require kept_owners
 
+    few_boats = rules.members_register_up_to_100_boats(before, after, tx)
+    kept_few_boats = tx.keeps_rule("only a measurer registers more than 100 boats", few_boats)
+    proved require kept_few_boats
+
     handovers = rules.only_measurers_hand_boats_over(before, after, tx)
     kept_handovers = tx.keeps_rule(
       "only a measurer hands a boat over, and changes nothing else of hers",
@@ -357,6 +391,11 @@ pub State is saved_state.Stored {
     settled = rules.ballots_open_on_settled_figures(before, after, tx)
     kept_settled = tx.keeps_rule("no ballot opens with fresh figures at stake", settled)
     proved require kept_settled
+
+    few_ballots = rules.members_open_up_to_50_ballots_a_day(before, after, tx)
+    kept_few_ballots =
+      tx.keeps_rule("only a measurer opens more than 50 ballots in 24 hours", few_ballots)
+    proved require kept_few_ballots
 
     frozen = rules.proposals_are_frozen(before, after)
     kept_frozen = tx.keeps_rule("a ballot's limit and measurements never change", frozen)

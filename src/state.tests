@@ -92,6 +92,18 @@ test "a new boat belongs to whoever registered her" {
   expect broken_by("bo", club => club.boats.put("tern", handed(boat_of("ann"), "bo"))) == rule
 }
 
+test "only a measurer registers more than 100 boats" {
+  (owned, role) = (each(99, 100), each(Role.member, :secretary, :measurer))
+  var before = sample_club()
+  for i in 0..owned { before.boats.put("{i}", boat_of("bo")) }
+  expect broken_by("bo", role, before: before, club => club.boats.put("tern", boat_of("bo")))
+    == if owned == 100 and role is not :measurer {
+      some(Text("only a measurer registers more than 100 boats"))
+    } else {
+      none
+    }
+}
+
 test "only her owner or a measurer changes a boat" {
   rule = "only her owner or a measurer changes a boat"
   expect broken_by("ann", club => club.boats.put("osprey", boat_of("ann", 900))) is none
@@ -230,6 +242,27 @@ test "no ballot opens with fresh figures at stake" {
 
   // Only a ballot on length could let her back in, and none can open beside this one.
   expect broken_by_opening(max_length(900), boat_of("ann", 991)) is none
+}
+
+fn opened_ago(age: Duration, take ballot: Ballot) -> Ballot {
+  ballot.proposal.opened_at = Moment.epoch() - age
+  ballot
+}
+
+// Bo opens a ballot, having opened 50 that are this old.
+fn broken_after_50(age: Duration, role: Role = :member) -> Text? {
+  var before = State {}
+  ended = opened_ago(age, Ballot { ..ballot_on(Map()), status: :withdrawn })
+  for number in 1..=50 { before.ballots.put(number, ended) }
+  broken_by("bo", role, before: before, club => club.ballots.put(51, ballot_on(Map())))
+}
+
+test "only a measurer opens more than 50 ballots in 24 hours" {
+  rule = "only a measurer opens more than 50 ballots in 24 hours"
+  expect broken_after_50(each(-1h, 0s, 24h - 1ms), each(Role.member, :secretary)) == rule
+  expect broken_after_50(24h) is none and broken_after_50(0s, :measurer) is none
+  expect broken_by("bo", club => club.ballots.put(2, opened_ago(24h, ballot_on(club.fleet()))))
+    == rule
 }
 
 test "a ballot can't begin as one that has ended" {
