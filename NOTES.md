@@ -1,5 +1,12 @@
 # Notes
 
+## Open questions
+1. **Should an invitation end when a measurer raises it above what its sender could send?** It
+   doesn't, since the ticket only ends one when the sender's own account or role changes. So a
+   secretary's invitation that a measurer has made a measurer's stays the secretary's: it ends if
+   the secretary is disabled or demoted, and not if that measurer is. Whoever raises an invitation
+   could instead become its sender.
+
 ## Rules that always hold
 
 ### Who may see and do what
@@ -11,6 +18,13 @@
 - A measurer is a secretary who also closes ballots, corrects or removes any boat, and gives roles.
 - Only a measurer adds, renames or removes a class, moves a boat to another, or hands a boat over.
 - Only secretaries and measurers see other people's email addresses.
+
+### Invitations
+- Nobody gets in on an invitation whose sender has since been disabled, or lost the right to send it.
+- One that hasn't been accepted ends, as if withdrawn, once its sender is disabled, or is given a
+  role that couldn't send it as it now stands. Restoring the sender doesn't revive it.
+- Its sender is whoever sent it last, and People names them until it's accepted. One that was sent
+  before senders were saved has none, and stays whatever happens to them.
 
 ### Classes
 - Every boat is in exactly one class that exists. Her owner picks it when registering her.

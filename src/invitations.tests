@@ -1,13 +1,16 @@
 // An invitation only lasts for as long as its sender has the right to send it.
 import random
-import server/scenarios { TestClient, anonymous, checkpoint }
+import tasks
+import test_tabs { css }
+import server/scenarios { TestClient, anonymous, checkpoint, consistently, kill, start }
 import ./account { mailed_code, signed_in }
-import ./main { play }
+import ./handing_over { disable }
+import ./main { play, play_with_files }
 import ./people { id_of, invited }
 import ./reset
 import ./roles { Role }
 
-with scenarios
+with scenarios, test_tabs
 
 // Returns the code in the link that they're mailed.
 fn invite(sender: TestClient, name: Str, role: Role = :member) -> Text {
@@ -19,7 +22,7 @@ fn invite(sender: TestClient, name: Str, role: Role = :member) -> Text {
 // Follows a link, and returns whether that let them choose a password.
 fn accepts(code: Str) -> Bool {
   anonymous().send(Server.reset.set_password(code, "a-password")) catch e {
-    expect e.kind is :forbidden
+    expect e.message == "This link has been used or has expired."
     return false
   }
 
@@ -35,6 +38,116 @@ test "a measurer who is disabled or demoted can't come back by an invitation tha
     )
 
     expect not accepts(code)
+  })
+}
+
+// What People says of each invitation.
+fn pending() -> List<Text> {
+  signed_in("measurer").open_tab("/people").texts(css(".people > li > div", showing: "Invited by"))
+}
+
+fn is_listed(name: Str) -> Bool {
+  signed_in("measurer").send(Server.people.list()).any(person => person.name == name)
+}
+
+fn give_role(name: Str, role: Role) {
+  measurer = signed_in("measurer")
+  measurer.send(Server.people.set_role(id_of(measurer, name), role))
+}
+
+test "disabling someone ends their invitations for good, apart from those that were accepted" {
+  play(() => {
+    ((nan, nan_id), measurer) = (invited("Nan", :measurer), signed_in("measurer"))
+    (for_xan, for_yan) = (invite(nan, "Xan", :measurer), invite(nan, "Yan"))
+    expect pending() == ["Xan xan@example.com Invited by Nan", "Yan yan@example.com Invited by Nan"]
+    expect accepts(for_yan)
+    expect pending() == ["Xan xan@example.com Invited by Nan"]
+
+    kill()
+    start([])
+    disable("Nan")
+    expect not is_listed("Xan") and not accepts(for_xan)
+    since = checkpoint()
+    anonymous().send(Server.reset.send_link("xan@example.com"))
+    expect consistently(20s, () => since.outgoing_calls("MAIL").is_empty())
+    expect signed_in("Yan").send(Server.account.me()).role is :member
+
+    measurer.send(Server.people.set_disabled(nan_id, false))
+    expect not accepts(for_xan)
+    expect accepts(invite(measurer, "Xan"))
+  })
+}
+
+test "a new role ends the invitations that it couldn't send as they now stand" {
+  play(() => {
+    nan = invited("Nan", :measurer).0
+    codes = [invite(nan, "Xan", :measurer), invite(nan, "Yan"), invite(nan, "Zan")]
+    give_role("Zan", :secretary)
+    give_role("Nan", :secretary)
+    expect pending() == ["Yan yan@example.com Invited by Nan"]
+    give_role("Nan", :member)
+    expect ["Xan", "Yan", "Zan"].all(name => not is_listed(name))
+    give_role("Nan", :measurer)
+    expect codes.all(code => not accepts(code))
+  })
+}
+
+test "an invitation's sender is whoever sent it last" {
+  play(() => {
+    _ = invite(invited("Sue", :secretary).0, "Wyn")
+    code = invite(signed_in("measurer"), "Wyn")
+    disable("Sue")
+    expect pending() == ["Wyn wyn@example.com Invited by The measurer"] and accepts(code)
+  })
+}
+
+test "an invitation ends with its sender even if the invitee has been disabled" {
+  play(() => {
+    _ = invite(invited("Nan", :measurer).0, "Xan", :measurer)
+    disable("Xan")
+    disable("Nan")
+    expect not is_listed("Xan")
+  })
+}
+
+test "an invitation that's sent or accepted as its sender loses the right doesn't stay open" {
+  play(() => {
+    ((nan, nan_id), measurer) = (invited("Nan", :measurer), signed_in("measurer"))
+    code = invite(nan, "Xan", :measurer)
+    removal =
+      each(Server.people.set_disabled(nan_id, true), Server.people.set_role(nan_id, :secretary))
+    simulate(only: [], () => {
+      (_, is_in, _) = tasks.all(
+        () => measurer.send(removal),
+        () => accepts(code),
+        () => nan.post_call(Server.people.invite("Yan", "yan@example.com", :measurer)),
+      )
+
+      expect is_listed("Xan") == is_in and not is_listed("Yan")
+    })
+  })
+}
+
+// The last release that saved no senders wrote these in a scene, in which Nan invited Xan as a
+// measurer.
+const first_journal: [u8] = embed "../test/before_senders/state.0"
+const second_journal: [u8] = embed "../test/before_senders/state.1"
+const journal_end: [u8] = embed "../test/before_senders/state.end"
+const old_code = "1d14f298811f907c5f6dcef0fd164d9n"
+
+test "an invitation from before senders were saved names nobody, and outlasts whoever sent it" {
+  files: [(Str, [u8])] = [
+    ("data/state.0", first_journal),
+    ("data/state.1", second_journal),
+    ("data/state.end", journal_end),
+  ]
+
+  play_with_files(files, () => {
+    scenarios.move_clock(scenarios.day)
+    tab = signed_in("measurer").open_tab("/people")
+    expect tab.texts(css(".people > li > div", showing: "Xan")) == ["Xan xan@example.com"]
+    disable("Nan")
+    expect accepts(old_code) and signed_in("Xan").send(Server.account.me()).role is :measurer
   })
 }
 
@@ -130,8 +243,13 @@ test "whatever staff do, just the invitations that a plain model keeps are liste
       }
 
       guests = measurer.send(Server.people.list()).filter(it => it.name.starts_with("guest"))
-      expect guests.filter(it => it.is_invited).map(it => (copy it.name, it.role.rank)).sorted()
-        == office.pending.map((name, sent) => (copy name, sent.role.rank)).sorted()
+      expect guests
+          .filter(it => it.is_invited)
+          .map(it => (copy it.name, it.role.rank, Text(it.invited_by else "")))
+          .sorted()
+        == office.pending
+          .map((name, sent) => (copy name, sent.role.rank, copy sent.sender))
+          .sorted()
       expect guests.filter(it => not it.is_invited).map(it => it.name).sorted()
         == office.accepted.sorted()
     }

@@ -33,17 +33,20 @@ pub data Person {
   email: Text,
   role: Role,
   is_invited: Bool,
+  invited_by: Text?,  // only until they accept
   is_disabled: Bool,
   may_change: Bool,
 }
 
 export query list(staff: Staff) -> List<Person> {
+  db = database.state()
   database.members().list().items.map(member => Person {
     id: member.id,
-    name: account.name_of(database.state(), member.id),
+    name: account.name_of(db, member.id),
     email: member.name,
     role: roles.with_rank(member.role),
     is_invited: member.invited,
+    invited_by: db.senders.get(member.id).map(id => account.name_of(db, id)),
     is_disabled: member.disabled,
     may_change: member.role < staff.role
       or (member.role == staff.role and staff.role >= Role.measurer.rank and member.id != staff.id),
@@ -62,17 +65,34 @@ data Invitation { name: UserName, email: Text, role: Role }
 
 Invitation is backend.Change {
   fn save(self, staff: Staff, edit db: State, edit tx: Tx) {
-    if @role is not :member { roles.check_at_least(staff.role, :measurer) }
+    roles.check_at_least(staff.role, @role.invited_by())
     member = password_reset.invite(edit tx, @email, members.as_staff(staff), database)
     members.set_role(edit tx, member.id, @role.rank, members.as_staff(staff), database)
     db.names.put(member.id, @name)
+    db.senders.put(member.id, tx.user_id)
   }
 }
 
 // Removes someone who hasn't accepted, which ends their link and frees their address.
 export mutation withdraw(staff: Staff, edit db: State, edit tx: Tx, id: Text) {
+  end_invitation(staff, edit db, edit tx, id)
+}
+
+fn end_invitation(staff: Staff, edit db: State, edit tx: Tx, id: Str) {
   members.withdraw_invitation(edit tx, id, members.as_staff(staff), database)
   db.names.remove(id)
+  db.senders.remove(id)
+}
+
+// Ends those of someone's invitations that they couldn't send with `role`.
+fn end_invitations_beyond(staff: Staff, edit db: State, edit tx: Tx, sender_id: Str, role: Role) {
+  for (id, sent_by) in db.senders.all().to_list() {
+    if sent_by != sender_id { continue }
+    invitee = tx.members.get(id) else panic("a sender is forgotten along with their invitee")
+    if invitee.invited and role.rank < roles.with_rank(invitee.role).invited_by().rank {
+      end_invitation(staff, edit db, edit tx, id)
+    }
+  }
 }
 
 // Someone who is in already is left alone, so that a list that's out of date can't demote them.
@@ -82,21 +102,23 @@ export mutation let_in(staff: Staff, edit _db: State, edit tx: Tx, id: Text) {
   members.set_role(edit tx, id, Role.member.rank, members.as_staff(staff), database)
 }
 
-export mutation set_role(staff: Staff, edit _db: State, edit tx: Tx, id: Text, role: Role) {
+export mutation set_role(staff: Staff, edit db: State, edit tx: Tx, id: Text, role: Role) {
   roles.check_at_least(staff.role, :measurer)
   members.set_role(edit tx, id, role.rank, members.as_staff(staff), database)
+  end_invitations_beyond(staff, edit db, edit tx, id, role)
 }
 
 // For someone who has left. They're signed out and can't sign in, and their rows stay.
 export mutation set_disabled(
   staff: Staff,
-  edit _db: State,
+  edit db: State,
   edit tx: Tx,
   id: Text,
   is_disabled: Bool,
 ) {
   if is_disabled {
     members.disable(edit tx, id, members.as_staff(staff), database)
+    end_invitations_beyond(staff, edit db, edit tx, id, :waiting)  // which is all of them
   } else {
     members.enable(edit tx, id, members.as_staff(staff), database)
   }

@@ -88,6 +88,26 @@ fn is_on_record(state: State, boat_id: Str) -> Bool {
   state.holds_exemption(boat_id)
 }
 
+// ## Invitations
+
+pub fn invitations_name_their_senders(before: State, after: State, tx: Tx) -> Bool {
+  after.senders.all_new_values(before.senders, id => copy id, id => id == tx.user_id)
+}
+
+// A measurer can raise an invitation above what its sender could send, so that's only tested when
+// the sender is given a role.
+pub fn invitations_end_with_the_right_to_send_them(after: State, tx: Tx) -> Bool {
+  after.senders.all().all(row => {
+    invitee = tx.members.get(row.key()) else return true
+    if not invitee.invited { return true }
+    sender = tx.members.get(row.value()) else return false
+    has_new_role = tx.members.new_roles().any(given => given.id == sender.id)
+    least =
+      if has_new_role and invitee.role != Role.member.rank { Role.measurer } else { Role.secretary }
+    not sender.disabled and sender.role >= least.rank
+  })
+}
+
 // ## Handovers
 
 // Each is recorded truly, and nothing else changes that record.

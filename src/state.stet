@@ -131,6 +131,10 @@ pub type Boats = store.Table<Text, Boat, store.InMemory, BoatIndexes>
 pub type State {
   // By user id. Show these to others, and not email addresses.
   pub names: store.Table<Text, UserName> = store.Table(),
+
+  // Who last sent each invitation that hasn't been accepted, by the invitee's id. One that an
+  // earlier release sent has no row.
+  pub senders: store.Table<Text, Text> = store.Table(),
   pub boats: Boats = store.Table(),  // by id
 
   // By number, from 1.
@@ -327,10 +331,18 @@ pub State is saved_state.Stored {
   // has the prover show that no mutation breaks its rule, including any that's added later.
   fn rules(before: State, after: State, edit tx: saved_state.Tx) {
     // A new table won't compile until it's listed here, as a reminder to give it a rule.
-    State { names: _, boats: _, ballots: _, votes: _, classes: _ } = after
+    State { names: _, senders: _, boats: _, ballots: _, votes: _, classes: _ } = after
 
     own_names = rules.names_are_their_own(before, after, tx)
     tx.guard_rule("only staff can set someone else's name", own_names)
+
+    senders = rules.invitations_name_their_senders(before, after, tx)
+    kept_senders = tx.keeps_rule("an invitation is sent in its sender's own name", senders)
+    proved require kept_senders
+
+    // This one is only guarded, since the prover doesn't follow what's done to accounts.
+    invitations = rules.invitations_end_with_the_right_to_send_them(after, tx)
+    tx.guard_rule("no invitation outlasts its sender's right to send it", invitations)
 
     by_members = rules.only_members_act(before, after, tx)
     kept_by_members = tx.keeps_rule("only a member changes anything in the club", by_members)

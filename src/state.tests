@@ -540,7 +540,7 @@ fn handed(boat: Boat, buyer_id: Str) -> Boat {
 type Account = active | waiting | invited | disabled
 
 // Returns the id of a new account, which only `tx` knows of.
-fn add_buyer(edit tx: saved_state.Tx, account: Account) -> Text {
+fn add_account(edit tx: saved_state.Tx, account: Account, role: Role = :member) -> Text {
   sim.fast_hashes()
   with Fs, Disk, FileInfo, FileControl = FakeDisk.new() {
     with saved_state.Store = database.open_in("data", store_options) {
@@ -550,9 +550,9 @@ fn add_buyer(edit tx: saved_state.Tx, account: Account) -> Text {
         members.hash_password("a-password", database)
       }
 
-      id = copy members.add_account(edit tx, "di@example.com", password, database).id
-      role = if account is :waiting { Role.waiting } else { Role.member }
-      members.set_role(edit tx, id, role.rank, members.allowed_by_app(), database)
+      id = copy members.add_account(edit tx, "{account.name}@example.com", password, database).id
+      rank = if account is :waiting { Role.waiting.rank } else { role.rank }
+      members.set_role(edit tx, id, rank, members.allowed_by_app(), database)
       if account is :disabled {
         members.disable(edit tx, id, members.allowed_by_app(), database)
       }
@@ -570,7 +570,7 @@ fn broken_by_handover(
 ) -> Text? {
   var tx = saved_state.fake_tx("cy", Moment.epoch(), role.rank), before = with_dragon()
   edit_osprey(edit before, boat => Boat { ..boat, owner_id: "cy" })
-  buyer_id = add_buyer(edit tx, account)
+  buyer_id = add_account(edit tx, account)
   broken_within(edit tx, before, club => {
     edit_osprey(edit club, boat => handed(boat, buyer_id))
     make_edit(edit club)
@@ -627,4 +627,29 @@ test "a handover changes no limit, and nobody who counts on a ballot" {
     today = club.fleet()
     edit_ballot(edit club, ballot => { ballot.proposal.fleet = today })
   }) == "a ballot's limit and measurements never change"
+}
+
+// ## Invitations
+
+test "an invitation is sent in its sender's own name" {
+  expect broken_by("cy", :measurer, club => club.senders.put("ivy", "cy")) is none
+  expect broken_by("cy", :measurer, club => club.senders.put("ivy", "bo"))
+    == "an invitation is sent in its sender's own name"
+}
+
+// A change gives a sender this account and role, and leaves their invitation open.
+fn broken_by_keeping(invitee: Role, sender: Role, account: Account = :active) -> Text? {
+  var tx = saved_state.fake_tx("cy", Moment.epoch(), Role.measurer.rank), before = State {}
+  invitee_id = add_account(edit tx, :invited, invitee)
+  before.senders.put(invitee_id, add_account(edit tx, account, sender))
+  broken_within(edit tx, before, _ => {})
+}
+
+test "no invitation outlasts its sender's right to send it" {
+  rule = "no invitation outlasts its sender's right to send it"
+  expect broken_by_keeping(:measurer, :measurer) is none
+  expect broken_by_keeping(:member, :secretary) is none
+  expect broken_by_keeping(:member, :measurer, :disabled) == rule
+  expect broken_by_keeping(:member, :member) == rule
+  expect broken_by_keeping(each(Role.secretary, :measurer), :secretary) == rule
 }

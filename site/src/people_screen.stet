@@ -36,7 +36,11 @@ view PeopleScreen() at "/people" in Shell {
 view PersonRow(person: Person, gives_roles: Bool) {
   <li tabindex="-1">
     <Avatar name={without_controls(person.name)}/>
-    <div>{person.name} <small>{person.email}</small></div>
+    <div>
+      {person.name}
+      <small>{person.email}</small>
+      if person.invited_by is some(sender) { <small class="sender">"Invited by {sender}"</small> }
+    </div>
     if person.is_invited { <span class="badge">"Invited"</span> }
     if person.is_disabled {
       <span class="badge danger">"Disabled"</span>

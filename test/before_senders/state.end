@@ -1,0 +1,2 @@
+
+3340604936 10420 15 2 5542
