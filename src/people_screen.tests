@@ -1,0 +1,52 @@
+// An address is all that staff have to tell people apart by, so People shows each one whole.
+import test_tabs { BrowserTab, css }
+import server/scenarios { anonymous, checkpoint, last_as_reply }
+import ./account { signed_in }
+import ./main { play }
+import ./people { invited }
+
+with scenarios, test_tabs
+
+fn join_as(name: Str, address: Str) {
+  since = checkpoint()
+  _ = anonymous().post_call(Server.account.join(name, address, "a-password", none))
+  expect scenarios.becomes_true(20s, () => not since.outgoing_calls("MAIL {address}").is_empty())
+  code = copy last_as_reply(since.outgoing_calls("MAIL {address}")).body.lines()[0]
+  anonymous().send(Server.account.join(name, address, "a-password", code))
+}
+
+fn expect_on_screen(tab: BrowserTab, target: Str, width: Int) {
+  expect tab.bounding_boxes(target).all(box => box.x >= 0.0 and box.x + box.width <= F64(width))
+}
+
+fn expect_readable(tab: BrowserTab, addresses: [Text], width: Int) {
+  expect addresses.all(address => tab.texts(css(".people small")).has(address))
+  expect not tab.overflows_horizontally(css("html, .people, .people small"))
+  expect_on_screen(tab, css(".people small"), width)
+}
+
+test "two people who share a name can be told apart on a phone, before and after they're let in" {
+  set_time_limit(2m)
+  play(() => {
+    addresses: List<Text> = [
+      "margaret.holloway@lakeside-mail.example.net",
+      "margaret.holloway@lakeside-yachts.example.org",
+      "{"w".repeat(60)}@{"w".repeat(56)}.org",
+    ]
+
+    for address in addresses { join_as("Margaret Holloway", address) }
+    staff = each(signed_in("measurer"), invited("Sue", :secretary).0)
+    (tab, widths) = (staff.open_tab("/people"), [320, 390, 1_280])
+    for width in widths {
+      tab.resize(width, 800)
+      expect_readable(tab, addresses, width)
+      for address in addresses { expect_on_screen(tab, "Let in {address}", width) }
+    }
+
+    for address in addresses { tab.click("Let in {address}") }
+    for width in widths {
+      tab.resize(width, 800)
+      expect_readable(tab, addresses, width)
+    }
+  })
+}
