@@ -49,7 +49,7 @@ test "every screen fits a phone and a desktop, even with the longest text that's
     _ = owner.send(registering(longest))
 
     tab = owner.open_tab("/")
-    tab.resize(each(390, 1_280), 800)
+    tab.resize(each(320, 390, 1_280), 800)
     addresses: List<Text> = [
       "/",
       "/fleet",
@@ -63,7 +63,7 @@ test "every screen fits a phone and a desktop, even with the longest text that's
     var too_wide = List<Text>()
     for address in addresses {
       tab.visit(address)
-      if tab.overflows_horizontally(css("html, main p, main :has(> table)")) {
+      if tab.overflows_horizontally(css("html, main p, main small, main :has(> table)")) {
         too_wide.push(address)
       }
     }

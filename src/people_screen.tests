@@ -1,4 +1,5 @@
 // An address is all that staff have to tell people apart by, so People shows each one whole.
+import calls { Edit }
 import test_tabs { BrowserTab, css }
 import server/scenarios { anonymous, checkpoint, last_as_reply }
 import ./account { signed_in }
@@ -47,6 +48,32 @@ test "two people who share a name can be told apart on a phone, before and after
     for width in widths {
       tab.resize(width, 800)
       expect_readable(tab, addresses, width)
+    }
+  })
+}
+
+test "nothing in any kind of row is cut off or squeezed, at any width from 320 pixels" {
+  set_time_limit(3m)
+  play(() => {
+    sender = invited("Nan", :measurer).0
+    _ = sender.send(Server.account.rename(Edit.of("Nan", "W".repeat(100))))
+    addresses: List<Text> = List.filled_by(5, i => "{i}{"w".repeat(63)}@{"w".repeat(63)}.example")
+    for address in addresses[..3] { join_as("W".repeat(100), address) }
+    for address in addresses[3..] {
+      sender.send(Server.people.invite("Ivy", address, :secretary))
+    }
+
+    ids = sender.send(Server.people.list()).filter(it => addresses.has(it.email)).map(it => it.id)
+    sender.send(Server.people.let_in(ids[1]))
+    for i in [2, 4] { sender.send(Server.people.set_disabled(ids[i], true)) }
+
+    tab = signed_in("measurer").open_tab("/people")
+    for width in 320..=1_280 by 40 {
+      tab.resize(width, 800)
+      expect_readable(tab, addresses, width)
+      expect not tab.overflows_horizontally(css(".people li, .people li > div"))
+      expect_on_screen(tab, css(".people .badge, .people button"), width)
+      expect tab.bounding_boxes(css(".people li > div")).all(box => box.width >= 100.0)
     }
   })
 }
