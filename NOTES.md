@@ -164,4 +164,5 @@
   the rest, gathers at the chart's ends, and so does a limit that's out there with them.
 - A name or a sail number is shown without its direction overrides or line breaks, and renaming a
   boat drops them for good. One in Hebrew or Arabic still reads from right to left.
+- People shows every address whole, at any width from 320 pixels.
 - Anyone can change their own name, even to another member's, and old ballots then show the new one.

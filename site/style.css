@@ -9,6 +9,9 @@
 .masthead nav a svg { color: inherit }
 .me { display: flex; align-items: center; gap: .5rem; color: inherit; text-decoration: none }
 .me .wide-only { max-width: 12rem; overflow: hidden; text-overflow: ellipsis; white-space: nowrap }
+/* A measurer's bar would otherwise run off a tablet's edge. */
+@media (width < 72rem) { .me .wide-only { display: none } }
+@media (48rem < width < 60rem) { .masthead nav a svg { display: none } }
 .columns.top { align-items: start }
 .tight { --gap: .5rem }
 .roomy { --gap: 1.5rem }
@@ -16,7 +19,8 @@
 h1, h2, h3, p, .list li > div, .toast { overflow-wrap: anywhere }
 .wrapping > li { flex-wrap: wrap }
 .wrapping > li > div { flex-basis: 14rem }
-.wrapping small { white-space: normal }
+/* The look would cut a row's small print short, and it may be all that tells two rows apart. */
+.list small { white-space: normal }
 /* A table's column is as wide as its longest cell, so one long name would push the others off. */
 .name-cell { display: inline-block; width: max-content; max-width: 9rem; white-space: normal; overflow-wrap: anywhere }
 
@@ -31,7 +35,8 @@ fieldset[name=code] { display: contents }
 .refusal { justify-items: center; align-items: center; margin-top: 12vh; padding: 2rem; text-align: center }
 .refusal > svg { width: 2.5rem; height: 2.5rem; color: var(--primary-text) }
 .refusal h1 { font-size: 1.35rem }
-.people > li { align-items: center; gap: .75rem }
+.people > li { align-items: center; gap: .5rem .75rem }
+.people > li > div { flex-basis: 11rem }
 
 /* Classes */
 .class-picker { min-width: 0; max-width: 100% }

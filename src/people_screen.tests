@@ -67,8 +67,8 @@ test "nothing in any kind of row is cut off or squeezed, at any width from 320 p
     sender.send(Server.people.let_in(ids[1]))
     for i in [2, 4] { sender.send(Server.people.set_disabled(ids[i], true)) }
 
-    tab = signed_in("measurer").open_tab("/people")
-    for width in 320..=1_280 by 40 {
+    tab = sender.open_tab("/people")
+    for width in 320..=1_280 by 32 {
       tab.resize(width, 800)
       expect_readable(tab, addresses, width)
       expect not tab.overflows_horizontally(css(".people li, .people li > div"))

@@ -16,7 +16,9 @@ pub fn with_rank(rank: Int) -> Role {
 }
 
 // The least role that can invite someone to this one.
-pub fn Role.invited_by(self) -> Role { if self is :member { :secretary } else { :measurer } }
+pub fn Role.invited_by(self) -> Role {
+  if self is :member { :secretary } else { :measurer }
+}
 
 pub fn check_at_least(rank: Int, least: Role) {
   if rank < least.rank { fail calls.forbidden("Only a {least.name} can do that.") }

@@ -102,8 +102,12 @@ pub fn invitations_end_with_the_right_to_send_them(after: State, tx: Tx) -> Bool
     if not invitee.invited { return true }
     sender = tx.members.get(row.value()) else return false
     has_new_role = tx.members.new_roles().any(given => given.id == sender.id)
-    least =
-      if has_new_role and invitee.role != Role.member.rank { Role.measurer } else { Role.secretary }
+    least = if has_new_role and invitee.role != Role.member.rank {
+      Role.measurer
+    } else {
+      Role.secretary
+    }
+
     not sender.disabled and sender.role >= least.rank
   })
 }

@@ -24,7 +24,7 @@ view PeopleScreen() at "/people" in Shell {
     </hgroup>
   </header>
   <div class="columns top">
-    <ul class="list wide people">
+    <ul class="list wide wrapping people">
       for person in @everyone.sorted_by(it => it.is_disabled or it.role is not :waiting) {
         <PersonRow person={person} gives_roles={@gives_roles}/>
       }
@@ -39,23 +39,25 @@ view PersonRow(person: Person, gives_roles: Bool) {
     <div>
       {person.name}
       <small>{person.email}</small>
-      if person.invited_by is some(sender) { <small class="sender">"Invited by {sender}"</small> }
+      if person.invited_by is some(sender) { <small>"Invited by {sender}"</small> }
     </div>
-    if person.is_invited { <span class="badge">"Invited"</span> }
-    if person.is_disabled {
-      <span class="badge danger">"Disabled"</span>
-    } else if person.role is :waiting {
-      <button
-        class="small"
-        aria-label="Let in {person.email}"
-        on.click={await Server.people.let_in(person.id)}
-      >
-        "Let in"
-      </button>
-    } else {
-      <span class="badge" class.primary={person.role is not :member}>{person.role.title}</span>
-    }
-    if person.may_change { <PersonMenu person={person} gives_roles={gives_roles}/> }
+    <span class="row end tight">
+      if person.is_invited { <span class="badge">"Invited"</span> }
+      if person.is_disabled {
+        <span class="badge danger">"Disabled"</span>
+      } else if person.role is :waiting {
+        <button
+          class="small"
+          aria-label="Let in {person.email}"
+          on.click={await Server.people.let_in(person.id)}
+        >
+          "Let in"
+        </button>
+      } else {
+        <span class="badge" class.primary={person.role is not :member}>{person.role.title}</span>
+      }
+      if person.may_change { <PersonMenu person={person} gives_roles={gives_roles}/> }
+    </span>
   </li>
 }
 
