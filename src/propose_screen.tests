@@ -5,7 +5,7 @@ import ./boats { add_boat, details, registering, remove_boat }
 import ./classes { add_class, remove_class }
 import ./main { play }
 import ./people { new_member }
-import ./sample_club { boat_id, open_ballot, sample_club, two_classes }
+import ./sample_club { boat_id, open_ballot, sample_club, three_owners, two_classes }
 import ./proposing { proposal }
 import ./ballots
 
@@ -211,6 +211,33 @@ test "a figure that's no good opens no ballot, and a lost reply opens only one" 
     expect tab.address() == "/ballots/1"
     ballot = ann.send(Server.ballots.page(1)).ballot
     expect ballot.limit == max_length(900) and ballot.reason == "They fit in a car."
+  })
+}
+
+test "Enter on the slider only tries a figure, and on the button it opens the ballot" {
+  play(() => {
+    ann = three_owners().ann
+    tab = ann.open_tab("/propose")
+    tab.type("Limit", "1000")
+    tab.click("Slide the limit")
+    tab.press("left")
+    slid = tab.value("Slide the limit")
+    tab.press("enter")
+    for target in ["Limit", "Why do you propose it?", "Maximum", "Length"] {
+      expect ann.send(Server.proposing.open_ballots()).is_empty()
+      expect tab.value("Limit") == slid
+      tab.press_in(target, "enter")
+    }
+
+    expect ann.send(Server.proposing.open_ballots()).is_empty()
+    tab.type("Limit", "1000")
+    for _ in 0..20 {
+      if not tab.is_focused("Open the ballot") { tab.press("tab") }
+    }
+
+    tab.press("enter")
+    expect tab.address() == "/ballots/1"
+    expect ann.send(Server.ballots.page(1)).ballot.limit == max_length(1_000)
   })
 }
 
