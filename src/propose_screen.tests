@@ -241,6 +241,27 @@ test "Enter on the slider only tries a figure, and on the button it opens the ba
   })
 }
 
+test "of all the controls that the keyboard reaches, only the button opens a ballot" {
+  set_time_limit(2m)
+  key = each("enter", "shift+enter", "space")
+  play(() => {
+    (ann, _) = (three_owners().ann, add_class("Dragon"))
+    tab = ann.open_tab("/")
+    for tabs in 0..30 {
+      tab.visit("/propose")
+      tab.type("Limit", "1000")
+      tab.focus("Class")
+      for _ in 0..tabs { tab.press("tab") }
+      is_on_button = tab.is_focused("Open the ballot")
+      tab.press(key)
+      expect ann.send(Server.proposing.open_ballots()).size == if is_on_button { 1 } else { 0 }
+      if is_on_button { break }
+    }
+
+    expect tab.address() == "/ballots/1"
+  })
+}
+
 // ## Classes
 
 fn class_shown(tab: BrowserTab) -> Text { tab.texts(css(".proposal .eyebrow")).join("") }
