@@ -126,6 +126,7 @@
   name.
 - Propose starts on the class of the member's earliest boat that's still registered, or else on the
   first. A figure that has been entered stays when another class is picked.
+- Only pressing "Open the ballot" opens one, by pointer or by keyboard.
 - A boat that has been moved and moved back since a move was shown also stops it. One that's selected
   but is in the new class already is left out of the move.
 - If a class is removed while a screen has it picked, the screen asks for another, even if only one

@@ -96,15 +96,13 @@ view ProposeScreen(
       <div class="row limit-picker">
         <KindPicker limit={@limit} on.choose={(@measure, @bound) = (value.measure, value.bound)}/>
         <label class="input amount">
-          // Someone who presses Enter here is trying a figure, and not asking for a ballot.
-          <input
+          <FigureInput
             aria-label="Limit"
             inputmode="numeric"
             value={edit @amount}
             required
             aria-invalid={@amount is none}
             aria-describedby={if @amount is none { "bad-figure" }}
-            on.keydown.enter.prevent={}
           />
           <span>{@measure.unit}</span>
         </label>
@@ -165,11 +163,17 @@ view KindPicker(limit: Limit, on.choose: Limit) {
   </div>
 }
 
+// Someone who presses Enter here is trying a figure, so it mustn't send the form. This doesn't use
+// `on.keydown.enter`, which misses it while Shift is held.
+view FigureInput(...input) {
+  <input on.keydown={if event.key == "Enter" { event.prevent_default() }} .../>
+}
+
 // It runs along the chart's axis, so its thumb sits under the limit's line.
 view LimitSlider(boats: List<ListedBoat>, book: Rulebook, limit: Limit, on.slide: Amount) {
   live axis = chart.axis_of(boats, book, limit)
 
-  <input
+  <FigureInput
     class="limit-slider"
     type="range"
     aria-label="Slide the limit"
