@@ -1,0 +1,58 @@
+// What a boat is told once the limit that she's exempt from has been loosened.
+import test_tabs { css }
+import server/scenarios
+import ../share/limits { Limit, max_length, min_weight }
+import ./boats { confirm_boat, set_length, set_name, set_weight }
+import ./ending { close_ballot }
+import ./main { play }
+import ./sample_club { Trio, boat_id, cast, open_ballot, three_owners }
+
+with scenarios, test_tabs
+
+// No affected owner votes, so each boat that it newly excludes is exempt.
+fn pass(club: Trio, limit: Limit) {
+  number = open_ballot(club.cy, limit)
+  cast(number, :yes, [copy club.cy])
+  close_ballot(number)
+}
+
+fn expect_osprey_out(club: Trio, reason: Str, ballot: Int) {
+  osprey = boat_id(club.ann, "Osprey")
+  for address in ["/fleet", "/boats/{osprey}"] {
+    tab = club.ann.open_tab(address)
+    expect tab.texts(css("main .badge.danger")) == ["Out"]
+    expect tab.texts(css(".reason")).has("{reason} (ballot {ballot})")
+    expect tab.count(css(".reason:has(a[href='/ballots/{ballot}'])"), showing: reason) == 1
+  }
+
+  expect set_name(club.ann, osprey, "Eagle") fails e and e.kind is :forbidden
+}
+
+test "a boat beyond a looser maximum is only told of her exemption if it goes further" {
+  (loosened, reason, ballot) = each(
+    (1_200, "50 mm over the maximum length of 1,200 mm", 2),
+    (1_100, "150 mm over the maximum length of 1,100 mm", 2),
+    (1_050, "200 mm over the maximum length of 1,050 mm, and only exempt up to 1,100 mm", 1),
+  )
+
+  play(() => {
+    club = three_owners()
+    pass(club, max_length(1_000))
+    pass(club, max_length(loosened))
+    set_length(club.ann, boat_id(club.ann, "Osprey"), 1_250)
+    expect_osprey_out(club, reason, ballot)
+  })
+}
+
+test "so is one beyond a looser minimum" {
+  play(() => {
+    club = three_owners()
+    osprey = boat_id(club.ann, "Osprey")
+    set_weight(club.ann, osprey, 3_900)
+    confirm_boat(osprey)
+    pass(club, min_weight(4_000))
+    pass(club, min_weight(3_800))
+    set_weight(club.ann, osprey, 3_750)
+    expect_osprey_out(club, "50 g under the minimum weight of 3,800 g", 2)
+  })
+}
