@@ -36,6 +36,23 @@ pub fn Rule.verdict(self, boat_id: Str, boat: Measurements) -> Verdict {
   judge(@limit, @exemptions.get(boat_id), boat)
 }
 
+// The figure that a boat is told to keep within is just as far as she may go, so nobody alters her
+// more than they have to. She's only told of an exemption if it goes further than the limit.
+pub proof fn verdicts_give_the_furthest_figure(
+  rule: Rule,
+  boat_id: Str,
+  boat: Measurements,
+  altered: Measurements,
+) {
+  spec may_race = rule.verdict(boat_id, altered).lets_race()
+  claim match rule.verdict(boat_id, boat) {
+    :meets => true
+    :breaks => may_race == is_within(altered, rule.limit, rule.limit.amount)
+    :exempt(held) | :outgrown(held) =>
+      may_race == is_within(altered, rule.limit, held.figure) and held.figure != rule.limit.amount
+  }
+}
+
 // It has one rule of each kind at most, in the order that they were passed. Each limit that passes
 // is also added to `passed`, and stays there once it has been replaced.
 pub data Rulebook { rules: List<Rule> = [], passed: List<Limit> = [] }
