@@ -119,7 +119,8 @@
 - A limit is a maximum or a minimum for one measurement. A boat that's exactly on it meets it.
 - A limit can be loosened, but not repealed.
 - A boat still holds an exemption once a looser limit admits her exempted figure. So only a measurer
-  renames her, and a tighter limit names her as losing it.
+  renames her, and a tighter limit names her as losing it. But her reason is that of a boat with no
+  exemption. If she's in another class, her page says that she holds it, and gives the limit's figure.
 - A new club starts with one class, "General", which also has all that was saved before there were
   classes. With only one class, nobody has to pick one.
 - Classes are listed alphabetically. Ballots have one run of numbers, and show their class's present

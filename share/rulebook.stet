@@ -11,7 +11,7 @@ pub data Exemption { figure: Amount, ballot: Int }
 pub data Rule { limit: Limit, ballot: Int, exemptions: Map<Text, Exemption> }
 
 // How a boat stands with one limit. `outgrown` is for one that has been remeasured beyond her
-// exemption.
+// exemption, unless the limit has since been loosened at least as far.
 pub type Verdict = meets | exempt(Exemption) | outgrown(Exemption) | breaks
 
 pub fn Verdict.lets_race(self) -> Bool { self is :meets | :exempt(_) }
@@ -20,6 +20,7 @@ fn judge(limit: Limit, exemption: Exemption?, boat: Measurements) -> Verdict {
   figure = boat.get(limit.measure)
   if limit.admits(figure) { return :meets }
   held = exemption else return :breaks
+  if limit.admits(held.figure) { return :breaks }
   if limit.excess(figure) <= limit.excess(held.figure) { :exempt(held) } else { :outgrown(held) }
 }
 

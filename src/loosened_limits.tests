@@ -3,8 +3,11 @@ import test_tabs { css }
 import server/scenarios
 import ../share/limits { Limit, max_length, min_weight }
 import ./boats { confirm_boat, set_length, set_name, set_weight }
+import ./classes { add_class }
 import ./ending { close_ballot }
 import ./main { play }
+import ./moved_boats { status_of }
+import ./moving { move_boats }
 import ./sample_club { Trio, boat_id, cast, open_ballot, three_owners }
 
 with scenarios, test_tabs
@@ -54,5 +57,18 @@ test "so is one beyond a looser minimum" {
     pass(club, min_weight(3_800))
     set_weight(club.ann, osprey, 3_750)
     expect_osprey_out(club, "50 g under the minimum weight of 3,800 g", 2)
+  })
+}
+
+test "a boat that's away isn't told to keep within an exemption that the limit has overtaken" {
+  play(() => {
+    club = three_owners()
+    pass(club, max_length(1_000))
+    pass(club, max_length(1_200))
+    move_boats(["Osprey"], add_class("Dragon"))
+    expect status_of(club.ann, "Osprey") == [
+      "Qualifies",
+      "In General: Holds an exemption, but the maximum length of 1,200 mm now allows all that it did (ballot 1) Not in use",
+    ]
   })
 }

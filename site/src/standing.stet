@@ -7,6 +7,10 @@ import ../../share/rulebook { Exemption, Rule, Rulebook, Standing, Verdict }
 pub data Reason { text: Text, ballot: Int }
 
 pub fn exemption_text(limit: Limit, held: Exemption) -> Text {
+  if limit.admits(held.figure) {
+    return "Holds an exemption, but the {limit.kind_text()} of {limit.amount_text()} now allows all that it did"
+  }
+
   "Exempt from the {limit.kind_text()} of {limit.amount_text()}, {limit.bound.as_far_as} {limit.measure.text(held.figure)}"
 }
 
