@@ -46,8 +46,7 @@ test "a club with a long history can use every screen, and do all that a new one
     screens: List<(Text, Text)> = [
       ("/", "Ballots"),
       ("/?sort=title,-class,proposer,outcome&page=2", "Ballots"),
-      ("/ballots/1", "Maximum length 1,200 mm"),
-      ("/ballots/{ballots}", "Maximum length 1,200 mm"),
+      ("/ballots/2", "Maximum length 1,200 mm"),
       ("/ballots/{number}", "Maximum length 1,000 mm"),
       ("/propose", "Propose a limit"),
       ("/fleet", "The fleet"),
@@ -59,6 +58,10 @@ test "a club with a long history can use every screen, and do all that a new one
     for (address, heading) in screens {
       tab.visit(address)
       expect tab.texts(css("h1")) == [copy heading]
+    }
+
+    for withdrawn in [1, ballots] {
+      expect club.bo.open_tab("/ballots/{withdrawn}").texts(css("hgroup .badge")) == ["Withdrawn"]
     }
 
     cast(number, :yes, [copy club.bo, copy club.cy])
