@@ -123,6 +123,7 @@
   exemption. If she's in another class, her page says that she holds it, and gives the limit's figure.
 - A new club starts with one class, "General", which also has all that was saved before there were
   classes. With only one class, nobody has to pick one.
+- The order and the page of the past ballots are kept in the first screen's address.
 - Classes are listed alphabetically. Ballots have one run of numbers, and show their class's present
   name.
 - Propose starts on the class of the member's earliest boat that's still registered, or else on the

@@ -12,6 +12,7 @@ Open http://127.0.0.1:8081 and sign in with those, as the club's first measurer.
 
     stet prove          # proves the claims
     stet test           # runs the tests, which need Node 22.15 or later, and Chromium
+    stet test --scripts # also tries the built server, which needs Python 3.9 or later
     stet accept         # records the stored types, after they change
     stet release        # writes a release of the server, with the page in it, to out/
 
@@ -23,6 +24,7 @@ Of every change to the saved data, and checked again as each is saved (src/rules
 - Only a measurer adds, renames or removes a class, or moves a boat. A move changes nothing else of hers.
 - A change to a boat, such as a move or a handover, changes no ballot, vote, limit or exemption. A change to a ballot changes no boat.
 - A new boat belongs to whoever registered her, and only her owner or a measurer changes or removes her.
+- Only a measurer registers a boat while they own 100 or more, or opens a ballot while 50 that they opened are under 24 hours old.
 - Only a measurer hands a boat over, and only to a member who has been let in, has accepted any invitation and isn't disabled. That records the seller, the measurer and the time, and changes nothing else of hers, such as her figures, their confirmation or her class.
 - New figures are dated when they're saved, and that date stays until they next change. Only a measurer confirms them, in their own name, and a confirmation never carries over to other figures.
 - Only a measurer changes the name or sail number of a boat that holds an exemption, or is at stake on an open ballot, in any class. Finding which boats those are is only tested.
@@ -30,6 +32,7 @@ Of every change to the saved data, and checked again as each is saved (src/rules
 - A ballot opens on a copy of every boat in its class and no other, and lists just those that its limit newly excludes. Its class, its limit and that frozen copy, with each boat's owner, never change.
 - Each member has one vote, which only they can cast, and only while the ballot is open.
 - A ballot ends once. Only a measurer closes it. Only its proposer withdraws it, and only until someone else has voted.
+- Nobody is saved as an invitation's sender but whoever made that change. That every invitation gets a sender is only tested.
 - A new class has no limits. A class's limits and exemptions change only when one of its own ballots closes, to what that ballot's frozen fleet and all of its saved votes give.
 
 Of all the saved data, and checked again at each change and when a new release starts (src/invariants.stet):
@@ -39,6 +42,7 @@ Of all the saved data, and checked again at each change and when a new release s
 
 Of closing a ballot, for any fleet, limits and votes of its class (src/counting.stet, src/guarantees.stet and share/):
 - A boat may race exactly when, for every limit, the figure that it's about is within the limit or within her own exemption from it.
+- When a boat is outside a limit, the figure that her reason goes by is exactly as far as that limit lets her go, and it's only her exemption's if that goes further than the limit. Putting that into words is only tested.
 - The count has the right numbers of yes and no votes, abstentions, newly excluded boats, affected owners, and affected owners who voted yes. Each owner counts once.
 - A limit passes exactly when it has more yes votes than no. It replaces the one of its kind, and no other limit comes, goes or changes.
 - A newly excluded boat is then exempt, at her frozen figure, exactly when no more than half of the affected owners voted yes. Unless more than half did, every boat that could race at her frozen figures still can.
@@ -67,7 +71,7 @@ The compiler also checks that a saved vote can only be read by the rules or for 
 - They take Stet's store, accounts and sign-in on trust, and say nothing of a call that panics.
 - The rules about changes don't cover what an earlier release saved. An old ballot may have opened on fresh figures, and a boat that was renamed before names were locked keeps her exemptions. If a ballot was opened before the app saved the limits with it, closing another can take a boat off its list, so close it first.
 - "Shown" means what the page tells the server that it showed. That those are the same is only tested.
-- A call that's "accepted" can still be refused by sign-in, the checks below or the server's memory limit. Enough ballots on a large fleet stop every new proposal, as [REVIEWS.md](REVIEWS.md) describes.
+- A call that's "accepted" can still be refused by sign-in, the checks below or the server's memory limit. That ballots which have ended don't use up a request's memory is only tested.
 - The proofs about overlapping ballots are of the counting. They take as given what the lists above prove of the saved data, such as that one ballot at most is open on a measurement.
 - The proof about people who are waiting covers the calls that src/privacy.stet lists, and not how long a reply takes.
 
@@ -75,15 +79,19 @@ The compiler also checks that a saved vote can only be read by the rules or for 
 - A new boat never takes the id of one that a ballot or an exemption names.
 - Only secretaries and measurers set someone else's name.
 - No two classes have the same name, ignoring case and outer spaces.
+- No invitation stays open once its sender has been disabled, or given a role that couldn't send it.
 
 ## What's only tested
 - That a fair edit to a boat is accepted and saved as it was typed, apart from a new name's direction controls and line breaks, and that an out-of-date one is refused.
 - That a fair name for a class is accepted, and one that only looks blank is refused.
 - That what was saved before there were classes opens in General, unchanged. src/upgrade.tests starts on data that the last such release wrote.
+- That a club with a long history can use every screen and hold a ballot. src/long_history.tests gives each request little memory, and test/long_history.py runs the built server on 400 ballots of 2,000 boats. slow/stuck_club.sh does that on a club that was stuck under an earlier release, and isn't run with the other tests.
+- That just the right invitations end, and that their links then don't work. src/invitations.tests compares them with a plain model.
 - That the queries hand the page the right classes, boats, votes and counts, and warn of each boat that a ballot would put out, or whose exemption it would end, without listing her. src/model.tests compares the boats, counts, warnings and refusals with a plain model, over random seasons of edits, moves, handovers and overlapping ballots.
 - That the measurer is offered the right buyers, that a boat's page tells of her latest handover, and that an open ballot names and warns her buyer.
 - That visitors and people who have left see nothing of the club, that only secretaries and measurers see email addresses, and who may let people in or give roles.
 - All that the screens show, including the chart and the words for why a boat may race. The one exception is the choice of Qualifies, Exempt or Out for given figures and limits, which is proved. That a screen goes by the right class's limits is only tested.
+- That People shows every address whole, and that only its button opens a ballot from Propose.
 - That no name changes how the text around it reads, and that no marker on the chart hides another.
 - Screens that are out of date, people who act at once, lost replies, crashes and restarts.
 
@@ -91,6 +99,7 @@ The compiler also checks that a saved vote can only be read by the rules or for 
 The app can't see the hull, so the rules about classes, fresh figures and names have limits.
 - **It trusts measurers.** One can enter or confirm any figures and rename or move any boat, even their own, and open a ballot at once. Measurers can demote or disable each other.
 - **It trusts secretaries,** who can add voters and disable them. One could carry a ballot by inviting addresses of their own, or by disabling members who have yet to vote.
+- **It doesn't end an accepted invitation, or one from before senders were saved.** After disabling or demoting someone, look through People for accounts that they brought in.
 - **It takes the measurer's word for a sale.** Neither the seller nor the buyer is asked, or sent mail. A measurer can hand any boat to any member, or take her over, and a handover just before a ballot changes who counts on it. One after it has opened doesn't: the seller still counts there.
 - **It trusts an owner's choice of class.** Nothing tests that a boat belongs in the one that she's registered in, where she races by its limits and can give her owner a say in its exemptions. A measurer can move her, but she stays on any ballot that has opened.
 - **It trusts figures that have stood for a week.** A member who enters false ones that far ahead gets a say and may get an exemption, unless a measurer corrects them.
@@ -112,6 +121,7 @@ For a hosting service, run `stet release --verify --target x86_64-linux-gnu` and
 - HOST=0.0.0.0 serves other machines, and PORT is 8080 by default. HOSTS lists the names that people call it by, separated by commas, such as notes.example.com or a router's nas.lan or nas.fritz.box. The server refuses any other, apart from an address or a local name such as localhost.
 - STET_BEHIND_PROXY=https says that a proxy in front of it handles TLS. With no proxy, as on a local network, set it to `none`. Passwords and cookies then travel unencrypted.
 - DATA is the folder that it saves in, which has to be on a disk that lasts. After the first start, set DATA_THERE=1, so that it won't start empty if that disk is missing. Back it up with `out/backup --from FOLDER --to NEW_FOLDER`, and never with cp.
-- Take a backup before the first release that has classes or handovers, since an earlier one won't start on what it saves.
+- Every ballot stays in the server's memory, with its copy of the fleet. If the saved data reaches three quarters of STET_MEMORY, which is all of the machine's by default, nothing more can be added until it's given more.
+- Take a backup before the first release that has classes, handovers or invitations' senders, since an earlier one won't start on what it saves.
 - ADMIN_EMAIL and ADMIN_PASSWORD add a measurer. Use an address that's yours, since its mail can reset the password. If no measurer can sign in, a new address adds another.
 - SMTP is the mail relay's HOST:PORT, and SMTP_LOGIN is user:password@HOST if it needs a login. MAIL_FROM is the sender's address, and SITE_URL is where a mail's links lead.

@@ -188,7 +188,7 @@ pub fn ballots_open_on_settled_figures(before: State, after: State, tx: Tx) -> B
   })
 }
 
-// Nor can a ballot be left out of that count by being backdated.
+// A ballot that was backdated would be left out of that count.
 pub fn members_open_up_to_50_ballots_a_day(before: State, after: State, tx: Tx) -> Bool {
   tx.role >= Role.measurer.rank
     or after.ballots.all_changes(before.ballots, (_, old_ballot, new_ballot) => {
