@@ -79,8 +79,8 @@ test "only staff can tell the address of a member who owns boats, proposes and v
       () => take_part("ann"),
       () => take_part("amy"),
     )
-    _ = bo.post_call(Server.account.change_password("a-password", "a-password"))
     try_measurers_calls(bo)
+    _ = bo.post_call(Server.account.change_password("a-wrong-one", "another-password"))
   })
 }
 
