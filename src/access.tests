@@ -72,15 +72,17 @@ test "only staff can tell the address of a member who owns boats, proposes and v
 
   // The outsiders replay the scene's own sign-in, which has both Ann's address and her password.
   two_worlds.run(play, except: ["POST /_calls/account/sign_in"], worlds => {
-    (measurer, bo) = (signed_in("measurer"), new_member("bo"))
+    (measurer, bo, cy) = (signed_in("measurer"), new_member("bo"), new_member("cy"))
     _ = worlds.secretly_either(
       owner: measurer,
-      outsiders: [bo, anonymous()],
+      outsiders: [bo, cy, anonymous()],
       () => take_part("ann"),
       () => take_part("amy"),
     )
-    try_measurers_calls(bo)
-    _ = bo.post_call(Server.account.change_password("a-wrong-one", "another-password"))
+    for outsider in [copy bo, copy cy] { try_measurers_calls(outsider) }
+
+    // This ends the caller's session, so it's left to someone other than Bo.
+    cy.send(Server.account.change_password("a-password", "another-password"))
   })
 }
 
