@@ -12,7 +12,9 @@ with scenarios, test_tabs
 // The Propose screen, for boats that are named by their positions in `lengths`.
 fn chart_of(lengths: [Int], limit: Int, has_touch_screen: Bool = false) -> BrowserTab {
   owners = [new_member("Ann"), new_member("Bo")]  // Each may register 100.
-  for i, length in lengths { _ = owners[i / 100].send(registering(details("No. {i}", length))) }
+  for i, length in lengths {
+    _ = owners[i / 100].send(registering(details("No. {i}", length)))
+  }
 
   tab = open_blank_tab()
   if has_touch_screen { tab.add_touch_screen() }
