@@ -100,6 +100,7 @@ The app can't see the hull, so the rules about classes, fresh figures and names 
 - **It trusts measurers.** One can enter or confirm any figures and rename or move any boat, even their own, and open a ballot at once. Measurers can demote or disable each other.
 - **It trusts secretaries,** who can add voters and disable them. One could carry a ballot by inviting addresses of their own, or by disabling members who have yet to vote.
 - **It doesn't end an accepted invitation, or one from before senders were saved.** After disabling or demoting someone, look through People for accounts that they brought in.
+- **Changing an invitation's role doesn't change its sender.** If a measurer makes a secretary's invitee a measurer, the invitation ends if that secretary is disabled, and not if that measurer is.
 - **It takes the measurer's word for a sale.** Neither the seller nor the buyer is asked, or sent mail. A measurer can hand any boat to any member, or take her over, and a handover just before a ballot changes who counts on it. One after it has opened doesn't: the seller still counts there.
 - **It trusts an owner's choice of class.** Nothing tests that a boat belongs in the one that she's registered in, where she races by its limits and can give her owner a say in its exemptions. A measurer can move her, but she stays on any ballot that has opened.
 - **It trusts figures that have stood for a week.** A member who enters false ones that far ahead gets a say and may get an exemption, unless a measurer corrects them.
