@@ -1,20 +1,22 @@
 import calls { Seen }
 import server/access_test { Customer }
-import server/scenarios { Reply, TestClient, anonymous, checkpoint }
+import server/scenarios { Reply, TestClient, anonymous }
 import server/two_worlds
 import ../share/limits { max_length, min_weight }
-import ./account { joined, mailed_code, signed_in }
+import ./account
 import ./boats { add_boat }
 import ./classes
 import ./ending { closing }
 import ./handing_over { handover_of }
 import ./main { play }
 import ./moving { Move }
-import ./people { invited, new_member }
+import ./people
 import ./proposing { proposal }
-import ./reset
 import ./state { general_id }
 import ./voting
+import ./helpers/account_calls {
+  accept, address_of, invite, invited, joined, new_member, signed_in,
+}
 
 // The club's members share all of its data, so this tests the roles: it tries each export,
 // including any that's added later, as everyone who should be refused it.
@@ -53,9 +55,7 @@ fn try_measurers_calls(outsider: TestClient) {
 
 // Ann accepts an invitation to `mailbox`, and then appears on every screen that shows a member.
 fn take_part(mailbox: Str) -> Reply {
-  (measurer, since) = (signed_in("measurer"), checkpoint())
-  measurer.send(Server.people.invite("Ann", "{mailbox}@example.com", :measurer))
-  anonymous().send(Server.reset.set_password(mailed_code(mailbox, since), "a-password"))
+  accept(invite(signed_in("measurer"), "Ann", :measurer, address_of(mailbox)))
 
   ann = signed_in(mailbox)
   _ = ann.send(proposal(max_length(1_000), [add_boat(ann, "Osprey", 1_050)]))

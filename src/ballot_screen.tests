@@ -2,13 +2,13 @@ import calls { Edit }
 import test_tabs { BrowserTab, css }
 import server/scenarios { becomes_true, wait }
 import ../share/limits { max_length }
+import ./account
+import ./ballots
 import ./boats { set_length }
 import ./ending { close_ballot, racing }
 import ./main { play }
 import ./propose_screen { charted }
 import ./sample_club { Club, boat_id, cast, open_ballot, sample_club }
-import ./ballots
-import ./account
 
 with scenarios, test_tabs
 

@@ -1,10 +1,9 @@
 import test_tabs { css }
 import server/scenarios { wait }
-import ./account { signed_in }
 import ./boats { details, registering, set_length, shown_boat }
 import ./main { play }
-import ./people { new_member }
 import ./sample_club { boat_id, sample_club }
+import ./helpers/account_calls { new_member, signed_in }
 
 with scenarios, test_tabs
 

@@ -1,11 +1,10 @@
 import calls { ExportCall }
 import test_tabs { BrowserTab, css }
 import server/scenarios { TestClient, anonymous, kill, start }
-import ./account { signed_in }
 import ./classes { add_class, remove_class }
 import ./main { play }
-import ./people { invited, new_member }
 import ./state { general_id }
+import ./helpers/account_calls { invited, new_member, signed_in }
 
 pub fn details(name: Str, length: Int, weight: Int = 4_000, sail_area: Int = 6_000) -> Details {
   Details { name, sail_number: "", measurements: Measurements { length, weight, sail_area } }

@@ -1,12 +1,11 @@
 import server/scenarios { TestClient, kill, start }
 import ../share/limits { max_length }
-import ./account { signed_in }
 import ./boats { add_boat, remove_boat }
 import ./ending
 import ./main { play }
-import ./people { invited, new_member }
 import ./sample_club { open_ballot }
 import ./state { general_id }
+import ./helpers/account_calls { invited, new_member, signed_in }
 
 with scenarios
 

@@ -2,10 +2,9 @@
 import random
 import test_tabs { BoundingBox, BrowserTab, css, open_blank_tab }
 import server/scenarios
-import ./account { sign_in_by_form }
 import ./boats { details, registering }
 import ./main { play }
-import ./people { new_member }
+import ./helpers/account_calls { new_member, sign_in_by_form }
 
 with scenarios, test_tabs
 

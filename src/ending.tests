@@ -1,14 +1,13 @@
 import calls { ExportCall }
 import server/scenarios { TestClient, kill, start }
 import ../share/limits { max_length, min_weight }
-import ./account { signed_in }
+import ./ballots
 import ./boats { add_boat, remove_boat, set_length }
 import ./classes { rulebook_of }
 import ./main { play }
-import ./people { invited, new_member }
 import ./proposing { proposal }
-import ./ballots
 import ./voting
+import ./helpers/account_calls { invited, new_member, signed_in }
 
 // The call from a page that shows ballot `number` as `viewer` would see it now.
 pub fn closing(viewer: TestClient, number: Int) -> ExportCall<()> {

@@ -4,8 +4,8 @@ import ../share/limits { Limit, min_weight }
 import ./boats { set_length }
 import ./ending { close_ballot }
 import ./main { play }
-import ./people { new_member }
 import ./sample_club { boat_id, cast, open_ballot, sample_club, two_classes }
+import ./helpers/account_calls { new_member }
 
 with scenarios, test_tabs
 

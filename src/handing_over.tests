@@ -1,12 +1,12 @@
 import calls { ExportCall }
 import server/scenarios { TestClient, checkpoint, day, minute, move_clock, wait }
 import ../share/limits { max_length }
-import ./account { joined, signed_in }
 import ./boats { ListedBoat, confirm_boat, remove_boat, set_length, set_weight, shown_boat }
 import ./main { play }
-import ./people { id_of, invited }
+import ./people
 import ./sample_club { boat_id, four_members, open_ballot }
 import ./voting { count_of }
+import ./helpers/account_calls { add_outsiders, disable, id_of, invited, signed_in }
 
 with scenarios
 
@@ -23,18 +23,6 @@ pub fn hand_to(boat_name: Str, buyer: Str) {
 
 pub fn owner_of(viewer: TestClient, boat_name: Str) -> Text {
   shown_boat(viewer, boat_id(viewer, boat_name)).owner
-}
-
-pub fn disable(name: Str) {
-  measurer = signed_in("measurer")
-  measurer.send(Server.people.set_disabled(id_of(measurer, name), true))
-}
-
-// Mal is waiting to be let in, Ivy hasn't accepted her invitation, and Lee has been disabled.
-pub fn add_outsiders() {
-  _ = (joined("mal"), invited("Lee"))
-  signed_in("measurer").send(Server.people.invite("Ivy", "ivy@example.com", :member))
-  disable("Lee")
 }
 
 test "a handover changes only whose she is, and sends no mail" {

@@ -3,10 +3,10 @@ import test_tabs { BrowserTab, css }
 import server/scenarios { TestClient, kill, start, wait }
 import ./account
 import ./boats { remove_boat, set_weight, shown_boat }
-import ./handing_over { add_outsiders, disable, hand_to, owner_of }
+import ./handing_over { hand_to, owner_of }
 import ./main { play }
-import ./people { invited, new_member }
 import ./sample_club { boat_id, four_members }
+import ./helpers/account_calls { add_outsiders, disable, invited, new_member }
 
 with scenarios, test_tabs
 

@@ -6,9 +6,9 @@ import ./boats { add_boat }
 import ./classes { add_class }
 import ./ending { close_ballot }
 import ./main { play }
-import ./people { new_member }
 import ./propose_screen { charted }
 import ./sample_club { cast, open_ballot, sample_club }
+import ./helpers/account_calls { new_member }
 
 with scenarios, test_tabs
 

@@ -2,26 +2,19 @@
 import random
 import tasks
 import test_tabs { css }
-import server/scenarios { TestClient, anonymous, checkpoint, consistently, kill, start }
-import ./account { mailed_code, signed_in }
-import ./handing_over { disable }
-import ./main { play, play_with_files }
-import ./people { id_of, invited }
+import server/scenarios { anonymous, checkpoint, consistently, kill, start }
+import ./account
+import ./main { play, play_on_saved_data }
+import ./people
 import ./reset
 import ./roles { Role }
+import ./helpers/account_calls { accept, disable, give_role, id_of, invite, invited, signed_in }
 
 with scenarios, test_tabs
 
-// Returns the code in the link that they're mailed.
-fn invite(sender: TestClient, name: Str, role: Role = :member) -> Text {
-  since = checkpoint()
-  sender.send(Server.people.invite(name, "{name.lower_ascii()}@example.com", role))
-  mailed_code(name, since)
-}
-
 // Follows a link, and returns whether that let them choose a password.
 fn accepts(code: Str) -> Bool {
-  anonymous().send(Server.reset.set_password(code, "a-password")) catch e {
+  accept(code) catch e {
     expect e.message == "This link has been used or has expired."
     return false
   }
@@ -48,11 +41,6 @@ fn pending() -> List<Text> {
 
 fn is_listed(name: Str) -> Bool {
   signed_in("measurer").send(Server.people.list()).any(person => person.name == name)
-}
-
-fn give_role(name: Str, role: Role) {
-  measurer = signed_in("measurer")
-  measurer.send(Server.people.set_role(id_of(measurer, name), role))
 }
 
 test "disabling someone ends their invitations for good, apart from those that were accepted" {
@@ -128,21 +116,13 @@ test "an invitation that's sent or accepted as its sender loses the right doesn'
   })
 }
 
-// The last release that saved no senders wrote these in a scene, in which Nan invited Xan as a
+// The last release that saved no senders wrote this in a scene, in which Nan invited Xan as a
 // measurer.
-const first_journal: [u8] = embed "../test/before_senders/state.0"
-const second_journal: [u8] = embed "../test/before_senders/state.1"
-const journal_end: [u8] = embed "../test/before_senders/state.end"
+const before_senders = embed "../test/before_senders/"
 const old_code = "1d14f298811f907c5f6dcef0fd164d9n"
 
 test "an invitation from before senders were saved names nobody, and outlasts whoever sent it" {
-  files: [(Str, [u8])] = [
-    ("data/state.0", first_journal),
-    ("data/state.1", second_journal),
-    ("data/state.end", journal_end),
-  ]
-
-  play_with_files(files, () => {
+  play_on_saved_data(before_senders, () => {
     scenarios.move_clock(scenarios.day)
     tab = signed_in("measurer").open_tab("/people")
     expect tab.texts(css(".people > li > div", showing: "Xan")) == ["Xan xan@example.com"]

@@ -2,11 +2,11 @@ import test_tabs { css }
 import server/scenarios
 import ../share/limits { min_weight }
 import ./ballot_screen { club_with_open_ballot }
+import ./ballots
 import ./boats { add_boat, remove_boat, set_length }
 import ./ending { close_ballot, racing }
 import ./main { play }
 import ./sample_club { boat_id, cast, open_ballot, sample_club }
-import ./ballots
 
 with scenarios, test_tabs
 

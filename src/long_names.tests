@@ -3,19 +3,19 @@ import calls { Edit }
 import test_tabs { css }
 import server/scenarios
 import ../share/limits { max_length, min_weight }
+import ./account
 import ./boats { Details, add_boat, details, registering }
 import ./class_ballots { open_the_ballot }
 import ./classes { add_class, rename_class }
 import ./ending { close_ballot }
-import ./handover_dialog { pick_buyer }
 import ./handing_over { hand_to }
+import ./handover_dialog { pick_buyer }
 import ./main { play }
 import ./move_dialog { start_moving }
 import ./moving { boats_in }
 import ./sample_club { boat_id, cast, four_members, open_ballot, sample_club, two_classes }
 import ./state { general_id }
-import ./account { signed_in }
-import ./people { new_member }
+import ./helpers/account_calls { new_member, signed_in }
 
 with scenarios, test_tabs
 

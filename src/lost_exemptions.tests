@@ -2,13 +2,12 @@
 import test_tabs { css }
 import server/scenarios
 import ../share/limits { Limit, max_length, max_sail_area, min_weight }
-import ./account { signed_in }
 import ./boats { add_confirmed, details, remove_boat, set_length, set_sail_area }
-import ./ending { close_ballot }
 import ./classes { rulebook_of }
+import ./ending { close_ballot }
 import ./main { play }
-import ./people { new_member }
 import ./sample_club { Trio, boat_id, cast, open_ballot }
+import ./helpers/account_calls { new_member, signed_in }
 
 with scenarios, test_tabs
 

@@ -3,9 +3,12 @@ import server/scenarios
 
 // Starts the server and runs a scene. `stet eval` only finds this if the scene is its one
 // parameter.
-pub fn play(scene: fn()) { play_with_files([], scene) }
+pub fn play(scene: fn()) { play_on_saved_data([], scene) }
 
-pub fn play_with_files(files: [(Str, [u8])], scene: fn()) {
+// `folder` is one that an earlier release saved its data in, as `embed` gives it.
+pub fn play_on_saved_data(folder: [(Str, [u8])], scene: fn()) {
+  paths: List<Text> = folder.map(file => "data/{file.0}")
+  files = List.filled_by(folder.size, i => (paths[i][..], folder[i].1))
   scenarios.run(main, settings: settings_for_scenes().map(it => it[..]), files: files, scene)
 }
 

@@ -6,7 +6,6 @@ import server/scenarios { TestClient, kill, start }
 import ../share/count { Choice, Count }
 import ../share/limits { Bound, Limit }
 import ../share/measurements { Measure, Measurements }
-import ./account { signed_in }
 import ./ballots
 import ./boats { Details, confirm_boat, registering, remove_boat, set_name }
 import ./classes { add_class, remove_class }
@@ -14,10 +13,10 @@ import ./ending { close_ballot, racing }
 import ./handing_over { hand_to }
 import ./main { play }
 import ./moving { move_boats }
-import ./people { new_member }
 import ./sample_club { open_ballot }
 import ./state { general_id }
 import ./voting
+import ./helpers/account_calls { new_member, signed_in }
 
 // ## The model
 

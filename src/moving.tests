@@ -1,15 +1,14 @@
 import calls { ExportCall }
 import server/scenarios { TestClient, day, minute, move_clock }
 import ../share/limits { min_weight }
-import ./account { signed_in }
 import ./boats { confirm_boat, remove_boat, set_weight, shown_boat }
 import ./class_ballots { open_the_ballot }
 import ./classes { remove_class, rulebook_of }
 import ./ending { close_ballot }
 import ./main { play }
-import ./people { invited }
 import ./sample_club { boat_id, cast, open_ballot, two_classes }
 import ./voting { count_of }
+import ./helpers/account_calls { invited, signed_in }
 
 with scenarios
 

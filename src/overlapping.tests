@@ -3,14 +3,13 @@
 import test_tabs { css }
 import server/scenarios { TestClient }
 import ../share/limits { Limit, max_length, max_sail_area, min_weight }
-import ./account { signed_in }
 import ./boats { add_boat, confirm_boat, set_length, set_sail_area, set_weight }
 import ./ending { close_ballot, racing }
 import ./main { play }
-import ./people { new_member }
 import ./propose_screen { charted }
 import ./sample_club { cast }
 import ./voting { count_of }
+import ./helpers/account_calls { new_member, signed_in }
 
 with scenarios, test_tabs
 

@@ -1,26 +1,8 @@
 import test_tabs { css, open_tab }
-import server/scenarios { TestClient, anonymous, becomes_true, checkpoint }
-import ./account { join_by_form, mailed_code, signed_in }
+import server/scenarios { TestClient, becomes_true, checkpoint }
 import ./main { play }
-import ./people
-import ./reset
 import ./roles { Role }
-
-// Returns someone whom the measurer has invited, and their account's id.
-pub fn invited(name: Str, role: Role = :member) -> (TestClient, Text) {
-  (measurer, since) = (signed_in("measurer"), checkpoint())
-  measurer.send(Server.people.invite(name, "{name.lower_ascii()}@example.com", role))
-  anonymous().send(Server.reset.set_password(mailed_code(name, since), "a-password"))
-  (signed_in(name), id_of(measurer, name))
-}
-
-pub fn new_member(name: Str) -> TestClient { invited(name).0 }
-
-pub fn id_of(staff: TestClient, name: Str) -> Text {
-  everyone = staff.send(Server.people.list())
-  copy (everyone.first_where(it => it.email == "{name.lower_ascii()}@example.com")
-    else panic("not listed")).id
-}
+import ./helpers/account_calls { accept, id_of, invited, join_by_form, mailed_code, signed_in }
 
 fn changeable_by(staff: TestClient) -> List<Text> {
   staff.send(Server.people.list()).filter(it => it.may_change).map(it => it.name)
@@ -35,7 +17,7 @@ test "a measurer invites someone as secretary, demotes them, and disables them"
     office.type("Their email", "ann@example.com")
     office.type("Their role", "Secretary")
     office.click("Invite")
-    anonymous().send(Server.reset.set_password(mailed_code("ann", since), "a-password"))
+    accept(mailed_code("ann@example.com", since))
 
     ann = signed_in("ann")
     expect ann.send(Server.people.list()).size == 2

@@ -1,20 +1,13 @@
 // An address is all that staff have to tell people apart by, so People shows each one whole.
 import calls { Edit }
 import test_tabs { BrowserTab, css }
-import server/scenarios { anonymous, checkpoint, last_as_reply }
-import ./account { signed_in }
+import server/scenarios
+import ./account
 import ./main { play }
-import ./people { invited }
+import ./people
+import ./helpers/account_calls { invited, joined, signed_in }
 
 with scenarios, test_tabs
-
-fn join_as(name: Str, address: Str) {
-  since = checkpoint()
-  _ = anonymous().post_call(Server.account.join(name, address, "a-password", none))
-  expect scenarios.becomes_true(20s, () => not since.outgoing_calls("MAIL {address}").is_empty())
-  code = copy last_as_reply(since.outgoing_calls("MAIL {address}")).body.lines()[0]
-  anonymous().send(Server.account.join(name, address, "a-password", code))
-}
 
 fn expect_on_screen(tab: BrowserTab, target: Str, width: Int) {
   expect tab.bounding_boxes(target).all(box => box.x >= 0.0 and box.x + box.width <= F64(width))
@@ -35,7 +28,7 @@ test "two people who share a name can be told apart on a phone, before and after
       "{"w".repeat(60)}@{"w".repeat(56)}.org",
     ]
 
-    for address in addresses { join_as("Margaret Holloway", address) }
+    for address in addresses { _ = joined("Margaret Holloway", address) }
     staff = each(signed_in("measurer"), invited("Sue", :secretary).0)
     (tab, widths) = (staff.open_tab("/people"), [320, 390, 1_280])
     for width in widths {
@@ -58,7 +51,7 @@ test "nothing in any kind of row is cut off or squeezed, at any width from 320 p
     sender = invited("Nan", :measurer).0
     _ = sender.send(Server.account.rename(Edit.of("Nan", "W".repeat(100))))
     addresses: List<Text> = List.filled_by(5, i => "{i}{"w".repeat(63)}@{"w".repeat(63)}.example")
-    for address in addresses[..3] { join_as("W".repeat(100), address) }
+    for address in addresses[..3] { _ = joined("W".repeat(100), address) }
     for address in addresses[3..] {
       sender.send(Server.people.invite("Ivy", address, :secretary))
     }

@@ -1,13 +1,13 @@
 import test_tabs { BrowserTab, css }
 import server/scenarios
 import ../share/limits { Limit, max_length }
+import ./ballots
 import ./boats { add_boat, details, registering, remove_boat }
 import ./classes { add_class, remove_class }
 import ./main { play }
-import ./people { new_member }
-import ./sample_club { boat_id, open_ballot, sample_club, three_owners, two_classes }
 import ./proposing { proposal }
-import ./ballots
+import ./sample_club { boat_id, open_ballot, sample_club, three_owners, two_classes }
+import ./helpers/account_calls { new_member }
 
 with scenarios, test_tabs
 

@@ -1,11 +1,11 @@
 import calls { ExportCall }
 import tasks
-import server/scenarios { TestClient }
+import server/scenarios
 import ../share/limits { max_length, min_length, min_weight }
 import ./boats { add_boat }
 import ./main { play }
-import ./people { new_member }
 import ./state { general_id }
+import ./helpers/account_calls { new_member }
 
 // The call from a page that shows `excluded_ids` as the boats that would be out.
 pub fn proposal(

@@ -8,11 +8,11 @@ import ./classes { add_class }
 import ./ending { close_ballot }
 import ./handing_over { hand_to }
 import ./main { play }
-import ./people { invited, new_member }
 import ./proposing { proposal }
 import ./sample_club { boat_id, open_ballot, three_owners }
 import ./state { general_id }
 import ./voting { count_of }
+import ./helpers/account_calls { invited, new_member }
 
 with scenarios, test_tabs
 

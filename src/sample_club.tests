@@ -3,14 +3,13 @@ import server/scenarios { TestClient }
 import ../share/count { Choice }
 import ../share/limits { Limit, max_length }
 import ../share/measurements { Measurements }
-import ./account { signed_in }
 import ./boats { Details, add_confirmed, details, registering }
 import ./classes { add_class, remove_class, rulebook_of }
 import ./ending { close_ballot }
-import ./people { new_member }
 import ./proposing { proposal }
 import ./state { general_id }
 import ./voting
+import ./helpers/account_calls { new_member, signed_in }
 
 pub data Club {
   ann: TestClient,

@@ -3,17 +3,17 @@ import calls { Edit, Seen }
 import tasks
 import server/scenarios { power_loss, start }
 import ../share/limits { max_length }
-import ./account { signed_in }
 import ./ballots
 import ./boats { add_boat, confirm_boat, confirming, details, registering, set_length, shown_boat }
-import ./ending { close_ballot, closing, racing }
 import ./classes { add_class, class_names, rulebook_of }
+import ./ending { close_ballot, closing, racing }
 import ./handing_over { handover_of, owner_of }
 import ./main { play }
 import ./moving { boats_in, move_of }
-import ./people { invited, new_member }
+import ./people
 import ./proposing { proposal }
 import ./voting { count_of }
+import ./helpers/account_calls { invited, new_member, signed_in }
 
 with scenarios
 

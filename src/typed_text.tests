@@ -9,10 +9,10 @@ import ./classes { add_class, rename_class }
 import ./ending { close_ballot }
 import ./handing_over { hand_to }
 import ./main { play }
-import ./people { id_of }
-import ./sample_club { boat_id, cast, open_ballot, three_owners }
 import ./moving { move_boats }
+import ./sample_club { boat_id, cast, open_ballot, three_owners }
 import ./state { general_id }
+import ./helpers/account_calls { id_of }
 
 with scenarios, test_tabs
 

@@ -1,40 +1,32 @@
 // The data in test/before_classes was saved in a scene, by the last release that had no classes.
 import test_tabs { css }
 import server/scenarios
-import ./account { signed_in }
+import ./boats
 import ./classes { add_class, rename_class }
 import ./ending { close_ballot }
 import ./handing_over { hand_to, owner_of }
+import ./main { play_on_saved_data }
 import ./moved_boats { status_of }
 import ./moving { move_boats }
 import ./state { general_id }
-import ./main { play_with_files }
-import ./boats
+import ./helpers/account_calls { signed_in }
 
 with scenarios, test_tabs
 
-const first_journal: [u8] = embed "../test/before_classes/state.0"
-const second_journal: [u8] = embed "../test/before_classes/state.1"
-const journal_end: [u8] = embed "../test/before_classes/state.end"
+const before_classes = embed "../test/before_classes/"
 
 // Ann's Osprey, Bo's Tern and Cy's Wren are exempt from a maximum length of 900 mm, which Di's
 // Puffin and Ed's Dunlin meet. Ann and Bo have voted for open ballot 2, on a minimum weight of
 // 4,000 g.
-fn play_on_old_data(scene: fn()) {
-  files: [(Str, [u8])] = [
-    ("data/state.0", first_journal),
-    ("data/state.1", second_journal),
-    ("data/state.end", journal_end),
-  ]
-
-  play_with_files(files, () => {
+fn play_on_old_club(scene: fn()) {
+  play_on_saved_data(before_classes, () => {
     scenarios.move_clock(scenarios.day * 31)
     scene()
   })
 }
 
 test "all that was saved before there were classes is in General, and stands as it did" {
-  play_on_old_data(() => {
+  play_on_old_club(() => {
     ann = signed_in("Ann")
     expect ann.send(Server.boats.fleet()).classes.map(class => class.name) == ["General"]
 
@@ -53,7 +45,7 @@ test "all that was saved before there were classes is in General, and stands as 
 }
 
 test "an old club is split into classes while one of its ballots is open" {
-  play_on_old_data(() => {
+  play_on_old_club(() => {
     measurer = signed_in("measurer")
     rename_class(measurer, general_id, "One Metre")
     move_boats(["Puffin", "Dunlin"], add_class("Dragon"))
@@ -77,7 +69,7 @@ test "an old club is split into classes while one of its ballots is open" {
 }
 
 test "a boat that was saved before there were handovers keeps her exemption through one" {
-  play_on_old_data(() => {
+  play_on_old_club(() => {
     hand_to("Osprey", "Di")
     scenarios.kill()
     scenarios.start([])

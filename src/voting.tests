@@ -2,12 +2,12 @@ import tasks
 import server/scenarios { TestClient }
 import ../share/count { Count }
 import ../share/limits { max_length, min_weight }
-import ./account { joined, signed_in }
+import ./ballots
 import ./boats { add_boat }
 import ./main { play }
-import ./people { new_member }
+import ./people
 import ./proposing { proposal }
-import ./ballots
+import ./helpers/account_calls { joined, new_member, signed_in }
 
 pub fn count_of(member: TestClient, number: Int) -> Count {
   member.send(Server.ballots.page(number)).ballot.count
