@@ -4,10 +4,10 @@ import server/scenarios { Reply, TestClient, anonymous }
 import server/two_worlds
 import ../share/limits { max_length, min_weight }
 import ./account
-import ./boats { add_boat }
+import ./boats
 import ./classes
 import ./ending { closing }
-import ./handing_over { handover_of }
+import ./handing_over
 import ./main { play }
 import ./moving { Move }
 import ./people
@@ -17,6 +17,7 @@ import ./voting
 import ./helpers/account_calls {
   accept, address_of, invite, invited, joined, new_member, signed_in,
 }
+import ./helpers/boat_calls { add_boat, handover_of }
 
 // The club's members share all of its data, so this tests the roles: it tries each export,
 // including any that's added later, as everyone who should be refused it.

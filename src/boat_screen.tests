@@ -1,9 +1,9 @@
 import test_tabs { css }
 import server/scenarios { wait }
-import ./boats { details, registering, set_length, shown_boat }
 import ./main { play }
-import ./sample_club { boat_id, sample_club }
+import ./sample_club { sample_club }
 import ./helpers/account_calls { new_member, signed_in }
+import ./helpers/boat_calls { boat_id, details, registering, set_length, shown_boat }
 
 with scenarios, test_tabs
 

@@ -1,71 +1,11 @@
-import calls { ExportCall }
 import test_tabs { BrowserTab, css }
-import server/scenarios { TestClient, anonymous, kill, start }
-import ./classes { add_class, remove_class }
+import server/scenarios { anonymous, kill, start }
 import ./main { play }
-import ./state { general_id }
 import ./helpers/account_calls { invited, new_member, signed_in }
-
-pub fn details(name: Str, length: Int, weight: Int = 4_000, sail_area: Int = 6_000) -> Details {
-  Details { name, sail_number: "", measurements: Measurements { length, weight, sail_area } }
+import ./helpers/boat_calls {
+  add_boat, confirming, details, registering, remove_boat, set_length, set_weight, shown_boat,
 }
-
-pub fn registering(boat: Details, class_id: Str = general_id) -> ExportCall<Text> {
-  Server.boats.register(class_id, boat)
-}
-
-// Registers a boat, and has the measurer confirm her so that a ballot can open. Returns her id.
-pub fn add_confirmed(owner: TestClient, boat: Details) -> Text {
-  id = owner.send(registering(boat))
-  confirm_boat(id)
-  id
-}
-
-pub fn add_boat(owner: TestClient, name: Str, length: Int, weight: Int = 4_000) -> Text {
-  add_confirmed(owner, details(name, length, weight))
-}
-
-fn remeasure(member: TestClient, id: Str, change: fn(Measurements) -> Measurements) {
-  was = member.send(Server.boats.page(id)).boat.details
-  now = Details { ..was, measurements: change(was.measurements) }
-  _ = member.send(Server.boats.update(id, Edit.of(was, now)))
-}
-
-pub fn set_name(member: TestClient, id: Str, name: Str) {
-  was = shown_boat(member, id).details
-  _ = member.send(Server.boats.update(id, Edit.of(was, Details { ..was, name })))
-}
-
-pub fn set_length(member: TestClient, id: Str, length: Int) {
-  remeasure(member, id, was => Measurements { ..was, length })
-}
-
-pub fn set_weight(member: TestClient, id: Str, weight: Int) {
-  remeasure(member, id, was => Measurements { ..was, weight })
-}
-
-pub fn set_sail_area(member: TestClient, id: Str, sail_area: Int) {
-  remeasure(member, id, was => Measurements { ..was, sail_area })
-}
-
-// The call from a page that shows `boat`.
-pub fn confirming(boat: ListedBoat) -> ExportCall<()> {
-  figures = Figures { measurements: boat.details.measurements, measured_at: boat.measured_at }
-  Server.boats.confirm(boat.id, Seen.of(figures))
-}
-
-pub fn shown_boat(member: TestClient, id: Str) -> ListedBoat {
-  member.send(Server.boats.page(id)).boat
-}
-
-pub fn confirm_boat(id: Str) {
-  measurer = signed_in("measurer")
-  measurer.send(confirming(shown_boat(measurer, id)))
-}
-
-pub fn remove_boat(member: TestClient, id: Str) {
-  member.send(Server.boats.remove(id, Seen.of(member.send(Server.boats.page(id)).boat.details)))
-}
+import ./helpers/class_calls { add_class, remove_class }
 
 test "only her owner or the measurer corrects or removes a boat" with scenarios {
   play(() => {

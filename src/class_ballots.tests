@@ -2,12 +2,13 @@
 import test_tabs { css }
 import server/scenarios
 import ../share/limits { max_weight, min_weight }
-import ./classes { rename_class, rulebook_of }
-import ./ending { close_ballot, racing }
+import ./ending { close_ballot }
 import ./main { play }
 import ./propose_screen { charted }
 import ./sample_club { MixedClub, cast, open_ballot, two_classes }
 import ./voting { count_of }
+import ./helpers/boat_calls { racing }
+import ./helpers/class_calls { rename_class, rulebook_of }
 
 with scenarios, test_tabs
 

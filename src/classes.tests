@@ -1,37 +1,14 @@
-import server/scenarios { TestClient, kill, start }
+import server/scenarios { kill, start }
 import ../share/limits { max_length }
-import ./boats { add_boat, remove_boat }
 import ./ending
 import ./main { play }
 import ./sample_club { open_ballot }
 import ./state { general_id }
 import ./helpers/account_calls { invited, new_member, signed_in }
+import ./helpers/boat_calls { add_boat, remove_boat }
+import ./helpers/class_calls { add_class, class_names, remove_class, rename_class }
 
 with scenarios
-
-pub fn rulebook_of(member: TestClient, class_id: Str = general_id) -> Rulebook {
-  classes = member.send(Server.boats.fleet()).classes
-  copy (classes.first_where(class => class.id == class_id) else panic("no such class")).rulebook
-}
-
-pub fn class_names(member: TestClient) -> List<Text> {
-  member.send(Server.boats.fleet()).classes.map(class => class.name)
-}
-
-fn saved_name(id: Str) -> ClassName {
-  classes = signed_in("measurer").send(Server.classes.managed())
-  copy (classes.first_where(class => class.id == id) else panic("no such class")).saved_name
-}
-
-pub fn add_class(name: Str) -> Text { signed_in("measurer").send(Server.classes.add(name)) }
-
-pub fn rename_class(member: TestClient, id: Str, name: Str) {
-  _ = member.send(Server.classes.rename(id, Edit.of(saved_name(id), name)))
-}
-
-pub fn remove_class(member: TestClient, id: Str) {
-  member.send(Server.classes.remove(id, Seen.of(saved_name(id))))
-}
 
 test "only a measurer adds, renames or removes a class" {
   play(() => {

@@ -2,9 +2,9 @@
 import random
 import test_tabs { BoundingBox, BrowserTab, css, open_blank_tab }
 import server/scenarios
-import ./boats { details, registering }
 import ./main { play }
 import ./helpers/account_calls { new_member, sign_in_by_form }
+import ./helpers/boat_calls { details, registering }
 
 with scenarios, test_tabs
 

@@ -2,12 +2,12 @@ import calls { ExportCall }
 import server/scenarios { TestClient, kill, start }
 import ../share/limits { max_length, min_weight }
 import ./ballots
-import ./boats { add_boat, remove_boat, set_length }
-import ./classes { rulebook_of }
 import ./main { play }
 import ./proposing { proposal }
 import ./voting
 import ./helpers/account_calls { invited, new_member, signed_in }
+import ./helpers/boat_calls { add_boat, racing, remove_boat, set_length }
+import ./helpers/class_calls { rulebook_of }
 
 // The call from a page that shows ballot `number` as `viewer` would see it now.
 pub fn closing(viewer: TestClient, number: Int) -> ExportCall<()> {
@@ -22,17 +22,6 @@ pub fn closing(viewer: TestClient, number: Int) -> ExportCall<()> {
 pub fn close_ballot(number: Int) {
   measurer = signed_in("measurer")
   measurer.send(closing(measurer, number))
-}
-
-// The names of the boats that may race today.
-pub fn racing(member: TestClient) -> List<Text> {
-  register = member.send(Server.boats.fleet())
-  books = Map.of(register.classes, class => (class.id, class.rulebook))
-  register.boats
-    .filter(
-      boat => (books.get(boat.class_id) else never).may_race(boat.id, boat.details.measurements)
-    )
-    .map(boat => Text(boat.details.name))
 }
 
 test "only the measurer closes a ballot, and nothing changes it afterward" with scenarios {

@@ -1,11 +1,11 @@
 import test_tabs { BrowserTab, css }
 import server/scenarios
 import ../share/limits { Limit, min_weight }
-import ./boats { set_length }
 import ./ending { close_ballot }
 import ./main { play }
-import ./sample_club { boat_id, cast, open_ballot, sample_club, two_classes }
+import ./sample_club { cast, open_ballot, sample_club, two_classes }
 import ./helpers/account_calls { new_member }
+import ./helpers/boat_calls { boat_id, set_length }
 
 with scenarios, test_tabs
 

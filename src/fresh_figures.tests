@@ -2,12 +2,14 @@
 import test_tabs { css }
 import server/scenarios { TestClient, day, kill, minute, move_clock, start, wait }
 import ../share/limits { Limit, max_length, max_weight }
-import ./boats { confirm_boat, details, registering, set_length, set_name, set_weight }
-import ./classes { rulebook_of }
-import ./ending { close_ballot, racing }
+import ./ending { close_ballot }
 import ./main { play }
-import ./sample_club { boat_id, cast, open_ballot, three_owners }
+import ./sample_club { cast, open_ballot, three_owners }
 import ./voting { count_of }
+import ./helpers/boat_calls {
+  boat_id, confirm_boat, details, racing, registering, set_length, set_name, set_weight,
+}
+import ./helpers/class_calls { rulebook_of }
 
 with scenarios
 

@@ -1,29 +1,17 @@
-import calls { ExportCall }
-import server/scenarios { TestClient, checkpoint, day, minute, move_clock, wait }
+import server/scenarios { checkpoint, day, minute, move_clock, wait }
 import ../share/limits { max_length }
-import ./boats { ListedBoat, confirm_boat, remove_boat, set_length, set_weight, shown_boat }
+import ./boats { ListedBoat }
 import ./main { play }
 import ./people
-import ./sample_club { boat_id, four_members, open_ballot }
+import ./sample_club { four_members, open_ballot }
 import ./voting { count_of }
-import ./helpers/account_calls { add_outsiders, disable, id_of, invited, signed_in }
+import ./helpers/account_calls { add_outsiders, disable, id_of, invited }
+import ./helpers/boat_calls {
+  boat_id, confirm_boat, hand_to, handover_of, owner_of, remove_boat, set_length, set_weight,
+  shown_boat,
+}
 
 with scenarios
-
-// The call from a page that shows the boat as she is now.
-pub fn handover_of(boat_name: Str, buyer: Str) -> ExportCall<()> {
-  measurer = signed_in("measurer")
-  boat = shown_boat(measurer, boat_id(measurer, boat_name))
-  Server.handing_over.hand_over(boat.id, Seen.of(boat.owner_id), id_of(measurer, buyer))
-}
-
-pub fn hand_to(boat_name: Str, buyer: Str) {
-  signed_in("measurer").send(handover_of(boat_name, buyer))
-}
-
-pub fn owner_of(viewer: TestClient, boat_name: Str) -> Text {
-  shown_boat(viewer, boat_id(viewer, boat_name)).owner
-}
 
 test "a handover changes only whose she is, and sends no mail" {
   play(() => {

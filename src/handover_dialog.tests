@@ -2,11 +2,12 @@ import calls { Edit }
 import test_tabs { BrowserTab, css }
 import server/scenarios { TestClient, kill, start, wait }
 import ./account
-import ./boats { remove_boat, set_weight, shown_boat }
-import ./handing_over { hand_to, owner_of }
+import ./boats
+import ./handing_over
 import ./main { play }
-import ./sample_club { boat_id, four_members }
+import ./sample_club { four_members }
 import ./helpers/account_calls { add_outsiders, disable, invited, new_member }
+import ./helpers/boat_calls { boat_id, hand_to, owner_of, remove_boat, set_weight, shown_boat }
 
 with scenarios, test_tabs
 

@@ -2,13 +2,13 @@ import test_tabs { BrowserTab, css }
 import server/scenarios
 import ../share/limits { max_length, min_length, min_weight }
 import ./ballot_screen { club_with_open_ballot }
-import ./boats { add_boat }
-import ./classes { add_class }
 import ./ending { close_ballot }
 import ./main { play }
 import ./propose_screen { charted }
 import ./sample_club { cast, open_ballot, sample_club }
 import ./helpers/account_calls { new_member }
+import ./helpers/boat_calls { add_boat }
+import ./helpers/class_calls { add_class }
 
 with scenarios, test_tabs
 

@@ -3,10 +3,10 @@ import server/scenarios
 import ../share/limits { min_weight }
 import ./ballot_screen { club_with_open_ballot }
 import ./ballots
-import ./boats { add_boat, remove_boat, set_length }
-import ./ending { close_ballot, racing }
+import ./ending { close_ballot }
 import ./main { play }
-import ./sample_club { boat_id, cast, open_ballot, sample_club }
+import ./sample_club { cast, open_ballot, sample_club }
+import ./helpers/boat_calls { add_boat, boat_id, racing, remove_boat, set_length }
 
 with scenarios, test_tabs
 

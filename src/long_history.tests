@@ -3,15 +3,15 @@
 import test_tabs { css }
 import server/scenarios { TestClient }
 import ../share/limits { max_length, min_weight }
-import ./boats { details, registering, remove_boat, set_name, set_weight }
-import ./classes { add_class, remove_class }
 import ./ending { close_ballot }
-import ./handing_over { hand_to }
 import ./main { play_with_memory }
 import ./moved_boats { status_of }
-import ./moving { move_boats }
 import ./proposing { proposal }
 import ./sample_club { cast, open_ballot, three_owners }
+import ./helpers/boat_calls {
+  details, hand_to, move_boats, registering, remove_boat, set_name, set_weight,
+}
+import ./helpers/class_calls { add_class, remove_class }
 
 with scenarios, test_tabs
 

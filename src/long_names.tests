@@ -4,18 +4,17 @@ import test_tabs { css }
 import server/scenarios
 import ../share/limits { max_length, min_weight }
 import ./account
-import ./boats { Details, add_boat, details, registering }
+import ./boats { Details }
 import ./class_ballots { open_the_ballot }
-import ./classes { add_class, rename_class }
 import ./ending { close_ballot }
-import ./handing_over { hand_to }
 import ./handover_dialog { pick_buyer }
 import ./main { play }
 import ./move_dialog { start_moving }
-import ./moving { boats_in }
-import ./sample_club { boat_id, cast, four_members, open_ballot, sample_club, two_classes }
+import ./sample_club { cast, four_members, open_ballot, sample_club, two_classes }
 import ./state { general_id }
 import ./helpers/account_calls { new_member, signed_in }
+import ./helpers/boat_calls { add_boat, boat_id, boats_in, details, hand_to, registering }
+import ./helpers/class_calls { add_class, rename_class }
 
 with scenarios, test_tabs
 

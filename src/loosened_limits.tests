@@ -2,13 +2,12 @@
 import test_tabs { css }
 import server/scenarios
 import ../share/limits { Limit, max_length, min_weight }
-import ./boats { confirm_boat, set_length, set_name, set_weight }
-import ./classes { add_class }
 import ./ending { close_ballot }
 import ./main { play }
 import ./moved_boats { status_of }
-import ./moving { move_boats }
-import ./sample_club { Trio, boat_id, cast, open_ballot, three_owners }
+import ./sample_club { Trio, cast, open_ballot, three_owners }
+import ./helpers/boat_calls { boat_id, confirm_boat, move_boats, set_length, set_name, set_weight }
+import ./helpers/class_calls { add_class }
 
 with scenarios, test_tabs
 

@@ -2,12 +2,14 @@
 import test_tabs { css }
 import server/scenarios
 import ../share/limits { Limit, max_length, max_sail_area, min_weight }
-import ./boats { add_confirmed, details, remove_boat, set_length, set_sail_area }
-import ./classes { rulebook_of }
 import ./ending { close_ballot }
 import ./main { play }
-import ./sample_club { Trio, boat_id, cast, open_ballot }
+import ./sample_club { Trio, cast, open_ballot }
 import ./helpers/account_calls { new_member, signed_in }
+import ./helpers/boat_calls {
+  add_confirmed, boat_id, details, remove_boat, set_length, set_sail_area,
+}
+import ./helpers/class_calls { rulebook_of }
 
 with scenarios, test_tabs
 

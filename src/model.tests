@@ -7,16 +7,17 @@ import ../share/count { Choice, Count }
 import ../share/limits { Bound, Limit }
 import ../share/measurements { Measure, Measurements }
 import ./ballots
-import ./boats { Details, confirm_boat, registering, remove_boat, set_name }
-import ./classes { add_class, remove_class }
-import ./ending { close_ballot, racing }
-import ./handing_over { hand_to }
+import ./boats { Details }
+import ./ending { close_ballot }
 import ./main { play }
-import ./moving { move_boats }
 import ./sample_club { open_ballot }
 import ./state { general_id }
 import ./voting
 import ./helpers/account_calls { new_member, signed_in }
+import ./helpers/boat_calls {
+  confirm_boat, hand_to, move_boats, racing, registering, remove_boat, set_name,
+}
+import ./helpers/class_calls { add_class, remove_class }
 
 // ## The model
 

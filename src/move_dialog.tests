@@ -1,11 +1,10 @@
 import test_tabs { BrowserTab, css }
 import server/scenarios { wait }
-import ./boats { remove_boat, set_weight }
-import ./classes { remove_class }
 import ./main { play }
 import ./moved_boats { club_with_vintage }
-import ./moving { boats_in, move_boats }
-import ./sample_club { boat_id, sample_club, two_classes }
+import ./sample_club { sample_club, two_classes }
+import ./helpers/boat_calls { boat_id, boats_in, move_boats, remove_boat, set_weight }
+import ./helpers/class_calls { remove_class }
 
 with scenarios, test_tabs
 

@@ -2,13 +2,14 @@
 import test_tabs { css }
 import server/scenarios { TestClient }
 import ../share/limits { min_weight }
-import ./boats { details, registering, remove_boat, set_name, set_weight }
 import ./class_ballots { open_the_ballot }
-import ./classes { add_class }
 import ./ending { close_ballot }
 import ./main { play }
-import ./moving { move_boats }
-import ./sample_club { MixedClub, boat_id, cast, open_ballot, two_classes }
+import ./sample_club { MixedClub, cast, open_ballot, two_classes }
+import ./helpers/boat_calls {
+  boat_id, details, move_boats, registering, remove_boat, set_name, set_weight,
+}
+import ./helpers/class_calls { add_class }
 
 with scenarios, test_tabs
 

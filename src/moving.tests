@@ -1,43 +1,18 @@
-import calls { ExportCall }
-import server/scenarios { TestClient, day, minute, move_clock }
+import server/scenarios { day, minute, move_clock }
 import ../share/limits { min_weight }
-import ./boats { confirm_boat, remove_boat, set_weight, shown_boat }
+import ./boats
 import ./class_ballots { open_the_ballot }
-import ./classes { remove_class, rulebook_of }
 import ./ending { close_ballot }
 import ./main { play }
-import ./sample_club { boat_id, cast, open_ballot, two_classes }
+import ./sample_club { cast, open_ballot, two_classes }
 import ./voting { count_of }
-import ./helpers/account_calls { invited, signed_in }
+import ./helpers/account_calls { invited }
+import ./helpers/boat_calls {
+  boat_id, boats_in, confirm_boat, move_boats, move_of, remove_boat, set_weight, shown_boat,
+}
+import ./helpers/class_calls { remove_class }
 
 with scenarios
-
-// The call from a page that shows these boats as they are now.
-pub fn move_of(names: [Str], class_id: Str) -> ExportCall<()> {
-  measurer = signed_in("measurer")
-  book = rulebook_of(measurer, class_id)
-  chosen =
-    measurer.send(Server.boats.fleet()).boats.filter(boat => names.any(name => boat.name == name))
-  boats = Map.of(chosen, boat => {
-    (
-      boat.id,
-      Prospect {
-        moves: boat.moves,
-        standing: standing_of(book, boat.id, boat.details.measurements),
-      },
-    )
-  })
-
-  Server.moving.move(Seen.of(Move { class_id, boats }))
-}
-
-pub fn move_boats(names: [Str], class_id: Str) {
-  signed_in("measurer").send(move_of(names, class_id))
-}
-
-pub fn boats_in(member: TestClient, class_id: Str) -> List<Text> {
-  member.send(Server.boats.fleet()).boats.filter(it => it.class_id == class_id).map(it => it.name)
-}
 
 test "only a measurer moves a boat, and her figures, their date and their confirmation stay" {
   play(() => {

@@ -3,13 +3,16 @@
 import test_tabs { css }
 import server/scenarios { TestClient }
 import ../share/limits { Limit, max_length, max_sail_area, min_weight }
-import ./boats { add_boat, confirm_boat, set_length, set_sail_area, set_weight }
-import ./ending { close_ballot, racing }
+import ./boats
+import ./ending { close_ballot }
 import ./main { play }
 import ./propose_screen { charted }
 import ./sample_club { cast }
 import ./voting { count_of }
 import ./helpers/account_calls { new_member, signed_in }
+import ./helpers/boat_calls {
+  add_boat, confirm_boat, racing, set_length, set_sail_area, set_weight,
+}
 
 with scenarios, test_tabs
 

@@ -2,12 +2,12 @@ import test_tabs { BrowserTab, css }
 import server/scenarios
 import ../share/limits { Limit, max_length }
 import ./ballots
-import ./boats { add_boat, details, registering, remove_boat }
-import ./classes { add_class, remove_class }
 import ./main { play }
 import ./proposing { proposal }
-import ./sample_club { boat_id, open_ballot, sample_club, three_owners, two_classes }
+import ./sample_club { open_ballot, sample_club, three_owners, two_classes }
 import ./helpers/account_calls { new_member }
+import ./helpers/boat_calls { add_boat, boat_id, details, registering, remove_boat }
+import ./helpers/class_calls { add_class, remove_class }
 
 with scenarios, test_tabs
 

@@ -2,10 +2,10 @@ import calls { ExportCall }
 import tasks
 import server/scenarios
 import ../share/limits { max_length, min_length, min_weight }
-import ./boats { add_boat }
 import ./main { play }
 import ./state { general_id }
 import ./helpers/account_calls { new_member }
+import ./helpers/boat_calls { add_boat }
 
 // The call from a page that shows `excluded_ids` as the boats that would be out.
 pub fn proposal(

@@ -3,16 +3,16 @@ import tasks
 import test_tabs { css }
 import server/scenarios { TestClient, hour, kill, minute, move_clock, start }
 import ../share/limits { max_length, min_weight }
-import ./boats { details, registering, remove_boat, set_length }
-import ./classes { add_class }
+import ./boats
 import ./ending { close_ballot }
-import ./handing_over { hand_to }
 import ./main { play }
 import ./proposing { proposal }
-import ./sample_club { boat_id, open_ballot, three_owners }
+import ./sample_club { open_ballot, three_owners }
 import ./state { general_id }
 import ./voting { count_of }
 import ./helpers/account_calls { invited, new_member }
+import ./helpers/boat_calls { boat_id, details, hand_to, registering, remove_boat, set_length }
+import ./helpers/class_calls { add_class }
 
 with scenarios, test_tabs
 

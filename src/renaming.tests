@@ -3,12 +3,13 @@ import calls { Edit }
 import test_tabs { css }
 import server/scenarios { wait }
 import ../share/limits { max_length, max_weight }
-import ./boats {
-  Details, add_boat, details, remove_boat, set_length, set_name, set_weight, shown_boat,
-}
+import ./boats { Details }
 import ./ending { close_ballot }
 import ./main { play }
-import ./sample_club { boat_id, cast, open_ballot, three_owners }
+import ./sample_club { cast, open_ballot, three_owners }
+import ./helpers/boat_calls {
+  add_boat, boat_id, details, remove_boat, set_length, set_name, set_weight, shown_boat,
+}
 
 with scenarios
 

@@ -3,13 +3,14 @@ import server/scenarios { TestClient }
 import ../share/count { Choice }
 import ../share/limits { Limit, max_length }
 import ../share/measurements { Measurements }
-import ./boats { Details, add_confirmed, details, registering }
-import ./classes { add_class, remove_class, rulebook_of }
+import ./boats { Details }
 import ./ending { close_ballot }
 import ./proposing { proposal }
 import ./state { general_id }
 import ./voting
 import ./helpers/account_calls { new_member, signed_in }
+import ./helpers/boat_calls { add_confirmed, details, registering }
+import ./helpers/class_calls { add_class, remove_class, rulebook_of }
 
 pub data Club {
   ann: TestClient,
@@ -144,9 +145,4 @@ pub fn open_ballot(
 
 pub fn cast(number: Int, choice: Choice, voters: [TestClient]) {
   for voter in voters { voter.send(Server.voting.vote(number, choice)) }
-}
-
-pub fn boat_id(member: TestClient, name: Str) -> Text {
-  boats = member.send(Server.boats.fleet()).boats
-  copy (boats.first_where(boat => boat.details.name == name) else panic("no such boat")).id
 }

@@ -3,16 +3,16 @@ import test_tabs { css }
 import server/scenarios { TestClient, day, move_clock }
 import ../share/count { Choice }
 import ../share/limits { max_length }
-import ./boats { confirm_boat, remove_boat, set_length, set_name, shown_boat }
-import ./classes { add_class }
 import ./ending { close_ballot }
-import ./handing_over { hand_to }
 import ./main { play }
 import ./moved_boats { status_of }
-import ./moving { move_boats }
-import ./sample_club { Quartet, boat_id, cast, four_members, open_ballot }
+import ./sample_club { Quartet, cast, four_members, open_ballot }
 import ./state { general_id }
 import ./voting { count_of }
+import ./helpers/boat_calls {
+  boat_id, confirm_boat, hand_to, move_boats, remove_boat, set_length, set_name, shown_boat,
+}
+import ./helpers/class_calls { add_class }
 
 with scenarios, test_tabs
 

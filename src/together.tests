@@ -4,16 +4,19 @@ import tasks
 import server/scenarios { power_loss, start }
 import ../share/limits { max_length }
 import ./ballots
-import ./boats { add_boat, confirm_boat, confirming, details, registering, set_length, shown_boat }
-import ./classes { add_class, class_names, rulebook_of }
-import ./ending { close_ballot, closing, racing }
-import ./handing_over { handover_of, owner_of }
+import ./boats
+import ./classes
+import ./ending { close_ballot, closing }
 import ./main { play }
-import ./moving { boats_in, move_of }
 import ./people
 import ./proposing { proposal }
 import ./voting { count_of }
 import ./helpers/account_calls { invited, new_member, signed_in }
+import ./helpers/boat_calls {
+  add_boat, boats_in, confirm_boat, confirming, details, handover_of, move_of, owner_of, racing,
+  registering, set_length, shown_boat,
+}
+import ./helpers/class_calls { add_class, class_names, rulebook_of }
 
 with scenarios
 

@@ -4,15 +4,17 @@ import test_tabs { BrowserTab, css }
 import server/scenarios
 import ../share/limits { max_length, max_sail_area, max_weight }
 import ./account
-import ./boats { Details, add_boat, details, registering, set_name, set_weight }
-import ./classes { add_class, rename_class }
+import ./boats { Details }
 import ./ending { close_ballot }
-import ./handing_over { hand_to }
+import ./handing_over
 import ./main { play }
-import ./moving { move_boats }
-import ./sample_club { boat_id, cast, open_ballot, three_owners }
+import ./sample_club { cast, open_ballot, three_owners }
 import ./state { general_id }
 import ./helpers/account_calls { id_of }
+import ./helpers/boat_calls {
+  add_boat, boat_id, details, hand_to, move_boats, registering, set_name, set_weight,
+}
+import ./helpers/class_calls { add_class, rename_class }
 
 with scenarios, test_tabs
 

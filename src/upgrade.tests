@@ -2,14 +2,13 @@
 import test_tabs { css }
 import server/scenarios
 import ./boats
-import ./classes { add_class, rename_class }
 import ./ending { close_ballot }
-import ./handing_over { hand_to, owner_of }
 import ./main { play_on_saved_data }
 import ./moved_boats { status_of }
-import ./moving { move_boats }
 import ./state { general_id }
 import ./helpers/account_calls { signed_in }
+import ./helpers/boat_calls { hand_to, move_boats, owner_of }
+import ./helpers/class_calls { add_class, rename_class }
 
 with scenarios, test_tabs
 

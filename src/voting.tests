@@ -3,11 +3,11 @@ import server/scenarios { TestClient }
 import ../share/count { Count }
 import ../share/limits { max_length, min_weight }
 import ./ballots
-import ./boats { add_boat }
 import ./main { play }
 import ./people
 import ./proposing { proposal }
 import ./helpers/account_calls { joined, new_member, signed_in }
+import ./helpers/boat_calls { add_boat }
 
 pub fn count_of(member: TestClient, number: Int) -> Count {
   member.send(Server.ballots.page(number)).ballot.count
