@@ -6,17 +6,16 @@ import ../share/limits { max_length, min_weight }
 import ./account
 import ./boats
 import ./classes
-import ./ending { closing }
 import ./handing_over
 import ./main { play }
 import ./moving { Move }
 import ./people
-import ./proposing { proposal }
 import ./state { general_id }
 import ./voting
 import ./helpers/account_calls {
   accept, address_of, invite, invited, joined, new_member, signed_in,
 }
+import ./helpers/ballot_calls { closing, proposal }
 import ./helpers/boat_calls { add_boat, handover_of }
 
 // The club's members share all of its data, so this tests the roles: it tries each export,

@@ -4,11 +4,11 @@ import server/scenarios { becomes_true, wait }
 import ../share/limits { max_length }
 import ./account
 import ./ballots
-import ./ending { close_ballot }
 import ./main { play }
-import ./propose_screen { charted }
-import ./sample_club { Club, cast, open_ballot, sample_club }
+import ./sample_club { Club, sample_club }
+import ./helpers/ballot_calls { cast, close_ballot, open_ballot }
 import ./helpers/boat_calls { boat_id, racing, set_length }
+import ./helpers/screens { charted }
 
 with scenarios, test_tabs
 

@@ -2,13 +2,12 @@
 import test_tabs { css }
 import server/scenarios
 import ../share/limits { max_weight, min_weight }
-import ./ending { close_ballot }
 import ./main { play }
-import ./propose_screen { charted }
-import ./sample_club { MixedClub, cast, open_ballot, two_classes }
-import ./voting { count_of }
+import ./sample_club { MixedClub, two_classes }
+import ./helpers/ballot_calls { cast, close_ballot, count_of, open_ballot }
 import ./helpers/boat_calls { racing }
 import ./helpers/class_calls { rename_class, rulebook_of }
+import ./helpers/screens { charted }
 
 with scenarios, test_tabs
 

@@ -2,9 +2,9 @@ import server/scenarios { kill, start }
 import ../share/limits { max_length }
 import ./ending
 import ./main { play }
-import ./sample_club { open_ballot }
 import ./state { general_id }
 import ./helpers/account_calls { invited, new_member, signed_in }
+import ./helpers/ballot_calls { open_ballot }
 import ./helpers/boat_calls { add_boat, remove_boat }
 import ./helpers/class_calls { add_class, class_names, remove_class, rename_class }
 

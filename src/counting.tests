@@ -1,5 +1,5 @@
 import ../share/limits { max_length }
-import ./state { boat_of, proposal_of }
+import ./helpers/rows { boat_of, proposal_of }
 
 // Ann has three boats over 1,000 mm, Bo, Cy and Di have one each, and Ed's is exactly on it.
 fn sample_fleet() -> Fleet {
@@ -17,28 +17,28 @@ fn sample_fleet() -> Fleet {
 }
 
 fn votes(yes: [Str], no: [Str] = [], abstain: [Str] = []) -> Votes {
-  var cast = Votes()
-  for voter in yes { cast[voter] = :yes }
-  for voter in no { cast[voter] = :no }
-  for voter in abstain { cast[voter] = :abstain }
-  cast
+  var given = Votes()
+  for voter in yes { given[voter] = :yes }
+  for voter in no { given[voter] = :no }
+  for voter in abstain { given[voter] = :abstain }
+  given
 }
 
 // The rulebook after a club's first ballot, on a maximum length.
-fn first_ballot(length: Int, fleet: Fleet, cast: Votes) -> Rulebook {
+fn first_ballot(length: Int, fleet: Fleet, given: Votes) -> Rulebook {
   proposal = proposal_of(max_length(length), fleet)
-  enact(Rulebook {}, 1, proposal, count(Rulebook {}, proposal, cast))
+  enact(Rulebook {}, 1, proposal, count(Rulebook {}, proposal, given))
 }
 
 // The boats that may race after a ballot on a maximum length of 1,000 mm.
-fn racing_after(cast: Votes) -> List<Text> {
-  book = first_ballot(1_000, sample_fleet(), cast)
+fn racing_after(given: Votes) -> List<Text> {
+  book = first_ballot(1_000, sample_fleet(), given)
   sample_fleet().filter((id, boat) => book.may_race(id, boat.measurements)).keys()
 }
 
 test "each owner counts once, and only if one of their boats is newly excluded" {
-  cast = votes(yes: ["ann", "ed", "flo"], no: ["bo"], abstain: ["cy", "gus"])
-  expect count(Rulebook {}, proposal_of(max_length(1_000), sample_fleet()), cast)
+  given = votes(yes: ["ann", "ed", "flo"], no: ["bo"], abstain: ["cy", "gus"])
+  expect count(Rulebook {}, proposal_of(max_length(1_000), sample_fleet()), given)
     == Count { yes: 3, no: 1, abstentions: 2, boats: 6, owners: 4, owners_for: 1 }
 }
 
@@ -55,8 +55,8 @@ test "an owner who abstains or stays away hasn't voted yes" {
 }
 
 test "a tie changes nothing, and nor does a ballot with no votes" {
-  cast = each(votes(yes: []), votes(yes: ["bo", "cy", "di"], no: ["ann", "ed", "flo"]))
-  expect first_ballot(1_000, sample_fleet(), cast) == Rulebook {}
+  given = each(votes(yes: []), votes(yes: ["bo", "cy", "di"], no: ["ann", "ed", "flo"]))
+  expect first_ballot(1_000, sample_fleet(), given) == Rulebook {}
 }
 
 test "a limit can pass in a club with no boats" {

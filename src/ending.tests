@@ -1,28 +1,12 @@
-import calls { ExportCall }
-import server/scenarios { TestClient, kill, start }
+import server/scenarios { kill, start }
 import ../share/limits { max_length, min_weight }
 import ./ballots
 import ./main { play }
-import ./proposing { proposal }
 import ./voting
 import ./helpers/account_calls { invited, new_member, signed_in }
+import ./helpers/ballot_calls { close_ballot, closing, proposal }
 import ./helpers/boat_calls { add_boat, racing, remove_boat, set_length }
 import ./helpers/class_calls { rulebook_of }
-
-// The call from a page that shows ballot `number` as `viewer` would see it now.
-pub fn closing(viewer: TestClient, number: Int) -> ExportCall<()> {
-  ballot = viewer.send(Server.ballots.page(number)).ballot
-  Server.ending.close(Seen.of(Tally {
-    number,
-    count: ballot.count,
-    excluded_ids: ballot.excluded_ids,
-  }))
-}
-
-pub fn close_ballot(number: Int) {
-  measurer = signed_in("measurer")
-  measurer.send(closing(measurer, number))
-}
 
 test "only the measurer closes a ballot, and nothing changes it afterward" with scenarios {
   play(() => {

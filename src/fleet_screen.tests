@@ -1,10 +1,10 @@
 import test_tabs { BrowserTab, css }
 import server/scenarios
 import ../share/limits { Limit, min_weight }
-import ./ending { close_ballot }
 import ./main { play }
-import ./sample_club { cast, open_ballot, sample_club, two_classes }
+import ./sample_club { sample_club, two_classes }
 import ./helpers/account_calls { new_member }
+import ./helpers/ballot_calls { cast, close_ballot, open_ballot }
 import ./helpers/boat_calls { boat_id, set_length }
 
 with scenarios, test_tabs

@@ -2,10 +2,10 @@
 import test_tabs { css }
 import server/scenarios { TestClient, day, kill, minute, move_clock, start, wait }
 import ../share/limits { Limit, max_length, max_weight }
-import ./ending { close_ballot }
+import ./ending
 import ./main { play }
-import ./sample_club { cast, open_ballot, three_owners }
-import ./voting { count_of }
+import ./sample_club { three_owners }
+import ./helpers/ballot_calls { cast, close_ballot, count_of, open_ballot }
 import ./helpers/boat_calls {
   boat_id, confirm_boat, details, racing, registering, set_length, set_name, set_weight,
 }

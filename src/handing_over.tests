@@ -3,9 +3,9 @@ import ../share/limits { max_length }
 import ./boats { ListedBoat }
 import ./main { play }
 import ./people
-import ./sample_club { four_members, open_ballot }
-import ./voting { count_of }
+import ./sample_club { four_members }
 import ./helpers/account_calls { add_outsiders, disable, id_of, invited }
+import ./helpers/ballot_calls { count_of, open_ballot }
 import ./helpers/boat_calls {
   boat_id, confirm_boat, hand_to, handover_of, owner_of, remove_boat, set_length, set_weight,
   shown_boat,

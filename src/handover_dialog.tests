@@ -8,13 +8,9 @@ import ./main { play }
 import ./sample_club { four_members }
 import ./helpers/account_calls { add_outsiders, disable, invited, new_member }
 import ./helpers/boat_calls { boat_id, hand_to, owner_of, remove_boat, set_weight, shown_boat }
+import ./helpers/screens { pick_buyer }
 
 with scenarios, test_tabs
-
-pub fn pick_buyer(tab: BrowserTab, email: Str) {
-  tab.click("Hand over")
-  tab.click(css(".buyer", showing: email))
-}
 
 fn osprey_for(member: TestClient) -> BrowserTab {
   member.open_tab("/boats/{boat_id(member, "Osprey")}")

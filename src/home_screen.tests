@@ -2,13 +2,14 @@ import test_tabs { BrowserTab, css }
 import server/scenarios
 import ../share/limits { max_length, min_length, min_weight }
 import ./ballot_screen { club_with_open_ballot }
-import ./ending { close_ballot }
+import ./ending
 import ./main { play }
-import ./propose_screen { charted }
-import ./sample_club { cast, open_ballot, sample_club }
+import ./sample_club { sample_club }
 import ./helpers/account_calls { new_member }
+import ./helpers/ballot_calls { cast, close_ballot, open_ballot }
 import ./helpers/boat_calls { add_boat }
 import ./helpers/class_calls { add_class }
+import ./helpers/screens { charted }
 
 with scenarios, test_tabs
 

@@ -3,9 +3,9 @@ import server/scenarios
 import ../share/limits { min_weight }
 import ./ballot_screen { club_with_open_ballot }
 import ./ballots
-import ./ending { close_ballot }
 import ./main { play }
-import ./sample_club { cast, open_ballot, sample_club }
+import ./sample_club { sample_club }
+import ./helpers/ballot_calls { cast, close_ballot, open_ballot }
 import ./helpers/boat_calls { add_boat, boat_id, racing, remove_boat, set_length }
 
 with scenarios, test_tabs

@@ -3,15 +3,15 @@
 import test_tabs { css }
 import server/scenarios { TestClient }
 import ../share/limits { max_length, min_weight }
-import ./ending { close_ballot }
+import ./ending
 import ./main { play_with_memory }
-import ./moved_boats { status_of }
-import ./proposing { proposal }
-import ./sample_club { cast, open_ballot, three_owners }
+import ./sample_club { three_owners }
+import ./helpers/ballot_calls { cast, close_ballot, open_ballot, proposal }
 import ./helpers/boat_calls {
   details, hand_to, move_boats, registering, remove_boat, set_name, set_weight,
 }
 import ./helpers/class_calls { add_class, remove_class }
+import ./helpers/screens { status_of }
 
 with scenarios, test_tabs
 

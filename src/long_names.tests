@@ -6,15 +6,14 @@ import ../share/limits { max_length, min_weight }
 import ./account
 import ./boats { Details }
 import ./class_ballots { open_the_ballot }
-import ./ending { close_ballot }
-import ./handover_dialog { pick_buyer }
 import ./main { play }
-import ./move_dialog { start_moving }
-import ./sample_club { cast, four_members, open_ballot, sample_club, two_classes }
+import ./sample_club { four_members, sample_club, two_classes }
 import ./state { general_id }
 import ./helpers/account_calls { new_member, signed_in }
+import ./helpers/ballot_calls { cast, close_ballot, open_ballot }
 import ./helpers/boat_calls { add_boat, boat_id, boats_in, details, hand_to, registering }
 import ./helpers/class_calls { add_class, rename_class }
+import ./helpers/screens { pick_buyer, start_moving }
 
 with scenarios, test_tabs
 

@@ -2,12 +2,12 @@
 import test_tabs { css }
 import server/scenarios
 import ../share/limits { Limit, max_length, min_weight }
-import ./ending { close_ballot }
 import ./main { play }
-import ./moved_boats { status_of }
-import ./sample_club { Trio, cast, open_ballot, three_owners }
+import ./sample_club { Trio, three_owners }
+import ./helpers/ballot_calls { cast, close_ballot, open_ballot }
 import ./helpers/boat_calls { boat_id, confirm_boat, move_boats, set_length, set_name, set_weight }
 import ./helpers/class_calls { add_class }
+import ./helpers/screens { status_of }
 
 with scenarios, test_tabs
 

@@ -2,10 +2,10 @@
 import test_tabs { css }
 import server/scenarios
 import ../share/limits { Limit, max_length, max_sail_area, min_weight }
-import ./ending { close_ballot }
 import ./main { play }
-import ./sample_club { Trio, cast, open_ballot }
+import ./sample_club { Trio }
 import ./helpers/account_calls { new_member, signed_in }
+import ./helpers/ballot_calls { cast, close_ballot, open_ballot }
 import ./helpers/boat_calls {
   add_confirmed, boat_id, details, remove_boat, set_length, set_sail_area,
 }
@@ -15,7 +15,7 @@ with scenarios, test_tabs
 
 // A maximum length of 1,200 mm and a maximum sail area of 6,200 cm² are in force. Ann's Osprey is
 // exempt up to 6,400 cm², and Bo's Heron up to 7,000 cm². Cy's Wren needs no exemption.
-fn club_with_exemptions() -> Trio {
+fn club_with_sail_exemptions() -> Trio {
   (ann, bo, cy) = (new_member("Ann"), new_member("Bo"), new_member("Cy"))
   _ = add_confirmed(ann, details("Osprey", 1_100, sail_area: 6_400))
   _ = add_confirmed(bo, details("Heron", 1_100, sail_area: 7_000))
@@ -31,7 +31,7 @@ fn club_with_exemptions() -> Trio {
 
 test "the owners of boats that aren't on a ballot are told that it would end their exemptions" {
   play(() => {
-    club = club_with_exemptions()
+    club = club_with_sail_exemptions()
     set_sail_area(club.ann, boat_id(club.ann, "Osprey"), 6_000)
     set_length(club.bo, boat_id(club.bo, "Heron"), 1_250)
     scenarios.move_clock(scenarios.day * 7)  // Heron could join the ballot, so it has to wait.
@@ -56,7 +56,7 @@ test "the owners of boats that aren't on a ballot are told that it would end the
 test "a boat is named and her owner warned just when the ballot then takes her exemption" {
   set_time_limit(3m)
   play(() => {
-    club = club_with_exemptions()
+    club = club_with_sail_exemptions()
     heron = boat_id(club.bo, "Heron")
     set_sail_area(club.measurer, heron, each(6_000, 7_000, 7_001))
     set_length(club.measurer, heron, each(1_100, 1_250))
@@ -81,7 +81,7 @@ test "a boat is named and her owner warned just when the ballot then takes her e
 
 test "a boat is only named while she's registered and off the ballot, and while it's open" {
   play(() => {
-    club = club_with_exemptions()
+    club = club_with_sail_exemptions()
     osprey = boat_id(club.ann, "Osprey")
     set_sail_area(club.ann, osprey, 6_000)
     set_length(club.measurer, boat_id(club.bo, "Heron"), 1_250)

@@ -8,12 +8,11 @@ import ../share/limits { Bound, Limit }
 import ../share/measurements { Measure, Measurements }
 import ./ballots
 import ./boats { Details }
-import ./ending { close_ballot }
 import ./main { play }
-import ./sample_club { open_ballot }
 import ./state { general_id }
 import ./voting
 import ./helpers/account_calls { new_member, signed_in }
+import ./helpers/ballot_calls { close_ballot, open_ballot }
 import ./helpers/boat_calls {
   confirm_boat, hand_to, move_boats, racing, registering, remove_boat, set_name,
 }

@@ -5,13 +5,9 @@ import ./moved_boats { club_with_vintage }
 import ./sample_club { sample_club, two_classes }
 import ./helpers/boat_calls { boat_id, boats_in, move_boats, remove_boat, set_weight }
 import ./helpers/class_calls { remove_class }
+import ./helpers/screens { start_moving }
 
 with scenarios, test_tabs
-
-pub fn start_moving(tab: BrowserTab, names: [Str]) {
-  for name in names { tab.click("Select {name}") }
-  tab.click("Move selected boats")
-}
 
 fn prospects(tab: BrowserTab) -> List<Text> { tab.texts(css(".prospects li")) }
 

@@ -1,22 +1,18 @@
 // What a move means for a boat's exemptions, and for the ballots that are open.
 import test_tabs { css }
-import server/scenarios { TestClient }
+import server/scenarios
 import ../share/limits { min_weight }
 import ./class_ballots { open_the_ballot }
-import ./ending { close_ballot }
 import ./main { play }
-import ./sample_club { MixedClub, cast, open_ballot, two_classes }
+import ./sample_club { MixedClub, two_classes }
+import ./helpers/ballot_calls { cast, close_ballot, open_ballot }
 import ./helpers/boat_calls {
   boat_id, details, move_boats, registering, remove_boat, set_name, set_weight,
 }
 import ./helpers/class_calls { add_class }
+import ./helpers/screens { status_of }
 
 with scenarios, test_tabs
-
-// What a boat's page says of her: how she stands, and then each exemption that's not in use.
-pub fn status_of(member: TestClient, name: Str) -> List<Text> {
-  member.open_tab("/boats/{boat_id(member, name)}").texts(css("section > header .badge, .idle li"))
-}
 
 // Ballot 1 has exempted Osprey and Tern from One Metre's minimum weight of 4,000 g, and ballot 2
 // has given Vintage the same limit.

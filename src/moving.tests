@@ -2,11 +2,11 @@ import server/scenarios { day, minute, move_clock }
 import ../share/limits { min_weight }
 import ./boats
 import ./class_ballots { open_the_ballot }
-import ./ending { close_ballot }
+import ./ending
 import ./main { play }
-import ./sample_club { cast, open_ballot, two_classes }
-import ./voting { count_of }
+import ./sample_club { two_classes }
 import ./helpers/account_calls { invited }
+import ./helpers/ballot_calls { cast, close_ballot, count_of, open_ballot }
 import ./helpers/boat_calls {
   boat_id, boats_in, confirm_boat, move_boats, move_of, remove_boat, set_weight, shown_boat,
 }

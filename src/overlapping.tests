@@ -4,22 +4,20 @@ import test_tabs { css }
 import server/scenarios { TestClient }
 import ../share/limits { Limit, max_length, max_sail_area, min_weight }
 import ./boats
-import ./ending { close_ballot }
 import ./main { play }
-import ./propose_screen { charted }
-import ./sample_club { cast }
-import ./voting { count_of }
 import ./helpers/account_calls { new_member, signed_in }
+import ./helpers/ballot_calls { cast, close_ballot, count_of, open_ballot }
 import ./helpers/boat_calls {
   add_boat, confirm_boat, racing, set_length, set_sail_area, set_weight,
 }
+import ./helpers/screens { charted }
 
 with scenarios, test_tabs
 
 // The measurer confirms every edit first, so none of these ballots has to wait for fresh figures.
-fn open_ballot(member: TestClient, limit: Limit) -> Int {
+fn confirm_and_open(member: TestClient, limit: Limit) -> Int {
   for boat in member.send(Server.boats.fleet()).boats { confirm_boat(boat.id) }
-  sample_club.open_ballot(member, limit)
+  open_ballot(member, limit)
 }
 
 fn close_both(first: Int) {
@@ -31,9 +29,9 @@ test "a boat that's ballasted for one ballot keeps her exemption on another" {
   play(() => {
     (ann, bo) = (new_member("ann"), new_member("bo"))
     osprey = add_boat(ann, "Osprey", 1_050, weight: 3_000)
-    cast(open_ballot(bo, max_length(1_000)), :yes, [copy bo])
+    cast(confirm_and_open(bo, max_length(1_000)), :yes, [copy bo])
     set_weight(ann, osprey, each(3_200, 4_000))
-    cast(open_ballot(bo, min_weight(3_500)), :yes, [copy bo])
+    cast(confirm_and_open(bo, min_weight(3_500)), :yes, [copy bo])
     close_both(first: each(1, 2))
     expect racing(ann) == ["Osprey"]
     expect count_of(ann, 1).outcome() is :boats_exempt
@@ -45,11 +43,11 @@ test "an edit that sways a second ballot wins no exemption on the first" {
     (ann, bo, cy) = (new_member("ann"), new_member("bo"), new_member("cy"))
     osprey = add_boat(ann, "Osprey", 1_050)
     _ = (add_boat(bo, "Tern", 1_050, weight: 3_000), add_boat(cy, "Curlew", 1_050, weight: 3_000))
-    cast(open_ballot(bo, max_length(1_000)), :yes, [copy bo, copy cy])
+    cast(confirm_and_open(bo, max_length(1_000)), :yes, [copy bo, copy cy])
 
     // Ann is outvoted. By lightening Osprey she joins Bo in a majority that puts the others out.
     set_weight(ann, osprey, 3_000)
-    cast(open_ballot(ann, min_weight(3_500)), :yes, [copy ann, copy bo])
+    cast(confirm_and_open(ann, min_weight(3_500)), :yes, [copy ann, copy bo])
     set_weight(ann, osprey, 4_000)
     close_both(first: each(1, 2))
     expect racing(ann).is_empty()
@@ -61,9 +59,9 @@ test "a figure that only the second ballot froze wins no exemption from the firs
   play(() => {
     (ann, bo) = (new_member("ann"), new_member("bo"))
     osprey = add_boat(ann, "Osprey", 990, weight: 3_000)
-    cast(open_ballot(bo, max_length(1_000)), :yes, [copy bo])
+    cast(confirm_and_open(bo, max_length(1_000)), :yes, [copy bo])
     set_length(ann, osprey, 1_050)
-    cast(open_ballot(bo, min_weight(3_500)), :yes, [copy bo])
+    cast(confirm_and_open(bo, min_weight(3_500)), :yes, [copy bo])
     close_both(first: each(1, 2))
     expect racing(ann).is_empty()
 
@@ -77,8 +75,8 @@ test "a boat that another ballot has put out is still listed and charted, and ca
   play(() => {
     (ann, bo) = (new_member("ann"), new_member("bo"))
     osprey = add_boat(ann, "Osprey", 1_050, weight: 3_000)
-    cast(open_ballot(bo, max_length(1_000)), :yes, [copy bo])
-    cast(open_ballot(bo, min_weight(3_500)), :yes, [copy ann])
+    cast(confirm_and_open(bo, max_length(1_000)), :yes, [copy bo])
+    cast(confirm_and_open(bo, min_weight(3_500)), :yes, [copy ann])
     close_ballot(2)
 
     tab = signed_in("measurer").open_tab("/")
@@ -101,7 +99,7 @@ test "a boat that another ballot has put out is still listed and charted, and ca
 
 // Opens a ballot on `limit`, and closes it with a yes from each of `voters`.
 fn pass(limit: Limit, voters: [TestClient]) {
-  number = open_ballot(voters[0], limit)
+  number = confirm_and_open(voters[0], limit)
   cast(number, :yes, voters)
   close_ballot(number)
 }
@@ -113,7 +111,7 @@ test "an outvoted owner wins no exemption by an edit, if her opponents' boats we
     osprey = add_boat(ann, "Osprey", 1_050)
     set_sail_area(ann, osprey, 5_000)
     _ = (add_boat(bo, "Tern", 1_050, weight: 3_000), add_boat(cy, "Curlew", 1_050, weight: 3_000))
-    on_length = open_ballot(bo, max_length(1_000))
+    on_length = confirm_and_open(bo, max_length(1_000))
     cast(on_length, :yes, [copy bo, copy cy])
     pass(min_weight(3_000), [copy bo])
 
@@ -132,7 +130,7 @@ test "a boat that was let back in keeps her exemption if her sail is cut for ano
     (ann, bo) = (new_member("ann"), new_member("bo"))
     pass(min_weight(3_500), [copy bo])
     osprey = add_boat(ann, "Osprey", 1_050, weight: 3_000)
-    on_length = open_ballot(bo, max_length(1_000))
+    on_length = confirm_and_open(bo, max_length(1_000))
     cast(on_length, :yes, [copy bo])
     pass(min_weight(3_000), [copy bo])
     set_sail_area(ann, osprey, each(6_000, 5_000))
@@ -147,7 +145,7 @@ test "an edit doesn't decide whether a boat joins a ballot when she's let back i
     (ann, bo) = (new_member("ann"), new_member("bo"))
     pass(min_weight(3_500), [copy bo])
     osprey = add_boat(ann, "Osprey", 1_050, weight: 3_000)
-    on_length = open_ballot(bo, max_length(1_000))
+    on_length = confirm_and_open(bo, max_length(1_000))
 
     // With ballast she may race, and so is exempted from the limit on sail.
     set_weight(ann, osprey, each(4_000, 3_000))

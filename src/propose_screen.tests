@@ -3,16 +3,15 @@ import server/scenarios
 import ../share/limits { Limit, max_length }
 import ./ballots
 import ./main { play }
-import ./proposing { proposal }
-import ./sample_club { open_ballot, sample_club, three_owners, two_classes }
+import ./proposing
+import ./sample_club { sample_club, three_owners, two_classes }
 import ./helpers/account_calls { new_member }
+import ./helpers/ballot_calls { open_ballot, proposal }
 import ./helpers/boat_calls { add_boat, boat_id, details, registering, remove_boat }
 import ./helpers/class_calls { add_class, remove_class }
+import ./helpers/screens { charted }
 
 with scenarios, test_tabs
-
-// The names of the boats that the chart draws in this way, from left to right.
-pub fn charted(tab: BrowserTab, effect: Str) -> List<Text> { tab.texts(css(".marker.{effect}")) }
 
 fn style_of(tab: BrowserTab, target: Str) -> Text { tab.attribute(target, "style") else "" }
 

@@ -1,24 +1,10 @@
-import calls { ExportCall }
 import tasks
 import server/scenarios
 import ../share/limits { max_length, min_length, min_weight }
 import ./main { play }
-import ./state { general_id }
 import ./helpers/account_calls { new_member }
+import ./helpers/ballot_calls { proposal }
 import ./helpers/boat_calls { add_boat }
-
-// The call from a page that shows `excluded_ids` as the boats that would be out.
-pub fn proposal(
-  limit: Limit,
-  excluded_ids: List<Text> = [],
-  reason: Str = "",
-  class_id: Str = general_id,
-) -> ExportCall<Int> {
-  Server.proposing.propose(
-    Seen.of(Preview { class_id, limit, excluded_ids: Set.of(excluded_ids) }),
-    reason,
-  )
-}
 
 test "a proposal is refused if it would exclude a boat that its proposer wasn't shown"
     with scenarios {

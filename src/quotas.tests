@@ -4,13 +4,13 @@ import test_tabs { css }
 import server/scenarios { TestClient, hour, kill, minute, move_clock, start }
 import ../share/limits { max_length, min_weight }
 import ./boats
-import ./ending { close_ballot }
+import ./ending
 import ./main { play }
-import ./proposing { proposal }
-import ./sample_club { open_ballot, three_owners }
+import ./sample_club { three_owners }
 import ./state { general_id }
-import ./voting { count_of }
+import ./voting
 import ./helpers/account_calls { invited, new_member }
+import ./helpers/ballot_calls { close_ballot, count_of, open_ballot, proposal }
 import ./helpers/boat_calls { boat_id, details, hand_to, registering, remove_boat, set_length }
 import ./helpers/class_calls { add_class }
 

@@ -4,9 +4,10 @@ import test_tabs { css }
 import server/scenarios { wait }
 import ../share/limits { max_length, max_weight }
 import ./boats { Details }
-import ./ending { close_ballot }
+import ./ending
 import ./main { play }
-import ./sample_club { cast, open_ballot, three_owners }
+import ./sample_club { three_owners }
+import ./helpers/ballot_calls { cast, close_ballot, open_ballot }
 import ./helpers/boat_calls {
   add_boat, boat_id, details, remove_boat, set_length, set_name, set_weight, shown_boat,
 }

@@ -1,16 +1,13 @@
 // A club with some history, for the tests of the screens.
 import server/scenarios { TestClient }
-import ../share/count { Choice }
 import ../share/limits { Limit, max_length }
 import ../share/measurements { Measurements }
 import ./boats { Details }
-import ./ending { close_ballot }
-import ./proposing { proposal }
 import ./state { general_id }
-import ./voting
 import ./helpers/account_calls { new_member, signed_in }
+import ./helpers/ballot_calls { cast, close_ballot, open_ballot }
 import ./helpers/boat_calls { add_confirmed, details, registering }
-import ./helpers/class_calls { add_class, remove_class, rulebook_of }
+import ./helpers/class_calls { add_class, remove_class }
 
 pub data Club {
   ann: TestClient,
@@ -126,23 +123,4 @@ pub fn two_classes() -> MixedClub {
 fn add(owner: TestClient, name: Str, sail_number: Str, length: Int, weight: Int, sail_area: Int) {
   measurements = Measurements { length, weight, sail_area }
   _ = add_confirmed(owner, Details { name, sail_number, measurements })
-}
-
-// Proposes a limit as a page that's up to date would, and returns the ballot's number.
-pub fn open_ballot(
-  member: TestClient,
-  limit: Limit,
-  reason: Str = "",
-  class_id: Str = general_id,
-) -> Int {
-  book = rulebook_of(member, class_id)
-  excluded = member.send(Server.boats.fleet()).boats.filter(boat => {
-    boat.class_id == class_id and book.newly_excludes(limit, boat.id, boat.details.measurements)
-  })
-
-  member.send(proposal(limit, excluded.map(boat => boat.id), reason, class_id))
-}
-
-pub fn cast(number: Int, choice: Choice, voters: [TestClient]) {
-  for voter in voters { voter.send(Server.voting.vote(number, choice)) }
 }

@@ -3,21 +3,20 @@ import test_tabs { css }
 import server/scenarios { TestClient, day, move_clock }
 import ../share/count { Choice }
 import ../share/limits { max_length }
-import ./ending { close_ballot }
 import ./main { play }
-import ./moved_boats { status_of }
-import ./sample_club { Quartet, cast, four_members, open_ballot }
+import ./sample_club { Quartet, four_members }
 import ./state { general_id }
-import ./voting { count_of }
+import ./helpers/ballot_calls { cast, close_ballot, count_of, open_ballot }
 import ./helpers/boat_calls {
   boat_id, confirm_boat, hand_to, move_boats, remove_boat, set_length, set_name, shown_boat,
 }
 import ./helpers/class_calls { add_class }
+import ./helpers/screens { status_of }
 
 with scenarios, test_tabs
 
 // Ballot 1 exempted Osprey, Kittiwake and Tern from a maximum length of 1,000 mm a week ago.
-fn club_with_exemptions() -> Quartet {
+fn club_with_length_exemptions() -> Quartet {
   club = four_members()
   cast(open_ballot(club.cy, max_length(1_000)), :yes, [copy club.cy])
   close_ballot(1)
@@ -40,7 +39,7 @@ fn standings(member: TestClient) -> List<Text> {
 
 test "a boat that's handed over keeps her exemption, her confirmation and her locked name" {
   play(() => {
-    club = club_with_exemptions()
+    club = club_with_length_exemptions()
     osprey = boat_id(club.ann, "Osprey")
     confirm_boat(osprey)
     hand_to("Osprey", "Di")
@@ -57,7 +56,7 @@ test "a boat that's handed over keeps her exemption, her confirmation and her lo
 
 test "she keeps an exemption that's not in use, and her buyer is warned if it would end" {
   play(() => {
-    club = club_with_exemptions()
+    club = club_with_length_exemptions()
     move_boats(["Osprey"], add_class("Dragon"))
     _ = open_ballot(club.cy, max_length(990))
     hand_to("Osprey", "Di")

@@ -5,43 +5,19 @@ import sim
 import system { FakeDisk }
 import ../share/limits { max_length, min_length, min_weight }
 import ../share/rulebook { Exemption, Rule }
-
-pub fn boat_of(owner_id: Str, length: Int = 1_000) -> Boat {
-  Boat {
-    owner_id,
-    name: "Osprey",
-    sail_number: "",
-    measurements: Measurements { length, weight: 4_000, sail_area: 6_000 },
-    measured_at: Moment.epoch(),
-    measured_by_id: owner_id,
-  }
-}
-
-// Bo's proposal, as it's saved if `book` is in force.
-pub fn proposal_of(limit: Limit, fleet: Map<Text, Boat>, book: Rulebook = Rulebook {}) -> Proposal {
-  listed_ids = counting.excluded_ids(book, limit, fleet)
-  Proposal {
-    proposer_id: "bo",
-    limit,
-    reason: "",
-    opened_at: Moment.epoch(),
-    fleet,
-    listed_ids,
-    rulebook: book,
-  }
-}
+import ./helpers/rows { boat_of, proposal_of }
 
 fn ballot_on(fleet: Map<Text, Boat>, limit: Limit = min_weight(4_500)) -> Ballot {
   Ballot { proposal: proposal_of(limit, fleet), status: :open }
 }
 
 // Ann has one boat, which open ballot 1 would exclude. Bo has voted for it. Ballot 3 has ended.
-fn sample_club() -> State {
+fn sample_state() -> State {
   var club = State {}
   club.boats.insert("osprey", confirmed_by("flo", boat_of("ann")))
   club.ballots.insert(1, ballot_on(club.fleet(), max_length(990)))
   club.ballots.insert(3, Ballot { ..ballot_on(club.fleet()), status: :withdrawn })
-  cast(edit club, 1, "bo")
+  put_vote(edit club, 1, "bo")
   club
 }
 
@@ -50,7 +26,7 @@ fn sample_club() -> State {
 fn broken_by(
   user_id: Str,
   role: Role = :member,
-  before: State = sample_club(),
+  before: State = sample_state(),
   make_edit: fn(edit State),
 ) -> Text? {
   var tx = saved_state.fake_tx(user_id, Moment.epoch(), role.rank)
@@ -64,7 +40,7 @@ fn broken_within(edit tx: saved_state.Tx, before: State, make_edit: fn(edit Stat
   tx.broken_rule.map(broken => Text(broken.text()))
 }
 
-fn cast(edit club: State, number: Int, voter_id: Str, choice: Choice = :yes) {
+fn put_vote(edit club: State, number: Int, voter_id: Str, choice: Choice = :yes) {
   club.votes.put((number, voter_id), Private(voter_id, choice))
 }
 
@@ -94,7 +70,7 @@ test "a new boat belongs to whoever registered her" {
 
 test "only a measurer registers more than 100 boats" {
   (owned, role) = (each(99, 100), each(Role.member, :secretary, :measurer))
-  var before = sample_club()
+  var before = sample_state()
   for i in 0..owned { before.boats.put("{i}", boat_of("bo")) }
   expect broken_by("bo", role, before: before, club => club.boats.put("tern", boat_of("bo")))
     == if owned == 100 and role is not :measurer {
@@ -197,7 +173,7 @@ test "an owner renames any other boat" {
 
 test "a new boat never takes a removed boat's id" {
   rule = "a new boat never takes an id that a ballot or an exemption has"
-  var on_a_ballot = sample_club()
+  var on_a_ballot = sample_state()
   on_a_ballot.boats.remove("osprey")
   before = each(on_a_ballot, State { classes: only_general(exempting_osprey(1_000)) })
   expect broken_by("ann", before: before, club => club.boats.put("osprey", boat_of("ann"))) == rule
@@ -208,7 +184,7 @@ test "only a member changes anything in the club" {
   rule = "only a member changes anything in the club"
   expect broken_by("bo", :waiting, club => club.boats.put("tern", boat_of("bo"))) == rule
   expect broken_by("ann", :waiting, club => club.boats.remove("osprey")) == rule
-  expect broken_by("ann", :waiting, club => cast(edit club, 1, "ann")) == rule
+  expect broken_by("ann", :waiting, club => put_vote(edit club, 1, "ann")) == rule
   expect broken_by("bo", :waiting, club => club.ballots.put(2, ballot_on(club.fleet()))) == rule
 }
 
@@ -266,7 +242,7 @@ test "only a measurer opens more than 50 ballots in 24 hours" {
 }
 
 test "a ballot can't begin as one that has ended" {
-  ended = Ballot { ..ballot_on(sample_club().fleet()), status: :withdrawn }
+  ended = Ballot { ..ballot_on(sample_state().fleet()), status: :withdrawn }
   expect broken_by("bo", club => club.ballots.put(2, ended))
     == "a ballot opens on the fleet as it is"
 }
@@ -304,9 +280,9 @@ test "a ballot's limit and measurements never change" {
 
 test "each member casts one vote, and only their own" {
   rule = "each member casts one vote, and only their own"
-  expect broken_by("ann", club => cast(edit club, 1, "ann")) is none
-  expect broken_by("bo", club => cast(edit club, 1, "bo", :no)) is none
-  expect broken_by("bo", :measurer, club => cast(edit club, 1, "ann")) == rule
+  expect broken_by("ann", club => put_vote(edit club, 1, "ann")) is none
+  expect broken_by("bo", club => put_vote(edit club, 1, "bo", :no)) is none
+  expect broken_by("bo", :measurer, club => put_vote(edit club, 1, "ann")) == rule
   expect broken_by("ann", :measurer, club => club.votes.remove((1, "bo"))) == rule
   expect broken_by("bo", club => club.votes.put((1, "bo again"), Private("bo", Choice.yes))) == rule
   expect broken_by("bo", club => club.votes.put((1, "bo"), Private("ann", Choice.yes))) == rule
@@ -314,7 +290,7 @@ test "each member casts one vote, and only their own" {
 
 test "votes only change while their ballot is open" {
   rule = "votes only change while their ballot is open"
-  expect broken_by("ann", club => cast(edit club, each(2, 3), "ann")) == rule
+  expect broken_by("ann", club => put_vote(edit club, each(2, 3), "ann")) == rule
 }
 
 // Closes ballot 1 as it should be. It passes by Bo's vote, so Ann's boat is exempt.
@@ -349,8 +325,8 @@ test "only its proposer withdraws a ballot, and only until someone else has vote
   expect broken_by("bo", withdraw_first) is none
   expect broken_by("cy", :measurer, withdraw_first) == rule
 
-  var contested = sample_club()
-  cast(edit contested, 1, "ann", :no)
+  var contested = sample_state()
+  put_vote(edit contested, 1, "ann", :no)
   expect broken_by("bo", before: contested, withdraw_first) == rule
 }
 
@@ -368,8 +344,8 @@ test "a ballot's result is what its votes say" {
     })
   }) == rule
 
-  var tied = sample_club()
-  cast(edit tied, 1, "ann", :no)
+  var tied = sample_state()
+  put_vote(edit tied, 1, "ann", :no)
   expect broken_by("cy", :measurer, before: tied, club => {
     close_first(edit club, "cy")
     set_rulebook(edit club, each(Rulebook {}, exempting_osprey(1_000)))
@@ -390,7 +366,7 @@ test "one ballot at most is open on a measurement" {
 
 // A club that was saved with these limits in force, as an earlier release might have left it.
 fn club_with(limits: [Limit]) -> State {
-  var club = sample_club()
+  var club = sample_state()
   rules = limits.map(limit => Rule { limit, ballot: 3, exemptions: Map() })
   set_rulebook(edit club, Rulebook { rules })
   club
@@ -423,7 +399,7 @@ fn put_class(edit club: State, id: Str, name: Str) { club.classes.by_id[id] = Bo
 
 fn drop_class(edit club: State, id: Str) { _ = club.classes.by_id.swap_remove(id) }
 
-fn with_dragon(take club: State = sample_club()) -> State {
+fn with_dragon(take club: State = sample_state()) -> State {
   put_class(edit club, "dragon", "Dragon")
   club
 }
@@ -474,7 +450,7 @@ test "a ballot opens on the boats of its own class, beside another class's on th
   var ballot = dragon_ballot(max_length(1_000))
   expect broken_by("bo", before: with_dragon(), club => club.ballots.put(2, ballot)) is none
 
-  ballot.proposal.fleet = sample_club().fleet()
+  ballot.proposal.fleet = sample_state().fleet()
   expect broken_by("bo", before: with_dragon(), club => club.ballots.put(2, ballot))
     == "a ballot opens on the fleet as it is"
 }
@@ -526,7 +502,7 @@ test "a move changes no exemption, and no ballot" {
 
   expect broken_by("cy", :measurer, before: with_dragon(), club => {
     move_osprey(edit club)
-    if each(true, false) { close_first(edit club, "cy") } else { cast(edit club, 1, "cy") }
+    if each(true, false) { close_first(edit club, "cy") } else { put_vote(edit club, 1, "cy") }
   }) == "no change touches both a boat and a ballot"
 }
 

@@ -6,12 +6,11 @@ import ../share/limits { max_length }
 import ./ballots
 import ./boats
 import ./classes
-import ./ending { close_ballot, closing }
 import ./main { play }
 import ./people
-import ./proposing { proposal }
-import ./voting { count_of }
+import ./voting
 import ./helpers/account_calls { invited, new_member, signed_in }
+import ./helpers/ballot_calls { close_ballot, closing, count_of, proposal }
 import ./helpers/boat_calls {
   add_boat, boats_in, confirm_boat, confirming, details, handover_of, move_of, owner_of, racing,
   registering, set_length, shown_boat,

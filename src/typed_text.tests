@@ -5,12 +5,12 @@ import server/scenarios
 import ../share/limits { max_length, max_sail_area, max_weight }
 import ./account
 import ./boats { Details }
-import ./ending { close_ballot }
 import ./handing_over
 import ./main { play }
-import ./sample_club { cast, open_ballot, three_owners }
+import ./sample_club { three_owners }
 import ./state { general_id }
 import ./helpers/account_calls { id_of }
+import ./helpers/ballot_calls { cast, close_ballot, open_ballot }
 import ./helpers/boat_calls {
   add_boat, boat_id, details, hand_to, move_boats, registering, set_name, set_weight,
 }

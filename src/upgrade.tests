@@ -2,13 +2,13 @@
 import test_tabs { css }
 import server/scenarios
 import ./boats
-import ./ending { close_ballot }
 import ./main { play_on_saved_data }
-import ./moved_boats { status_of }
 import ./state { general_id }
 import ./helpers/account_calls { signed_in }
+import ./helpers/ballot_calls { close_ballot }
 import ./helpers/boat_calls { hand_to, move_boats, owner_of }
 import ./helpers/class_calls { add_class, rename_class }
+import ./helpers/screens { status_of }
 
 with scenarios, test_tabs
 

@@ -1,17 +1,13 @@
 import tasks
-import server/scenarios { TestClient }
+import server/scenarios
 import ../share/count { Count }
 import ../share/limits { max_length, min_weight }
 import ./ballots
 import ./main { play }
 import ./people
-import ./proposing { proposal }
 import ./helpers/account_calls { joined, new_member, signed_in }
+import ./helpers/ballot_calls { count_of, proposal }
 import ./helpers/boat_calls { add_boat }
-
-pub fn count_of(member: TestClient, number: Int) -> Count {
-  member.send(Server.ballots.page(number)).ballot.count
-}
 
 test "a member's last vote is the one that counts, on that ballot alone" with scenarios {
   play(() => {
