@@ -4,7 +4,7 @@ import server/scenarios
 import ../share/limits { max_weight, min_weight }
 import ./main { play }
 import ./sample_club { MixedClub, two_classes }
-import ./helpers/ballot_calls { cast, close_ballot, count_of, open_ballot }
+import ./helpers/ballot_calls { close_ballot, count_of, open_ballot, pass_ballot }
 import ./helpers/boat_calls { racing }
 import ./helpers/class_calls { rename_class, rulebook_of }
 import ./helpers/screens { charted }
@@ -27,8 +27,7 @@ test "anyone proposes and votes in any class, and only that class's boats and ow
     expect charted(tab, "newly_excluded") == ["Osprey", "Tern"]
 
     tab.click("No")
-    cast(1, :yes, [copy club.ann, copy club.bo])
-    close_ballot(1)
+    pass_ballot(1, [copy club.ann, copy club.bo])
     tab.reload()
     expect tab.has_text(
       css(".outcome"),
@@ -53,10 +52,7 @@ test "two classes each have a ballot open on weight, and then a limit of their o
     expect open_ballot(club.ann, max_weight(1_300), class_id: club.dragon) == 2
     expect count_of(club.ann, 2).boats == 0
 
-    for number in each([1, 2], [2, 1]) {
-      cast(number, :yes, [copy club.cy])
-      close_ballot(number)
-    }
+    for number in each([1, 2], [2, 1]) { pass_ballot(number, [copy club.cy]) }
 
     expect rulebook_of(club.ann, club.one_metre).rules.map(it => it.limit) == [min_weight(4_000)]
     expect rulebook_of(club.ann, club.dragon).rules.map(it => it.limit) == [max_weight(1_300)]

@@ -4,7 +4,7 @@ import ./ballots
 import ./main { play }
 import ./voting
 import ./helpers/account_calls { invited, new_member, signed_in }
-import ./helpers/ballot_calls { close_ballot, closing, proposal }
+import ./helpers/ballot_calls { close_ballot, closing, pass_ballot, proposal }
 import ./helpers/boat_calls { add_boat, racing, remove_boat, set_length }
 import ./helpers/class_calls { rulebook_of }
 
@@ -41,8 +41,7 @@ test "a boat that's added while a ballot is open gets no exemption, and no say" 
     (ann, bo) = (new_member("ann"), new_member("bo"))
     _ = bo.send(proposal(max_length(1_000), [add_boat(ann, "Osprey", 1_050)]))
     _ = (add_boat(ann, "Late", 1_050), add_boat(bo, "Later", 1_010))
-    bo.send(Server.voting.vote(1, :yes))
-    close_ballot(1)
+    pass_ballot(1, [copy bo])
     expect racing(ann) == ["Osprey"]
     expect ann.send(Server.ballots.page(1)).ballot.count
       == Count { yes: 1, no: 0, abstentions: 0, boats: 1, owners: 1, owners_for: 0 }
@@ -58,8 +57,7 @@ test "editing a boat neither wins an exemption nor stretches one" with scenarios
     _ = bo.send(proposal(max_length(1_000), [osprey]))
     set_length(ann, osprey, 1_200)
     set_length(ann, tern, 1_010)
-    bo.send(Server.voting.vote(1, :yes))
-    close_ballot(1)
+    pass_ballot(1, [copy bo])
     expect racing(ann).is_empty()
 
     set_length(ann, osprey, 1_050)
@@ -87,8 +85,7 @@ test "an exemption ends with its boat, even if she's registered again after a re
   play(() => {
     (ann, bo) = (new_member("ann"), new_member("bo"))
     osprey = add_boat(ann, "Osprey", 1_050)
-    bo.send(Server.voting.vote(bo.send(proposal(max_length(1_000), [osprey])), :yes))
-    close_ballot(1)
+    pass_ballot(bo.send(proposal(max_length(1_000), [osprey])), [copy bo])
     expect racing(ann) == ["Osprey"]
 
     remove_boat(ann, osprey)
@@ -103,8 +100,7 @@ test "a boat that one ballot lets back in is protected on another that's still o
     with scenarios {
   play(() => {
     (ann, bo) = (new_member("ann"), new_member("bo"))
-    bo.send(Server.voting.vote(bo.send(proposal(max_length(1_000))), :yes))
-    close_ballot(1)
+    pass_ballot(bo.send(proposal(max_length(1_000))), [copy bo])
     _ = add_boat(ann, "Osprey", 1_050, weight: 3_000)
     for limit in [max_length(1_100), min_weight(4_000)] {
       bo.send(Server.voting.vote(bo.send(proposal(limit)), :yes))

@@ -4,7 +4,7 @@ import ../share/limits { Limit, min_weight }
 import ./main { play }
 import ./sample_club { sample_club, two_classes }
 import ./helpers/account_calls { new_member }
-import ./helpers/ballot_calls { cast, close_ballot, open_ballot }
+import ./helpers/ballot_calls { open_ballot, pass_ballot }
 import ./helpers/boat_calls { boat_id, set_length }
 
 with scenarios, test_tabs
@@ -45,8 +45,7 @@ test "an exemption that carries over to a looser limit still names the ballot th
   play(() => {
     club = sample_club()
     looser = Limit { measure: :sail_area, bound: :maximum, amount: 6_500 }
-    cast(open_ballot(club.bo, looser), :yes, [copy club.ann, copy club.di])
-    close_ballot(3)
+    pass_ballot(open_ballot(club.bo, looser), [copy club.ann, copy club.di])
     tab = club.bo.open_tab("/fleet")
     expect column(tab, 5)[1]
       == "Exempt from the maximum sail area of 6,500 cm², up to 7,000 cm² (ballot 2)"
@@ -63,11 +62,8 @@ test "a new club's fleet list says that it's empty" {
 test "the fleet list judges each boat by her own class's limits, and filters by class" {
   play(() => {
     club = two_classes()
-    cast(open_ballot(club.di, min_weight(4_000), class_id: club.one_metre), :yes, [
-      copy club.ann,
-      copy club.bo,
-    ])
-    close_ballot(1)
+    number = open_ballot(club.di, min_weight(4_000), class_id: club.one_metre)
+    pass_ballot(number, [copy club.ann, copy club.bo])
 
     tab = club.ann.open_tab("/fleet")
     expect tab.texts(css(".boat-name")) == ["Dunlin", "Osprey", "Puffin", "Tern", "Wren"]

@@ -5,7 +5,7 @@ import ../share/limits { Limit, max_length, max_weight }
 import ./ending
 import ./main { play }
 import ./sample_club { three_owners }
-import ./helpers/ballot_calls { cast, close_ballot, count_of, open_ballot }
+import ./helpers/ballot_calls { cast, close_ballot, count_of, open_ballot, pass_limit }
 import ./helpers/boat_calls {
   boat_id, confirm_boat, details, racing, registering, set_length, set_name, set_weight,
 }
@@ -91,8 +91,7 @@ test "a fresh boat that could join a ballot holds it up, and a looser limit has 
     with test_tabs {
   play(() => {
     club = three_owners()
-    cast(open_ballot(club.ann, max_weight(4_500)), :yes, [copy club.ann])
-    close_ballot(1)
+    pass_limit(club.ann, max_weight(4_500))
     _ = club.cy.send(registering(details("Gull", 1_100, weight: 5_000)))
     expect is_held_up_by("Gull", club.ann)
     expect try_ballot(club.ann, max_weight(4_800)) == 0

@@ -6,7 +6,7 @@ import ./ending
 import ./main { play }
 import ./sample_club { sample_club }
 import ./helpers/account_calls { new_member }
-import ./helpers/ballot_calls { cast, close_ballot, open_ballot }
+import ./helpers/ballot_calls { cast, close_ballot, open_ballot, pass_limit }
 import ./helpers/boat_calls { add_boat }
 import ./helpers/class_calls { add_class }
 import ./helpers/screens { charted }
@@ -36,8 +36,7 @@ test "a member sees whose boats each open ballot would exclude, and which need t
 test "the limits in force are listed, and so is every ballot that has ended, newest first" {
   play(() => {
     club = sample_club()
-    cast(open_ballot(club.di, min_length(600)), :yes, [copy club.di])
-    close_ballot(3)
+    pass_limit(club.di, min_length(600))
     cast(open_ballot(club.di, min_weight(3_000)), :no, [copy club.ann])
     close_ballot(4)
     club.di.send(Server.ending.withdraw(open_ballot(club.di, min_weight(300))))
@@ -62,8 +61,7 @@ test "past ballots can be sorted by each column, or by several" {
   play(() => {
     (club, dragon) = (sample_club(), add_class("dragon"))
     club.ann.send(Server.ending.withdraw(open_ballot(club.ann, max_length(900))))
-    cast(open_ballot(club.di, min_length(600), class_id: dragon), :yes, [copy club.di])
-    close_ballot(4)
+    pass_limit(club.di, min_length(600), class_id: dragon)
     close_ballot(open_ballot(club.ann, min_weight(300)))
     _ = open_ballot(club.cy, min_weight(400))
 

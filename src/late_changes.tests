@@ -5,7 +5,7 @@ import ./ballot_screen { club_with_open_ballot }
 import ./ballots
 import ./main { play }
 import ./sample_club { sample_club }
-import ./helpers/ballot_calls { cast, close_ballot, open_ballot }
+import ./helpers/ballot_calls { cast, open_ballot, pass_ballot }
 import ./helpers/boat_calls { add_boat, boat_id, racing, remove_boat, set_length }
 
 with scenarios, test_tabs
@@ -31,8 +31,7 @@ test "an open ballot lists what has changed since, and is right about who'd be o
       "Wren (Cy) Registered at 650 mm",
     ]
 
-    cast(3, :yes, [copy club.bo])
-    close_ballot(3)
+    pass_ballot(3, [copy club.bo])
     expect racing(club.bo) == ["Kittiwake", "Puffin", "Sandpiper", "Merlin", "Wren"]
     expect club.bo.send(Server.ballots.page(3)).ballot.late_changes.is_empty()
   })
@@ -69,8 +68,7 @@ test "a boat that was out at the freeze gains nothing by being shortened to race
     expect club.bo.open_tab("/ballots/3").texts(css(".late li"))
       == ["Skua (Cy) Altered since, and now racing at 1,000 g Out if this passes"]
 
-    cast(3, :yes, [copy club.bo])
-    close_ballot(3)
+    pass_ballot(3, [copy club.bo])
     expect not racing(club.bo).has("Skua")
   })
 }

@@ -6,7 +6,7 @@ import ../share/limits { max_length, min_weight }
 import ./ending
 import ./main { play_with_memory }
 import ./sample_club { three_owners }
-import ./helpers/ballot_calls { cast, close_ballot, open_ballot, proposal }
+import ./helpers/ballot_calls { close_ballot, open_ballot, pass_ballot, proposal }
 import ./helpers/boat_calls {
   details, hand_to, move_boats, registering, remove_boat, set_name, set_weight,
 }
@@ -64,8 +64,7 @@ test "a club with a long history can use every screen, and do all that a new one
       expect club.bo.open_tab("/ballots/{withdrawn}").texts(css("hgroup .badge")) == ["Withdrawn"]
     }
 
-    cast(number, :yes, [copy club.bo, copy club.cy])
-    close_ballot(number)
+    pass_ballot(number, [copy club.bo, copy club.cy])
     for name in ["Osprey", "Tern"] { expect status_of(club.bo, name) == ["Exempt"] }
     remove_boat(club.ann, gull)
     remove_class(club.measurer, dragon)

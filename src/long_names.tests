@@ -10,7 +10,7 @@ import ./main { play }
 import ./sample_club { four_members, sample_club, two_classes }
 import ./state { general_id }
 import ./helpers/account_calls { new_member, signed_in }
-import ./helpers/ballot_calls { cast, close_ballot, open_ballot }
+import ./helpers/ballot_calls { cast, close_ballot, open_ballot, pass_ballot }
 import ./helpers/boat_calls { add_boat, boat_id, boats_in, details, hand_to, registering }
 import ./helpers/class_calls { add_class, rename_class }
 import ./helpers/screens { pick_buyer, start_moving }
@@ -91,8 +91,7 @@ test "with eight classes of the longest names, a member picks any and the measur
     rename_class(club.measurer, club.dragon, names[0])
     rename_class(club.measurer, club.one_metre, names[1])
     for name in names[2..] { _ = add_class(name) }
-    cast(open_the_ballot(club), :yes, [copy club.cy])
-    close_ballot(1)
+    pass_ballot(open_the_ballot(club), [copy club.cy])
     _ = open_ballot(club.cy, min_weight(4_020), class_id: club.one_metre)
 
     (width, parts) = (

@@ -1,22 +1,15 @@
 // What a boat is told once the limit that she's exempt from has been loosened.
 import test_tabs { css }
 import server/scenarios
-import ../share/limits { Limit, max_length, min_weight }
+import ../share/limits { max_length, min_weight }
 import ./main { play }
 import ./sample_club { Trio, three_owners }
-import ./helpers/ballot_calls { cast, close_ballot, open_ballot }
+import ./helpers/ballot_calls { pass_limit }
 import ./helpers/boat_calls { boat_id, confirm_boat, move_boats, set_length, set_name, set_weight }
 import ./helpers/class_calls { add_class }
 import ./helpers/screens { status_of }
 
 with scenarios, test_tabs
-
-// No affected owner votes, so each boat that it newly excludes is exempt.
-fn pass(club: Trio, limit: Limit) {
-  number = open_ballot(club.cy, limit)
-  cast(number, :yes, [copy club.cy])
-  close_ballot(number)
-}
 
 fn expect_osprey_out(club: Trio, reason: Str, ballot: Int) {
   osprey = boat_id(club.ann, "Osprey")
@@ -39,8 +32,8 @@ test "a boat beyond a looser maximum is only told of her exemption if it goes fu
 
   play(() => {
     club = three_owners()
-    pass(club, max_length(1_000))
-    pass(club, max_length(loosened))
+    pass_limit(club.cy, max_length(1_000))
+    pass_limit(club.cy, max_length(loosened))
     set_length(club.ann, boat_id(club.ann, "Osprey"), 1_250)
     expect_osprey_out(club, reason, ballot)
   })
@@ -52,8 +45,8 @@ test "so is one beyond a looser minimum" {
     osprey = boat_id(club.ann, "Osprey")
     set_weight(club.ann, osprey, 3_900)
     confirm_boat(osprey)
-    pass(club, min_weight(4_000))
-    pass(club, min_weight(3_800))
+    pass_limit(club.cy, min_weight(4_000))
+    pass_limit(club.cy, min_weight(3_800))
     set_weight(club.ann, osprey, 3_750)
     expect_osprey_out(club, "50 g under the minimum weight of 3,800 g", 2)
   })
@@ -62,8 +55,8 @@ test "so is one beyond a looser minimum" {
 test "a boat that's away isn't told to keep within an exemption that the limit has overtaken" {
   play(() => {
     club = three_owners()
-    pass(club, max_length(1_000))
-    pass(club, max_length(1_200))
+    pass_limit(club.cy, max_length(1_000))
+    pass_limit(club.cy, max_length(1_200))
     move_boats(["Osprey"], add_class("Dragon"))
     expect status_of(club.ann, "Osprey") == [
       "Qualifies",

@@ -5,7 +5,7 @@ import ../share/limits { Limit, max_length, max_sail_area, min_weight }
 import ./main { play }
 import ./sample_club { Trio }
 import ./helpers/account_calls { new_member, signed_in }
-import ./helpers/ballot_calls { cast, close_ballot, open_ballot }
+import ./helpers/ballot_calls { close_ballot, open_ballot, pass_ballot, pass_limit }
 import ./helpers/boat_calls {
   add_confirmed, boat_id, details, remove_boat, set_length, set_sail_area,
 }
@@ -20,11 +20,7 @@ fn club_with_sail_exemptions() -> Trio {
   _ = add_confirmed(ann, details("Osprey", 1_100, sail_area: 6_400))
   _ = add_confirmed(bo, details("Heron", 1_100, sail_area: 7_000))
   _ = add_confirmed(cy, details("Wren", 950))
-  for limit in [max_length(1_200), max_sail_area(6_200)] {
-    number = open_ballot(cy, limit)
-    cast(number, :yes, [copy cy])
-    close_ballot(number)
-  }
+  for limit in [max_length(1_200), max_sail_area(6_200)] { pass_limit(cy, limit) }
 
   Trio { ann, bo, cy, measurer: signed_in("measurer") }
 }
@@ -72,8 +68,7 @@ test "a boat is named and her owner warned just when the ballot then takes her e
     tab.click("Ballots")
     flagged = tab.count(css(".badge", text: "Affects your boat"))
 
-    cast(3, :yes, [copy club.ann, copy club.bo])
-    close_ballot(3)
+    pass_ballot(3, [copy club.ann, copy club.bo])
     times = if rulebook_of(club.bo).holds_exemption(heron) { 0 } else { 1 }
     expect [proposed, listed, warned, flagged] == [times; 4]
   })
@@ -89,8 +84,7 @@ test "a boat is only named while she's registered and off the ballot, and while 
     tab = club.cy.open_tab("/")
     expect tab.is_visible("Would lose an exemption: Osprey (Ann), Heron (Bo).")
 
-    cast(open_ballot(club.cy, max_length(1_300)), :yes, [copy club.cy])
-    close_ballot(number + 1)
+    pass_limit(club.cy, max_length(1_300))
     tab.visit("/ballots/{number}")
     expect tab.has_text(css(".affected"), "Heron")
       and tab.texts(css(".lost small")) == ["Exempt up to 6,400 cm²"]

@@ -5,7 +5,7 @@ import ../share/limits { min_weight }
 import ./class_ballots { open_the_ballot }
 import ./main { play }
 import ./sample_club { MixedClub, two_classes }
-import ./helpers/ballot_calls { cast, close_ballot, open_ballot }
+import ./helpers/ballot_calls { cast, close_ballot, open_ballot, pass_ballot }
 import ./helpers/boat_calls {
   boat_id, details, move_boats, registering, remove_boat, set_name, set_weight,
 }
@@ -82,8 +82,7 @@ test "a boat that's moved out stays on an open ballot, and one that's moved in c
     ]
 
     tab.click("No")
-    cast(1, :yes, [copy club.ann, copy club.di])
-    close_ballot(1)
+    pass_ballot(1, [copy club.ann, copy club.di])
     tab.reload()
     expect tab.has_text(
       css(".outcome"),

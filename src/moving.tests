@@ -6,7 +6,7 @@ import ./ending
 import ./main { play }
 import ./sample_club { two_classes }
 import ./helpers/account_calls { invited }
-import ./helpers/ballot_calls { cast, close_ballot, count_of, open_ballot }
+import ./helpers/ballot_calls { count_of, open_ballot, pass_ballot, pass_limit }
 import ./helpers/boat_calls {
   boat_id, boats_in, confirm_boat, move_boats, move_of, remove_boat, set_weight, shown_boat,
 }
@@ -36,8 +36,7 @@ type Meanwhile = removed | moved | moved_and_back | remeasured | limit_passed
 test "the whole move is refused if any boat has been removed or moved, or would stand otherwise" {
   play(() => {
     club = two_classes()
-    cast(open_ballot(club.cy, min_weight(1_100), class_id: club.one_metre), :yes, [copy club.cy])
-    close_ballot(1)
+    pass_limit(club.cy, min_weight(1_100), class_id: club.one_metre)
     dunlin = boat_id(club.ed, "Dunlin")
     out_of_date = move_of(["Puffin", "Dunlin"], club.one_metre)
     match each(Meanwhile.all) {
@@ -48,10 +47,7 @@ test "the whole move is refused if any boat has been removed or moved, or would 
         move_boats(["Dunlin"], club.dragon)
       }
       :remeasured => set_weight(club.ed, dunlin, 1_099)
-      :limit_passed => {
-        cast(open_the_ballot(club), :yes, [copy club.cy])
-        close_ballot(2)
-      }
+      :limit_passed => { pass_ballot(open_the_ballot(club), [copy club.cy]) }
     }
 
     expect club.measurer.send(out_of_date) fails e and e.message.contains("Nothing was moved")

@@ -6,7 +6,7 @@ import ../share/limits { Limit, max_length, max_sail_area, min_weight }
 import ./boats
 import ./main { play }
 import ./helpers/account_calls { new_member, signed_in }
-import ./helpers/ballot_calls { cast, close_ballot, count_of, open_ballot }
+import ./helpers/ballot_calls { cast, close_ballot, count_of, open_ballot, pass_ballot }
 import ./helpers/boat_calls {
   add_boat, confirm_boat, racing, set_length, set_sail_area, set_weight,
 }
@@ -76,8 +76,7 @@ test "a boat that another ballot has put out is still listed and charted, and ca
     (ann, bo) = (new_member("ann"), new_member("bo"))
     osprey = add_boat(ann, "Osprey", 1_050, weight: 3_000)
     cast(confirm_and_open(bo, max_length(1_000)), :yes, [copy bo])
-    cast(confirm_and_open(bo, min_weight(3_500)), :yes, [copy ann])
-    close_ballot(2)
+    pass_ballot(confirm_and_open(bo, min_weight(3_500)), [copy ann])
 
     tab = signed_in("measurer").open_tab("/")
     expect charted(tab, "newly_excluded") == ["Osprey"]
@@ -97,27 +96,20 @@ test "a boat that another ballot has put out is still listed and charted, and ca
 
 // ## Boats that are let back in
 
-// Opens a ballot on `limit`, and closes it with a yes from each of `voters`.
-fn pass(limit: Limit, voters: [TestClient]) {
-  number = confirm_and_open(voters[0], limit)
-  cast(number, :yes, voters)
-  close_ballot(number)
-}
-
 test "an outvoted owner wins no exemption by an edit, if her opponents' boats were let back in" {
   play(() => {
     (ann, bo, cy) = (new_member("ann"), new_member("bo"), new_member("cy"))
-    pass(min_weight(3_500), [copy bo])
+    pass_ballot(confirm_and_open(bo, min_weight(3_500)), [copy bo])
     osprey = add_boat(ann, "Osprey", 1_050)
     set_sail_area(ann, osprey, 5_000)
     _ = (add_boat(bo, "Tern", 1_050, weight: 3_000), add_boat(cy, "Curlew", 1_050, weight: 3_000))
     on_length = confirm_and_open(bo, max_length(1_000))
     cast(on_length, :yes, [copy bo, copy cy])
-    pass(min_weight(3_000), [copy bo])
+    pass_ballot(confirm_and_open(bo, min_weight(3_000)), [copy bo])
 
     // With more sail for a while, Ann joins Bo in a majority that puts the others out.
     set_sail_area(ann, osprey, each(5_000, 6_000))
-    pass(max_sail_area(5_500), [copy ann, copy bo])
+    pass_ballot(confirm_and_open(ann, max_sail_area(5_500)), [copy ann, copy bo])
     set_sail_area(ann, osprey, 5_000)
     close_ballot(on_length)
     expect racing(ann).is_empty()
@@ -128,13 +120,13 @@ test "an outvoted owner wins no exemption by an edit, if her opponents' boats we
 test "a boat that was let back in keeps her exemption if her sail is cut for another ballot" {
   play(() => {
     (ann, bo) = (new_member("ann"), new_member("bo"))
-    pass(min_weight(3_500), [copy bo])
+    pass_ballot(confirm_and_open(bo, min_weight(3_500)), [copy bo])
     osprey = add_boat(ann, "Osprey", 1_050, weight: 3_000)
     on_length = confirm_and_open(bo, max_length(1_000))
     cast(on_length, :yes, [copy bo])
-    pass(min_weight(3_000), [copy bo])
+    pass_ballot(confirm_and_open(bo, min_weight(3_000)), [copy bo])
     set_sail_area(ann, osprey, each(6_000, 5_000))
-    pass(max_sail_area(5_500), [copy bo])
+    pass_ballot(confirm_and_open(bo, max_sail_area(5_500)), [copy bo])
     close_ballot(on_length)
     expect racing(ann) == ["Osprey"]
   })
@@ -143,14 +135,14 @@ test "a boat that was let back in keeps her exemption if her sail is cut for ano
 test "an edit doesn't decide whether a boat joins a ballot when she's let back in" {
   play(() => {
     (ann, bo) = (new_member("ann"), new_member("bo"))
-    pass(min_weight(3_500), [copy bo])
+    pass_ballot(confirm_and_open(bo, min_weight(3_500)), [copy bo])
     osprey = add_boat(ann, "Osprey", 1_050, weight: 3_000)
     on_length = confirm_and_open(bo, max_length(1_000))
 
     // With ballast she may race, and so is exempted from the limit on sail.
     set_weight(ann, osprey, each(4_000, 3_000))
-    pass(max_sail_area(5_500), [copy bo])
-    pass(min_weight(3_000), [copy bo])
+    pass_ballot(confirm_and_open(bo, max_sail_area(5_500)), [copy bo])
+    pass_ballot(confirm_and_open(bo, min_weight(3_000)), [copy bo])
     expect count_of(ann, on_length).boats == 1
   })
 }

@@ -7,7 +7,7 @@ import ./boats { Details }
 import ./ending
 import ./main { play }
 import ./sample_club { three_owners }
-import ./helpers/ballot_calls { cast, close_ballot, open_ballot }
+import ./helpers/ballot_calls { close_ballot, open_ballot, pass_ballot, pass_limit }
 import ./helpers/boat_calls {
   add_boat, boat_id, details, remove_boat, set_length, set_name, set_weight, shown_boat,
 }
@@ -33,8 +33,7 @@ test "an owner can't type another boat over one that a ballot lists, or has exem
     set_name(club.cy, boat_id(club.cy, "Wren"), "Jenny")
     set_name(club.measurer, osprey, "Osprey II")
 
-    cast(number, :yes, [copy club.cy])
-    close_ballot(number)
+    pass_ballot(number, [copy club.cy])
     expect set_name(club.ann, osprey, "Brand New") fails e and e.kind is :forbidden
     expect shown_boat(club.ann, osprey).details == details("Osprey II", 1_100, weight: 4_001)
   })
@@ -47,10 +46,7 @@ test "an owner can rename a boat once her ballot is rejected or withdrawn, or ha
     match each("rejected", "withdrawn", "out") {
       "rejected" => close_ballot(number)
       "withdrawn" => club.bo.send(Server.ending.withdraw(number))
-      else => {
-        cast(number, :yes, [copy club.ann, copy club.bo])
-        close_ballot(number)
-      }
+      else => { pass_ballot(number, [copy club.ann, copy club.bo]) }
     }
 
     set_name(club.ann, boat_id(club.ann, "Osprey"), "Brand New")
@@ -60,8 +56,7 @@ test "an owner can rename a boat once her ballot is rejected or withdrawn, or ha
 test "a boat is at stake by her frozen figures, even if she has yet to join, and can be removed" {
   play(() => {
     club = three_owners()
-    cast(open_ballot(club.ann, max_weight(4_500)), :yes, [copy club.ann])
-    close_ballot(1)
+    pass_limit(club.ann, max_weight(4_500))
     (gull, wren) = (add_boat(club.cy, "Gull", 1_100, weight: 5_000), boat_id(club.cy, "Wren"))
     _ = open_ballot(club.bo, max_length(1_000))
 

@@ -5,7 +5,7 @@ import ../share/measurements { Measurements }
 import ./boats { Details }
 import ./state { general_id }
 import ./helpers/account_calls { new_member, signed_in }
-import ./helpers/ballot_calls { cast, close_ballot, open_ballot }
+import ./helpers/ballot_calls { cast, close_ballot, open_ballot, pass_ballot }
 import ./helpers/boat_calls { add_confirmed, details, registering }
 import ./helpers/class_calls { add_class, remove_class }
 
@@ -32,8 +32,7 @@ pub fn sample_club() -> Club {
   add(di, "Merlin", "GBR 71", 998, 4_020, 5_950)
 
   _ = open_ballot(bo, max_length(1_200), "Anything longer can't turn at the north mark.")
-  cast(1, :yes, [copy bo, copy cy])
-  close_ballot(1)
+  pass_ballot(1, [copy bo, copy cy])
 
   _ = open_ballot(bo, Limit { measure: :sail_area, bound: :maximum, amount: 6_200 })
   cast(2, :yes, [copy ann, copy bo, copy cy])

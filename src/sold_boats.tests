@@ -6,7 +6,7 @@ import ../share/limits { max_length }
 import ./main { play }
 import ./sample_club { Quartet, four_members }
 import ./state { general_id }
-import ./helpers/ballot_calls { cast, close_ballot, count_of, open_ballot }
+import ./helpers/ballot_calls { cast, close_ballot, count_of, open_ballot, pass_limit }
 import ./helpers/boat_calls {
   boat_id, confirm_boat, hand_to, move_boats, remove_boat, set_length, set_name, shown_boat,
 }
@@ -18,8 +18,7 @@ with scenarios, test_tabs
 // Ballot 1 exempted Osprey, Kittiwake and Tern from a maximum length of 1,000 mm a week ago.
 fn club_with_length_exemptions() -> Quartet {
   club = four_members()
-  cast(open_ballot(club.cy, max_length(1_000)), :yes, [copy club.cy])
-  close_ballot(1)
+  pass_limit(club.cy, max_length(1_000))
   move_clock(day * 7)
   club
 }

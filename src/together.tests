@@ -10,7 +10,7 @@ import ./main { play }
 import ./people
 import ./voting
 import ./helpers/account_calls { invited, new_member, signed_in }
-import ./helpers/ballot_calls { close_ballot, closing, count_of, proposal }
+import ./helpers/ballot_calls { close_ballot, closing, count_of, pass_ballot, proposal }
 import ./helpers/boat_calls {
   add_boat, boats_in, confirm_boat, confirming, details, handover_of, move_of, owner_of, racing,
   registering, set_length, shown_boat,
@@ -55,8 +55,7 @@ test "a boat that races the opening is either on the ballot, or gets no exemptio
         _ = bo.send(proposal(max_length(1_000), [osprey]))
       }
 
-      bo.send(Server.voting.vote(1, :yes))
-      close_ballot(1)
+      pass_ballot(1, [copy bo])
       expect racing(bo).is_empty() == is_open
     })
   })

@@ -10,7 +10,7 @@ import ./main { play }
 import ./sample_club { three_owners }
 import ./state { general_id }
 import ./helpers/account_calls { id_of }
-import ./helpers/ballot_calls { cast, close_ballot, open_ballot }
+import ./helpers/ballot_calls { cast, open_ballot, pass_ballot }
 import ./helpers/boat_calls {
   add_boat, boat_id, details, hand_to, move_boats, registering, set_name, set_weight,
 }
@@ -74,8 +74,7 @@ test "no name that a member types can turn the text around it, on any screen" {
     _ = owner.send(Server.account.rename(Edit.of("The measurer", typed)))
     boat = Details { ..details(typed, 1_000, weight: 5_000), sail_number: typed }
     exempt = owner.send(registering(boat))
-    cast(open_ballot(owner, max_weight(4_500)), :yes, [copy club.cy])
-    close_ballot(1)
+    pass_ballot(open_ballot(owner, max_weight(4_500)), [copy club.cy])
     set_weight(owner, exempt, 4_000)
     sold = add_boat(owner, typed, 1_075)
     cast(open_ballot(owner, max_length(1_050)), :yes, [copy owner])

@@ -62,3 +62,14 @@ pub fn close_ballot(number: Int) {
   measurer = signed_in("measurer")
   measurer.send(closing(measurer, number))
 }
+
+// Closes a ballot once each of `voters` has voted yes.
+pub fn pass_ballot(number: Int, voters: [TestClient]) {
+  cast(number, :yes, voters)
+  close_ballot(number)
+}
+
+// Only its proposer votes.
+pub fn pass_limit(proposer: TestClient, limit: Limit, class_id: Str = general_id) {
+  pass_ballot(open_ballot(proposer, limit, class_id: class_id), [copy proposer])
+}
