@@ -1,23 +1,15 @@
 import calls { Edit }
 import test_tabs { BrowserTab, css }
 import server/scenarios { becomes_true, wait }
-import ../share/limits { max_length }
 import ./account
 import ./ballots
 import ./main { play }
-import ./sample_club { Club, sample_club }
-import ./helpers/ballot_calls { cast, close_ballot, open_ballot }
+import ./helpers/ballot_calls { cast, close_ballot }
 import ./helpers/boat_calls { boat_id, racing, set_length }
+import ./helpers/clubs { club_with_open_ballot, sample_club }
 import ./helpers/screens { charted }
 
 with scenarios, test_tabs
-
-// Ballot 3 would exclude Ann's Osprey and Kittiwake, and Di's Heron.
-pub fn club_with_open_ballot() -> Club {
-  club = sample_club()
-  _ = open_ballot(club.bo, max_length(1_000), "Most of us sail One Metres now.")
-  club
-}
 
 fn forecast(tab: BrowserTab) -> Text { tab.texts(css(".forecast")).join("") }
 

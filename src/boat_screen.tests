@@ -1,9 +1,9 @@
 import test_tabs { css }
 import server/scenarios { wait }
 import ./main { play }
-import ./sample_club { sample_club }
 import ./helpers/account_calls { new_member, signed_in }
 import ./helpers/boat_calls { boat_id, details, registering, set_length, shown_boat }
+import ./helpers/clubs { sample_club }
 
 with scenarios, test_tabs
 

@@ -3,18 +3,13 @@ import test_tabs { css }
 import server/scenarios
 import ../share/limits { max_weight, min_weight }
 import ./main { play }
-import ./sample_club { MixedClub, two_classes }
 import ./helpers/ballot_calls { close_ballot, count_of, open_ballot, pass_ballot }
 import ./helpers/boat_calls { racing }
 import ./helpers/class_calls { rename_class, rulebook_of }
+import ./helpers/clubs { open_weight_ballot, two_classes }
 import ./helpers/screens { charted }
 
 with scenarios, test_tabs
-
-// Di proposes a minimum weight of 4,000 g for One Metre.
-pub fn open_the_ballot(club: MixedClub) -> Int {
-  open_ballot(club.di, min_weight(4_000), class_id: club.one_metre)
-}
 
 test "anyone proposes and votes in any class, and only that class's boats and owners count" {
   play(() => {
@@ -46,7 +41,7 @@ test "anyone proposes and votes in any class, and only that class's boats and ow
 test "two classes each have a ballot open on weight, and then a limit of their own" {
   play(() => {
     club = two_classes()
-    expect open_the_ballot(club) == 1
+    expect open_weight_ballot(club) == 1
     expect open_ballot(club.ann, max_weight(5_000), class_id: club.one_metre) fails e
       and e.message == "Ballot 1 on weight is open, and has to end first."
     expect open_ballot(club.ann, max_weight(1_300), class_id: club.dragon) == 2
@@ -64,7 +59,7 @@ test "two classes each have a ballot open on weight, and then a limit of their o
 test "a ballot names its class wherever it's shown, by its present name" {
   play(() => {
     club = two_classes()
-    close_ballot(open_the_ballot(club))
+    close_ballot(open_weight_ballot(club))
     _ = open_ballot(club.measurer, max_weight(1_300), class_id: club.dragon)
     rename_class(club.measurer, club.one_metre, "IOM")
 

@@ -2,10 +2,10 @@ import test_tabs { BrowserTab, css }
 import server/scenarios
 import ../share/limits { Limit, min_weight }
 import ./main { play }
-import ./sample_club { sample_club, two_classes }
 import ./helpers/account_calls { new_member }
 import ./helpers/ballot_calls { open_ballot, pass_ballot }
 import ./helpers/boat_calls { boat_id, set_length }
+import ./helpers/clubs { sample_club, two_classes }
 
 with scenarios, test_tabs
 

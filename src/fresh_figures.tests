@@ -4,12 +4,12 @@ import server/scenarios { TestClient, day, kill, minute, move_clock, start, wait
 import ../share/limits { Limit, max_length, max_weight }
 import ./ending
 import ./main { play }
-import ./sample_club { three_owners }
 import ./helpers/ballot_calls { cast, close_ballot, count_of, open_ballot, pass_limit }
 import ./helpers/boat_calls {
   boat_id, confirm_boat, details, racing, registering, set_length, set_name, set_weight,
 }
 import ./helpers/class_calls { rulebook_of }
+import ./helpers/clubs { three_owners }
 
 with scenarios
 

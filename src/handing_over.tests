@@ -3,19 +3,19 @@ import ../share/limits { max_length }
 import ./boats { ListedBoat }
 import ./main { play }
 import ./people
-import ./sample_club { four_members }
 import ./helpers/account_calls { add_outsiders, disable, id_of, invited }
 import ./helpers/ballot_calls { count_of, open_ballot }
 import ./helpers/boat_calls {
   boat_id, confirm_boat, hand_to, handover_of, owner_of, remove_boat, set_length, set_weight,
   shown_boat,
 }
+import ./helpers/clubs { four_boats }
 
 with scenarios
 
 test "a handover changes only whose she is, and sends no mail" {
   play(() => {
-    club = four_members()
+    club = four_boats()
     osprey = boat_id(club.ann, "Osprey")
     if each(true, false) { confirm_boat(osprey) }
     (was, since) = (shown_boat(club.cy, osprey), checkpoint())
@@ -36,7 +36,7 @@ test "a handover changes only whose she is, and sends no mail" {
 
 test "only a measurer hands a boat over, and only to another member who has been let in" {
   play(() => {
-    club = four_members()
+    club = four_boats()
     for other in [copy club.ann, copy club.di, invited("Flo", :secretary).0] {
       expect other.send(handover_of("Osprey", "Di")) fails e and e.kind is :forbidden
     }
@@ -56,7 +56,7 @@ test "only a measurer hands a boat over, and only to another member who has been
 
 test "the measurer can take a boat over, and hand on one whose owner has left" {
   play(() => {
-    club = four_members()
+    club = four_boats()
     hand_to("Osprey", "measurer")
     disable("Bo")
     hand_to("Tern", "Cy")
@@ -67,7 +67,7 @@ test "the measurer can take a boat over, and hand on one whose owner has left" {
 
 test "a handover is refused if she has changed hands or gone, or the buyer has been disabled" {
   play(() => {
-    club = four_members()
+    club = four_boats()
     (osprey, out_of_date) = (boat_id(club.ann, "Osprey"), handover_of("Osprey", "Di"))
     disable("Di")
     expect club.measurer.send(out_of_date) fails e and e.message.contains("Di has been disabled")
@@ -86,7 +86,7 @@ test "a handover is refused if she has changed hands or gone, or the buyer has b
 
 test "an edit doesn't stop a handover, and nor does her being handed over and back" {
   play(() => {
-    club = four_members()
+    club = four_boats()
     (osprey, shown) = (boat_id(club.ann, "Osprey"), handover_of("Osprey", "Di"))
     set_weight(club.ann, osprey, 4_100)
     for buyer in ["Bo", "Ann"] { hand_to("Osprey", buyer) }
@@ -98,7 +98,7 @@ test "an edit doesn't stop a handover, and nor does her being handed over and ba
 
 test "fresh figures stay fresh through a handover, and for no longer" {
   play(() => {
-    club = four_members()
+    club = four_boats()
     set_length(club.ann, boat_id(club.ann, "Osprey"), 1_120)
     move_clock(day * 2)
     hand_to("Osprey", "Di")

@@ -5,9 +5,9 @@ import ./account
 import ./boats
 import ./handing_over
 import ./main { play }
-import ./sample_club { four_members }
 import ./helpers/account_calls { add_outsiders, disable, invited, new_member }
 import ./helpers/boat_calls { boat_id, hand_to, owner_of, remove_boat, set_weight, shown_boat }
+import ./helpers/clubs { four_boats }
 import ./helpers/screens { pick_buyer }
 
 with scenarios, test_tabs
@@ -20,7 +20,7 @@ fn history(tab: BrowserTab) -> List<Text> { tab.texts(css("hgroup p:not(.eyebrow
 
 test "the measurer hands a boat over from her page, and she's then the buyer's" {
   play(() => {
-    club = four_members()
+    club = four_boats()
     office = osprey_for(club.measurer)
     expect history(office) == ["Owned by Ann. Figures entered by Ann on Mar 1, 2027."]
     pick_buyer(office, "di@example.com")
@@ -58,7 +58,7 @@ test "the measurer hands a boat over from her page, and she's then the buyer's" 
 
 test "the seller can't edit or remove her from a form that was already up" {
   play(() => {
-    club = four_members()
+    club = four_boats()
     tab = osprey_for(club.ann)
     (opener, button) = each(("Edit", "Save"), ("Remove", "Remove her"))
     tab.click(opener)
@@ -72,7 +72,7 @@ test "the seller can't edit or remove her from a form that was already up" {
 
 test "only a measurer is offered a handover, to the other members in alphabetical order" {
   play(() => {
-    club = four_members()
+    club = four_boats()
     for other in [copy club.ann, invited("Flo", :secretary).0] {
       expect not osprey_for(other).is_visible("Hand over")
       expect other.send(Server.handing_over.buyers()) fails e and e.kind is :forbidden
@@ -103,7 +103,7 @@ test "only a measurer is offered a handover, to the other members in alphabetica
 
 test "Enter on a search that finds nobody doesn't hand her to whoever was picked before" {
   play(() => {
-    club = four_members()
+    club = four_boats()
     tab = osprey_for(club.measurer)
     pick_buyer(tab, "di@example.com")
     tab.type("Find her buyer", "Zed")
@@ -114,7 +114,7 @@ test "Enter on a search that finds nobody doesn't hand her to whoever was picked
 
 test "two members of one name are told apart by their addresses, which others aren't shown" {
   play(() => {
-    (club, namesake) = (four_members(), new_member("Diana"))
+    (club, namesake) = (four_boats(), new_member("Diana"))
     _ = namesake.send(Server.account.rename(Edit.of("Diana", "Di")))
     tab = osprey_for(club.measurer)
     pick_buyer(tab, "diana@example.com")
@@ -132,7 +132,7 @@ type Meanwhile = handed_over | buyer_disabled | removed | edited
 
 test "a handover that's out of date is refused with the reason, whether or not the page has heard" {
   play(() => {
-    club = four_members()
+    club = four_boats()
     (osprey, tab, meanwhile) =
       (boat_id(club.ann, "Osprey"), osprey_for(club.measurer), each(Meanwhile.all))
     pick_buyer(tab, "di@example.com")

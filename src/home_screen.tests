@@ -1,14 +1,13 @@
 import test_tabs { BrowserTab, css }
 import server/scenarios
 import ../share/limits { max_length, min_length, min_weight }
-import ./ballot_screen { club_with_open_ballot }
 import ./ending
 import ./main { play }
-import ./sample_club { sample_club }
 import ./helpers/account_calls { new_member }
 import ./helpers/ballot_calls { cast, close_ballot, open_ballot, pass_limit }
 import ./helpers/boat_calls { add_boat }
 import ./helpers/class_calls { add_class }
+import ./helpers/clubs { club_with_open_ballot, sample_club }
 import ./helpers/screens { charted }
 
 with scenarios, test_tabs

@@ -1,12 +1,11 @@
 import test_tabs { css }
 import server/scenarios
 import ../share/limits { min_weight }
-import ./ballot_screen { club_with_open_ballot }
 import ./ballots
 import ./main { play }
-import ./sample_club { sample_club }
 import ./helpers/ballot_calls { cast, open_ballot, pass_ballot }
 import ./helpers/boat_calls { add_boat, boat_id, racing, remove_boat, set_length }
+import ./helpers/clubs { club_with_open_ballot, sample_club }
 
 with scenarios, test_tabs
 

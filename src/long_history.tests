@@ -5,12 +5,12 @@ import server/scenarios { TestClient }
 import ../share/limits { max_length, min_weight }
 import ./ending
 import ./main { play_with_memory }
-import ./sample_club { three_owners }
 import ./helpers/ballot_calls { close_ballot, open_ballot, pass_ballot, proposal }
 import ./helpers/boat_calls {
   details, hand_to, move_boats, registering, remove_boat, set_name, set_weight,
 }
 import ./helpers/class_calls { add_class, remove_class }
+import ./helpers/clubs { three_owners }
 import ./helpers/screens { status_of }
 
 with scenarios, test_tabs

@@ -5,14 +5,13 @@ import server/scenarios
 import ../share/limits { max_length, min_weight }
 import ./account
 import ./boats { Details }
-import ./class_ballots { open_the_ballot }
 import ./main { play }
-import ./sample_club { four_members, sample_club, two_classes }
 import ./state { general_id }
 import ./helpers/account_calls { new_member, signed_in }
 import ./helpers/ballot_calls { cast, close_ballot, open_ballot, pass_ballot }
 import ./helpers/boat_calls { add_boat, boat_id, boats_in, details, hand_to, registering }
 import ./helpers/class_calls { add_class, rename_class }
+import ./helpers/clubs { four_boats, open_weight_ballot, sample_club, two_classes }
 import ./helpers/screens { pick_buyer, start_moving }
 
 with scenarios, test_tabs
@@ -91,7 +90,7 @@ test "with eight classes of the longest names, a member picks any and the measur
     rename_class(club.measurer, club.dragon, names[0])
     rename_class(club.measurer, club.one_metre, names[1])
     for name in names[2..] { _ = add_class(name) }
-    pass_ballot(open_the_ballot(club), [copy club.cy])
+    pass_ballot(open_weight_ballot(club), [copy club.cy])
     _ = open_ballot(club.cy, min_weight(4_020), class_id: club.one_metre)
 
     (width, parts) = (
@@ -143,7 +142,7 @@ test "with eight classes of the longest names, a member picks any and the measur
 test "on a phone, the measurer hands a boat to a member with the longest name, and on from them" {
   set_time_limit(2m)
   play(() => {
-    club = four_members()
+    club = four_boats()
     _ = club.di.send(Server.account.rename(Edit.of("Di", "W".repeat(100))))
     _ = open_ballot(club.cy, max_length(1_000))
     address = "/boats/{boat_id(club.ann, "Osprey")}"
@@ -179,7 +178,7 @@ test "on a phone, the measurer hands a boat to a member with the longest name, a
 
 test "a long list of buyers scrolls by itself, and leaves the button on a phone's screen" {
   play(() => {
-    club = four_members()
+    club = four_boats()
     for i in 0..15 { _ = new_member("member{i}") }
     tab = signed_in("measurer").open_tab("/boats/{boat_id(club.ann, "Osprey")}")
     tab.resize(390, 800)

@@ -3,15 +3,15 @@ import test_tabs { css }
 import server/scenarios
 import ../share/limits { max_length, min_weight }
 import ./main { play }
-import ./sample_club { Trio, three_owners }
 import ./helpers/ballot_calls { pass_limit }
 import ./helpers/boat_calls { boat_id, confirm_boat, move_boats, set_length, set_name, set_weight }
 import ./helpers/class_calls { add_class }
+import ./helpers/clubs { Club, three_owners }
 import ./helpers/screens { status_of }
 
 with scenarios, test_tabs
 
-fn expect_osprey_out(club: Trio, reason: Str, ballot: Int) {
+fn expect_osprey_out(club: Club, reason: Str, ballot: Int) {
   osprey = boat_id(club.ann, "Osprey")
   for address in ["/fleet", "/boats/{osprey}"] {
     tab = club.ann.open_tab(address)

@@ -3,26 +3,24 @@ import test_tabs { css }
 import server/scenarios
 import ../share/limits { Limit, max_length, max_sail_area, min_weight }
 import ./main { play }
-import ./sample_club { Trio }
-import ./helpers/account_calls { new_member, signed_in }
 import ./helpers/ballot_calls { close_ballot, open_ballot, pass_ballot, pass_limit }
 import ./helpers/boat_calls {
   add_confirmed, boat_id, details, remove_boat, set_length, set_sail_area,
 }
 import ./helpers/class_calls { rulebook_of }
+import ./helpers/clubs { Club, empty_club }
 
 with scenarios, test_tabs
 
 // A maximum length of 1,200 mm and a maximum sail area of 6,200 cm² are in force. Ann's Osprey is
 // exempt up to 6,400 cm², and Bo's Heron up to 7,000 cm². Cy's Wren needs no exemption.
-fn club_with_sail_exemptions() -> Trio {
-  (ann, bo, cy) = (new_member("Ann"), new_member("Bo"), new_member("Cy"))
-  _ = add_confirmed(ann, details("Osprey", 1_100, sail_area: 6_400))
-  _ = add_confirmed(bo, details("Heron", 1_100, sail_area: 7_000))
-  _ = add_confirmed(cy, details("Wren", 950))
-  for limit in [max_length(1_200), max_sail_area(6_200)] { pass_limit(cy, limit) }
-
-  Trio { ann, bo, cy, measurer: signed_in("measurer") }
+fn club_with_sail_exemptions() -> Club {
+  club = empty_club()
+  _ = add_confirmed(club.ann, details("Osprey", 1_100, sail_area: 6_400))
+  _ = add_confirmed(club.bo, details("Heron", 1_100, sail_area: 7_000))
+  _ = add_confirmed(club.cy, details("Wren", 950))
+  for limit in [max_length(1_200), max_sail_area(6_200)] { pass_limit(club.cy, limit) }
+  club
 }
 
 test "the owners of boats that aren't on a ballot are told that it would end their exemptions" {

@@ -1,10 +1,9 @@
 import test_tabs { BrowserTab, css }
 import server/scenarios { wait }
 import ./main { play }
-import ./moved_boats { club_with_vintage }
-import ./sample_club { sample_club, two_classes }
 import ./helpers/boat_calls { boat_id, boats_in, move_boats, remove_boat, set_weight }
 import ./helpers/class_calls { remove_class }
+import ./helpers/clubs { club_with_vintage, sample_club, two_classes }
 import ./helpers/screens { start_moving }
 
 with scenarios, test_tabs

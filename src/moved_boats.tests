@@ -1,29 +1,15 @@
 // What a move means for a boat's exemptions, and for the ballots that are open.
 import test_tabs { css }
 import server/scenarios
-import ../share/limits { min_weight }
-import ./class_ballots { open_the_ballot }
 import ./main { play }
-import ./sample_club { MixedClub, two_classes }
-import ./helpers/ballot_calls { cast, close_ballot, open_ballot, pass_ballot }
+import ./helpers/ballot_calls { close_ballot, pass_ballot }
 import ./helpers/boat_calls {
   boat_id, details, move_boats, registering, remove_boat, set_name, set_weight,
 }
-import ./helpers/class_calls { add_class }
+import ./helpers/clubs { club_with_vintage, open_weight_ballot, two_classes }
 import ./helpers/screens { status_of }
 
 with scenarios, test_tabs
-
-// Ballot 1 has exempted Osprey and Tern from One Metre's minimum weight of 4,000 g, and ballot 2
-// has given Vintage the same limit.
-pub fn club_with_vintage() -> (MixedClub, Text) {
-  (club, vintage) = (two_classes(), add_class("Vintage"))
-  cast(open_the_ballot(club), :yes, [copy club.ann, copy club.cy])
-  cast(1, :no, [copy club.bo])
-  cast(open_ballot(club.cy, min_weight(4_000), class_id: vintage), :yes, [copy club.cy])
-  for number in [1, 2] { close_ballot(number) }
-  (club, vintage)
-}
 
 test "an exemption does nothing in another class, but she holds it until she's back" {
   play(() => {
@@ -66,7 +52,7 @@ test "a ballot that would end an exemption while she's away names her, and warns
 test "a boat that's moved out stays on an open ballot, and one that's moved in comes too late" {
   play(() => {
     club = two_classes()
-    _ = open_the_ballot(club)
+    _ = open_weight_ballot(club)
     move_boats(["Tern"], club.dragon)
     move_boats(["Puffin"], club.one_metre)
     set_weight(club.ed, boat_id(club.ed, "Dunlin"), 1_100)
@@ -100,7 +86,7 @@ test "a ballot's changes go by where each boat was at its opening, and where she
   play(() => {
     club = two_classes()
     move_boats(["Wren"], club.dragon)
-    _ = open_the_ballot(club)
+    _ = open_weight_ballot(club)
     _ = club.ed.send(registering(details("Auk", 1_000), club.one_metre))
     _ = club.ed.send(registering(details("Skua", 1_000), club.dragon))
     move_boats(["Wren", "Skua", "Puffin"], club.one_metre)

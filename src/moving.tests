@@ -1,16 +1,15 @@
 import server/scenarios { day, minute, move_clock }
 import ../share/limits { min_weight }
 import ./boats
-import ./class_ballots { open_the_ballot }
 import ./ending
 import ./main { play }
-import ./sample_club { two_classes }
 import ./helpers/account_calls { invited }
 import ./helpers/ballot_calls { count_of, open_ballot, pass_ballot, pass_limit }
 import ./helpers/boat_calls {
   boat_id, boats_in, confirm_boat, move_boats, move_of, remove_boat, set_weight, shown_boat,
 }
 import ./helpers/class_calls { remove_class }
+import ./helpers/clubs { open_weight_ballot, two_classes }
 
 with scenarios
 
@@ -47,7 +46,7 @@ test "the whole move is refused if any boat has been removed or moved, or would 
         move_boats(["Dunlin"], club.dragon)
       }
       :remeasured => set_weight(club.ed, dunlin, 1_099)
-      :limit_passed => { pass_ballot(open_the_ballot(club), [copy club.cy]) }
+      :limit_passed => { pass_ballot(open_weight_ballot(club), [copy club.cy]) }
     }
 
     expect club.measurer.send(out_of_date) fails e and e.message.contains("Nothing was moved")
@@ -80,15 +79,15 @@ test "fresh figures only hold up a ballot in their boat's class, and go with her
   play(() => {
     club = two_classes()
     set_weight(club.di, boat_id(club.di, "Puffin"), 1_250)
-    club.di.send(Server.ending.withdraw(open_the_ballot(club)))
+    club.di.send(Server.ending.withdraw(open_weight_ballot(club)))
     expect open_ballot(club.di, min_weight(1_300), class_id: club.dragon) fails e
       and e.message.starts_with("Puffin has fresh figures")
 
     move_clock(day * 2)
     move_boats(["Puffin", "Dunlin"], club.one_metre)
     move_clock(day * 5 - minute)
-    expect open_the_ballot(club) fails e and e.message.starts_with("Puffin has fresh figures")
+    expect open_weight_ballot(club) fails e and e.message.starts_with("Puffin has fresh figures")
     move_clock(minute)
-    expect count_of(club.di, open_the_ballot(club)).boats == 4
+    expect count_of(club.di, open_weight_ballot(club)).boats == 4
   })
 }

@@ -4,11 +4,11 @@ import ../share/limits { Limit, max_length }
 import ./ballots
 import ./main { play }
 import ./proposing
-import ./sample_club { sample_club, three_owners, two_classes }
 import ./helpers/account_calls { new_member }
 import ./helpers/ballot_calls { open_ballot, proposal }
 import ./helpers/boat_calls { add_boat, boat_id, details, registering, remove_boat }
 import ./helpers/class_calls { add_class, remove_class }
+import ./helpers/clubs { sample_club, three_owners, two_classes }
 import ./helpers/screens { charted }
 
 with scenarios, test_tabs

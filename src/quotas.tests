@@ -6,13 +6,13 @@ import ../share/limits { max_length, min_weight }
 import ./boats
 import ./ending
 import ./main { play }
-import ./sample_club { three_owners }
 import ./state { general_id }
 import ./voting
 import ./helpers/account_calls { invited, new_member }
 import ./helpers/ballot_calls { close_ballot, count_of, open_ballot, proposal }
 import ./helpers/boat_calls { boat_id, details, hand_to, registering, remove_boat, set_length }
 import ./helpers/class_calls { add_class }
+import ./helpers/clubs { three_owners }
 
 with scenarios, test_tabs
 

@@ -6,11 +6,11 @@ import ../share/limits { max_length, max_weight }
 import ./boats { Details }
 import ./ending
 import ./main { play }
-import ./sample_club { three_owners }
 import ./helpers/ballot_calls { close_ballot, open_ballot, pass_ballot, pass_limit }
 import ./helpers/boat_calls {
   add_boat, boat_id, details, remove_boat, set_length, set_name, set_weight, shown_boat,
 }
+import ./helpers/clubs { three_owners }
 
 with scenarios
 

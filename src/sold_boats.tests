@@ -4,20 +4,20 @@ import server/scenarios { TestClient, day, move_clock }
 import ../share/count { Choice }
 import ../share/limits { max_length }
 import ./main { play }
-import ./sample_club { Quartet, four_members }
 import ./state { general_id }
 import ./helpers/ballot_calls { cast, close_ballot, count_of, open_ballot, pass_limit }
 import ./helpers/boat_calls {
   boat_id, confirm_boat, hand_to, move_boats, remove_boat, set_length, set_name, shown_boat,
 }
 import ./helpers/class_calls { add_class }
+import ./helpers/clubs { Club, four_boats }
 import ./helpers/screens { status_of }
 
 with scenarios, test_tabs
 
 // Ballot 1 exempted Osprey, Kittiwake and Tern from a maximum length of 1,000 mm a week ago.
-fn club_with_length_exemptions() -> Quartet {
-  club = four_members()
+fn club_with_length_exemptions() -> Club {
+  club = four_boats()
   pass_limit(club.cy, max_length(1_000))
   move_clock(day * 7)
   club
@@ -70,7 +70,7 @@ test "she keeps an exemption that's not in use, and her buyer is warned if it wo
 
 test "the buyer is warned and counted on a ballot that opens the same day" {
   play(() => {
-    club = four_members()
+    club = four_boats()
     hand_to("Osprey", "Di")
     tab = club.cy.open_tab("/ballots/{open_ballot(club.cy, max_length(1_000))}")
     expect tab.is_visible("3 boats of 3 owners would stop qualifying")
@@ -92,7 +92,7 @@ test "the buyer is warned and counted on a ballot that opens the same day" {
 
 test "a seller who has no boat left isn't warned or counted on a later ballot" {
   play(() => {
-    club = four_members()
+    club = four_boats()
     hand_to("Tern", "Ann")
     tab = club.bo.open_tab("/ballots/{open_ballot(club.cy, max_length(1_000))}")
     expect tab.is_visible("3 boats of 1 owner would stop qualifying") and warnings(club.bo) == []
@@ -108,7 +108,7 @@ test "a seller who has no boat left isn't warned or counted on a later ballot" {
 
 test "a handover after the votes are in neither wins nor loses anyone an exemption" {
   play(() => {
-    club = four_members()
+    club = four_boats()
     cast(open_ballot(club.cy, max_length(1_000)), :yes, [copy club.bo, copy club.cy])
 
     // Either of these would turn the result round if the buyer counted.
@@ -126,7 +126,7 @@ test "a handover after the votes are in neither wins nor loses anyone an exempti
 
 test "an open ballot names and warns the buyer, and says that the seller still counts" {
   play(() => {
-    club = four_members()
+    club = four_boats()
     cast(open_ballot(club.cy, max_length(1_000)), :yes, [copy club.bo])
     hand_to("Tern", "Di")
     hand_to("Wren", "Ann")
@@ -158,7 +158,7 @@ test "an open ballot names and warns the buyer, and says that the seller still c
 
 test "a ballot goes by her owner at its opening, whatever happens to her afterward" {
   play(() => {
-    club = four_members()
+    club = four_boats()
     _ = open_ballot(club.cy, max_length(1_000))
     for buyer in ["Cy", "Di"] { hand_to("Osprey", buyer) }
     set_length(club.di, boat_id(club.di, "Osprey"), 1_101)

@@ -7,7 +7,6 @@ import ./account
 import ./boats { Details }
 import ./handing_over
 import ./main { play }
-import ./sample_club { three_owners }
 import ./state { general_id }
 import ./helpers/account_calls { id_of }
 import ./helpers/ballot_calls { cast, open_ballot, pass_ballot }
@@ -15,6 +14,7 @@ import ./helpers/boat_calls {
   add_boat, boat_id, details, hand_to, move_boats, registering, set_name, set_weight,
 }
 import ./helpers/class_calls { add_class, rename_class }
+import ./helpers/clubs { three_owners }
 
 with scenarios, test_tabs
 
