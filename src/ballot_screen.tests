@@ -1,12 +1,14 @@
 import calls { Edit }
 import test_tabs { BrowserTab, css }
 import server/scenarios { becomes_true, wait }
+import ../share/limits { max_length }
 import ./account
 import ./ballots
 import ./main { play }
-import ./helpers/ballot_calls { cast, close_ballot }
+import ./helpers/account_calls { disable }
+import ./helpers/ballot_calls { cast, close_ballot, open_ballot }
 import ./helpers/boat_calls { boat_id, racing, set_length }
-import ./helpers/clubs { club_with_open_ballot, sample_club }
+import ./helpers/clubs { club_with_open_ballot, sample_club, three_owners }
 import ./helpers/screens { charted }
 
 with scenarios, test_tabs
@@ -111,6 +113,25 @@ test "an owner who hasn't voted isn't made to look like one who voted no" {
     close_ballot(3)
     wait(15s)
     expect tab.texts(css(".affected .badge")) == ["Didn't vote", "Voted no"]
+  })
+}
+
+test "an owner who has left still counts, but isn't waited for" {
+  play(() => {
+    club = three_owners()
+    for name in ["Bo", "Di"] { disable(name) }
+    number = open_ballot(club.cy, max_length(1_000))
+    cast(number, :yes, [copy club.ann, copy club.cy, copy club.measurer])
+    tab = club.measurer.open_tab("/ballots/{number}")
+    tab.click("Close the ballot")
+    expect tab.is_visible("It would pass, and 2 boats would be exempt. Everyone has voted.")
+    tab.click("Close it")
+    expect tab.has_text(
+      css(".outcome"),
+      "Passed by 3 votes to 0. Of 2 affected owners, 1 voted yes",
+    )
+    expect tab.texts(css(".affected strong, .affected .badge"))
+      == ["Ann", "Voted yes", "Bo", "Didn't vote"]
   })
 }
 

@@ -1,11 +1,11 @@
 import test_tabs { BrowserTab, css }
 import server/scenarios
-import ../share/limits { Limit, min_weight }
+import ../share/limits { Limit, max_length, min_weight }
 import ./main { play }
 import ./helpers/account_calls { new_member }
-import ./helpers/ballot_calls { open_ballot, pass_ballot }
-import ./helpers/boat_calls { boat_id, set_length }
-import ./helpers/clubs { sample_club, two_classes }
+import ./helpers/ballot_calls { open_ballot, pass_ballot, pass_limit }
+import ./helpers/boat_calls { boat_id, confirm_boat, set_length }
+import ./helpers/clubs { sample_club, three_owners, two_classes }
 
 with scenarios, test_tabs
 
@@ -74,5 +74,45 @@ test "the fleet list judges each boat by her own class's limits, and filters by 
     tab.click(css("button:not(th *)", text: "Class"))
     tab.click("Dragon")
     expect tab.texts(css(".boat-name")) == ["Dunlin", "Puffin"]
+  })
+}
+
+test "a tighter limit exempts a boat afresh, at the figure that its own ballot froze" {
+  play(() => {
+    club = three_owners()
+    tern = boat_id(club.bo, "Tern")
+    pass_limit(club.cy, max_length(1_000))
+    set_length(club.bo, tern, 1_050)
+    confirm_boat(tern)
+    pass_limit(club.cy, max_length(990))
+    expect column(club.bo.open_tab("/fleet"), 5)[..2] == [
+      "Exempt from the maximum length of 990 mm, up to 1,100 mm (ballot 2)",
+      "Exempt from the maximum length of 990 mm, up to 1,050 mm (ballot 2)",
+    ]
+
+    set_length(club.bo, tern, 1_051)
+    tab = club.bo.open_tab("/fleet")
+    expect (column(tab, 4)[1], column(tab, 5)[1])
+      == (
+        "Out",
+        "61 mm over the maximum length of 990 mm, and only exempt up to 1,050 mm (ballot 2)",
+      )
+  })
+}
+
+test "a measurer's correction during a ballot doesn't reach the exemption" {
+  play(() => {
+    club = three_owners()
+    wren = boat_id(club.cy, "Wren")
+    set_length(club.cy, wren, 9_500)
+    confirm_boat(wren)
+    number = open_ballot(club.ann, max_length(1_200))
+    set_length(club.measurer, wren, 950)
+    pass_ballot(number, [copy club.ann])
+    expect column(club.cy.open_tab("/fleet"), 4)[2] == "Qualifies"
+
+    set_length(club.cy, wren, 2_000)
+    expect column(club.cy.open_tab("/fleet"), 5)[2]
+      == "Exempt from the maximum length of 1,200 mm, up to 9,500 mm (ballot 1)"
   })
 }

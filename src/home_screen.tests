@@ -115,6 +115,26 @@ test "a long history is shown a page at a time, and sorted as a whole" {
   })
 }
 
+test "the address says which page of past ballots to list, and in what order" {
+  play(() => {
+    cy = new_member("Cy")
+    for _ in 0..30 {
+      cy.send(Server.ending.withdraw(open_ballot(cy, max_length(900))))
+    }
+
+    newest = List.filled_by(25, i => "{30 - i}").join(" ")
+    pages: List<(Text, Text)> = [
+      ("/", copy newest),
+      ("/?page=2", "5 4 3 2 1"),
+      ("/?page=99", "5 4 3 2 1"),
+      ("/?page=abc", newest),
+      ("/?sort=number&page=2", "26 27 28 29 30"),
+    ]
+
+    for (address, numbers) in pages { expect past_numbers(cy.open_tab(address)) == numbers }
+  })
+}
+
 test "a new member is asked to register a boat, even if others have" {
   play(() => {
     _ = add_boat(new_member("bo"), "Tern", 1_000)

@@ -89,6 +89,22 @@ test "an invitation's sender is whoever sent it last" {
   })
 }
 
+test "changing an invitation's role doesn't change its sender" {
+  play(() => {
+    (sue, nan) = (invited("Sue", :secretary).0, invited("Nan", :measurer).0)
+    code = invite(sue, "Xan")
+    nan.send(Server.people.set_role(id_of(nan, "Xan"), :measurer))
+    if each(true, false) {
+      disable("Nan")
+      expect pending() == ["Xan xan@example.com Invited by Sue"] and accepts(code)
+      expect signed_in("Xan").send(Server.account.me()).role is :measurer
+    } else {
+      disable("Sue")
+      expect not accepts(code)
+    }
+  })
+}
+
 test "an invitation ends with its sender even if the invitee has been disabled" {
   play(() => {
     _ = invite(invited("Nan", :measurer).0, "Xan", :measurer)

@@ -1,12 +1,13 @@
 import test_tabs { BrowserTab, css }
 import server/scenarios
-import ../share/limits { Limit, max_length }
+import ../share/limits { Limit, max_length, min_length }
 import ./ballots
+import ./ending
 import ./main { play }
 import ./proposing
 import ./helpers/account_calls { new_member }
-import ./helpers/ballot_calls { open_ballot, proposal }
-import ./helpers/boat_calls { add_boat, boat_id, details, registering, remove_boat }
+import ./helpers/ballot_calls { open_ballot, pass_limit, proposal }
+import ./helpers/boat_calls { add_boat, boat_id, details, registering, remove_boat, set_length }
 import ./helpers/class_calls { add_class, remove_class }
 import ./helpers/clubs { sample_club, three_owners, two_classes }
 import ./helpers/screens { charted }
@@ -150,6 +151,38 @@ test "the screen says why a ballot can't be opened" {
     tab.click("Weight")
     expect tab.has_text(css(".alert"), "Ballot 3 on weight is open")
     expect tab.is_disabled("Open the ballot")
+  })
+}
+
+// Tries a figure, and returns what's said to stand in the way of a ballot on it.
+fn obstacles_at(tab: BrowserTab, figure: Str) -> List<Text> {
+  tab.type("Limit", figure)
+  obstacles = tab.texts(css(".alert"))
+  expect tab.is_disabled("Open the ballot") == not obstacles.is_empty()
+  obstacles
+}
+
+test "of several things that stand in the way, the screen gives the first" {
+  play(() => {
+    club = three_owners()
+    pass_limit(club.cy, max_length(1_000))
+    number = open_ballot(club.cy, min_length(500))
+    set_length(club.cy, boat_id(club.cy, "Wren"), 960)
+
+    tab = club.ann.open_tab("/propose")
+    for figure in ["1000", "955"] {
+      expect obstacles_at(tab, figure) == ["Ballot 2 on length is open, and has to end first."]
+    }
+
+    expect tab.texts(css(".fresh a")) == ["Wren"]
+    club.cy.send(Server.ending.withdraw(number))
+    test_tabs.wait(15s)
+    expect obstacles_at(tab, "1000") == ["That limit is already in force."]
+    expect obstacles_at(tab, "955") == [
+      "Fresh figures are at stake, so this ballot could open on Apr 7, 2027, 9:00 AM. A measurer can confirm them sooner.",
+    ]
+    expect tab.texts(css(".fresh a")) == ["Wren"]
+    expect obstacles_at(tab, "960").is_empty() and tab.count(css(".fresh")) == 0
   })
 }
 
@@ -309,6 +342,34 @@ test "it charts one class, and keeps a figure that was typed when another is pic
     expect class_shown(tab) == "Dragon" and tab.is_enabled("Open the ballot")
     tab.type("Class", "One Metre")
     expect tab.has_text(css(".alert"), "Ballot 1 on length is open")
+  })
+}
+
+test "a figure that equals the last starting one follows the class, even if it was typed" {
+  play(() => {
+    tab = two_classes().ann.open_tab("/propose")
+    for figure in ["990", "1000"] { tab.type("Limit", figure) }
+    tab.type("Class", "Dragon")
+    expect tab.value("Limit") == "650"
+
+    // The screen didn't fill in One Metre's starting figure this time.
+    tab.type("Limit", "1000")
+    for class in ["One Metre", "Dragon"] {
+      tab.type("Class", class)
+      expect tab.value("Limit") == "1000"
+    }
+  })
+}
+
+test "a figure outlasts the removal of the class that it was tried on" {
+  play(() => {
+    (club, dragon) = (three_owners(), add_class("Dragon"))
+    tab = club.ann.open_tab("/propose?class={dragon}")
+    tab.type("Limit", "900")
+    remove_class(club.measurer, dragon)
+    test_tabs.wait(15s)
+    tab.type("Class", "General")
+    expect tab.value("Limit") == "900"
   })
 }
 

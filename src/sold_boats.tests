@@ -10,7 +10,7 @@ import ./helpers/boat_calls {
   boat_id, confirm_boat, hand_to, move_boats, remove_boat, set_length, set_name, shown_boat,
 }
 import ./helpers/class_calls { add_class }
-import ./helpers/clubs { Club, four_boats }
+import ./helpers/clubs { Club, four_boats, three_owners }
 import ./helpers/screens { status_of }
 
 with scenarios, test_tabs
@@ -178,5 +178,37 @@ test "a ballot goes by her owner at its opening, whatever happens to her afterwa
     tab.reload()
     expect tab.texts(css(".affected strong")) == ["Ann", "Bo"]
     expect tab.count(css(".late li, .marker.mine")) == 0
+  })
+}
+
+test "a boat that's both handed over and changed is told of once, and her buyer of each thing" {
+  play(() => {
+    (club, dragon) = (three_owners(), add_class("Dragon"))
+    _ = open_ballot(club.cy, max_length(1_000))
+    set_length(club.ann, boat_id(club.ann, "Osprey"), 1_150)
+    for name in ["Osprey", "Tern"] { hand_to(name, "Cy") }
+    move_boats(["Tern"], dragon)
+    hand_to("Wren", "Ann")
+    remove_boat(club.ann, boat_id(club.ann, "Wren"))
+
+    tab = club.cy.open_tab("/ballots/1")
+    expect tab.texts(css(".affected strong, .excluded-boat")) == [
+      "Ann",
+      "Osprey, 1,100 mm 100 mm over entered Mar 1, 2027 now owned by Cy",
+      "Bo",
+      "Tern, 1,100 mm 100 mm over entered Mar 1, 2027 now owned by Cy",
+    ]
+    expect tab.texts(css(".late li")) == [
+      "Osprey (Cy) Changed from 1,100 mm to 1,150 mm. Handed over since it opened, when she was owned by Ann Out if this passes",
+      "Tern (Cy) Moved out, to Dragon. Handed over since it opened, when she was owned by Bo",
+      "Wren (Cy) Removed from the register",
+    ]
+    expect warnings(club.cy) == [
+      warning_about("Osprey"),
+      "Your Tern has been moved out, but is still on the ballot. If most affected owners vote yes, she has no exemption to come back to.",
+      "Your Osprey isn't on the ballot as she is now. If it passes, she's out with no exemption.",
+      "Ann owned Osprey when this ballot opened, and still counts as her owner on it.",
+      "Bo owned Tern when this ballot opened, and still counts as her owner on it.",
+    ]
   })
 }
