@@ -5,8 +5,8 @@ import ../share/limits { Limit }
 import ../share/rulebook { Rulebook }
 import ./access { Member }
 import ./account
-import ./boats { ListedBoat }
-import ./classes { ListedClass }
+import ./boats { ShownBoat }
+import ./classes { ShownClass }
 import ./counting
 import ./late_changes { LateChange }
 import ./state { Ballot, Boat, Proposal, State, Status }
@@ -25,10 +25,10 @@ pub data ShownBallot {
   opened_at: Moment,
   stage: Stage,
   rulebook: Rulebook,
-  fleet: List<ListedBoat>,
-  excluded_ids: Set<Text>,              // the boats that `count` is about
-  late_changes: List<LateChange>,       // only while it's open
-  losing_exemptions: List<ListedBoat>,  // likewise, and only boats that it doesn't list
+  fleet: List<ShownBoat>,
+  excluded_ids: Set<Text>,             // the boats that `count` is about
+  late_changes: List<LateChange>,      // only while it's open
+  losing_exemptions: List<ShownBoat>,  // likewise, and only boats that it doesn't list
   count: Count,
   my_vote: Choice?,
 }
@@ -50,7 +50,7 @@ export query page(user: User, db: State, number: Int) -> BallotPage {
 }
 
 // How many boats a class has, and how many of them may race.
-pub data ClassSummary { class: ListedClass, boats: Int, racing: Int }
+pub data ClassSummary { class: ShownClass, boats: Int, racing: Int }
 
 pub data Overview { open: List<ShownBallot>, classes: List<ClassSummary>, has_boat: Bool }
 
@@ -58,7 +58,7 @@ export query overview(user: User, db: State) -> Overview {
   member = access.member(user)
   fleet = access.fleet(db, member)
   has_boat = fleet.any((_, boat) => boat.owner_id == member.id)
-  summaries = classes.listed(db, member).map(class => ClassSummary {
+  summaries = classes.shown(db, member).map(class => ClassSummary {
     class,
     boats: fleet.count((_, boat) => boat.class_id == class.id),
     racing: fleet.count(
@@ -94,9 +94,9 @@ fn shown(db: State, member: Member, number: Int) -> ShownBallot {
     stage: stage_of(db, ballot.status),
     rulebook,
     fleet: if ballot.status is :open {
-      boats.listed(db, member, under_present_owners(db, member, proposal.fleet))
+      boats.shown(db, member, under_present_owners(db, member, proposal.fleet))
     } else {
-      boats.listed(db, member, proposal.fleet)
+      boats.shown(db, member, proposal.fleet)
     },
     excluded_ids,
     late_changes: if ballot.status is :open {
@@ -135,12 +135,12 @@ fn losing_exemptions(
   book: Rulebook,
   limit: Limit,
   excluded_ids: Set<Text>,
-) -> List<ListedBoat> {
+) -> List<ShownBoat> {
   losing = access.fleet(db, member).filter((id, _) => {
     not excluded_ids.has(id) and book.exemption_ended_by(limit, id) is not none
   })
 
-  boats.listed(db, member, losing)
+  boats.shown(db, member, losing)
 }
 
 fn stage_of(db: State, status: Status) -> Stage {

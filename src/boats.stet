@@ -5,7 +5,7 @@ import ../share/measurements { Measurements }
 import ../share/typed_text { isolated, without_controls }
 import ./access { Member }
 import ./account
-import ./classes { ListedClass }
+import ./classes { ShownClass }
 import ./roles { Role }
 import ./state { Boat, Confirmation, State }
 
@@ -18,7 +18,7 @@ pub data Details { name: BoatName, sail_number: SailNumber, measurements: Measur
 pub data Confirmed { measurer: Text, at: Moment }
 
 // Show `name` and `sail_number`, and not those in `details`, which are as they were typed.
-pub data ListedBoat {
+pub data ShownBoat {
   key id: Text,
   name: Text,
   sail_number: Text,
@@ -38,8 +38,8 @@ fn details_of(boat: Boat) -> Details {
   Details { name: boat.name, sail_number: boat.sail_number, measurements: boat.measurements }
 }
 
-fn describe(db: State, member: Member, id: Str, boat: Boat) -> ListedBoat {
-  ListedBoat {
+fn describe(db: State, member: Member, id: Str, boat: Boat) -> ShownBoat {
+  ShownBoat {
     id,
     name: isolated(boat.name),
     sail_number: isolated(boat.sail_number),
@@ -59,14 +59,14 @@ fn describe(db: State, member: Member, id: Str, boat: Boat) -> ListedBoat {
 }
 
 // Describes these boats as `member` sees them, in the order that they were registered.
-pub fn listed(db: State, member: Member, boats: Map<Text, Boat>) -> List<ListedBoat> {
+pub fn shown(db: State, member: Member, boats: Map<Text, Boat>) -> List<ShownBoat> {
   boats.map((id, boat) => describe(db, member, id, boat))
 }
 
 // The boats come with the classes, so that the page never judges them by older limits.
 pub data Register {
-  boats: List<ListedBoat>,
-  classes: List<ListedClass>,
+  boats: List<ShownBoat>,
+  classes: List<ShownClass>,
   may_confirm: Bool,
   may_move: Bool,
 }
@@ -74,8 +74,8 @@ pub data Register {
 export query fleet(user: User, db: State) -> Register {
   member = access.member(user)
   Register {
-    boats: listed(db, member, access.fleet(db, member)),
-    classes: classes.listed(db, member),
+    boats: shown(db, member, access.fleet(db, member)),
+    classes: classes.shown(db, member),
     may_confirm: access.may_confirm(member),
     may_move: access.may_move(db, member),
   }
@@ -84,9 +84,9 @@ export query fleet(user: User, db: State) -> Register {
 pub data HandedOver { seller: Text, measurer: Text, at: Moment }
 
 pub data BoatPage {
-  boat: ListedBoat,
+  boat: ShownBoat,
   handed_over: HandedOver?,
-  classes: List<ListedClass>,
+  classes: List<ShownClass>,
   may_change: Bool,
   may_rename: Bool,
   may_confirm: Bool,
@@ -104,7 +104,7 @@ export query page(user: User, db: State, id: Text) -> BoatPage {
       measurer: account.name_of(db, latest.measurer_id),
       at: latest.at,
     }),
-    classes: classes.listed(db, member),
+    classes: classes.shown(db, member),
     may_change: access.may_change(member, boat),
     may_rename: access.may_rename(db, member, id),
     may_confirm: access.may_confirm(member),

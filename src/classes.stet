@@ -11,7 +11,7 @@ import ./state { BoatClass, State }
 
 pub type ClassName = state.ClassName
 
-pub data ListedClass { key id: Text, name: Text, rulebook: Rulebook }
+pub data ShownClass { key id: Text, name: Text, rulebook: Rulebook }
 
 // A class's name, as it's shown.
 pub fn name_of(db: State, id: Str) -> Text {
@@ -19,11 +19,11 @@ pub fn name_of(db: State, id: Str) -> Text {
 }
 
 // In alphabetical order.
-pub fn listed(db: State, member: Member) -> List<ListedClass> {
+pub fn shown(db: State, member: Member) -> List<ShownClass> {
   access.classes(db, member)
-    .map((id, class) => ListedClass { id, name: class.name, rulebook: class.rulebook })
+    .map((id, class) => ShownClass { id, name: class.name, rulebook: class.rulebook })
     .sorted_by(class => text_order.sort_key(class.name))
-    .map(class => ListedClass { ..class, name: isolated(class.name) })
+    .map(class => ShownClass { ..class, name: isolated(class.name) })
 }
 
 // Says why a class can't be removed, or returns none if it can.
@@ -40,7 +40,7 @@ pub data ManagedClass { key id: Text, name: Text, saved_name: ClassName, objecti
 export query managed(user: User, db: State) -> List<ManagedClass> {
   member = access.member(user)
   access.check_may_manage_classes(member)
-  listed(db, member).map(class => ManagedClass {
+  shown(db, member).map(class => ManagedClass {
     id: class.id,
     name: class.name,
     saved_name: access.class(db, member, class.id).name,

@@ -28,12 +28,12 @@ pub fn affects(book: Rulebook, proposal: Proposal, id: Str, boat: Boat) -> Bool 
   claim if proposal.rulebook is none {
     result
       == (book.newly_bars(proposal.limit, id, boat.measurements)
-        and (book.may_race(id, boat.measurements) or proposal.listed_ids.has(id)))
+        and (book.may_race(id, boat.measurements) or proposal.excluded_at_opening.has(id)))
   }
 
   book.newly_bars(proposal.limit, id, boat.measurements)
     and (book.may_race(id, boat.measurements)
-      or proposal.listed_ids.has(id)
+      or proposal.excluded_at_opening.has(id)
       or (proposal.rulebook is some(opening) and opening.has_cleared(book, id, boat.measurements)))
 }
 

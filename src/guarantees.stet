@@ -144,7 +144,7 @@ pub proof fn listed_boats_stay(
 ) {
   require other.limit.measure != proposal.limit.measure
   claim every id, boat in proposal.fleet {
-    if proposal.listed_ids.has(id) and affects(book, proposal, id, boat) {
+    if proposal.excluded_at_opening.has(id) and affects(book, proposal, id, boat) {
       affects(enact(book, number, other, count), proposal, id, boat)
     }
   }

@@ -1,6 +1,6 @@
 import server/scenarios { checkpoint, day, minute, move_clock, wait }
 import ../share/limits { max_length }
-import ./boats { ListedBoat }
+import ./boats { ShownBoat }
 import ./main { play }
 import ./people
 import ./helpers/account_calls { add_outsiders, disable, id_of, invited }
@@ -25,7 +25,7 @@ test "a handover changes only whose she is, and sends no mail" {
     expect since.outgoing_calls("MAIL di@example.com").is_empty()
     expect since.outgoing_calls("MAIL ann@example.com").is_empty()
     expect shown_boat(club.cy, osprey)
-      == ListedBoat { ..was, owner_id: id_of(club.measurer, "Di"), owner: "Di" }
+      == ShownBoat { ..was, owner_id: id_of(club.measurer, "Di"), owner: "Di" }
 
     expect set_weight(club.ann, osprey, 4_001) fails e and e.kind is :forbidden
     expect remove_boat(club.ann, osprey) fails e and e.kind is :forbidden

@@ -26,7 +26,7 @@ test "only a measurer moves a boat, and her figures, their date and their confir
     move_clock(day)
     move_boats(["Osprey"], club.dragon)
     expect shown_boat(club.ann, osprey)
-      == boats.ListedBoat { ..was, class_id: club.dragon, moves: 1 }
+      == boats.ShownBoat { ..was, class_id: club.dragon, moves: 1 }
   })
 }
 

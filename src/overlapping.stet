@@ -31,7 +31,8 @@ spec fn can_happen(opening: Rulebook, proposal: Proposal, others: [Closed]) -> B
   all_close(opening, others)
     and invariants.kinds_differ(opening)
     and (proposal.rulebook is some(saved) and identical(saved, opening))
-    and proposal.listed_ids == counting.excluded_ids(opening, proposal.limit, proposal.fleet)
+    and proposal.excluded_at_opening
+      == counting.excluded_ids(opening, proposal.limit, proposal.fleet)
     and every other in others { other.proposal.limit.measure != proposal.limit.measure }
 }
 

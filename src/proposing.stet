@@ -43,7 +43,7 @@ export mutation propose(edit db: State, edit tx: Tx, seen: Seen<Preview>, reason
     db.ballots.row(result) is some(opened)
       and opened.proposal.class_id == seen.value.class_id
       and opened.proposal.limit == seen.value.limit
-      and opened.proposal.listed_ids == seen.value.excluded_ids
+      and opened.proposal.excluded_at_opening == seen.value.excluded_ids
       and opened.proposal.reason == reason
       and opened.proposal.opened_at == tx.now
   }
@@ -72,9 +72,9 @@ export mutation propose(edit db: State, edit tx: Tx, seen: Seen<Preview>, reason
     fail calls.invalid(too_fresh(isolated(fresh.values()[0].name), fresh.size - 1))
   }
 
-  listed_ids = counting.excluded_ids(book, limit, fleet)
+  excluded_ids = counting.excluded_ids(book, limit, fleet)
   seen.check_unchanged(
-    Preview { class_id, limit, excluded_ids: listed_ids },
+    Preview { class_id, limit, excluded_ids },
     message: "The boats that would be out have just changed. Check the list, and try again.",
   )
 
@@ -85,7 +85,7 @@ export mutation propose(edit db: State, edit tx: Tx, seen: Seen<Preview>, reason
     reason,
     opened_at: tx.now,
     fleet,
-    listed_ids,
+    excluded_at_opening: excluded_ids,
     rulebook: book,
     class_id,
   }

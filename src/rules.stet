@@ -173,7 +173,8 @@ pub fn ballots_open_on_the_real_fleet(before: State, after: State, tx: Tx) -> Bo
       and proposal.proposer_id == tx.user_id
       and proposal.fleet == before.fleet_of(proposal.class_id)
       and proposal.rulebook == book
-      and proposal.listed_ids == counting.excluded_ids(book, proposal.limit, proposal.fleet)
+      and proposal.excluded_at_opening
+        == counting.excluded_ids(book, proposal.limit, proposal.fleet)
   })
 }
 

@@ -87,9 +87,9 @@ pub fn Boat.is_fresh(self, now: Now) -> Bool {
 
 pub type Reason = Text where it.char_count() <= 1_000, "Keep the reason to 1,000 characters."
 
-// All that's fixed when a ballot opens. `fleet` is a copy of every boat in its class, by id,
-// `listed_ids` is those of them that the limit newly excluded then, and `rulebook` is the one that
-// was in force for the class.
+// All that's fixed when a ballot opens. `fleet` is a copy of every boat in its class, by id, and
+// `rulebook` is the one that was in force for the class. Boats can join those that it excluded at
+// its opening, so `counting.newly_excluded_ids` gives the ones that it lists today.
 pub data Proposal {
   proposer_id: Text,
   limit: Limit,
@@ -98,10 +98,12 @@ pub data Proposal {
   fleet: Map<Text, Boat>,
 
   // A ballot that an earlier release opened may not have these.
-  listed_ids: Set<Text> = Set(),
+  excluded_at_opening: Set<Text> = Set(),
   rulebook: Rulebook? = none,
   class_id: Text = general_id,
 }
+
+pub Proposal is store.Row { excluded_at_opening as "listed_ids" }
 
 // `rulebook` is the one that the ballot was counted against, before its own limit went in.
 pub data Closing { at: Moment, measurer_id: Text, rulebook: Rulebook, count: Count }

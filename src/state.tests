@@ -251,7 +251,7 @@ test "a ballot lists just the boats that it newly excludes when it opens" {
   rule = "a ballot opens on the fleet as it is"
   expect broken_by("bo", club => {
     var ballot = ballot_on(club.fleet())
-    ballot.proposal.listed_ids = each(Set<Text>(), Set.of([Text("osprey"), Text("tern")]))
+    ballot.proposal.excluded_at_opening = each(Set<Text>(), Set.of([Text("osprey"), Text("tern")]))
     club.ballots.put(2, ballot)
   }) == rule
 }

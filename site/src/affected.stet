@@ -5,14 +5,14 @@ import ../../share/limits { Limit }
 import ../../share/rulebook { Rulebook }
 import ../../share/typed_text { without_controls }
 import ../../src/ballots { ShownBallot }
-import ../../src/boats { ListedBoat }
+import ../../src/boats { ShownBoat }
 import ../../src/late_changes { Seller }
 
-pub fn newly_excluded(boats: [ListedBoat], book: Rulebook, limit: Limit) -> List<ListedBoat> {
+pub fn newly_excluded(boats: [ShownBoat], book: Rulebook, limit: Limit) -> List<ShownBoat> {
   boats.filter(boat => book.newly_excludes(limit, boat.id, boat.details.measurements))
 }
 
-pub fn on_ballot(ballot: ShownBallot) -> List<ListedBoat> {
+pub fn on_ballot(ballot: ShownBallot) -> List<ShownBoat> {
   ballot.fleet.filter(boat => ballot.excluded_ids.has(boat.id))
 }
 
@@ -24,16 +24,16 @@ pub fn sellers_on(ballot: ShownBallot) -> Map<Text, Seller> {
 const most_names = 8
 
 // As in "Osprey (Ann), Heron (Di)". A long list is cut short, and says by how many.
-pub fn names_of(boats: [ListedBoat]) -> Text {
+pub fn names_of(boats: [ShownBoat]) -> Text {
   named = boats[..min(boats.size, most_names)]
   names = named.map(boat => "{boat.name} ({boat.owner})").join(", ")
   if named.size == boats.size { names } else { "{names} and {boats.size - named.size} more" }
 }
 
-pub data Owner { key id: Text, name: Text, is_me: Bool, boats: List<ListedBoat> }
+pub data Owner { key id: Text, name: Text, is_me: Bool, boats: List<ShownBoat> }
 
 // Owners go by their ids, since two members may have the same name.
-pub fn owners_of(boats: [ListedBoat], sellers: Map<Text, Seller> = Map()) -> List<Owner> {
+pub fn owners_of(boats: [ShownBoat], sellers: Map<Text, Seller> = Map()) -> List<Owner> {
   var by_id = Map<Text, Owner>()
   for boat in boats {
     blank = if sellers.get(boat.id) is some(seller) {
@@ -55,7 +55,7 @@ pub fn boats_and_owners(boats: Int, owners: Int) -> Text {
 
 // `aside` is drawn at the end of each owner's row, and is given their id.
 pub view AffectedOwners(
-  boats: List<ListedBoat>,
+  boats: List<ShownBoat>,
   limit: Limit,
   sellers: Map<Text, Seller> = Map(),
   aside: view(Text),
@@ -78,7 +78,7 @@ pub view AffectedOwners(
   </ul>
 }
 
-view ExcludedBoat(boat: ListedBoat, limit: Limit, is_sold: Bool) {
+view ExcludedBoat(boat: ShownBoat, limit: Limit, is_sold: Bool) {
   live figure = boat.details.measurements.get(limit.measure)
 
   <p class="excluded-boat">

@@ -1,22 +1,24 @@
 // Finding a boat's class, and picking one.
-import ../../src/boats { ListedBoat }
-import ../../src/classes { ListedClass }
+import ../../src/boats { ShownBoat }
+import ../../src/classes { ShownClass }
 
-pub fn class_of(classes: [ListedClass], boat: ListedBoat) -> read ListedClass {
+pub fn class_of(classes: [ShownClass], boat: ShownBoat) -> read ShownClass {
   from classes
 
-  classes[classes.find_where(class => class.id == boat.class_id) else panic("her class is listed")]
+  classes[
+    classes.find_where(class => class.id == boat.class_id) else panic("her class comes with her")
+  ]
 }
 
 // With only one class, nobody has to pick one. Otherwise this is "", for none yet.
-pub fn only_id(classes: [ListedClass]) -> Text {
+pub fn only_id(classes: [ShownClass]) -> Text {
   if classes is [only] { only.id } else { "" }
 }
 
 // If the chosen class is removed, this asks for another, even if only one is left. So nothing goes
 // to a class that the person didn't mean.
 pub view ClassPicker(
-  classes: List<ListedClass>,
+  classes: List<ShownClass>,
   chosen_id: Text,
   label: Str = "Class",
   on.choose: Text,

@@ -3,12 +3,12 @@ import editing { Draft }
 import widgets/dialog
 import widgets/toasts
 import ../../share/measurements { Measure }
-import ../../src/boats { Details, ListedBoat }
-import ../../src/classes { ListedClass }
+import ../../src/boats { Details, ShownBoat }
+import ../../src/classes { ShownClass }
 import ./boat_classes { ClassPicker }
 import ./layout { Field }
 
-pub view RegisterBoat(classes: List<ListedClass>, on.close) {
+pub view RegisterBoat(classes: List<ShownClass>, on.close) {
   var draft = Draft<Details>.blank()
   var class_id = boat_classes.only_id(classes)
 
@@ -39,7 +39,7 @@ pub view RegisterBoat(classes: List<ListedClass>, on.close) {
   </dialog.Dialog>
 }
 
-pub view EditBoat(boat: ListedBoat, may_rename: Bool, on.close) {
+pub view EditBoat(boat: ShownBoat, may_rename: Bool, on.close) {
   var draft = Draft.of(boat.details)
 
   // A ballot may open while they type, and a locked field would then keep them from saving at all.

@@ -7,8 +7,8 @@ import widgets/dialog
 import widgets/toasts
 import ../../share/measurements { Measure }
 import ../../share/rulebook { Rule, Rulebook, standing_of }
-import ../../src/boats { ListedBoat }
-import ../../src/classes { ListedClass }
+import ../../src/boats { ShownBoat }
+import ../../src/classes { ShownClass }
 import ./boat_classes { class_of }
 import ./boat_forms { EditBoat }
 import ./confirming { ConfirmButton }
@@ -65,12 +65,12 @@ view BoatScreen(id: Text) at "/boats/{id}" in Shell {
 }
 
 view BoatButtons(
-  boat: ListedBoat,
+  boat: ShownBoat,
   may_rename: Bool,
   may_confirm: Bool,
   may_move: Bool,
   may_hand_over: Bool,
-  classes: List<ListedClass>,
+  classes: List<ShownClass>,
 ) {
   live decision = calls.deciding_on(boat.details)
   var is_editing = false
@@ -113,7 +113,7 @@ view BoatButtons(
   }
 }
 
-view Checks(boat: ListedBoat, book: Rulebook) {
+view Checks(boat: ShownBoat, book: Rulebook) {
   live result = standing_of(book, boat.id, boat.details.measurements)
 
   <section>
@@ -132,7 +132,7 @@ view Checks(boat: ListedBoat, book: Rulebook) {
   </section>
 }
 
-view Check(boat: ListedBoat, rule: Rule) {
+view Check(boat: ShownBoat, rule: Rule) {
   <li>
     match rule.verdict(boat.id, boat.details.measurements) {
       :meets => <Icon name={icons.circle_check} class="success"/>
@@ -143,7 +143,7 @@ view Check(boat: ListedBoat, rule: Rule) {
   </li>
 }
 
-fn idle_exemptions(boat: ListedBoat, classes: [ListedClass]) -> List<Reason> {
+fn idle_exemptions(boat: ShownBoat, classes: [ShownClass]) -> List<Reason> {
   classes.filter(class => class.id != boat.class_id).flat_map(class => {
     class.rulebook.rules.filter_map(rule => {
       held = try rule.exemptions.get(boat.id)
@@ -155,7 +155,7 @@ fn idle_exemptions(boat: ListedBoat, classes: [ListedClass]) -> List<Reason> {
   })
 }
 
-view IdleExemptions(boat: ListedBoat, classes: List<ListedClass>) {
+view IdleExemptions(boat: ShownBoat, classes: List<ShownClass>) {
   live reasons = idle_exemptions(boat, classes)
 
   if @reasons.is_empty() { return }

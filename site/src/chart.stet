@@ -5,7 +5,7 @@ import ../../share/limits { Limit }
 import ../../share/measurements { Measure }
 import ../../share/rulebook { Effect, Rulebook }
 import ../../src/ballots { ShownBallot }
-import ../../src/boats { ListedBoat }
+import ../../src/boats { ShownBoat }
 import ./affected
 import ./chart_layout { Axis, Stretch }
 
@@ -25,7 +25,7 @@ const group_spans: List<F64> = [0.0, 1.5, 3.0, 6.0, marker_gap]
 data Kind { effect: Effect, is_admitted: Bool, stretch: Stretch }
 
 // Its boats are in order of their figures, and go across the chart from `from` to `to`.
-data Marker { key id: Text, kind: Kind, boats: List<ListedBoat>, from: F64, to: F64 }
+data Marker { key id: Text, kind: Kind, boats: List<ShownBoat>, from: F64, to: F64 }
 
 fn Marker.percent(self) -> F64 { (@from + @to) / 2.0 }
 
@@ -37,16 +37,16 @@ table effect_label(effect: Effect) -> Str {
   :already_out    => "Out already"
 }
 
-fn figure_of(boat: ListedBoat, measure: Measure) -> Int { boat.details.measurements.get(measure) }
+fn figure_of(boat: ShownBoat, measure: Measure) -> Int { boat.details.measurements.get(measure) }
 
 // As in "1,000 mm" or "986 to 990 mm".
-fn range_text(boats: [ListedBoat], measure: Measure) -> Text {
+fn range_text(boats: [ShownBoat], measure: Measure) -> Text {
   figures = boats.map(boat => figure_of(boat, measure))
   (some(least), some(most)) = (figures.min(), figures.max()) else return ""
   if least == most { measure.text(most) } else { "{least.with_commas()} to {measure.text(most)}" }
 }
 
-pub fn axis_of(boats: [ListedBoat], book: Rulebook, limit: Limit) -> Axis {
+pub fn axis_of(boats: [ShownBoat], book: Rulebook, limit: Limit) -> Axis {
   figures = boats.map(boat => figure_of(boat, limit.measure))
   earlier = book.replaced_by(limit).map(rule => Int(rule.limit.amount))
   chart_layout.axis_around(figures, limit.amount, earlier: earlier)
@@ -54,15 +54,15 @@ pub fn axis_of(boats: [ListedBoat], book: Rulebook, limit: Limit) -> Axis {
 
 // The markers go from left to right.
 fn markers_for(
-  boats: [ListedBoat],
+  boats: [ShownBoat],
   book: Rulebook,
   limit: Limit,
-  listed_ids: Set<Text>,
+  excluded_ids: Set<Text>,
   axis: Axis,
 ) -> List<Marker> {
   singles = boats.sorted_by(boat => figure_of(boat, limit.measure)).map(boat => {
     figures = boat.details.measurements
-    effect = if listed_ids.has(boat.id) {
+    effect = if excluded_ids.has(boat.id) {
       Effect.newly_excluded
     } else {
       book.effect(limit, boat.id, figures)
@@ -117,21 +117,21 @@ pub view BallotChart(ballot: ShownBallot) {
     boats={ballot.fleet}
     book={ballot.rulebook}
     limit={ballot.limit}
-    listed_ids={ballot.excluded_ids}
+    excluded_ids={ballot.excluded_ids}
   />
 }
 
-// A ballot's `listed_ids` are drawn as newly excluded, even if another has since put them out.
+// A ballot's `excluded_ids` are drawn as newly excluded, even if another has since put them out.
 // `children` goes under the axis, and is as wide as its scale.
 pub view FleetChart(
-  boats: List<ListedBoat>,
+  boats: List<ShownBoat>,
   book: Rulebook,
   limit: Limit,
-  listed_ids: Set<Text> = Set(),
+  excluded_ids: Set<Text> = Set(),
   children: view(),
 ) {
   live axis = axis_of(boats, book, limit)
-  live markers = markers_for(boats, book, limit, listed_ids, @axis)
+  live markers = markers_for(boats, book, limit, excluded_ids, @axis)
   live (start, end) = (@axis.percent(@axis.low), @axis.percent(@axis.high))
   live earlier = if book.replaced_by(limit) is some(rule) and rule.limit != limit {
     rule.limit

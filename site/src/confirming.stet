@@ -2,9 +2,9 @@
 import calls
 import icons { Icon }
 import widgets/toasts
-import ../../src/boats { Figures, ListedBoat }
+import ../../src/boats { Figures, ShownBoat }
 
-pub view ConfirmButton(boat: ListedBoat) {
+pub view ConfirmButton(boat: ShownBoat) {
   live decision = calls.deciding_on(Figures {
     measurements: boat.details.measurements,
     measured_at: boat.measured_at,

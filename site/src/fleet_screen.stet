@@ -4,8 +4,8 @@ import icons { Icon }
 import extra/data_table { DataTable, FilterOption }
 import ../../share/measurements { Measure }
 import ../../share/rulebook { Standing, standing_of }
-import ../../src/boats { ListedBoat, Register }
-import ../../src/classes { ListedClass }
+import ../../src/boats { Register, ShownBoat }
+import ../../src/classes { ShownClass }
 import ./boat_classes { class_of }
 import ./boat_forms { RegisterBoat }
 import ./layout { Shell }
@@ -28,7 +28,7 @@ data FleetRow {
 
 FleetRow is fields.Fields
 
-fn row_for(class: ListedClass, boat: ListedBoat) -> FleetRow {
+fn row_for(class: ShownClass, boat: ShownBoat) -> FleetRow {
   book = class.rulebook
   figures = boat.details.measurements
   FleetRow {

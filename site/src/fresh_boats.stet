@@ -3,15 +3,10 @@ import locale
 import ../../share/limits { Limit }
 import ../../share/measurements { Measure }
 import ../../share/rulebook { Rulebook }
-import ../../src/boats { ListedBoat }
+import ../../src/boats { ShownBoat }
 import ./confirming { ConfirmButton }
 
-pub fn at_stake(
-  boats: [ListedBoat],
-  book: Rulebook,
-  limit: Limit,
-  now: Moment,
-) -> List<ListedBoat> {
+pub fn at_stake(boats: [ShownBoat], book: Rulebook, limit: Limit, now: Moment) -> List<ShownBoat> {
   boats.filter(boat => {
     boat.fresh_until is some(until)
       and now < until
@@ -19,7 +14,7 @@ pub fn at_stake(
   })
 }
 
-pub view FreshBoats(boats: List<ListedBoat>, book: Rulebook, may_confirm: Bool) {
+pub view FreshBoats(boats: List<ShownBoat>, book: Rulebook, may_confirm: Bool) {
   if boats.is_empty() { return }
 
   <div class="stack tight">

@@ -4,10 +4,10 @@ import text_search
 import widgets/combobox
 import widgets/dialog
 import widgets/toasts
-import ../../src/boats { ListedBoat }
+import ../../src/boats { ShownBoat }
 import ../../src/handing_over { Buyer }
 
-pub view HandOver(boat: ListedBoat, on.close) {
+pub view HandOver(boat: ShownBoat, on.close) {
   live decision = calls.deciding_on(boat.owner_id)
   live buyers = Server.handing_over.buyers()
   var first_owner_id = boat.owner_id

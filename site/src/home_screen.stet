@@ -4,7 +4,7 @@ import extra/data_table { Query }
 import ../../share/measurements { Measure }
 import ../../share/rulebook { Rulebook }
 import ../../src/ballots { ClassSummary, ShownBallot }
-import ../../src/classes { ListedClass }
+import ../../src/classes { ShownClass }
 import ../../src/history
 import ./affected
 import ./boat_forms { RegisterBoat }
@@ -51,7 +51,7 @@ view HomeScreen(
   }
 }
 
-view FirstBoat(has_boat: Bool, classes: List<ListedClass>) {
+view FirstBoat(has_boat: Bool, classes: List<ShownClass>) {
   var is_registering = false
 
   if not has_boat {

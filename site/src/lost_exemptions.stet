@@ -1,27 +1,27 @@
 // The boats whose exemptions a limit would end, although its ballot doesn't list them.
 import ../../share/limits { Limit }
 import ../../share/rulebook { Rulebook }
-import ../../src/boats { ListedBoat }
+import ../../src/boats { ShownBoat }
 
 // `boats` is the whole club's, since one that's away in another class still holds her exemption.
 pub fn if_proposed(
-  boats: [ListedBoat],
+  boats: [ShownBoat],
   book: Rulebook,
   limit: Limit,
   excluded_ids: Set<Text>,
-) -> List<ListedBoat> {
+) -> List<ShownBoat> {
   boats.filter(boat => {
     book.exemption_ended_by(limit, boat.id) is not none and not excluded_ids.has(boat.id)
   })
 }
 
 // How far the exemption that she would lose goes, as in "up to 6,400 cm²".
-pub fn extent(book: Rulebook, limit: Limit, boat: ListedBoat) -> Text {
+pub fn extent(book: Rulebook, limit: Limit, boat: ShownBoat) -> Text {
   held = book.exemption_ended_by(limit, boat.id) else panic("she has no exemption to lose")
   "{limit.bound.as_far_as} {limit.measure.text(held.figure)}"
 }
 
-pub view LostExemptions(boats: List<ListedBoat>, book: Rulebook, limit: Limit) {
+pub view LostExemptions(boats: List<ShownBoat>, book: Rulebook, limit: Limit) {
   if boats.is_empty() { return }
 
   <div class="stack tight">

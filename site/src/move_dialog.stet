@@ -3,14 +3,14 @@ import calls
 import widgets/dialog
 import widgets/toasts
 import ../../share/rulebook { standing_of }
-import ../../src/boats { ListedBoat }
-import ../../src/classes { ListedClass }
+import ../../src/boats { ShownBoat }
+import ../../src/classes { ShownClass }
 import ../../src/moving { Move, Prospect }
 import ./boat_classes { ClassPicker, class_of }
 import ./standing { StandingBadge }
 
 // A boat that's in the class already is left out.
-fn move_to(class: ListedClass, boats: [ListedBoat]) -> Move {
+fn move_to(class: ShownClass, boats: [ShownBoat]) -> Move {
   prospects = Map.of(boats.filter(boat => boat.class_id != class.id), boat => {
     standing = standing_of(class.rulebook, boat.id, boat.details.measurements)
     (boat.id, Prospect { moves: boat.moves, standing })
@@ -19,7 +19,7 @@ fn move_to(class: ListedClass, boats: [ListedBoat]) -> Move {
   Move { class_id: class.id, boats: prospects }
 }
 
-pub view MoveBoats(boats: List<ListedBoat>, classes: List<ListedClass>, on.move, on.close) {
+pub view MoveBoats(boats: List<ShownBoat>, classes: List<ShownClass>, on.move, on.close) {
   var class_id =
     boat_classes.only_id(classes.filter(it => boats.any(boat => boat.class_id != it.id)))
 
@@ -50,9 +50,9 @@ pub view MoveBoats(boats: List<ListedBoat>, classes: List<ListedClass>, on.move,
 }
 
 view MoveForm(
-  boats: List<ListedBoat>,
-  classes: List<ListedClass>,
-  to: ListedClass,
+  boats: List<ShownBoat>,
+  classes: List<ShownClass>,
+  to: ShownClass,
   on.move,
   on.close,
 ) {

@@ -5,7 +5,7 @@ import router
 import ../../share/limits { Bound, Limit }
 import ../../share/measurements { Amount, Measure }
 import ../../share/rulebook { Rulebook }
-import ../../src/boats { ListedBoat, Register }
+import ../../src/boats { Register, ShownBoat }
 import ../../src/proposing { Preview }
 import ./affected { AffectedOwners }
 import ./boat_classes { ClassPicker }
@@ -15,7 +15,7 @@ import ./layout { Shell }
 import ./lost_exemptions { LostExemptions }
 
 // Where to start: at the limit in force, or else at one that just admits every boat.
-fn starting_amount(boats: [ListedBoat], book: Rulebook, measure: Measure, bound: Bound) -> Amount {
+fn starting_amount(boats: [ShownBoat], book: Rulebook, measure: Measure, bound: Bound) -> Amount {
   in_force = book.replaced_by(Limit { measure, bound, amount: 1 })
   if in_force is some(rule) { return rule.limit.amount }
   figures = boats.map(boat => boat.details.measurements.get(measure))
@@ -170,7 +170,7 @@ view FigureInput(...input) {
 }
 
 // It runs along the chart's axis, so its thumb sits under the limit's line.
-view LimitSlider(boats: List<ListedBoat>, book: Rulebook, limit: Limit, on.slide: Amount) {
+view LimitSlider(boats: List<ShownBoat>, book: Rulebook, limit: Limit, on.slide: Amount) {
   live axis = chart.axis_of(boats, book, limit)
 
   <FigureInput
@@ -185,7 +185,7 @@ view LimitSlider(boats: List<ListedBoat>, book: Rulebook, limit: Limit, on.slide
   />
 }
 
-view Consequences(excluded: List<ListedBoat>, limit: Limit) {
+view Consequences(excluded: List<ShownBoat>, limit: Limit) {
   live owners = affected.owners_of(excluded).size
 
   <div class="stack tight">

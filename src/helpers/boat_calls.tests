@@ -3,7 +3,7 @@ import calls { Edit, ExportCall, Seen }
 import server/scenarios { TestClient }
 import ../../share/measurements { Measurements }
 import ../../share/rulebook { standing_of }
-import ../boats { Details, Figures, ListedBoat }
+import ../boats { Details, Figures, ShownBoat }
 import ../handing_over
 import ../moving { Move, Prospect }
 import ../state { general_id }
@@ -17,7 +17,7 @@ pub fn boat_id(member: TestClient, name: Str) -> Text {
   copy (boats.first_where(boat => boat.details.name == name) else panic("no such boat")).id
 }
 
-pub fn shown_boat(member: TestClient, id: Str) -> ListedBoat {
+pub fn shown_boat(member: TestClient, id: Str) -> ShownBoat {
   member.send(Server.boats.page(id)).boat
 }
 
@@ -91,7 +91,7 @@ pub fn remove_boat(member: TestClient, id: Str) {
 // ## What a measurer does
 
 // The call from a page that shows `boat`.
-pub fn confirming(boat: ListedBoat) -> ExportCall<()> {
+pub fn confirming(boat: ShownBoat) -> ExportCall<()> {
   figures = Figures { measurements: boat.details.measurements, measured_at: boat.measured_at }
   Server.boats.confirm(boat.id, Seen.of(figures))
 }

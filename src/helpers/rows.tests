@@ -18,14 +18,14 @@ pub fn boat_of(owner_id: Str, length: Int = 1_000) -> Boat {
 
 // Bo's proposal, as it's saved if `book` is in force.
 pub fn proposal_of(limit: Limit, fleet: Map<Text, Boat>, book: Rulebook = Rulebook {}) -> Proposal {
-  listed_ids = counting.excluded_ids(book, limit, fleet)
+  excluded_at_opening = counting.excluded_ids(book, limit, fleet)
   Proposal {
     proposer_id: "bo",
     limit,
     reason: "",
     opened_at: Moment.epoch(),
     fleet,
-    listed_ids,
+    excluded_at_opening,
     rulebook: book,
   }
 }
