@@ -7,7 +7,7 @@ import server/members
 import ../share/count { Choice }
 import ../share/rulebook { Rulebook }
 import ./roles { Role }
-import ./state { Ballot, Boat, BoatClass, ClassLimit, State }
+import ./state { Ballot, Boat, BoatClass, OpenBallot, State }
 
 // Someone who has been let in. Only this module can make one, so whatever takes a Member is closed
 // to strangers.
@@ -125,8 +125,8 @@ pub fn check_may_hand_over(member: Member) {
 
 pub fn rulebook(db: State, _member: Member, class_id: Str) -> Rulebook { db.rulebook(class_id) }
 
-// What each open ballot proposes, by number.
-pub fn open_limits(db: State, _member: Member) -> Map<Int, ClassLimit> { db.open_limits() }
+// In the order that they opened.
+pub fn open_ballots(db: State, _member: Member) -> List<OpenBallot> { db.open_ballots().values() }
 
 // The numbers of the ballots that have ended, in order.
 pub fn ended_ballots(db: State, _member: Member) -> List<Int> {

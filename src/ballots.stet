@@ -67,7 +67,7 @@ export query overview(user: User, db: State) -> Overview {
   })
 
   Overview {
-    open: access.open_limits(db, member).map((number, _) => shown(db, member, number)),
+    open: access.open_ballots(db, member).map(open => shown(db, member, open.number)),
     classes: summaries,
     has_boat,
   }

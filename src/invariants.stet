@@ -2,7 +2,7 @@
 import unicode
 import ../share/limits { Limit }
 import ../share/rulebook { Rulebook }
-import ./state { ClassLimit, Classes, State }
+import ./state { Classes, OpenBallot, State }
 
 // ## What holds
 
@@ -23,9 +23,9 @@ pub spec fn limits_hold(state: State) -> Bool {
       and every rule in class.rulebook.rules { fits(class.rulebook, rule.limit) }
   })
     and every number: Int {
-      if state.open_limit(number) is some(proposed) {
+      if state.ballot_if_open(number) is some(proposed) {
         fits(state.rulebook(proposed.class_id), proposed.limit) and every other: Int {
-          if other != number and state.open_limit(other) is some(rival) {
+          if other != number and state.ballot_if_open(other) is some(rival) {
             rival.class_id != proposed.class_id or rival.limit.measure != proposed.limit.measure
           }
         }
@@ -58,14 +58,14 @@ pub proof fn new_state_is_valid() { claim classes_exist(State {}) and limits_hol
 
 // ## The tests
 
-pub proof fn tests_are_exact(state: State, open_limits: Map<Int, ClassLimit>) {
-  require every number: Int { open_limits.get(number) == state.open_limit(number) }
+pub proof fn tests_are_exact(state: State, open_ballots: Map<Int, OpenBallot>) {
+  require every number: Int { open_ballots.get(number) == state.ballot_if_open(number) }
 
   claim limits_hold(state)
     == (state.classes.by_id.all((_, class) => one_limit_of_each_kind(class.rulebook))
       and state.classes.by_id.all((_, class) => limits_can_all_be_met(class.rulebook))
-      and one_ballot_on_each_measure(open_limits)
-      and proposals_can_be_met(state, open_limits))
+      and one_ballot_on_each_measure(open_ballots)
+      and proposals_can_be_met(state, open_ballots))
 }
 
 pub fn names_differ(classes: Classes) -> Bool {
@@ -99,9 +99,9 @@ pub fn limits_can_all_be_met(book: Rulebook) -> Bool {
   book.rules.all(rule => can_be_met(book, rule.limit))
 }
 
-pub fn one_ballot_on_each_measure(open_limits: Map<Int, ClassLimit>) -> Bool {
-  open_limits.all((number, open) => {
-    open_limits.all((other_number, other) => {
+pub fn one_ballot_on_each_measure(open_ballots: Map<Int, OpenBallot>) -> Bool {
+  open_ballots.all((number, open) => {
+    open_ballots.all((other_number, other) => {
       other_number == number
         or other.limit.measure != open.limit.measure
         or other.class_id != open.class_id
@@ -110,8 +110,8 @@ pub fn one_ballot_on_each_measure(open_limits: Map<Int, ClassLimit>) -> Bool {
 }
 
 // A proposal is only tested when it's made, so it has to stay possible until its ballot ends.
-pub fn proposals_can_be_met(state: State, open_limits: Map<Int, ClassLimit>) -> Bool {
-  open_limits.all((_, open) => can_be_met(state.rulebook(open.class_id), open.limit))
+pub fn proposals_can_be_met(state: State, open_ballots: Map<Int, OpenBallot>) -> Bool {
+  open_ballots.all((_, open) => can_be_met(state.rulebook(open.class_id), open.limit))
 }
 
 fn can_be_met(book: Rulebook, limit: Limit) -> Bool {

@@ -2,12 +2,11 @@
 import calls { Seen }
 import server/backend { Now, Tx, User }
 import ../share/limits { Limit }
-import ../share/measurements { Measure }
 import ../share/typed_text { isolated }
-import ./access { Member }
+import ./access
 import ./counting
 import ./roles { Role }
-import ./state { Ballot, Proposal, State }
+import ./state { Ballot, OpenBallot, Proposal, State }
 
 pub type Reason = state.Reason
 
@@ -19,7 +18,7 @@ spec fn may_open(db: State, preview: Preview, now: Now) -> Bool {
   db.has_class(preview.class_id)
     and book.objection_to(preview.limit) is none
     and (every number: Int {
-      if db.open_limit(number) is some(open) {
+      if db.ballot_if_open(number) is some(open) {
         open.class_id != preview.class_id or open.limit.measure != preview.limit.measure
       }
     })
@@ -56,7 +55,8 @@ export mutation propose(edit db: State, edit tx: Tx, seen: Seen<Preview>, reason
   if book.objection_to(limit) is some(objection) { fail calls.invalid(objection) }
 
   // Two ballots on one measurement could overturn or contradict each other.
-  if open_now(db, member).first_where(it => it.class_id == class_id and it.measure == limit.measure)
+  if access.open_ballots(db, member)
+        .first_where(it => it.class_id == class_id and it.limit.measure == limit.measure)
       is some(rival) {
     fail calls.invalid(
       "Ballot {rival.number} on {limit.measure.noun} is open, and has to end first."
@@ -108,14 +108,6 @@ export query time(user: User, now: Now) -> Moment {
   now
 }
 
-pub data OpenBallot { number: Int, class_id: Text, measure: Measure }
-
 export query open_ballots(user: User, db: State) -> List<OpenBallot> {
-  open_now(db, access.member(user))
-}
-
-fn open_now(db: State, member: Member) -> List<OpenBallot> {
-  access.open_limits(db, member).map((number, open) => {
-    OpenBallot { number, class_id: open.class_id, measure: open.limit.measure }
-  })
+  access.open_ballots(db, access.member(user))
 }

@@ -255,33 +255,35 @@ pub fn State.others_have_voted(self, number: Int, member_id: Str) -> Bool {
   @votes.count_under(number) > own_votes
 }
 
-pub data ClassLimit { class_id: Text, limit: Limit }
+// What an open ballot proposes, without its fleet. This isn't saved.
+pub data OpenBallot { number: Int, class_id: Text, limit: Limit }
 
-fn limit_if_open(ballot: Ballot) -> ClassLimit? {
+fn if_open(number: Int, ballot: Ballot) -> OpenBallot? {
   if ballot.status is not :open { return none }
-  ClassLimit { class_id: ballot.proposal.class_id, limit: ballot.proposal.limit }
+  OpenBallot { number, class_id: ballot.proposal.class_id, limit: ballot.proposal.limit }
 }
 
-// The limit that each open ballot proposes, by ballot number.
-pub fn State.open_limits(self) -> Map<Int, ClassLimit> {
-  claim every number: Int { result.get(number) == @open_limit(number) }
+// By ballot number.
+pub fn State.open_ballots(self) -> Map<Int, OpenBallot> {
+  claim every number: Int { result.get(number) == @ballot_if_open(number) }
 
-  var limits = Map<Int, ClassLimit>()
+  var found = Map<Int, OpenBallot>()
   for row in @ballots.all_with_key(it => it.stage, "open") {
     invariant every number: Int {
-      limits.get(number) == if _rest.rows_left().has(number) { none } else { @open_limit(number) }
+      found.get(number)
+        == if _rest.rows_left().has(number) { none } else { @ballot_if_open(number) }
     }
 
-    if row.read(limit_if_open) is some(proposed) { limits[row.key()] = proposed }
+    if row.read(ballot => if_open(row.key(), ballot)) is some(open) { found[row.key()] = open }
   }
 
-  limits
+  found
 }
 
-pub spec fn State.open_limit(self, number: Int) -> ClassLimit? {
+pub spec fn State.ballot_if_open(self, number: Int) -> OpenBallot? {
   ballot = try @ballots.row(number)
   Proposal { class_id, limit, .. } = ballot.proposal
-  if ballot.status is :open { ClassLimit { class_id, limit } } else { none }
+  if ballot.status is :open { OpenBallot { number, class_id, limit } } else { none }
 }
 
 // Whether a boat holds an exemption, or could get one from a ballot that's open.
@@ -449,7 +451,7 @@ pub State is saved_state.Stored {
 
   // This runs after every change too, and at a start on rows that another release saved.
   fn invariants(before: State, after: State, edit checks: saved_state.Checks) {
-    (classes, open_limits) = (after.classes.by_id, after.open_limits())
+    (classes, open_ballots) = (after.classes.by_id, after.open_ballots())
 
     kinds = classes.all((_, class) => invariants.one_limit_of_each_kind(class.rulebook))
     checks.guard_rule("there's one limit of each kind at most", kinds)
@@ -457,10 +459,10 @@ pub State is saved_state.Stored {
     bounds = classes.all((_, class) => invariants.limits_can_all_be_met(class.rulebook))
     checks.guard_rule("a minimum never exceeds its maximum", bounds)
 
-    measures = invariants.one_ballot_on_each_measure(open_limits)
+    measures = invariants.one_ballot_on_each_measure(open_ballots)
     checks.guard_rule("one ballot at most is open on a measurement", measures)
 
-    proposals = invariants.proposals_can_be_met(after, open_limits)
+    proposals = invariants.proposals_can_be_met(after, open_ballots)
     checks.guard_rule("no open ballot contradicts a limit in force", proposals)
 
     has_class = classes.size > 0
@@ -477,7 +479,7 @@ pub State is saved_state.Stored {
 
     // The guards are enough to show that the rows are valid. `have_passed` covers each of them, but
     // the proof for a start isn't found unless they're named too.
-    proof invariants.tests_are_exact(after, open_limits)
+    proof invariants.tests_are_exact(after, open_ballots)
     proved require if invariants.limits_hold(before)
         and checks.have_passed()
         and kinds

@@ -122,12 +122,12 @@ view ProposeScreen(
         <LostExemptions boats={@losing} book={@book} limit={@limit}/>
         <FreshBoats boats={@fresh} book={@book} may_confirm={@fleet.may_confirm}/>
       </div>
-      <OpenBallot
+      <OpeningCard
         class_name={class_name}
         objection={@book.objection_to(@limit)}
         rival={
           @open_ballots.first_where(
-            it => it.class_id == @class_id and it.measure == @measure
+            it => it.class_id == @class_id and it.limit.measure == @measure
           )?.number
         }
         fresh_until={@fresh.filter_map(boat => boat.fresh_until).max()}
@@ -203,7 +203,7 @@ view Consequences(excluded: List<ShownBoat>, limit: Limit) {
 }
 
 // `rival` is the ballot that's already open on this measurement, in this class.
-view OpenBallot(
+view OpeningCard(
   class_name: Str,
   measure: Measure,
   limit: Limit?,
