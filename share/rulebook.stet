@@ -143,6 +143,12 @@ pub fn Rulebook.exemption_ended_by(self, limit: Limit, boat_id: Str) -> Exemptio
   if limit.loosens(earlier.limit) { none } else { earlier.exemptions.get(boat_id) }
 }
 
+// Whether `limit` would end the exemption of a boat that its ballot doesn't list, and so has to warn
+// of. She may be away in another class.
+pub fn Rulebook.loses_exemption(self, limit: Limit, boat_id: Str, excluded_ids: Set<Text>) -> Bool {
+  not excluded_ids.has(boat_id) and @exemption_ended_by(limit, boat_id) is not none
+}
+
 // The rulebook once `rule` has taken the place of the one of its kind.
 pub fn Rulebook.amended(self, rule: Rule) -> Rulebook {
   claim every kind: Limit {
@@ -196,6 +202,18 @@ pub fn Rulebook.newly_bars(self, limit: Limit, boat_id: Str, boat: Measurements)
 
   @rules.all(rule => not rule.limit.is_same_kind(limit) or rule.verdict(boat_id, boat).lets_race())
     and not @rule_for(limit).verdict(boat_id, boat).lets_race()
+}
+
+// Whether a boat keeps a ballot on `limit` from opening, by being at stake with fresh figures.
+pub fn Rulebook.is_fresh_and_at_stake(
+  self,
+  limit: Limit,
+  boat_id: Str,
+  boat: Measurements,
+  fresh_until: Moment?,
+  now: Moment,
+) -> Bool {
+  fresh_until is some(until) and now < until and @newly_bars(limit, boat_id, boat)
 }
 
 // What a proposed limit would do to a boat, before any new exemptions.

@@ -136,10 +136,7 @@ fn losing_exemptions(
   limit: Limit,
   excluded_ids: Set<Text>,
 ) -> List<ShownBoat> {
-  losing = access.fleet(db, member).filter((id, _) => {
-    not excluded_ids.has(id) and book.exemption_ended_by(limit, id) is not none
-  })
-
+  losing = access.fleet(db, member).filter((id, _) => book.loses_exemption(limit, id, excluded_ids))
   boats.shown(db, member, losing)
 }
 

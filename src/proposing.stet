@@ -65,7 +65,7 @@ export mutation propose(edit db: State, edit tx: Tx, seen: Seen<Preview>, reason
 
   // The proposer picks the moment of the freeze, so they could otherwise edit a boat to suit it.
   fresh = fleet.filter((id, boat) => {
-    boat.is_fresh(tx.now) and book.newly_bars(limit, id, boat.measurements)
+    book.is_fresh_and_at_stake(limit, id, boat.measurements, boat.fresh_until(), tx.now)
   })
 
   if fresh.size > 0 {

@@ -78,6 +78,7 @@ pub fn Boat.fresh_until(self) -> Moment? {
   if @confirmation is none { @measured_at + 168h } else { none }
 }
 
+// The rules go by this, and the code that they check by `Rulebook.is_fresh_and_at_stake`.
 pub fn Boat.is_fresh(self, now: Now) -> Bool {
   claim result
     == (@confirmation is none and now.micros() - @measured_at.micros() < 168 * 3_600_000_000)

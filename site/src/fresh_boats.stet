@@ -1,18 +1,9 @@
 // The boats whose fresh figures keep a ballot from opening.
 import locale
-import ../../share/limits { Limit }
 import ../../share/measurements { Measure }
 import ../../share/rulebook { Rulebook }
 import ../../src/boats { ShownBoat }
 import ./confirming { ConfirmButton }
-
-pub fn at_stake(boats: [ShownBoat], book: Rulebook, limit: Limit, now: Moment) -> List<ShownBoat> {
-  boats.filter(boat => {
-    boat.fresh_until is some(until)
-      and now < until
-      and book.newly_bars(limit, boat.id, boat.details.measurements)
-  })
-}
 
 pub view FreshBoats(boats: List<ShownBoat>, book: Rulebook, may_confirm: Bool) {
   if boats.is_empty() { return }

@@ -3,18 +3,6 @@ import ../../share/limits { Limit }
 import ../../share/rulebook { Rulebook }
 import ../../src/boats { ShownBoat }
 
-// `boats` is the whole club's, since one that's away in another class still holds her exemption.
-pub fn if_proposed(
-  boats: [ShownBoat],
-  book: Rulebook,
-  limit: Limit,
-  excluded_ids: Set<Text>,
-) -> List<ShownBoat> {
-  boats.filter(boat => {
-    book.exemption_ended_by(limit, boat.id) is not none and not excluded_ids.has(boat.id)
-  })
-}
-
 // How far the exemption that she would lose goes, as in "up to 6,400 cm²".
 pub fn extent(book: Rulebook, limit: Limit, boat: ShownBoat) -> Text {
   held = book.exemption_ended_by(limit, boat.id) else panic("she has no exemption to lose")

@@ -52,8 +52,10 @@ view ProposeScreen(
 
   live excluded = affected.newly_excluded(@boats, @book, @limit)
   live excluded_ids = Set.of(@excluded.map(boat => boat.id))
-  live losing = lost_exemptions.if_proposed(@fleet.boats, @book, @limit, @excluded_ids)
-  live fresh = fresh_boats.at_stake(@boats, @book, @limit, @now)
+  live losing = @fleet.boats.filter(boat => @book.loses_exemption(@limit, boat.id, @excluded_ids))
+  live fresh = @boats.filter(boat => {
+    @book.is_fresh_and_at_stake(@limit, boat.id, boat.details.measurements, boat.fresh_until, @now)
+  })
 
   // A link or Back can change the kind of limit too, so its buttons can't be left to do this.
   task start_afresh {
