@@ -143,8 +143,8 @@ pub fn Rulebook.exemption_ended_by(self, limit: Limit, boat_id: Str) -> Exemptio
   if limit.loosens(earlier.limit) { none } else { earlier.exemptions.get(boat_id) }
 }
 
-// Whether `limit` would end the exemption of a boat that its ballot doesn't list, and so has to warn
-// of. She may be away in another class.
+// Whether `limit` would end the exemption of a boat that its ballot doesn't list, and so has to
+// warn of. She may be away in another class.
 pub fn Rulebook.loses_exemption(self, limit: Limit, boat_id: Str, excluded_ids: Set<Text>) -> Bool {
   not excluded_ids.has(boat_id) and @exemption_ended_by(limit, boat_id) is not none
 }

@@ -74,9 +74,6 @@ pub fn boat(db: State, _member: Member, id: Str) -> Boat {
   db.boats.get(id) else fail calls.not_found("That boat isn't on the register.")
 }
 
-// This is none if she has been removed.
-pub fn owner_id(db: State, _member: Member, id: Str) -> Text? { db.boats.get(id)?.owner_id }
-
 const most_boats = 100
 
 pub fn check_may_register(db: State, member: Member) {

@@ -8,14 +8,14 @@ import ./account
 import ./boats { ShownBoat }
 import ./classes { ShownClass }
 import ./counting
-import ./late_changes { LateChange }
-import ./state { Ballot, Boat, Proposal, State, Status }
+import ./late_changes { LateChange, Owner }
+import ./state { State, Status }
 
 pub data Closed { at: Moment, measurer: Text }
 pub type Stage = open | withdrawn | closed(Closed)
 
-// `rulebook` is the one that the proposal is compared with, and `fleet` is the frozen one. While
-// it's open, each of those boats is under her present owner, and `late_changes` has any seller.
+// `rulebook` is the one that the proposal is compared with, and `fleet` is the frozen one, with the
+// owners who count.
 pub data ShownBallot {
   key number: Int,
   class_name: Text,
@@ -26,11 +26,14 @@ pub data ShownBallot {
   stage: Stage,
   rulebook: Rulebook,
   fleet: List<ShownBoat>,
-  excluded_ids: Set<Text>,             // the boats that `count` is about
-  late_changes: List<LateChange>,      // only while it's open
-  losing_exemptions: List<ShownBoat>,  // likewise, and only boats that it doesn't list
+  excluded_ids: Set<Text>,  // the boats that it lists, which `count` is about
   count: Count,
   my_vote: Choice?,
+
+  // These go by today's register, so they're empty once it has ended.
+  late_changes: List<LateChange> = [],
+  buyers: Map<Text, Owner> = Map(),         // of the frozen boats that are sold, by boat id
+  losing_exemptions: List<ShownBoat> = [],  // only boats that it doesn't list
 }
 
 pub data Vote { key voter_id: Text, voter: Text, choice: Choice }
@@ -84,7 +87,7 @@ fn shown(db: State, member: Member, number: Int) -> ShownBallot {
   }
 
   excluded_ids = counting.newly_excluded_ids(rulebook, proposal)
-  ShownBallot {
+  as_frozen = ShownBallot {
     number,
     class_name: classes.name_of(db, proposal.class_id),
     limit: proposal.limit,
@@ -93,51 +96,26 @@ fn shown(db: State, member: Member, number: Int) -> ShownBallot {
     opened_at: proposal.opened_at,
     stage: stage_of(db, ballot.status),
     rulebook,
-    fleet: if ballot.status is :open {
-      boats.shown(db, member, under_present_owners(db, member, proposal.fleet))
-    } else {
-      boats.shown(db, member, proposal.fleet)
-    },
+    fleet: boats.shown(db, member, proposal.fleet),
     excluded_ids,
-    late_changes: if ballot.status is :open {
-      late_changes.since(db, member, proposal)
-    } else {
-      []
-    },
-    losing_exemptions: if ballot.status is :open {
-      losing_exemptions(db, member, rulebook, proposal.limit, excluded_ids)
-    } else {
-      []
-    },
     count,
     my_vote: votes.get(member.id),
   }
-}
 
-// This is only for showing. The count goes by the owners that were frozen.
-fn under_present_owners(
-  db: State,
-  member: Member,
-  take frozen: Map<Text, Boat>,
-) -> Map<Text, Boat> {
-  for id, edit boat in frozen {
-    if access.owner_id(db, member, id) is some(owner_id) { boat.owner_id = owner_id }
+  if ballot.status is not :open { return as_frozen }
+
+  // A boat that has been removed has no exemption left to lose.
+  losing = access.fleet(db, member).filter((id, _) => {
+    as_frozen.rulebook.loses_exemption(proposal.limit, id, as_frozen.excluded_ids)
+  })
+
+  changes = late_changes.since(db, member, proposal)
+  ShownBallot {
+    ..as_frozen,
+    buyers: late_changes.buyers_in(changes),
+    late_changes: changes,
+    losing_exemptions: boats.shown(db, member, losing),
   }
-
-  frozen
-}
-
-// This goes by today's register, since a boat that has been removed has nothing left to lose. One
-// that's away in another class still has.
-fn losing_exemptions(
-  db: State,
-  member: Member,
-  book: Rulebook,
-  limit: Limit,
-  excluded_ids: Set<Text>,
-) -> List<ShownBoat> {
-  losing = access.fleet(db, member).filter((id, _) => book.loses_exemption(limit, id, excluded_ids))
-  boats.shown(db, member, losing)
 }
 
 fn stage_of(db: State, status: Status) -> Stage {

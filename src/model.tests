@@ -8,6 +8,7 @@ import ../share/limits { Bound, Limit }
 import ../share/measurements { Measure, Measurements }
 import ./ballots
 import ./boats { Details }
+import ./late_changes { LateChange }
 import ./main { play }
 import ./state { general_id }
 import ./voting
@@ -202,6 +203,14 @@ fn Model.sellers(self, poll: Poll) -> List<(Text, Int)> {
 
 const members: List<Text> = ["ann", "bo", "cy"]
 
+// Each is the boat's name and the seller's.
+fn sellers_in(change: LateChange) -> List<(Text, Text)> {
+  change.events.filter_map(event => {
+    :handed_over(seller) = event else return none
+    (copy change.name, copy seller.name)
+  })
+}
+
 fn expect_agreement(model: Model, viewer: TestClient) {
   expect racing(viewer) == model.racing()
   expect viewer.send(Server.boats.fleet()).boats.map(boat => boat.owner)
@@ -222,14 +231,16 @@ fn expect_agreement(model: Model, viewer: TestClient) {
     warned = ballot.late_changes.filter(change => change.is_unprotected)
     expect listed.map(boat => Text(boat.details.name)) == poll.affected().keys()
     expect warned.map(change => change.name).sorted() == model.unprotected(poll).sorted()
-    moved_out = ballot.late_changes.filter(change => change.crossing is some(:moved_out(_)))
-    moved_in = ballot.late_changes.filter(change => change.crossing is some(:moved_in))
+    moved_out = ballot.late_changes.filter(change => change.events.any(it => it is :moved_out(_)))
+    moved_in = ballot.late_changes.filter(change => change.events.any(it => it is :moved_in(_)))
     expect moved_out.map(change => change.name) == model.moved_out(poll)
     expect moved_in.map(change => change.name) == model.moved_in(poll)
     expect ballot.losing_exemptions.map(boat => Text(boat.details.name)) == model.losing(poll)
-    expect ballot.fleet.map(boat => boat.owner)
+    expect ballot.fleet.map(boat => boat.owner) == poll.frozen.map((_, was) => members[was.owner])
+    expect ballot.fleet.map(boat => Text(ballot.buyers.get(boat.id)?.name else boat.owner))
       == poll.frozen.map((name, was) => members[model.yachts.get(name)?.owner else was.owner])
-    expect ballot.late_changes.filter_map(change => (copy change.name, try change.seller?.name))
+    expect ballot.buyers.size == model.sellers(poll).size
+    expect ballot.late_changes.flat_map(sellers_in)
       == model.sellers(poll).map(((name, seller)) => (copy name, copy members[seller]))
     expect ballot.count == model.tally(poll)
   }

@@ -260,8 +260,10 @@ test "a ballot that races a handover counts just the owner whom it names" {
 
       di.send(Server.voting.vote(1, :yes))
       ballot = di.send(Server.ballots.page(1)).ballot
-      seller_counts = ballot.late_changes.any(change => change.seller?.name == "ann")
-      expect ballot.fleet[0].is_mine and ballot.count.owners == 1
+      (frozen, buyer) = (ballot.fleet[0], ballot.buyers.get(osprey))
+      seller_counts = frozen.owner == "ann"
+      expect if seller_counts { buyer?.is_me == true } else { frozen.is_mine and buyer is none }
+      expect ballot.count.owners == 1
       expect ballot.count.owners_for == if seller_counts { 0 } else { 1 }
     })
   })

@@ -22,7 +22,8 @@ export query electorate(user: User) -> List<Voter> {
 
 // A later vote takes the place of the member's earlier one.
 export mutation vote(edit db: State, edit tx: Tx, number: Int, choice: Choice) {
-  claim succeeds == (old tx.role >= Role.member.rank and (old db).ballot_if_open(number) is not none)
+  claim succeeds
+    == (old tx.role >= Role.member.rank and (old db).ballot_if_open(number) is not none)
   claim if succeeds { db.vote_of(number, tx.user_id) == choice }
   claim if succeeds { db.votes.differs_only_at(old db.votes, (number, tx.user_id)) }
 

@@ -92,11 +92,7 @@ fn excluded_heading(ballot: ShownBallot) -> Text {
 view Excluded(ballot: ShownBallot, votes: List<Vote>) {
   <div class="stack tight">
     <h2>{excluded_heading(ballot)}</h2>
-    <AffectedOwners
-      boats={affected.on_ballot(ballot)}
-      limit={ballot.limit}
-      sellers={affected.sellers_on(ballot)}
-    >
+    <AffectedOwners boats={affected.on_ballot(ballot)} limit={ballot.limit} buyers={ballot.buyers}>
       view aside(owner_id) {
         <ChoiceBadge
           choice={votes.first_where(vote => vote.voter_id == owner_id)?.choice}

@@ -6,6 +6,7 @@ import ../../share/measurements { Measure }
 import ../../share/rulebook { Effect, Rulebook }
 import ../../src/ballots { ShownBallot }
 import ../../src/boats { ShownBoat }
+import ../../src/late_changes { Owner }
 import ./affected
 import ./chart_layout { Axis, Stretch }
 
@@ -118,16 +119,19 @@ pub view BallotChart(ballot: ShownBallot) {
     book={ballot.rulebook}
     limit={ballot.limit}
     excluded_ids={ballot.excluded_ids}
+    buyers={ballot.buyers}
   />
 }
 
 // A ballot's `excluded_ids` are drawn as newly excluded, even if another has since put them out.
+// Its boats are named under their `buyers`, if they've been sold since.
 // `children` goes under the axis, and is as wide as its scale.
 pub view FleetChart(
   boats: List<ShownBoat>,
   book: Rulebook,
   limit: Limit,
   excluded_ids: Set<Text> = Set(),
+  buyers: Map<Text, Owner> = Map(),
   children: view(),
 ) {
   live axis = axis_of(boats, book, limit)
@@ -145,7 +149,7 @@ pub view FleetChart(
   >
     <div class="water">
       <LimitLines axis={@axis} limit={limit} earlier={@earlier}/>
-      <Boats markers={@markers} measure={limit.measure}/>
+      <Boats markers={@markers} measure={limit.measure} buyers={buyers}/>
     </div>
     <div
       class="axis"
@@ -158,7 +162,7 @@ pub view FleetChart(
     </div>
     <FarOff markers={@markers} measure={limit.measure}/>
     <div style.margin-left="{@start}%" style.width="{@end - @start}%">children()</div>
-    <Legend markers={@markers} earlier={@earlier}/>
+    <Legend markers={@markers} earlier={@earlier} has_mine={affected.any_is_mine(boats, buyers)}/>
   </figure>
 }
 
@@ -181,24 +185,24 @@ view LimitLines(axis: Axis, limit: Limit, earlier: Limit?) {
   </div>
 }
 
-view Boats(markers: List<Marker>, measure: Measure) {
+view Boats(markers: List<Marker>, measure: Measure, buyers: Map<Text, Owner>) {
   live lanes = lanes_of(markers)
 
   <ul class="boats" style.--lanes="{(@lanes.max() else 0) + 1}">
     for i, marker in markers {
-      <li><MarkerButton marker={marker} lane={@lanes[i]} measure={measure}/></li>
+      <li><MarkerButton marker={marker} lane={@lanes[i]} measure={measure} buyers={buyers}/></li>
     }
   </ul>
 }
 
 // A tooltip needs a pointer and is cut short, so pressing a marker lists all of its boats.
-view MarkerButton(marker: Marker, lane: Int, measure: Measure) {
+view MarkerButton(marker: Marker, lane: Int, measure: Measure, buyers: Map<Text, Owner>) {
   live title = "{effect_label(marker.kind.effect)} at {range_text(marker.boats, measure)}"
-  live tip = "{@title}: {affected.names_of(marker.boats)}"
+  live tip = "{@title}: {affected.names_of(marker.boats, buyers)}"
 
   <Popover
     class="plain marker {marker.kind.effect.name}"
-    class.mine={marker.boats.any(boat => boat.is_mine)}
+    class.mine={affected.any_is_mine(marker.boats, buyers)}
     style.left="{marker.percent()}%"
     style.--lane="{lane}"
     aria-label={@tip}
@@ -216,7 +220,7 @@ view MarkerButton(marker: Marker, lane: Int, measure: Measure) {
     <strong>{@title}</strong>
     <ul class="marked-boats">
       for boat in marker.boats {
-        <li>"{boat.name} ({boat.owner}), {measure.text(figure_of(boat, measure))}"</li>
+        <li>"{affected.name_of(boat, buyers)}, {measure.text(figure_of(boat, measure))}"</li>
       }
     </ul>
   </Popover>
@@ -243,7 +247,7 @@ pub view Yacht() {
   </svg>
 }
 
-view Legend(markers: List<Marker>, earlier: Limit?) {
+view Legend(markers: List<Marker>, earlier: Limit?, has_mine: Bool) {
   <figcaption>
     for effect in Effect.all {
       count =
@@ -252,7 +256,7 @@ view Legend(markers: List<Marker>, earlier: Limit?) {
         <span class="key {effect.name}"><Yacht/>"{effect_label(effect)}: {count}"</span>
       }
     }
-    if markers.any(marker => marker.boats.any(boat => boat.is_mine)) {
+    if has_mine {
       <span class="key mine already_out"><Yacht/>"Yours"</span>
     }
     if earlier is some(replaced) {

@@ -71,6 +71,9 @@ view OpenBallotCard(ballot: ShownBallot) {
   live excluded = affected.on_ballot(ballot)
   live late = ballot.late_changes.filter(change => change.is_unprotected)
   live losing = ballot.losing_exemptions
+  live affects_me = affected.any_is_mine(@excluded, ballot.buyers)
+    or affected.any_is_mine(@losing)
+    or @late.any(change => change.owner.is_me)
 
   <article class="card open-ballot">
     <div class="stack">
@@ -83,7 +86,7 @@ view OpenBallotCard(ballot: ShownBallot) {
         if @excluded.is_empty() {
           "No boat on the ballot would stop qualifying."
         } else {
-          "Would stop qualifying: {affected.names_of(@excluded)}."
+          "Would stop qualifying: {affected.names_of(@excluded, ballot.buyers)}."
         }
       </p>
       if not @losing.is_empty() {
@@ -91,7 +94,7 @@ view OpenBallotCard(ballot: ShownBallot) {
       }
       if not @late.is_empty() {
         <p class="who">
-          "Added or changed since it opened, and out if it passes: {@late.map(it => "{it.name} ({it.owner})").join(", ")}."
+          "Added or changed since it opened, and out if it passes: {@late.map(it => "{it.name} ({it.owner.name})").join(", ")}."
         </p>
       }
       <VoteBar count={ballot.count}/>
@@ -104,7 +107,7 @@ view OpenBallotCard(ballot: ShownBallot) {
           }
         </a>
         if ballot.my_vote is not none { <ChoiceBadge choice={ballot.my_vote} is_open={true}/> }
-        if (@excluded + @losing).any(boat => boat.is_mine) or @late.any(change => change.is_mine) {
+        if @affects_me {
           <span class="badge warning">"Affects your boat"</span>
         }
       </div>

@@ -1,25 +1,17 @@
 // The boats that have changed since a ballot opened.
 import ../../share/measurements { Measure }
-import ../../src/late_changes { LateChange }
+import ../../src/late_changes { BoatEvent, LateChange }
 
-fn what_happened(change: LateChange, measure: Measure) -> Text {
-  seller = change.seller else return other_news(change, measure)
-  sale: Text = "Handed over since it opened, when she was owned by {seller.name}"
-  is_only_sold =
-    change.frozen == change.today and change.crossing is none and not change.is_unprotected
-  if is_only_sold { sale } else { "{other_news(change, measure)}. {sale}" }
-}
-
-fn other_news(change: LateChange, measure: Measure) -> Text {
-  today = change.today else return "Removed from the register"
-  if change.crossing is some(:moved_out(class_name)) { return "Moved out, to {class_name}" }
-  if change.crossing is some(:moved_in) { return "Moved in, at {measure.text(today)}" }
-  frozen = change.frozen else return "Registered at {measure.text(today)}"
-  if frozen == today {
-    return "Altered since, and now racing at {measure.text(today)}"
+fn sentence_for(event: BoatEvent, measure: Measure) -> Text {
+  match event {
+    :registered(figure) => "Registered at {measure.text(figure)}"
+    :moved_in(figure) => "Moved in, at {measure.text(figure)}"
+    :moved_out(class_name) => "Moved out, to {class_name}"
+    :removed => "Removed from the register"
+    :remeasured(frozen, today) => "Changed from {measure.text(frozen)} to {measure.text(today)}"
+    :racing_again(figure) => "Altered since, and now racing at {measure.text(figure)}"
+    :handed_over(seller) => "Handed over since it opened, when she was owned by {seller.name}"
   }
-
-  "Changed from {measure.text(frozen)} to {measure.text(today)}"
 }
 
 pub view LateChanges(changes: List<LateChange>, measure: Measure) {
@@ -32,10 +24,9 @@ pub view LateChanges(changes: List<LateChange>, measure: Measure) {
     </p>
     <ul class="list wrapping late">
       for change in changes {
+        story = change.events.map(it => sentence_for(it, measure)).join(". ")
         <li>
-          <div>
-            "{change.name} ({change.owner}) " <small>"{what_happened(change, measure)} "</small>
-          </div>
+          <div>"{change.name} ({change.owner.name}) " <small>"{story} "</small></div>
           if change.is_unprotected { <span class="badge danger">"Out if this passes"</span> }
         </li>
       }
