@@ -56,7 +56,7 @@ spec fn fits(book: Rulebook, limit: Limit) -> Bool {
 
 pub proof fn new_state_is_valid() { claim classes_exist(State {}) and limits_hold(State {}) }
 
-// ## The tests
+// ## The tests, in the order that state/checks.stet runs them
 
 pub proof fn tests_are_exact(state: State, open_ballots: Map<Int, OpenBallot>) {
   require every number: Int { open_ballots.get(number) == state.ballot_if_open(number) }
@@ -66,24 +66,6 @@ pub proof fn tests_are_exact(state: State, open_ballots: Map<Int, OpenBallot>) {
       and state.classes.by_id.all((_, class) => limits_can_all_be_met(class.rulebook))
       and one_ballot_on_each_measure(open_ballots)
       and proposals_can_be_met(state, open_ballots))
-}
-
-pub fn names_differ(classes: Classes) -> Bool {
-  Set.of(classes.by_id.map((_, class) => unicode.name_key(class.name))).size == classes.by_id.size
-}
-
-// This can be broken by saving a boat, or by removing a class.
-pub fn boats_have_classes(before: State, after: State) -> Bool {
-  after.boats.all_new_values(before.boats, boat => boat.class_id, id => after.has_class(id))
-    and before.classes.by_id.all((id, _) => after.has_class(id) or not after.has_boats_in(id))
-}
-
-pub fn ballots_have_classes(before: State, after: State) -> Bool {
-  after.ballots.all_new_values(
-    before.ballots,
-    ballot => ballot.proposal.class_id,
-    id => after.has_class(id),
-  ) and before.classes.by_id.all((id, _) => after.has_class(id) or not after.has_ballot_in(id))
 }
 
 pub fn one_limit_of_each_kind(book: Rulebook) -> Bool {
@@ -118,4 +100,22 @@ fn can_be_met(book: Rulebook, limit: Limit) -> Bool {
   claim result == fits(book, limit)
 
   book.rules.all(rule => not limit.contradicts(rule.limit))
+}
+
+// This can be broken by saving a boat, or by removing a class.
+pub fn boats_have_classes(before: State, after: State) -> Bool {
+  after.boats.all_new_values(before.boats, boat => boat.class_id, id => after.has_class(id))
+    and before.classes.by_id.all((id, _) => after.has_class(id) or not after.has_boats_in(id))
+}
+
+pub fn ballots_have_classes(before: State, after: State) -> Bool {
+  after.ballots.all_new_values(
+    before.ballots,
+    ballot => ballot.proposal.class_id,
+    id => after.has_class(id),
+  ) and before.classes.by_id.all((id, _) => after.has_class(id) or not after.has_ballot_in(id))
+}
+
+pub fn names_differ(classes: Classes) -> Bool {
+  Set.of(classes.by_id.map((_, class) => unicode.name_key(class.name))).size == classes.by_id.size
 }

@@ -1,15 +1,38 @@
 // The tests behind `State.rules`. Each looks at the State before and after one change, and says
-// whether that change kept one rule. state.tests breaks each of them on purpose.
+// whether that change kept one rule. state/checks.stet runs them in this order, under these
+// headings, and state.tests breaks each of them on purpose.
 import server/backend { Tx }
 import ./counting
 import ./roles { Role }
 import ./state { Boat, Confirmation, Handover, State }
 
-// ## People and boats
+// ## People
 
 pub fn names_are_their_own(before: State, after: State, tx: Tx) -> Bool {
   tx.role >= Role.secretary.rank
     or after.names.all_changes(before.names, (id, _, _) => id == tx.user_id)
+}
+
+pub fn invitations_name_their_senders(before: State, after: State, tx: Tx) -> Bool {
+  after.senders.all_new_values(before.senders, id => copy id, id => id == tx.user_id)
+}
+
+// A measurer can raise an invitation above what its sender could send, so that's only tested when
+// the sender is given a role.
+pub fn invitations_end_with_the_right_to_send_them(after: State, tx: Tx) -> Bool {
+  after.senders.all().all(row => {
+    invitee = tx.members.get(row.key()) else return true
+    if not invitee.invited { return true }
+    sender = tx.members.get(row.value()) else return false
+    has_new_role = tx.members.new_roles().any(given => given.id == sender.id)
+    least = if has_new_role and invitee.role != Role.member.rank {
+      Role.measurer
+    } else {
+      Role.secretary
+    }
+
+    not sender.disabled and sender.role >= least.rank
+  })
 }
 
 pub fn only_members_act(before: State, after: State, tx: Tx) -> Bool {
@@ -18,6 +41,16 @@ pub fn only_members_act(before: State, after: State, tx: Tx) -> Bool {
       and after.ballots.all_changes(before.ballots, (_, _, _) => false)
       and after.votes.all_changes(before.votes, (_, _, _) => false))
 }
+
+// ## Classes
+
+pub fn only_measurers_change_classes(before: State, after: State, tx: Tx) -> Bool {
+  tx.role >= Role.measurer.rank
+    or (before.classes.by_id.all((id, class) => after.classes.by_id.get(id)?.name == class.name)
+      and after.classes.by_id.all((id, _) => before.has_class(id)))
+}
+
+// ## Boats
 
 pub fn boats_start_with_their_owners(before: State, after: State, tx: Tx) -> Bool {
   after.boats.all_changes(before.boats, (_, old_boat, new_boat) => {
@@ -30,6 +63,26 @@ pub fn boats_start_with_their_owners(before: State, after: State, tx: Tx) -> Boo
 pub fn members_register_up_to_100_boats(before: State, after: State, tx: Tx) -> Bool {
   tx.role >= Role.measurer.rank or after.boats.all_changes(before.boats, (_, old_boat, _) => {
     old_boat is not none or after.boats_owned(tx.user_id) <= 100
+  })
+}
+
+// Each handover is recorded truly, and nothing else changes that record.
+pub fn only_measurers_hand_boats_over(before: State, after: State, tx: Tx) -> Bool {
+  after.boats.all_changes(before.boats, (_, old_boat, new_boat) => {
+    (some(was), some(boat)) = (old_boat, new_boat) else return true
+    if boat.owner_id == was.owner_id { return boat.handover == was.handover }
+    tx.role >= Role.measurer.rank
+      and boat.handover == Handover { seller_id: was.owner_id, measurer_id: tx.user_id, at: tx.now }
+      and Boat { ..boat, owner_id: was.owner_id, handover: was.handover } == was
+  })
+}
+
+pub fn boats_go_to_members(before: State, after: State, tx: Tx) -> Bool {
+  after.boats.all_changes(before.boats, (_, old_boat, new_boat) => {
+    (some(was), some(boat)) = (old_boat, new_boat) else return true
+    if boat.owner_id == was.owner_id { return true }
+    buyer = tx.members.get(boat.owner_id) else return false
+    buyer.role >= Role.member.rank and not buyer.invited and not buyer.disabled
   })
 }
 
@@ -72,6 +125,17 @@ pub fn protected_boats_keep_their_names(before: State, after: State, tx: Tx) -> 
     })
 }
 
+pub fn only_measurers_move_boats(before: State, after: State, tx: Tx) -> Bool {
+  after.boats.all_changes(before.boats, (_, old_boat, new_boat) => {
+    boat = new_boat else return true
+    was = old_boat else return boat.moves == 0
+    if boat.class_id == was.class_id { return boat.moves == was.moves }
+    tx.role >= Role.measurer.rank
+      and boat.moves > was.moves
+      and Boat { ..boat, class_id: was.class_id, moves: was.moves } == was
+  })
+}
+
 // Exemptions go by boat id, and outlast a boat that's removed. So a new boat with her id would race
 // on her exemptions, or be given one by a ballot that froze her.
 pub fn new_boats_have_new_ids(before: State, after: State) -> Bool {
@@ -88,80 +152,7 @@ fn is_on_record(state: State, boat_id: Str) -> Bool {
   state.holds_exemption(boat_id)
 }
 
-// ## Invitations
-
-pub fn invitations_name_their_senders(before: State, after: State, tx: Tx) -> Bool {
-  after.senders.all_new_values(before.senders, id => copy id, id => id == tx.user_id)
-}
-
-// A measurer can raise an invitation above what its sender could send, so that's only tested when
-// the sender is given a role.
-pub fn invitations_end_with_the_right_to_send_them(after: State, tx: Tx) -> Bool {
-  after.senders.all().all(row => {
-    invitee = tx.members.get(row.key()) else return true
-    if not invitee.invited { return true }
-    sender = tx.members.get(row.value()) else return false
-    has_new_role = tx.members.new_roles().any(given => given.id == sender.id)
-    least = if has_new_role and invitee.role != Role.member.rank {
-      Role.measurer
-    } else {
-      Role.secretary
-    }
-
-    not sender.disabled and sender.role >= least.rank
-  })
-}
-
-// ## Handovers
-
-// Each is recorded truly, and nothing else changes that record.
-pub fn only_measurers_hand_boats_over(before: State, after: State, tx: Tx) -> Bool {
-  after.boats.all_changes(before.boats, (_, old_boat, new_boat) => {
-    (some(was), some(boat)) = (old_boat, new_boat) else return true
-    if boat.owner_id == was.owner_id { return boat.handover == was.handover }
-    tx.role >= Role.measurer.rank
-      and boat.handover == Handover { seller_id: was.owner_id, measurer_id: tx.user_id, at: tx.now }
-      and Boat { ..boat, owner_id: was.owner_id, handover: was.handover } == was
-  })
-}
-
-pub fn boats_go_to_members(before: State, after: State, tx: Tx) -> Bool {
-  after.boats.all_changes(before.boats, (_, old_boat, new_boat) => {
-    (some(was), some(boat)) = (old_boat, new_boat) else return true
-    if boat.owner_id == was.owner_id { return true }
-    buyer = tx.members.get(boat.owner_id) else return false
-    buyer.role >= Role.member.rank and not buyer.invited and not buyer.disabled
-  })
-}
-
-// ## Classes
-
-pub fn only_measurers_change_classes(before: State, after: State, tx: Tx) -> Bool {
-  tx.role >= Role.measurer.rank
-    or (before.classes.by_id.all((id, class) => after.classes.by_id.get(id)?.name == class.name)
-      and after.classes.by_id.all((id, _) => before.has_class(id)))
-}
-
-pub fn only_measurers_move_boats(before: State, after: State, tx: Tx) -> Bool {
-  after.boats.all_changes(before.boats, (_, old_boat, new_boat) => {
-    boat = new_boat else return true
-    was = old_boat else return boat.moves == 0
-    if boat.class_id == was.class_id { return boat.moves == was.moves }
-    tx.role >= Role.measurer.rank
-      and boat.moves > was.moves
-      and Boat { ..boat, class_id: was.class_id, moves: was.moves } == was
-  })
-}
-
-// Limits and exemptions only change with a ballot. So a move or a handover leaves them and every
-// count as they are, and a ballot can't reach another class by moving or editing its boats.
-pub fn boats_and_ballots_change_apart(before: State, after: State) -> Bool {
-  after.boats.all_changes(before.boats, (_, _, _) => false)
-    or (after.ballots.all_changes(before.ballots, (_, _, _) => false)
-      and after.votes.all_changes(before.votes, (_, _, _) => false))
-}
-
-// ## Ballots
+// ## Opening a ballot
 
 pub fn ballots_open_on_the_real_fleet(before: State, after: State, tx: Tx) -> Bool {
   after.ballots.all_changes(before.ballots, (_, old_ballot, new_ballot) => {
@@ -206,6 +197,23 @@ pub fn proposals_are_frozen(before: State, after: State) -> Bool {
   })
 }
 
+// ## Votes
+
+// A vote's key has its voter's id, so there's no room for a second.
+pub fn votes_are_their_own(before: State, after: State, tx: Tx) -> Bool {
+  after.votes.all_changes(before.votes, (key, _, vote) => {
+    key.1 == tx.user_id and vote?.owner == tx.user_id
+  })
+}
+
+pub fn votes_come_in_time(before: State, after: State) -> Bool {
+  after.votes.all_changes(before.votes, (key, _, _) => {
+    after.ballots.get(key.0) is some(ballot) and ballot.status is :open
+  })
+}
+
+// ## Results
+
 pub fn ballots_end_once_by_the_right_person(before: State, after: State, tx: Tx) -> Bool {
   after.ballots.all_changes(before.ballots, (number, old_ballot, new_ballot) => {
     earlier = old_ballot else return true
@@ -220,8 +228,6 @@ pub fn ballots_end_once_by_the_right_person(before: State, after: State, tx: Tx)
     }
   })
 }
-
-// ## Results
 
 pub fn results_follow_the_votes(before: State, after: State) -> Bool {
   after.ballots.all_changes(before.ballots, (number, _, new_ballot) => {
@@ -250,17 +256,10 @@ fn closes_a_ballot_in(before: State, after: State, class_id: Str) -> Bool {
   })
 }
 
-// ## Votes
-
-// A vote's key has its voter's id, so there's no room for a second.
-pub fn votes_are_their_own(before: State, after: State, tx: Tx) -> Bool {
-  after.votes.all_changes(before.votes, (key, _, vote) => {
-    key.1 == tx.user_id and vote?.owner == tx.user_id
-  })
-}
-
-pub fn votes_come_in_time(before: State, after: State) -> Bool {
-  after.votes.all_changes(before.votes, (key, _, _) => {
-    after.ballots.get(key.0) is some(ballot) and ballot.status is :open
-  })
+// Limits and exemptions only change with a ballot. So a move or a handover leaves them and every
+// count as they are, and a ballot can't reach another class by moving or editing its boats.
+pub fn boats_and_ballots_change_apart(before: State, after: State) -> Bool {
+  after.boats.all_changes(before.boats, (_, _, _) => false)
+    or (after.ballots.all_changes(before.ballots, (_, _, _) => false)
+      and after.votes.all_changes(before.votes, (_, _, _) => false))
 }

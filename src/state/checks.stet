@@ -12,110 +12,168 @@ pub State is saved_state.Stored {
     // A new table won't compile until it's listed here, as a reminder to give it a rule.
     State { names: _, senders: _, boats: _, ballots: _, votes: _, classes: _ } = after
 
-    own_names = rules.names_are_their_own(before, after, tx)
-    tx.guard_rule("only staff can set someone else's name", own_names)
+    // ## People
 
-    senders = rules.invitations_name_their_senders(before, after, tx)
-    kept_senders = tx.keeps_rule("an invitation is sent in its sender's own name", senders)
-    proved require kept_senders
+    tx.guard_rule(
+      "only staff can set someone else's name",
+      rules.names_are_their_own(before, after, tx),
+    )
+
+    var kept = tx.keeps_rule(
+      "an invitation is sent in its sender's own name",
+      rules.invitations_name_their_senders(before, after, tx),
+    )
+    proved require kept
 
     // This one is only guarded, since the prover doesn't follow what's done to accounts.
-    invitations = rules.invitations_end_with_the_right_to_send_them(after, tx)
-    tx.guard_rule("no invitation outlasts its sender's right to send it", invitations)
-
-    by_members = rules.only_members_act(before, after, tx)
-    kept_by_members = tx.keeps_rule("only a member changes anything in the club", by_members)
-    proved require kept_by_members
-
-    classes = rules.only_measurers_change_classes(before, after, tx)
-    kept_classes = tx.keeps_rule("only a measurer adds, renames or removes a class", classes)
-    proved require kept_classes
-
-    owners = rules.boats_start_with_their_owners(before, after, tx)
-    kept_owners = tx.keeps_rule("a new boat belongs to whoever registered her", owners)
-    proved require kept_owners
-
-    few_boats = rules.members_register_up_to_100_boats(before, after, tx)
-    kept_few_boats = tx.keeps_rule("only a measurer registers more than 100 boats", few_boats)
-    proved require kept_few_boats
-
-    handovers = rules.only_measurers_hand_boats_over(before, after, tx)
-    kept_handovers = tx.keeps_rule(
-      "only a measurer hands a boat over, and changes nothing else of hers",
-      handovers,
+    tx.guard_rule(
+      "no invitation outlasts its sender's right to send it",
+      rules.invitations_end_with_the_right_to_send_them(after, tx),
     )
-    proved require kept_handovers
 
-    buyers = rules.boats_go_to_members(before, after, tx)
-    kept_buyers = tx.keeps_rule("a boat is only handed to a member who has been let in", buyers)
-    proved require kept_buyers
+    kept = tx.keeps_rule(
+      "only a member changes anything in the club",
+      rules.only_members_act(before, after, tx),
+    )
+    proved require kept
 
-    edits = rules.boats_change_by_owner_or_measurer(before, after, tx)
-    kept_edits = tx.keeps_rule("only her owner or a measurer changes a boat", edits)
-    proved require kept_edits
+    // ## Classes
 
-    confirming = rules.only_measurers_confirm(before, after, tx)
-    kept_confirming = tx.keeps_rule("only a measurer confirms a boat's figures", confirming)
-    proved require kept_confirming
+    kept = tx.keeps_rule(
+      "only a measurer adds, renames or removes a class",
+      rules.only_measurers_change_classes(before, after, tx),
+    )
+    proved require kept
 
-    dates = rules.figures_keep_their_dates(before, after, tx)
-    kept_dates = tx.keeps_rule("a boat's figures are dated when they're entered", dates)
-    proved require kept_dates
+    // ## Boats
 
-    names = rules.protected_boats_keep_their_names(before, after, tx)
-    kept_names = tx.keeps_rule("only a measurer renames a boat that's exempt or at stake", names)
-    proved require kept_names
+    kept = tx.keeps_rule(
+      "a new boat belongs to whoever registered her",
+      rules.boats_start_with_their_owners(before, after, tx),
+    )
+    proved require kept
 
-    moves = rules.only_measurers_move_boats(before, after, tx)
-    kept_moves =
-      tx.keeps_rule("only a measurer moves a boat, and changes nothing else of hers", moves)
-    proved require kept_moves
+    kept = tx.keeps_rule(
+      "only a measurer registers more than 100 boats",
+      rules.members_register_up_to_100_boats(before, after, tx),
+    )
+    proved require kept
+
+    kept = tx.keeps_rule(
+      "only a measurer hands a boat over, and changes nothing else of hers",
+      rules.only_measurers_hand_boats_over(before, after, tx),
+    )
+    proved require kept
+
+    kept = tx.keeps_rule(
+      "a boat is only handed to a member who has been let in",
+      rules.boats_go_to_members(before, after, tx),
+    )
+    proved require kept
+
+    kept = tx.keeps_rule(
+      "only her owner or a measurer changes a boat",
+      rules.boats_change_by_owner_or_measurer(before, after, tx),
+    )
+    proved require kept
+
+    kept = tx.keeps_rule(
+      "only a measurer confirms a boat's figures",
+      rules.only_measurers_confirm(before, after, tx),
+    )
+    proved require kept
+
+    kept = tx.keeps_rule(
+      "a boat's figures are dated when they're entered",
+      rules.figures_keep_their_dates(before, after, tx),
+    )
+    proved require kept
+
+    kept = tx.keeps_rule(
+      "only a measurer renames a boat that's exempt or at stake",
+      rules.protected_boats_keep_their_names(before, after, tx),
+    )
+    proved require kept
+
+    kept = tx.keeps_rule(
+      "only a measurer moves a boat, and changes nothing else of hers",
+      rules.only_measurers_move_boats(before, after, tx),
+    )
+    proved require kept
 
     // This one is only guarded, since the prover doesn't know that `tx.new_id` never repeats.
-    new_ids = rules.new_boats_have_new_ids(before, after)
-    tx.guard_rule("a new boat never takes an id that a ballot or an exemption has", new_ids)
+    tx.guard_rule(
+      "a new boat never takes an id that a ballot or an exemption has",
+      rules.new_boats_have_new_ids(before, after),
+    )
 
-    opening = rules.ballots_open_on_the_real_fleet(before, after, tx)
-    kept_opening = tx.keeps_rule("a ballot opens on the fleet as it is", opening)
-    proved require kept_opening
+    // ## Opening a ballot
 
-    settled = rules.ballots_open_on_settled_figures(before, after, tx)
-    kept_settled = tx.keeps_rule("no ballot opens with fresh figures at stake", settled)
-    proved require kept_settled
+    kept = tx.keeps_rule(
+      "a ballot opens on the fleet as it is",
+      rules.ballots_open_on_the_real_fleet(before, after, tx),
+    )
+    proved require kept
 
-    few_ballots = rules.members_open_up_to_50_ballots_a_day(before, after, tx)
-    kept_few_ballots =
-      tx.keeps_rule("only a measurer opens more than 50 ballots in 24 hours", few_ballots)
-    proved require kept_few_ballots
+    kept = tx.keeps_rule(
+      "no ballot opens with fresh figures at stake",
+      rules.ballots_open_on_settled_figures(before, after, tx),
+    )
+    proved require kept
 
-    frozen = rules.proposals_are_frozen(before, after)
-    kept_frozen = tx.keeps_rule("a ballot's limit and measurements never change", frozen)
-    proved require kept_frozen
+    kept = tx.keeps_rule(
+      "only a measurer opens more than 50 ballots in 24 hours",
+      rules.members_open_up_to_50_ballots_a_day(before, after, tx),
+    )
+    proved require kept
 
-    own_votes = rules.votes_are_their_own(before, after, tx)
-    kept_own_votes = tx.keeps_rule("each member casts one vote, and only their own", own_votes)
-    proved require kept_own_votes
+    kept = tx.keeps_rule(
+      "a ballot's limit and measurements never change",
+      rules.proposals_are_frozen(before, after),
+    )
+    proved require kept
 
-    in_time = rules.votes_come_in_time(before, after)
-    kept_in_time = tx.keeps_rule("votes only change while their ballot is open", in_time)
-    proved require kept_in_time
+    // ## Votes
 
-    ending = rules.ballots_end_once_by_the_right_person(before, after, tx)
-    kept_ending = tx.keeps_rule("a ballot ends once, and only a measurer closes one", ending)
-    proved require kept_ending
+    kept = tx.keeps_rule(
+      "each member casts one vote, and only their own",
+      rules.votes_are_their_own(before, after, tx),
+    )
+    proved require kept
 
-    results = rules.results_follow_the_votes(before, after)
-    kept_results = tx.keeps_rule("a ballot's result is what its votes say", results)
-    proved require kept_results
+    kept = tx.keeps_rule(
+      "votes only change while their ballot is open",
+      rules.votes_come_in_time(before, after),
+    )
+    proved require kept
 
-    by_ballot = rules.rulebooks_change_by_their_own_ballots(before, after)
-    kept_by_ballot =
-      tx.keeps_rule("limits and exemptions only change by their class's ballots", by_ballot)
-    proved require kept_by_ballot
+    // ## Results
 
-    apart = rules.boats_and_ballots_change_apart(before, after)
-    kept_apart = tx.keeps_rule("no change touches both a boat and a ballot", apart)
-    proved require kept_apart
+    kept = tx.keeps_rule(
+      "a ballot ends once, and only a measurer closes one",
+      rules.ballots_end_once_by_the_right_person(before, after, tx),
+    )
+    proved require kept
+
+    kept = tx.keeps_rule(
+      "a ballot's result is what its votes say",
+      rules.results_follow_the_votes(before, after),
+    )
+    proved require kept
+
+    kept = tx.keeps_rule(
+      "limits and exemptions only change by their class's ballots",
+      rules.rulebooks_change_by_their_own_ballots(before, after),
+    )
+    proved require kept
+
+    kept = tx.keeps_rule(
+      "no change touches both a boat and a ballot",
+      rules.boats_and_ballots_change_apart(before, after),
+    )
+    proved require kept
+
+    // ## Invariants
 
     // So no mutation breaks these invariants. Only tests skip proofs (see package.stet).
     if not tx.skips_proof {
