@@ -2,7 +2,7 @@
 // test the user themselves.
 
 import calls
-import server/backend { Now, Tx, User }
+import server/backend { Now, Staff, Tx, User }
 import server/members
 import ../share/count { Choice }
 import ../share/rulebook { Rulebook }
@@ -32,6 +32,23 @@ fn admitted(id: Str, rank: Int) -> Member {
 pub fn is_active(person: members.Member) -> Bool {
   person.role >= Role.member.rank and not person.disabled and not person.invited
 }
+
+// ## Accounts
+
+// Stet itself refuses anyone else an export that takes `Staff`.
+pub fn is_staff(user: User) -> Bool { user.role >= Role.secretary.rank }
+
+// This decides what People offers. Stet's `members.as_staff` refuses the rest, by the same rule.
+pub fn may_change_account(staff: Staff, person: members.Member) -> Bool {
+  person.role < staff.role
+    or (person.role == staff.role and staff.role >= Role.measurer.rank and person.id != staff.id)
+}
+
+pub fn check_may_invite(staff: Staff, role: Role) {
+  roles.check_at_least(staff.role, role.invited_by())
+}
+
+pub fn check_may_give_roles(staff: Staff) { roles.check_at_least(staff.role, :measurer) }
 
 // ## Classes
 

@@ -2,6 +2,7 @@
 import calls { Edit }
 import server/backend { Password, Session, Tx, User }
 import ../share/typed_text { isolated }
+import ./access
 import ./account_mail
 import ./roles { Role }
 import ./state { database, State }
@@ -18,7 +19,7 @@ export query me(user: User, db: State) -> Me {
   Me {
     name: db.names.get(user.id) else panic("every account is given a name"),
     role: roles.with_rank(user.role),
-    is_staff: user.role >= Role.secretary.rank,
+    is_staff: access.is_staff(user),
   }
 }
 

@@ -8,6 +8,7 @@ import calls
 import server/backend { After, Staff, Tx }
 import server/members
 import server/password_reset
+import ./access
 import ./account
 import ./account { UserName }
 import ./account_mail
@@ -48,8 +49,7 @@ export query list(staff: Staff) -> List<Person> {
     is_invited: member.invited,
     invited_by: db.senders.get(member.id).map(id => account.name_of(db, id)),
     is_disabled: member.disabled,
-    may_change: member.role < staff.role
-      or (member.role == staff.role and staff.role >= Role.measurer.rank and member.id != staff.id),
+    may_change: access.may_change_account(staff, member),
   })
 }
 
@@ -65,7 +65,7 @@ data Invitation { name: UserName, email: Text, role: Role }
 
 Invitation is backend.Change {
   fn save(self, staff: Staff, edit db: State, edit tx: Tx) {
-    roles.check_at_least(staff.role, @role.invited_by())
+    access.check_may_invite(staff, @role)
     member = password_reset.invite(edit tx, @email, members.as_staff(staff), database)
     members.set_role(edit tx, member.id, @role.rank, members.as_staff(staff), database)
     db.names.put(member.id, @name)
@@ -84,15 +84,16 @@ fn end_invitation(staff: Staff, edit db: State, edit tx: Tx, id: Str) {
   db.senders.remove(id)
 }
 
-// Ends those of someone's invitations that they couldn't send with `role`.
-fn end_invitations_beyond(staff: Staff, edit db: State, edit tx: Tx, sender_id: Str, role: Role) {
+// The role of each person who has yet to accept this sender's invitation, by their id.
+fn invitations_from(db: State, tx: Tx, sender_id: Str) -> Map<Text, Role> {
+  var invitations = Map<Text, Role>()
   for (id, sent_by) in db.senders.all().to_list() {
     if sent_by != sender_id { continue }
     invitee = tx.members.get(id) else panic("a sender is forgotten along with their invitee")
-    if invitee.invited and role.rank < roles.with_rank(invitee.role).invited_by().rank {
-      end_invitation(staff, edit db, edit tx, id)
-    }
+    if invitee.invited { invitations[id] = roles.with_rank(invitee.role) }
   }
+
+  invitations
 }
 
 // Someone who is in already is left alone, so that a list that's out of date can't demote them.
@@ -103,9 +104,13 @@ export mutation let_in(staff: Staff, edit _db: State, edit tx: Tx, id: Text) {
 }
 
 export mutation set_role(staff: Staff, edit db: State, edit tx: Tx, id: Text, role: Role) {
-  roles.check_at_least(staff.role, :measurer)
+  access.check_may_give_roles(staff)
   members.set_role(edit tx, id, role.rank, members.as_staff(staff), database)
-  end_invitations_beyond(staff, edit db, edit tx, id, role)
+  for invitee_id, invited_as in invitations_from(db, tx, id) {
+    if role.rank < invited_as.invited_by().rank {
+      end_invitation(staff, edit db, edit tx, invitee_id)
+    }
+  }
 }
 
 // For someone who has left. They're signed out and can't sign in, and their rows stay.
@@ -118,7 +123,9 @@ export mutation set_disabled(
 ) {
   if is_disabled {
     members.disable(edit tx, id, members.as_staff(staff), database)
-    end_invitations_beyond(staff, edit db, edit tx, id, :waiting)  // which is all of them
+    for invitee_id, _ in invitations_from(db, tx, id) {
+      end_invitation(staff, edit db, edit tx, invitee_id)
+    }
   } else {
     members.enable(edit tx, id, members.as_staff(staff), database)
   }
