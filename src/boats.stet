@@ -203,7 +203,8 @@ export mutation update(edit db: State, edit tx: Tx, id: Text, change: Edit<Detai
   if is_renamed {
     boat.name = BoatName.of(without_controls(typed.name))
       else fail calls.invalid("Enter a name of up to 60 characters.")
-    boat.sail_number = without_controls(typed.sail_number)
+    boat.sail_number = SailNumber.of(without_controls(typed.sail_number))
+      else panic("dropping characters makes it no longer")
   }
 
   db.boats.put(id, boat)

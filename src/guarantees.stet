@@ -134,7 +134,9 @@ pub proof fn exemptions_end_as_warned(
   }
 }
 
-// Closing a ballot on another measurement takes no listed boat off this one.
+// Closing a ballot on another measurement takes no boat off this one that it listed at its opening.
+// `overlapping.boats_stay` says more, but only of a ballot that was saved with its rulebook. This
+// also covers one that an earlier release saved with its opening list alone.
 pub proof fn listed_boats_stay(
   book: Rulebook,
   proposal: Proposal,

@@ -43,6 +43,8 @@ export query past_ballots(user: User, db: State, query: Query) -> ServerPage<Pas
   ServerPage { rows: page.rows.map(it => summary(db, member, it)), total: page.total, query }
 }
 
+// Results sort in the order of `Outcome`'s cases. The rank is a text because `sort` takes one for
+// every column, and `text_order` puts numbers in their order.
 fn outcome_rank(ballot: PastBallot) -> Text? { "{Int((try ballot.count).outcome())}" }
 
 // Ballots that have no text go last, whichever way the rest are sorted.

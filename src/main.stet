@@ -25,6 +25,7 @@ claim never uses private_rows.read_as except [access.votes, state.State.rules]
 
 fn main() { serve(routes.config()) }
 
+// This is apart from `main` so that a test can serve with less memory for each request.
 fn serve(http_config: http.Config) {
   system.private_file_modes()  // so that this machine's other users can't read what it saves
   host = settings.host("HOST") else "127.0.0.1"

@@ -20,6 +20,8 @@ view HomeScreen(
 ) at "/" in Shell {
   live overview = await Server.ballots.overview()
   live query = Query { sort: @sort, page: @page, page_size: @page_size }
+
+  // An awaited query's arguments can only use the screen's parameters, so this can't pass `@query`.
   live past =
     await Server.history.past_ballots(Query { sort: @sort, page: @page, page_size: @page_size })
 
